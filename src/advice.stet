@@ -1,0 +1,73 @@
+// Choosing a scheme. Only `compare` can make a Comparison, so all advice passes through it.
+import ./clients { Client }
+import ./figures { Figures }
+import ./money { Figure }
+import ./schemes { Scheme, is_eligible }
+import ./tax
+
+pub type Comparison {
+  pub readonly taxes: List<Int?>,  // for each scheme, or none if the client can't use it
+  pub readonly advice: Size?,      // the position of the scheme to use
+}
+
+// `payable` has the tax under each scheme. It's ignored where the client isn't eligible.
+pub fn compare(schemes: [Scheme], client: Client, turnover: Figure, payable: [Int]) -> Comparison {
+  require payable.size == schemes.size
+
+  claim result.taxes.size == schemes.size
+  claim every i, scheme in schemes {
+    if is_eligible(scheme, client, turnover) {
+      result.taxes[i] == payable[i]
+    } else {
+      result.taxes[i] is none
+    }
+  }
+
+  // There's advice whenever the client can use any scheme, and it's a scheme that they can use.
+  claim match result.advice {
+    some(best) => best < schemes.size and is_eligible(schemes[best], client, turnover)
+    none => every scheme in schemes { not is_eligible(scheme, client, turnover) }
+  }
+
+  // No scheme that they can use costs less, and none that's listed earlier costs the same.
+  claim if result.advice is some(best) {
+    every i, scheme in schemes {
+      if is_eligible(scheme, client, turnover) {
+        payable[best] < payable[i] or (payable[best] == payable[i] and best <= i)
+      }
+    }
+  }
+
+  taxes: List<Int?> = List.filled_by(schemes.size, i => {
+    if schemes[i].refusal(client, turnover) is none { some(payable[i]) } else { none }
+  })
+
+  Comparison { advice: first_cheapest(taxes), taxes }
+}
+
+spec fn is_first_cheapest(taxes: [Int?], choice: Size?) -> Bool {
+  best = choice else return every tax in taxes { tax is none }
+  best < taxes.size and taxes[best] is some(lowest) and every i, tax in taxes {
+    if tax is some(amount) { lowest < amount or (lowest == amount and best <= i) }
+  }
+}
+
+fn first_cheapest(taxes: [Int?]) -> Size? {
+  claim is_first_cheapest(taxes, result)
+
+  var best: Size? = none, lowest = 0
+  for i, tax in taxes {
+    invariant is_first_cheapest(taxes[..i], best)
+    invariant if best is some(at) { taxes[at] == lowest }
+
+    if tax is some(amount) and (best is none or amount < lowest) { (best, lowest) = (i, amount) }
+  }
+
+  best
+}
+
+// Compares the schemes by the plain calculation, on the client's figures or an outcome of them.
+pub fn compare_plainly(schemes: [Scheme], client: Client, figures: Figures) -> Comparison {
+  payable = schemes.map(scheme => tax.work_out(scheme.rules, figures).payable)
+  compare(schemes, client, figures.turnover, payable)
+}

@@ -1,0 +1,58 @@
+// Schemes, and who may use them.
+import ./clients { Client }
+import ./money { Entered, Figure, Rate, full_rate, max_figure }
+import ./rules { Rules }
+
+// A limit is open to the clients who take no more than that share of their turnover in cash.
+pub data TurnoverLimit { up_to: Entered, max_cash_share: Rate = full_rate }
+
+pub data Scheme {
+  name: Text,
+  requires: List<Text> = [],
+  excludes: List<Text> = [],
+  turnover_limits: List<TurnoverLimit> = [],  // A client has to meet one, if there are any.
+  rules: Rules = Rules {},
+}
+
+// All that a schemes file says.
+pub data Rulebook { tags: List<Text> = [], deductions: List<Text> = [], schemes: List<Scheme> = [] }
+
+pub type Refusal = lacks_tag(Text) | has_tag(Text) | too_much_cash | turnover_above(Figure)
+
+// The turnover may be that of a year-end outcome. The share of cash is always the one that was
+// entered, so that rounding it to a rupee can't make a scheme come and go.
+pub spec fn is_eligible(scheme: Scheme, client: Client, turnover: Int) -> Bool {
+  entered = client.figures
+  has_the_tags = every tag in scheme.requires { client.tags.has(tag) }
+  is_excluded = any tag in scheme.excludes { client.tags.has(tag) }
+  meets_a_limit = any limit in scheme.turnover_limits {
+    turnover <= limit.up_to
+      and entered.cash_receipts * 10_000 <= entered.turnover * limit.max_cash_share
+  }
+
+  has_the_tags and not is_excluded and (scheme.turnover_limits.size == 0 or meets_a_limit)
+}
+
+// Returns why the client can't use this scheme, or none if they can.
+pub fn Scheme.refusal(self, client: Client, turnover: Figure) -> Refusal? {
+  claim (result is none) == is_eligible(self, client, turnover)
+
+  if @requires.first_where(tag => not client.tags.has(tag)) is some(missing) {
+    return :lacks_tag(missing)
+  }
+
+  if @excludes.first_where(tag => client.tags.has(tag)) is some(found) { return :has_tag(found) }
+  limit = @turnover_limit(client) else return :too_much_cash
+  if turnover > limit { :turnover_above(limit) } else { none }
+}
+
+// Returns the highest limit that's open to the client.
+fn Scheme.turnover_limit(self, client: Client) -> Figure? {
+  if @turnover_limits.is_empty() { return max_figure }
+  entered = client.figures
+  open = @turnover_limits.filter(
+    limit => entered.cash_receipts * full_rate <= entered.turnover * limit.max_cash_share
+  )
+  highest = try open.max_by(limit => limit.up_to)
+  highest.up_to
+}
