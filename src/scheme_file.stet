@@ -1,0 +1,99 @@
+// Reads a schemes file, whose format is in README.md.
+import printf
+import ./input { BadLine, Mistake }
+import ./rules { Rules }
+import ./scheme_settings
+import ./schemes { Rulebook, Scheme }
+
+data Entry { line: Int, key: Text, value: Text }
+
+pub fn parse(text: Str) -> Rulebook {
+  // The first section has the declarations, and each later one begins with a scheme's name.
+  var sections: List<List<Entry>> = [[]]
+  for index, line in text.trim_prefix("\u{feff}").lines() {
+    entry = parse_entry(index + 1, line) else continue
+    if entry.key == "scheme" { sections.push([]) }
+    edit section = sections[sections.size - 1]
+    if section.any(earlier => earlier.key == entry.key) {
+      fail entry.error("\"{entry.key}\" is given twice")
+    }
+
+    section.push(entry)
+  }
+
+  var book = parse_declarations(sections[0])
+  for section in sections[1..] {
+    book.schemes.push(parse_scheme(section[0], section[1..], book))
+  }
+
+  if book.schemes.is_empty() { fail BadLine { line: 1, message: "the file has no schemes" } }
+  book
+}
+
+fn Entry.error(self, take message: Text) -> BadLine { BadLine { line: @line, message } }
+
+// Returns none for a blank line or a comment.
+fn parse_entry(line: Int, text: Str) -> Entry? {
+  tidy = printf.replace_control_chars(text.words().list().join(" "))
+  if tidy.is_empty() or tidy.starts_with("#") { return none }
+  if tidy.cut(':') is (key, some(value)) and not value.is_blank() {
+    return Entry { line, key: key.trim(), value: value.trim() }
+  }
+
+  fail BadLine { line, message: "expected a setting, a colon and a value" }
+}
+
+fn parse_declarations(entries: [Entry]) -> Rulebook {
+  var book = Rulebook {}
+  for entry in entries {
+    match entry.key {
+      "tags" => book.tags = declared_names(entry)
+      "deductions" => book.deductions = declared_names(entry)
+      else => fail entry.error("only \"tags\" and \"deductions\" can come before the first scheme")
+    }
+  }
+
+  book
+}
+
+fn declared_names(entry: Entry) -> List<Text> {
+  names = input.items(entry.value)
+  for i, name in names {
+    if name.is_empty() or name == "none" { fail entry.error("\"{name}\" can't be a name") }
+    if names[..i].has(name) { fail entry.error("\"{name}\" is listed twice") }
+  }
+
+  names
+}
+
+fn parse_scheme(title: Entry, settings: [Entry], book: Rulebook) -> Scheme {
+  name = title.value
+  if book.schemes.any(earlier => earlier.name == name) {
+    fail title.error("there's already a scheme called \"{name}\"")
+  }
+
+  var scheme = Scheme { name, rules: Rules { caps: List.filled(book.deductions.size, 0) } }
+  for i, entry in settings {
+    if entry.key == "like" {
+      if i > 0 {
+        fail entry.error("\"like\" has to be a scheme's first setting")
+      }
+
+      model = book.schemes.first_where(earlier => earlier.name == entry.value)
+        else fail entry.error("no earlier scheme is called \"{entry.value}\"")
+      scheme = Scheme { ..model, name }
+    } else {
+      scheme_settings.apply(edit scheme, entry.key, entry.value, book) catch Mistake(mistake) {
+        fail entry.error(mistake.message)
+      }
+    }
+  }
+
+  for needed in ["profit", "bands"] {
+    if not settings.any(entry => entry.key == needed or entry.key == "like") {
+      fail title.error("this scheme has no \"{needed}\" setting")
+    }
+  }
+
+  scheme
+}

@@ -1,0 +1,89 @@
+import ./money { Rounding, max_figure }
+import ./rules { Rebate, Roundings }
+import ./samples { new_regime }
+import ./schemes { TurnoverLimit }
+
+const example: [u8] = embed "../examples/schemes.txt"
+const opening = "tags: resident\ndeductions: 80C; gifts\nscheme: A\nprofit: books\nbands: none\n"
+
+test "the example's schemes, one of which is like another" {
+  book = parse(example.utf8_lossy())
+  rules = Rules { ..new_regime(), caps: [0, 0, 0] }
+  expect book.schemes[0] == Scheme { name: "New regime, books", requires: ["resident"], rules }
+  expect book.schemes[1] == Scheme {
+    name: "New regime, presumptive",
+    requires: ["resident"],
+    excludes: ["opted-out"],
+    turnover_limits: [
+      TurnoverLimit { up_to: 20_000_000 },
+      TurnoverLimit { up_to: 30_000_000, max_cash_share: 500 },
+    ],
+    rules: Rules { ..rules, profit: :presumed(800, 600) },
+  }
+
+  expect book.schemes[2].rules.rebate == Rebate { amount: 12_500, income_limit: 500_000 }
+  expect book.schemes[4].excludes.is_empty()
+  expect book.schemes[4].rules.caps == [150_000, 50_000, 200_000]
+}
+
+test "each rounding goes to its own step" {
+  text = opening
+    + "round profit: up 2\nround income: up 3\nround band tax: up 4\n"
+    + "round surcharge: up 5\nround cess: down 6\nround payable: nearest 7\n"
+  expect parse(text).schemes[0].rules.round == Roundings {
+    profit: Rounding { direction: :up, unit: 2 },
+    income: Rounding { direction: :up, unit: 3 },
+    band_tax: Rounding { direction: :up, unit: 4 },
+    surcharge: Rounding { direction: :up, unit: 5 },
+    cess: Rounding { direction: :down, unit: 6 },
+    payable: Rounding { unit: 7 },
+  }
+}
+
+test "a file from Windows, with a deduction that has no cap" {
+  text = "\u{feff}{opening}scheme: B\n\tlike : A\nallows: gifts\nprofit: 50%  of turnover\n"
+  rules = parse(text.replace("\n", "\r\n")).schemes[1].rules
+  expect rules == Rules { profit: :presumed(5000, 5000), caps: [0, max_figure] }
+}
+
+test "a mistaken setting is refused at its line" {
+  (setting, reason) = each(
+    ("cess 4%", "a colon"),
+    ("excludes:", "a colon"),
+    ("ces: 4%", "no setting called"),
+    ("cess: 4", "isn't a rate"),
+    ("profit: books", "given twice"),
+    ("excludes: residnet", "isn't one of the tags"),
+    ("allows: 80D", "isn't one of the deductions"),
+    ("allows: 80C; 80C up to 5", "listed twice"),
+    ("allows: 80C up to 1,50", "whole number of rupees"),
+    ("turnover limit: 5 if cash", "something like"),
+    ("rebate: 500", "something like"),
+    ("surcharge: with relief", "something like"),
+    ("surcharge: 10% above 5; 5% above 9", "can't be lower"),
+    ("round cess: nearest 0", "a unit from 1"),
+    ("like: A", "first setting"),
+    ("scheme: A", "already a scheme"),
+    ("scheme: B", "no \"profit\""),
+  )
+  expect refusal(opening + setting) is some(bad) and bad.line == 6 and bad.message.contains(reason)
+}
+
+test "a mistaken file is refused" {
+  (text, line, reason) = each(
+    ("", 1, "no schemes"),
+    ("cess: 4%", 1, "before the first scheme"),
+    ("tags: a; none", 1, "can't be a name"),
+    ("deductions: a; a", 1, "listed twice"),
+    ("scheme: A\nlike: A", 2, "no earlier scheme"),
+    ("scheme: A\nprofit: guess", 2, "something like"),
+    ("scheme: A\nprofit: books", 1, "no \"bands\""),
+    ("scheme: A\nbands: 5% above 9; 10% above 9", 2, "start above"),
+  )
+  expect refusal(text) is some(bad) and bad.line == line and bad.message.contains(reason)
+}
+
+fn refusal(text: Str) -> BadLine? {
+  _ = parse(text) catch bad { return bad }
+  none
+}
