@@ -1,47 +1,47 @@
-// program [FILE]
+// twoways SCHEMES CLIENTS
 //
-// Reads the named file, or standard input if there's none, passes the bytes to the rules module,
-// and writes the result to standard output.
+// Reads both files, and prints nothing but an error unless all of both is valid.
 import cli
 import io
 import system
+import ./client_file
+import ./input { BadLine }
+import ./report
+import ./scheme_file
 
-// Reads a file, and writes the result.
-data Options { file: cli.File? }
+// Compares each client's income tax under each scheme.
+data Options { schemes: cli.File, clients: cli.File }
 
-Options is cli.Cli { file as "FILE" }
+Options is cli.Cli { schemes as "SCHEMES", clients as "CLIENTS" }
 
-// The ways that a run can fail. Each one holds the message for the user.
-type Failure = read_failed(Text) | write_failed(Text)
+data Failure { exit_code: u8, message: Text }
 
-// This keeps the whole input in memory. If it may be large, use the reader's `each_line` instead.
-fn read_input(file: cli.File?) -> List<u8> {
-  reader = if file is some(named) { io.reader(named.path()) } else { io.stdin() }
-  reader.read_all()
+fn read_text(file: cli.File) -> Text {
+  io.read_text(file.path()) catch e { fail Failure { exit_code: 2, message: "{e}" } }
 }
 
-// If you add commands that change saved data, have them all save through one function, and check
-// your rules about that data there (`stet doc PROVE-MORE.change`).
+fn invalid(file: cli.File, bad: BadLine) -> Failure {
+  Failure { exit_code: 1, message: "{file.text()}, line {bad.line}: {bad.message}" }
+}
+
 fn run(options: Options) {
-  input = read_input(options.file) catch e { fail Failure.read_failed("{e}") }
-  output = input
-  io.with_stdout(printer => printer(output)) catch e {
-    fail Failure.write_failed("the output is incomplete: {e.text()}")
+  book = scheme_file.parse(read_text(options.schemes)) catch BadLine(bad) {
+    fail invalid(options.schemes, bad)
+  }
+
+  clients = client_file.parse(read_text(options.clients), book) catch BadLine(bad) {
+    fail invalid(options.clients, bad)
+  }
+
+  io.write_stdout(report.for_clients(book, clients)) catch e {
+    fail Failure { exit_code: 3, message: "the report is incomplete: {e}" }
   }
 }
 
-// Prints the message on standard error, with any control characters escaped, and returns the code.
-fn report_error(exit_code: u8, message: Str) -> u8 {
-  io.report(exit_code, "program: {system.unquoted_line(message)}")
-}
-
 fn main() -> u8 {
-  options = cli.read<Options>("program") catch e { return cli.report(e) }
+  options = cli.read<Options>("twoways") catch e { return cli.report(e) }
   run(options) catch failure {
-    return match failure {
-      :read_failed(message) => report_error(2, message)
-      :write_failed(message) => report_error(3, message)
-    }
+    return io.report(failure.exit_code, "twoways: {system.unquoted_line(failure.message)}")
   }
 
   0

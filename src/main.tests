@@ -1,78 +1,65 @@
-// These tests run the real main on a simulated machine. Add your spec's examples here.
-import tasks
-import server/scenarios { CommandResult, check_concurrent, run_command, start_command }
+// These tests run the real main on a simulated machine.
+import server/scenarios { CommandResult, run_command, start_command, write_file }
 
-// Runs a test's commands on a machine that starts with these files.
-fn with_tool(scene: fn()) {
-  scenarios.run(main, autostart: false, files: [("in", "a\nb\n")], scene)
-}
+const example_schemes: [u8] = embed "../examples/schemes.txt"
+const example_clients: [u8] = embed "../examples/clients.csv"
+const example_report: [u8] = embed "../examples/report.txt"
 
-// Commands that may run at the same time on the same files. List every command that writes, and one
-// that reads. The test pauses one command at each of its file operations in turn, and runs the
-// other meanwhile. If two runs never share a file, delete this table and its test.
-table Concurrent | arguments: Str {
-  read           | "in"
-}
+const header = "name,tags,turnover,cash receipts,cost of goods,expenses,other income"
 
-test "two commands at once act as if one ran after the other" (
-  first: Concurrent,
-  second: Concurrent,
-) with scenarios {
-  // `busy` lists the messages with which a command refuses to run beside another on purpose.
-  with_tool(() => check_concurrent(first.arguments, second.arguments, busy: ["it's busy"]))
-}
-
-// A test like this one suits a command that writes files. It tries a kill, a power loss and a
-// failing disk at each of the command's file operations, and then runs the command again. `reads`
-// are commands that print the state. Without them, it compares the files.
-//
-//   test "whatever fails, the state is the old one or the new one" with scenarios {
-//     with_tool(() => check_all_or_nothing("append in c", reads: ["show c"]))
-//   }
-
-// The generated input uses only a few words, so that the same word often appears more than once.
-table Word | text: Str {
-  a        | "a"
-  b        | "b"
-  blank    | ""
-}
-
-// Replace this with a model of your spec: work out the answer in a slow and obvious way, and
-// compare the whole output.
-test "matches a simple model" (words: List<Word>, ends_with_newline: Bool) with scenarios {
-  var input = words.map(word => word.text).join("\n")
-  if ends_with_newline { input += "\n" }
-  expected = input  // Compute this from `words`, as the spec describes.
-  with_tool(() => {
-    expect run_command("", input: input) == CommandResult { stdout: expected }
+fn with_examples(scene: fn()) {
+  scenarios.run(main, autostart: false, () => {
+    write_file("schemes", example_schemes)
+    write_file("clients", example_clients)
+    scene()
   })
 }
 
-// Changes one byte of a valid input, or truncates the input there. A loop that stops making
-// progress runs into the limits and fails this test.
-test "damaged input doesn't hang the program" (position: u16, new_byte: u8?) {
-  var input = copy "a\nb\n".bytes  // Use an input that has every part of your format in it.
-  index = Int(position) % input.size
-  if new_byte is some(byte) { input[index] = byte } else { input.truncate(index) }
-  _ = tasks.isolated(limits: tasks.Limits { cpu: :total(1s), memory: 1 << 28 }, () => input.size)
+// Returns the report on one client, under the example's schemes.
+fn report_on(row: Str, options: Str = "") -> Text {
+  write_file("one", "{header}\n{row}\n")
+  run_command("schemes one {options}".trim()).stdout
 }
 
-// Write one line for each case. Keep long output in a file:
-// `const expected: [u8] = embed "../test/a.out"`.
-test "the spec's examples, and each exit code" with scenarios {
-  with_tool(() => {
-    expect run_command("in") == CommandResult { stdout: "a\nb\n" }
-    expect run_command("x")
-      == CommandResult { exit_code: 2, stderr: "program: \"x\": no such file or folder\n" }
-    expect run_command("--help").stdout.contains("usage")
+test "the example's report" with scenarios {
+  with_examples(() => {
+    expect run_command("schemes clients") == CommandResult { stdout: example_report.utf8_lossy() }
   })
 }
 
-// To choose another code, print with `io.write_stdout`.
-test "a reader that goes away ends the tool with 141" with scenarios {
-  with_tool(() => {
-    process = start_command("in")
+test "a tie, a single scheme and no scheme" with scenarios {
+  with_examples(() => {
+    expect report_on("A,resident,100,0,0,0,0")
+      .contains("Advice: #1 New regime, books, with tax of ₹0. #2 costs the same.")
+    expect report_on("A,,100,0,0,0,0").contains("Advice: none")
+
+    write_file("schemes", "scheme: Flat\nprofit: books\nbands: 10% above 0")
+    expect report_on("A,,100,0,0,0,0").contains("tax of ₹10. No other scheme is open.")
+  })
+}
+
+test "a mistake in either file means that no report is printed" with scenarios {
+  with_examples(() => {
+    write_file("bad", "{header}\nA,,9,0,0,0,0\nB,,9,10,0,0,0\n")
+    expect run_command("schemes bad") == CommandResult {
+      exit_code: 1,
+      stderr: "twoways: bad, line 3: cash receipts are more than turnover\n",
+    }
+
+    expect run_command("bad clients") == CommandResult {
+      exit_code: 1,
+      stderr: "twoways: bad, line 1: expected a setting, a colon and a value\n",
+    }
+
+    expect run_command("schemes x")
+      == CommandResult { exit_code: 2, stderr: "twoways: \"x\": no such file or folder\n" }
+  })
+}
+
+test "lost output is reported" with scenarios {
+  with_examples(() => {
+    process = start_command("schemes clients")
     process.close_output()
-    expect process.wait_for_exit(1m) == 141
+    expect process.wait_for_exit(1m) == 3
   })
 }
