@@ -2,12 +2,16 @@
 import ./advice
 import ./clients { Client }
 import ./schemes { Rulebook }
+import ./vector_tax { Plan }
 import ./worked_comparison
 
 pub fn for_clients(book: Rulebook, clients: [Client]) -> Text {
+  plans = book.schemes.map(scheme => Plan(scheme.rules))
+  payable = vector_tax.payable_for_each(plans, clients.map(client => client.figures))
+
   var out = ""
-  for client in clients {
-    today = advice.compare_plainly(book.schemes, client, client.figures)
+  for i, client in clients {
+    today = advice.compare(book.schemes, client, client.figures.turnover, payable[i])
     out.add("== {client.name} ==\n")
     worked_comparison.write(edit out, book.schemes, client, today)
     out.add("\n")

@@ -1,5 +1,7 @@
-// Rules that several modules' tests share.
-import ./money { Rounding }
+// Rules and figures that several modules' tests share.
+import sim
+import ./figures { Figures }
+import ./money { Direction, Rate, Rounding }
 import ./rules { Rebate, Roundings, Rules, Step }
 
 pub const lakh = 100_000
@@ -17,5 +19,71 @@ pub fn new_regime() -> Rules {
     has_surcharge_relief: true,
     cess: 400,
     round: Roundings { income: Rounding { unit: 10 }, payable: Rounding { unit: 10 } },
+  }
+}
+
+// The generators below draw amounts up to `most`, and favor the ends of each range.
+pub fn any_amount(most: Int) -> Int {
+  match Sim.below(8) {
+    0 => 0
+    1 => most
+    2 | 3 => Sim.below(most / 4 + 1)
+    else => Sim.below(most + 1)
+  }
+}
+
+fn any_rate() -> Rate {
+  if Sim.below(2) == 0 { any_amount(10_000) } else { 500 * Sim.below(8) }
+}
+
+fn any_rounding() -> Rounding {
+  Rounding {
+    direction: sim.one_of(Direction.all),
+    unit: sim.one_of([1, 1, 1, 10, 10, 3, 49, 1000]),
+  }
+}
+
+fn any_thresholds(most: Int) -> List<Int> {
+  var thresholds = List.filled_by(Sim.below(5), _ => any_amount(most)).sorted()
+  thresholds.dedup()
+  thresholds
+}
+
+// The rules and figures both have two deductions.
+pub fn any_rules(most: Int) -> Rules {
+  thresholds = any_thresholds(most)
+  rates = thresholds.map(_ => any_rate()).sorted()
+  Rules {
+    profit: if Sim.below(2) == 0 { :books } else { :presumed(any_rate(), any_rate()) },
+    caps: [any_amount(most / 4), any_amount(most)],
+    bands: any_thresholds(most).map(above => Step { above, rate: any_rate() }),
+    rebate: Rebate {
+      amount: any_amount(most / 4),
+      income_limit: any_amount(most),
+      has_relief: Sim.below(2) == 0,
+    },
+    surcharges: List.filled_by(rates.size, i => Step { above: thresholds[i], rate: rates[i] }),
+    has_surcharge_relief: Sim.below(2) == 0,
+    cess: any_rate(),
+    round: Roundings {
+      profit: any_rounding(),
+      income: any_rounding(),
+      band_tax: any_rounding(),
+      surcharge: any_rounding(),
+      cess: any_rounding(),
+      payable: any_rounding(),
+    },
+  }
+}
+
+pub fn any_figures(most: Int) -> Figures {
+  turnover = any_amount(most)
+  Figures {
+    turnover,
+    cash_receipts: any_amount(turnover),
+    cost_of_goods: any_amount(if Sim.below(6) == 0 { most } else { turnover / 2 }),
+    expenses: any_amount(most / 4),
+    other_income: any_amount(most),
+    deductions: [any_amount(most / 4), any_amount(most / 4)],
   }
 }

@@ -51,8 +51,9 @@ pub fn write(edit out: Text, schemes: [Scheme], client: Client, today: Compariso
 
   var columns = List<Column>()
   for i, scheme in schemes {
-    if today.taxes[i] is none { continue }
+    payable = today.taxes[i] else continue
     working = tax.work_out(scheme.rules, client.figures)
+    if working.payable != payable { panic("the vector and plain calculations differ") }
     columns.push(Column { scheme: i, rules: scheme.rules, working })
   }
 
