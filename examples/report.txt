@@ -26,6 +26,21 @@ Tax payable          99,840     78,000   1,99,680   1,56,000
 #4 profit: 8% of 90,00,000 cash + 6% of 90,00,000 digital
 #4 bands:  5% of 2,50,000 + 20% of 5,00,000 + 30% of 1,25,000
 
+Year-end outcomes: the tax in ₹, and the scheme to use
+Turnover           0% deductions  50% deductions  100% deductions  150% deductions  200% deductions
+90,00,000    -50%           0 #1            0 #1             0 #1             0 #1             0 #1
+1,08,00,000  -40%           0 #1            0 #1             0 #1             0 #1             0 #1
+1,26,00,000  -30%           0 #1            0 #1             0 #1             0 #1             0 #1
+1,44,00,000  -20%           0 #1            0 #1             0 #1             0 #1             0 #1
+1,62,00,000  -10%           0 #1            0 #1             0 #1             0 #1             0 #1
+1,80,00,000   +0%      78,000 #2       78,000 #2        78,000 #2        78,000 #2        78,000 #2
+1,98,00,000  +10%      97,660 #2       97,660 #2        97,660 #2        97,660 #2        97,660 #2
+2,16,00,000  +20%    2,03,840 #1     2,03,840 #1      2,03,840 #1      2,03,840 #1      2,03,840 #1
+2,34,00,000  +30%    2,73,000 #1     2,73,000 #1      2,73,000 #1      2,73,000 #1      2,73,000 #1
+2,52,00,000  +40%    3,49,440 #1     3,49,440 #1      3,49,440 #1      3,49,440 #1      3,49,440 #1
+2,70,00,000  +50%    4,33,680 #1     4,33,680 #1      4,33,680 #1      4,33,680 #1      4,33,680 #1
+#2 is the advice in 10 of these 55. It can't be used in 20.
+
 == Bashir Mobiles ==
 Advice: #2 New regime, presumptive, with tax of ₹1,51,840. That's ₹1,05,560 less than #4.
 
@@ -53,29 +68,59 @@ Tax payable        4,05,600   1,51,840   5,60,040   2,57,400
 #4 profit: 8% of 10,00,000 cash + 6% of 2,75,00,000 digital
 #4 bands:  5% of 2,50,000 + 20% of 5,00,000 + 30% of 4,50,000
 
+Year-end outcomes: the tax in ₹, and the scheme to use
+Turnover           0% deductions  50% deductions  100% deductions  150% deductions  200% deductions
+1,42,50,000  -50%           0 #1            0 #1             0 #1             0 #1             0 #1
+1,71,00,000  -40%           0 #1            0 #1             0 #1             0 #1             0 #1
+1,99,50,000  -30%      11,440 #2       11,440 #2        11,440 #2        11,440 #2        11,440 #2
+2,28,00,000  -20%      91,100 #2       91,100 #2        91,100 #2        91,100 #2        91,100 #2
+2,56,50,000  -10%    1,18,090 #2     1,18,090 #2      1,18,090 #2      1,18,090 #2      1,18,090 #2
+2,85,00,000   +0%    1,51,840 #2     1,51,840 #2      1,51,840 #2      1,51,840 #2      1,51,840 #2
+3,13,50,000  +10%    5,39,760 #1     5,39,760 #1      5,39,760 #1      5,39,760 #1      5,39,760 #1
+3,42,00,000  +20%    6,73,920 #1     6,73,920 #1      6,73,920 #1      6,73,920 #1      6,73,920 #1
+3,70,50,000  +30%    8,08,080 #1     8,08,080 #1      8,08,080 #1      8,08,080 #1      8,08,080 #1
+3,99,00,000  +40%    9,42,240 #1     9,42,240 #1      9,42,240 #1      9,42,240 #1      9,42,240 #1
+4,27,50,000  +50%   10,76,400 #1    10,76,400 #1     10,76,400 #1     10,76,400 #1     10,76,400 #1
+#2 is the advice in 20 of these 55. It can't be used in 25.
+
 == Chitra Textiles ==
-Advice: #1 New regime, books, with tax of ₹12,48,000. That's ₹27,040 less than #5.
+Advice: #5 Old regime for seniors, books, with tax of ₹12,12,640. That's ₹35,360 less than #1.
 
 #1  New regime, books                      ₹12,48,000
 #2  New regime, presumptive              not eligible  is tagged opted-out
 #3  Old regime, books                    not eligible  is tagged senior
 #4  Old regime, presumptive              not eligible  is tagged senior
-#5  Old regime for seniors, books          ₹12,75,040
+#5  Old regime for seniors, books          ₹12,12,640
 #6  Old regime for seniors, presumptive  not eligible  is tagged opted-out
 
 Working, in ₹            #1         #5
 Profit            51,00,000  51,00,000
 Other income         20,000     20,000
-Deductions                0  -4,00,000
-Taxable income    51,20,000  47,20,000
-Tax on the bands  11,16,000  12,26,000
+Deductions                0  -6,00,000
+Taxable income    51,20,000  45,20,000
+Tax on the bands  11,16,000  11,66,000
 Surcharge          1,11,600          0
 Surcharge relief    -27,600          0
-Cess                 48,000     49,040
-Tax payable       12,48,000  12,75,040
+Cess                 48,000     46,640
+Tax payable       12,48,000  12,12,640
 
 #1 profit: 3,20,00,000 turnover - 2,40,00,000 goods - 29,00,000 expenses
 #1 bands:  5% of 4,00,000 + 10% of 4,00,000 + 15% of 4,00,000 + 20% of 4,00,000 + 25% of 4,00,000 + 30% of 27,20,000
 #5 profit: 3,20,00,000 turnover - 2,40,00,000 goods - 29,00,000 expenses
-#5 bands:  5% of 2,00,000 + 20% of 5,00,000 + 30% of 37,20,000
+#5 bands:  5% of 2,00,000 + 20% of 5,00,000 + 30% of 35,20,000
+
+Year-end outcomes: the tax in ₹, and the scheme to use
+Turnover           0% deductions  50% deductions  100% deductions  150% deductions  200% deductions
+1,60,00,000  -50%           0 #1            0 #1             0 #1             0 #1             0 #1
+1,92,00,000  -40%    1,91,360 #1     1,91,360 #1      1,91,360 #1      1,83,040 #5      1,51,840 #5
+2,24,00,000  -30%    4,11,840 #1     4,11,840 #1      4,11,840 #1      4,11,840 #1      4,01,440 #5
+2,56,00,000  -20%    6,61,440 #1     6,61,440 #1      6,61,440 #1      6,61,440 #1      6,51,040 #5
+2,88,00,000  -10%    9,11,040 #1     9,11,040 #1      9,11,040 #1      9,11,040 #1      9,00,640 #5
+3,20,00,000   +0%   12,48,000 #1    12,48,000 #1     12,12,640 #5     11,81,440 #5     11,50,240 #5
+3,52,00,000  +10%   15,51,260 #1    15,51,260 #1     15,51,260 #1     15,51,260 #1     14,87,200 #5
+3,84,00,000  +20%   18,25,820 #1    18,25,820 #1     18,25,820 #1     18,25,820 #1     18,14,380 #5
+4,16,00,000  +30%   21,00,380 #1    21,00,380 #1     21,00,380 #1     21,00,380 #1     20,88,940 #5
+4,48,00,000  +40%   23,74,940 #1    23,74,940 #1     23,74,940 #1     23,74,940 #1     23,63,500 #5
+4,80,00,000  +50%   26,49,500 #1    26,49,500 #1     26,49,500 #1     26,49,500 #1     26,38,060 #5
+#5 is the advice in 13 of these 55. Where it can be used, it costs at most ₹2,63,120 more than the best.
 

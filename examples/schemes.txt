@@ -2,7 +2,7 @@
 # check it against the law before you advise anyone.
 
 tags: resident; senior; opted-out
-deductions: 80C; 80D; home loan
+deductions: 80C; 80D; home loan; donations
 
 scheme: New regime, books
   requires: resident
@@ -24,7 +24,7 @@ scheme: Old regime, books
   requires: resident
   excludes: senior
   profit: books
-  allows: 80C up to 1,50,000; 80D up to 25,000; home loan up to 2,00,000
+  allows: 80C up to 1,50,000; 80D up to 25,000; home loan up to 2,00,000; donations
   bands: 5% above 2,50,000; 20% above 5,00,000; 30% above 10,00,000
   rebate: 12,500 if income is at most 5,00,000
   surcharge: 10% above 50,00,000; 15% above 1,00,00,000; 25% above 2,00,00,000; 37% above 5,00,00,000; with relief
@@ -42,7 +42,7 @@ scheme: Old regime for seniors, books
   like: Old regime, books
   requires: resident; senior
   excludes: none
-  allows: 80C up to 1,50,000; 80D up to 50,000; home loan up to 2,00,000
+  allows: 80C up to 1,50,000; 80D up to 50,000; home loan up to 2,00,000; donations
   bands: 5% above 3,00,000; 20% above 5,00,000; 30% above 10,00,000
 
 scheme: Old regime for seniors, presumptive

@@ -10,6 +10,12 @@ pub type Comparison {
   pub readonly advice: Size?,      // the position of the scheme to use
 }
 
+// Returns the advised scheme and its tax.
+pub fn Comparison.best(self) -> (Size, Int)? {
+  scheme = try @advice
+  (scheme, @taxes[scheme] else panic("the advised scheme is eligible"))
+}
+
 // `payable` has the tax under each scheme. It's ignored where the client isn't eligible.
 pub fn compare(schemes: [Scheme], client: Client, turnover: Figure, payable: [Int]) -> Comparison {
   require payable.size == schemes.size

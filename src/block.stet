@@ -39,6 +39,36 @@ pub fn Block.set_lane(edit self, lane: Size, figures: Figures) {
   for head, claimed in figures.deductions { @deductions[head][lane] = F64(claimed) }
 }
 
+// Does what `entered.with_turnover` does, with a turnover for each lane.
+pub simd fn Block.set_turnovers(edit self, entered: Figures, turnovers: Row) {
+  if entered.turnover == 0 { return }
+  @turnover = turnovers
+  @cash_receipts = shares(F64(entered.cash_receipts), turnovers, F64(entered.turnover))
+  @cost_of_goods = shares(F64(entered.cost_of_goods), turnovers, F64(entered.turnover))
+}
+
+// Returns amount * part / total for each part, rounded down. The product can pass 2^53, so the
+// estimate may be off by one. Fused multiply-adds give its exact remainder, which corrects it.
+inline fn shares(amount: F64, parts: Row, total: F64) -> Row {
+  ratio = amount / total
+  var quotients = [0.0; lanes]
+  for k in 0..lanes {
+    estimate = (parts[k] * ratio).floor()
+    product = estimate * total
+    lost_from_product = estimate.mul_add(total, -product)
+    remainder = amount.mul_add(parts[k], -product) - lost_from_product
+    quotients[k] = if remainder < 0.0 {
+      estimate - 1.0
+    } else if remainder >= total {
+      estimate + 1.0
+    } else {
+      estimate
+    }
+  }
+
+  quotients
+}
+
 pub fn whole(amount: F64) -> Int {
   amount.to_int() else panic("a lane holds a number of rupees")
 }

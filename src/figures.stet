@@ -9,3 +9,18 @@ pub data Figures {
   other_income: Figure = 0,
   deductions: List<Figure> = [],  // in the order that the schemes file names them
 } where cash_receipts <= turnover
+
+// Cash receipts and the cost of goods keep their share of the turnover, rounded down.
+pub fn Figures.with_turnover(self, turnover: Figure) -> Figures {
+  require turnover <= 2 * @turnover
+
+  if turnover == @turnover { return self }
+  Figures {
+    ..self,
+    turnover,
+    cash_receipts: @cash_receipts.mul_div(turnover, @turnover, :floor)
+      else panic("it at most doubles"),
+    cost_of_goods: @cost_of_goods.mul_div(turnover, @turnover, :floor)
+      else panic("it at most doubles"),
+  }
+}

@@ -1,4 +1,4 @@
-// twoways SCHEMES CLIENTS
+// twoways SCHEMES CLIENTS [--spread PERCENT]
 //
 // Reads both files, and prints nothing but an error unless all of both is valid.
 import cli
@@ -6,13 +6,20 @@ import io
 import system
 import ./client_file
 import ./input { BadLine }
+import ./outcomes { Spread }
 import ./report
 import ./scheme_file
 
 // Compares each client's income tax under each scheme.
-data Options { schemes: cli.File, clients: cli.File }
+data Options {
+  schemes: cli.File,
+  clients: cli.File,
+  spread: Spread = 50,  // how far turnover may move either way, as a percentage
+}
 
-Options is cli.Cli { schemes as "SCHEMES", clients as "CLIENTS" }
+Options is cli.Cli {
+  schemes as "SCHEMES", clients as "CLIENTS", spread as "--spread PERCENT"
+}
 
 data Failure { exit_code: u8, message: Text }
 
@@ -33,7 +40,7 @@ fn run(options: Options) {
     fail invalid(options.clients, bad)
   }
 
-  io.write_stdout(report.for_clients(book, clients)) catch e {
+  io.write_stdout(report.for_clients(book, clients, options.spread)) catch e {
     fail Failure { exit_code: 3, message: "the report is incomplete: {e}" }
   }
 }

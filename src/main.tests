@@ -63,3 +63,11 @@ test "lost output is reported" with scenarios {
     expect process.wait_for_exit(1m) == 3
   })
 }
+
+test "the spread sets the range of outcomes" with scenarios {
+  with_examples(() => {
+    report = report_on("A,resident,1000,0,0,0,0", "--spread 7")
+    expect report.contains("\n930         -7%") and report.contains("\n1,014     +1.4%")
+    expect run_command("schemes clients --spread {each(0, 101)}").exit_code == 2
+  })
+}

@@ -1,11 +1,13 @@
 // Puts together what each client is told.
 import ./advice
 import ./clients { Client }
+import ./outcome_table
+import ./outcomes { Spread }
 import ./schemes { Rulebook }
 import ./vector_tax { Plan }
 import ./worked_comparison
 
-pub fn for_clients(book: Rulebook, clients: [Client]) -> Text {
+pub fn for_clients(book: Rulebook, clients: [Client], spread: Spread) -> Text {
   plans = book.schemes.map(scheme => Plan(scheme.rules))
   payable = vector_tax.payable_for_each(plans, clients.map(client => client.figures))
 
@@ -14,6 +16,7 @@ pub fn for_clients(book: Rulebook, clients: [Client]) -> Text {
     today = advice.compare(book.schemes, client, client.figures.turnover, payable[i])
     out.add("== {client.name} ==\n")
     worked_comparison.write(edit out, book.schemes, client, today)
+    outcome_table.write(edit out, today, outcomes.calculate(book.schemes, plans, client, spread))
     out.add("\n")
   }
 

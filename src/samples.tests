@@ -1,8 +1,10 @@
 // Rules and figures that several modules' tests share.
 import sim
+import ./clients { Client }
 import ./figures { Figures }
 import ./money { Direction, Rate, Rounding }
 import ./rules { Rebate, Roundings, Rules, Step }
+import ./schemes { Scheme, TurnoverLimit }
 
 pub const lakh = 100_000
 
@@ -86,4 +88,34 @@ pub fn any_figures(most: Int) -> Figures {
     other_income: any_amount(most),
     deductions: [any_amount(most / 4), any_amount(most / 4)],
   }
+}
+
+pub fn any_client(most: Int) -> Client {
+  Client {
+    name: "Any",
+    tags: if Sim.below(2) == 0 { ["a"] } else { [] },
+    figures: any_figures(most),
+  }
+}
+
+// Some schemes are near copies of the first, since close rivals make the advice change most often.
+pub fn any_schemes(most: Int) -> List<Scheme> {
+  first = any_rules(most)
+  List.filled_by(2 + Sim.below(3), i => {
+    other = any_rules(most)
+    Scheme {
+      name: "Scheme {i}",
+      requires: if Sim.below(8) == 0 { ["a"] } else { [] },
+      excludes: if Sim.below(8) == 0 { ["a"] } else { [] },
+      turnover_limits: List.filled_by(sim.one_of([0, 0, 1, 2]), _ => {
+        TurnoverLimit { up_to: any_amount(most), max_cash_share: sim.one_of([5000, 10_000]) }
+      }),
+      rules: match Sim.below(5) {
+        0 => Rules { ..first, profit: other.profit }
+        1 => Rules { ..first, caps: other.caps, rebate: other.rebate }
+        2 => Rules { ..first, round: other.round }
+        else => other
+      },
+    }
+  })
 }

@@ -8,7 +8,7 @@ const opening = "tags: resident\ndeductions: 80C; gifts\nscheme: A\nprofit: book
 
 test "the example's schemes, one of which is like another" {
   book = parse(example.utf8_lossy())
-  rules = Rules { ..new_regime(), caps: [0, 0, 0] }
+  rules = Rules { ..new_regime(), caps: [0, 0, 0, 0] }
   expect book.schemes[0] == Scheme { name: "New regime, books", requires: ["resident"], rules }
   expect book.schemes[1] == Scheme {
     name: "New regime, presumptive",
@@ -23,7 +23,7 @@ test "the example's schemes, one of which is like another" {
 
   expect book.schemes[2].rules.rebate == Rebate { amount: 12_500, income_limit: 500_000 }
   expect book.schemes[4].excludes.is_empty()
-  expect book.schemes[4].rules.caps == [150_000, 50_000, 200_000]
+  expect book.schemes[4].rules.caps == [150_000, 50_000, 200_000, max_figure]
 }
 
 test "each rounding goes to its own step" {

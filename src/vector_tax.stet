@@ -184,9 +184,14 @@ pub fn payable_for_each(plans: [Plan], all: [Figures]) -> List<List<Int>> {
   for group in all.chunks(lanes) {
     var figures = Block.repeating(group[0])
     for lane, each in group { figures.set_lane(lane, each) }
-    rows = plans.map(plan => plan.payable(figures))
-    for lane in 0..group.size { payable.push(rows.map(row => block.whole(row[lane]))) }
+    payable.append(payable_by_lane(plans, figures, group.size))
   }
 
   payable
+}
+
+// Returns, for each of the first lanes, the tax payable under each plan.
+pub fn payable_by_lane(plans: [Plan], figures: Block, lane_count: Size) -> List<List<Int>> {
+  rows = plans.map(plan => plan.payable(figures))
+  List.filled_by(lane_count, lane => rows.map(row => block.whole(row[lane])))
 }

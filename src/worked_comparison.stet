@@ -66,8 +66,8 @@ pub fn write(edit out: Text, schemes: [Scheme], client: Client, today: Compariso
 }
 
 fn advice_line(schemes: [Scheme], today: Comparison) -> Text {
-  best = today.advice else return "Advice: none, as this client can't use any of the schemes."
-  lowest = today.taxes[best] else panic("the advised scheme is eligible")
+  (best, lowest) =
+    today.best() else return "Advice: none, as this client can't use any of the schemes."
   opening = "Advice: {label(best)} {schemes[best].name}, with tax of {rupees(lowest)}."
 
   var rivals = List<(Int, Size)>()

@@ -1,0 +1,39 @@
+import arrays
+import sim
+import ./money { Entered, max_entered }
+
+fn expect_plain_shares(entered: Figures, turnovers: [Int; lanes]) {
+  var moved = Block.repeating(entered), expected = Block.repeating(entered)
+  moved.set_turnovers(entered, arrays.map(turnovers, turnover => F64(turnover)))
+  for lane, turnover in turnovers { expected.set_lane(lane, entered.with_turnover(turnover)) }
+  expect moved == expected
+}
+
+test "shares of turnover match the plain ones" (
+  turnover: Entered,
+  cash: Entered,
+  cost_of_goods: Entered,
+) {
+  entered = Figures { turnover, cash_receipts: min(cash, turnover), cost_of_goods }
+  var turnovers = [0; lanes]
+  for k in 0..lanes {
+    turnovers[k] = if k <= 6 { turnover * k / 3 } else { Sim.below(2 * turnover + 1) }
+  }
+
+  expect_plain_shares(entered, turnovers)
+}
+
+// These quotients are within 10^-8 of a whole number, on one side or the other.
+test "shares are exact where the product is too large for a lane" {
+  turnover = max_entered - each(1, 7, 33)
+  entered = Figures { turnover, cash_receipts: turnover - 1, cost_of_goods: turnover + 1 }
+  var turnovers = [0; lanes]
+  start = each(turnover - 8, 2 * turnover - 15)
+  for k in 0..lanes { turnovers[k] = start + k }
+  expect_plain_shares(entered, turnovers)
+}
+
+// In floats, 49 * (1 / 49) is just under 1.
+test "a share that's a whole number isn't rounded down" {
+  expect_plain_shares(Figures { turnover: 49, cash_receipts: 1 }, [49; lanes])
+}
