@@ -24,3 +24,24 @@ pub fn Figures.with_turnover(self, turnover: Figure) -> Figures {
       else panic("it at most doubles"),
   }
 }
+
+// A figure that can be moved, to see where the advice changes.
+pub type Lever = turnover | deduction(Size)
+
+pub fn Figures.value_of(self, lever: Lever) -> Figure {
+  match lever {
+    :turnover => @turnover
+    :deduction(head) => @deductions[head]
+  }
+}
+
+pub fn Figures.moved(self, lever: Lever, value: Figure) -> Figures {
+  match lever {
+    :turnover => @with_turnover(value)
+    :deduction(head) => {
+      var changed = self
+      changed.deductions[head] = value
+      changed
+    }
+  }
+}

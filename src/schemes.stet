@@ -46,6 +46,15 @@ pub fn Scheme.refusal(self, client: Client, turnover: Figure) -> Refusal? {
   if turnover > limit { :turnover_above(limit) } else { none }
 }
 
+// Returns the highest turnover at which the client can use this scheme, or none if they never can.
+pub fn Scheme.ceiling(self, client: Client) -> Figure? {
+  claim every turnover: Figure {
+    is_eligible(self, client, turnover) == (result is some(highest) and turnover <= highest)
+  }
+
+  if @refusal(client, 0) is none { @turnover_limit(client) } else { none }
+}
+
 // Returns the highest limit that's open to the client.
 fn Scheme.turnover_limit(self, client: Client) -> Figure? {
   if @turnover_limits.is_empty() { return max_figure }

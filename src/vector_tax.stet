@@ -30,11 +30,11 @@ inline fn Rounder.of_exact(self, exact: F64) -> F64 {
 inline fn Rounder.of_rupees(self, amount: F64) -> F64 { @of_exact(amount * F64(full_rate)) }
 
 // These are one instruction each, as they have no rule for a NaN.
-inline fn lesser(a: F64, b: F64) -> F64 {
+pub inline fn lesser(a: F64, b: F64) -> F64 {
   if a < b { a } else { b }
 }
 
-inline fn greater(a: F64, b: F64) -> F64 {
+pub inline fn greater(a: F64, b: F64) -> F64 {
   if a > b { a } else { b }
 }
 

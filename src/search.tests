@@ -1,0 +1,75 @@
+import ./advice
+import ./money { max_entered }
+import ./rules { Rebate, Rules, Step }
+import ./samples { any_client, any_schemes }
+import ./schemes { TurnoverLimit }
+
+fn advice_at(schemes: [Scheme], client: Client, lever: Lever, value: Figure) -> Size? {
+  advice.compare_plainly(schemes, client, client.figures.moved(lever, value)).advice
+}
+
+fn found(schemes: [Scheme], client: Client, lever: Lever, end: Figure) -> Figure? {
+  today = advice.compare_plainly(schemes, client, client.figures).advice
+  first_change(schemes, schemes.map(scheme => Plan(scheme.rules)), client, today, lever, end)
+}
+
+// The model tries every rupee in turn.
+fn walked(schemes: [Scheme], client: Client, lever: Lever, end: Figure) -> Figure? {
+  var value: Int = client.figures.value_of(lever)
+  today = advice_at(schemes, client, lever, value)
+  while value != end {
+    value += (end - value).sign()
+    if advice_at(schemes, client, lever, value) != today { return value }
+  }
+
+  none
+}
+
+test "the search finds what trying every rupee finds" (_seed: u32) {
+  schemes = any_schemes(600)
+  client = any_client(600)
+  for lever in [Lever.turnover, :deduction(0), :deduction(1)] {
+    for end in [0, if lever is :turnover { 2 * client.figures.turnover } else { 600 }] {
+      expect found(schemes, client, lever, end) == walked(schemes, client, lever, end)
+    }
+  }
+}
+
+fn flat(rate: u16) -> Rules { Rules { bands: [Step { above: 0, rate }] } }
+
+fn shop(turnover: Figure) -> Client { Client { name: "Shop", figures: Figures { turnover } } }
+
+test "a rival that's better for a single rupee is found from far away" {
+  // The rival always costs 100. The usual scheme reaches 101 just at the rival's turnover limit.
+  edge = 1_234_567_891
+  rival = Scheme {
+    name: "Rival",
+    turnover_limits: [TurnoverLimit { up_to: edge }],
+    rules: Rules { bands: [Step { above: 0, rate: 10_000 }, Step { above: 100, rate: 0 }] },
+  }
+
+  usual = Scheme {
+    name: "Usual",
+    rules: Rules { bands: [Step { above: edge - 101, rate: 10_000 }] },
+  }
+
+  expect found([usual, rival], shop(700_000_000), :turnover, 1_400_000_000) == edge
+  expect found([usual, rival], shop(max_entered), :turnover, 0) == edge
+  expect found([usual, rival], shop(max_entered), :turnover, edge + 1) is none
+}
+
+test "a rebate's cliff is found to the rupee" {
+  rebate = Rebate { amount: 1_000_000, income_limit: 500_000 }
+  schemes = [
+    Scheme { name: "Rebate", rules: Rules { ..flat(2000), rebate } },
+    Scheme { name: "Flat", rules: flat(1000) },
+  ]
+  expect found(schemes, shop(400_000), :turnover, 800_000) == 500_001
+  expect found(schemes, shop(900_000), :turnover, 0) == 500_000
+}
+
+test "the only scheme opening or closing is a change" {
+  schemes = [Scheme { name: "Small", turnover_limits: [TurnoverLimit { up_to: 5000 }] }]
+  expect found(schemes, shop(4000), :turnover, 8000) == 5001
+  expect found(schemes, shop(9000), :turnover, 0) == 5000
+}
