@@ -26,6 +26,22 @@ Tax payable          99,840     78,000   1,99,680   1,56,000
 #4 profit: 8% of 90,00,000 cash + 6% of 90,00,000 digital
 #4 bands:  5% of 2,50,000 + 20% of 5,00,000 + 30% of 1,25,000
 
+How far each figure can move, by itself, before the advice changes
+Turnover, now ₹1,80,00,000: the advice holds from ₹1,64,00,027 to ₹2,00,00,000.
+  After a fall of ₹15,99,974, use #1, which costs the same and is listed first.
+    At ₹1,64,00,027: #2 costs ₹0, #1 costs ₹10
+    At ₹1,64,00,026: #2 costs ₹0, #1 costs ₹0
+  After a rise of ₹20,00,001, use #1.
+    At ₹2,00,00,000: #2 costs ₹99,840, #1 costs ₹1,53,920
+    At ₹2,00,00,001: #2 can't be used, #1 costs ₹1,53,920
+80C, now ₹1,50,000: no amount changes the advice.
+80D, now ₹25,000: no amount changes the advice.
+home loan, now ₹0: no amount changes the advice.
+donations, now ₹0: the advice holds from ₹0 to ₹3,12,525.
+  After a rise of ₹3,12,526, use #4.
+    At ₹3,12,525: #2 costs ₹78,000, #4 costs ₹78,000
+    At ₹3,12,526: #2 costs ₹78,000, #4 costs ₹77,990
+
 Year-end outcomes: the tax in ₹, and the scheme to use
 Turnover           0% deductions  50% deductions  100% deductions  150% deductions  200% deductions
 90,00,000    -50%           0 #1            0 #1             0 #1             0 #1             0 #1
@@ -68,6 +84,22 @@ Tax payable        4,05,600   1,51,840   5,60,040   2,57,400
 #4 profit: 8% of 10,00,000 cash + 6% of 2,75,00,000 digital
 #4 bands:  5% of 2,50,000 + 20% of 5,00,000 + 30% of 4,50,000
 
+How far each figure can move, by itself, before the advice changes
+Turnover, now ₹2,85,00,000: the advice holds from ₹1,85,58,167 to ₹3,00,00,000.
+  After a fall of ₹99,41,834, use #1, which costs the same and is listed first.
+    At ₹1,85,58,167: #2 costs ₹0, #1 costs ₹10
+    At ₹1,85,58,166: #2 costs ₹0, #1 costs ₹0
+  After a rise of ₹15,00,001, use #1.
+    At ₹3,00,00,000: #2 costs ₹1,70,780, #1 costs ₹4,76,210
+    At ₹3,00,00,001: #2 can't be used, #1 costs ₹4,76,210
+80C, now ₹1,00,000: no amount changes the advice.
+80D, now ₹0: no amount changes the advice.
+home loan, now ₹1,80,000: no amount changes the advice.
+donations, now ₹0: the advice holds from ₹0 to ₹3,38,355.
+  After a rise of ₹3,38,356, use #4.
+    At ₹3,38,355: #2 costs ₹1,51,840, #4 costs ₹1,51,840
+    At ₹3,38,356: #2 costs ₹1,51,840, #4 costs ₹1,51,830
+
 Year-end outcomes: the tax in ₹, and the scheme to use
 Turnover           0% deductions  50% deductions  100% deductions  150% deductions  200% deductions
 1,42,50,000  -50%           0 #1            0 #1             0 #1             0 #1             0 #1
@@ -108,6 +140,28 @@ Tax payable       12,48,000  12,12,640
 #1 bands:  5% of 4,00,000 + 10% of 4,00,000 + 15% of 4,00,000 + 20% of 4,00,000 + 25% of 4,00,000 + 30% of 27,20,000
 #5 profit: 3,20,00,000 turnover - 2,40,00,000 goods - 29,00,000 expenses
 #5 bands:  5% of 2,00,000 + 20% of 5,00,000 + 30% of 35,20,000
+
+How far each figure can move, by itself, before the advice changes
+Turnover, now ₹3,20,00,000: the advice holds from ₹3,18,05,737 to ₹3,43,73,696.
+  After a fall of ₹1,94,264, use #1, which costs the same and is listed first.
+    At ₹3,18,05,737: #5 costs ₹11,97,490, #1 costs ₹11,97,500
+    At ₹3,18,05,736: #5 costs ₹11,97,490, #1 costs ₹11,97,490
+  After a rise of ₹23,73,697, use #1, which costs the same and is listed first.
+    At ₹3,43,73,696: #5 costs ₹14,80,360, #1 costs ₹14,80,370
+    At ₹3,43,73,697: #5 costs ₹14,80,370, #1 costs ₹14,80,370
+80C, now ₹1,50,000: the advice holds from ₹36,686 up.
+  After a fall of ₹1,13,315, use #1, which costs the same and is listed first.
+    At ₹36,686: #5 costs ₹12,47,990, #1 costs ₹12,48,000
+    At ₹36,685: #5 costs ₹12,48,000, #1 costs ₹12,48,000
+80D, now ₹50,000: no amount changes the advice.
+home loan, now ₹2,00,000: the advice holds from ₹86,686 up.
+  After a fall of ₹1,13,315, use #1, which costs the same and is listed first.
+    At ₹86,686: #5 costs ₹12,47,990, #1 costs ₹12,48,000
+    At ₹86,685: #5 costs ₹12,48,000, #1 costs ₹12,48,000
+donations, now ₹2,00,000: the advice holds from ₹86,686 up.
+  After a fall of ₹1,13,315, use #1, which costs the same and is listed first.
+    At ₹86,686: #5 costs ₹12,47,990, #1 costs ₹12,48,000
+    At ₹86,685: #5 costs ₹12,48,000, #1 costs ₹12,48,000
 
 Year-end outcomes: the tax in ₹, and the scheme to use
 Turnover           0% deductions  50% deductions  100% deductions  150% deductions  200% deductions

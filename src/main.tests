@@ -71,3 +71,28 @@ test "the spread sets the range of outcomes" with scenarios {
     expect run_command("schemes clients --spread {each(0, 101)}").exit_code == 2
   })
 }
+
+test "the note says when the only scheme closes or opens" with scenarios {
+  with_examples(() => {
+    write_file("schemes", "scheme: Small\nturnover limit: 120\nprofit: books\nbands: 10% above 0")
+    expect report_on("A,,100,0,0,0,0").contains("""
+      Turnover, now ₹100: the advice holds from ₹50 to ₹120.
+        The search stopped at ₹50, the end of the spread.
+        After a rise of ₹21, no scheme can be used.
+          At ₹120: #1 costs ₹12
+          At ₹121: #1 can't be used
+      """)
+    expect report_on("A,,200,0,0,0,0").contains("""
+        After a fall of ₹80, use #1.
+          At ₹121: #1 can't be used
+          At ₹120: #1 costs ₹12
+      """)
+  })
+}
+
+test "a client with no turnover has none to move" with scenarios {
+  with_examples(() => {
+    expect report_on("A,resident,0,0,500,0,900")
+      .contains("Turnover, now ₹0: the advice holds from ₹0 to ₹0.\n")
+  })
+}

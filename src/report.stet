@@ -1,6 +1,7 @@
 // Puts together what each client is told.
 import ./advice
 import ./clients { Client }
+import ./headroom_note
 import ./outcome_table
 import ./outcomes { Spread }
 import ./schemes { Rulebook }
@@ -16,6 +17,7 @@ pub fn for_clients(book: Rulebook, clients: [Client], spread: Spread) -> Text {
     today = advice.compare(book.schemes, client, client.figures.turnover, payable[i])
     out.add("== {client.name} ==\n")
     worked_comparison.write(edit out, book.schemes, client, today)
+    headroom_note.write(edit out, book, plans, client, today, spread)
     outcome_table.write(edit out, today, outcomes.calculate(book.schemes, plans, client, spread))
     out.add("\n")
   }
