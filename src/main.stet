@@ -40,7 +40,7 @@ fn run(options: Options) {
     fail invalid(options.clients, bad)
   }
 
-  io.write_stdout(report.for_clients(book, clients, options.spread)) catch e {
+  report.write(book, clients, options.spread, text => io.write_stdout(text)) catch e {
     fail Failure { exit_code: 3, message: "the report is incomplete: {e}" }
   }
 }

@@ -1,0 +1,36 @@
+#!/bin/sh
+# Runs the built program, $PROGRAM, on many clients and on the largest figures. The other tests run
+# vector code a lane at a time. Here the real instructions run, and the program itself checks each
+# client's amounts and each switching point against the plain calculation.
+set -e
+schemes=$(dirname "$0")/../examples/schemes.txt
+header='name,tags,turnover,cash receipts,cost of goods,expenses,other income'
+
+awk -v header="$header" 'BEGIN {
+  srand(1)
+  print header ",80C,80D,home loan,donations"
+  split("resident,resident;senior,resident;opted-out", tags, ",")
+  for (i = 1; i <= 20000; i++) {
+    turnover = int(rand() * 40000000)
+    printf "Shop %d,%s,%d,%d,%d,%d,%d,%d,%d,%d,%d\n", i, tags[i % 3 + 1], turnover,
+      turnover * rand() * rand(), turnover * (0.7 + rand() * 0.25), rand() * 1500000,
+      rand() * 300000, rand() * 200000, rand() * 60000, rand() * 250000, rand() * 100000
+  }
+}' > many.csv
+"$PROGRAM" "$schemes" many.csv > report
+
+# Every client is there once, in order.
+sed -n 's/^== Shop \(.*\) ==$/\1/p' report > reported
+seq 20000 | diff - reported
+
+# A client's report doesn't depend on their lane or their batch.
+{ head -n 1 many.csv; tail -n 1 many.csv; } > last.csv
+"$PROGRAM" "$schemes" last.csv > alone
+sed -n '/^== Shop 20000 ==$/,$p' report | diff alone -
+
+most=10000000000
+printf '%s\n' "$header,donations" "Largest,resident,$most,$most,0,0,$most,0" > largest.csv
+"$PROGRAM" "$schemes" largest.csv --spread 100 > report
+
+# Under #1, the bands come to 3,00,000 + 30% of 19,99,76,00,000. Surcharge adds 25%, and cess 4%.
+grep -q '^Advice: #1 .* with tax of ₹7,79,94,54,000\.' report
