@@ -1,5 +1,6 @@
 // The plain calculation: one client under one scheme, in whole numbers. It defines every amount.
 import ./figures { Figures }
+import ./formula
 import ./rules { Bands, Rules }
 
 // Each line of the calculation, in rupees.
@@ -18,6 +19,9 @@ pub data Working {
 
 pub fn work_out(rules: Rules, figures: Figures) -> Working {
   require rules.caps.size == figures.deductions.size
+
+  claim result.income == formula.taxable_income(rules, figures)
+  claim result.payable == formula.payable(rules, result.income)
 
   profit = business_profit(rules, figures)
   gross_income = max(profit + figures.other_income, 0)
@@ -45,6 +49,8 @@ pub fn work_out(rules: Rules, figures: Figures) -> Working {
 
 // A loss isn't rounded.
 fn business_profit(rules: Rules, figures: Figures) -> Int {
+  claim result == formula.profit(rules, figures)
+
   match rules.profit {
     :books => {
       profit = figures.turnover - figures.cost_of_goods - figures.expenses
@@ -60,8 +66,15 @@ fn business_profit(rules: Rules, figures: Figures) -> Int {
 fn allowed_deductions(rules: Rules, figures: Figures) -> Int {
   require rules.caps.size == figures.deductions.size
 
+  claim result == formula.allowed(rules, figures, rules.caps.size)
+
   var total = 0
-  for head, claimed in figures.deductions { total += min(claimed, rules.caps[head]) }
+  for head, claimed in figures.deductions {
+    invariant total == formula.allowed(rules, figures, head)
+
+    total += min(claimed, rules.caps[head])
+  }
+
   total
 }
 
@@ -73,8 +86,15 @@ pub fn income_in_band(bands: Bands, band: Size, income: Int) -> Int {
 }
 
 fn tax_on_bands(rules: Rules, income: Int) -> Int {
+  claim result == formula.on_bands(rules, income)
+
   var exact = 0
-  for i, band in rules.bands { exact += income_in_band(rules.bands, i, income) * band.rate }
+  for i, band in rules.bands {
+    invariant exact == formula.exact_on_bands(rules.bands, income, i)
+
+    exact += income_in_band(rules.bands, i, income) * band.rate
+  }
+
   rules.round.band_tax.of_exact(exact)
 }
 
@@ -85,6 +105,8 @@ pub fn after_rebate(rules: Rules, income: Int) -> Int {
 
 // Relief holds the tax down to the tax at the threshold, plus the income above the threshold.
 fn after_rebate_relief(rules: Rules, income: Int) -> Int {
+  claim result == formula.rebated(rules, income)
+
   tax = after_rebate(rules, income)
   limit = rules.rebate.income_limit
   if not rules.rebate.has_relief or income <= limit { return tax }
@@ -92,16 +114,28 @@ fn after_rebate_relief(rules: Rules, income: Int) -> Int {
 }
 
 pub fn after_surcharge(rules: Rules, income: Int) -> Int {
+  claim result == formula.surcharged(rules, income)
+
+  var rate = 0
+  for i, step in rules.surcharges {
+    invariant rate == formula.surcharge_rate(rules.surcharges, income, i)
+
+    if income > step.above { rate = step.rate }
+  }
+
   tax = after_rebate_relief(rules, income)
-  step = rules.surcharges.last_where(each => income > each.above) else return tax
-  tax + rules.round.surcharge.of_exact(tax * step.rate)
+  tax + rules.round.surcharge.of_exact(tax * rate)
 }
 
 // Every threshold that's been passed counts, since the tax at one may itself have had relief.
 fn after_surcharge_relief(rules: Rules, income: Int) -> Int {
+  claim result == formula.before_cess(rules, income)
+
   var tax = after_surcharge(rules, income)
   if not rules.has_surcharge_relief { return tax }
-  for step in rules.surcharges {
+  for i, step in rules.surcharges {
+    invariant tax == formula.relieved(rules, income, i)
+
     if income > step.above {
       tax = min(tax, after_surcharge(rules, step.above) + income - step.above)
     }

@@ -1,0 +1,90 @@
+// The tax as a formula in exact arithmetic, for proofs. tax.stet is proved to follow it.
+//
+// A function that takes a `count` covers only that many of the first bands, surcharges or
+// deductions, so that a proof can add them one at a time.
+import ./figures { Figures }
+import ./money { Rounding }
+import ./rules { Rules, Step }
+
+// `exact` is in 10,000ths of a rupee.
+pub spec fn rounded(rounding: Rounding, exact: Int) -> Int {
+  step = rounding.unit * 10_000
+  match rounding.direction {
+    :nearest => (exact + step / 2) / step * rounding.unit
+    :down => exact / step * rounding.unit
+    :up => (exact + step - 1) / step * rounding.unit
+  }
+}
+
+pub spec fn profit(rules: Rules, figures: Figures) -> Int {
+  in_books = figures.turnover - figures.cost_of_goods - figures.expenses
+  cash = figures.cash_receipts
+  match rules.profit {
+    :books => if in_books < 0 { in_books } else { rounded(rules.round.profit, in_books * 10_000) }
+    :presumed(on_cash, on_digital) =>
+      rounded(rules.round.profit, cash * on_cash + (figures.turnover - cash) * on_digital)
+  }
+}
+
+pub spec fn allowed(rules: Rules, figures: Figures, count: Int) -> Int {
+  claim result >= 0
+
+  if count <= 0 or count > rules.caps.size or count > figures.deductions.size { return 0 }
+  allowed(rules, figures, count - 1) + min(figures.deductions[count - 1], rules.caps[count - 1])
+}
+
+pub spec fn taxable_income(rules: Rules, figures: Figures) -> Int {
+  left = profit(rules, figures) + figures.other_income - allowed(rules, figures, rules.caps.size)
+  rounded(rules.round.income, max(left, 0) * 10_000)
+}
+
+pub spec fn exact_on_bands(bands: [Step], income: Int, count: Int) -> Int {
+  claim result >= 0
+
+  if count <= 0 or count > bands.size { return 0 }
+  top = if count < bands.size { min(income, bands[count].above) } else { income }
+  band = bands[count - 1]
+  exact_on_bands(bands, income, count - 1) + max(top - band.above, 0) * band.rate
+}
+
+pub spec fn on_bands(rules: Rules, income: Int) -> Int {
+  rounded(rules.round.band_tax, exact_on_bands(rules.bands, income, rules.bands.size))
+}
+
+pub spec fn rebated(rules: Rules, income: Int) -> Int {
+  rebate = rules.rebate
+  tax = on_bands(rules, income)
+  if income <= rebate.income_limit { return max(tax - rebate.amount, 0) }
+  if not rebate.has_relief { return tax }
+  at_limit = max(on_bands(rules, rebate.income_limit) - rebate.amount, 0)
+  min(tax, at_limit + income - rebate.income_limit)
+}
+
+pub spec fn surcharge_rate(steps: [Step], income: Int, count: Int) -> Int {
+  claim result >= 0
+
+  if count <= 0 or count > steps.size { return 0 }
+  step = steps[count - 1]
+  if income > step.above { step.rate } else { surcharge_rate(steps, income, count - 1) }
+}
+
+pub spec fn surcharged(rules: Rules, income: Int) -> Int {
+  rate = surcharge_rate(rules.surcharges, income, rules.surcharges.size)
+  rebated(rules, income) + rounded(rules.round.surcharge, rebated(rules, income) * rate)
+}
+
+pub spec fn relieved(rules: Rules, income: Int, count: Int) -> Int {
+  if count <= 0 or count > rules.surcharges.size { return surcharged(rules, income) }
+  threshold = rules.surcharges[count - 1].above
+  tax = relieved(rules, income, count - 1)
+  if income > threshold { min(tax, surcharged(rules, threshold) + income - threshold) } else { tax }
+}
+
+pub spec fn before_cess(rules: Rules, income: Int) -> Int {
+  relieved(rules, income, if rules.has_surcharge_relief { rules.surcharges.size } else { 0 })
+}
+
+pub spec fn payable(rules: Rules, income: Int) -> Int {
+  tax = before_cess(rules, income)
+  rounded(rules.round.payable, (tax + rounded(rules.round.cess, tax * rules.cess)) * 10_000)
+}
