@@ -10,9 +10,21 @@ pub data Figures {
   deductions: List<Figure> = [],  // in the order that the schemes file names them
 } where cash_receipts <= turnover
 
+pub spec fn Figures.is_scaled_from(self, entered: Figures) -> Bool {
+  entered.turnover > 0
+    and @cash_receipts == entered.cash_receipts * @turnover / entered.turnover
+    and @cost_of_goods == entered.cost_of_goods * @turnover / entered.turnover
+    and @expenses == entered.expenses
+    and @other_income == entered.other_income
+    and @deductions == entered.deductions
+}
+
 // Cash receipts and the cost of goods keep their share of the turnover, rounded down.
 pub fn Figures.with_turnover(self, turnover: Figure) -> Figures {
   require turnover <= 2 * @turnover
+
+  claim result.turnover == turnover
+  claim if @turnover > 0 { result.is_scaled_from(self) } else { result == self }
 
   if turnover == @turnover { return self }
   Figures {

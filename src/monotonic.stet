@@ -1,0 +1,212 @@
+// Proofs that as one figure moves, a scheme's tax only moves one way. The search relies on that to
+// pass over stretches without trying each rupee.
+import ./figures { Figures }
+import ./formula {
+  allowed, before_cess, exact_on_bands, on_bands, payable, profit, rebated, relieved, rounded,
+  surcharge_rate, surcharged, taxable_income,
+}
+import ./money { Figure, Rounding }
+import ./rules { Rules, Step, Surcharges }
+
+spec fn tax_on(rules: Rules, figures: Figures) -> Int {
+  payable(rules, taxable_income(rules, figures))
+}
+
+// However a scheme is set up, nobody is paid to be taxed, or pays less for having earned more.
+pub proof fn tax_rises_with_income(rules: Rules, low: Int, high: Int) {
+  require low <= high
+
+  claim 0 <= payable(rules, low) <= payable(rules, high)
+
+  relief_keeps_order(
+    rules,
+    low,
+    high,
+    if rules.has_surcharge_relief { rules.surcharges.size } else { 0 },
+  )
+  less = before_cess(rules, low)
+  more = before_cess(rules, high)
+  rounding_keeps_order(rules.round.cess, less * rules.cess, more * rules.cess)
+  rounding_keeps_order(
+    rules.round.payable,
+    (less + rounded(rules.round.cess, less * rules.cess)) * 10_000,
+    (more + rounded(rules.round.cess, more * rules.cess)) * 10_000,
+  )
+}
+
+// Claiming more of a deduction never raises the tax.
+pub proof fn tax_falls_with_deductions(rules: Rules, less: Figures, more: Figures) {
+  require more == Figures { ..less, deductions: more.deductions }
+  require less.deductions.size == more.deductions.size
+  require every head, claimed in less.deductions { claimed <= more.deductions[head] }
+
+  claim tax_on(rules, more) <= tax_on(rules, less)
+
+  allowed_keeps_order(rules, less, more, rules.caps.size)
+  tax_follows_net_income(rules, more, less)
+}
+
+// More turnover never lowers the tax, unless the books show goods that are sold at a loss, and
+// then it never raises it.
+pub proof fn tax_moves_one_way_with_turnover(
+  rules: Rules,
+  entered: Figures,
+  low: Figures,
+  high: Figures,
+) {
+  require low.turnover <= high.turnover
+  require low.is_scaled_from(entered), high.is_scaled_from(entered)
+
+  claim if rules.profit is :books and entered.cost_of_goods > entered.turnover {
+    tax_on(rules, high) <= tax_on(rules, low)
+  } else {
+    tax_on(rules, low) <= tax_on(rules, high)
+  }
+
+  allowed_keeps_order(rules, low, high, rules.caps.size)
+  allowed_keeps_order(rules, high, low, rules.caps.size)
+  share_keeps_pace(entered.cost_of_goods, entered.turnover, low.turnover, high.turnover)
+  share_keeps_pace(entered.cash_receipts, entered.turnover, low.turnover, high.turnover)
+  if rules.profit is :books and entered.cost_of_goods > entered.turnover {
+    profit_keeps_order(rules, high, low)
+    tax_follows_net_income(rules, high, low)
+  } else {
+    profit_keeps_order(rules, low, high)
+    tax_follows_net_income(rules, low, high)
+  }
+}
+
+proof fn share_keeps_pace(amount: Int, total: Int, low: Int, high: Int) {
+  require 0 <= amount, 0 < total, 0 <= low <= high
+
+  spec growth = amount * high / total - amount * low / total
+  claim if amount <= total { 0 <= growth <= high - low } else { growth >= high - low }
+}
+
+proof fn profit_keeps_order(rules: Rules, less: Figures, more: Figures) {
+  require less.expenses == more.expenses
+  require if rules.profit is :books {
+    less.turnover - less.cost_of_goods <= more.turnover - more.cost_of_goods
+  } else {
+    less.cash_receipts <= more.cash_receipts
+      and less.turnover - less.cash_receipts <= more.turnover - more.cash_receipts
+  }
+
+  claim profit(rules, less) <= profit(rules, more)
+
+  match rules.profit {
+    :books => rounding_keeps_order(
+      rules.round.profit,
+      max(less.turnover - less.cost_of_goods - less.expenses, 0) * 10_000,
+      max(more.turnover - more.cost_of_goods - more.expenses, 0) * 10_000,
+    )
+    :presumed(on_cash, on_digital) => rounding_keeps_order(
+      rules.round.profit,
+      less.cash_receipts * on_cash + (less.turnover - less.cash_receipts) * on_digital,
+      more.cash_receipts * on_cash + (more.turnover - more.cash_receipts) * on_digital,
+    )
+  }
+}
+
+spec fn net_income(rules: Rules, figures: Figures) -> Int {
+  max(profit(rules, figures) + figures.other_income - allowed(rules, figures, rules.caps.size), 0)
+}
+
+proof fn tax_follows_net_income(rules: Rules, less: Figures, more: Figures) {
+  require net_income(rules, less) <= net_income(rules, more)
+
+  claim tax_on(rules, less) <= tax_on(rules, more)
+
+  rounding_keeps_order(
+    rules.round.income,
+    net_income(rules, less) * 10_000,
+    net_income(rules, more) * 10_000,
+  )
+  tax_rises_with_income(rules, taxable_income(rules, less), taxable_income(rules, more))
+}
+
+proof fn allowed_keeps_order(rules: Rules, less: Figures, more: Figures, count: Int) {
+  require less.deductions.size == more.deductions.size
+  require every head, claimed in less.deductions { claimed <= more.deductions[head] }
+
+  claim allowed(rules, less, count) <= allowed(rules, more, count)
+
+  if count > 0 { allowed_keeps_order(rules, less, more, count - 1) }
+}
+
+proof fn rounding_keeps_order(rounding: Rounding, low: Int, high: Int) {
+  require 0 <= low <= high
+
+  claim 0 <= rounded(rounding, low) <= rounded(rounding, high)
+}
+
+proof fn bands_keep_order(bands: [Step], low: Int, high: Int, count: Int) {
+  require low <= high
+
+  claim exact_on_bands(bands, low, count) <= exact_on_bands(bands, high, count)
+
+  if count > 0 { bands_keep_order(bands, low, high, count - 1) }
+}
+
+proof fn band_tax_keeps_order(rules: Rules, low: Int, high: Int) {
+  require low <= high
+
+  claim 0 <= on_bands(rules, low) <= on_bands(rules, high)
+
+  bands = rules.bands
+  bands_keep_order(bands, low, high, bands.size)
+  rounding_keeps_order(
+    rules.round.band_tax,
+    exact_on_bands(bands, low, bands.size),
+    exact_on_bands(bands, high, bands.size),
+  )
+}
+
+proof fn rebate_keeps_order(rules: Rules, low: Int, high: Int) {
+  require low <= high
+
+  claim 0 <= rebated(rules, low) <= rebated(rules, high)
+
+  band_tax_keeps_order(rules, low, high)
+  if low <= rules.rebate.income_limit {
+    band_tax_keeps_order(rules, low, rules.rebate.income_limit)
+  }
+}
+
+proof fn surcharge_rate_keeps_order(steps: Surcharges, low: Int, high: Int, count: Int) {
+  require low <= high, count <= steps.size
+
+  claim surcharge_rate(steps, low, count) <= surcharge_rate(steps, high, count)
+  claim if count > 0 { surcharge_rate(steps, high, count) <= steps[count - 1].rate }
+
+  if count > 0 { surcharge_rate_keeps_order(steps, low, high, count - 1) }
+}
+
+proof fn surcharge_keeps_order(rules: Rules, low: Int, high: Int) {
+  require low <= high
+
+  claim 0 <= surcharged(rules, low) <= surcharged(rules, high)
+
+  steps = rules.surcharges
+  rebate_keeps_order(rules, low, high)
+  surcharge_rate_keeps_order(steps, low, high, steps.size)
+  rounding_keeps_order(
+    rules.round.surcharge,
+    rebated(rules, low) * surcharge_rate(steps, low, steps.size),
+    rebated(rules, high) * surcharge_rate(steps, high, steps.size),
+  )
+}
+
+proof fn relief_keeps_order(rules: Rules, low: Int, high: Int, count: Int) {
+  require low <= high, 0 <= count <= rules.surcharges.size
+
+  claim 0 <= relieved(rules, low, count) <= relieved(rules, high, count)
+  claim relieved(rules, low, count) <= surcharged(rules, low)
+
+  surcharge_keeps_order(rules, low, high)
+  if count > 0 {
+    threshold = rules.surcharges[count - 1].above
+    relief_keeps_order(rules, low, high, count - 1)
+    surcharge_keeps_order(rules, min(low, threshold), threshold)
+  }
+}
