@@ -63,7 +63,7 @@ fn first_cheapest(taxes: [Int?]) -> Size? {
 
   var best: Size? = none, lowest = 0
   for i, tax in taxes {
-    invariant is_first_cheapest(taxes[..i], best)
+    invariant is_first_cheapest(taxes[..i], best)  // It's the choice among those seen so far.
     invariant if best is some(at) { taxes[at] == lowest }
 
     if tax is some(amount) and (best is none or amount < lowest) { (best, lowest) = (i, amount) }

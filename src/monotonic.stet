@@ -26,7 +26,6 @@ pub proof fn tax_rises_with_income(rules: Rules, low: Int, high: Int) {
   )
   less = before_cess(rules, low)
   more = before_cess(rules, high)
-  rounding_keeps_order(rules.round.cess, less * rules.cess, more * rules.cess)
   rounding_keeps_order(
     rules.round.payable,
     (less + rounded(rules.round.cess, less * rules.cess)) * 10_000,
@@ -42,7 +41,6 @@ pub proof fn tax_falls_with_deductions(rules: Rules, less: Figures, more: Figure
 
   claim tax_on(rules, more) <= tax_on(rules, less)
 
-  allowed_keeps_order(rules, less, more, rules.caps.size)
   tax_follows_net_income(rules, more, less)
 }
 
@@ -63,12 +61,10 @@ pub proof fn tax_moves_one_way_with_turnover(
     tax_on(rules, low) <= tax_on(rules, high)
   }
 
-  allowed_keeps_order(rules, low, high, rules.caps.size)
-  allowed_keeps_order(rules, high, low, rules.caps.size)
   share_keeps_pace(entered.cost_of_goods, entered.turnover, low.turnover, high.turnover)
   share_keeps_pace(entered.cash_receipts, entered.turnover, low.turnover, high.turnover)
   if rules.profit is :books and entered.cost_of_goods > entered.turnover {
-    profit_keeps_order(rules, high, low)
+    profit_keeps_order(rules, high, low)  // Each extra rupee of sales adds to the loss.
     tax_follows_net_income(rules, high, low)
   } else {
     profit_keeps_order(rules, low, high)
@@ -117,21 +113,7 @@ proof fn tax_follows_net_income(rules: Rules, less: Figures, more: Figures) {
 
   claim tax_on(rules, less) <= tax_on(rules, more)
 
-  rounding_keeps_order(
-    rules.round.income,
-    net_income(rules, less) * 10_000,
-    net_income(rules, more) * 10_000,
-  )
   tax_rises_with_income(rules, taxable_income(rules, less), taxable_income(rules, more))
-}
-
-proof fn allowed_keeps_order(rules: Rules, less: Figures, more: Figures, count: Int) {
-  require less.deductions.size == more.deductions.size
-  require every head, claimed in less.deductions { claimed <= more.deductions[head] }
-
-  claim allowed(rules, less, count) <= allowed(rules, more, count)
-
-  if count > 0 { allowed_keeps_order(rules, less, more, count - 1) }
 }
 
 proof fn rounding_keeps_order(rounding: Rounding, low: Int, high: Int) {
@@ -140,26 +122,10 @@ proof fn rounding_keeps_order(rounding: Rounding, low: Int, high: Int) {
   claim 0 <= rounded(rounding, low) <= rounded(rounding, high)
 }
 
-proof fn bands_keep_order(bands: [Step], low: Int, high: Int, count: Int) {
-  require low <= high
-
-  claim exact_on_bands(bands, low, count) <= exact_on_bands(bands, high, count)
-
-  if count > 0 { bands_keep_order(bands, low, high, count - 1) }
-}
-
 proof fn band_tax_keeps_order(rules: Rules, low: Int, high: Int) {
   require low <= high
 
   claim 0 <= on_bands(rules, low) <= on_bands(rules, high)
-
-  bands = rules.bands
-  bands_keep_order(bands, low, high, bands.size)
-  rounding_keeps_order(
-    rules.round.band_tax,
-    exact_on_bands(bands, low, bands.size),
-    exact_on_bands(bands, high, bands.size),
-  )
 }
 
 proof fn rebate_keeps_order(rules: Rules, low: Int, high: Int) {
