@@ -69,6 +69,12 @@ inline fn shares(amount: F64, parts: Row, total: F64) -> Row {
   quotients
 }
 
+pub fn row_of(amounts: [Int; lanes]) -> Row {
+  var row = [0.0; lanes]
+  for k in 0..lanes { row[k] = F64(amounts[k]) }
+  row
+}
+
 pub fn whole(amount: F64) -> Int {
   amount.to_int() else panic("a lane holds a number of rupees")
 }

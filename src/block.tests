@@ -1,10 +1,9 @@
-import arrays
 import sim
 import ./money { Entered, max_entered }
 
 fn expect_plain_shares(entered: Figures, turnovers: [Int; lanes]) {
   var moved = Block.repeating(entered), expected = Block.repeating(entered)
-  moved.set_turnovers(entered, arrays.map(turnovers, turnover => F64(turnover)))
+  moved.set_turnovers(entered, row_of(turnovers))
   for lane, turnover in turnovers { expected.set_lane(lane, entered.with_turnover(turnover)) }
   expect moved == expected
 }

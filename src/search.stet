@@ -4,7 +4,6 @@
 // better for just a few rupees. But as one figure moves, each scheme's tax only moves one way, so
 // the taxes at the two ends of a stretch bound all those between. The search passes over a stretch
 // where those bounds show that no rival can win, and divides any other among the lanes again.
-import arrays
 import ./block { Block, Row, lanes }
 import ./clients { Client }
 import ./figures { Figures, Lever }
@@ -63,8 +62,9 @@ fn Search.between(edit self, from: Figure, to: Figure) -> Figure? {
   while stride * stretches < distance { stride *= stretches }
 
   sign = (to - from).sign()
-  values: [Int; lanes] = arrays.filled_by(k => from + sign * min(k * stride, distance))
-  @move_to(arrays.map(values, value => F64(value)))
+  var values = [0; lanes]
+  for k in 0..lanes { values[k] = from + sign * min(k * stride, distance) }
+  @move_to(block.row_of(values))
   doubts = @doubts(is_exact: stride == 1)
   for k in 0..lanes {
     if doubts[k] == 0.0 { continue }
