@@ -1,5 +1,5 @@
 // A client's figures for one year.
-import ./money { Figure }
+import ./money { Figure, max_entered }
 
 pub data Figures {
   turnover: Figure,
@@ -21,7 +21,7 @@ pub spec fn Figures.is_scaled_from(self, entered: Figures) -> Bool {
 
 // Cash receipts and the cost of goods keep their share of the turnover, rounded down.
 pub fn Figures.with_turnover(self, turnover: Figure) -> Figures {
-  require turnover <= 2 * @turnover
+  require turnover <= 2 * @turnover, @cost_of_goods <= max_entered
 
   claim result.turnover == turnover
   claim if @turnover > 0 { result.is_scaled_from(self) } else { result == self }
@@ -48,6 +48,8 @@ pub fn Figures.value_of(self, lever: Lever) -> Figure {
 }
 
 pub fn Figures.moved(self, lever: Lever, value: Figure) -> Figures {
+  claim result.value_of(lever) == value
+
   match lever {
     :turnover => @with_turnover(value)
     :deduction(head) => {

@@ -96,3 +96,14 @@ test "a client with no turnover has none to move" with scenarios {
       .contains("Turnover, now ₹0: the advice holds from ₹0 to ₹0.\n")
   })
 }
+
+test "a client is told which turnover limit keeps them out" with scenarios {
+  with_examples(() => {
+    write_file(
+      "schemes",
+      "scheme: A\nturnover limit: 99 if cash is at most 5%\nprofit: books\nbands: none",
+    )
+    expect report_on("A,,100,6,0,0,0").contains("#1  A  not eligible  takes too much in cash\n")
+    expect report_on("A,,100,5,0,0,0").contains("#1  A  not eligible  turnover is above ₹99\n")
+  })
+}

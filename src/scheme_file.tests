@@ -46,6 +46,13 @@ test "a file from Windows, with a deduction that has no cap" {
   expect rules == Rules { profit: :presumed(5000, 5000), caps: [0, max_figure] }
 }
 
+test "none clears what a scheme took from another" {
+  first = "requires: resident\nrebate: 5 if income is at most 9; with relief\nsurcharge: 1% above 9; with relief\n"
+  second = "scheme: B\nlike: A\nrequires: none\nrebate: none\nsurcharge: none\n"
+  expect parse(opening + first + second).schemes[1]
+    == Scheme { name: "B", rules: Rules { caps: [0, 0] } }
+}
+
 test "a mistaken setting is refused at its line" {
   (setting, reason) = each(
     ("cess 4%", "a colon"),
@@ -62,6 +69,8 @@ test "a mistaken setting is refused at its line" {
     ("surcharge: with relief", "something like"),
     ("surcharge: 10% above 5; 5% above 9", "can't be lower"),
     ("round cess: nearest 0", "a unit from 1"),
+    ("round cess: nearest", "a unit from 1"),
+    ("round cess: about 10", "a unit from 1"),
     ("like: A", "first setting"),
     ("scheme: A", "already a scheme"),
     ("scheme: B", "no \"profit\""),
