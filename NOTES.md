@@ -18,3 +18,19 @@
 4. Every switching point is confirmed by calculating the tax on both sides of it.
 5. If I'm told that a figure can move so far, the advice holds at every rupee on the way.
 6. A mistake in a scheme or in my figures is refused, and never read as something else.
+
+## Other rules that a user would notice
+- A loss in the books reduces other income. It isn't rounded, and nothing is carried forward.
+- Deductions apply under a presumptive scheme too, if it allows them.
+- Income has to be above a threshold to pass it. Turnover or a share of cash that's exactly at its
+  limit is within it.
+- In an outcome, cash receipts and the cost of goods are rounded down to a rupee. A limit on the
+  share of cash is always judged by the figures as entered.
+- The table of outcomes has 11 turnovers, each with all deductions at 0%, 50%, 100%, 150% and 200% of
+  what was entered. A client who claims none gets one column.
+- A client with no turnover has none in any outcome.
+- A client who can use no scheme is told so, and that isn't an error. A scheme opening or closing
+  to them counts as a change of advice.
+- Rounding can make the advice flip back and forth near a crossing. Only the first change is given.
+- An undeclared tag, an unknown column or any other mistake stops the run before anything is printed.
+- Rows of empty cells are skipped, and two clients may have the same name.
