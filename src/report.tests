@@ -1,0 +1,85 @@
+import sim
+import ./figures { Figures }
+import ./money { max_entered }
+import ./plain_report
+import ./samples { any_client, any_schemes }
+import ./scheme_file
+
+const example_schemes: [u8] = embed "../examples/schemes.txt"
+
+const home_loan_copies = """
+  scheme: New regime with a home loan, books
+  like: New regime, books
+  allows: home loan up to 2,00,000
+  scheme: New regime with a home loan, presumptive
+  like: New regime, presumptive
+  allows: home loan up to 2,00,000
+  """
+
+fn expect_plain_report(book: Rulebook, clients: [Client], spread: Spread) {
+  var printed = ""
+  write(book, clients, spread, text => printed.add(text))
+  expect printed == clients.map(client => plain_report.for_client(book, client, spread)).join("")
+}
+
+test "the report is the plain one, under any schemes" (spread: Spread, count: u8) {
+  var schemes = any_schemes(1500)
+  if count % 8 == 0 {
+    while schemes.size < 10 { schemes.append(any_schemes(1500)) }
+  }
+
+  for edit scheme in schemes {
+    scheme.name = sim.one_of(["A", "नई व्यवस्था", "新制度", "Long ".repeat(20) + "name"])
+  }
+
+  book = Rulebook { tags: ["a"], deductions: ["80C", "दान"], schemes }
+  expect_plain_report(book, List.filled_by(count % 4, _ => any_client(1500)), spread)
+}
+
+// Each number of digits is about as likely as any other.
+fn any_length(most: Int) -> Int { Sim.below(min(Int(10).pow(Sim.below(12)), most) + 1) }
+
+test "the report is the plain one, for amounts of every length" (spread: Spread, _seed: u32) {
+  turnover = any_length(max_entered)
+  figures = Figures {
+    turnover,
+    cash_receipts: any_length(turnover),
+    cost_of_goods: any_length(max_entered),
+    expenses: any_length(max_entered),
+    other_income: any_length(max_entered),
+    deductions: List.filled_by(4, _ => any_length(max_entered)),
+  }
+
+  book = scheme_file.parse(example_schemes.utf8_lossy())
+  expect_plain_report(book, [Client { name: "Shop", tags: any_tags(), figures }], spread)
+}
+
+fn any_tags() -> List<Text> {
+  var tags: List<Text> = ["resident"]
+  if Sim.below(4) == 0 { tags.push("senior") }
+  if Sim.below(4) == 0 { tags.push("opted-out") }
+  tags
+}
+
+// The plain search is slow where a copy costs the same as its original, so these shopkeepers claim
+// enough of a home loan to keep the two apart.
+test "the report is the plain one, for shopkeepers" (has_copies: Bool, _seed: u32) {
+  turnover = 2_000_000 + Sim.below(30_000_000)
+  figures = Figures {
+    turnover,
+    cash_receipts: Sim.below(turnover / sim.one_of([1, 10])),
+    cost_of_goods: turnover * (650 + Sim.below(230)) / 1000,
+    expenses: turnover * (30 + Sim.below(70)) / 1000,
+    other_income: Sim.below(400_000),
+    deductions: [
+      Sim.below(200_000),
+      Sim.below(60_000),
+      20_000 + Sim.below(200_000),
+      Sim.below(900_000),
+    ],
+  }
+
+  book =
+    scheme_file.parse(example_schemes.utf8_lossy() + if has_copies { home_loan_copies } else { "" })
+  expect_plain_report(book, [Client { name: "Shop", tags: any_tags(), figures }], 50)
+}
