@@ -100,7 +100,7 @@ pub fn after_rebate(rules: Rules, income: Int) -> Int {
 }
 
 // Relief holds the tax down to the tax at the threshold, plus the income above the threshold.
-fn after_rebate_relief(rules: Rules, income: Int) -> Int {
+pub fn after_rebate_relief(rules: Rules, income: Int) -> Int {
   claim result == formula.rebated(rules, income)
 
   tax = after_rebate(rules, income)
@@ -124,7 +124,7 @@ pub fn after_surcharge(rules: Rules, income: Int) -> Int {
 }
 
 // Every threshold that's been passed counts, since the tax at one may itself have had relief.
-fn after_surcharge_relief(rules: Rules, income: Int) -> Int {
+pub fn after_surcharge_relief(rules: Rules, income: Int) -> Int {
   claim result == formula.before_cess(rules, income)
 
   var tax = after_surcharge(rules, income)
