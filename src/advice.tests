@@ -1,6 +1,6 @@
 const client = Client { name: "Asha", figures: Figures { turnover: 1000 } }
 const open = Scheme { name: "Open" }
-const closed = Scheme { name: "Closed", requires: ["senior"] }
+const closed = Scheme { name: "Closed", requires: [0] }
 
 test "a cheaper scheme is passed over if the client can't use it" {
   comparison = compare([open, closed, open], client, 1000, [30, 10, 20])

@@ -7,7 +7,7 @@ test "columns are found by name" {
   expect parse(text, book) == [
     Client {
       name: "Asha",
-      tags: ["senior", "resident"],
+      tags: [1, 0],
       figures: Figures {
         turnover: 1000,
         cash_receipts: 2,

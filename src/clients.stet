@@ -1,8 +1,11 @@
 import ./figures { Figures }
 import ./money { max_entered }
 
-// Tags are facts that decide which schemes a client may use, such as "resident".
-pub data Client { name: Text, tags: List<Text> = [], figures: Figures } where can_double(figures)
+// A tag is a fact that decides which schemes a client may use, such as "resident". It's kept as its
+// position among those that the schemes file declares.
+pub type Tag = Size
+
+pub data Client { name: Text, tags: List<Tag> = [], figures: Figures } where can_double(figures)
 
 fn can_double(figures: Figures) -> Bool {
   figures.turnover <= max_entered

@@ -1,4 +1,5 @@
 // What the readers of the two files share.
+import ./clients { Tag }
 import ./money { Entered }
 
 // A mistake, before the reader has added which line it's on.
@@ -24,8 +25,6 @@ pub fn position_among(declared: [Text], name: Str, kind: Str) -> Size {
   }
 }
 
-pub fn tags(declared: [Text], text: Str) -> List<Text> {
-  names = items(text)
-  for name in names { _ = position_among(declared, name, "tags") }
-  names
+pub fn tags(declared: [Text], text: Str) -> List<Tag> {
+  items(text).map(name => position_among(declared, name, "tags"))
 }

@@ -29,7 +29,7 @@ fn for_group(book: Rulebook, plans: [Plan], clients: [Client], spread: Spread) -
   for i, client in clients {
     today = advice.compare(book.schemes, client, client.figures.turnover, payable[i])
     out.add("== {client.name} ==\n")
-    worked_comparison.write(edit out, book.schemes, client, today)
+    worked_comparison.write(edit out, book, client, today)
     headroom_note.write(edit out, book, plans, client, today, spread)
     outcome_table.write(edit out, today, outcomes.calculate(book.schemes, plans, client, spread))
     out.add("\n")

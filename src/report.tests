@@ -54,10 +54,11 @@ test "the report is the plain one, for amounts of every length" (spread: Spread,
   expect_plain_report(book, [Client { name: "Shop", tags: any_tags(), figures }], spread)
 }
 
-fn any_tags() -> List<Text> {
-  var tags: List<Text> = ["resident"]
-  if Sim.below(4) == 0 { tags.push("senior") }
-  if Sim.below(4) == 0 { tags.push("opted-out") }
+// Everyone is resident, and some are seniors or have opted out.
+fn any_tags() -> List<Size> {
+  var tags: List<Size> = [0]
+  if Sim.below(4) == 0 { tags.push(1) }
+  if Sim.below(4) == 0 { tags.push(2) }
   tags
 }
 

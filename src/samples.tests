@@ -91,11 +91,7 @@ pub fn any_figures(most: Int) -> Figures {
 }
 
 pub fn any_client(most: Int) -> Client {
-  Client {
-    name: "Any",
-    tags: if Sim.below(2) == 0 { ["a"] } else { [] },
-    figures: any_figures(most),
-  }
+  Client { name: "Any", tags: if Sim.below(2) == 0 { [0] } else { [] }, figures: any_figures(most) }
 }
 
 // Some schemes are near copies of the first, since close rivals make the advice change most often.
@@ -105,8 +101,8 @@ pub fn any_schemes(most: Int) -> List<Scheme> {
     other = any_rules(most)
     Scheme {
       name: "Scheme {i}",
-      requires: if Sim.below(8) == 0 { ["a"] } else { [] },
-      excludes: if Sim.below(8) == 0 { ["a"] } else { [] },
+      requires: if Sim.below(8) == 0 { [0] } else { [] },
+      excludes: if Sim.below(8) == 0 { [0] } else { [] },
       turnover_limits: List.filled_by(sim.one_of([0, 0, 1, 2]), _ => {
         TurnoverLimit { up_to: any_amount(most), max_cash_share: sim.one_of([5000, 10_000]) }
       }),

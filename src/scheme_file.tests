@@ -9,11 +9,11 @@ const opening = "tags: resident\ndeductions: 80C; gifts\nscheme: A\nprofit: book
 test "the example's schemes, one of which is like another" {
   book = parse(example.utf8_lossy())
   rules = Rules { ..new_regime(), caps: [0, 0, 0, 0] }
-  expect book.schemes[0] == Scheme { name: "New regime, books", requires: ["resident"], rules }
+  expect book.schemes[0] == Scheme { name: "New regime, books", requires: [0], rules }
   expect book.schemes[1] == Scheme {
     name: "New regime, presumptive",
-    requires: ["resident"],
-    excludes: ["opted-out"],
+    requires: [0],
+    excludes: [2],
     turnover_limits: [
       TurnoverLimit { up_to: 20_000_000 },
       TurnoverLimit { up_to: 30_000_000, max_cash_share: 500 },

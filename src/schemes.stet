@@ -1,5 +1,5 @@
 // Schemes, and who may use them.
-import ./clients { Client }
+import ./clients { Client, Tag }
 import ./money { Entered, Figure, Rate, full_rate, max_figure }
 import ./rules { Rules }
 
@@ -8,8 +8,8 @@ pub data TurnoverLimit { up_to: Entered, max_cash_share: Rate = full_rate }
 
 pub data Scheme {
   name: Text,
-  requires: List<Text> = [],
-  excludes: List<Text> = [],
+  requires: List<Tag> = [],
+  excludes: List<Tag> = [],
   turnover_limits: List<TurnoverLimit> = [],  // A client has to meet one, if there are any.
   rules: Rules = Rules {},
 }
@@ -17,7 +17,7 @@ pub data Scheme {
 // All that a schemes file says.
 pub data Rulebook { tags: List<Text> = [], deductions: List<Text> = [], schemes: List<Scheme> = [] }
 
-pub type Refusal = lacks_tag(Text) | has_tag(Text) | too_much_cash | turnover_above(Figure)
+pub type Refusal = lacks_tag(Tag) | has_tag(Tag) | too_much_cash | turnover_above(Figure)
 
 // The turnover may be that of a year-end outcome. The share of cash is always the one that was
 // entered, so that rounding it to a rupee can't make a scheme come and go.
@@ -34,7 +34,7 @@ pub spec fn is_eligible(scheme: Scheme, client: Client, turnover: Int) -> Bool {
 }
 
 // Returns why the client can't use this scheme, or none if they can.
-pub fn Scheme.refusal(self, client: Client, turnover: Figure) -> Refusal? {
+pub inline fn Scheme.refusal(self, client: Client, turnover: Figure) -> Refusal? {
   claim (result is none) == is_eligible(self, client, turnover)
 
   if @requires.first_where(tag => not client.tags.has(tag)) is some(missing) {
@@ -46,22 +46,29 @@ pub fn Scheme.refusal(self, client: Client, turnover: Figure) -> Refusal? {
   if turnover > limit { :turnover_above(limit) } else { none }
 }
 
-// Returns the highest turnover at which the client can use this scheme, or none if they never can.
-pub fn Scheme.ceiling(self, client: Client) -> Figure? {
-  claim every turnover: Figure {
-    is_eligible(self, client, turnover) == (result is some(highest) and turnover <= highest)
-  }
+// This is below any turnover.
+pub const closed = -1
 
-  if @refusal(client, 0) is none { @turnover_limit(client) } else { none }
+// Returns the highest turnover at which the client can use this scheme, or `closed`.
+pub inline fn Scheme.ceiling(self, client: Client) -> Int {
+  claim every turnover: Figure { is_eligible(self, client, turnover) == (turnover <= result) }
+
+  if @refusal(client, max_figure) is some(refusal) {
+    if refusal is :turnover_above(limit) { limit } else { closed }
+  } else {
+    max_figure
+  }
 }
 
 // Returns the highest limit that's open to the client.
-fn Scheme.turnover_limit(self, client: Client) -> Figure? {
+inline fn Scheme.turnover_limit(self, client: Client) -> Figure? {
   if @turnover_limits.is_empty() { return max_figure }
   entered = client.figures
-  open = @turnover_limits.filter(
-    limit => entered.cash_receipts * full_rate <= entered.turnover * limit.max_cash_share
-  )
-  highest = try open.max_by(limit => limit.up_to)
-  highest.up_to
+  var highest = closed
+  for limit in @turnover_limits {
+    is_open = entered.cash_receipts * full_rate <= entered.turnover * limit.max_cash_share
+    highest = max(highest, if is_open { limit.up_to } else { closed })
+  }
+
+  Figure.of(highest)
 }

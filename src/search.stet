@@ -47,7 +47,8 @@ pub fn first_change(
   }
 
   for i, scheme in schemes {
-    ceiling = scheme.ceiling(client) else continue
+    ceiling = scheme.ceiling(client)
+    if ceiling < 0 { continue }
     candidate = Candidate { scheme: i, plan: plans[i], ceiling: F64(ceiling) }
     if advice == i { search.advised = candidate } else { search.rivals.push(candidate) }
   }

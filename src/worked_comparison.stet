@@ -5,7 +5,7 @@ import ./clients { Client }
 import ./figures { Figures }
 import ./money { grouped, percent, rupees }
 import ./rules { Rules }
-import ./schemes { Refusal, Scheme }
+import ./schemes { Refusal, Rulebook, Scheme }
 import ./tax { Working }
 
 // A column of the working, for a scheme that the client can use.
@@ -45,9 +45,10 @@ fn Line.amount(self, figures: Figures, working: Working) -> Int {
 // The report numbers the schemes from 1.
 pub fn label(scheme: Size) -> Text { "#{scheme + 1}" }
 
-pub fn write(edit out: Text, schemes: [Scheme], client: Client, today: Comparison) {
+pub fn write(edit out: Text, book: Rulebook, client: Client, today: Comparison) {
+  schemes = book.schemes
   out.add("{advice_line(schemes, today)}\n\n")
-  out.add(scheme_list(schemes, client, today))
+  out.add(scheme_list(book, client, today))
 
   var columns = List<Column>()
   for i, scheme in schemes {
@@ -80,13 +81,13 @@ fn advice_line(schemes: [Scheme], today: Comparison) -> Text {
   "{opening} That's {rupees(next_tax - lowest)} less than {label(next)}."
 }
 
-fn scheme_list(schemes: [Scheme], client: Client, today: Comparison) -> Text {
+fn scheme_list(book: Rulebook, client: Client, today: Comparison) -> Text {
   var rows = List<List<Text>>()
-  for i, scheme in schemes {
+  for i, scheme in book.schemes {
     var row: List<Text> = [label(i), scheme.name]
     if today.taxes[i] is some(amount) { row.push(rupees(amount)) }
     if scheme.refusal(client, client.figures.turnover) is some(refusal) {
-      row.append(["not eligible", reason(refusal)])
+      row.append(["not eligible", reason(book.tags, refusal)])
     }
 
     rows.push(row)
@@ -95,10 +96,10 @@ fn scheme_list(schemes: [Scheme], client: Client, today: Comparison) -> Text {
   unicode.format_table(rows, [:left, :left, :right])
 }
 
-fn reason(refusal: Refusal) -> Text {
+fn reason(tags: [Text], refusal: Refusal) -> Text {
   match refusal {
-    :lacks_tag(tag) => "isn't tagged {tag}"
-    :has_tag(tag) => "is tagged {tag}"
+    :lacks_tag(tag) => "isn't tagged {tags[tag]}"
+    :has_tag(tag) => "is tagged {tags[tag]}"
     :too_much_cash => "takes too much in cash"
     :turnover_above(limit) => "turnover is above {rupees(limit)}"
   }
