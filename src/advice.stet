@@ -1,4 +1,4 @@
-// Choosing a scheme. Only `compare` can make a Comparison, so all advice passes through it.
+// Choosing a scheme. Only this module can fill in a Comparison.
 import ./clients { Client }
 import ./figures { Figures }
 import ./money { Figure }
@@ -10,8 +10,31 @@ pub type Comparison {
   pub readonly advice: Size?,      // the position of the scheme to use
 }
 
+pub Comparison is Equal
+
+pub fn Comparison.new(scheme_count: Size) -> Comparison {
+  Comparison { taxes: List.filled(scheme_count, none), advice: none }
+}
+
+// Does what `compare` does, in place, given each scheme's ceiling for the client. It only asks for
+// the tax under the schemes that they can use.
+pub inline fn Comparison.redo(
+  edit self,
+  ceilings: [Int],
+  turnover: Figure,
+  payable: fn(Size) -> Int,
+) {
+  require ceilings.size == @taxes.size
+
+  for i, ceiling in ceilings {
+    @taxes[i] = if turnover <= ceiling { some(payable(i)) } else { none }
+  }
+
+  @advice = first_cheapest(@taxes)
+}
+
 // Returns the advised scheme and its tax.
-pub fn Comparison.best(self) -> (Size, Int)? {
+pub inline fn Comparison.best(self) -> (Size, Int)? {
   scheme = try @advice
   (scheme, @taxes[scheme] else panic("the advised scheme is eligible"))
 }
@@ -58,7 +81,7 @@ spec fn is_first_cheapest(taxes: [Int?], choice: Size?) -> Bool {
   }
 }
 
-fn first_cheapest(taxes: [Int?]) -> Size? {
+inline fn first_cheapest(taxes: [Int?]) -> Size? {
   claim is_first_cheapest(taxes, result)
 
   var best: Size? = none, lowest = 0

@@ -1,5 +1,5 @@
 // A client's figures for one year.
-import ./money { Figure, max_entered }
+import ./money { Figure, max_entered, max_figure }
 
 pub data Figures {
   turnover: Figure,
@@ -35,6 +35,34 @@ pub fn Figures.with_turnover(self, turnover: Figure) -> Figures {
     cost_of_goods: @cost_of_goods.mul_div(turnover, @turnover, :floor)
       else panic("it at most doubles"),
   }
+}
+
+// What profit is counted from. The costs are the cost of goods and the expenses.
+pub data Trade {
+  turnover: Figure,
+  cash_receipts: Figure,
+  costs: Int where 0 <= it <= 2 * max_figure,
+}
+
+pub inline fn Figures.trade(self) -> Trade {
+  Trade { turnover: @turnover, cash_receipts: @cash_receipts, costs: @cost_of_goods + @expenses }
+}
+
+// Returns the trade of `with_turnover`, without copying the deductions.
+pub inline fn Figures.trade_at(self, turnover: Figure) -> Trade {
+  require turnover <= 2 * @turnover, @cost_of_goods <= max_entered
+
+  if @turnover == 0 { return @trade() }
+  Trade {
+    turnover,
+    cash_receipts: share(@cash_receipts, turnover, @turnover),
+    costs: share(@cost_of_goods, turnover, @turnover) + @expenses,
+  }
+}
+
+inline fn share(amount: Figure, part: Figure, total: Figure) -> Int {
+  if amount.checked_mul(part) is some(product) { return product / total }
+  amount.mul_div(part, total, :floor) else panic("it at most doubles")
 }
 
 // A figure that can be moved, to see where the advice changes.

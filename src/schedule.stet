@@ -123,7 +123,7 @@ pub inline fn Schedule.work_out(self, profit: Int, deductions: Int, net: Int) ->
   }
 }
 
-pub fn Schedule.payable(self, net: Int) -> Int { @work_out(0, 0, net).payable }
+pub inline fn Schedule.payable(self, net: Int) -> Int { @work_out(0, 0, net).payable }
 
 // Returns the highest net income on which no more than `payable` is due, or about `unlimited` if
 // more is never due. It undoes each step of the calculation, from the last to the first.

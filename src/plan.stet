@@ -1,0 +1,59 @@
+// A scheme's rules, with all that doesn't depend on the client worked out in advance.
+import ./figures { Trade }
+import ./money { Figure, full_rate }
+import ./rounder { Rounder }
+import ./rules { Rules }
+import ./schedule { Schedule }
+import ./schemes { Scheme }
+import ./vector_tax
+
+// What each rupee adds to the profit, in 10,000ths. This covers both ways of counting it.
+pub data Weights { turnover: Weight, cash_receipts: Weight, costs: Weight }
+type Weight = Int where -full_rate <= it <= full_rate
+
+pub type Plan {
+  pub readonly weights: Weights,
+  pub readonly round_profit: Rounder,
+  pub readonly caps: List<Figure>,
+  pub readonly has_deductions: Bool,
+  pub readonly schedule: Schedule,
+  pub readonly lanes: vector_tax.Plan,
+}
+
+pub fn for_schemes(schemes: [Scheme]) -> List<Plan> { schemes.map(scheme => Plan(scheme.rules)) }
+
+pub fn Plan.new(rules: Rules) -> Plan {
+  Plan {
+    weights: match rules.profit {
+      :books => Weights { turnover: full_rate, cash_receipts: 0, costs: -full_rate }
+      :presumed(on_cash, on_digital) => Weights {
+        turnover: on_digital,
+        cash_receipts: on_cash - on_digital,
+        costs: 0,
+      }
+    },
+    round_profit: Rounder(rules.round.profit),
+    caps: rules.caps,
+    has_deductions: rules.caps.any(cap => cap > 0),
+    schedule: Schedule(rules),
+    lanes: vector_tax.Plan(rules),
+  }
+}
+
+// Only the books can show a loss, and it isn't rounded.
+pub inline fn Plan.profit(self, trade: Trade) -> Int {
+  exact = trade.turnover * @weights.turnover
+    + trade.cash_receipts * @weights.cash_receipts
+    + trade.costs * @weights.costs
+  if exact < 0 { trade.turnover - trade.costs } else { @round_profit.of_exact(exact) }
+}
+
+// Returns how much is allowed of the deductions, if each is this percentage of what was claimed.
+pub inline fn Plan.allowed(self, deductions: [Figure], percentage: u8 = 100) -> Int {
+  require deductions.size == @caps.size
+
+  if not @has_deductions { return 0 }
+  var total = 0
+  for head, claimed in deductions { total += min(claimed * percentage / 100, @caps[head]) }
+  total
+}
