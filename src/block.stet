@@ -7,44 +7,25 @@ import ./figures { Figures }
 pub const lanes = 16
 pub type Row = [F64; lanes]
 
-pub data Block {
-  turnover: Row,
-  cash_receipts: Row,
-  cost_of_goods: Row,
-  expenses: Row,
-  other_income: Row,
-  deductions: List<Row>,
-}
+pub const lane_numbers: Row = [
+  0.0, 1.0, 2.0, 3.0, 4.0, 5.0, 6.0, 7.0, 8.0, 9.0, 10.0, 11.0, 12.0, 13.0, 14.0, 15.0,
+]
 
-// Returns a block that has the same figures in every lane.
-pub fn Block.repeating(figures: Figures) -> Block {
-  Block {
-    turnover: [F64(figures.turnover); lanes],
-    cash_receipts: [F64(figures.cash_receipts); lanes],
-    cost_of_goods: [F64(figures.cost_of_goods); lanes],
-    expenses: [F64(figures.expenses); lanes],
-    other_income: [F64(figures.other_income); lanes],
-    deductions: figures.deductions.map(claimed => [F64(claimed); lanes]),
+// A client's trade, with a turnover in each lane.
+pub data Block { turnover: Row, cash_receipts: Row, costs: Row }
+
+// Does what `entered.trade_at` does.
+pub inline fn Block.new(entered: Figures, turnovers: Row) -> Block {
+  cash = F64(entered.cash_receipts)
+  goods = F64(entered.cost_of_goods)
+  var block = Block { turnover: turnovers, cash_receipts: [cash; lanes], costs: [goods; lanes] }
+  if entered.turnover > 0 {
+    block.cash_receipts = shares(cash, turnovers, F64(entered.turnover))
+    block.costs = shares(goods, turnovers, F64(entered.turnover))
   }
-}
 
-pub fn Block.set_lane(edit self, lane: Size, figures: Figures) {
-  require lane < lanes, figures.deductions.size == @deductions.size
-
-  @turnover[lane] = F64(figures.turnover)
-  @cash_receipts[lane] = F64(figures.cash_receipts)
-  @cost_of_goods[lane] = F64(figures.cost_of_goods)
-  @expenses[lane] = F64(figures.expenses)
-  @other_income[lane] = F64(figures.other_income)
-  for head, claimed in figures.deductions { @deductions[head][lane] = F64(claimed) }
-}
-
-// Does what `entered.with_turnover` does, with a turnover for each lane.
-pub simd fn Block.set_turnovers(edit self, entered: Figures, turnovers: Row) {
-  if entered.turnover == 0 { return }
-  @turnover = turnovers
-  @cash_receipts = shares(F64(entered.cash_receipts), turnovers, F64(entered.turnover))
-  @cost_of_goods = shares(F64(entered.cost_of_goods), turnovers, F64(entered.turnover))
+  for k in 0..lanes { block.costs[k] += F64(entered.expenses) }
+  block
 }
 
 // Returns amount * part / total for each part, rounded down. The product can pass 2^53, so the
@@ -69,12 +50,15 @@ inline fn shares(amount: F64, parts: Row, total: F64) -> Row {
   quotients
 }
 
-pub fn row_of(amounts: [Int; lanes]) -> Row {
-  var row = [0.0; lanes]
-  for k in 0..lanes { row[k] = F64(amounts[k]) }
-  row
+// These are one instruction each, as they have no rule for a NaN.
+pub inline fn lesser(a: F64, b: F64) -> F64 {
+  if a < b { a } else { b }
 }
 
-pub fn whole(amount: F64) -> Int {
-  amount.to_int() else panic("a lane holds a number of rupees")
+pub inline fn greater(a: F64, b: F64) -> F64 {
+  if a > b { a } else { b }
+}
+
+pub inline fn whole(amount: F64) -> Size {
+  amount.to_int(0, 1 << 53) else panic("a lane holds a number of rupees")
 }

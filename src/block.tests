@@ -2,10 +2,16 @@ import sim
 import ./money { Entered, max_entered }
 
 fn expect_plain_shares(entered: Figures, turnovers: [Int; lanes]) {
-  var moved = Block.repeating(entered), expected = Block.repeating(entered)
-  moved.set_turnovers(entered, row_of(turnovers))
-  for lane, turnover in turnovers { expected.set_lane(lane, entered.with_turnover(turnover)) }
-  expect moved == expected
+  var row = [0.0; lanes]
+  for k in 0..lanes { row[k] = F64(turnovers[k]) }
+  moved = Block(entered, row)
+  for lane, turnover in turnovers {
+    plain = entered.with_turnover(turnover).trade()
+    expect entered.trade_at(turnover) == plain
+    expect moved.turnover[lane] == F64(plain.turnover)
+    expect moved.cash_receipts[lane] == F64(plain.cash_receipts)
+    expect moved.costs[lane] == F64(plain.costs)
+  }
 }
 
 test "shares of turnover match the plain ones" (

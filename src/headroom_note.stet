@@ -3,20 +3,14 @@ import ./advice { Comparison }
 import ./clients { Client }
 import ./figures { Lever }
 import ./money { Figure, max_entered, rupees }
-import ./outcomes { Spread }
+import ./outcomes { level_count }
+import ./plan { Plan }
 import ./schemes { Rulebook }
 import ./switching { Switch }
-import ./vector_tax { Plan }
+import ./study { Study }
 import ./worked_comparison { label }
 
-pub fn write(
-  edit out: Text,
-  book: Rulebook,
-  plans: [Plan],
-  client: Client,
-  today: Comparison,
-  spread: Spread,
-) {
+pub fn write(edit out: Text, book: Rulebook, plans: [Plan], client: Client, study: Study) {
   out.add("\nHow far each figure can move, by itself, before the advice changes\n")
 
   var levers: List<(Text, Lever)> = [("Turnover", :turnover)]
@@ -24,12 +18,17 @@ pub fn write(
   for (name, lever) in levers {
     start = client.figures.value_of(lever)
     (lowest, highest) = match lever {
-      :turnover => outcomes.turnover_range(start, spread)
+      :turnover => (study.grid.turnover(0), study.grid.turnover(level_count - 1))
       :deduction(_) => (0, max_entered)
     }
 
-    below = switching.nearest(book.schemes, plans, client, today, lever, lowest)
-    above = switching.nearest(book.schemes, plans, client, today, lever, highest)
+    changes = match lever {
+      :turnover => study.turnover_changes
+      :deduction(head) => study.deduction_changes[head]
+    }
+
+    below = changes.below.map(value => confirmed(plans, client, study, lever, value))
+    above = changes.above.map(value => confirmed(plans, client, study, lever, value))
     out.add("{name}, now {rupees(start)}: ")
     if lever is :deduction(_) and below is none and above is none {
       out.add("no amount changes the advice.\n")
@@ -51,6 +50,15 @@ pub fn write(
       }
     }
   }
+}
+
+fn confirmed(plans: [Plan], client: Client, study: Study, lever: Lever, value: Figure) -> Switch {
+  var switch = Switch(plans.size)
+  if not switch.confirm(plans, client.figures, study.standing, lever, value) {
+    panic("the whole-number calculation doesn't confirm a switching point")
+  }
+
+  switch
 }
 
 fn write_switch(edit out: Text, start: Figure, switch: Switch) {

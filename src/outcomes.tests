@@ -1,5 +1,21 @@
+import ./advice
+import ./clients { Client }
 import ./money { max_entered }
 import ./samples { any_client, any_schemes }
+import ./schemes { Scheme }
+
+fn grid_for(schemes: [Scheme], client: Client, spread: Spread) -> Grid {
+  plans = plan.for_schemes(schemes)
+  var today = Standing(schemes.size), grid = Grid(schemes.size, spread)
+  today.assess(schemes, plans, client)
+  grid.calculate(plans, client.figures, today)
+  grid
+}
+
+fn turnover_range(turnover: Figure, spread: Spread) -> (Figure, Figure) {
+  grid = grid_for([], Client { name: "Shop", figures: Figures { turnover } }, spread)
+  (grid.turnover(0), grid.turnover(level_count - 1))
+}
 
 expect turnover_range(1999, 10) == (1800, 2198)
 expect turnover_range(max_entered, 100) == (0, 2 * max_entered)
@@ -8,20 +24,38 @@ test "every outcome matches the plain calculation" (spread: Spread, is_large: Bo
   most = if is_large { max_entered } else { 5000 }
   schemes = any_schemes(most)
   client = any_client(most)
-  grid = calculate(schemes, schemes.map(scheme => Plan(scheme.rules)), client, spread)
+  entered = client.figures
+  grid = grid_for(schemes, client, spread)
 
-  expect grid.levels.size == 11 and grid.levels[5].turnover == client.figures.turnover
-  expect grid.columns.size == if client.figures.deductions == [0, 0] { 1 } else { 5 }
-  for column in grid.columns {
-    for i, each in grid.levels {
-      var figures = client.figures.with_turnover(each.turnover)
-      for edit claimed in figures.deductions {
-        claimed = claimed * column.deduction_percentage / 100
-      }
+  expect grid.has_one_column == (entered.deductions == [0, 0])
+  advised = advice.compare_plainly(schemes, client, entered).advice
+  var risk = Risk { held: 0, closed: 0, worst_loss: 0 }
+  for column, percentage in deduction_percentages {
+    if grid.has_one_column and percentage != 100 { continue }
+    for level in 0..level_count {
+      expect grid.turnover(level)
+        == entered.turnover + entered.turnover * spread * (level - 5) / 500
+      var figures = entered.with_turnover(grid.turnover(level))
+      for edit claimed in figures.deductions { claimed = claimed * percentage / 100 }
 
       plain = advice.compare_plainly(schemes, client, figures)
-      expect column.comparisons[i].taxes == plain.taxes
-      expect column.comparisons[i].advice == plain.advice
+      expect grid.best(column, level) == plain.best()
+      for scheme, due in plain.taxes {
+        if percentage == 200 and due is some(amount) {
+          expect grid.least_taxes[scheme][level] == F64(amount)
+        }
+      }
+
+      kept = advised else continue
+      risk.held += Int(plain.advice == kept)
+      if plain.taxes[kept] is some(amount) and plain.best() is some((_, lowest)) {
+        risk.worst_loss = max(risk.worst_loss, amount - lowest)
+        if percentage == 100 { expect grid.advised_taxes[level] == F64(amount) }
+      } else {
+        risk.closed += 1
+      }
     }
   }
+
+  expect grid.risk == risk
 }

@@ -5,7 +5,7 @@ import ./rounder { Rounder }
 import ./rules { Rules }
 import ./schedule { Schedule }
 import ./schemes { Scheme }
-import ./vector_tax
+import ./vector_tax { Lanes }
 
 // What each rupee adds to the profit, in 10,000ths. This covers both ways of counting it.
 pub data Weights { turnover: Weight, cash_receipts: Weight, costs: Weight }
@@ -17,26 +17,42 @@ pub type Plan {
   pub readonly caps: List<Figure>,
   pub readonly has_deductions: Bool,
   pub readonly schedule: Schedule,
-  pub readonly lanes: vector_tax.Plan,
+  pub readonly lanes: Lanes,
+
+  // Schemes have the same number in one of these only if that part of their rules is the same.
+  pub readonly profit_kind: Size,
+  pub readonly schedule_kind: Size,
 }
 
-pub fn for_schemes(schemes: [Scheme]) -> List<Plan> { schemes.map(scheme => Plan(scheme.rules)) }
+pub fn for_schemes(schemes: [Scheme]) -> List<Plan> {
+  var plans = List<Plan>()
+  for scheme in schemes { plans.push(Plan(scheme.rules, plans)) }
+  plans
+}
 
-pub fn Plan.new(rules: Rules) -> Plan {
+fn Plan.new(rules: Rules, earlier: [Plan]) -> Plan {
+  weights = match rules.profit {
+    :books => Weights { turnover: full_rate, cash_receipts: 0, costs: -full_rate }
+    :presumed(on_cash, on_digital) => Weights {
+      turnover: on_digital,
+      cash_receipts: on_cash - on_digital,
+      costs: 0,
+    }
+  }
+
+  round_profit = Rounder(rules.round.profit)
+  schedule = Schedule(rules)
   Plan {
-    weights: match rules.profit {
-      :books => Weights { turnover: full_rate, cash_receipts: 0, costs: -full_rate }
-      :presumed(on_cash, on_digital) => Weights {
-        turnover: on_digital,
-        cash_receipts: on_cash - on_digital,
-        costs: 0,
-      }
-    },
-    round_profit: Rounder(rules.round.profit),
+    weights,
+    round_profit,
     caps: rules.caps,
     has_deductions: rules.caps.any(cap => cap > 0),
-    schedule: Schedule(rules),
-    lanes: vector_tax.Plan(rules),
+    lanes: Lanes(weights, round_profit, schedule),
+    profit_kind: earlier.find_where(
+      plan => plan.weights == weights and plan.round_profit == round_profit
+    ) else earlier.size,
+    schedule_kind: earlier.find_where(plan => plan.schedule == schedule) else earlier.size,
+    schedule,
   }
 }
 

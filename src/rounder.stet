@@ -5,7 +5,7 @@ import ./money { Rate, Rounding, RoundingUnit, full_rate }
 pub type Rounder {
   pub readonly unit: RoundingUnit,
   pub readonly bias: Int where 0 <= it < 1000 * full_rate,
-  rupee_bias: Int where 0 <= it < 1000,
+  pub readonly rupee_bias: Int where 0 <= it < 1000,
 }
 
 pub Rounder is Equal

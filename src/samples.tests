@@ -3,8 +3,11 @@ import sim
 import ./clients { Client }
 import ./figures { Figures }
 import ./money { Direction, Rate, Rounding }
+import ./outcomes { Spread }
+import ./plan
 import ./rules { Rebate, Roundings, Rules, Step }
-import ./schemes { Scheme, TurnoverLimit }
+import ./schemes { Rulebook, Scheme, TurnoverLimit }
+import ./study { Study }
 
 pub const lakh = 100_000
 
@@ -114,4 +117,12 @@ pub fn any_schemes(most: Int) -> List<Scheme> {
       },
     }
   })
+}
+
+// The schemes allow as many deductions as the client has.
+pub fn study_of(schemes: [Scheme], client: Client, spread: Spread) -> Study {
+  var study =
+    Study(Rulebook { deductions: client.figures.deductions.map(_ => "any"), schemes }, spread)
+  study.calculate(schemes, plan.for_schemes(schemes), client)
+  study
 }

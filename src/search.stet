@@ -1,126 +1,149 @@
-// Finds the nearest value of a figure at which the advice changes.
-//
-// Bisection or a fixed grid could miss it, since a rebate or a rounding can make another scheme
-// better for just a few rupees. But as one figure moves, each scheme's tax only moves one way, so
-// the taxes at the two ends of a stretch bound all those between. The search passes over a stretch
-// where those bounds show that no rival can win, and divides any other among the lanes again.
-import ./block { Block, Row, lanes }
-import ./clients { Client }
-import ./figures { Figures, Lever }
-import ./money { Figure }
-import ./schemes { Scheme }
-import ./vector_tax { Plan, greater, lesser }
+// Finds the nearest value of each figure, in each direction, at which the advice changes.
+import ./duel { Duel, Side, doubtful_stretches, margin }
+import ./figures { Figures }
+import ./money { Figure, max_entered }
+import ./outcomes { Grid, level_count, steps_each_way }
+import ./plan { Plan }
+import ./standing { Standing }
 
-// The lanes hold the ends of this many stretches.
-const stretches = lanes - 1
+pub data Changes { below: Figure? = none, above: Figure? = none }
 
-// A scheme that the client can use up to some turnover.
-data Candidate { scheme: Size, plan: read Plan, ceiling: F64 }
-
-type Search {
-  entered: read Figures,
-  lever: Lever,
-  advised: Candidate?,
-  rivals: List<Candidate>,
-  figures: Block,
-}
-
-// Goes from the entered value as far as `end`, and returns the first value at which the advice
-// isn't `advice`, which has to be the advice on the entered figures.
-pub fn first_change(
-  schemes: [Scheme],
+// Searches the grid's range of turnover. The grid rules out most of it for most rivals.
+pub simd fn in_turnover(
   plans: [Plan],
-  client: Client,
-  advice: Size?,
-  lever: Lever,
-  end: Figure,
-) -> Figure? {
-  require plans.size == schemes.size
-
-  entered = client.figures
-  var search = Search {
-    entered,
-    lever,
-    advised: none,
-    rivals: [],
-    figures: Block.repeating(entered),
-  }
-
-  for i, scheme in schemes {
-    ceiling = scheme.ceiling(client)
-    if ceiling < 0 { continue }
-    candidate = Candidate { scheme: i, plan: plans[i], ceiling: F64(ceiling) }
-    if advice == i { search.advised = candidate } else { search.rivals.push(candidate) }
-  }
-
-  search.between(entered.value_of(lever), end)
-}
-
-fn Search.between(edit self, from: Figure, to: Figure) -> Figure? {
-  // A power of the number of stretches keeps every lane busy at the finer levels.
-  distance = (to - from).abs()
-  var stride = 1
-  while stride * stretches < distance { stride *= stretches }
-
-  sign = (to - from).sign()
-  var values = [0; lanes]
-  for k in 0..lanes { values[k] = from + sign * min(k * stride, distance) }
-  @move_to(block.row_of(values))
-  doubts = @doubts(is_exact: stride == 1)
-  for k in 0..lanes {
-    if doubts[k] == 0.0 { continue }
-    if stride == 1 { return values[k] }
-    if k < stretches and @between(values[k], values[k + 1]) is some(found) { return found }
-  }
-
-  none
-}
-
-fn Search.move_to(edit self, values: Row) {
-  match @lever {
-    :turnover => @figures.set_turnovers(@entered, values)
-    :deduction(head) => @figures.deductions[head] = values
-  }
-}
-
-// Returns 1 in each lane where the advice may change somewhere up to the next lane's value, and
-// otherwise 0. If `is_exact`, each lane only stands for its own value, so a 1 means that it does.
-simd fn Search.doubts(self, is_exact: Bool) -> Row {
-  (least_turnover, most_turnover) = bounds(@figures.turnover, is_exact)
+  entered: Figures,
+  standing: Standing,
+  grid: Grid,
+) -> Changes {
+  start = entered.turnover
+  var lowest: Int = grid.turnover(0), highest: Int = grid.turnover(level_count - 1)
+  var changes = Changes {}
 
   // With no advice, any scheme that the client can use is a change.
-  var doubts = [0.0; lanes], most_tax = [F64.infinity(); lanes]
-  if @advised is some(advised) {
-    most_tax = bounds(advised.plan.payable(@figures), is_exact).1
-    for k in 0..lanes {
-      doubts[k] = if most_turnover[k] > advised.ceiling { 1.0 } else { 0.0 }
+  advised = standing.today.advice else {
+    if standing.ceilings.max() is some(opens) and opens >= lowest { changes.below = opens }
+    return changes
+  }
+
+  if standing.ceilings[advised] < highest {
+    highest = standing.ceilings[advised]
+    changes.above = highest + 1
+  }
+
+  for rival, ceiling in standing.ceilings {
+    if (rival == advised) | (ceiling < lowest) { continue }
+    doubts = doubtful_stretches(grid.advised_taxes, grid.least_taxes[rival], margin(advised, rival))
+    doubts_below = doubts & u16((1 << steps_each_way) - 1)
+    doubts_above = (doubts >> steps_each_way) & u16((1 << steps_each_way) - 1)
+    if (doubts_below | doubts_above) == 0 { continue }
+
+    var duel = Duel {
+      entered,
+      lever: :turnover,
+      way: -1,
+      advised: Side {
+        plan: plans[advised],
+        rest: entered.other_income - standing.allowed[advised],
+      },
+      rival: Side { plan: plans[rival], rest: entered.other_income - standing.allowed[rival] },
+      margin: margin(advised, rival),
+    }
+
+    if doubts_below != 0 {
+      from = min(grid.turnover(doubts_below.bit_width()), ceiling)
+      to = max(grid.turnover(doubts_below.trailing_zeros()), lowest)
+      if duel.first_win(from, to) is some(found) {
+        (changes.below, lowest) = (some(found), found + 1)
+      }
+    }
+
+    if doubts_above != 0 and ceiling > start {
+      duel.way = 1
+      from = grid.turnover(steps_each_way + doubts_above.trailing_zeros())
+      to = min(min(grid.turnover(steps_each_way + doubts_above.bit_width()), ceiling), highest)
+      if duel.first_win(from, to) is some(found) {
+        (changes.above, highest) = (some(found), found - 1)
+      }
     }
   }
 
-  for rival in @rivals {
-    (least_tax, _) = bounds(rival.plan.payable(@figures), is_exact)
-    wins_ties = @advised is some(advised) and rival.scheme < advised.scheme
-    head_start = if wins_ties { 1.0 } else { 0.0 }
-    for k in 0..lanes {
-      may_win = (least_turnover[k] <= rival.ceiling) & (least_tax[k] - head_start < most_tax[k])
-      doubts[k] = if may_win { 1.0 } else { doubts[k] }
-    }
-  }
-
-  doubts
+  changes
 }
 
-// Returns the least and the most that an amount can be in each lane's stretch.
-inline fn bounds(amounts: Row, is_exact: Bool) -> (Row, Row) {
-  var least = amounts, most = amounts
-  if not is_exact {
-    var next = amounts
-    for k in 0..stretches { next[k] = amounts[k + 1] }
-    for k in 0..lanes {
-      least[k] = lesser(amounts[k], next[k])
-      most[k] = greater(amounts[k], next[k])
+// Searches every amount of each deduction that can be entered.
+pub simd fn in_deductions(
+  plans: [Plan],
+  entered: Figures,
+  standing: Standing,
+  edit changes: [Changes],
+) {
+  require changes.size == entered.deductions.size
+
+  changes.fill(Changes {})
+  (advised, advised_tax) = standing.today.best() else return
+  for column in standing.columns {
+    rival = column.scheme
+    to_beat = advised_tax - margin(advised, rival)
+    if rival == advised or to_beat < 0 or not plans[rival].has_deductions { continue }
+
+    // The advised scheme's tax can only fall, so the rival needs at least this much more.
+    needed = standing.nets[rival] - plans[rival].schedule.most_net(to_beat)
+    for head, claimed in entered.deductions {
+      from = claimed + needed
+      to = min(plans[rival].caps[head], (changes[head].above else max_entered + 1) - 1)
+      if from > to { continue }
+      if claimed >= plans[advised].caps[head] {
+        changes[head].above = from
+      } else if over_deduction(plans, entered, standing, head, 1, advised, rival)
+            .first_win(from, to)
+          is some(found) {
+        changes[head].above = found
+      }
     }
   }
 
-  (least, most)
+  if standing.allowed[advised] == 0 { return }
+  for head, claimed in entered.deductions {
+    counted = min(claimed, plans[advised].caps[head])
+    if counted == 0 { continue }
+
+    // A rival's tax can only rise, so it has to be low enough already for the advised one to reach.
+    most_tax = plans[advised].schedule.payable(standing.nets[advised] + counted)
+    for column in standing.columns {
+      rival = column.scheme
+      if rival == advised or column.working.payable + margin(advised, rival) > most_tax { continue }
+      to = (changes[head].below else -1) + 1
+      if over_deduction(plans, entered, standing, head, -1, advised, rival)
+            .first_win(counted - 1, to)
+          is some(found) {
+        changes[head].below = found
+      }
+    }
+  }
+}
+
+inline fn over_deduction(
+  plans: [Plan],
+  entered: Figures,
+  standing: Standing,
+  head: Size,
+  way: Int,
+  advised: Size,
+  rival: Size,
+) -> Duel {
+  claimed = entered.deductions[head]
+  Duel {
+    entered,
+    lever: :deduction(head),
+    way,
+    advised: Side {
+      plan: plans[advised],
+      rest: standing.nets[advised] + min(claimed, plans[advised].caps[head]),
+    },
+    rival: Side {
+      plan: plans[rival],
+      rest: standing.nets[rival] + min(claimed, plans[rival].caps[head]),
+    },
+    margin: margin(advised, rival),
+  }
 }

@@ -1,16 +1,29 @@
 import ./advice
-import ./money { max_entered }
+import ./clients { Client }
+import ./figures { Lever }
 import ./rules { Rebate, Rules, Step }
-import ./samples { any_client, any_schemes }
-import ./schemes { TurnoverLimit }
+import ./samples { any_client, any_schemes, study_of }
+import ./schemes { Scheme, TurnoverLimit }
 
 fn advice_at(schemes: [Scheme], client: Client, lever: Lever, value: Figure) -> Size? {
   advice.compare_plainly(schemes, client, client.figures.moved(lever, value)).advice
 }
 
+// Returns the nearest change from the entered value as far as `end`.
 fn found(schemes: [Scheme], client: Client, lever: Lever, end: Figure) -> Figure? {
-  today = advice.compare_plainly(schemes, client, client.figures).advice
-  first_change(schemes, schemes.map(scheme => Plan(scheme.rules)), client, today, lever, end)
+  study = study_of(schemes, client, 100)
+  changes = match lever {
+    :turnover => study.turnover_changes
+    :deduction(head) => study.deduction_changes[head]
+  }
+
+  if end < client.figures.value_of(lever) {
+    if changes.below is some(value) and value >= end { return value }
+  } else if changes.above is some(value) and value <= end {
+    return value
+  }
+
+  none
 }
 
 // The model tries every rupee in turn.

@@ -1,12 +1,11 @@
-// Switching points. Only `confirm` can make a Switch, so none is reported on the search's word.
-import ./advice { Comparison, compare_plainly }
-import ./clients { Client }
-import ./figures { Lever }
+// Switching points. Only `confirm` can fill in a Switch, so none is reported on the search's word.
+import ./advice { Comparison }
+import ./figures { Figures, Lever }
 import ./money { Figure }
-import ./schemes { Scheme }
-import ./search
-import ./vector_tax { Plan }
+import ./plan { Plan }
+import ./standing { Standing }
 
+// One Switch serves for point after point.
 pub type Switch {
   pub readonly holds_at: Figure,
   pub readonly changes_at: Figure,
@@ -14,44 +13,28 @@ pub type Switch {
   pub readonly after: Comparison,
 }
 
-// Returns the nearest switching point from the entered value to `end`, if there is one.
-pub fn nearest(
-  schemes: [Scheme],
-  plans: [Plan],
-  client: Client,
-  today: Comparison,
-  lever: Lever,
-  end: Figure,
-) -> Switch? {
-  changes_at = try search.first_change(schemes, plans, client, today.advice, lever, end)
-  holds_at = if end > client.figures.value_of(lever) { changes_at - 1 } else { changes_at + 1 }
-  confirm(schemes, client, today.advice, lever, holds_at, changes_at)
-    else panic("the plain calculation doesn't confirm a switching point")
+pub fn Switch.new(scheme_count: Size) -> Switch {
+  Switch {
+    holds_at: 0,
+    changes_at: 0,
+    before: Comparison(scheme_count),
+    after: Comparison(scheme_count),
+  }
 }
 
-fn confirm(
-  schemes: [Scheme],
-  client: Client,
-  advised: Size?,
+// Calculates both sides of a point, a rupee apart. Returns true if the advice is today's on the
+// side nearer to the client's figure, and isn't on the other.
+pub inline fn Switch.confirm(
+  edit self,
+  plans: [Plan],
+  entered: Figures,
+  standing: Standing,
   lever: Lever,
-  holds_at: Figure,
   changes_at: Figure,
-) -> Switch? {
-  // The two sides are a rupee apart, and are both calculated plainly. The advice is as it was on
-  // one side, and isn't on the other.
-  claim if result is some(switch) {
-    (switch.changes_at - switch.holds_at).abs() == 1
-      and switch.before
-        == compare_plainly(schemes, client, client.figures.moved(lever, switch.holds_at))
-      and switch.after
-        == compare_plainly(schemes, client, client.figures.moved(lever, switch.changes_at))
-      and switch.before.advice == advised
-      and switch.after.advice != advised
-  }
-
-  if (changes_at - holds_at).abs() != 1 { return none }
-  before = compare_plainly(schemes, client, client.figures.moved(lever, holds_at))
-  after = compare_plainly(schemes, client, client.figures.moved(lever, changes_at))
-  if before.advice != advised or after.advice == advised { return none }
-  Switch { holds_at, changes_at, before, after }
+) -> Bool {
+  @changes_at = changes_at
+  @holds_at = changes_at - (changes_at - entered.value_of(lever)).sign()
+  standing.compare_moved(plans, entered, lever, @holds_at, edit @before)
+  standing.compare_moved(plans, entered, lever, @changes_at, edit @after)
+  @before.advice == standing.today.advice and @after.advice != standing.today.advice
 }

@@ -1,7 +1,8 @@
-import ./figures { Figures }
-import ./outcomes
+import ./advice { compare_plainly }
+import ./clients { Client }
 import ./rules { Rules, Step }
-import ./samples { any_client, any_schemes }
+import ./samples { any_client, any_schemes, study_of }
+import ./schemes { Scheme }
 
 // The first scheme's tax passes the second's, which is 100, when the turnover passes 1,100.
 const pair: List<Scheme> = [
@@ -14,15 +15,24 @@ const pair: List<Scheme> = [
 
 const shop = Client { name: "Shop", figures: Figures { turnover: 900 } }
 
+fn confirmed(schemes: [Scheme], client: Client, lever: Lever, changes_at: Figure) -> Switch? {
+  plans = plan.for_schemes(schemes)
+  var today = Standing(schemes.size), switch = Switch(schemes.size)
+  today.assess(schemes, plans, client)
+  if switch.confirm(plans, client.figures, today, lever, changes_at) { switch } else { none }
+}
+
 test "a true switching point is confirmed, with the tax on both sides" {
-  switch = confirm(pair, shop, 0, :turnover, 1100, 1101) else panic("it's confirmed")
+  switch = confirmed(pair, shop, :turnover, 1101) else panic("it's confirmed")
+  expect switch.holds_at == 1100
   expect switch.before.taxes == [some(100), some(100)]
   expect switch.after.taxes == [some(101), some(100)]
 }
 
-test "a point that's early, late, backwards or not exact isn't confirmed" {
-  (holds_at, changes_at) = each((1099, 1100), (1101, 1102), (1101, 1100), (1099, 1101))
-  expect confirm(pair, shop, 0, :turnover, holds_at, changes_at) is none
+test "a point that's early, late, backwards or no move at all isn't confirmed" {
+  expect confirmed(pair, shop, :turnover, each(1100, 1102, 899, 900)) is none
+  expect confirmed(pair, Client { ..shop, figures: Figures { turnover: 1200 } }, :turnover, 1101)
+    is none
 }
 
 test "at a real shop's size, each point is confirmed and no outcome before it disagrees" (
@@ -30,12 +40,21 @@ test "at a real shop's size, each point is confirmed and no outcome before it di
 ) {
   schemes = any_schemes(3_000_000)
   client = any_client(3_000_000)
-  plans = schemes.map(scheme => Plan(scheme.rules))
   today = compare_plainly(schemes, client, client.figures)
-  (lowest, highest) = outcomes.turnover_range(client.figures.turnover, 10)
-  for (lever, end) in [(Lever.turnover, lowest), (Lever.turnover, highest), (:deduction(0), 0)] {
+  study = study_of(schemes, client, 10)
+  for (lever, found, end) in [
+    (Lever.turnover, study.turnover_changes.below, study.grid.turnover(0)),
+    (Lever.turnover, study.turnover_changes.above, study.grid.turnover(10)),
+    (Lever.deduction(0), study.deduction_changes[0].below, 0),
+    (Lever.deduction(1), study.deduction_changes[1].above, 3_000_000),
+  ] {
     start = client.figures.value_of(lever)
-    holds_to = nearest(schemes, plans, client, today, lever, end)?.holds_at else end
+    var holds_to = end
+    if found is some(changes_at) {
+      holds_to =
+        (confirmed(schemes, client, lever, changes_at) else panic("it's confirmed")).holds_at
+    }
+
     for i in 1..=20 {
       figures = client.figures.moved(lever, start + (holds_to - start) * i / 20)
       expect compare_plainly(schemes, client, figures).advice == today.advice

@@ -1,197 +1,137 @@
-// The calculation of tax.stet, for a block of figures at once and with no division.
+// The calculation of tax.stet, for a row of figures at once and with no division.
 //
 // The largest value here is the tax with its surcharge, times the rate of cess. That's under
 // 10^15, since an income is about 4 * 10^10 at most and a surcharge can at most double the tax.
-import ./block { Block, Row, lanes }
-import ./figures { Figures }
-import ./money { Rounding, full_rate }
-import ./rules { Rules, Step }
-import ./tax
+import ./block { Block, Row, greater, lanes, lesser }
+import ./money { full_rate }
+import ./plan { Weights }
+import ./rounder { Rounder }
+import ./schedule { Schedule, unlimited }
 
-data Rounder { bias: F64, reciprocal: F64, unit: F64 }
+data LaneRounder { reciprocal: F64, offset: F64, unit: F64 }
 
-// The extra half keeps the true quotient at least 0.5 / step away from a whole number. Below 2^51,
+// The extra half keeps the true quotient at least 0.5 / step away from a whole number. Below 2^50,
 // multiplying by a rounded reciprocal errs by less than that, so the floor is exact.
-fn Rounder.new(rounding: Rounding) -> Rounder {
-  step = rounding.unit * full_rate
-  bias = match rounding.direction {
-    :nearest => step / 2
-    :down => 0
-    :up => step - 1
+fn LaneRounder.new(step: Int, bias: Int, unit: Int) -> LaneRounder {
+  LaneRounder {
+    reciprocal: 1.0 / F64(step),
+    offset: (F64(bias) + 0.5) / F64(step),
+    unit: F64(unit),
   }
-
-  Rounder { bias: F64(bias) + 0.5, reciprocal: 1.0 / F64(step), unit: F64(rounding.unit) }
 }
 
-inline fn Rounder.of_exact(self, exact: F64) -> F64 {
-  ((exact + @bias) * @reciprocal).floor() * @unit
+fn for_exact(rounder: Rounder) -> LaneRounder {
+  LaneRounder(rounder.unit * full_rate, rounder.bias, rounder.unit)
 }
 
-inline fn Rounder.of_rupees(self, amount: F64) -> F64 { @of_exact(amount * F64(full_rate)) }
-
-// These are one instruction each, as they have no rule for a NaN.
-pub inline fn lesser(a: F64, b: F64) -> F64 {
-  if a < b { a } else { b }
+fn for_rupees(rounder: Rounder) -> LaneRounder {
+  LaneRounder(rounder.unit, rounder.rupee_bias, rounder.unit)
 }
 
-pub inline fn greater(a: F64, b: F64) -> F64 {
-  if a > b { a } else { b }
+inline fn LaneRounder.units(self, amount: F64) -> F64 {
+  amount.mul_add(@reciprocal, @offset).floor()
 }
 
-// Above the threshold, the rate is higher by this much than below it.
-data RateChange { above: F64, by: F64 }
+inline fn LaneRounder.of(self, amount: F64) -> F64 { @units(amount) * @unit }
 
-// Above the threshold, the tax is at most the income plus the offset.
-data Relief { above: F64, offset: F64 }
+// Above the threshold, the exact tax is the income times the rate, plus the offset.
+data Band { above: F64, rate: F64, offset: F64 }
 
-data Allowance { head: Size, cap: F64 }
+data Surcharge { above: F64, rate: F64, relief_offset: F64 }
 
-// A scheme's rules, with all that doesn't depend on the client worked out in advance.
-pub type Plan {
-  presumed_rates: (F64, F64)?,
-  allowances: List<Allowance>,
-  bands: List<RateChange>,
+// A scheme's rules, in the form that the lanes use.
+pub type Lanes {
+  on_turnover: F64,
+  on_cash_receipts: F64,
+  on_costs: F64,
+  bands: List<Band>,
   rebate: F64,
   rebate_limit: F64,
-  rebate_relief: Relief?,
-  surcharges: List<RateChange>,
-  surcharge_reliefs: List<Relief>,
+  rebate_relief_offset: F64,
+  surcharges: List<Surcharge>,
   cess: F64,
-  round_profit: Rounder,
-  round_income: Rounder,
-  round_band_tax: Rounder,
-  round_surcharge: Rounder,
-  round_cess: Rounder,
-  round_payable: Rounder,
+  round_profit: LaneRounder,
+  round_income: LaneRounder,
+  round_band_tax: LaneRounder,
+  round_surcharge: LaneRounder,
+  round_cess: LaneRounder,
+  round_payable: LaneRounder,
 }
 
-pub fn Plan.new(rules: Rules) -> Plan {
-  var allowances = List<Allowance>()
-  for head, cap in rules.caps {
-    if cap > 0 { allowances.push(Allowance { head, cap: F64(cap) }) }
-  }
-
-  limit = rules.rebate.income_limit
-  rebate_relief = relief(limit, tax.after_rebate(rules, limit))
-  surcharge_reliefs =
-    rules.surcharges.map(step => relief(step.above, tax.after_surcharge(rules, step.above)))
-  Plan {
-    presumed_rates: match rules.profit {
-      :books => none
-      :presumed(on_cash, on_digital) => (F64(on_cash), F64(on_digital))
-    },
-    allowances,
-    bands: rate_changes(rules.bands),
-    rebate: F64(rules.rebate.amount),
-    rebate_limit: F64(limit),
-    rebate_relief: if rules.rebate.has_relief { rebate_relief } else { none },
-    surcharges: rate_changes(rules.surcharges),
-    surcharge_reliefs: if rules.has_surcharge_relief { surcharge_reliefs } else { [] },
-    cess: F64(rules.cess),
-    round_profit: Rounder(rules.round.profit),
-    round_income: Rounder(rules.round.income),
-    round_band_tax: Rounder(rules.round.band_tax),
-    round_surcharge: Rounder(rules.round.surcharge),
-    round_cess: Rounder(rules.round.cess),
-    round_payable: Rounder(rules.round.payable),
+pub fn Lanes.new(weights: Weights, round_profit: Rounder, schedule: Schedule) -> Lanes {
+  Lanes {
+    on_turnover: F64(weights.turnover),
+    on_cash_receipts: F64(weights.cash_receipts),
+    on_costs: F64(weights.costs),
+    bands: schedule.bands[1..].map(band => Band {
+      above: F64(band.above),
+      rate: F64(band.rate),
+      offset: F64(band.exact_below - band.above * band.rate),
+    }),
+    rebate: F64(schedule.rebate),
+    rebate_limit: F64(schedule.rebate_limit),
+    rebate_relief_offset: F64(schedule.rebate_relief_offset),
+    surcharges: schedule.surcharges.map(step => Surcharge {
+      above: F64(step.above),
+      rate: F64(step.rate),
+      relief_offset: F64(step.relief_offset),
+    }),
+    cess: F64(schedule.cess),
+    round_profit: for_exact(round_profit),
+    round_income: for_rupees(schedule.round_income),
+    round_band_tax: for_exact(schedule.round_band_tax),
+    round_surcharge: for_exact(schedule.round_surcharge),
+    round_cess: for_exact(schedule.round_cess),
+    round_payable: for_rupees(schedule.round_payable),
   }
 }
 
-fn relief(threshold: Int, tax_there: Int) -> Relief {
-  Relief { above: F64(threshold), offset: F64(tax_there - threshold) }
-}
-
-fn rate_changes(steps: [Step]) -> List<RateChange> {
-  List.filled_by(steps.size, i => {
-    rate_below = if i == 0 { 0 } else { steps[i - 1].rate }
-    RateChange { above: F64(steps[i].above), by: F64(steps[i].rate - rate_below) }
-  })
-}
-
-// Returns the tax payable in each lane.
-pub simd fn Plan.payable(self, figures: Block) -> Row {
-  income = @taxable_income(figures)
-
-  var due = [0.0; lanes]
-  for band in @bands {
-    for k in 0..lanes { due[k] += greater(income[k] - band.above, 0.0) * band.by }
-  }
-
+// Returns the profit in each lane, plus `rest`.
+pub inline fn Lanes.net(self, trade: Block, rest: Int) -> Row {
+  var net = [0.0; lanes]
   for k in 0..lanes {
-    rebate = if income[k] <= @rebate_limit { @rebate } else { 0.0 }
-    due[k] = greater(@round_band_tax.of_exact(due[k]) - rebate, 0.0)
+    on_receipts =
+      trade.cash_receipts[k].mul_add(@on_cash_receipts, trade.turnover[k] * @on_turnover)
+    exact = trade.costs[k].mul_add(@on_costs, on_receipts)
+    profit = if exact < 0.0 { trade.turnover[k] - trade.costs[k] } else { @round_profit.of(exact) }
+    net[k] = profit + F64(rest)
   }
 
-  if @rebate_relief is some(at_limit) { at_limit.apply(income, edit due) }
+  net
+}
 
-  var surcharge_rate = [0.0; lanes]
-  for step in @surcharges {
+// Returns the tax payable on the net income in each lane.
+pub inline fn Lanes.payable(self, net: Row) -> Row {
+  var income = [0.0; lanes], due = [0.0; lanes]
+  for k in 0..lanes { income[k] = @round_income.of(greater(net[k], 0.0)) }
+  for band in @bands {
     for k in 0..lanes {
-      surcharge_rate[k] += if income[k] > step.above { step.by } else { 0.0 }
+      in_band = income[k].mul_add(band.rate, band.offset)
+      due[k] = if income[k] > band.above { in_band } else { due[k] }
     }
   }
 
   for k in 0..lanes {
-    due[k] += @round_surcharge.of_exact(due[k] * surcharge_rate[k])
+    band_tax = @round_band_tax.of(due[k])
+    rebated = greater(band_tax - @rebate, 0.0)
+    relieved = lesser(band_tax, income[k] + @rebate_relief_offset)
+    due[k] = if income[k] <= @rebate_limit { rebated } else { relieved }
   }
 
-  for at_threshold in @surcharge_reliefs { at_threshold.apply(income, edit due) }
+  var rate = [0.0; lanes], relief_offset = [F64(unlimited); lanes]
+  for step in @surcharges {
+    for k in 0..lanes {
+      rate[k] = if income[k] > step.above { step.rate } else { rate[k] }
+      relief_offset[k] = if income[k] > step.above { step.relief_offset } else { relief_offset[k] }
+    }
+  }
+
   for k in 0..lanes {
-    due[k] = @round_payable.of_rupees(due[k] + @round_cess.of_exact(due[k] * @cess))
+    surcharged = @round_surcharge.units(due[k] * rate[k]).mul_add(@round_surcharge.unit, due[k])
+    before_cess = lesser(surcharged, income[k] + relief_offset[k])
+    with_cess = @round_cess.units(before_cess * @cess).mul_add(@round_cess.unit, before_cess)
+    due[k] = @round_payable.of(with_cess)
   }
 
   due
-}
-
-inline fn Plan.taxable_income(self, figures: Block) -> Row {
-  var income = [0.0; lanes]
-  if @presumed_rates is some((on_cash, on_digital)) {
-    for k in 0..lanes {
-      cash = figures.cash_receipts[k]
-      income[k] = @round_profit.of_exact(cash * on_cash + (figures.turnover[k] - cash) * on_digital)
-    }
-  } else {
-    for k in 0..lanes {
-      profit = figures.turnover[k] - figures.cost_of_goods[k] - figures.expenses[k]
-      income[k] = if profit < 0.0 { profit } else { @round_profit.of_rupees(profit) }
-    }
-  }
-
-  for k in 0..lanes {
-    income[k] = greater(income[k] + figures.other_income[k], 0.0)
-  }
-
-  for allowance in @allowances {
-    claimed = figures.deductions[allowance.head]
-    for k in 0..lanes {
-      income[k] = greater(income[k] - lesser(claimed[k], allowance.cap), 0.0)
-    }
-  }
-
-  for k in 0..lanes { income[k] = @round_income.of_rupees(income[k]) }
-  income
-}
-
-inline fn Relief.apply(self, income: Row, edit due: Row) {
-  for k in 0..lanes {
-    due[k] = if income[k] > @above { lesser(due[k], income[k] + @offset) } else { due[k] }
-  }
-}
-
-// Returns, for each of the figures, the tax payable under each plan.
-pub fn payable_for_each(plans: [Plan], all: [Figures]) -> List<List<Int>> {
-  var payable = List<List<Int>>()
-  for group in all.chunks(lanes) {
-    var figures = Block.repeating(group[0])
-    for lane, each in group { figures.set_lane(lane, each) }
-    payable.append(payable_by_lane(plans, figures, group.size))
-  }
-
-  payable
-}
-
-// Returns, for each of the first lanes, the tax payable under each plan.
-pub fn payable_by_lane(plans: [Plan], figures: Block, lane_count: Size) -> List<List<Int>> {
-  rows = plans.map(plan => plan.payable(figures))
-  List.filled_by(lane_count, lane => rows.map(row => block.whole(row[lane])))
 }

@@ -1,6 +1,9 @@
-import ./money { Direction, RoundingUnit, max_entered, max_figure }
-import ./rules { Roundings }
+import ./figures { Figures }
+import ./money { Direction, Rounding, RoundingUnit, max_entered, max_figure }
+import ./rules { Roundings, Rules, Step }
 import ./samples { any_figures, any_rules, new_regime }
+import ./schemes { Scheme }
+import ./tax
 
 table Scale | most: Int {
   tiny      | 60
@@ -9,8 +12,23 @@ table Scale | most: Int {
 }
 
 fn expect_plain_amounts(rules: Rules, all: [Figures]) {
-  from_lanes = payable_for_each([Plan(rules)], all).map(taxes => taxes[0])
-  expect from_lanes == all.map(each => tax.work_out(rules, each).payable)
+  prepared = plan.for_schemes([Scheme { name: "Any", rules }])[0]
+  for group in all.chunks(lanes) {
+    var trade = Block(group[0], [0.0; lanes])
+    for k, each in group {
+      trade.turnover[k] = F64(each.turnover)
+      trade.cash_receipts[k] = F64(each.cash_receipts)
+      trade.costs[k] = F64(each.trade().costs)
+    }
+
+    var net = prepared.lanes.net(trade, 0)
+    for k, each in group {
+      net[k] += F64(each.other_income - prepared.allowed(each.deductions))
+    }
+
+    taxes = prepared.lanes.payable(net)
+    for k, each in group { expect taxes[k] == F64(tax.work_out(rules, each).payable) }
+  }
 }
 
 test "the lanes match the plain calculation, however many are in use" (scale: Scale, count: u8) {
@@ -63,7 +81,9 @@ test "rounding by a reciprocal is exact beside each step" (
   multiple = (1_000_000_000_000_000 - Int(fraction) * 232_000) / step * step
   for exact in [multiple, multiple + step / 2] {
     for near in exact - 1..=exact + 1 {
-      expect Rounder(rounding).of_exact(F64(near)) == F64(rounding.of_exact(near))
+      expect for_exact(Rounder(rounding)).of(F64(near)) == F64(rounding.of_exact(near))
+      rupees = exact / full_rate + near - exact
+      expect for_rupees(Rounder(rounding)).of(F64(rupees)) == F64(rounding.of_rupees(rupees))
     }
   }
 }
