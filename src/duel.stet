@@ -74,7 +74,7 @@ inline fn Duel.net(self, side: Side, value: Figure) -> Int {
 // Returns true if the tax never falls along the way. If not, it never rises.
 inline fn Duel.rises(self, side: Side) -> Bool {
   rises_with_figure = match @lever {
-    :turnover => (side.plan.weights.costs == 0) | (@entered.cost_of_goods <= @entered.turnover)
+    :turnover => (not side.plan.uses_books()) | (@entered.cost_of_goods <= @entered.turnover)
     :deduction(_) => false
   }
 
@@ -139,10 +139,10 @@ inline fn Duel.turnover_for(self, plan: Plan, profit: Int) -> F64 {
   exact = if profit < 0 { profit * full_rate } else { plan.round_profit.most_exact(profit) }
 
   // The books deal in whole rupees. Rounding down loses the cash half a rupee, on average.
-  target = if weights.costs == 0 {
-    exact + weights.cash_receipts / 2
-  } else {
+  target = if plan.uses_books() {
     (exact / full_rate + @entered.expenses) * full_rate
+  } else {
+    exact + weights.cash_receipts / 2
   }
 
   per_year = @entered.turnover * weights.turnover

@@ -1,92 +1,136 @@
 // The note on how far each figure can move before the advice changes.
 import ./advice { Comparison }
-import ./clients { Client }
-import ./figures { Lever }
-import ./money { Figure, max_entered, rupees }
+import ./figures { Figures, Lever }
+import ./label { Label }
+import ./money { Figure }
 import ./outcomes { level_count }
+import ./page { Page, Snippet, snippet }
 import ./plan { Plan }
 import ./schemes { Rulebook }
-import ./switching { Switch }
 import ./study { Study }
-import ./worked_comparison { label }
+import ./switching { Switch }
 
-pub fn write(edit out: Text, book: Rulebook, plans: [Plan], client: Client, study: Study) {
-  out.add("\nHow far each figure can move, by itself, before the advice changes\n")
+pub type Wording { labels: List<Label>, deductions: List<Snippet<32>> }
 
-  var levers: List<(Text, Lever)> = [("Turnover", :turnover)]
-  for head, name in book.deductions { levers.push((name, :deduction(head))) }
-  for (name, lever) in levers {
-    start = client.figures.value_of(lever)
-    (lowest, highest) = match lever {
-      :turnover => (study.grid.turnover(0), study.grid.turnover(level_count - 1))
-      :deduction(_) => (0, max_entered)
+pub fn Wording.new(book: Rulebook) -> Wording {
+  Wording {
+    labels: label.all(book.schemes.size),
+    deductions: book.deductions.map(name => snippet<32>("{name}, now ₹")),
+  }
+}
+
+// `switch` is only scratch space.
+pub simd fn Wording.write(
+  self,
+  edit out: Page,
+  plans: [Plan],
+  entered: Figures,
+  study: Study,
+  edit switch: Switch,
+) {
+  out.add("\nHow far each figure can move, by itself, before the advice changes\nTurnover, now ₹")
+  lowest = study.grid.turnover(0)
+  highest = study.grid.turnover(level_count - 1)
+  turnover = study.turnover_changes
+  out.add_amount(entered.turnover)
+  out.add(": the advice holds from ₹")
+  out.add_amount((turnover.below else lowest - 1) + 1)
+  out.add(" to ₹")
+  out.add_amount((turnover.above else highest + 1) - 1)
+  out.add(".\n")
+  for (found, end) in [(turnover.below, lowest), (turnover.above, highest)] {
+    if found is some(value) {
+      @write_switch(edit out, plans, entered, study, :turnover, value, edit switch)
+    } else if end > 0 {
+      out.add("  The search stopped at ₹")
+      out.add_amount(end)
+      out.add(", the end of the spread.\n")
     }
+  }
 
-    changes = match lever {
-      :turnover => study.turnover_changes
-      :deduction(head) => study.deduction_changes[head]
-    }
-
-    below = changes.below.map(value => confirmed(plans, client, study, lever, value))
-    above = changes.above.map(value => confirmed(plans, client, study, lever, value))
-    out.add("{name}, now {rupees(start)}: ")
-    if lever is :deduction(_) and below is none and above is none {
-      out.add("no amount changes the advice.\n")
+  for head, changes in study.deduction_changes {
+    out.add_snippet(@deductions[head])
+    out.add_amount(entered.deductions[head])
+    if changes.below is none and changes.above is none {
+      out.add(": no amount changes the advice.\n")
       continue
     }
 
-    out.add("the advice holds from {rupees(below?.holds_at else lowest)} ")
-    out.add(match (above, lever) {
-      (some(switch), _) => "to {rupees(switch.holds_at)}.\n"
-      (none, :turnover) => "to {rupees(highest)}.\n"
-      (none, :deduction(_)) => "up.\n"
-    })
+    out.add(": the advice holds from ₹")
+    out.add_amount((changes.below else -1) + 1)
+    if changes.above is some(value) {
+      out.add(" to ₹")
+      out.add_amount(value - 1)
+      out.add(".\n")
+    } else {
+      out.add(" up.\n")
+    }
 
-    for (found, end) in [(below, lowest), (above, highest)] {
-      if found is some(switch) {
-        write_switch(edit out, start, switch)
-      } else if lever is :turnover and end > 0 {
-        out.add("  The search stopped at {rupees(end)}, the end of the spread.\n")
-      }
+    for found in [changes.below, changes.above] {
+      value = found else continue
+      @write_switch(edit out, plans, entered, study, :deduction(head), value, edit switch)
     }
   }
 }
 
-fn confirmed(plans: [Plan], client: Client, study: Study, lever: Lever, value: Figure) -> Switch {
-  var switch = Switch(plans.size)
-  if not switch.confirm(plans, client.figures, study.standing, lever, value) {
+simd fn Wording.write_switch(
+  self,
+  edit out: Page,
+  plans: [Plan],
+  entered: Figures,
+  study: Study,
+  lever: Lever,
+  changes_at: Figure,
+  edit switch: Switch,
+) {
+  if not switch.confirm(plans, entered, study.standing, lever, changes_at) {
     panic("the whole-number calculation doesn't confirm a switching point")
   }
 
-  switch
-}
-
-fn write_switch(edit out: Text, start: Figure, switch: Switch) {
-  move = switch.changes_at - start
-  way = if move > 0 { "rise" } else { "fall" }
-  out.add("  After a {way} of {rupees(move.abs())}, {new_advice(switch)}.\n")
-  out.add("    At {rupees(switch.holds_at)}: {both_taxes(switch, switch.before)}\n")
-  out.add("    At {rupees(switch.changes_at)}: {both_taxes(switch, switch.after)}\n")
-}
-
-fn new_advice(switch: Switch) -> Text {
-  (next, tax) = switch.after.best() else return "no scheme can be used"
-  is_tied = switch.before.advice is some(previous) and switch.after.taxes[previous] == tax
-  if is_tied {
-    "use {label(next)}, which costs the same and is listed first"
+  move = changes_at - entered.value_of(lever)
+  if move > 0 { out.add("  After a rise of ₹") } else { out.add("  After a fall of ₹") }
+  out.add_amount(move.abs())
+  if switch.after.best() is some((next, tax)) {
+    out.add(", use ")
+    out.add_snippet(@labels[next].text)
+    if switch.before.advice is some(previous) and switch.after.taxes[previous] == tax {
+      out.add(", which costs the same and is listed first")
+    }
   } else {
-    "use {label(next)}"
+    out.add(", no scheme can be used")
   }
+
+  out.add(".\n")
+  @write_side(edit out, switch, switch.holds_at, switch.before)
+  @write_side(edit out, switch, switch.changes_at, switch.after)
 }
 
 // Shows the scheme that's left and the one that's taken up, on one side of the switch.
-fn both_taxes(switch: Switch, side: Comparison) -> Text {
-  var parts = List<Text>()
-  for advised in [switch.before.advice, switch.after.advice] {
-    scheme = advised else continue
-    cost = if side.taxes[scheme] is some(tax) { "costs {rupees(tax)}" } else { "can't be used" }
-    parts.push("{label(scheme)} {cost}")
+inline fn Wording.write_side(
+  self,
+  edit out: Page,
+  switch: Switch,
+  value: Figure,
+  side: Comparison,
+) {
+  out.add("    At ₹")
+  out.add_amount(value)
+  out.add(": ")
+  if switch.before.advice is some(left) {
+    @write_cost(edit out, left, side)
+    if switch.after.advice is not none { out.add(", ") }
   }
 
-  parts.join(", ")
+  if switch.after.advice is some(taken_up) { @write_cost(edit out, taken_up, side) }
+  out.add("\n")
+}
+
+inline fn Wording.write_cost(self, edit out: Page, scheme: Size, side: Comparison) {
+  out.add_snippet(@labels[scheme].text)
+  if side.taxes[scheme] is some(tax) {
+    out.add(" costs ₹")
+    out.add_amount(tax)
+  } else {
+    out.add(" can't be used")
+  }
 }

@@ -56,6 +56,8 @@ fn Plan.new(rules: Rules, earlier: [Plan]) -> Plan {
   }
 }
 
+pub inline fn Plan.uses_books(self) -> Bool { @weights.costs != 0 }
+
 // Only the books can show a loss, and it isn't rounded.
 pub inline fn Plan.profit(self, trade: Trade) -> Int {
   exact = trade.turnover * @weights.turnover

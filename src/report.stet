@@ -4,34 +4,66 @@ import ./clients { Client }
 import ./headroom_note
 import ./outcome_table
 import ./outcomes { Spread }
+import ./page { Page }
 import ./plan { Plan }
 import ./schemes { Rulebook }
 import ./study { Study }
+import ./switching { Switch }
 import ./worked_comparison
 
-// A batch is shared among the cores. Only one batch's reports are in memory at a time.
-const group_size = 16
-const batch_size = 128 * group_size
+// All that's the same for every client, which the cores share.
+pub type Report {
+  book: Rulebook,
+  spread: Spread,
+  plans: List<Plan>,
+  comparison: worked_comparison.Wording,
+  note: headroom_note.Wording,
+  outcomes: outcome_table.Wording,
+}
 
-// Passes the report to `print` in pieces, with the clients in order.
-pub fn write<E>(book: Rulebook, clients: [Client], spread: Spread, print: fn(Str) fails E) {
-  plans = plan.for_schemes(book.schemes)
-  for batch in clients.chunks(batch_size) {
-    groups = batch.chunks(group_size).list()
-    for text in parallel.map(groups, group => for_group(book, plans, group, spread)) { print(text) }
+pub fn Report.new(book: Rulebook, spread: Spread) -> Report {
+  Report {
+    book,
+    spread,
+    plans: plan.for_schemes(book.schemes),
+    comparison: worked_comparison.Wording(book),
+    note: headroom_note.Wording(book),
+    outcomes: outcome_table.Wording(book.schemes.size, spread),
   }
 }
 
-fn for_group(book: Rulebook, plans: [Plan], clients: [Client], spread: Spread) -> Text {
-  var out = "", study = Study(book, spread)
-  for client in clients {
-    study.calculate(book.schemes, plans, client)
-    out.add("== {client.name} ==\n")
-    worked_comparison.write(edit out, book, client, study.standing.today)
-    headroom_note.write(edit out, book, plans, client, study)
-    outcome_table.write(edit out, study.standing.today, study.grid, spread)
-    out.add("\n")
-  }
+// One core's scratch space, so that a client's report allocates nothing.
+pub type Desk { study: Study, switch: Switch, columns: List<worked_comparison.Column> }
 
-  out
+pub fn Report.new_desk(self) -> Desk {
+  Desk { study: Study(@book, @spread), switch: Switch(@plans.size), columns: [] }
+}
+
+pub fn Report.write(self, edit out: Page, client: Client, edit desk: Desk) {
+  desk.study.calculate(@book.schemes, @plans, client)
+  out.add("== ")
+  out.add(client.name)
+  out.add(" ==\n")
+  @comparison.write(edit out, @book.schemes, @plans, client, desk.study.standing, edit desk.columns)
+  @note.write(edit out, @plans, client.figures, desk.study, edit desk.switch)
+  @outcomes.write(edit out, desk.study.standing.today.advice, desk.study.grid)
+  out.add("\n")
+}
+
+// A batch is shared among the cores. Only one batch's reports are in memory at a time.
+const group_size = 64
+const batch_size = 32 * group_size
+
+// Passes the report to `print` in pieces, with the clients in order.
+pub fn write<E>(book: Rulebook, clients: [Client], spread: Spread, print: fn([u8]) fails E) {
+  report = Report(book, spread)
+  for batch in clients.chunks(batch_size) {
+    pages = parallel.map(batch.chunks(group_size).list(), group => {
+      var out = Page(4096 * group.size), desk = report.new_desk()
+      for client in group { report.write(edit out, client, edit desk) }
+      out
+    })
+
+    for out in pages { print(out.text()) }
+  }
 }

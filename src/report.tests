@@ -18,7 +18,7 @@ const home_loan_copies = """
 
 fn expect_plain_report(book: Rulebook, clients: [Client], spread: Spread) {
   var printed = ""
-  write(book, clients, spread, text => printed.add(text))
+  write(book, clients, spread, text => printed.add(text.utf8_lossy()))
   expect printed == clients.map(client => plain_report.for_client(book, client, spread)).join("")
 }
 

@@ -1,15 +1,17 @@
 // The advice on a client's figures as they stand, and the working behind it.
+import masks
 import unicode
-import ./advice { Comparison }
 import ./clients { Client }
 import ./figures { Figures }
-import ./money { grouped, percent, rupees }
-import ./rules { Rules }
+import ./label { Label }
+import ./money { grouped, percent }
+import ./numeral
+import ./page { Page, Snippet, snippet }
+import ./plan { Plan }
+import ./schedule { unlimited }
 import ./schemes { Refusal, Rulebook, Scheme }
+import ./standing { Standing }
 import ./tax { Working }
-
-// A column of the working, for a scheme that the client can use.
-data Column { scheme: Size, rules: read Rules, working: Working }
 
 // A line that isn't always shown is left out when it's nothing under every scheme.
 table Line         | label: Str         | is_always_shown: Bool {
@@ -26,123 +28,251 @@ table Line         | label: Str         | is_always_shown: Bool {
   payable          | "Tax payable"      | true
 }
 
-fn Line.amount(self, figures: Figures, working: Working) -> Int {
-  match self {
-    :profit => working.profit
-    :other_income => figures.other_income
-    :deductions => -working.deductions
-    :income => working.income
-    :band_tax => working.band_tax
-    :rebate => -working.rebate
-    :rebate_relief => -working.rebate_relief
-    :surcharge => working.surcharge
-    :surcharge_relief => -working.surcharge_relief
-    :cess => working.cess
-    :payable => working.payable
+const line_count = 11
+const label_width = 16
+const padded_labels: List<Text> = Line.all.map(line => line.label.pad_end(label_width))
+const always_shown: u64 = Line.all.sum(line => u64(line.is_always_shown) << Int(line))
+
+// The amounts are in the order of the lines.
+inline fn amounts_in(working: Working, figures: Figures) -> [Int; line_count] {
+  [
+    working.profit,
+    figures.other_income,
+    -working.deductions,
+    working.income,
+    working.band_tax,
+    -working.rebate,
+    -working.rebate_relief,
+    working.surcharge,
+    -working.surcharge_relief,
+    working.cess,
+    working.payable,
+  ]
+}
+
+// What's said about a scheme, as far as it's the same for every client.
+data SchemeWording {
+  advice: Snippet<128>,
+  listing: Snippet<64>,
+  profit: Snippet<32>,
+  after_cash: Snippet<32>,
+
+  // This has every band in full. `band_ends` says where each one's amount begins.
+  bands: Snippet<128>,
+  band_ends: List<Size>,
+}
+
+pub type Wording {
+  labels: List<Label>,
+  schemes: List<SchemeWording>,
+  lacks_tag: List<Snippet<64>>,
+  has_tag: List<Snippet<64>>,
+}
+
+pub fn Wording.new(book: Rulebook) -> Wording {
+  rows = List.filled_by(book.schemes.size, i => [label.of(i), book.schemes[i].name, "|"].list())
+  listings = unicode.format_table(rows, [])
+  lines = listings.lines()
+  Wording {
+    labels: label.all(book.schemes.size),
+    schemes: List.filled_by(
+      lines.size,
+      i => wording_for(i, book.schemes[i], lines[i].trim_suffix("|")),
+    ),
+    lacks_tag: book.tags.map(tag => snippet<64>("not eligible  isn't tagged {tag}\n")),
+    has_tag: book.tags.map(tag => snippet<64>("not eligible  is tagged {tag}\n")),
   }
 }
 
-// The report numbers the schemes from 1.
-pub fn label(scheme: Size) -> Text { "#{scheme + 1}" }
-
-pub fn write(edit out: Text, book: Rulebook, client: Client, today: Comparison) {
-  schemes = book.schemes
-  out.add("{advice_line(schemes, today)}\n\n")
-  out.add(scheme_list(book, client, today))
-
-  var columns = List<Column>()
-  for i, scheme in schemes {
-    payable = today.taxes[i] else continue
-    working = tax.work_out(scheme.rules, client.figures)
-    if working.payable != payable { panic("the vector and plain calculations differ") }
-    columns.push(Column { scheme: i, rules: scheme.rules, working })
+fn wording_for(position: Size, scheme: Scheme, listing: Str) -> SchemeWording {
+  steps = scheme.rules.bands
+  var bands = "{label.of(position)} bands:  ", band_ends: List<Size> = [bands.size]
+  for i, step in steps {
+    if i > 0 { bands.add("{grouped(step.above - steps[i - 1].above)} + ") }
+    bands.add("{percent(step.rate)} of ")
+    band_ends.push(bands.size)
   }
 
-  if columns.is_empty() { return }
-  out.add("\n{working_table(columns, client.figures)}\n")
-  for column in columns {
-    out.add("{label(column.scheme)} profit: {profit_terms(column.rules, client.figures)}\n")
-    out.add("{label(column.scheme)} bands:  {band_terms(column.rules, column.working.income)}\n")
+  (before_cash, after_cash): (Text, Text) = match scheme.rules.profit {
+    :books => ("", "")
+    :presumed(on_cash, on_digital) =>
+      ("{percent(on_cash)} of ", " cash + {percent(on_digital)} of ")
+  }
+
+  SchemeWording {
+    advice: snippet<128>("Advice: {label.of(position)} {scheme.name}, with tax of ₹"),
+    listing: snippet<64>(listing),
+    profit: snippet<32>("{label.of(position)} profit: {before_cash}"),
+    after_cash: snippet<32>(after_cash),
+    bands: snippet<128>(bands),
+    band_ends,
   }
 }
 
-fn advice_line(schemes: [Scheme], today: Comparison) -> Text {
-  (best, lowest) =
-    today.best() else return "Advice: none, as this client can't use any of the schemes."
-  opening = "Advice: {label(best)} {schemes[best].name}, with tax of {rupees(lowest)}."
+// A column of the working, which ends at `end` in each line.
+pub data Column { scheme: Size, amounts: [Int; line_count], end: Size }
 
-  var rivals = List<(Int, Size)>()
-  for i, tax in today.taxes {
-    if i != best and tax is some(amount) { rivals.push((amount, i)) }
+// `columns` is only scratch space.
+pub simd fn Wording.write(
+  self,
+  edit out: Page,
+  schemes: [Scheme],
+  plans: [Plan],
+  client: Client,
+  standing: Standing,
+  edit columns: List<Column>,
+) {
+  @write_advice(edit out, standing)
+  @write_list(edit out, schemes, client, standing)
+  if standing.columns.is_empty() { return }
+  @write_working(edit out, client.figures, standing, edit columns)
+  for column in standing.columns {
+    @write_profit(edit out, column.scheme, plans[column.scheme], client.figures)
+    @write_bands(edit out, column.scheme, plans[column.scheme], column.working.income)
   }
-
-  (next_tax, next) = rivals.min() else return "{opening} No other scheme is open."
-  if next_tax == lowest { return "{opening} {label(next)} costs the same." }
-  "{opening} That's {rupees(next_tax - lowest)} less than {label(next)}."
 }
 
-fn scheme_list(book: Rulebook, client: Client, today: Comparison) -> Text {
-  var rows = List<List<Text>>()
-  for i, scheme in book.schemes {
-    var row: List<Text> = [label(i), scheme.name]
-    if today.taxes[i] is some(amount) { row.push(rupees(amount)) }
-    if scheme.refusal(client, client.figures.turnover) is some(refusal) {
-      row.append(["not eligible", reason(book.tags, refusal)])
+inline fn Wording.write_advice(self, edit out: Page, standing: Standing) {
+  (best, lowest) = standing.today.best() else {
+    out.add("Advice: none, as this client can't use any of the schemes.\n\n")
+    return
+  }
+
+  out.add_snippet(@schemes[best].advice)
+  out.add_amount(lowest)
+
+  var next = best, next_tax = unlimited
+  for column in standing.columns {
+    is_next = (column.scheme != best) & (column.working.payable < next_tax)
+    next = if is_next { column.scheme } else { next }
+    next_tax = if is_next { column.working.payable } else { next_tax }
+  }
+
+  if next == best {
+    out.add(". No other scheme is open.\n\n")
+  } else if next_tax == lowest {
+    out.add(". ")
+    out.add_snippet(@labels[next].text)
+    out.add(" costs the same.\n\n")
+  } else {
+    out.add(". That's ₹")
+    out.add_amount(next_tax - lowest)
+    out.add(" less than ")
+    out.add_snippet(@labels[next].text)
+    out.add(".\n\n")
+  }
+}
+
+inline fn Wording.write_list(
+  self,
+  edit out: Page,
+  schemes: [Scheme],
+  client: Client,
+  standing: Standing,
+) {
+  refusal_width = "not eligible".size
+  var highest = 0
+  for column in standing.columns { highest = max(highest, column.working.payable) }
+  width =
+    max(1 + Int(numeral.size(highest)), refusal_width * Int(standing.columns.size < schemes.size))
+
+  for scheme, tax in standing.today.taxes {
+    out.add_snippet(@schemes[scheme].listing)
+    if tax is some(amount) {
+      out.add_blanks(width - 1 - numeral.size(amount))
+      out.add("₹")
+      out.add_amount(amount)
+      out.add("\n")
+    } else {
+      out.add_blanks(width - refusal_width)
+      refusal = schemes[scheme].refusal(client, client.figures.turnover) else panic("it has no tax")
+      @write_refusal(edit out, refusal)
+    }
+  }
+}
+
+inline fn Wording.write_refusal(self, edit out: Page, refusal: Refusal) {
+  match refusal {
+    :lacks_tag(tag) => out.add_snippet(@lacks_tag[tag])
+    :has_tag(tag) => out.add_snippet(@has_tag[tag])
+    :too_much_cash => out.add("not eligible  takes too much in cash\n")
+    :turnover_above(limit) => {
+      out.add("not eligible  turnover is above ₹")
+      out.add_amount(limit)
+      out.add("\n")
+    }
+  }
+}
+
+inline fn Wording.write_working(
+  self,
+  edit out: Page,
+  figures: Figures,
+  standing: Standing,
+  edit columns: List<Column>,
+) {
+  var shown = always_shown, width: Size = label_width
+  columns.clear()
+  for column in standing.columns {
+    amounts = amounts_in(column.working, figures)
+    var highest = 0, lowest = 0
+    for line in 0..line_count {
+      (highest, lowest) = (max(highest, amounts[line]), min(lowest, amounts[line]))
+      shown |= u64(amounts[line] != 0) << line
     }
 
-    rows.push(row)
+    widest = max(numeral.size(highest), numeral.size(-lowest) + 1)
+    width += 2 + max(Int(widest), @labels[column.scheme].text.size)
+    columns.push(Column { scheme: column.scheme, amounts, end: width })
   }
 
-  unicode.format_table(rows, [:left, :left, :right])
-}
-
-fn reason(tags: [Text], refusal: Refusal) -> Text {
-  match refusal {
-    :lacks_tag(tag) => "isn't tagged {tags[tag]}"
-    :has_tag(tag) => "is tagged {tags[tag]}"
-    :too_much_cash => "takes too much in cash"
-    :turnover_above(limit) => "turnover is above {rupees(limit)}"
-  }
-}
-
-fn working_table(columns: [Column], figures: Figures) -> Text {
-  var rows: List<List<Text>> = [["Working, in ₹"]]
-  rows[0].append(columns.map(column => label(column.scheme)))
-  for line in Line.all {
-    amounts = columns.map(column => line.amount(figures, column.working))
-    if not line.is_always_shown and amounts.all(amount => amount == 0) { continue }
-    var row: List<Text> = [line.label]
-    for amount in amounts { row.push(grouped(amount)) }
-    rows.push(row)
+  // The sign of the rupee takes two more bytes than it does columns.
+  out.add("\n")
+  out.add_blanks(width + 2)
+  edit heading = out.last(width + 2)
+  for column in reverse columns {
+    page.put_field(edit heading, column.end + 2, @labels[column.scheme].field)
   }
 
-  table_of_amounts(rows)
+  heading[..15].copy_from("Working, in ₹")
+
+  while shown != 0 {
+    line = masks.first_set_bit(shown)
+    shown = masks.clear_first_set_bit(shown)
+    out.add("\n")
+    out.add_blanks(width)
+    edit row = out.last(width)
+    for column in reverse columns { page.put_amount(edit row, column.end, column.amounts[line]) }
+    row[..label_width].copy_from(padded_labels[line].bytes[..label_width])
+  }
+
+  out.add("\n\n")
 }
 
-// The first column has labels, and the others are aligned right.
-pub fn table_of_amounts(rows: [List<Text>]) -> Text {
-  require not rows.is_empty()
-
-  alignments: List<unicode.Align> =
-    List.filled_by(rows[0].size, i => if i == 0 { :left } else { :right })
-  unicode.format_table(rows, alignments)
-}
-
-fn profit_terms(rules: Rules, figures: Figures) -> Text {
-  match rules.profit {
-    :books => "{grouped(figures.turnover)} turnover - {grouped(figures.cost_of_goods)} goods"
-      + " - {grouped(figures.expenses)} expenses"
-    :presumed(on_cash, on_digital) => "{percent(on_cash)} of {grouped(figures.cash_receipts)} cash"
-      + " + {percent(on_digital)} of {grouped(figures.turnover - figures.cash_receipts)} digital"
+inline fn Wording.write_profit(self, edit out: Page, scheme: Size, plan: Plan, figures: Figures) {
+  out.add_snippet(@schemes[scheme].profit)
+  if plan.uses_books() {
+    out.add_amount(figures.turnover)
+    out.add(" turnover - ")
+    out.add_amount(figures.cost_of_goods)
+    out.add(" goods - ")
+    out.add_amount(figures.expenses)
+    out.add(" expenses\n")
+  } else {
+    out.add_amount(figures.cash_receipts)
+    out.add_snippet(@schemes[scheme].after_cash)
+    out.add_amount(figures.turnover - figures.cash_receipts)
+    out.add(" digital\n")
   }
 }
 
-fn band_terms(rules: Rules, income: Int) -> Text {
-  var terms = List<Text>()
-  for i, band in rules.bands {
-    part = tax.income_in_band(rules.bands, i, income)
-    if part > 0 { terms.push("{percent(band.rate)} of {grouped(part)}") }
+inline fn Wording.write_bands(self, edit out: Page, scheme: Size, plan: Plan, income: Int) {
+  reached = plan.schedule.bands_reached(income)
+  out.add_start(@schemes[scheme].bands, @schemes[scheme].band_ends[reached])
+  if reached == 0 {
+    out.add("none is reached\n")
+  } else {
+    out.add_amount(income - plan.schedule.bands[reached].above)
+    out.add("\n")
   }
-
-  if terms.is_empty() { "none is reached" } else { terms.join(" + ") }
 }
