@@ -8,7 +8,7 @@ import ./money { Figure }
 import ./schemes { Rulebook }
 
 // A file needs all of these. It may also have a column for each deduction.
-const fixed_columns: List<Text> = [
+pub const fixed_columns: List<Text> = [
   "name",
   "tags",
   "turnover",
@@ -25,20 +25,25 @@ pub fn parse(text: Str, book: Rulebook) -> List<Client> {
 }
 
 fn parse_rows(text: Str, book: Rulebook) -> List<Client> {
-  var reader = csv.named_reader(text, ','), clients = List<Client>()
-  reader.rename_columns(name => "{name.trim()}")
-  check_header(reader.names, book) catch e { fail BadLine { line: 1, message: e.message } }
+  var reader = read_header(text, book), clients = List<Client>()
   while reader.next() {
-    // Spreadsheets often save rows of empty cells.
-    if reader.row.all(cell => cell.is_blank()) { continue }
-    client = parse_client(reader, book) catch e {
+    client = parse_row(Row { columns: reader.names, cells: reader.row }, book) catch e {
       fail BadLine { line: reader.line, message: e.message }
     }
 
-    clients.push(client)
+    if client is some(found) { clients.push(found) }
   }
 
   clients
+}
+
+pub fn read_header(text: Str, book: Rulebook) -> csv.Reader {
+  from text
+
+  var reader = csv.named_reader(text, ',')
+  reader.rename_columns(name => "{name.trim()}")
+  check_header(reader.names, book) catch e { fail BadLine { line: 1, message: e.message } }
+  reader
 }
 
 fn check_header(columns: [Text], book: Rulebook) {
@@ -56,7 +61,15 @@ fn check_header(columns: [Text], book: Rulebook) {
   }
 }
 
-fn parse_client(row: csv.Reader, book: Rulebook) -> Client {
+pub data Row { columns: [Text], cells: [Text] }
+
+fn Row.get(self, column: Str) -> Str? {
+  @cells[try @columns.find_where(each => each == column)][..]
+}
+
+// Returns none for a row of empty cells, which spreadsheets often save.
+pub fn parse_row(row: Row, book: Rulebook) -> Client? {
+  if row.cells.all(cell => cell.is_blank()) { return none }
   name = cell(row, "name")
   if name.is_empty() { fail Mistake { message: "the client has no name" } }
   tags = cell(row, "tags")
@@ -81,15 +94,15 @@ fn parse_client(row: csv.Reader, book: Rulebook) -> Client {
   }
 }
 
-fn cell(row: csv.Reader, column: Str) -> Str {
+fn cell(row: Row, column: Str) -> Str {
   (row.get(column) else panic("the header was checked")).trim()
 }
 
-fn amount(row: csv.Reader, column: Str) -> Figure {
+fn amount(row: Row, column: Str) -> Figure {
   input.amount(cell(row, column)) catch e { fail Mistake { message: "{column}: {e.message}" } }
 }
 
 // A deduction that's blank or has no column isn't claimed.
-fn deduction(row: csv.Reader, column: Str) -> Figure {
+fn deduction(row: Row, column: Str) -> Figure {
   if row.get(column) is some(text) and not text.is_blank() { amount(row, column) } else { 0 }
 }

@@ -1,0 +1,246 @@
+// Reads a clients file in which each row is one line, so that it can be read in pieces.
+//
+// This never words a mistake. It gives up, and client_file.stet reads the file from the start.
+import csv
+import masks
+import printf
+import ./client_file { Row, fixed_columns }
+import ./clients { Client, Tag }
+import ./figures { Figures }
+import ./money { Entered, Figure }
+import ./schemes { Rulebook }
+
+// The file has a mistake, or a cell with a line break in it.
+pub data Irregular {}
+
+const figure_count = 5
+
+// The figures are numbered in the order of `fixed_columns`.
+type Column = name | tags | figure(Size) | deduction(Size)
+
+pub type Layout { book: Rulebook, names: List<Text>, columns: List<Column> }
+
+pub fn Layout.new(header: [u8], book: Rulebook) -> Layout {
+  text = header.utf8() else fail Irregular {}
+  reader = client_file.read_header(text, book) catch _ { fail Irregular {} }
+  Layout { book, names: reader.names, columns: reader.names.map(name => column_for(name, book)) }
+}
+
+fn column_for(name: Text, book: Rulebook) -> Column {
+  match fixed_columns.find(name) {
+    some(0) => :name
+    some(1) => :tags
+    some(position) => :figure(position - 2)
+    none => :deduction(book.deductions.find(name) else panic("the header was checked"))
+  }
+}
+
+// A row as it's read. Its lists are lent to each client in turn.
+data Cells {
+  name: Text,
+  tags: List<Tag>,
+  figures: [Entered; figure_count],
+  deductions: List<Figure>,
+}
+
+// Visits the client on each line that starts before `end`. Each of those lines has to be whole.
+pub simd fn Layout.each_client(self, bytes: [u8], end: Size, visit: fn(Client)) {
+  var at: Size = 0
+  var cells = Cells {
+    name: "",
+    tags: [],
+    figures: [0; figure_count],
+    deductions: List.filled(@book.deductions.size, 0),
+  }
+
+  while at < end {
+    next = @read_quickly(bytes, at, edit cells) else {
+      line_end = min(at + bytes[at..].find_or_end('\n') + 1, bytes.size)
+      if @read_plainly(bytes[at..line_end]) is some(client) { visit(client) }
+      at = line_end
+      continue
+    }
+
+    Cells { name, tags, figures, deductions } = take cells
+    [turnover, cash_receipts, cost_of_goods, expenses, other_income] = figures
+    client = Client {
+      name,
+      tags,
+      figures: Figures {
+        turnover,
+        cash_receipts,
+        cost_of_goods,
+        expenses,
+        other_income,
+        deductions,
+      },
+    }
+
+    visit(client)
+    cells = Cells {
+      name: take client.name,
+      tags: take client.tags,
+      figures,
+      deductions: take client.figures.deductions,
+    }
+
+    at = next
+  }
+}
+
+fn Layout.read_plainly(self, line: [u8]) -> Client? {
+  if line == "\n" or line == "\r\n" { return none }
+  var reader = csv.reader_with_blank_lines(line.utf8() else fail Irregular {}, ',')
+  has_row = reader.next() catch _ { fail Irregular {} }
+  if not has_row or reader.row.size != @names.size { fail Irregular {} }
+  client_file.parse_row(Row { columns: @names, cells: reader.row }, @book) catch _ {
+    fail Irregular {}
+  }
+}
+
+// Returns where the next line starts, or none if this one needs a closer look.
+inline fn Layout.read_quickly(self, bytes: [u8], start: Size, edit cells: Cells) -> Size? {
+  var at = start
+  for i, column in @columns {
+    if i > 0 {
+      if bytes.get(at) != ',' { return none }
+      at += 1
+    }
+
+    at = match column {
+      :name => try read_name(bytes, at, edit cells.name)
+      :tags => try @read_tags(bytes, at, edit cells.tags)
+      :figure(position) => {
+        amount = try read_amount(bytes, at)
+        if amount.is_blank { return none }
+        cells.figures[position] = amount.value
+        amount.end
+      }
+      :deduction(head) => {
+        amount = try read_amount(bytes, at)
+        cells.deductions[head] = amount.value
+        amount.end
+      }
+    }
+  }
+
+  if bytes.get(at) == '\r' { at += 1 }
+  has_too_much_cash = cells.figures[1] > cells.figures[0]
+  if bytes.get(at) != '\n' or has_too_much_cash { none } else { at + 1 }
+}
+
+const ends_bare_cell = ascii_set(",\"\r\n")
+const ends_quoted_cell = ascii_set("\"\r\n")
+
+// Returns a cell's trimmed text, and where the cell ends. If the cell isn't that simple, there's a
+// quote or a line break at that place, and the row is given up on.
+inline fn read_cell(bytes: [u8], at: Size) -> ([u8], Size)? {
+  if bytes.get(at) != '"' {
+    end = at + bytes[at..].find_in_or_end(ends_bare_cell)
+    return (bytes[at..end].trim(), end)
+  }
+
+  end = at + 1 + bytes[at + 1..].find_in_or_end(ends_quoted_cell)
+  if bytes.get(end) == '"' { (bytes[at + 1..end].trim(), end + 1) } else { none }
+}
+
+const printable = ascii_set_where(c => c is ' '..='~')
+
+inline fn read_name(bytes: [u8], at: Size, edit name: Text) -> Size? {
+  (cell, end) = try read_cell(bytes, at)
+  if cell.is_empty() { return none }
+  simple = cell.span(printable)
+  if simple.size == cell.size {
+    name.clear()
+    name.add(simple.as_str())
+  } else {
+    name = printf.replace_control_chars(try cell.utf8())
+  }
+
+  end
+}
+
+inline fn Layout.read_tags(self, bytes: [u8], at: Size, edit tags: List<Tag>) -> Size? {
+  (cell, end) = try read_cell(bytes, at)
+  tags.clear()
+  if cell.is_empty() or cell == "none" { return end }
+  for item in cell.split(';') {
+    name = item.trim()
+    tags.push(try @book.tags.find_where(tag => tag.bytes == name))
+  }
+
+  end
+}
+
+data Amount { value: Entered, end: Size, is_blank: Bool }
+
+const zeros: u64 = 0x3030_3030_3030_3030
+const high_bits: u64 = 0x8080_8080_8080_8080
+
+// Sets the high bit of the first byte that's above 9, and maybe of later ones.
+inline fn non_digits(word: u64) -> u64 { ((word +% 0x7676_7676_7676_7676) | word) & high_bits }
+
+// Each byte is a digit's value, and the lowest byte is the first.
+inline fn eight_digits(word: u64) -> u32 {
+  pairs = ((word *% (10 * 0x100 + 1)) >> 8) & 0x00ff_00ff_00ff_00ff
+  fours = ((pairs *% (100 * 0x1_0000 + 1)) >> 16) & 0x0000_ffff_0000_ffff
+  u32((fours *% (10_000 * 0x1_0000_0000 + 1)) >> 32)
+}
+
+inline fn read_amount(bytes: [u8], at: Size) -> Amount? {
+  if at + 9 <= bytes.size {
+    word = bytes.load_le64(at) ^ zeros
+    size = non_digits(word).trailing_zeros() / 8
+    after = bytes[at + size]
+    if (after == ',') | (after == '\n') | (after == '\r') {
+      half = 32 - 4 * size
+      return Amount {
+        value: eight_digits((word <<% half) <<% half),
+        end: at + size,
+        is_blank: size == 0,
+      }
+    }
+
+    if read_grouped(bytes, at) is some(amount) { return amount }
+  }
+
+  (cell, end) = try read_cell(bytes, at)
+  value = if cell.is_empty() { 0 } else { try any_amount(cell) }
+  Amount { value, end, is_blank: cell.is_empty() }
+}
+
+fn any_amount(cell: [u8]) -> Entered? {
+  if cell.parse_digits(10) is some(number) { return Entered.of(number) }
+  money.parse_amount(try cell.utf8())
+}
+
+// Reads a quoted amount with Indian commas, by comparing its last sixteen bytes with a pattern.
+inline fn read_grouped(bytes: [u8], at: Size) -> Amount? {
+  if at < 16 or at + 17 > bytes.size or bytes[at] != '"' or bytes[at + 1] is not '1'..='9' {
+    return none
+  }
+
+  size = masks.bitmask_x16(k => bytes[at + 1 + k] == '"').trailing_zeros()
+  if size > 15 { return none }
+
+  end = at + 1 + size
+  front = last_bytes(bytes.load_le64(end - 16) ^ ",00,00,0".bytes.load_le64(0), max(size - 8, 0))
+  back = last_bytes(bytes.load_le64(end - 8) ^ "0,00,000".bytes.load_le64(0), min(size, 8))
+  wrong_commas = (front & 0x00ff_0000_ff00_00ff) | (back & 0x0000_00ff_0000_ff00)
+  if (wrong_commas | non_digits(front) | non_digits(back)) != 0 { return none }
+
+  // Closing up the gaps leaves five digits in front, and six at the back.
+  millions = (front & 0xff00_0000_0000_0000)
+    | ((front & 0x0000_ffff_0000_0000) << 8)
+    | ((front & 0x00ff_ff00) << 16)
+  rest = (back & 0xffff_ff00_0000_0000) | ((back & 0xffff_0000) << 8) | ((back & 0xff) << 16)
+  value = try Entered.of(Int(eight_digits(millions)) * 1_000_000 + eight_digits(rest))
+  Amount { value, end: end + 1, is_blank: false }
+}
+
+// Clears all but the last `count` bytes of a word.
+inline fn last_bytes(word: u64, count: Int) -> u64 {
+  require 0 <= count <= 8
+
+  word & ~((u64.max_value() >> (4 * count)) >> (4 * count))
+}
