@@ -5,9 +5,11 @@ import cli
 import io
 import system
 import ./client_file
+import ./client_lines { Irregular }
 import ./input { BadLine }
 import ./outcomes { Spread }
-import ./report
+import ./printing { Incomplete, Source }
+import ./report { Report }
 import ./scheme_file
 
 // Compares each client's income tax under each scheme.
@@ -31,17 +33,38 @@ fn invalid(file: cli.File, bad: BadLine) -> Failure {
   Failure { exit_code: 1, message: "{file.text()}, line {bad.line}: {bad.message}" }
 }
 
+// A clients file that's larger than this is read in pieces.
+const most_to_hold = 16 * 1024
+
+fn open_if_large(file: cli.File) -> Source? {
+  // A pipe can only be opened once. Any failure comes up again when the file is read whole.
+  {
+    stat = try io.stat(file.path())
+    if stat.kind is not :file or stat.size <= most_to_hold { return none }
+    opened = io.open(file.path())
+    opened_stat = opened.stat()
+    some(:file(opened, opened_stat))
+  } catch _ {
+    none
+  }
+}
+
+fn print_report(report: Report, file: cli.File) {
+  source = open_if_large(file) else :text(read_text(file))
+  printing.print_lines(report, source) catch Irregular(_) {
+    text = if take source is :text(held) { held } else { read_text(file) }
+    clients = client_file.parse(text, report.book) catch BadLine(bad) { fail invalid(file, bad) }
+    printing.print_clients(report, clients)
+  }
+}
+
 fn run(options: Options) {
   book = scheme_file.parse(read_text(options.schemes)) catch BadLine(bad) {
     fail invalid(options.schemes, bad)
   }
 
-  clients = client_file.parse(read_text(options.clients), book) catch BadLine(bad) {
-    fail invalid(options.clients, bad)
-  }
-
-  report.write(book, clients, options.spread, text => io.write_stdout(text)) catch e {
-    fail Failure { exit_code: 3, message: "the report is incomplete: {e}" }
+  print_report(Report(book, options.spread), options.clients) catch Incomplete(e) {
+    fail Failure { exit_code: 3, message: "the report is incomplete: {e.reason}" }
   }
 }
 

@@ -107,3 +107,43 @@ test "a client is told which turnover limit keeps them out" with scenarios {
     expect report_on("A,,100,5,0,0,0").contains("#1  A  not eligible  turnover is above ₹99\n")
   })
 }
+
+// These rows make a file large enough to be read in pieces.
+fn with_long_rows(last: [u8]) -> List<u8> {
+  concat([header, "\n", "{"A".repeat(9000)},resident,100,0,0,0,0\n".repeat(2), last])
+}
+
+test "a large file's mistakes are worded as a small one's are" with scenarios {
+  with_examples(() => {
+    write_file("large", with_long_rows("B,,9,10,0,0,0\n"))
+    expect run_command("schemes large") == CommandResult {
+      exit_code: 1,
+      stderr: "twoways: large, line 4: cash receipts are more than turnover\n",
+    }
+
+    write_file("large", with_long_rows([0xff]))
+    expect run_command("schemes large").exit_code == 2
+  })
+}
+
+test "a cell can have a line break in it" with scenarios {
+  with_examples(() => {
+    row = "\"B\nC,,9,0,0,0,0\nD\",resident,9,0,0,0,0"
+    last = report_on(row)
+    expect last.starts_with("== B\u{fffd}C,,9,0,0,0,0\u{fffd}D ==\n")
+
+    write_file("large", with_long_rows(""))
+    first = run_command("schemes large").stdout
+    write_file("large", with_long_rows(row))
+    expect run_command("schemes large") == CommandResult { stdout: first + last }
+  })
+}
+
+test "a file with no clients has an empty report, but needs its header" with scenarios {
+  with_examples(() => {
+    write_file("none", each(header, "\n{header}\n"))
+    expect run_command("schemes none") == CommandResult {}
+    write_file("none", "")
+    expect run_command("schemes none").exit_code == 1
+  })
+}

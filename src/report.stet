@@ -1,5 +1,4 @@
 // Puts together what each client is told.
-import parallel
 import ./clients { Client }
 import ./headroom_note
 import ./outcome_table
@@ -13,7 +12,7 @@ import ./worked_comparison
 
 // All that's the same for every client, which the cores share.
 pub type Report {
-  book: Rulebook,
+  pub readonly book: Rulebook,
   spread: Spread,
   plans: List<Plan>,
   comparison: worked_comparison.Wording,
@@ -50,20 +49,5 @@ pub fn Report.write(self, edit out: Page, client: Client, edit desk: Desk) {
   out.add("\n")
 }
 
-// A batch is shared among the cores. Only one batch's reports are in memory at a time.
-const group_size = 64
-const batch_size = 32 * group_size
-
-// Passes the report to `print` in pieces, with the clients in order.
-pub fn write<E>(book: Rulebook, clients: [Client], spread: Spread, print: fn([u8]) fails E) {
-  report = Report(book, spread)
-  for batch in clients.chunks(batch_size) {
-    pages = parallel.map(batch.chunks(group_size).list(), group => {
-      var out = Page(4096 * group.size), desk = report.new_desk()
-      for client in group { report.write(edit out, client, edit desk) }
-      out
-    })
-
-    for out in pages { print(out.text()) }
-  }
-}
+// Returns roughly how many bytes a client's report takes.
+pub fn Report.usual_size(self) -> Size { 1700 + 220 * @plans.size + 70 * @book.deductions.size }

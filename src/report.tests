@@ -17,8 +17,10 @@ const home_loan_copies = """
   """
 
 fn expect_plain_report(book: Rulebook, clients: [Client], spread: Spread) {
-  var printed = ""
-  write(book, clients, spread, text => printed.add(text.utf8_lossy()))
+  report = Report(book, spread)
+  var out = Page(0), desk = report.new_desk()
+  for client in clients { report.write(edit out, client, edit desk) }
+  printed = out.text().utf8_lossy()
   expect printed == clients.map(client => plain_report.for_client(book, client, spread)).join("")
 }
 

@@ -34,3 +34,15 @@ printf '%s\n' "$header,donations" "Largest,resident,$most,$most,0,0,$most,0" > l
 
 # Under #1, the bands come to 3,00,000 + 30% of 19,99,76,00,000. Surcharge adds 25%, and cess 4%.
 grep -q '^Advice: #1 .* with tax of ₹7,79,94,54,000\.' report
+
+# A pipe can only be read once, and gives the same report as a file.
+"$PROGRAM" "$schemes" many.csv > report
+mkfifo pipe.csv
+cat many.csv > pipe.csv &
+"$PROGRAM" "$schemes" pipe.csv | cmp - report
+
+# If the file changes while a slow reader holds up the report, the rest isn't printed.
+{ "$PROGRAM" "$schemes" many.csv 2> error && echo 0 > code || echo $? > code; } |
+  { head -c 1 > /dev/null; echo 'Late,resident,1,0,0,0,0,0,0,0,0' >> many.csv; cat > /dev/null; }
+test "$(cat code)" = 3
+grep -q 'the report is incomplete' error

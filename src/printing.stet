@@ -1,0 +1,172 @@
+// Checks the whole clients file and then prints the report, both in pieces on all cores.
+//
+// A large file is read twice, so that only a piece of it and of the report are in memory on each
+// core. Each core prints its own piece, which is still in its cache.
+import cores
+import io
+import ./client_lines { Irregular, Layout }
+import ./clients { Client }
+import ./page { Page }
+import ./report { Desk, Report }
+import ./turns { Jobs }
+
+pub type Source = text(Text) | file(io.File, io.Stat)
+
+// The failure for a report that was cut short.
+pub data Incomplete { reason: Text }
+
+// These are sizes in bytes. The tests use small ones.
+pub data Sizes {
+  check: Size = 64 * 1024,
+  least_print: Size = 48 * 1024,
+  most_print: Size = 256 * 1024,
+  overhang: Size = 256,
+}
+
+fn Source.size(self) -> Size {
+  match self {
+    :text(text) => text.size
+    :file(_, stat) => stat.size
+  }
+}
+
+// Replaces `buffer` with a range of the source, which has to be as it was when it was opened.
+fn Source.read(self, from: Size, to: Size, edit buffer: List<u8>) {
+  match self {
+    :text(text) => {
+      buffer.clear()
+      buffer.extend(text.bytes[from..to])
+    }
+    :file(file, stat) => {
+      buffer.grow_to(to - from, 0)
+      buffer.truncate(to - from)
+      if file.read_at(from, edit buffer) < to - from or file.stat() != stat {
+        fail file.error(:changed)
+      }
+    }
+  }
+}
+
+// Reads from `from` to the end of the line that has the byte before `to`, and perhaps further.
+fn Source.read_whole_lines(self, from: Size, to: Size, overhang: Size, edit buffer: List<u8>) {
+  var extra = overhang
+  loop {
+    end = min(to + extra, @size())
+    @read(from, end, edit buffer)
+    if end == @size() or buffer[to - 1 - from..].has('\n') { return }
+    extra *= 4
+  }
+}
+
+// Visits the client on each line but the first that starts in a range of the source.
+fn Source.each_client(
+  self,
+  layout: Layout,
+  from: Size,
+  size: Size,
+  overhang: Size,
+  edit buffer: List<u8>,
+  visit: fn(Client),
+) {
+  before = max(from - 1, 0)
+  to = min(from + size, @size())
+  @read(before, min(to + overhang, @size()), edit buffer)
+  line_break = buffer[..to - 1 - before].find('\n') else return
+  if not buffer[to - 1 - before..].has('\n') {
+    @read_whole_lines(before, to, overhang, edit buffer)
+  }
+
+  layout.each_client(buffer[line_break + 1..], to - before - line_break - 1, visit)
+}
+
+// Prints nothing, and fails with Irregular, unless every line of the source is valid by itself.
+pub fn print_lines(report: Report, source: Source, sizes: Sizes = Sizes {}) {
+  var sample = List<u8>()
+  if source.size() == 0 { fail Irregular {} }
+  source.read_whole_lines(0, min(source.size(), 4096), sizes.overhang, edit sample) catch _ {
+    fail Irregular {}
+  }
+
+  layout = Layout(sample.first_items(sample.find_or_end('\n') + 1), report.book)
+
+  line_size = sample.size / (1 + sample.count(byte => byte == '\n')) + 1
+  piece_size = line_size * clients_per_piece(report, source.size() / line_size, sizes)
+  checks = source.size().ceil_div(sizes.check)
+  pieces = source.size().ceil_div(piece_size)
+
+  // A check finishes out of turn, but they all come before the first turn to print.
+  with Jobs = turns.Counts() {
+    cores.each(min(cores.count(), pieces), _ => {
+      var buffer = List<u8>(), job = turns.next_job()
+      while job < checks {
+        source.each_client(
+          layout,
+          job * sizes.check,
+          sizes.check,
+          sizes.overhang,
+          edit buffer,
+          _ => {},
+        ) catch _ {
+          fail Irregular {}
+        }
+
+        turns.finish_job()
+        job = turns.next_job()
+      }
+
+      var out = Page(0), desk = report.new_desk()
+      while job < checks + pieces {
+        out.clear()
+        var problem: Text? = none
+        source.each_client(
+          layout,
+          (job - checks) * piece_size,
+          piece_size,
+          sizes.overhang,
+          edit buffer,
+          client => { report.write(edit out, client, edit desk) },
+        ) catch e {
+          problem = match e {
+            io.Error(error) => "{error}"
+            Irregular(_) => "the clients file has changed"
+          }
+        }
+
+        // If the problem was there all along, a check will fail first.
+        if not turns.wait_for_turn(job) { return }
+        if problem is some(reason) { fail Incomplete { reason } }
+        print(out)
+        job = turns.next_job()
+      }
+    })
+  }
+}
+
+// Prints the report on clients that have all been read.
+pub fn print_clients(report: Report, clients: [Client], sizes: Sizes = Sizes {}) {
+  count = clients_per_piece(report, clients.size, sizes)
+  pieces = clients.size.ceil_div(count)
+  with Jobs = turns.Counts() {
+    cores.each(cores.count(), _ => {
+      var out = Page(0), desk = report.new_desk(), job = turns.next_job()
+      while job < pieces {
+        out.clear()
+        for client in clients.chunk_up_to(job, count) { report.write(edit out, client, edit desk) }
+        if not turns.wait_for_turn(job) { return }
+        print(out)
+        job = turns.next_job()
+      }
+    })
+  }
+}
+
+fn print(out: Page) {
+  io.write_stdout(out.text()) catch e { fail Incomplete { reason: "{e}" } }
+  turns.finish_job()
+}
+
+// Large pieces are quicker to print, but a short report is done sooner in small ones.
+fn clients_per_piece(report: Report, client_count: Size, sizes: Sizes) -> Size {
+  each = report.usual_size()
+  (client_count * each / 256).clamp(sizes.least_print, sizes.most_print).ceil_div(each)
+}

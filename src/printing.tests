@@ -1,0 +1,60 @@
+// These tests print from a simulated machine's file, in pieces of a few bytes.
+import sim
+import server/scenarios { CommandResult, run_command, start_command, write_file }
+import ./client_file
+import ./plain_report
+import ./scheme_file
+
+const header = "name,tags,turnover,cash receipts,cost of goods,expenses,other income\n"
+const schemes = "scheme: Flat\nprofit: books\nbands: 10% above 0"
+
+// The argument is how many bytes to check at a time.
+fn print_in_small_pieces() -> u8 {
+  check = Env.args()[0].to_int() else panic("it's a number")
+  sizes = Sizes { check, least_print: 1, most_print: 1, overhang: 1 }
+  {
+    file = io.open("clients")
+    stat = file.stat()
+    print_lines(Report(scheme_file.parse(schemes), 50), :file(file, stat), sizes)
+  } catch e {
+    return match e {
+      Irregular(_) => 1
+      Incomplete(_) => 3
+      else => 2
+    }
+  }
+
+  0
+}
+
+fn any_rows(count: Int) -> Text {
+  List
+    .filled_by(count, i => {
+      "Shop {i}{"x".repeat(sim.one_of([0, 1, 2, 200]))},,{Sim.below(1000)},0,0,0,0{sim.one_of(["\n", "\r\n", "\n\n"])}"
+    })
+    .join("")
+}
+
+fn on_three_cores(scene: fn()) {
+  scenarios.run(print_in_small_pieces, autostart: false, settings: ["STET_CORES=3"], scene)
+}
+
+test "each client is printed once and in order, wherever the pieces end" (count: u8)
+    with scenarios {
+  text = header + any_rows(count % 7) + sim.one_of(["", "Last,,1,0,0,0,0"])
+  book = scheme_file.parse(schemes)
+  stdout =
+    client_file.parse(text, book).map(each => plain_report.for_client(book, each, 50)).join("")
+  on_three_cores(() => {
+    write_file("clients", text)
+    expect run_command("{1 + Sim.below(60)}") == CommandResult { stdout }
+  })
+}
+
+test "nothing is printed if any piece has a mistake" (count: u8) with scenarios {
+  text = header + any_rows(count % 5) + "Wrong,,1,2,0,0,0\n" + any_rows(Sim.below(3))
+  on_three_cores(() => {
+    write_file("clients", text)
+    expect run_command("{1 + Sim.below(60)}") == CommandResult { exit_code: 1 }
+  })
+}
