@@ -1,12 +1,11 @@
 // Finds the first value of a figure at which one rival beats the advised scheme.
 //
 // Bisection or a fixed grid could miss it, since a rebate or a rounding can make the rival better
-// for just a few rupees. But as one figure moves, each scheme's tax only moves one way. That allows
-// two safe ways to skip ahead:
-// - A leap goes straight to where one tax has moved far enough to close today's gap. Where the
-//   other tax stands still, as it does in most cases, that's the answer.
-// - Otherwise the lanes divide the range into stretches. The taxes at the two ends of a stretch
-//   bound all those between, and most stretches are ruled out by that.
+// for just a few rupees. But as one figure moves, each scheme's tax only moves one way, so the
+// taxes at the two ends of a stretch bound all those between. That rules out most stretches.
+//
+// In any other, the search leaps to where one tax has moved far enough to close the gap. If the
+// other tax stands still, as it usually does, that's the answer. If not, the lanes divide the rest.
 import masks
 import ./block { Block, Row, greater, lane_numbers, lanes, lesser }
 import ./figures { Figures, Lever }
@@ -15,8 +14,6 @@ import ./plan { Plan }
 
 // The lanes hold the ends of this many stretches.
 const stretches = lanes - 1
-
-const leaps_before_dividing = 3
 
 // `rest` is the part of the net income that the figure doesn't move.
 pub data Side { plan: read Plan, rest: Int }
@@ -35,20 +32,49 @@ pub type Margin = Int where 0 <= it <= 1
 
 pub inline fn margin(advised: Size, rival: Size) -> Margin { Int(rival > advised) }
 
-// Searches from `from` to `to`, including both. It's empty if they're in the wrong order.
-pub simd fn Duel.first_win(self, from: Int, to: Int) -> Figure? {
+// What's known of the taxes in a stretch. One that's flat is the same all through it.
+pub data Bounds {
+  most_advised: Size,
+  least_rival: Size,
+  is_advised_flat: Bool,
+  is_rival_flat: Bool,
+}
+
+// `rival` only has to be exact if `is_exact`, and may otherwise be too low.
+pub inline fn Bounds.new(advised: Row, rival: Row, is_exact: Bool, stretch: Size) -> Bounds {
+  Bounds {
+    most_advised: block.whole(greater(advised[stretch], advised[stretch + 1])),
+    least_rival: block.whole(lesser(rival[stretch], rival[stretch + 1])),
+    is_advised_flat: advised[stretch] == advised[stretch + 1],
+    is_rival_flat: is_exact & (rival[stretch] == rival[stretch + 1]),
+  }
+}
+
+// Searches from `from` to `to`, including both. That's empty if they're in the wrong order.
+pub inline fn Duel.first_win(self, from: Int, to: Int) -> Figure? {
+  if (to - from) * @way < 0 or @is_outclassed(from, to) { none } else { @divide(from, to) }
+}
+
+// Searches part or all of a doubtful stretch.
+pub simd fn Duel.first_win_within(self, bounds: Bounds, from: Int, to: Int) -> Figure? {
   if (to - from) * @way < 0 or @is_outclassed(from, to) { return none }
 
-  var at = from
-  if (to - from).abs() > stretches {
-    for _ in 0..leaps_before_dividing {
-      next = try @leap(at, to)
-      if next == at { return at }
-      at = next
-    }
+  // Even against the other's best, one tax has to move past some amount for the rival to win.
+  is_rising = @rises(@advised)
+  if is_rising != @rises(@rival) or (to - from).abs() <= stretches { return @divide(from, to) }
+  mover = if is_rising { @advised } else { @rival }
+  gap_closes_at = if is_rising {
+    bounds.least_rival + @margin - 1
+  } else {
+    bounds.most_advised - @margin
   }
 
-  @divide(at, to)
+  if gap_closes_at < 0 { return @divide(from, to) }
+
+  leap = @leap(mover, mover.plan.schedule.most_net(gap_closes_at), is_rising, from, to)
+  if (to - leap.lands_at) * @way < 0 { return none }
+  is_other_flat = if is_rising { bounds.is_rival_flat } else { bounds.is_advised_flat }
+  if leap.has_crossed & is_other_flat { leap.lands_at } else { @divide(leap.lands_at, to) }
 }
 
 // A later scheme can't win while the same schedule taxes it on at least as much income. This is
@@ -81,56 +107,38 @@ inline fn Duel.rises(self, side: Side) -> Bool {
   rises_with_figure == (@way > 0)
 }
 
-// Returns `at` if the rival wins there, and otherwise the next value at which it might.
-inline fn Duel.leap(self, at: Figure, to: Figure) -> Figure? {
-  to_beat = @advised.plan.schedule.payable(@net(@advised, at)) - @margin
-  offer = @rival.plan.schedule.payable(@net(@rival, at))
-  if offer <= to_beat { return at }
+data Leap { lands_at: Int, has_crossed: Bool }
 
-  next = match (@rises(@advised), @rises(@rival)) {
-    (true, true) =>
-      @crossing(@advised, @advised.plan.schedule.most_net(offer + @margin - 1), true, at, to)
-    (false, false) if to_beat >= 0 =>
-      @crossing(@rival, @rival.plan.schedule.most_net(to_beat), false, at, to)
-    (true, false) => at + @way
-    else => return none
-  }
-
-  if (to - next) * @way < 0 { none } else { next }
-}
-
-// Returns a value after `at`, before which the net income stays on the same side of the limit. It's
-// usually the very value at which it goes above the limit if it's rising, or reaches it if not.
-inline fn Duel.crossing(
+// Passes over values at which the net income is yet to cross the limit, by going above it if it's
+// rising, or else by falling to it.
+inline fn Duel.leap(
   self,
   side: Side,
   limit: Int,
   is_rising: Bool,
-  at: Figure,
+  from: Figure,
   to: Figure,
-) -> Int {
-  beyond = to + @way
-  if limit > 2 * max_figure { return beyond }
-  if @lever is :deduction(head) {
-    needed = side.rest - limit
-    return if is_rising {
-      needed - 1
-    } else if needed <= side.plan.caps[head] {
-      needed
-    } else {
-      beyond
-    }
-  }
-
+) -> Leap {
   // This is only a guess, so it's checked on the rupee before it.
-  guess = @turnover_for(side.plan, limit - side.rest).floor() + if @way > 0 { 1.0 } else { 0.0 }
-  var next = guess.to_int_clamped(min(at + @way, beyond), max(at + @way, beyond))
-  for _ in 0..2 {
-    if (@net(side, next - @way) > limit) != is_rising { return next }
-    next -= @way
+  guess = match @lever {
+    :turnover => {
+      last_below = @turnover_for(side.plan, min(limit - side.rest, max_figure)).floor()
+      last_below.to_int_clamped(-1, max_figure) + Int(@way > 0)
+    }
+    :deduction(_) => side.rest - limit - Int(is_rising)
   }
 
-  at + @way
+  var at = if @way > 0 { guess.clamp(from, to + 1) } else { guess.clamp(to - 1, from) }
+  var has_crossed = at != to + @way and (@net(side, at) > limit) == is_rising
+  for _ in 0..2 {
+    if at == from or (@net(side, at - @way) > limit) != is_rising {
+      return Leap { lands_at: at, has_crossed }
+    }
+
+    (at, has_crossed) = (at - @way, true)
+  }
+
+  Leap { lands_at: from, has_crossed: false }
 }
 
 // Estimates the turnover at which the profit passes this amount.
@@ -162,17 +170,22 @@ simd fn Duel.divide(self, from: Figure, to: Figure) -> Figure? {
 
   advised = @taxes(@advised, values)
   rival = @taxes(@rival, values)
-  if stride == 1 {
-    wins = masks.bitmask_x16(k => rival[k] + F64(@margin) <= advised[k])
+  wins = masks.bitmask_x16(k => rival[k] + F64(@margin) <= advised[k])
+  if stride == 1 or (wins & 1) == 1 {
     return if wins == 0 { none } else { from + @way * wins.trailing_zeros() }
   }
 
   var doubts = u64(doubtful_stretches(advised, rival, @margin))
   while doubts != 0 {
-    start = masks.first_set_bit(doubts) * stride
+    stretch = masks.first_set_bit(doubts)
+    start = stretch * stride
     if start >= distance { break }
     end = min(start + stride, distance)
-    if @first_win(from + @way * start, from + @way * end) is some(found) { return found }
+    bounds = Bounds(advised, rival, true, stretch)
+    if @first_win_within(bounds, from + @way * start, from + @way * end) is some(found) {
+      return found
+    }
+
     doubts = masks.clear_first_set_bit(doubts)
   }
 
@@ -194,12 +207,12 @@ inline fn Duel.taxes(self, side: Side, values: Row) -> Row {
 
 // Sets a lane's bit if the rival may win somewhere from its value to the next lane's.
 pub inline fn doubtful_stretches(advised: Row, rival: Row, margin: Margin) -> u16 {
-  var next_advised = advised, next_rival = rival
-  for k in 0..stretches {
-    (next_advised[k], next_rival[k]) = (advised[k + 1], rival[k + 1])
-  }
-
-  masks.bitmask_x16(
-    k => lesser(rival[k], next_rival[k]) + F64(margin) <= greater(advised[k], next_advised[k])
+  var offers = [0.0; lanes], next_offers = [0.0; lanes], next_advised = [0.0; lanes]
+  for k in 0..lanes { offers[k] = rival[k] + F64(margin) }
+  for k in 0..lanes { next_offers[k] = offers[(k + 1) % lanes] }
+  for k in 0..lanes { next_advised[k] = advised[(k + 1) % lanes] }
+  doubts = masks.bitmask_x16(
+    k => lesser(offers[k], next_offers[k]) <= greater(advised[k], next_advised[k])
   )
+  doubts & u16((1 << stretches) - 1)
 }

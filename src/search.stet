@@ -1,5 +1,6 @@
 // Finds the nearest value of each figure, in each direction, at which the advice changes.
-import ./duel { Duel, Side, doubtful_stretches, margin }
+import ./block { Row }
+import ./duel { Bounds, Duel, Side, doubtful_stretches, margin }
 import ./figures { Figures }
 import ./money { Figure, max_entered }
 import ./outcomes { Grid, level_count, steps_each_way }
@@ -34,7 +35,7 @@ pub simd fn in_turnover(
     if (rival == advised) | (ceiling < lowest) { continue }
     doubts = doubtful_stretches(grid.advised_taxes, grid.least_taxes[rival], margin(advised, rival))
     doubts_below = doubts & u16((1 << steps_each_way) - 1)
-    doubts_above = (doubts >> steps_each_way) & u16((1 << steps_each_way) - 1)
+    doubts_above = (doubts ^ doubts_below) & u16((1 << (level_count - 1)) - 1)
     if (doubts_below | doubts_above) == 0 { continue }
 
     var duel = Duel {
@@ -49,25 +50,46 @@ pub simd fn in_turnover(
       margin: margin(advised, rival),
     }
 
-    if doubts_below != 0 {
-      from = min(grid.turnover(doubts_below.bit_width()), ceiling)
-      to = max(grid.turnover(doubts_below.trailing_zeros()), lowest)
-      if duel.first_win(from, to) is some(found) {
-        (changes.below, lowest) = (some(found), found + 1)
-      }
+    rows = Rows { grid, rival: grid.least_taxes[rival], is_exact: standing.allowed[rival] == 0 }
+    if rows.first_win(duel, doubts_below, min(start, ceiling), lowest) is some(found) {
+      (changes.below, lowest) = (some(found), found + 1)
     }
 
-    if doubts_above != 0 and ceiling > start {
-      duel.way = 1
-      from = grid.turnover(steps_each_way + doubts_above.trailing_zeros())
-      to = min(min(grid.turnover(steps_each_way + doubts_above.bit_width()), ceiling), highest)
-      if duel.first_win(from, to) is some(found) {
-        (changes.above, highest) = (some(found), found - 1)
-      }
+    duel.way = 1
+    if rows.first_win(duel, doubts_above, start, min(highest, ceiling)) is some(found) {
+      (changes.above, highest) = (some(found), found - 1)
     }
   }
 
   changes
+}
+
+data Rows { grid: read Grid, rival: read Row, is_exact: Bool }
+
+// Searches the doubtful stretches between the grid's levels, as far as they're from `from` to `to`.
+inline fn Rows.first_win(self, duel: Duel, doubts: u16, from: Int, to: Int) -> Figure? {
+  var left = doubts
+  while left != 0 {
+    (lowest, highest) = (left.trailing_zeros(), left.bit_width() - 1)
+    stretch = if duel.way > 0 { lowest } else { highest }
+    left ^= u16(1) << stretch
+
+    // Where both taxes are moving, it's quicker to divide all the doubtful stretches as one.
+    bounds = Bounds(@grid.advised_taxes, @rival, @is_exact, stretch)
+    is_together = (left != 0) & (not bounds.is_advised_flat) & (not bounds.is_rival_flat)
+    bottom = @grid.turnover(if is_together { lowest } else { stretch })
+    top = @grid.turnover(1 + if is_together { highest } else { stretch })
+    (start, end) = if duel.way > 0 {
+      (max(bottom, from), min(top, to))
+    } else {
+      (min(top, from), max(bottom, to))
+    }
+
+    if is_together { return duel.first_win(start, end) }
+    if duel.first_win_within(bounds, start, end) is some(found) { return found }
+  }
+
+  none
 }
 
 // Searches every amount of each deduction that can be entered.
