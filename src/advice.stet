@@ -26,11 +26,20 @@ pub inline fn Comparison.redo(
 ) {
   require ceilings.size == @taxes.size
 
+  var best = -1, lowest = Int.max_value()
   for i, ceiling in ceilings {
-    @taxes[i] = if turnover <= ceiling { some(payable(i)) } else { none }
+    if turnover > ceiling {
+      @taxes[i] = none
+      continue
+    }
+
+    amount = payable(i)
+    @taxes[i] = amount
+    best = if (best < 0) | (amount < lowest) { i } else { best }
+    lowest = min(lowest, amount)
   }
 
-  @advice = first_cheapest(@taxes)
+  @advice = Size.of(best)
 }
 
 // Returns the advised scheme and its tax.
@@ -81,7 +90,7 @@ spec fn is_first_cheapest(taxes: [Int?], choice: Size?) -> Bool {
   }
 }
 
-inline fn first_cheapest(taxes: [Int?]) -> Size? {
+fn first_cheapest(taxes: [Int?]) -> Size? {
   claim is_first_cheapest(taxes, result)
 
   var best: Size? = none, lowest = 0

@@ -1,8 +1,8 @@
 // A scheme's rules, with all that doesn't depend on the client worked out in advance.
 import ./figures { Trade }
+import ./gate { Gate }
 import ./money { Figure, full_rate }
 import ./rounder { Rounder }
-import ./rules { Rules }
 import ./schedule { Schedule }
 import ./schemes { Scheme }
 import ./vector_tax { Lanes }
@@ -12,6 +12,7 @@ pub data Weights { turnover: Weight, cash_receipts: Weight, costs: Weight }
 type Weight = Int where -full_rate <= it <= full_rate
 
 pub type Plan {
+  pub readonly gate: Gate,
   pub readonly weights: Weights,
   pub readonly round_profit: Rounder,
   pub readonly caps: List<Figure>,
@@ -26,11 +27,12 @@ pub type Plan {
 
 pub fn for_schemes(schemes: [Scheme]) -> List<Plan> {
   var plans = List<Plan>()
-  for scheme in schemes { plans.push(Plan(scheme.rules, plans)) }
+  for scheme in schemes { plans.push(Plan(scheme, plans)) }
   plans
 }
 
-fn Plan.new(rules: Rules, earlier: [Plan]) -> Plan {
+fn Plan.new(scheme: Scheme, earlier: [Plan]) -> Plan {
+  rules = scheme.rules
   weights = match rules.profit {
     :books => Weights { turnover: full_rate, cash_receipts: 0, costs: -full_rate }
     :presumed(on_cash, on_digital) => Weights {
@@ -43,6 +45,7 @@ fn Plan.new(rules: Rules, earlier: [Plan]) -> Plan {
   round_profit = Rounder(rules.round.profit)
   schedule = Schedule(rules)
   Plan {
+    gate: Gate(scheme),
     weights,
     round_profit,
     caps: rules.caps,

@@ -49,7 +49,8 @@ fn any_rounding() -> Rounding {
 }
 
 fn any_thresholds(most: Int) -> List<Int> {
-  var thresholds = List.filled_by(Sim.below(5), _ => any_amount(most)).sorted()
+  var thresholds =
+    List.filled_by(Sim.below(sim.one_of([5, 5, 5, 24])), _ => any_amount(most)).sorted()
   thresholds.dedup()
   thresholds
 }

@@ -1,26 +1,37 @@
 // The steps of tax.stet from net income to tax payable, with all that doesn't depend on the client
 // worked out in advance. Net income is profit and other income less deductions, and may be
 // negative.
-import ./money { Entered, Rate }
-import ./rounder { Rounder }
+import ./money { Entered, Rate, full_rate, max_entered }
+import ./rounder { Amount, Rounder }
 import ./rules { Rules }
 import ./tax { Working }
 
 // This is more than any income or tax.
 pub const unlimited = 1 << 50
 
+type Offset = Int where -max_entered <= it <= unlimited
+
+// Most schemes have no more bands than this, and one comparison of vectors finds the right one.
+const usual_bands = 8
+
 // `exact_below` is the tax on the income up to the threshold, in 10,000ths of a rupee.
-pub data Band { above: Entered, rate: Rate, exact_below: Size }
+pub data Band {
+  above: Entered,
+  rate: Rate,
+  exact_below: Int where 0 <= it <= max_entered * full_rate,
+}
 
 // Relief holds the tax down to the income plus `relief_offset`. `least_tax` is the tax with its
 // surcharge on the first rupee above the threshold.
-pub data Surcharge { above: Entered, rate: Rate, relief_offset: Int, least_tax: Int }
+pub data Surcharge { above: Entered, rate: Rate, relief_offset: Offset, least_tax: Int }
 
 pub type Schedule {
+  first_thresholds: [Int; usual_bands],
+  first_exacts: [Int; usual_bands],
   pub readonly bands: List<Band>,  // The first has no rate, and covers the income below the rest.
   pub readonly rebate: Entered,
   pub readonly rebate_limit: Entered,
-  pub readonly rebate_relief_offset: Int,
+  pub readonly rebate_relief_offset: Offset,
   pub readonly surcharges: List<Surcharge>,
   pub readonly surcharge_threshold: Int,
   pub readonly cess: Rate,
@@ -36,8 +47,16 @@ pub Schedule is Equal
 
 pub fn Schedule.new(rules: Rules) -> Schedule {
   limit = rules.rebate.income_limit
+  bands = bands_of(rules)
+  var first_thresholds = [Int.max_value(); usual_bands], first_exacts = first_thresholds
+  for i, band in bands[1..].first_items(usual_bands) {
+    (first_thresholds[i], first_exacts[i]) = (band.above, band.exact_below)
+  }
+
   Schedule {
-    bands: bands_of(rules),
+    first_thresholds,
+    first_exacts,
+    bands,
     rebate: rules.rebate.amount,
     rebate_limit: limit,
     rebate_relief_offset: if rules.rebate.has_relief {
@@ -83,9 +102,17 @@ fn surcharges_of(rules: Rules) -> List<Surcharge> {
 
 // Returns how many of the scheme's bands the income reaches.
 pub inline fn Schedule.bands_reached(self, income: Int) -> Size {
-  var count: Size = 0
-  for band in @bands[1..] { count += Int(income > band.above) }
-  count
+  count = count_below(@first_thresholds, income)
+  if count < usual_bands { count } else { @bands.partition_point(band => band.above < income) - 1 }
+}
+
+inline fn count_below(amounts: [Int; usual_bands], limit: Int) -> Size {
+  var bits: u8 = 0
+  for k in 0..usual_bands {
+    bits |= if amounts[k] < limit { u8(1) << k } else { 0 }
+  }
+
+  bits.count_ones()
 }
 
 // Fills in every line of the working but the first two, which it's given.
@@ -101,8 +128,8 @@ pub inline fn Schedule.work_out(self, profit: Int, deductions: Int, net: Int) ->
 
   var surcharged = before_surcharge, before_cess = before_surcharge
   if income > @surcharge_threshold {
-    var passed: Size = 0
-    for step in @surcharges { passed += Int(income > step.above) }
+    var passed: Size = 1
+    while passed < @surcharges.size and income > @surcharges[passed].above { passed += 1 }
     step = @surcharges[passed - 1]
     surcharged += @round_surcharge.of_exact(before_surcharge * step.rate)
     before_cess = min(surcharged, income + step.relief_offset)
@@ -127,11 +154,11 @@ pub inline fn Schedule.payable(self, net: Int) -> Int { @work_out(0, 0, net).pay
 
 // Returns the highest net income on which no more than `payable` is due, or about `unlimited` if
 // more is never due. It undoes each step of the calculation, from the last to the first.
-pub fn Schedule.most_net(self, payable: Size) -> Int {
+pub simd fn Schedule.most_net(self, payable: Amount) -> Int {
   before_cess = @round_cess.most_before_share(@cess, @round_payable.most_rupees(payable))
 
   var passed: Size = 0
-  for step in @surcharges { passed += Int(step.least_tax <= before_cess) }
+  while passed < @surcharges.size and @surcharges[passed].least_tax <= before_cess { passed += 1 }
   var before_surcharge = before_cess, by_relief = 0
   if passed > 0 {
     step = @surcharges[passed - 1]
@@ -143,13 +170,16 @@ pub fn Schedule.most_net(self, payable: Size) -> Int {
   @round_income.most_rupees(min(income, @surcharges.get(passed)?.above else unlimited))
 }
 
-inline fn Schedule.most_income(self, before_surcharge: Size) -> Int {
+inline fn Schedule.most_income(self, before_surcharge: Amount) -> Int {
   has_rebate = before_surcharge < @least_tax_without_rebate
   exact = @round_band_tax.most_exact(before_surcharge + Int(has_rebate) * @rebate)
 
   // A band with no rate is passed over unless it's the last, as the next begins at the same tax.
-  var reached: Size = 0
-  for band in @bands[1..] { reached += Int(band.exact_below <= exact) }
+  var reached = count_below(@first_exacts, exact + 1)
+  if reached == usual_bands {
+    reached = @bands.partition_point(band => band.exact_below <= exact) - 1
+  }
+
   band = @bands[reached]
   income = if band.rate == 0 {
     unlimited

@@ -34,7 +34,7 @@ pub spec fn is_eligible(scheme: Scheme, client: Client, turnover: Int) -> Bool {
 }
 
 // Returns why the client can't use this scheme, or none if they can.
-pub inline fn Scheme.refusal(self, client: Client, turnover: Figure) -> Refusal? {
+pub fn Scheme.refusal(self, client: Client, turnover: Figure) -> Refusal? {
   claim (result is none) == is_eligible(self, client, turnover)
 
   if @requires.first_where(tag => not client.tags.has(tag)) is some(missing) {
@@ -50,7 +50,7 @@ pub inline fn Scheme.refusal(self, client: Client, turnover: Figure) -> Refusal?
 pub const closed = -1
 
 // Returns the highest turnover at which the client can use this scheme, or `closed`.
-pub inline fn Scheme.ceiling(self, client: Client) -> Int {
+pub fn Scheme.ceiling(self, client: Client) -> Int {
   claim every turnover: Figure { is_eligible(self, client, turnover) == (turnover <= result) }
 
   if @refusal(client, max_figure) is some(refusal) {
@@ -61,7 +61,7 @@ pub inline fn Scheme.ceiling(self, client: Client) -> Int {
 }
 
 // Returns the highest limit that's open to the client.
-inline fn Scheme.turnover_limit(self, client: Client) -> Figure? {
+pub inline fn Scheme.turnover_limit(self, client: Client) -> Figure? {
   if @turnover_limits.is_empty() { return max_figure }
   entered = client.figures
   var highest = closed

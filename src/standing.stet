@@ -2,6 +2,7 @@
 import ./advice { Comparison }
 import ./clients { Client }
 import ./figures { Figures, Lever }
+import ./gate
 import ./money { Figure }
 import ./plan { Plan }
 import ./schemes { Scheme }
@@ -13,8 +14,9 @@ pub data Column { scheme: Size, working: Working }
 // All the lists but `columns` have an item for each scheme.
 pub type Standing {
   pub readonly ceilings: List<Int>,  // the highest turnover at which the client can use it
-  pub readonly allowed: List<Int>,   // the deductions that count
+  pub readonly allowed: List<Int>,   // the deductions that count, unless it's closed to them
   pub readonly nets: List<Int>,      // profit and other income, less those
+  pub readonly tag_bits: u64,
   pub readonly columns: List<Column>,
   pub readonly today: Comparison,
 }
@@ -24,6 +26,7 @@ pub fn Standing.new(scheme_count: Size) -> Standing {
     ceilings: List.filled(scheme_count, schemes.closed),
     allowed: List.filled(scheme_count, 0),
     nets: List.filled(scheme_count, 0),
+    tag_bits: 0,
     columns: [],
     today: Comparison(scheme_count),
   }
@@ -31,9 +34,11 @@ pub fn Standing.new(scheme_count: Size) -> Standing {
 
 pub simd fn Standing.assess(edit self, all: [Scheme], plans: [Plan], client: Client) {
   entered = client.figures
-  for i, scheme in all {
-    @ceilings[i] = scheme.ceiling(client)
-    @allowed[i] = plans[i].allowed(entered.deductions)
+  @tag_bits = gate.tag_bits(client.tags)
+  for i, plan in plans {
+    ceiling = plan.gate.ceiling(all[i], client, @tag_bits)
+    @ceilings[i] = ceiling
+    if ceiling != schemes.closed { @allowed[i] = plan.allowed(entered.deductions) }
   }
 
   trade = entered.trade()

@@ -123,7 +123,7 @@ pub simd fn Wording.write(
   edit columns: List<Column>,
 ) {
   @write_advice(edit out, standing)
-  @write_list(edit out, schemes, client, standing)
+  @write_list(edit out, schemes, plans, client, standing)
   if standing.columns.is_empty() { return }
   @write_working(edit out, client.figures, standing, edit columns)
   for column in standing.columns {
@@ -167,6 +167,7 @@ inline fn Wording.write_list(
   self,
   edit out: Page,
   schemes: [Scheme],
+  plans: [Plan],
   client: Client,
   standing: Standing,
 ) {
@@ -185,7 +186,12 @@ inline fn Wording.write_list(
       out.add("\n")
     } else {
       out.add_blanks(width - refusal_width)
-      refusal = schemes[scheme].refusal(client, client.figures.turnover) else panic("it has no tax")
+      refusal = plans[scheme].gate.refusal(
+        schemes[scheme],
+        client,
+        standing.tag_bits,
+        standing.ceilings[scheme],
+      )
       @write_refusal(edit out, refusal)
     }
   }
