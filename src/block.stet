@@ -59,6 +59,18 @@ pub inline fn greater(a: F64, b: F64) -> F64 {
   if a > b { a } else { b }
 }
 
+const two_to_52 = 4_503_599_627_370_496.0
+
+// Adding 2^52 leaves a lane's whole number in the low bits of the float.
+pub inline fn whole_row(amounts: Row) -> [Int; lanes] {
+  var row = [0; lanes]
+  for k in 0..lanes {
+    row[k] = Int((amounts[k] + two_to_52).bits() & ((1 << 52) - 1))
+  }
+
+  row
+}
+
 pub inline fn whole(amount: F64) -> Size {
   amount.to_int(0, 1 << 53) else panic("a lane holds a number of rupees")
 }

@@ -1,8 +1,10 @@
 // Shows the advice and its tax in each year-end outcome.
 import hint
+import masks
+import ./block { lanes }
 import ./label { Label }
 import ./money { grouped, percent }
-import ./numeral { Field }
+import ./numeral { Field, Numerals, Suffix }
 import ./outcomes {
   Grid, Risk, Spread, column_count, deduction_percentages, entered_column, level_count,
 }
@@ -12,6 +14,8 @@ data Heading { field: Field, size: u8 }
 
 pub type Wording {
   labels: List<Label>,
+  widest_label: u8,
+  suffixes: List<Suffix>,  // for the schemes whose labels fit beside any Short amount
   headings: [Heading; column_count],
 
   // Each level's change in turnover, such as -50%, aligned right in eight bytes.
@@ -34,43 +38,57 @@ pub fn Wording.new(scheme_count: Size, spread: Spread) -> Wording {
     change_width = max(change_width, text.size)
   }
 
-  Wording { labels: label.all(scheme_count), headings, changes, change_width: u8(change_width) }
-}
-
-// The field is only filled in if the text is short enough.
-data Cell { field: Field, size: u8, is_short: Bool }
-
-data Cells { each: [Cell; level_count], widest: u8 }
-
-const no_scheme = Cell { field: Field.of("no scheme"), size: 9, is_short: true }
-
-inline fn Wording.cell(self, outcome: (Size, Size)?) -> Cell {
-  (scheme, tax) = outcome else return no_scheme
-  suffix_size = 1 + @labels[scheme].text.size
-  size = numeral.size(tax) + u8(suffix_size)
-  if numeral.Short.of(tax) is some(short) and numeral.SuffixSize.of(suffix_size) is some(room) {
-    field = numeral.field(short).followed_by(@labels[scheme].field, room)
-    return Cell { field, size, is_short: true }
+  Wording {
+    labels: label.all(scheme_count),
+    widest_label: u8("#{scheme_count}".size),
+    suffixes: List.filled_by(min(scheme_count, 99), scheme => Suffix(" {label.of(scheme)}")),
+    headings,
+    changes,
+    change_width: u8(change_width),
   }
-
-  Cell { ..no_scheme, size, is_short: false }
 }
+
+// A column's cells. Where there's no scheme, the position is past the last.
+data Cells { schemes: [Int; lanes], taxes: Numerals, widest: Size }
 
 inline fn Wording.cells(self, grid: Grid, column: Size) -> Cells {
-  var cells = Cells { each: [no_scheme; level_count], widest: 0 }
-  for level in 0..level_count {
-    cell = @cell(grid.best(column, level))
-    cells.each[level] = cell
-    cells.widest = max(cells.widest, cell.size)
-  }
+  (schemes, amounts) = grid.whole_column(column)
+  taxes = Numerals(amounts)
+  var widest_tax: u32 = 0
+  for k in 0..lanes { widest_tax = max(widest_tax, taxes.sizes[k]) }
 
-  cells
+  // The headings are nearly always wider than any cell could be.
+  most = widest_tax + 1 + @widest_label
+  widest = if most <= @headings[0].size { 0 } else { @widest_cell(schemes, taxes.sizes) }
+  Cells { schemes, taxes, widest }
 }
 
-fn long_cell(grid: Grid, column: Size, level: Size) -> Text {
+fn Wording.widest_cell(self, schemes: [Int; lanes], sizes: [u32; lanes]) -> Size {
   hint.no_inline()
-  (scheme, tax) = grid.best(column, level) else panic("that's a short cell")
-  "{grouped(tax)} {label.of(scheme)}"
+  var widest = 0
+  for level in 0..level_count {
+    if @labels.get(schemes[level]) is some(each) {
+      widest = max(widest, sizes[level] + 1 + each.text.size)
+    }
+  }
+
+  widest
+}
+
+inline fn Wording.field(self, cells: Cells, level: masks.Lane16) -> Field? {
+  suffix = try @suffixes.get(cells.schemes[level])
+  if cells.taxes.is_short(level) { cells.taxes.field(level).followed_by(suffix) } else { none }
+}
+
+fn put_unusual_cell(edit line: [u8], end: Size, outcome: (Size, Size)?) {
+  hint.no_inline()
+  text = if outcome is some((scheme, tax)) {
+    "{grouped(tax)} {label.of(scheme)}"
+  } else {
+    "no scheme"
+  }
+
+  page.put_text(edit line, end, text)
 }
 
 pub simd fn Wording.write(self, edit out: Page, advice: Size?, grid: Grid) {
@@ -95,41 +113,53 @@ pub simd fn Wording.write(self, edit out: Page, advice: Size?, grid: Grid) {
 
 // Writes `count` columns from `first` on. If only one is `distinct`, they all have its cells.
 inline fn Wording.write_table<count, distinct>(self, edit out: Page, grid: Grid, first: Size) {
-  var columns = [Cells { each: [no_scheme; level_count], widest: 0 }; distinct]
-  for i in 0..distinct { columns[i] = @cells(grid, first + i) }
+  var columns = [@cells(grid, first); distinct]
+  for i in 1..distinct { columns[i] = @cells(grid, first + i) }
+  turnovers = Numerals(grid.turnovers)
 
-  turnover_width = max("Turnover".size, Int(numeral.size(grid.turnover(level_count - 1))))
-  change_end = turnover_width + 2 + @change_width
-  var ends = [0; count], width = change_end
+  // No line of the table is as long as 256 bytes.
+  change_start =
+    u8(max("Turnover".size, Int(turnovers.sizes[level_count - 1])) + 2 + @change_width - 8)
+  var starts = [u8(0); count], end = change_start + 8
   for i in 0..count {
-    width += 2 + Int(max(columns[i % distinct].widest, @headings[first + i].size))
-    ends[i] = width
+    end += 2 + u8(max(columns[i % distinct].widest, @headings[first + i].size))
+    starts[i] = end - 16
   }
 
-  out.add_blanks((width + 1) * (level_count + 1))
-  edit table = out.last((width + 1) * (level_count + 1))
+  line_size = Int(end) + 1
+  out.add_blanks(line_size * (level_count + 1))
+  edit table = out.last(line_size * (level_count + 1))
   for i in reverse 0..count {
-    page.put_field(edit table, ends[i], @headings[first + i].field)
+    page.put_field(edit table, starts[i], @headings[first + i].field)
   }
 
   table[..8].copy_from("Turnover")
-  table[width] = '\n'
+  table[end] = '\n'
 
-  for level in 0..level_count {
-    edit line = table.chunk(level + 1, width + 1)
+  var at = line_size
+  for level, change in @changes[..level_count] {
+    edit line = table[at..at + page.slack]
+    shared = @field(columns[0], level)
     for i in reverse 0..count {
-      cell = columns[i % distinct].each[level]
-      if cell.is_short {
-        page.put_field(edit line, ends[i], cell.field)
+      if (if distinct == 1 { shared } else { @field(columns[i % distinct], level) })
+          is some(field) {
+        page.put_field(edit line, starts[i], field)
       } else {
         hint.cold_path()
-        page.put_text(edit line, ends[i], long_cell(grid, first + i, level))
+        put_unusual_cell(edit line, starts[i] + 16, grid.best(first + i, level))
       }
     }
 
-    line.store_le64(change_end - 8, @changes[level])
-    page.put_first_amount(edit line, grid.turnover(level))
-    line[width] = '\n'
+    line.store_le64(change_start, change)
+    if turnovers.is_short(level) {
+      _ = page.put_left(edit line, turnovers.field(level))
+    } else {
+      hint.cold_path()
+      page.put_text(edit line, turnovers.sizes[level], grouped(grid.turnover(level)))
+    }
+
+    line[end] = '\n'
+    at += line_size
   }
 }
 

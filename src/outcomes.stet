@@ -1,9 +1,10 @@
 // Repeats a client's comparison over a grid of year-end outcomes, with a turnover in each lane.
 import masks
-import ./block { Block, Row, greater, lane_numbers, lanes }
+import ./block { Block, Row, lane_numbers, lanes }
 import ./figures { Figures }
 import ./money { Figure, full_rate }
 import ./plan { Plan }
+import ./schedule { unlimited }
 import ./standing { Standing }
 
 // How far turnover may move either way, as a percentage.
@@ -18,10 +19,10 @@ pub const column_count = 5
 pub const deduction_percentages: [u8; column_count] = [0, 50, 100, 150, 200]
 pub const entered_column = 2
 
-// The lowest tax at each level, and the scheme that has it. With no scheme, both are infinite.
+// The lowest tax at each level, and the scheme that has it. With no scheme, both are `unlimited`.
 pub data Column { taxes: Row, advice: Row }
 
-const no_advice = Column { taxes: [F64.infinity(); lanes], advice: [F64.infinity(); lanes] }
+const no_advice = Column { taxes: [F64(unlimited); lanes], advice: [F64(unlimited); lanes] }
 
 // What the client risks by keeping to today's advice, over the outcomes.
 pub data Risk { held: Size, closed: Size, worst_loss: Size }
@@ -29,7 +30,7 @@ pub data Risk { held: Size, closed: Size, worst_loss: Size }
 // One Grid serves for client after client.
 pub type Grid {
   pub readonly changes: Row,  // in hundredths of a percent
-  pub readonly turnovers: Row,
+  pub readonly turnovers: [Int; lanes],
 
   // For each scheme that's open at any level, this has the tax with every deduction doubled. No
   // column's is lower.
@@ -51,7 +52,7 @@ pub fn Grid.new(scheme_count: Size, spread: Spread) -> Grid {
   for level in 0..level_count { changes[level] = F64(change(spread, level)) }
   Grid {
     changes,
-    turnovers: [0.0; lanes],
+    turnovers: [0; lanes],
     least_taxes: List.filled(scheme_count, [0.0; lanes]),
     has_one_column: true,
     are_columns_alike: true,
@@ -66,13 +67,23 @@ pub fn change(spread: Spread, level: Size) -> Int {
   spread * 100 * (level - steps_each_way) / steps_each_way
 }
 
-pub inline fn Grid.turnover(self, level: Size) -> Figure { block.whole(@turnovers[level]) }
+pub inline fn Grid.turnover(self, level: Size) -> Figure { @turnovers[level] }
 
 // Returns the advised scheme and its tax in one outcome.
-pub inline fn Grid.best(self, column: Size, level: Size) -> (Size, Size)? {
+pub fn Grid.best(self, column: Size, level: Size) -> (Size, Size)? {
+  (schemes, taxes) = @whole_column(column)
+  if schemes[level] == unlimited { none } else { (schemes[level], taxes[level]) }
+}
+
+// Returns a column's schemes and taxes. Where there's no scheme, they're `unlimited` and nothing.
+pub inline fn Grid.whole_column(self, column: Size) -> ([Int; lanes], [Int; lanes]) {
   filled = if @are_columns_alike { 0 } else { column }
-  scheme = try @columns[filled].advice[level].to_int(0, 1 << 53)
-  (scheme, block.whole(@columns[filled].taxes[level]))
+  var taxes = @columns[filled].taxes
+  for k in 0..lanes {
+    taxes[k] = if taxes[k] == F64(unlimited) { 0.0 } else { taxes[k] }
+  }
+
+  (block.whole_row(@columns[filled].advice), block.whole_row(taxes))
 }
 
 pub simd fn Grid.calculate(edit self, plans: [Plan], entered: Figures, standing: Standing) {
@@ -82,7 +93,7 @@ pub simd fn Grid.calculate(edit self, plans: [Plan], entered: Figures, standing:
       F64(entered.turnover) + (F64(entered.turnover) * @changes[k] / F64(full_rate)).trunc()
   }
 
-  @turnovers = turnovers
+  @turnovers = block.whole_row(turnovers)
   trade = Block(entered, turnovers)
   lowest = @turnover(0)
 
@@ -173,18 +184,20 @@ inline fn Grid.add_risk(
   best = @columns[column]
   levels = u16((1 << level_count) - 1)
   held = masks.bitmask_x16(k => best.advice[k] == F64(advised)) & levels
-  closed = masks.bitmask_x16(k => @turnovers[k] > F64(ceiling)) & levels
+  closed = masks.bitmask_x16(k => @turnovers[k] > ceiling) & levels
 
-  var losses = [0.0; lanes], worst = F64(@risk.worst_loss)
+  var losses = [0.0; lanes], worst = @risk.worst_loss
   for k in 0..lanes {
-    losses[k] = if @turnovers[k] > F64(ceiling) { 0.0 } else { taxes[k] - best.taxes[k] }
+    counts = (@turnovers[k] <= ceiling) & (lane_numbers[k] < F64(level_count))
+    losses[k] = if counts { taxes[k] - best.taxes[k] } else { 0.0 }
   }
 
-  for level in 0..level_count { worst = greater(worst, losses[level]) }
+  whole_losses = block.whole_row(losses)
+  for k in 0..lanes { worst = max(worst, whole_losses[k]) }
   @risk = Risk {
     held: @risk.held + count * held.count_ones(),
     closed: @risk.closed + count * closed.count_ones(),
-    worst_loss: block.whole(worst),
+    worst_loss: worst,
   }
 }
 

@@ -6,7 +6,7 @@ import ./numeral { Field, blanks }
 
 type Offset = Int where 0 <= it <= 1 << 48
 
-pub type Page { bytes: List<u8>, pub readonly size: Offset }
+pub type Page { bytes: List<u8>, pub readonly size: Size }
 
 pub fn Page.new(capacity: Size) -> Page { Page { bytes: List.filled(capacity, 0), size: 0 } }
 
@@ -65,47 +65,69 @@ pub inline fn Page.add_start<width>(edit self, text: Snippet<width>, size: Offse
 }
 
 pub inline fn Page.add_amount(edit self, amount: Size) {
-  short = numeral.Short.of(amount) else {
+  if numeral.Short.of(amount) is some(short) {
+    @add_field(numeral.field(short))
+  } else {
     hint.cold_path()
-    @add(money.grouped(amount))
-    return
+    @add_long(amount)
   }
-
-  @make_room(12)
-  @size += write_left(edit @bytes[@size..@size + 12], numeral.field(short))
 }
 
-// Writes an amount at the start of `into`, and returns its size. Blanks follow, up to eight bytes.
-inline fn write_left(edit into: [u8], amount: Field) -> u8 {
-  require into.size == 12
+// The field has to be that of a Short amount.
+pub inline fn Page.add_field(edit self, amount: Field) {
+  @make_room(16)
+  @size += put_left(edit @bytes[@size..@size + 16], amount)
+}
 
-  front = amount.front >> 32
-  front_blanks = ((front ^ blanks).trailing_zeros() / 8) & 7
-  back_blanks = ((amount.back ^ blanks).trailing_zeros() / 8) & 7
-  into.store_le32(0, u32(front >> (8 * front_blanks)))
-  into.store_le64(4 - front_blanks, amount.back.rotate_right(8 * back_blanks))
-  u8(12 - front_blanks - back_blanks)
+pub fn Page.add_long(edit self, amount: Size) {
+  hint.no_inline()
+  @add(money.grouped(amount))
+}
+
+pub type Few = Int where 0 <= it <= 32
+
+pub inline fn Page.add_few_blanks(edit self, count: Few) {
+  @make_room(32)
+  @bytes[@size..@size + 32].copy_from([u8(' '); 32])
+  @size += count
 }
 
 pub inline fn Page.add_blanks(edit self, count: Offset) {
-  @make_room(count + 64)
+  @make_room(count + slack)
+  edit area = @bytes[@size..@size + count + 256]
   var at: Size = 0
-  loop {
-    @bytes[@size + at..@size + at + 64].copy_from([u8(' '); 64])
-    at += 64
-    if at >= count { break }
+  while at <= count {
+    edit part = area[at..at + 256]
+    for i in 0..4 { part[64 * i..64 * i + 64].copy_from([u8(' '); 64]) }
+    at += 256
   }
 
   @size += count
 }
 
-// Adds blank space for a table, and returns it to be filled in.
-pub inline fn Page.last(self, count: Offset) -> edit [u8] { @bytes[@size - count..@size] }
+// What's written to a table's last line may run this far past it.
+pub const slack = 512
 
-// These fill in a line of a table. One that's aligned right also blanks the rest of the sixteen
-// bytes before `end`, so fill in a line from right to left.
-pub inline fn put_field(edit line: [u8], end: Int, field: Field) {
-  edit slot = line[end - 16..end]
+// Returns the blanks that were just added, and the slack after them, to be filled in as a table.
+pub inline fn Page.last(self, count: Offset) -> edit [u8] { @bytes[@size - count..@size + slack] }
+
+// Writes a Short amount at the start of a line, and returns its size. Blanks follow it, up to eight
+// bytes.
+pub inline fn put_left(edit line: [u8], amount: Field) -> u8 {
+  require line.size >= 16
+
+  front = amount.front >> 32
+  front_blanks = (front ^ blanks).trailing_zeros() & 0x38
+  back_blanks = (amount.back ^ blanks).trailing_zeros() & 0x38
+  front_size = max(32 - front_blanks, 0) / 8
+  line.store_le32(0, u32(front >> front_blanks))
+  line.store_le64(front_size, amount.back.rotate_right(back_blanks))
+  u8(front_size + 8 - back_blanks / 8)
+}
+
+// This writes all sixteen bytes, so fill in a line from right to left.
+pub inline fn put_field(edit line: [u8], start: Size, field: Field) {
+  edit slot = line[start..start + 16]
   slot.store_le64(0, field.front)
   slot.store_le64(8, field.back)
 }
@@ -113,25 +135,4 @@ pub inline fn put_field(edit line: [u8], end: Int, field: Field) {
 pub fn put_text(edit line: [u8], end: Int, text: Str) {
   hint.no_inline()
   line[end - text.size..end].copy_from(text)
-}
-
-pub inline fn put_amount(edit line: [u8], end: Int, amount: Int) {
-  short = numeral.Short.of(amount.abs()) else {
-    hint.cold_path()
-    put_text(edit line, end, money.grouped(amount))
-    return
-  }
-
-  put_field(edit line, end, numeral.field(short))
-  if amount < 0 { line[end - 1 - numeral.size(short)] = '-' }
-}
-
-// The first column has to be at least eight bytes wide.
-pub inline fn put_first_amount(edit line: [u8], amount: Size) {
-  if numeral.Short.of(amount) is some(short) {
-    _ = write_left(edit line[..12], numeral.field(short))
-  } else {
-    hint.cold_path()
-    put_text(edit line, numeral.size(amount), money.grouped(amount))
-  }
 }

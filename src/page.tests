@@ -17,14 +17,34 @@ test "amounts are written as the plain version writes them" (_seed: u32) {
   expect out.text() == expected.bytes
 }
 
-test "amounts are aligned in a table" (_seed: u32) {
-  left = any_length()
-  right = any_length() * sim.one_of([1, -1])
-  var out = Page(0)
-  out.add_blanks(70)
-  put_amount(edit out.last(70), 70, right)
-  put_first_amount(edit out.last(70), left)
-  expect out.text() == (money.grouped(left).pad_end(35) + money.grouped(right).pad_start(35)).bytes
+test "a row of amounts is written as each would be alone" (_seed: u32) {
+  var amounts: [Int; 16] = [0; 16]
+  most = sim.one_of([numeral.limit - 1, Int.max_value()])
+  for k in 0..16 { amounts[k] = min(any_length(), most) }
+  numerals = numeral.Numerals(amounts)
+  for k, amount in amounts {
+    text = money.grouped(amount)
+    expect numerals.sizes[k] == text.size and numerals.is_short(k) == (amount < numeral.limit)
+    if not numerals.is_short(k) { continue }
+    expect numerals.field(k) == Field.of(text)
+    expect numerals.field(k).followed_by(numeral.Suffix(" #12")) == Field.of("{text} #12")
+
+    var line = [u8(' '); 16]
+    expect put_left(edit line, numerals.field(k)) == text.size
+    expect line[..] == text.pad_end(16).bytes
+  }
+}
+
+test "every three digits are written in each place" {
+  for digits in 0..1000 {
+    var amounts: [Int; 16] = [digits; 16]
+    (amounts[1], amounts[2]) = (digits * 1001, digits * 1_001_001)
+    numerals = numeral.Numerals(amounts)
+    for k in 0..3 {
+      expect numerals.field(k) == Field.of(money.grouped(amounts[k]))
+      expect numeral.field(amounts[k]) == numerals.field(k)
+    }
+  }
 }
 
 test "a snippet can be any length" {

@@ -35,7 +35,11 @@ pub fn Report.new(book: Rulebook, spread: Spread) -> Report {
 pub type Desk { study: Study, switch: Switch, columns: List<worked_comparison.Column> }
 
 pub fn Report.new_desk(self) -> Desk {
-  Desk { study: Study(@book, @spread), switch: Switch(@plans.size), columns: [] }
+  Desk {
+    study: Study(@book, @spread),
+    switch: Switch(@plans.size),
+    columns: worked_comparison.scratch_columns(@plans.size),
+  }
 }
 
 pub fn Report.write(self, edit out: Page, client: Client, edit desk: Desk) {

@@ -101,7 +101,7 @@ fn surcharges_of(rules: Rules) -> List<Surcharge> {
 }
 
 // Returns how many of the scheme's bands the income reaches.
-pub inline fn Schedule.bands_reached(self, income: Int) -> Size {
+inline fn Schedule.bands_reached(self, income: Int) -> Size {
   count = count_below(@first_thresholds, income)
   if count < usual_bands { count } else { @bands.partition_point(band => band.above < income) - 1 }
 }
@@ -115,10 +115,12 @@ inline fn count_below(amounts: [Int; usual_bands], limit: Int) -> Size {
   bits.count_ones()
 }
 
-// Fills in every line of the working but the first two, which it's given.
-pub inline fn Schedule.work_out(self, profit: Int, deductions: Int, net: Int) -> Working {
+// Fills in every line of the working but the first two, which it's given. Also returns how many
+// bands the income reaches.
+pub inline fn Schedule.work_out(self, profit: Int, deductions: Int, net: Int) -> (Working, Size) {
   income = @round_income.of_rupees(max(net, 0))
-  band = @bands[@bands_reached(income)]
+  reached = @bands_reached(income)
+  band = @bands[reached]
   band_tax = @round_band_tax.of_exact(band.exact_below + (income - band.above) * band.rate)
 
   has_rebate = income <= @rebate_limit
@@ -136,7 +138,7 @@ pub inline fn Schedule.work_out(self, profit: Int, deductions: Int, net: Int) ->
   }
 
   cess = @round_cess.of_exact(before_cess * @cess)
-  Working {
+  working = Working {
     profit,
     deductions,
     income,
@@ -148,9 +150,11 @@ pub inline fn Schedule.work_out(self, profit: Int, deductions: Int, net: Int) ->
     cess,
     payable: @round_payable.of_rupees(before_cess + cess),
   }
+
+  (working, reached)
 }
 
-pub inline fn Schedule.payable(self, net: Int) -> Int { @work_out(0, 0, net).payable }
+pub inline fn Schedule.payable(self, net: Int) -> Int { @work_out(0, 0, net).0.payable }
 
 // Returns the highest net income on which no more than `payable` is due, or about `unlimited` if
 // more is never due. It undoes each step of the calculation, from the last to the first.

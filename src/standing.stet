@@ -9,7 +9,7 @@ import ./schemes { Scheme }
 import ./tax { Working }
 
 // The working under a scheme that the client can use.
-pub data Column { scheme: Size, working: Working }
+pub data Column { scheme: Size, working: Working, bands_reached: Size }
 
 // All the lists but `columns` have an item for each scheme.
 pub type Standing {
@@ -48,8 +48,8 @@ pub simd fn Standing.assess(edit self, all: [Scheme], plans: [Plan], client: Cli
     gross = profit + entered.other_income
     @nets[scheme] = gross - @allowed[scheme]
     deductions = min(@allowed[scheme], max(gross, 0))
-    working = plans[scheme].schedule.work_out(profit, deductions, @nets[scheme])
-    @columns.push(Column { scheme, working })
+    (working, bands_reached) = plans[scheme].schedule.work_out(profit, deductions, @nets[scheme])
+    @columns.push(Column { scheme, working, bands_reached })
     working.payable
   })
 }

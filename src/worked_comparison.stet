@@ -1,11 +1,13 @@
 // The advice on a client's figures as they stand, and the working behind it.
+import hint
 import masks
 import unicode
+import ./block { lanes }
 import ./clients { Client }
 import ./figures { Figures }
 import ./label { Label }
 import ./money { grouped, percent }
-import ./numeral
+import ./numeral { Numerals }
 import ./page { Page, Snippet, snippet }
 import ./plan { Plan }
 import ./schedule { unlimited }
@@ -30,11 +32,33 @@ table Line         | label: Str         | is_always_shown: Bool {
 
 const line_count = 11
 const label_width = 16
-const padded_labels: List<Text> = Line.all.map(line => line.label.pad_end(label_width))
+const line_starts: [[u8; 1 + label_width]; lanes] = padded_labels()
 const always_shown: u64 = Line.all.sum(line => u64(line.is_always_shown) << Int(line))
 
-// The amounts are in the order of the lines.
-inline fn amounts_in(working: Working, figures: Figures) -> [Int; line_count] {
+fn padded_labels() -> [[u8; 1 + label_width]; lanes] {
+  var starts = [[u8(0); 1 + label_width]; lanes]
+  for line in Line.all {
+    starts[Int(line)].copy_from("\n{line.label.pad_end(label_width)}")
+  }
+
+  starts
+}
+
+// After the lines, a column's row has the amounts that its profit and bands are explained by.
+const first_term = line_count
+const last_band = first_term + 3
+
+const in_table: [u32; lanes] = [
+  0xff, 0xff, 0xff, 0xff, 0xff, 0xff, 0xff, 0xff, 0xff, 0xff, 0xff, 0, 0, 0, 0, 0,
+]
+
+inline fn amounts_in(
+  working: Working,
+  figures: Figures,
+  plan: Plan,
+  bands_reached: Size,
+) -> [Int; lanes] {
+  uses_books = plan.uses_books()
   [
     working.profit,
     figures.other_income,
@@ -47,6 +71,11 @@ inline fn amounts_in(working: Working, figures: Figures) -> [Int; line_count] {
     -working.surcharge_relief,
     working.cess,
     working.payable,
+    if uses_books { figures.turnover } else { figures.cash_receipts },
+    if uses_books { figures.cost_of_goods } else { figures.turnover - figures.cash_receipts },
+    figures.expenses,
+    working.income - plan.schedule.bands[bands_reached].above,
+    0,
   ]
 }
 
@@ -109,10 +138,27 @@ fn wording_for(position: Size, scheme: Scheme, listing: Str) -> SchemeWording {
   }
 }
 
-// A column of the working, which ends at `end` in each line.
-pub data Column { scheme: Size, amounts: [Int; line_count], end: Size }
+// A column of the working. Its fields start at `start` in each line.
+pub type Column {
+  scheme: Size = 0,
+  bands_reached: Size = 0,
+  start: Size = 0,
+  amounts: [Int; lanes] = [0; lanes],
+  signs: [u32; lanes] = [0; lanes],
+  numerals: Numerals = Numerals([0; lanes]),
+}
 
-// `columns` is only scratch space.
+pub fn scratch_columns(scheme_count: Size) -> List<Column> { List.filled(scheme_count, Column {}) }
+
+inline fn Column.add_to(self, edit out: Page, lane: Size) {
+  if @numerals.is_short(lane) {
+    out.add_field(@numerals.field(lane))
+  } else {
+    hint.cold_path()
+    out.add_long(@amounts[lane])
+  }
+}
+
 pub simd fn Wording.write(
   self,
   edit out: Page,
@@ -120,16 +166,46 @@ pub simd fn Wording.write(
   plans: [Plan],
   client: Client,
   standing: Standing,
-  edit columns: List<Column>,
+  edit scratch: [Column],
 ) {
-  @write_advice(edit out, standing)
-  @write_list(edit out, schemes, plans, client, standing)
-  if standing.columns.is_empty() { return }
-  @write_working(edit out, client.figures, standing, edit columns)
-  for column in standing.columns {
-    @write_profit(edit out, column.scheme, plans[column.scheme], client.figures)
-    @write_bands(edit out, column.scheme, plans[column.scheme], column.working.income)
+  edit columns = scratch[..standing.columns.size]
+  for i, each in standing.columns {
+    edit column = columns[i]
+    column.scheme = each.scheme
+    column.bands_reached = each.bands_reached
+    column.amounts =
+      amounts_in(each.working, client.figures, plans[each.scheme], column.bands_reached)
   }
+
+  @write_advice(edit out, standing)
+  (shown, width) = @lay_out(edit columns)
+  @write_list(edit out, schemes, plans, client, standing, columns)
+  if columns.is_empty() { return }
+  @write_working(edit out, columns, shown, width)
+  for column in columns { @write_terms(edit out, column, plans[column.scheme]) }
+}
+
+// Returns a bit for each line that's shown, and the width of the working.
+inline fn Wording.lay_out(self, edit columns: [Column]) -> (u64, Size) {
+  var shown = always_shown, width: Size = label_width
+  for edit column in columns {
+    numerals = Numerals(column.amounts)
+    var signs = [u32(' '); lanes], signed_sizes = [u32(0); lanes], widest: u32 = 0
+    for k in 0..lanes {
+      is_negative = numerals.clamped[k] < 0
+      signs[k] = if is_negative { '-' } else { ' ' }
+      signed_sizes[k] = (numerals.sizes[k] +% u32(is_negative)) & in_table[k]
+    }
+
+    for k in 0..lanes { widest = max(widest, signed_sizes[k]) }
+    shown |= masks.bitmask_x16(k => numerals.clamped[k] != 0) & ((1 << line_count) - 1)
+    width += 2 + max(Int(widest), @labels[column.scheme].text.size)
+    column.start = width - 16
+    column.signs = signs
+    column.numerals = numerals
+  }
+
+  (shown, width)
 }
 
 inline fn Wording.write_advice(self, edit out: Page, standing: Standing) {
@@ -170,22 +246,23 @@ inline fn Wording.write_list(
   plans: [Plan],
   client: Client,
   standing: Standing,
+  columns: [Column],
 ) {
+  payable = Int(Line.payable)
   refusal_width = "not eligible".size
-  var highest = 0
-  for column in standing.columns { highest = max(highest, column.working.payable) }
-  width =
-    max(1 + Int(numeral.size(highest)), refusal_width * Int(standing.columns.size < schemes.size))
+  var width = refusal_width * Int(columns.size < schemes.size), listed: Size = 0
+  for column in columns { width = max(width, 1 + Int(column.numerals.sizes[payable])) }
 
-  for scheme, tax in standing.today.taxes {
-    out.add_snippet(@schemes[scheme].listing)
-    if tax is some(amount) {
-      out.add_blanks(width - 1 - numeral.size(amount))
+  for scheme, wording in @schemes {
+    out.add_snippet(wording.listing)
+    if columns.get(listed) is some(column) and column.scheme == scheme {
+      listed += 1
+      out.add_few_blanks(width - 1 - column.numerals.sizes[payable])
       out.add("₹")
-      out.add_amount(amount)
+      column.add_to(edit out, payable)
       out.add("\n")
     } else {
-      out.add_blanks(width - refusal_width)
+      out.add_few_blanks(width - refusal_width)
       refusal = plans[scheme].gate.refusal(
         schemes[scheme],
         client,
@@ -210,75 +287,66 @@ inline fn Wording.write_refusal(self, edit out: Page, refusal: Refusal) {
   }
 }
 
-inline fn Wording.write_working(
-  self,
-  edit out: Page,
-  figures: Figures,
-  standing: Standing,
-  edit columns: List<Column>,
-) {
-  var shown = always_shown, width: Size = label_width
-  columns.clear()
-  for column in standing.columns {
-    amounts = amounts_in(column.working, figures)
-    var highest = 0, lowest = 0
-    for line in 0..line_count {
-      (highest, lowest) = (max(highest, amounts[line]), min(lowest, amounts[line]))
-      shown |= u64(amounts[line] != 0) << line
-    }
-
-    widest = max(numeral.size(highest), numeral.size(-lowest) + 1)
-    width += 2 + max(Int(widest), @labels[column.scheme].text.size)
-    columns.push(Column { scheme: column.scheme, amounts, end: width })
-  }
-
-  // The sign of the rupee takes two more bytes than it does columns.
-  out.add("\n")
-  out.add_blanks(width + 2)
-  edit heading = out.last(width + 2)
+inline fn Wording.write_working(self, edit out: Page, columns: [Column], shown: u64, width: Size) {
+  // Each line comes after a line break. The sign of the rupee takes two more bytes than columns.
+  size = 2 + (width + 1) * (shown.count_ones() + 1)
+  out.add_blanks(size)
+  edit table = out.last(size)
   for column in reverse columns {
-    page.put_field(edit heading, column.end + 2, @labels[column.scheme].field)
+    page.put_field(edit table, column.start + 3, @labels[column.scheme].field)
   }
 
-  heading[..15].copy_from("Working, in ₹")
+  table[..16].copy_from("\nWorking, in ₹")
 
-  while shown != 0 {
-    line = masks.first_set_bit(shown)
-    shown = masks.clear_first_set_bit(shown)
-    out.add("\n")
-    out.add_blanks(width)
-    edit row = out.last(width)
-    for column in reverse columns { page.put_amount(edit row, column.end, column.amounts[line]) }
-    row[..label_width].copy_from(padded_labels[line].bytes[..label_width])
+  var left = shown, at = width + 3
+  while left != 0 {
+    line = masks.first_set_bit(left) % lanes
+    left = masks.clear_first_set_bit(left)
+    edit row = table[at..]
+    for column in reverse columns { column.put(edit row, line) }
+    row[..1 + label_width].copy_from(line_starts[line])
+    at += width + 1
   }
 
   out.add("\n\n")
 }
 
-inline fn Wording.write_profit(self, edit out: Page, scheme: Size, plan: Plan, figures: Figures) {
-  out.add_snippet(@schemes[scheme].profit)
-  if plan.uses_books() {
-    out.add_amount(figures.turnover)
-    out.add(" turnover - ")
-    out.add_amount(figures.cost_of_goods)
-    out.add(" goods - ")
-    out.add_amount(figures.expenses)
-    out.add(" expenses\n")
-  } else {
-    out.add_amount(figures.cash_receipts)
-    out.add_snippet(@schemes[scheme].after_cash)
-    out.add_amount(figures.turnover - figures.cash_receipts)
-    out.add(" digital\n")
+// The row begins with its line break.
+inline fn Column.put(self, edit row: [u8], line: masks.Lane16) {
+  size = @numerals.sizes[line]
+  if size > numeral.short_size {
+    hint.cold_path()
+    page.put_text(edit row, @start + 17, grouped(@amounts[line]))
+    return
   }
+
+  edit slot = row[@start + 1..@start + 17]
+  slot.store_le32(4, @numerals.fronts[line])
+  slot.store_le64(8, @numerals.backs[line])
+  slot[15 - size] = u8.wrap(@signs[line])
 }
 
-inline fn Wording.write_bands(self, edit out: Page, scheme: Size, plan: Plan, income: Int) {
-  reached = plan.schedule.bands_reached(income)
-  out.add_start(@schemes[scheme].bands, @schemes[scheme].band_ends[reached])
-  if reached == 0 {
+inline fn Wording.write_terms(self, edit out: Page, column: Column, plan: Plan) {
+  wording = @schemes[column.scheme]
+  out.add_snippet(wording.profit)
+  column.add_to(edit out, first_term)
+  if plan.uses_books() {
+    out.add(" turnover - ")
+    column.add_to(edit out, first_term + 1)
+    out.add(" goods - ")
+    column.add_to(edit out, first_term + 2)
+    out.add(" expenses\n")
+  } else {
+    out.add_snippet(wording.after_cash)
+    column.add_to(edit out, first_term + 1)
+    out.add(" digital\n")
+  }
+
+  out.add_start(wording.bands, wording.band_ends[column.bands_reached])
+  if column.bands_reached == 0 {
     out.add("none is reached\n")
   } else {
-    out.add_amount(income - plan.schedule.bands[reached].above)
+    column.add_to(edit out, last_band)
     out.add("\n")
   }
 }
