@@ -83,7 +83,7 @@ inline fn Duel.is_outclassed(self, from: Figure, to: Figure) -> Bool {
   if @margin == 0 or @advised.plan.schedule_kind != @rival.plan.schedule_kind { return false }
   match @lever {
     :turnover =>
-      @advised.plan.profit_kind == @rival.plan.profit_kind and @advised.rest <= @rival.rest
+      @advised.plan.differs_only_in_deductions(@rival.plan) and @advised.rest <= @rival.rest
     // The gap between two capped amounts only moves one way, so the ends settle it.
     :deduction(_) =>
       @net(@advised, from) <= @net(@rival, from) and @net(@advised, to) <= @net(@rival, to)

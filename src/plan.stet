@@ -21,7 +21,7 @@ pub type Plan {
   pub readonly lanes: Lanes,
 
   // Schemes have the same number in one of these only if that part of their rules is the same.
-  pub readonly profit_kind: Size,
+  profit_kind: Size,
   pub readonly schedule_kind: Size,
 }
 
@@ -60,6 +60,10 @@ fn Plan.new(scheme: Scheme, earlier: [Plan]) -> Plan {
 }
 
 pub inline fn Plan.uses_books(self) -> Bool { @weights.costs != 0 }
+
+pub inline fn Plan.differs_only_in_deductions(self, other: Plan) -> Bool {
+  (@profit_kind == other.profit_kind) & (@schedule_kind == other.schedule_kind)
+}
 
 // Only the books can show a loss, and it isn't rounded.
 pub inline fn Plan.profit(self, trade: Trade) -> Int {

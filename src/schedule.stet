@@ -41,6 +41,9 @@ pub type Schedule {
   pub readonly round_cess: Rounder,
   pub readonly round_payable: Rounder,
   least_tax_without_rebate: Int,
+
+  // Once there's any tax, this much more net income always means more.
+  pub readonly sure_rise: Int,
 }
 
 pub Schedule is Equal
@@ -73,7 +76,18 @@ pub fn Schedule.new(rules: Rules) -> Schedule {
     round_cess: Rounder(rules.round.cess),
     round_payable: Rounder(rules.round.payable),
     least_tax_without_rebate: tax.after_rebate_relief(rules, limit + 1),
+    sure_rise: sure_rise(rules),
   }
+}
+
+// Between the thresholds of the rebate and the surcharges, the tax rises at least as fast as it
+// does on the bands. So one such stretch has to be long enough to outrun the roundings.
+fn sure_rise(rules: Rules) -> Int {
+  first_taxed = rules.bands.find_where(band => band.rate > 0) else return unlimited
+  least_rate = rules.bands[first_taxed..].map(band => band.rate).min() else panic("it has one")
+  if least_rate == 0 { return unlimited }
+  enough = ((rules.round.band_tax.unit + rules.round.payable.unit) * full_rate).ceil_div(least_rate)
+  (rules.surcharges.size + 2) * (enough + 1) + rules.round.income.unit
 }
 
 fn bands_of(rules: Rules) -> List<Band> {

@@ -58,4 +58,17 @@ test "the most that can be earned for a tax is found to the rupee" (_seed: u32) 
   }
 }
 
+test "once there's any tax, a sure rise in income adds to it" (_seed: u32) {
+  most = sim.one_of([5000, 100_000, 30_000_000])
+  rules = any_rules(most)
+  rise = Schedule(rules).sure_rise
+  if rise == unlimited { return }
+  for net in any_incomes(rules, most) {
+    for low in [net, max(net - rise / 2, 0), max(net - rise, 0)] {
+      due = plain_working(rules, low).payable
+      expect due == 0 or plain_working(rules, low + rise).payable > due
+    }
+  }
+}
+
 expect Schedule(new_regime()).most_net(0) == 1_200_004

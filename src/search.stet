@@ -1,5 +1,5 @@
 // Finds the nearest value of each figure, in each direction, at which the advice changes.
-import ./block { Row }
+import ./block { Row, lanes }
 import ./duel { Bounds, Duel, Side, doubtful_stretches, margin }
 import ./figures { Figures }
 import ./money { Figure, max_entered }
@@ -8,6 +8,8 @@ import ./plan { Plan }
 import ./standing { Standing }
 
 pub data Changes { below: Figure? = none, above: Figure? = none }
+
+const no_tax: Row = [0.0; lanes]
 
 // Searches the grid's range of turnover. The grid rules out most of it for most rivals.
 pub simd fn in_turnover(
@@ -33,7 +35,12 @@ pub simd fn in_turnover(
 
   for rival, ceiling in standing.ceilings {
     if (rival == advised) | (ceiling < lowest) { continue }
-    doubts = doubtful_stretches(grid.advised_taxes, grid.least_taxes[rival], margin(advised, rival))
+
+    // A near copy that allows clearly less can only match the advised scheme at no tax at all.
+    is_trailing = plans[rival].differs_only_in_deductions(plans[advised])
+      & (standing.allowed[advised] - standing.allowed[rival] >= plans[rival].schedule.sure_rise)
+    to_match = if is_trailing { no_tax } else { grid.advised_taxes }
+    doubts = doubtful_stretches(to_match, grid.least_taxes[rival], margin(advised, rival))
     doubts_below = doubts & u16((1 << steps_each_way) - 1)
     doubts_above = (doubts ^ doubts_below) & u16((1 << (level_count - 1)) - 1)
     if (doubts_below | doubts_above) == 0 { continue }
@@ -50,7 +57,13 @@ pub simd fn in_turnover(
       margin: margin(advised, rival),
     }
 
-    rows = Rows { grid, rival: grid.least_taxes[rival], is_exact: standing.allowed[rival] == 0 }
+    rows = Rows {
+      grid,
+      advised: to_match,
+      rival: grid.least_taxes[rival],
+      is_exact: standing.allowed[rival] == 0,
+    }
+
     if rows.first_win(duel, doubts_below, min(start, ceiling), lowest) is some(found) {
       (changes.below, lowest) = (some(found), found + 1)
     }
@@ -64,7 +77,7 @@ pub simd fn in_turnover(
   changes
 }
 
-data Rows { grid: read Grid, rival: read Row, is_exact: Bool }
+data Rows { grid: read Grid, advised: read Row, rival: read Row, is_exact: Bool }
 
 // Searches the doubtful stretches between the grid's levels, as far as they're from `from` to `to`.
 inline fn Rows.first_win(self, duel: Duel, doubts: u16, from: Int, to: Int) -> Figure? {
@@ -75,7 +88,7 @@ inline fn Rows.first_win(self, duel: Duel, doubts: u16, from: Int, to: Int) -> F
     left ^= u16(1) << stretch
 
     // Where both taxes are moving, it's quicker to divide all the doubtful stretches as one.
-    bounds = Bounds(@grid.advised_taxes, @rival, @is_exact, stretch)
+    bounds = Bounds(@advised, @rival, @is_exact, stretch)
     is_together = (left != 0) & (not bounds.is_advised_flat) & (not bounds.is_rival_flat)
     bottom = @grid.turnover(if is_together { lowest } else { stretch })
     top = @grid.turnover(1 + if is_together { highest } else { stretch })

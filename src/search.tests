@@ -1,8 +1,9 @@
+import sim
 import ./advice
 import ./clients { Client }
 import ./figures { Lever }
-import ./rules { Rebate, Rules, Step }
-import ./samples { any_client, any_schemes, study_of }
+import ./rules { Rebate, Roundings, Rules, Step }
+import ./samples { any_client, any_rules, any_schemes, study_of }
 import ./schemes { Scheme, TurnoverLimit }
 
 fn advice_at(schemes: [Scheme], client: Client, lever: Lever, value: Figure) -> Size? {
@@ -69,6 +70,34 @@ test "a rival that's better for a single rupee is found from far away" {
   expect found([usual, rival], shop(700_000_000), :turnover, 1_400_000_000) == edge
   expect found([usual, rival], shop(max_entered), :turnover, 0) == edge
   expect found([usual, rival], shop(max_entered), :turnover, edge + 1) is none
+}
+
+// Each copy differs only in what it allows, and may come before its original or after it.
+test "the search finds what trying every rupee finds, among near copies" (_seed: u32) {
+  rules = Rules {
+    ..any_rules(300),
+    bands: [Step { above: Sim.below(300), rate: 3000 }],
+    round: Roundings {},
+  }
+
+  schemes = List.filled_by(3, _ => {
+    Scheme { name: "Copy", rules: Rules { ..rules, caps: [50 * Sim.below(3), 40 * Sim.below(4)] } }
+  })
+
+  client = any_client(600)
+  for lever in [Lever.turnover, :deduction(0), :deduction(1)] {
+    for end in [0, if lever is :turnover { 2 * client.figures.turnover } else { 600 }] {
+      expect found(schemes, client, lever, end) == walked(schemes, client, lever, end)
+    }
+  }
+}
+
+test "a copy that costs the same is ruled out without trying each rupee" {
+  original = Scheme { name: "Original", rules: Rules { ..flat(3000), caps: [0] } }
+  schemes = [original, Scheme { name: "Copy", rules: Rules { ..original.rules, caps: [200_000] } }]
+  client = Client { name: "Shop", figures: Figures { turnover: max_entered, deductions: [0] } }
+  expect found(schemes, client, :turnover, each(0, 2 * max_entered)) is none
+  expect found(schemes, client, :deduction(0), max_entered) == 2
 }
 
 test "a rebate's cliff is found to the rupee" {
