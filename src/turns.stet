@@ -19,8 +19,9 @@ pub locked port Jobs = Counts { deal, finish, finished_count }
 
 const job_finished = tasks.Notify.new()
 
-// A turn usually comes sooner than a sleeping core could wake, so it looks this often first.
-const looks_before_sleeping = 5000
+// A turn often comes sooner than a sleeping core could wake, so it looks this often first. Looking
+// for longer keeps the reader of a pipe off the cores.
+const looks_before_sleeping = 250
 
 pub fn next_job() -> Size { Jobs.deal() }
 
