@@ -6,6 +6,8 @@
 //
 // In any other, the search leaps to where one tax has moved far enough to close the gap. If the
 // other tax stands still, as it usually does, that's the answer. If not, the lanes divide the rest.
+//
+// Each division uses up some `patience`. If that falls below zero, a win may have been missed.
 import masks
 import ./block { Block, Row, greater, lane_numbers, lanes, lesser }
 import ./figures { Figures, Lever }
@@ -51,17 +53,30 @@ pub inline fn Bounds.new(advised: Row, rival: Row, is_exact: Bool, stretch: Size
 }
 
 // Searches from `from` to `to`, including both. That's empty if they're in the wrong order.
-pub inline fn Duel.first_win(self, from: Int, to: Int) -> Figure? {
-  if (to - from) * @way < 0 or @is_outclassed(from, to) { none } else { @divide(from, to) }
+pub inline fn Duel.first_win(self, from: Int, to: Int, edit patience: Int) -> Figure? {
+  if (to - from) * @way < 0 or @is_outclassed(from, to) {
+    none
+  } else {
+    @divide(from, to, edit patience)
+  }
 }
 
 // Searches part or all of a doubtful stretch.
-pub simd fn Duel.first_win_within(self, bounds: Bounds, from: Int, to: Int) -> Figure? {
+pub simd fn Duel.first_win_within(
+  self,
+  bounds: Bounds,
+  from: Int,
+  to: Int,
+  edit patience: Int,
+) -> Figure? {
   if (to - from) * @way < 0 or @is_outclassed(from, to) { return none }
 
   // Even against the other's best, one tax has to move past some amount for the rival to win.
   is_rising = @rises(@advised)
-  if is_rising != @rises(@rival) or (to - from).abs() <= stretches { return @divide(from, to) }
+  if is_rising != @rises(@rival) or (to - from).abs() <= stretches {
+    return @divide(from, to, edit patience)
+  }
+
   mover = if is_rising { @advised } else { @rival }
   gap_closes_at = if is_rising {
     bounds.least_rival + @margin - 1
@@ -69,12 +84,16 @@ pub simd fn Duel.first_win_within(self, bounds: Bounds, from: Int, to: Int) -> F
     bounds.most_advised - @margin
   }
 
-  if gap_closes_at < 0 { return @divide(from, to) }
+  if gap_closes_at < 0 { return @divide(from, to, edit patience) }
 
   leap = @leap(mover, mover.plan.schedule.most_net(gap_closes_at), is_rising, from, to)
   if (to - leap.lands_at) * @way < 0 { return none }
   is_other_flat = if is_rising { bounds.is_rival_flat } else { bounds.is_advised_flat }
-  if leap.has_crossed & is_other_flat { leap.lands_at } else { @divide(leap.lands_at, to) }
+  if leap.has_crossed & is_other_flat {
+    leap.lands_at
+  } else {
+    @divide(leap.lands_at, to, edit patience)
+  }
 }
 
 // A later scheme can't win while the same schedule taxes it on at least as much income. This is
@@ -159,7 +178,10 @@ inline fn Duel.turnover_for(self, plan: Plan, profit: Int) -> F64 {
   F64(target) * (F64(@entered.turnover) / F64(per_year))
 }
 
-simd fn Duel.divide(self, from: Figure, to: Figure) -> Figure? {
+simd fn Duel.divide(self, from: Figure, to: Figure, edit patience: Int) -> Figure? {
+  patience -= 1
+  if patience < 0 { return none }
+
   // A stretch is never too short to fill the lanes, unless each lane can take a single value.
   distance = (to - from).abs()
   stride = if distance <= stretches { 1 } else { max(distance.ceil_div(stretches), stretches) }
@@ -182,7 +204,8 @@ simd fn Duel.divide(self, from: Figure, to: Figure) -> Figure? {
     if start >= distance { break }
     end = min(start + stride, distance)
     bounds = Bounds(advised, rival, true, stretch)
-    if @first_win_within(bounds, from + @way * start, from + @way * end) is some(found) {
+    if @first_win_within(bounds, from + @way * start, from + @way * end, edit patience)
+        is some(found) {
       return found
     }
 

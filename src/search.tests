@@ -115,3 +115,43 @@ test "the only scheme opening or closing is a change" {
   expect found(schemes, shop(4000), :turnover, 8000) == 5001
   expect found(schemes, shop(9000), :turnover, 0) == 5000
 }
+
+// The twin always costs the same, but is written differently, so only trying each rupee shows it.
+test "a near change is found without first ruling out a rival that ties for 1,000 crore" {
+  usual = Scheme { name: "Usual", rules: Rules { ..flat(3000), caps: [max_entered] } }
+  bands = [Step { above: 0, rate: 3000 }, Step { above: 1, rate: 3000 }]
+  twin = Scheme { name: "Twin", rules: Rules { ..usual.rules, bands } }
+  rebate = Rebate { amount: 1, income_limit: max_entered - 5000 }
+  rival = Scheme { name: "Rival", rules: Rules { ..usual.rules, rebate } }
+  figures = Figures { turnover: max_entered - 4000, deductions: [0] }
+  standing = standing_of([usual, twin, rival], Client { name: "Shop", figures })
+  var changes = [Changes {}]
+  in_deductions(plan.for_schemes([usual, twin, rival]), figures, standing, edit changes)
+  expect changes[0].above == 1000
+}
+
+test "taking the rivals abreast finds what trying every rupee finds" (_seed: u32) {
+  schemes = any_schemes(600)
+  client = any_client(600)
+  plans = plan.for_schemes(schemes)
+  standing = standing_of(schemes, client)
+  advised = standing.today.advice else return
+  for lever in [Lever.turnover, :deduction(0), :deduction(1)] {
+    highest = if lever is :turnover {
+      min(2 * client.figures.turnover, standing.ceilings[advised])
+    } else {
+      600
+    }
+
+    for (way, end) in [(-1, 0), (1, max(highest, client.figures.value_of(lever)))] {
+      expect abreast(plans, client.figures, standing, lever, way, end)
+        == walked(schemes, client, lever, end)
+    }
+  }
+}
+
+fn standing_of(schemes: [Scheme], client: Client) -> Standing {
+  var standing = Standing(schemes.size)
+  standing.assess(schemes, plan.for_schemes(schemes), client)
+  standing
+}
