@@ -9,6 +9,7 @@ pub type Comparison {
   pub readonly taxes: List<Int?>,  // for each scheme, or none if the client can't use it
   pub readonly advice: Size?,      // the position of the scheme to use
 }
+  claim is_first_cheapest(@taxes, @advice)
 
 pub Comparison is Equal
 
@@ -26,8 +27,19 @@ pub inline fn Comparison.redo(
 ) {
   require ceilings.size == @taxes.size
 
+  claim @taxes.size == ceilings.size
+  claim every i, ceiling in ceilings { (@taxes[i] is none) == (turnover > ceiling) }
+
   var best = -1, lowest = Int.max_value()
   for i, ceiling in ceilings {
+    invariant @taxes.size == ceilings.size
+    invariant every j in 0..i { (@taxes[j] is none) == (turnover > ceilings[j]) }
+    invariant -1 <= best < i
+
+    // It's the choice among those seen so far.
+    invariant is_first_cheapest(@taxes[..i], Size.of(best))
+    invariant if best < 0 { lowest == Int.max_value() } else { @taxes[best] == lowest }
+
     if turnover > ceiling {
       @taxes[i] = none
       continue

@@ -1,19 +1,44 @@
 // Tests all of a scheme's tags at once, with a bit for each. Only the first 64 tags have bits, so a
 // scheme that names a later one is judged as schemes.stet does it.
 import ./clients { Client, Tag }
-import ./schemes { Refusal, Scheme, closed }
+import ./money { Figure }
+import ./schemes { Refusal, Scheme, closed, is_eligible }
 
 const bit_count = 64
 
+spec fn has_bit(bits: u64, tag: Int) -> Bool { 0 <= tag < bit_count and (bits >> tag) & 1 == 1 }
+
+pub spec fn are_bits_of(bits: u64, tags: [Tag]) -> Bool {
+  every tag in 0..bit_count { has_bit(bits, tag) == tags.has(tag) }
+}
+
 pub inline fn tag_bits(tags: [Tag]) -> u64 {
+  claim are_bits_of(result, tags)
+
   var bits: u64 = 0
-  for tag in tags { bits |= u64(tag < bit_count) << (tag % bit_count) }
+  for i, tag in tags {
+    invariant are_bits_of(bits, tags[..i])
+
+    bits |= u64(tag < bit_count) << (tag % bit_count)
+  }
+
   bits
 }
 
 pub type Gate { requires: u64, excludes: u64, has_every_tag: Bool }
 
+pub spec fn Gate.is_for(self, scheme: Scheme) -> Bool {
+  are_bits_of(@requires, scheme.requires)
+    and are_bits_of(@excludes, scheme.excludes)
+    and if @has_every_tag {
+      every tag in scheme.requires { tag < bit_count }
+        and every tag in scheme.excludes { tag < bit_count }
+    }
+}
+
 pub fn Gate.new(scheme: Scheme) -> Gate {
+  claim result.is_for(scheme)
+
   Gate {
     requires: tag_bits(scheme.requires),
     excludes: tag_bits(scheme.excludes),
@@ -24,6 +49,12 @@ pub fn Gate.new(scheme: Scheme) -> Gate {
 
 // Does what `scheme.ceiling` does, given the bits of the client's tags.
 pub inline fn Gate.ceiling(self, scheme: Scheme, client: Client, bits: u64) -> Int {
+  claim if @is_for(scheme) and are_bits_of(bits, client.tags) {
+    every turnover: Figure {
+      is_eligible(scheme, client, turnover) == (turnover <= result)
+    }
+  }
+
   if not @has_every_tag { return scheme.ceiling(client) }
   if ((@requires & ~bits) | (@excludes & bits)) != 0 { return closed }
   scheme.turnover_limit(client) else closed

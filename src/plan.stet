@@ -25,13 +25,21 @@ pub type Plan {
   pub readonly schedule_kind: Size,
 }
 
+pub spec fn have_gates_for(plans: [Plan], schemes: [Scheme]) -> Bool {
+  plans.size == schemes.size and every i, scheme in schemes { plans[i].gate.is_for(scheme) }
+}
+
 pub fn for_schemes(schemes: [Scheme]) -> List<Plan> {
+  claim have_gates_for(result, schemes)
+
   var plans = List<Plan>()
   for scheme in schemes { plans.push(Plan(scheme, plans)) }
   plans
 }
 
 fn Plan.new(scheme: Scheme, earlier: [Plan]) -> Plan {
+  claim result.gate.is_for(scheme)
+
   rules = scheme.rules
   weights = match rules.profit {
     :books => Weights { turnover: full_rate, cash_receipts: 0, costs: -full_rate }

@@ -1,4 +1,5 @@
 // A Rounding that's ready for repeated use, and that can also be run backward.
+import ./formula
 import ./money { Rate, Rounding, RoundingUnit, full_rate }
 
 // This is more than any amount that's rounded, whether in rupees or in 10,000ths.
@@ -13,10 +14,17 @@ pub type Rounder {
   reciprocal: u64 where it <= 15_111_572_745_182_864_684,  // 2^77 / (unit * full_rate), rounded up
   rupee_reciprocal: u64 where it <= (1 << 63) + 1,         // 2^63 / unit, likewise
 }
+  claim 1 << 77 < @reciprocal * @unit * full_rate <= (1 << 77) + @unit * full_rate
+  claim 1 << 63 < @rupee_reciprocal * @unit <= (1 << 63) + @unit
 
 pub Rounder is Equal
 
 pub fn Rounder.new(rounding: Rounding) -> Rounder {
+  claim every exact: Amount { result.of_exact(exact) == formula.rounded(rounding, exact) }
+  claim every amount: Amount {
+    result.of_rupees(amount) == formula.rounded(rounding, amount * full_rate)
+  }
+
   step = rounding.unit * full_rate
   bias = match rounding.direction {
     :nearest => step / 2
@@ -33,13 +41,36 @@ pub fn Rounder.new(rounding: Rounding) -> Rounder {
   }
 }
 
+// A reciprocal that's rounded up divides exactly, while its error stays below one part of the
+// divisor.
+proof fn divides_exactly(amount: Int, divisor: Int, reciprocal: Int, scale: Int) {
+  require amount >= 0,
+    divisor > 0,
+    scale < reciprocal * divisor <= scale + divisor,
+    amount * divisor < scale
+
+  claim amount * reciprocal / scale == amount / divisor
+
+  quotient = amount / divisor
+  prove quotient * scale * divisor <= amount * reciprocal * divisor
+  prove amount * reciprocal * divisor < (amount + 1) * scale
+  prove amount * reciprocal * divisor < (quotient + 1) * scale * divisor
+  prove quotient * scale <= amount * reciprocal < (quotient + 1) * scale
+}
+
 inline fn Rounder.down_to_unit(self, amount: Int) -> Int {
   require 0 <= amount <= 1 << 52
 
+  claim result == amount / @unit * @unit
+
+  proof divides_exactly(amount, @unit, @rupee_reciprocal, 1 << 63)
   Int(u64(2 * amount).mul_high(@rupee_reciprocal)) * @unit
 }
 
 pub inline fn Rounder.of_exact(self, exact: Amount) -> Int {
+  claim result == (exact + @bias) / (@unit * full_rate) * @unit
+
+  proof divides_exactly(exact + @bias, @unit * full_rate, @reciprocal, 1 << 77)
   Int(u64(exact + @bias).mul_high(@reciprocal) >> 13) * @unit
 }
 

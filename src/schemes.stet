@@ -53,11 +53,7 @@ pub const closed = -1
 pub fn Scheme.ceiling(self, client: Client) -> Int {
   claim every turnover: Figure { is_eligible(self, client, turnover) == (turnover <= result) }
 
-  if @refusal(client, max_figure) is some(refusal) {
-    if refusal is :turnover_above(limit) { limit } else { closed }
-  } else {
-    max_figure
-  }
+  if @refusal(client, 0) is not none { closed } else { @turnover_limit(client) else closed }
 }
 
 // Returns the highest limit that's open to the client.

@@ -4,8 +4,8 @@ import ./clients { Client }
 import ./figures { Figures, Lever }
 import ./gate
 import ./money { Figure }
-import ./plan { Plan }
-import ./schemes { Scheme }
+import ./plan { Plan, have_gates_for }
+import ./schemes { Scheme, is_eligible }
 import ./tax { Working }
 
 // The working under a scheme that the client can use.
@@ -33,9 +33,23 @@ pub fn Standing.new(scheme_count: Size) -> Standing {
 }
 
 pub simd fn Standing.assess(edit self, all: [Scheme], plans: [Plan], client: Client) {
+  proved require have_gates_for(plans, all)
+  require @ceilings.size == all.size
+
+  // There's a tax under just those schemes that the client can use. A Comparison advises the least.
+  claim @today.taxes.size == all.size
+  claim every i, scheme in all {
+    (@today.taxes[i] is not none) == is_eligible(scheme, client, client.figures.turnover)
+  }
+
   entered = client.figures
   @tag_bits = gate.tag_bits(client.tags)
   for i, plan in plans {
+    invariant @ceilings.size == all.size
+    invariant every j in 0..i {
+      is_eligible(all[j], client, entered.turnover) == (entered.turnover <= @ceilings[j])
+    }
+
     ceiling = plan.gate.ceiling(all[i], client, @tag_bits)
     @ceilings[i] = ceiling
     if ceiling != schemes.closed { @allowed[i] = plan.allowed(entered.deductions) }

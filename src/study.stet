@@ -1,7 +1,7 @@
 // All that's calculated for one client. One Study serves for client after client.
 import ./clients { Client }
 import ./outcomes { Grid, Spread }
-import ./plan { Plan }
+import ./plan { Plan, have_gates_for }
 import ./schemes { Rulebook, Scheme }
 import ./search { Changes }
 import ./standing { Standing }
@@ -23,6 +23,8 @@ pub fn Study.new(book: Rulebook, spread: Spread) -> Study {
 }
 
 pub inline fn Study.calculate(edit self, schemes: [Scheme], plans: [Plan], client: Client) {
+  proved require have_gates_for(plans, schemes)
+
   @standing.assess(schemes, plans, client)
   @grid.calculate(plans, client.figures, @standing)
   @turnover_changes = search.in_turnover(plans, client.figures, @standing, @grid)

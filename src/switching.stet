@@ -32,6 +32,13 @@ pub inline fn Switch.confirm(
   lever: Lever,
   changes_at: Figure,
 ) -> Bool {
+  claim @changes_at == changes_at
+  claim if result {
+    @before.advice == standing.today.advice and @after.advice != standing.today.advice
+  }
+
+  claim if changes_at != entered.value_of(lever) { (@changes_at - @holds_at).abs() == 1 }
+
   @changes_at = changes_at
   @holds_at = changes_at - (changes_at - entered.value_of(lever)).sign()
   standing.compare_moved(plans, entered, lever, @holds_at, edit @before)
