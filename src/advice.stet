@@ -32,10 +32,6 @@ pub inline fn Comparison.redo(
 
   var best = -1, lowest = Int.max_value()
   for i, ceiling in ceilings {
-    invariant @taxes.size == ceilings.size
-    invariant every j in 0..i { (@taxes[j] is none) == (turnover > ceilings[j]) }
-    invariant -1 <= best < i
-
     // It's the choice among those seen so far.
     invariant is_first_cheapest(@taxes[..i], Size.of(best))
     invariant if best < 0 { lowest == Int.max_value() } else { @taxes[best] == lowest }

@@ -16,12 +16,7 @@ pub inline fn tag_bits(tags: [Tag]) -> u64 {
   claim are_bits_of(result, tags)
 
   var bits: u64 = 0
-  for i, tag in tags {
-    invariant are_bits_of(bits, tags[..i])
-
-    bits |= u64(tag < bit_count) << (tag % bit_count)
-  }
-
+  for tag in tags { bits |= u64(tag < bit_count) << (tag % bit_count) }
   bits
 }
 

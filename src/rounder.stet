@@ -51,6 +51,7 @@ proof fn divides_exactly(amount: Int, divisor: Int, reciprocal: Int, scale: Int)
 
   claim amount * reciprocal / scale == amount / divisor
 
+  // The product lies between this quotient and the next, in units of the scale.
   quotient = amount / divisor
   prove quotient * scale * divisor <= amount * reciprocal * divisor
   prove amount * reciprocal * divisor < (amount + 1) * scale

@@ -45,11 +45,6 @@ pub simd fn Standing.assess(edit self, all: [Scheme], plans: [Plan], client: Cli
   entered = client.figures
   @tag_bits = gate.tag_bits(client.tags)
   for i, plan in plans {
-    invariant @ceilings.size == all.size
-    invariant every j in 0..i {
-      is_eligible(all[j], client, entered.turnover) == (entered.turnover <= @ceilings[j])
-    }
-
     ceiling = plan.gate.ceiling(all[i], client, @tag_bits)
     @ceilings[i] = ceiling
     if ceiling != schemes.closed { @allowed[i] = plan.allowed(entered.deductions) }
