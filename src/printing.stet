@@ -17,7 +17,7 @@ pub data Incomplete { reason: Text }
 
 // These are sizes in bytes. The tests use small ones.
 pub data Sizes {
-  check: Size = 64 * 1024,
+  check: Size = 32 * 1024,
   least_print: Size = 48 * 1024,
   most_print: Size = 256 * 1024,
   overhang: Size = 256,

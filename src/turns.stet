@@ -21,7 +21,7 @@ const job_finished = tasks.Notify.new()
 
 // A turn often comes sooner than a sleeping core could wake, so it looks this often first. Looking
 // for longer keeps the reader of a pipe off the cores.
-const looks_before_sleeping = 250
+const looks_before_sleeping = 500
 
 pub fn next_job() -> Size { Jobs.deal() }
 
