@@ -1,7 +1,7 @@
 #!/bin/sh
 # Runs the built program, $PROGRAM, on many clients and on the largest figures. The other tests run
 # vector code a lane at a time. Here the real instructions run, and the program itself checks each
-# client's amounts and each switching point against the plain calculation.
+# client's amounts and each switching point against the whole-number calculation.
 set -e
 schemes=$(dirname "$0")/../examples/schemes.txt
 header='name,tags,turnover,cash receipts,cost of goods,expenses,other income'
@@ -34,6 +34,36 @@ printf '%s\n' "$header,donations" "Largest,resident,$most,$most,0,0,$most,0" > l
 
 # Under #1, the bands come to 3,00,000 + 30% of 19,99,76,00,000. Surcharge adds 25%, and cess 4%.
 grep -q '^Advice: #1 .* with tax of ₹7,79,94,54,000\.' report
+
+# With near copies of two schemes, the report is the one that the program gave before it was tuned,
+# when each amount that it printed today or at a switching point came from the plain calculation.
+{
+  cat "$schemes"
+  for profit in books presumptive; do
+    printf '\nscheme: Home loan, %s\n  like: New regime, %s\n' $profit $profit
+    echo '  allows: home loan up to 2,00,000'
+  done
+} > copies.txt
+
+# Each awk has its own rand(), so this has a generator that they all agree on.
+awk -v header="$header" '
+function below(n) { seed = seed * 16807 % 2147483647; return seed % n }
+function claim(most) { return below(2) ? below(most) : 0 }
+BEGIN {
+  seed = 1
+  print header ",80C,80D,home loan,donations"
+  split("resident,resident;senior,resident;opted-out", tags, ",")
+  for (i = 1; i <= 20000; i++) {
+    hundreds = 20000 + below(380000)
+    printf "Shop %d,%s,%d", i, tags[i % 3 + 1], 100 * hundreds + below(100)
+    printf ",%d", hundreds * claim(100)
+    printf ",%d", hundreds * (65 + below(24))
+    printf ",%d", hundreds * (3 + below(8))
+    for (k = 0; k < 5; k++) printf ",%d", claim(300000)
+    print ""
+  }
+}' > fixed.csv
+test "$("$PROGRAM" copies.txt fixed.csv | cksum)" = '3119710933 76196470'
 
 # A pipe can only be read once, and gives the same report as a file.
 "$PROGRAM" "$schemes" many.csv > report
