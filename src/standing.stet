@@ -42,6 +42,13 @@ pub simd fn Standing.assess(edit self, all: [Scheme], plans: [Plan], client: Cli
     (@today.taxes[i] is not none) == is_eligible(scheme, client, client.figures.turnover)
   }
 
+  claim @ceilings.size == all.size
+  claim every i, scheme in all {
+    every turnover: Figure {
+      is_eligible(scheme, client, turnover) == (turnover <= @ceilings[i])
+    }
+  }
+
   entered = client.figures
   @tag_bits = gate.tag_bits(client.tags)
   for i, plan in plans {
@@ -72,6 +79,10 @@ pub simd fn Standing.compare_moved(
   value: Figure,
   edit into: Comparison,
 ) {
+  spec turnover = if lever is :turnover { value } else { entered.turnover }
+  claim into.taxes.size == @ceilings.size
+  claim every i, ceiling in @ceilings { (into.taxes[i] is not none) == (turnover <= ceiling) }
+
   match lever {
     :turnover => {
       trade = entered.trade_at(value)
