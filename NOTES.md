@@ -34,3 +34,5 @@
 - Rounding can make the advice flip back and forth near a crossing. Only the first change is given.
 - An undeclared tag, an unknown column or any other mistake stops the run before anything is printed.
 - Rows of empty cells are skipped, and two clients may have the same name.
+- A clients file of over 16 KB is read twice, to check it and then to report on it. If it's changed
+  once printing has begun, the report stops there, with exit code 3.

@@ -23,7 +23,7 @@ turnover may move either way, from 1 to 100 percent, and is 50 by default. Each 
 over every amount that can be entered.
 
 The exit code is 1 for a mistake in a file, 2 for a wrong option or a file that can't be read, and 3
-if the report couldn't all be written.
+if the report couldn't all be written, or the clients file changed while it was.
 
 ## The schemes file
 Start from [examples/schemes.txt](examples/schemes.txt), which is an illustration and not the law.
@@ -67,29 +67,45 @@ scheme has the setting in brackets.
 Relief holds the tax at its step down to what it would be at the threshold, plus the income above it.
 
 ## How sure the answers are
+The tax is calculated in three ways. The *plain* version, in src/tax.stet, defines every amount. A
+report uses two faster ones: *whole-number* code for the worked comparison and the switching points,
+and *vector* code for the table of outcomes and the search.
+
 **Proved,** for the schemes and figures as they were read:
-- The scheme that's chosen is one that the client is eligible for, and one is chosen whenever there
-  is any. Of the amounts that were calculated, no eligible scheme's is lower.
+- The scheme that's chosen on today's figures is one that the client is eligible for, and one is
+  chosen whenever there is any. Of the amounts that were calculated, no eligible scheme's is lower.
+  The same goes for the comparison on each side of a switching point.
 - The plain calculation's taxable income and tax payable follow the formula in src/formula.stet.
+- The whole-number code's way of rounding an amount gives what that formula's does.
 - By that formula, tax is never negative, never falls as income rises, never rises with a deduction,
   and moves only one way with turnover. The search relies on this to skip ahead.
 
 **Checked on every run,** which stops if a check fails:
-- Each amount payable in a worked comparison comes from the vector code and from the plain version.
-- Each switching point is calculated plainly on both sides, a rupee apart. The advice has to be
-  today's on one side, and different on the other.
+- Each amount payable in a worked comparison comes from both the vector and the whole-number code.
+- Each switching point is calculated in whole numbers on both sides, a rupee apart. The advice has to
+  be today's on one side, and different on the other.
 
 **Only tested:**
-- That the vector code matches the plain version everywhere else, such as in the table of outcomes.
+- That the whole-number and vector code match the plain version. They share the tables that are
+  prepared for a scheme, so the check above can't find a slip in those. The tests compare each with
+  the plain version, and whole reports with a slow one that's built on it.
+- The choice of scheme in the table of outcomes, and that the client is eligible for it there.
 - That the search misses no nearer switching point. It's compared with trying every rupee.
-- Reading the two files, the other lines of the working, and the report's wording.
+- Reading the two files, and the report's wording.
 
 ## Speed
-The vector code takes 16 clients or outcomes at a time. On one core of an AMD EPYC, a calculation
-takes 2 ns with AVX-512 and 3 ns with AVX2, against 55 ns for the plain version. On four cores, full
-reports under the example's six schemes take 0.2 s for 20,000 clients, and 7 s and 315 MB for a
-million.
+The vector code takes 16 outcomes or points of a search at a time. These are for full reports on four
+cores of an AMD EPYC, with AVX-512. With AVX2, the calculation takes about a quarter longer.
 
-The search is slowest when the best two schemes cost the same over a long range, as it then has to
-try nearly every rupee. That's about 0.06 s for each crore searched, and two minutes for the largest
-turnover with `--spread 100`.
+| Clients | Schemes | Report | Into a file | Into a pipe | Memory |
+|-|-|-|-|-|-|
+| 500,000 | The example's six | 1.6 GB | 0.26 s | 0.5 s | 4.2 MB |
+| 2,000 | Those and two near copies | 7.6 MB | 3 ms | 4 ms | 3.3 MB |
+
+Memory doesn't grow with the number of clients, unless the file comes from a pipe, or has a mistake
+or a line break inside a cell. Then it's held whole. The cores take turns to print, so on a machine
+that's short of them, set `STET_CORES` to the number that are free.
+
+The search is slowest when the best two schemes cost the same over a long range, and differ in more
+than their deductions. It then has to try nearly every rupee. That's about 0.03 s for each crore
+searched, and a minute for the largest turnover with `--spread 100`.
