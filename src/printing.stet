@@ -15,12 +15,14 @@ pub type Source = text(Text) | file(io.File, io.Stat)
 // The failure for a report that was cut short.
 pub data Incomplete { reason: Text }
 
+pub type PieceSize = Int where 1 <= it <= 1 << 30
+
 // These are sizes in bytes. The tests use small ones.
 pub data Sizes {
-  check: Size = 32 * 1024,
-  least_print: Size = 48 * 1024,
-  most_print: Size = 256 * 1024,
-  overhang: Size = 256,
+  check: PieceSize = 32 * 1024,
+  least_print: PieceSize = 48 * 1024,
+  most_print: PieceSize = 256 * 1024,
+  overhang: PieceSize = 256,
 }
 
 fn Source.size(self) -> Size {

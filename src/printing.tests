@@ -10,7 +10,7 @@ const schemes = "scheme: Flat\nprofit: books\nbands: 10% above 0"
 
 // The argument is how many bytes to check at a time.
 fn print_in_small_pieces() -> u8 {
-  check = Env.args()[0].to_int() else panic("it's a number")
+  check = PieceSize.of(Env.args().first()?.to_int() else 0) else return 2
   sizes = Sizes { check, least_print: 1, most_print: 1, overhang: 1 }
   {
     file = io.open("clients")
