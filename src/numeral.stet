@@ -1,6 +1,5 @@
 // Amounts with their commas, as money.grouped writes them, put together from three pieces. One
 // amount gets them from tables, and a row of amounts calculates them in its lanes.
-import hint
 import masks
 import ./block { lanes }
 import ./money
@@ -110,16 +109,12 @@ pub inline fn Numerals.new(amounts: [Int; lanes]) -> Numerals {
 
   var numerals = Numerals { fronts, backs: [0; lanes], sizes, clamped }
   for k in 0..lanes { numerals.backs[k] = u64(middles[k]) | (u64(lasts[k]) << 32) }
-  if masks.bitmask_x16(k => short[k] == limit) != 0 {
-    hint.cold_path()
-    numerals.sizes = long_sizes(amounts)
-  }
+  if masks.bitmask_x16(k => short[k] == limit) != 0 { numerals.sizes = long_sizes(amounts) }
 
   numerals
 }
 
 fn long_sizes(amounts: [Int; lanes]) -> [u32; lanes] {
-  hint.no_inline()
   var sizes = [u32(0); lanes]
   for k in 0..lanes { sizes[k] = u32(size(amounts[k].abs())) }
   sizes

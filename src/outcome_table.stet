@@ -1,5 +1,4 @@
 // Shows the advice and its tax in each year-end outcome.
-import hint
 import masks
 import ./block { lanes }
 import ./label { Label }
@@ -64,7 +63,6 @@ inline fn Wording.cells(self, grid: Grid, column: Size) -> Cells {
 }
 
 fn Wording.widest_cell(self, schemes: [Int; lanes], sizes: [u32; lanes]) -> Size {
-  hint.no_inline()
   var widest = 0
   for level in 0..level_count {
     if @labels.get(schemes[level]) is some(each) {
@@ -81,7 +79,6 @@ inline fn Wording.field(self, cells: Cells, level: masks.Lane16) -> Field? {
 }
 
 fn put_unusual_cell(edit line: [u8], end: Size, outcome: (Size, Size)?) {
-  hint.no_inline()
   text = if outcome is some((scheme, tax)) {
     "{grouped(tax)} {label.of(scheme)}"
   } else {
@@ -145,7 +142,6 @@ inline fn Wording.write_table<count, distinct>(self, edit out: Page, grid: Grid,
           is some(field) {
         page.put_field(edit line, starts[i], field)
       } else {
-        hint.cold_path()
         put_unusual_cell(edit line, starts[i] + 16, grid.best(first + i, level))
       }
     }
@@ -154,7 +150,6 @@ inline fn Wording.write_table<count, distinct>(self, edit out: Page, grid: Grid,
     if turnovers.is_short(level) {
       _ = page.put_left(edit line, turnovers.field(level))
     } else {
-      hint.cold_path()
       page.put_text(edit line, turnovers.sizes[level], grouped(grid.turnover(level)))
     }
 

@@ -1,6 +1,5 @@
 // A buffer for the report's text. It's written in whole words and vectors, which may run past the
 // end of the text, and the next write covers the excess.
-import hint
 import ./money
 import ./numeral { Field, blanks }
 
@@ -17,16 +16,12 @@ pub fn Page.clear(edit self) { @size = 0 }
 inline fn Page.make_room(edit self, count: Offset) {
   claim @size == old @size, @size + count <= @bytes.size
 
-  if @size + count > @bytes.size {
-    hint.cold_path()
-    grow(edit @bytes, @size + count)
-  }
+  if @size + count > @bytes.size { grow(edit @bytes, @size + count) }
 }
 
 fn grow(edit bytes: List<u8>, size: Size) {
   claim bytes.size >= size
 
-  hint.no_inline()
   bytes.grow_to(size + 4096, 0)
 }
 
@@ -54,7 +49,6 @@ pub inline fn Page.add_snippet<width>(edit self, text: Snippet<width>) {
 // Adds the first bytes of a snippet.
 pub inline fn Page.add_start<width>(edit self, text: Snippet<width>, size: Offset) {
   if size > width {
-    hint.cold_path()
     @add(text.whole[..size])
     return
   }
@@ -68,7 +62,6 @@ pub inline fn Page.add_amount(edit self, amount: Size) {
   if numeral.Short.of(amount) is some(short) {
     @add_field(numeral.field(short))
   } else {
-    hint.cold_path()
     @add_long(amount)
   }
 }
@@ -79,10 +72,7 @@ pub inline fn Page.add_field(edit self, amount: Field) {
   @size += put_left(edit @bytes[@size..@size + 16], amount)
 }
 
-pub fn Page.add_long(edit self, amount: Size) {
-  hint.no_inline()
-  @add(money.grouped(amount))
-}
+pub fn Page.add_long(edit self, amount: Size) { @add(money.grouped(amount)) }
 
 pub type Few = Int where 0 <= it <= 32
 
@@ -132,7 +122,4 @@ pub inline fn put_field(edit line: [u8], start: Size, field: Field) {
   slot.store_le64(8, field.back)
 }
 
-pub fn put_text(edit line: [u8], end: Int, text: Str) {
-  hint.no_inline()
-  line[end - text.size..end].copy_from(text)
-}
+pub fn put_text(edit line: [u8], end: Int, text: Str) { line[end - text.size..end].copy_from(text) }

@@ -2,7 +2,6 @@
 //
 // It takes one rival at a time. But a rival that costs nearly the same over a long range is slow to
 // rule out, and another may win long before. So when patience runs out, it takes them all abreast.
-import hint
 import ./block { Row, lanes }
 import ./duel { Bounds, Duel, Side, doubtful_stretches, margin }
 import ./figures { Figures, Lever }
@@ -204,7 +203,6 @@ fn settle(
   highest: Int,
   edit changes: Changes,
 ) {
-  hint.no_inline()
   if abreast(plans, entered, standing, lever, -1, lowest) is some(found) { changes.below = found }
   if abreast(plans, entered, standing, lever, 1, highest) is some(found) { changes.above = found }
 }

@@ -1,5 +1,4 @@
 // The advice on a client's figures as they stand, and the working behind it.
-import hint
 import masks
 import unicode
 import ./block { lanes }
@@ -154,7 +153,6 @@ inline fn Column.add_to(self, edit out: Page, lane: Size) {
   if @numerals.is_short(lane) {
     out.add_field(@numerals.field(lane))
   } else {
-    hint.cold_path()
     out.add_long(@amounts[lane])
   }
 }
@@ -315,7 +313,6 @@ inline fn Wording.write_working(self, edit out: Page, columns: [Column], shown: 
 inline fn Column.put(self, edit row: [u8], line: masks.Lane16) {
   size = @numerals.sizes[line]
   if size > numeral.short_size {
-    hint.cold_path()
     page.put_text(edit row, @start + 17, grouped(@amounts[line]))
     return
   }
