@@ -1,10 +1,11 @@
-// The tax as a formula in exact arithmetic, for proofs. tax.stet is proved to follow it.
+// The tax as a formula in exact arithmetic. The whole-number code is proved to follow it.
 //
 // A function that takes a `count` covers only that many of the first bands, surcharges or
 // deductions, so that a proof can add them one at a time.
 import ./figures { Figures }
 import ./money { Rounding }
 import ./rules { Rules, Step }
+import ./tax { Working }
 
 // `exact` is in 10,000ths of a rupee.
 pub spec fn rounded(rounding: Rounding, exact: Int) -> Int {
@@ -33,9 +34,13 @@ pub spec fn allowed(rules: Rules, figures: Figures, count: Int) -> Int {
   allowed(rules, figures, count - 1) + min(figures.deductions[count - 1], rules.caps[count - 1])
 }
 
-pub spec fn taxable_income(rules: Rules, figures: Figures) -> Int {
-  left = profit(rules, figures) + figures.other_income - allowed(rules, figures, rules.caps.size)
-  rounded(rules.round.income, max(left, 0) * 10_000)
+// This is negative if a loss or the deductions come to more than the income.
+pub spec fn net_income(rules: Rules, figures: Figures) -> Int {
+  profit(rules, figures) + figures.other_income - allowed(rules, figures, rules.caps.size)
+}
+
+pub spec fn taxable_income(rules: Rules, net: Int) -> Int {
+  rounded(rules.round.income, max(net, 0) * 10_000)
 }
 
 pub spec fn exact_on_bands(bands: [Step], income: Int, count: Int) -> Int {
@@ -87,4 +92,36 @@ pub spec fn before_cess(rules: Rules, income: Int) -> Int {
 pub spec fn payable(rules: Rules, income: Int) -> Int {
   tax = before_cess(rules, income)
   rounded(rules.round.payable, (tax + rounded(rules.round.cess, tax * rules.cess)) * 10_000)
+}
+
+pub spec fn tax_on_net(rules: Rules, net: Int) -> Int {
+  opaque
+
+  payable(rules, taxable_income(rules, net))
+}
+
+pub spec fn tax_on(rules: Rules, figures: Figures) -> Int {
+  tax_on_net(rules, net_income(rules, figures))
+}
+
+// Says what each line of the working is, from the taxable income down.
+pub spec fn is_working_from(working: Working, rules: Rules, net: Int) -> Bool {
+  income = taxable_income(rules, net)
+  band_tax = on_bands(rules, income)
+  rebate = if income <= rules.rebate.income_limit { min(rules.rebate.amount, band_tax) } else { 0 }
+  working.income == income
+    and working.band_tax == band_tax
+    and working.rebate == rebate
+    and working.rebate_relief == band_tax - rebate - rebated(rules, income)
+    and working.surcharge == surcharged(rules, income) - rebated(rules, income)
+    and working.surcharge_relief == surcharged(rules, income) - before_cess(rules, income)
+    and working.cess == rounded(rules.round.cess, before_cess(rules, income) * rules.cess)
+    and working.payable == tax_on_net(rules, net)
+}
+
+pub spec fn is_working_of(working: Working, rules: Rules, figures: Figures) -> Bool {
+  gross = max(profit(rules, figures) + figures.other_income, 0)
+  working.profit == profit(rules, figures)
+    and working.deductions == min(allowed(rules, figures, rules.caps.size), gross)
+    and is_working_from(working, rules, net_income(rules, figures))
 }

@@ -2,15 +2,12 @@
 // pass over stretches without trying each rupee.
 import ./figures { Figures }
 import ./formula {
-  allowed, before_cess, exact_on_bands, on_bands, payable, profit, rebated, relieved, rounded,
-  surcharge_rate, surcharged, taxable_income,
+  before_cess, net_income, on_bands, payable, profit, rebated, relieved, rounded, surcharge_rate,
+  surcharged, tax_on, tax_on_net, taxable_income,
 }
 import ./money { Figure, Rounding }
 import ./rules { Rules, Step, Surcharges }
-
-spec fn tax_on(rules: Rules, figures: Figures) -> Int {
-  payable(rules, taxable_income(rules, figures))
-}
+import ./tax { Working }
 
 // However a scheme is set up, nobody is paid to be taxed, or pays less for having earned more.
 pub proof fn tax_rises_with_income(rules: Rules, low: Int, high: Int) {
@@ -31,6 +28,26 @@ pub proof fn tax_rises_with_income(rules: Rules, low: Int, high: Int) {
     (less + rounded(rules.round.cess, less * rules.cess)) * 10_000,
     (more + rounded(rules.round.cess, more * rules.cess)) * 10_000,
   )
+}
+
+// A client can add up the working, and no rebate or relief in it ever adds to their tax.
+pub proof fn working_adds_up(working: Working, rules: Rules, figures: Figures) {
+  require formula.is_working_of(working, rules, figures)
+
+  spec gross = max(working.profit + figures.other_income, 0)
+  spec additions = working.band_tax + working.surcharge + working.cess
+  spec reductions = working.rebate + working.rebate_relief + working.surcharge_relief
+  claim working.income == rounded(rules.round.income, (gross - working.deductions) * 10_000)
+  claim working.payable == rounded(rules.round.payable, (additions - reductions) * 10_000)
+  claim 0 <= working.deductions <= gross, reductions <= additions
+  claim working.rebate >= 0, working.rebate_relief >= 0, working.surcharge_relief >= 0
+  claim working.band_tax >= 0, working.surcharge >= 0, working.cess >= 0
+
+  income = working.income
+  count = if rules.has_surcharge_relief { rules.surcharges.size } else { 0 }
+  band_tax_keeps_order(rules, income, income)
+  rebate_keeps_order(rules, income, income)
+  relief_keeps_order(rules, income, income, count)
 }
 
 // Claiming more of a deduction never raises the tax.
@@ -104,16 +121,21 @@ proof fn profit_keeps_order(rules: Rules, less: Figures, more: Figures) {
   }
 }
 
-spec fn net_income(rules: Rules, figures: Figures) -> Int {
-  max(profit(rules, figures) + figures.other_income - allowed(rules, figures, rules.caps.size), 0)
-}
-
 proof fn tax_follows_net_income(rules: Rules, less: Figures, more: Figures) {
   require net_income(rules, less) <= net_income(rules, more)
 
   claim tax_on(rules, less) <= tax_on(rules, more)
 
-  tax_rises_with_income(rules, taxable_income(rules, less), taxable_income(rules, more))
+  tax_rises_with_net(rules, net_income(rules, less), net_income(rules, more))
+}
+
+pub proof fn tax_rises_with_net(rules: Rules, low: Int, high: Int) {
+  require low <= high
+
+  claim 0 <= tax_on_net(rules, low) <= tax_on_net(rules, high)
+
+  rounding_keeps_order(rules.round.income, max(low, 0) * 10_000, max(high, 0) * 10_000)
+  tax_rises_with_income(rules, taxable_income(rules, low), taxable_income(rules, high))
 }
 
 proof fn rounding_keeps_order(rounding: Rounding, low: Int, high: Int) {

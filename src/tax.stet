@@ -20,8 +20,7 @@ pub data Working {
 pub fn work_out(rules: Rules, figures: Figures) -> Working {
   require rules.caps.size == figures.deductions.size
 
-  claim result.income == formula.taxable_income(rules, figures)
-  claim result.payable == formula.payable(rules, result.income)
+  claim formula.is_working_of(result, rules, figures)
 
   profit = business_profit(rules, figures)
   gross_income = max(profit + figures.other_income, 0)
