@@ -150,7 +150,7 @@ proof fn band_tax_keeps_order(rules: Rules, low: Int, high: Int) {
   claim 0 <= on_bands(rules, low) <= on_bands(rules, high)
 }
 
-proof fn rebate_keeps_order(rules: Rules, low: Int, high: Int) {
+pub proof fn rebate_keeps_order(rules: Rules, low: Int, high: Int) {
   require low <= high
 
   claim 0 <= rebated(rules, low) <= rebated(rules, high)

@@ -33,11 +33,11 @@ pub fn for_schemes(schemes: [Scheme]) -> List<Plan> {
   claim have_gates_for(result, schemes)
 
   var plans = List<Plan>()
-  for scheme in schemes { plans.push(Plan(scheme, plans)) }
+  for scheme in schemes { plans.push(Plan(scheme, plans, schemes)) }
   plans
 }
 
-fn Plan.new(scheme: Scheme, earlier: [Plan]) -> Plan {
+fn Plan.new(scheme: Scheme, earlier: [Plan], schemes: [Scheme]) -> Plan {
   claim result.gate.is_for(scheme)
 
   rules = scheme.rules
@@ -62,7 +62,7 @@ fn Plan.new(scheme: Scheme, earlier: [Plan]) -> Plan {
     profit_kind: earlier.find_where(
       plan => plan.weights == weights and plan.round_profit == round_profit
     ) else earlier.size,
-    schedule_kind: earlier.find_where(plan => plan.schedule == schedule) else earlier.size,
+    schedule_kind: schemes.find_where(each => each.rules.has_schedule_of(rules)) else earlier.size,
     schedule,
   }
 }

@@ -17,9 +17,34 @@ pub type Rounder {
   claim 1 << 77 < @reciprocal * @unit * full_rate <= (1 << 77) + @unit * full_rate
   claim 1 << 63 < @rupee_reciprocal * @unit <= (1 << 63) + @unit
 
+  claim @rupee_bias == @bias / full_rate, @bias < @unit * full_rate
+
 pub Rounder is Equal
 
+pub spec fn Rounder.rounded(self, exact: Int) -> Int {
+  (exact + @bias) / (@unit * full_rate) * @unit
+}
+
+pub proof fn rounds_as_formula(rounder: Rounder, rounding: Rounding, exact: Int) {
+  require rounder.is_for(rounding)
+
+  about rounder.rounded(exact), rounder.is_for(rounding)
+
+  claim rounder.rounded(exact) == formula.rounded(rounding, exact)
+}
+
+pub spec fn Rounder.is_for(self, rounding: Rounding) -> Bool {
+  step = rounding.unit * full_rate
+  @unit == rounding.unit
+    and @bias == match rounding.direction {
+      :nearest => step / 2
+      :down => 0
+      :up => step - 1
+    }
+}
+
 pub fn Rounder.new(rounding: Rounding) -> Rounder {
+  claim result.is_for(rounding)
   claim every exact: Amount { result.of_exact(exact) == formula.rounded(rounding, exact) }
   claim every amount: Amount {
     result.of_rupees(amount) == formula.rounded(rounding, amount * full_rate)
@@ -69,13 +94,17 @@ inline fn Rounder.down_to_unit(self, amount: Int) -> Int {
 }
 
 pub inline fn Rounder.of_exact(self, exact: Amount) -> Int {
-  claim result == (exact + @bias) / (@unit * full_rate) * @unit
+  claim result == @rounded(exact)
 
   proof divides_exactly(exact + @bias, @unit * full_rate, @reciprocal, 1 << 77)
   Int(u64(exact + @bias).mul_high(@reciprocal) >> 13) * @unit
 }
 
-pub inline fn Rounder.of_rupees(self, amount: Amount) -> Int { @down_to_unit(amount + @rupee_bias) }
+pub inline fn Rounder.of_rupees(self, amount: Amount) -> Int {
+  claim result == @rounded(amount * full_rate)
+
+  @down_to_unit(amount + @rupee_bias)
+}
 
 // Returns the largest exact amount that rounds to no more than `rounded`.
 pub inline fn Rounder.most_exact(self, rounded: Amount) -> Int {

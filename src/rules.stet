@@ -44,3 +44,9 @@ pub data Rules {
   cess: Rate = 0,
   round: Roundings = Roundings {},
 }
+
+// Returns true if both turn a net income into tax in the same way.
+pub fn Rules.has_schedule_of(self, other: Rules) -> Bool {
+  round = Roundings { ..other.round, profit: @round.profit }
+  self == Rules { ..other, profit: @profit, caps: @caps, round }
+}

@@ -1,13 +1,20 @@
 // The steps of tax.stet from net income to tax payable, with all that doesn't depend on the client
 // worked out in advance. Net income is profit and other income less deductions, and may be
 // negative.
+part proofs/schedule
+
+import ./formula
+import ./monotonic
 import ./money { Entered, Rate, full_rate, max_entered }
 import ./rounder { Amount, Rounder }
-import ./rules { Rules }
+import ./rules { Rules, Step }
 import ./tax { Working }
 
 // This is more than any income or tax.
 pub const unlimited = 1 << 50
+
+// This is more than any net income, and low enough for `unlimited` to be above the tax on it.
+pub const max_net = 1 << 37
 
 type Offset = Int where -max_entered <= it <= unlimited
 
@@ -26,6 +33,7 @@ pub data Band {
 pub data Surcharge { above: Entered, rate: Rate, relief_offset: Offset, least_tax: Int }
 
 pub type Schedule {
+  pub readonly rules: ProofOnly<Rules>,
   first_thresholds: [Int; usual_bands],
   first_exacts: [Int; usual_bands],
   pub readonly bands: List<Band>,  // The first has no rate, and covers the income below the rest.
@@ -45,10 +53,11 @@ pub type Schedule {
   // Once there's any tax, this much more net income always means more.
   pub readonly sure_rise: Int,
 }
-
-pub Schedule is Equal
+  claim @follows_rules()
 
 pub fn Schedule.new(rules: Rules) -> Schedule {
+  claim result.rules == rules
+
   limit = rules.rebate.income_limit
   bands = bands_of(rules)
   var first_thresholds = [Int.max_value(); usual_bands], first_exacts = first_thresholds
@@ -57,6 +66,7 @@ pub fn Schedule.new(rules: Rules) -> Schedule {
   }
 
   Schedule {
+    rules: proof_only(rules),
     first_thresholds,
     first_exacts,
     bands,
@@ -91,8 +101,13 @@ fn sure_rise(rules: Rules) -> Int {
 }
 
 fn bands_of(rules: Rules) -> List<Band> {
+  claim are_bands_of(result, rules.bands, rules.bands.size)
+
   var bands: List<Band> = [Band { above: 0, rate: 0, exact_below: 0 }]
   for i, step in rules.bands {
+    invariant are_bands_of(bands, rules.bands, i)
+
+    proof exact_in_band(rules.bands, i, step.above, rules.bands.size)
     exact_below = bands[i].exact_below + (step.above - bands[i].above) * bands[i].rate
     bands.push(Band { above: step.above, rate: step.rate, exact_below })
   }
@@ -101,8 +116,12 @@ fn bands_of(rules: Rules) -> List<Band> {
 }
 
 fn surcharges_of(rules: Rules) -> List<Surcharge> {
+  claim are_surcharges_of(result, rules, rules.surcharges.size)
+
   var surcharges = List<Surcharge>(), relief_offset = unlimited
-  for step in rules.surcharges {
+  for i, step in rules.surcharges {
+    invariant are_surcharges_of(surcharges, rules, i), relief_offset == offset_after(rules, i)
+
     if rules.has_surcharge_relief {
       relief_offset = min(relief_offset, tax.after_surcharge(rules, step.above) - step.above)
     }
@@ -116,11 +135,19 @@ fn surcharges_of(rules: Rules) -> List<Surcharge> {
 
 // Returns how many of the scheme's bands the income reaches.
 inline fn Schedule.bands_reached(self, income: Int) -> Size {
+  claim has_passed(@rules.bands, result, income)
+
+  proof thresholds_are_sorted(@rules.bands)
   count = count_below(@first_thresholds, income)
   if count < usual_bands { count } else { @bands.partition_point(band => band.above < income) - 1 }
 }
 
 inline fn count_below(amounts: [Int; usual_bands], limit: Int) -> Size {
+  claim result <= usual_bands
+  claim if every k in 1..usual_bands { amounts[k - 1] <= amounts[k] } {
+    every k in 0..usual_bands { (amounts[k] < limit) == (k < result) }
+  }
+
   var bits: u8 = 0
   for k in 0..usual_bands {
     bits |= if amounts[k] < limit { u8(1) << k } else { 0 }
@@ -132,25 +159,18 @@ inline fn count_below(amounts: [Int; usual_bands], limit: Int) -> Size {
 // Fills in every line of the working but the first two, which it's given. Also returns how many
 // bands the income reaches.
 pub inline fn Schedule.work_out(self, profit: Int, deductions: Int, net: Int) -> (Working, Size) {
+  require net <= max_net
+
+  claim result.0.profit == profit, result.0.deductions == deductions
+  claim formula.is_working_from(result.0, @rules, net)
+  claim has_passed(@rules.bands, result.1, result.0.income)
+
   income = @round_income.of_rupees(max(net, 0))
+  prove income == formula.taxable_income(@rules, net), 0 <= income <= 2 * max_net
   reached = @bands_reached(income)
-  band = @bands[reached]
-  band_tax = @round_band_tax.of_exact(band.exact_below + (income - band.above) * band.rate)
-
-  has_rebate = income <= @rebate_limit
-  rebated = max(band_tax - Int(has_rebate) * @rebate, 0)
-  before_surcharge =
-    min(rebated, income + if has_rebate { unlimited } else { @rebate_relief_offset })
-
-  var surcharged = before_surcharge, before_cess = before_surcharge
-  if income > @surcharge_threshold {
-    var passed: Size = 1
-    while passed < @surcharges.size and income > @surcharges[passed].above { passed += 1 }
-    step = @surcharges[passed - 1]
-    surcharged += @round_surcharge.of_exact(before_surcharge * step.rate)
-    before_cess = min(surcharged, income + step.relief_offset)
-  }
-
+  band_tax = @band_tax(income, reached)
+  (rebated, before_surcharge) = @rebated(income, band_tax)
+  (surcharged, before_cess) = @surcharged(income, before_surcharge)
   cess = @round_cess.of_exact(before_cess * @cess)
   working = Working {
     profit,
@@ -168,7 +188,71 @@ pub inline fn Schedule.work_out(self, profit: Int, deductions: Int, net: Int) ->
   (working, reached)
 }
 
-pub inline fn Schedule.payable(self, net: Int) -> Int { @work_out(0, 0, net).0.payable }
+inline fn Schedule.band_tax(self, income: Int, reached: Size) -> Int {
+  proved require income >= 0, has_passed(@rules.bands, reached, income)
+  claim result == formula.on_bands(@rules, income)
+
+  proof exact_in_band(@rules.bands, reached, income, @rules.bands.size)
+  band = @bands[reached]
+  @round_band_tax.of_exact(band.exact_below + (income - band.above) * band.rate)
+}
+
+// Returns the tax after the rebate, and then after its relief.
+inline fn Schedule.rebated(self, income: Int, band_tax: Int) -> (Int, Int) {
+  proved require income >= 0, band_tax == formula.on_bands(@rules, income)
+  claim result.0
+    == if income <= @rules.rebate.income_limit {
+      max(band_tax - @rules.rebate.amount, 0)
+    } else {
+      band_tax
+    }
+
+  claim result.1 == formula.rebated(@rules, income)
+
+  proof tax_is_bounded(@rules, income)
+  has_rebate = income <= @rebate_limit
+  rebated = max(band_tax - Int(has_rebate) * @rebate, 0)
+  (rebated, min(rebated, income + if has_rebate { unlimited } else { @rebate_relief_offset }))
+}
+
+// Returns the tax with its surcharge, and then after its relief.
+inline fn Schedule.surcharged(self, income: Int, before_surcharge: Int) -> (Int, Int) {
+  proved require 0 <= income <= 2 * max_net, before_surcharge == formula.rebated(@rules, income)
+  claim result.0 == formula.surcharged(@rules, income)
+  claim result.1 == formula.before_cess(@rules, income)
+
+  if income <= @surcharge_threshold {
+    proof surcharge_on(@rules, 0, income)
+    return (before_surcharge, before_surcharge)
+  }
+
+  var passed: Size = 1
+  while passed < @surcharges.size and income > @surcharges[passed].above {
+    invariant 1 <= passed <= @surcharges.size, income > @surcharges[passed - 1].above
+
+    passed += 1
+  }
+
+  proof surcharge_on(@rules, passed, income)
+  step = @surcharges[passed - 1]
+  surcharged = before_surcharge + @round_surcharge.of_exact(before_surcharge * step.rate)
+  (surcharged, min(surcharged, income + step.relief_offset))
+}
+
+pub inline fn Schedule.payable(self, net: Int) -> Int {
+  require net <= max_net
+
+  claim result == formula.tax_on_net(@rules, net)
+
+  @work_out(0, 0, net).0.payable
+}
+
+// Says that the income is above the thresholds of just that many of the steps.
+pub spec fn has_passed(steps: [Step], count: Int, income: Int) -> Bool {
+  0 <= count <= steps.size
+    and (count == 0 or steps[count - 1].above < income)
+    and (count == steps.size or income <= steps[count].above)
+}
 
 // Returns the highest net income on which no more than `payable` is due, or about `unlimited` if
 // more is never due. It undoes each step of the calculation, from the last to the first.
