@@ -1,6 +1,7 @@
 // Choosing a scheme. Only this module can fill in a Comparison.
 import ./clients { Client }
 import ./figures { Figures }
+import ./formula
 import ./money { Figure }
 import ./schemes { Scheme, is_eligible }
 import ./tax
@@ -28,7 +29,9 @@ pub inline fn Comparison.redo(
   require ceilings.size == @taxes.size
 
   claim @taxes.size == ceilings.size
-  claim every i, ceiling in ceilings { (@taxes[i] is none) == (turnover > ceiling) }
+  claim every i, ceiling in ceilings {
+    if turnover <= ceiling { @taxes[i] == payable(i) } else { @taxes[i] is none }
+  }
 
   var best = -1, lowest = Int.max_value()
   for i, ceiling in ceilings {
@@ -112,8 +115,22 @@ fn first_cheapest(taxes: [Int?]) -> Size? {
   best
 }
 
+// Says that there's a tax under just the schemes that the client can use, and that it's the
+// formula's, on these figures.
+pub spec fn Comparison.is_on(self, schemes: [Scheme], client: Client, figures: Figures) -> Bool {
+  @taxes.size == schemes.size and every i, scheme in schemes {
+    if is_eligible(scheme, client, figures.turnover) {
+      @taxes[i] == formula.tax_on(scheme.rules, figures)
+    } else {
+      @taxes[i] is none
+    }
+  }
+}
+
 // Compares the schemes by the plain calculation, on the client's figures or an outcome of them.
 pub fn compare_plainly(schemes: [Scheme], client: Client, figures: Figures) -> Comparison {
+  claim result.is_on(schemes, client, figures)
+
   payable = schemes.map(scheme => tax.work_out(scheme.rules, figures).payable)
   compare(schemes, client, figures.turnover, payable)
 }

@@ -42,7 +42,7 @@ pub data Trade {
   turnover: Figure,
   cash_receipts: Figure,
   costs: Int where 0 <= it <= 2 * max_figure,
-}
+} where cash_receipts <= turnover
 
 pub inline fn Figures.trade(self) -> Trade {
   Trade { turnover: @turnover, cash_receipts: @cash_receipts, costs: @cost_of_goods + @expenses }

@@ -3,7 +3,7 @@
 // A function that takes a `count` covers only that many of the first bands, surcharges or
 // deductions, so that a proof can add them one at a time.
 import ./figures { Figures }
-import ./money { Rounding }
+import ./money { Figure, Rounding }
 import ./rules { Rules, Step }
 import ./tax { Working }
 
@@ -18,25 +18,35 @@ pub spec fn rounded(rounding: Rounding, exact: Int) -> Int {
 }
 
 pub spec fn profit(rules: Rules, figures: Figures) -> Int {
-  in_books = figures.turnover - figures.cost_of_goods - figures.expenses
-  cash = figures.cash_receipts
+  costs = figures.cost_of_goods + figures.expenses
+  profit_on(rules, figures.turnover, figures.cash_receipts, costs)
+}
+
+pub spec fn profit_on(rules: Rules, turnover: Int, cash: Int, costs: Int) -> Int {
+  in_books = turnover - costs
   match rules.profit {
     :books => if in_books < 0 { in_books } else { rounded(rules.round.profit, in_books * 10_000) }
     :presumed(on_cash, on_digital) =>
-      rounded(rules.round.profit, cash * on_cash + (figures.turnover - cash) * on_digital)
+      rounded(rules.round.profit, cash * on_cash + (turnover - cash) * on_digital)
   }
 }
 
-pub spec fn allowed(rules: Rules, figures: Figures, count: Int) -> Int {
+// Each deduction is this percentage of what was claimed, as it is in a year-end outcome.
+pub spec fn allowed(caps: [Figure], claimed: [Figure], percentage: u8, count: Int) -> Int {
   claim result >= 0
 
-  if count <= 0 or count > rules.caps.size or count > figures.deductions.size { return 0 }
-  allowed(rules, figures, count - 1) + min(figures.deductions[count - 1], rules.caps[count - 1])
+  if count <= 0 or count > caps.size or count > claimed.size { return 0 }
+  last = min(claimed[count - 1] * percentage / 100, caps[count - 1])
+  allowed(caps, claimed, percentage, count - 1) + last
+}
+
+pub spec fn deductions(rules: Rules, figures: Figures) -> Int {
+  allowed(rules.caps, figures.deductions, 100, rules.caps.size)
 }
 
 // This is negative if a loss or the deductions come to more than the income.
 pub spec fn net_income(rules: Rules, figures: Figures) -> Int {
-  profit(rules, figures) + figures.other_income - allowed(rules, figures, rules.caps.size)
+  profit(rules, figures) + figures.other_income - deductions(rules, figures)
 }
 
 pub spec fn taxable_income(rules: Rules, net: Int) -> Int {
@@ -122,6 +132,6 @@ pub spec fn is_working_from(working: Working, rules: Rules, net: Int) -> Bool {
 pub spec fn is_working_of(working: Working, rules: Rules, figures: Figures) -> Bool {
   gross = max(profit(rules, figures) + figures.other_income, 0)
   working.profit == profit(rules, figures)
-    and working.deductions == min(allowed(rules, figures, rules.caps.size), gross)
+    and working.deductions == min(deductions(rules, figures), gross)
     and is_working_from(working, rules, net_income(rules, figures))
 }

@@ -1,8 +1,10 @@
 // A scheme's rules, with all that doesn't depend on the client worked out in advance.
 import ./figures { Trade }
+import ./formula
 import ./gate { Gate }
 import ./money { Figure, full_rate }
 import ./rounder { Rounder }
+import ./rules { Rules }
 import ./schedule { Schedule }
 import ./schemes { Scheme }
 import ./vector_tax { Lanes }
@@ -24,13 +26,25 @@ pub type Plan {
   profit_kind: Size,
   pub readonly schedule_kind: Size,
 }
+  claim @caps == @rules().caps, @has_deductions or every cap in @caps { cap == 0 }
+  claim @round_profit.is_for(@rules().round.profit)
+  claim match @rules().profit {
+    :books => @weights == Weights { turnover: full_rate, cash_receipts: 0, costs: -full_rate }
+    :presumed(on_cash, on_digital) => @weights.turnover == on_digital
+      and @weights.cash_receipts == on_cash - on_digital
+      and @weights.costs == 0
+  }
 
-pub spec fn have_gates_for(plans: [Plan], schemes: [Scheme]) -> Bool {
-  plans.size == schemes.size and every i, scheme in schemes { plans[i].gate.is_for(scheme) }
+pub spec fn Plan.rules(self) -> Rules { @schedule.rules }
+
+pub spec fn are_for(plans: [Plan], schemes: [Scheme]) -> Bool {
+  plans.size == schemes.size and every i, scheme in schemes {
+    plans[i].gate.is_for(scheme) and plans[i].rules() == scheme.rules
+  }
 }
 
 pub fn for_schemes(schemes: [Scheme]) -> List<Plan> {
-  claim have_gates_for(result, schemes)
+  claim are_for(result, schemes)
 
   var plans = List<Plan>()
   for scheme in schemes { plans.push(Plan(scheme, plans, schemes)) }
@@ -38,7 +52,7 @@ pub fn for_schemes(schemes: [Scheme]) -> List<Plan> {
 }
 
 fn Plan.new(scheme: Scheme, earlier: [Plan], schemes: [Scheme]) -> Plan {
-  claim result.gate.is_for(scheme)
+  claim result.gate.is_for(scheme), result.rules() == scheme.rules
 
   rules = scheme.rules
   weights = match rules.profit {
@@ -75,6 +89,8 @@ pub inline fn Plan.differs_only_in_deductions(self, other: Plan) -> Bool {
 
 // Only the books can show a loss, and it isn't rounded.
 pub inline fn Plan.profit(self, trade: Trade) -> Int {
+  claim result == formula.profit_on(@rules(), trade.turnover, trade.cash_receipts, trade.costs)
+
   exact = trade.turnover * @weights.turnover
     + trade.cash_receipts * @weights.cash_receipts
     + trade.costs * @weights.costs
@@ -85,8 +101,15 @@ pub inline fn Plan.profit(self, trade: Trade) -> Int {
 pub inline fn Plan.allowed(self, deductions: [Figure], percentage: u8 = 100) -> Int {
   require deductions.size == @caps.size
 
+  claim result == formula.allowed(@caps, deductions, percentage, deductions.size)
+
   if not @has_deductions { return 0 }
   var total = 0
-  for head, claimed in deductions { total += min(claimed * percentage / 100, @caps[head]) }
+  for head, claimed in deductions {
+    invariant total == formula.allowed(@caps, deductions, percentage, head)
+
+    total += min(claimed * percentage / 100, @caps[head])
+  }
+
   total
 }

@@ -19,7 +19,7 @@ pub type Report {
   note: headroom_note.Wording,
   outcomes: outcome_table.Wording,
 }
-  claim plan.have_gates_for(@plans, @book.schemes)
+  claim plan.are_for(@plans, @book.schemes)
 
 pub fn Report.new(book: Rulebook, spread: Spread) -> Report {
   Report {

@@ -2,9 +2,12 @@
 import ./advice { Comparison }
 import ./clients { Client }
 import ./figures { Figures, Lever }
+import ./formula
 import ./gate
 import ./money { Figure }
-import ./plan { Plan, have_gates_for }
+import ./plan { Plan }
+import ./rules { Rules }
+import ./schedule { has_passed }
 import ./schemes { Scheme, is_eligible }
 import ./tax { Working }
 
@@ -13,9 +16,12 @@ pub data Column { scheme: Size, working: Working, bands_reached: Size }
 
 // All the lists but `columns` have an item for each scheme.
 pub type Standing {
+  pub readonly schemes: ProofOnly<List<Scheme>>,
+  pub readonly client: ProofOnly<Client>,
   pub readonly ceilings: List<Int>,  // the highest turnover at which the client can use it
   pub readonly allowed: List<Int>,   // the deductions that count, unless it's closed to them
   pub readonly nets: List<Int>,      // profit and other income, less those
+  taxes: List<Int>,                  // the tax on that, if they can use it today
   pub readonly tag_bits: u64,
   pub readonly columns: List<Column>,
   pub readonly today: Comparison,
@@ -23,51 +29,132 @@ pub type Standing {
 
 pub fn Standing.new(scheme_count: Size) -> Standing {
   Standing {
+    schemes: proof_only([]),
+    client: proof_only(Client { name: "", figures: Figures { turnover: 0 } }),
     ceilings: List.filled(scheme_count, schemes.closed),
     allowed: List.filled(scheme_count, 0),
     nets: List.filled(scheme_count, 0),
+    taxes: List.filled(scheme_count, 0),
     tag_bits: 0,
     columns: [],
     today: Comparison(scheme_count),
   }
 }
 
+// Says that this is where the client with these figures stands, by the formula.
+pub spec fn Standing.is_for(self, plans: [Plan], entered: Figures) -> Bool {
+  count = plans.size
+  plan.are_for(plans, @schemes)
+    and @client.figures == entered
+    and @ceilings.size == count
+    and @allowed.size == count
+    and @nets.size == count
+    and (every i in 0..count { is_open_to(@schemes[i], @client, @ceilings[i], @allowed[i]) })
+    and (every i in 0..count {
+      if entered.turnover <= @ceilings[i] {
+        @nets[i] == formula.net_income(plans[i].rules(), entered)
+      }
+    })
+    and @today.is_on(@schemes, @client, entered)
+    and are_columns_for(@columns, plans, entered, @ceilings, count)
+}
+
+spec fn is_open_to(scheme: Scheme, client: Client, ceiling: Int, allowed: Int) -> Bool {
+  (every turnover: Figure {
+    is_eligible(scheme, client, turnover) == (turnover <= ceiling)
+  })
+    and if ceiling >= 0 {
+      scheme.rules.caps.size == client.figures.deductions.size
+        and allowed == formula.deductions(scheme.rules, client.figures)
+    }
+}
+
+// There's a column for each of the first `count` schemes that the client can use, and no other.
+spec fn are_columns_for(
+  columns: [Column],
+  plans: [Plan],
+  entered: Figures,
+  ceilings: [Int],
+  count: Int,
+) -> Bool {
+  count <= plans.size
+    and count <= ceilings.size
+    and (every column in columns {
+      column.scheme < count
+        and entered.turnover <= ceilings[column.scheme]
+        and column.is_under(plans[column.scheme].rules(), entered)
+    })
+    and every i in 0..count {
+      if entered.turnover <= ceilings[i] {
+        any column in columns { column.scheme == i }
+      }
+    }
+}
+
+pub spec fn Column.is_under(self, rules: Rules, entered: Figures) -> Bool {
+  opaque
+
+  formula.is_working_of(@working, rules, entered)
+    and has_passed(rules.bands, @bands_reached, @working.income)
+}
+
 pub simd fn Standing.assess(edit self, all: [Scheme], plans: [Plan], client: Client) {
-  proved require have_gates_for(plans, all)
-  require @ceilings.size == all.size
+  proved require plan.are_for(plans, all)
+  require @ceilings.size == all.size, @allowed.size == all.size, @nets.size == all.size
+
+  claim @schemes == all, @client == client, @is_for(plans, client.figures)
+
+  // Every line of each working follows the formula.
+  claim every column in @columns {
+    column.scheme < all.size
+      and formula.is_working_of(column.working, all[column.scheme].rules, client.figures)
+  }
 
   // There's a tax under just those schemes that the client can use. A Comparison advises the least.
-  claim @today.taxes.size == all.size
-  claim every i, scheme in all {
-    (@today.taxes[i] is not none) == is_eligible(scheme, client, client.figures.turnover)
-  }
+  claim @today.is_on(all, client, client.figures)
 
-  claim @ceilings.size == all.size
-  claim every i, scheme in all {
-    every turnover: Figure {
-      is_eligible(scheme, client, turnover) == (turnover <= @ceilings[i])
-    }
-  }
-
+  (@schemes, @client) = (proof_only(all), proof_only(client))
   entered = client.figures
   @tag_bits = gate.tag_bits(client.tags)
   for i, plan in plans {
+    invariant every j in 0..i { is_open_to(all[j], client, @ceilings[j], @allowed[j]) }
+
     ceiling = plan.gate.ceiling(all[i], client, @tag_bits)
     @ceilings[i] = ceiling
     if ceiling != schemes.closed { @allowed[i] = plan.allowed(entered.deductions) }
   }
 
-  trade = entered.trade()
   @columns.clear()
-  @today.redo(@ceilings, entered.turnover, scheme => {
-    profit = plans[scheme].profit(trade)
-    gross = profit + entered.other_income
-    @nets[scheme] = gross - @allowed[scheme]
-    deductions = min(@allowed[scheme], max(gross, 0))
-    (working, bands_reached) = plans[scheme].schedule.work_out(profit, deductions, @nets[scheme])
-    @columns.push(Column { scheme, working, bands_reached })
-    working.payable
-  })
+  for i, plan in plans {
+    invariant are_columns_for(@columns, plans, entered, @ceilings, i)
+    invariant every j in 0..i {
+      if entered.turnover <= @ceilings[j] {
+        @nets[j] == formula.net_income(plans[j].rules(), entered)
+          and @taxes[j] == formula.tax_on(plans[j].rules(), entered)
+      }
+    }
+
+    if entered.turnover > @ceilings[i] { continue }
+    (column, net) = column_under(plan, i, entered, @allowed[i])
+    (@nets[i], @taxes[i]) = (net, column.working.payable)
+    @columns.push(column)
+  }
+
+  @today.redo(@ceilings, entered.turnover, scheme => @taxes[scheme])
+}
+
+// Also returns the net income.
+inline fn column_under(plan: Plan, scheme: Size, entered: Figures, allowed: Int) -> (Column, Int) {
+  proved require allowed == formula.deductions(plan.rules(), entered)
+  claim result.0.scheme == scheme, result.0.is_under(plan.rules(), entered)
+  claim result.0.working.payable == formula.tax_on(plan.rules(), entered)
+  claim result.1 == formula.net_income(plan.rules(), entered)
+
+  profit = plan.profit(entered.trade())
+  gross = profit + entered.other_income
+  net = gross - allowed
+  (working, bands_reached) = plan.schedule.work_out(profit, min(allowed, max(gross, 0)), net)
+  (Column { scheme, working, bands_reached }, net)
 }
 
 // Compares the schemes with one of the client's figures moved to `value`.

@@ -1,7 +1,7 @@
 // All that's calculated for one client. One Study serves for client after client.
 import ./clients { Client }
 import ./outcomes { Grid, Spread }
-import ./plan { Plan, have_gates_for }
+import ./plan { Plan }
 import ./schemes { Rulebook, Scheme }
 import ./search { Changes }
 import ./standing { Standing }
@@ -23,7 +23,7 @@ pub fn Study.new(book: Rulebook, spread: Spread) -> Study {
 }
 
 pub inline fn Study.calculate(edit self, schemes: [Scheme], plans: [Plan], client: Client) {
-  proved require have_gates_for(plans, schemes)
+  proved require plan.are_for(plans, schemes)
 
   @standing.assess(schemes, plans, client)
   @grid.calculate(plans, client.figures, @standing)

@@ -65,7 +65,7 @@ fn business_profit(rules: Rules, figures: Figures) -> Int {
 fn allowed_deductions(rules: Rules, figures: Figures) -> Int {
   require rules.caps.size == figures.deductions.size
 
-  claim result == formula.allowed(rules, figures, rules.caps.size)
+  claim result == formula.deductions(rules, figures)
 
   var total = 0
   for head, claimed in figures.deductions { total += min(claimed, rules.caps[head]) }
