@@ -19,6 +19,10 @@ pub spec fn Figures.is_scaled_from(self, entered: Figures) -> Bool {
     and @deductions == entered.deductions
 }
 
+pub spec fn Figures.share_at(self, amount: Int, turnover: Int) -> Int {
+  if @turnover == 0 { amount } else { amount * turnover / @turnover }
+}
+
 // Cash receipts and the cost of goods keep their share of the turnover, rounded down.
 pub fn Figures.with_turnover(self, turnover: Figure) -> Figures {
   require turnover <= 2 * @turnover, @cost_of_goods <= max_entered
@@ -52,6 +56,10 @@ pub inline fn Figures.trade(self) -> Trade {
 pub inline fn Figures.trade_at(self, turnover: Figure) -> Trade {
   require turnover <= 2 * @turnover, @cost_of_goods <= max_entered
 
+  claim result.turnover == turnover
+  claim result.cash_receipts == @share_at(@cash_receipts, turnover)
+  claim result.costs == @share_at(@cost_of_goods, turnover) + @expenses
+
   if @turnover == 0 { return @trade() }
   Trade {
     turnover,
@@ -61,6 +69,8 @@ pub inline fn Figures.trade_at(self, turnover: Figure) -> Trade {
 }
 
 inline fn share(amount: Figure, part: Figure, total: Figure) -> Int {
+  claim result == amount * part / total
+
   if amount.checked_mul(part) is some(product) { return product / total }
   amount.mul_div(part, total, :floor) else panic("it at most doubles")
 }
@@ -75,8 +85,18 @@ pub fn Figures.value_of(self, lever: Lever) -> Figure {
   }
 }
 
+pub inline fn Figures.can_move(self, lever: Lever, value: Figure) -> Bool {
+  match lever {
+    :turnover => value <= 2 * @turnover and @cost_of_goods <= max_entered
+    :deduction(head) => head < @deductions.size
+  }
+}
+
 pub fn Figures.moved(self, lever: Lever, value: Figure) -> Figures {
+  require @can_move(lever, value)
+
   claim result.value_of(lever) == value
+  claim never panics
 
   match lever {
     :turnover => @with_turnover(value)

@@ -2,7 +2,7 @@
 //
 // A function that takes a `count` covers only that many of the first bands, surcharges or
 // deductions, so that a proof can add them one at a time.
-import ./figures { Figures }
+import ./figures { Figures, Lever }
 import ./money { Figure, Rounding }
 import ./rules { Rules, Step }
 import ./tax { Working }
@@ -47,6 +47,59 @@ pub spec fn deductions(rules: Rules, figures: Figures) -> Int {
 // This is negative if a loss or the deductions come to more than the income.
 pub spec fn net_income(rules: Rules, figures: Figures) -> Int {
   profit(rules, figures) + figures.other_income - deductions(rules, figures)
+}
+
+// The same, with one figure moved to `value`.
+pub spec fn net_moved(rules: Rules, entered: Figures, lever: Lever, value: Int) -> Int {
+  match lever {
+    :turnover =>
+      profit_at(rules, entered, value) + entered.other_income - deductions(rules, entered)
+    :deduction(head) => {
+      cap = rules.caps.get(head) else 0
+      net_income(rules, entered) + min(entered.deductions.get(head) else 0, cap) - min(value, cap)
+    }
+  }
+}
+
+pub spec fn profit_at(rules: Rules, entered: Figures, turnover: Int) -> Int {
+  opaque
+
+  cash = entered.share_at(entered.cash_receipts, turnover)
+  costs = entered.share_at(entered.cost_of_goods, turnover) + entered.expenses
+  profit_on(rules, turnover, cash, costs)
+}
+
+pub proof fn net_moved_is_net_income(rules: Rules, entered: Figures, lever: Lever, value: Figure) {
+  require entered.can_move(lever, value), rules.caps.size == entered.deductions.size
+
+  claim net_moved(rules, entered, lever, value) == net_income(rules, entered.moved(lever, value))
+
+  if lever is :deduction(head) {
+    one_deduction_moves(
+      rules.caps,
+      entered.deductions,
+      entered.moved(lever, value).deductions,
+      head,
+      rules.caps.size,
+    )
+  }
+}
+
+proof fn one_deduction_moves(
+  caps: [Figure],
+  before: [Figure],
+  after: [Figure],
+  head: Size,
+  count: Int,
+) {
+  require head < caps.size, caps.size == before.size == after.size, count <= caps.size
+  require every i in 0..caps.size { i == head or before[i] == after[i] }
+
+  spec extra = min(after[head], caps[head]) - min(before[head], caps[head])
+  claim allowed(caps, after, 100, count)
+    == allowed(caps, before, 100, count) + if head < count { extra } else { 0 }
+
+  if count > 0 { one_deduction_moves(caps, before, after, head, count - 1) }
 }
 
 pub spec fn taxable_income(rules: Rules, net: Int) -> Int {

@@ -28,6 +28,8 @@ pub simd fn Wording.write(
   study: Study,
   edit switch: Switch,
 ) {
+  proved require study.standing.is_for(plans, entered)
+
   out.add("\nHow far each figure can move, by itself, before the advice changes\nTurnover, now ₹")
   lowest = study.grid.turnover(0)
   highest = study.grid.turnover(level_count - 1)
@@ -83,6 +85,8 @@ simd fn Wording.write_switch(
   changes_at: Figure,
   edit switch: Switch,
 ) {
+  proved require study.standing.is_for(plans, entered)
+
   if not switch.confirm(plans, entered, study.standing, lever, changes_at) {
     panic("the whole-number calculation doesn't confirm a switching point")
   }

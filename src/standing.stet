@@ -166,9 +166,10 @@ pub simd fn Standing.compare_moved(
   value: Figure,
   edit into: Comparison,
 ) {
-  spec turnover = if lever is :turnover { value } else { entered.turnover }
-  claim into.taxes.size == @ceilings.size
-  claim every i, ceiling in @ceilings { (into.taxes[i] is not none) == (turnover <= ceiling) }
+  proved require @is_for(plans, entered)
+  require entered.can_move(lever, value)
+
+  claim into.is_on(@schemes, @client, entered.moved(lever, value))
 
   match lever {
     :turnover => {
@@ -187,5 +188,12 @@ pub simd fn Standing.compare_moved(
         plans[scheme].schedule.payable(@nets[scheme] - extra)
       }
     })
+  }
+
+  spec moved = entered.moved(lever, value)
+  prove every i in 0..plans.size {
+    if moved.turnover <= @ceilings[i] { into.taxes[i] == formula.tax_on(plans[i].rules(), moved) }
+  } by {
+    formula.net_moved_is_net_income(plans[i].rules(), entered, lever, value)
   }
 }

@@ -25,6 +25,9 @@ pub fn Study.new(book: Rulebook, spread: Spread) -> Study {
 pub inline fn Study.calculate(edit self, schemes: [Scheme], plans: [Plan], client: Client) {
   proved require plan.are_for(plans, schemes)
 
+  claim @standing.schemes == schemes, @standing.client == client
+  claim @standing.is_for(plans, client.figures)
+
   @standing.assess(schemes, plans, client)
   @grid.calculate(plans, client.figures, @standing)
   @turnover_changes = search.in_turnover(plans, client.figures, @standing, @grid)

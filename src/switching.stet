@@ -1,5 +1,5 @@
 // Switching points. Only `confirm` can fill in a Switch, so none is reported on the search's word.
-import ./advice { Comparison }
+import ./advice { Comparison, compare_plainly }
 import ./figures { Figures, Lever }
 import ./money { Figure }
 import ./plan { Plan }
@@ -32,12 +32,46 @@ pub inline fn Switch.confirm(
   lever: Lever,
   changes_at: Figure,
 ) -> Bool {
+  proved require standing.is_for(plans, entered)
+
+  spec schemes = standing.schemes
+  spec client = standing.client
   claim @changes_at == changes_at
-  claim if result {
-    @before.advice == standing.today.advice and @after.advice != standing.today.advice
+
+  // Both sides have the formula's tax under each scheme, and are what the plain comparison gives.
+  claim @before.is_on(schemes, client, entered.moved(lever, @holds_at))
+  claim @after.is_on(schemes, client, entered.moved(lever, changes_at))
+  claim if compare_plainly(schemes, client, entered.moved(lever, @holds_at)) returns plain {
+    @before == plain
+  } by {
+    figures = entered.moved(lever, @holds_at)
+    advice.only_one_is_on(
+      @before,
+      compare_plainly(schemes, client, figures),
+      schemes,
+      client,
+      figures,
+    )
   }
 
+  claim if compare_plainly(schemes, client, entered.moved(lever, changes_at)) returns plain {
+    @after == plain
+  } by {
+    figures = entered.moved(lever, changes_at)
+    advice.only_one_is_on(
+      @after,
+      compare_plainly(schemes, client, figures),
+      schemes,
+      client,
+      figures,
+    )
+  }
+
+  claim result
+    == (@before.advice == standing.today.advice and @after.advice != standing.today.advice)
+
   claim if changes_at != entered.value_of(lever) { (@changes_at - @holds_at).abs() == 1 }
+  claim (@holds_at - entered.value_of(lever)).abs() <= (changes_at - entered.value_of(lever)).abs()
 
   @changes_at = changes_at
   @holds_at = changes_at - (changes_at - entered.value_of(lever)).sign()
