@@ -15,12 +15,7 @@ pub proof fn tax_rises_with_income(rules: Rules, low: Int, high: Int) {
 
   claim 0 <= payable(rules, low) <= payable(rules, high)
 
-  relief_keeps_order(
-    rules,
-    low,
-    high,
-    if rules.has_surcharge_relief { rules.surcharges.size } else { 0 },
-  )
+  before_cess_keeps_order(rules, low, high)
   less = before_cess(rules, low)
   more = before_cess(rules, high)
   rounding_keeps_order(
@@ -44,10 +39,9 @@ pub proof fn working_adds_up(working: Working, rules: Rules, figures: Figures) {
   claim working.band_tax >= 0, working.surcharge >= 0, working.cess >= 0
 
   income = working.income
-  count = if rules.has_surcharge_relief { rules.surcharges.size } else { 0 }
   band_tax_keeps_order(rules, income, income)
   rebate_keeps_order(rules, income, income)
-  relief_keeps_order(rules, income, income, count)
+  before_cess_keeps_order(rules, income, income)
 }
 
 // Claiming more of a deduction never raises the tax.
@@ -144,6 +138,12 @@ proof fn rounding_keeps_order(rounding: Rounding, low: Int, high: Int) {
   claim 0 <= rounded(rounding, low) <= rounded(rounding, high)
 }
 
+pub proof fn exact_keeps_order(bands: [Step], low: Int, high: Int, count: Int) {
+  require low <= high
+
+  claim formula.exact_on_bands(bands, low, count) <= formula.exact_on_bands(bands, high, count)
+}
+
 proof fn band_tax_keeps_order(rules: Rules, low: Int, high: Int) {
   require low <= high
 
@@ -197,4 +197,14 @@ proof fn relief_keeps_order(rules: Rules, low: Int, high: Int, count: Int) {
     relief_keeps_order(rules, low, high, count - 1)
     surcharge_keeps_order(rules, min(low, threshold), threshold)
   }
+}
+
+pub proof fn before_cess_keeps_order(rules: Rules, low: Int, high: Int) {
+  require low <= high
+
+  claim 0 <= before_cess(rules, low) <= before_cess(rules, high)
+  claim before_cess(rules, low) <= surcharged(rules, low)
+
+  count = if rules.has_surcharge_relief { rules.surcharges.size } else { 0 }
+  relief_keeps_order(rules, low, high, count)
 }

@@ -108,18 +108,81 @@ pub inline fn Rounder.of_rupees(self, amount: Amount) -> Int {
 
 // Returns the largest exact amount that rounds to no more than `rounded`.
 pub inline fn Rounder.most_exact(self, rounded: Amount) -> Int {
+  claim result >= 0
+  claim every exact: Size { (@rounded(exact) <= rounded) == (exact <= result) } by {
+    rounds_to_at_most(self, exact, rounded)
+  }
+
   (@down_to_unit(rounded) + @unit) * full_rate - 1 - @bias
 }
 
 pub inline fn Rounder.most_rupees(self, rounded: Amount) -> Int {
+  claim result >= 0
+  claim every amount: Size {
+    (@rounded(amount * full_rate) <= rounded) == (amount <= result)
+  } by {
+    rounds_to_at_most(self, amount * full_rate, rounded)
+  }
+
   @down_to_unit(rounded) + @unit - 1 - @rupee_bias
 }
 
 // Returns the largest amount that comes to no more than `total` with its rounded share added.
 pub inline fn Rounder.most_before_share(self, rate: Rate, total: Amount) -> Int {
+  claim result >= 0
+  claim every amount: Size {
+    (amount + @rounded(amount * rate) <= total) == (amount <= result)
+  }
+
   if rate == 0 { return total }
 
   // This is the largest share that leaves enough of the total to give rise to it.
   share = (total * rate + @bias) / (@unit * (full_rate + rate)) * @unit
-  min(total - share, ((share + @unit) * full_rate - 1 - @bias) / rate)
+  most = min(total - share, ((share + @unit) * full_rate - 1 - @bias) / rate)
+  prove every amount: Size {
+    (amount + @rounded(amount * rate) <= total) == (amount <= most)
+  } by {
+    share_fits(self, rate, total, share, amount)
+  }
+
+  proof share_fits(self, rate, total, share, 0)
+  most
+}
+
+proof fn rounds_to_at_most(rounder: Rounder, exact: Int, most: Int) {
+  require exact >= 0, most >= 0
+
+  spec next = most / rounder.unit * rounder.unit + rounder.unit
+  claim (rounder.rounded(exact) <= most) == (exact + rounder.bias < next * full_rate)
+}
+
+proof fn share_fits(rounder: Rounder, rate: Int, total: Int, share: Int, amount: Int) {
+  spec unit = rounder.unit
+  spec bias = rounder.bias
+
+  require rate > 0, total >= 0, amount >= 0
+  require share == (total * rate + bias) / (unit * (full_rate + rate)) * unit
+
+  claim (amount + rounder.rounded(amount * rate) <= total)
+    == (amount <= total - share and amount <= ((share + unit) * full_rate - 1 - bias) / rate)
+
+  shares = (total * rate + bias) / (unit * (full_rate + rate))
+  actual = (amount * rate + bias) / (unit * full_rate)
+  prove share * (full_rate + rate) <= total * rate + bias < (share + unit) * (full_rate + rate)
+  prove (amount <= ((share + unit) * full_rate - 1 - bias) / rate)
+    == (amount * rate + bias < (share + unit) * full_rate)
+  if amount * rate + bias >= (share + unit) * full_rate {
+    prove actual >= shares + 1
+    prove actual * unit >= share + unit
+    prove (amount + share + unit) * rate > total * rate
+    prove amount + share + unit > total
+  } else {
+    prove actual <= shares
+    prove actual * unit <= share
+    if amount > total - share {
+      prove amount * rate >= (total - share) * rate
+      prove actual >= shares
+      prove actual * unit >= share
+    }
+  }
 }

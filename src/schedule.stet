@@ -16,6 +16,9 @@ pub const unlimited = 1 << 50
 // This is more than any net income, and low enough for `unlimited` to be above the tax on it.
 pub const max_net = 1 << 37
 
+// Rounding adds little to that.
+const max_income = 2 * max_net
+
 type Offset = Int where -max_entered <= it <= unlimited
 
 // Most schemes have no more bands than this, and one comparison of vectors finds the right one.
@@ -166,7 +169,7 @@ pub inline fn Schedule.work_out(self, profit: Int, deductions: Int, net: Int) ->
   claim has_passed(@rules.bands, result.1, result.0.income)
 
   income = @round_income.of_rupees(max(net, 0))
-  prove income == formula.taxable_income(@rules, net), 0 <= income <= 2 * max_net
+  prove income == formula.taxable_income(@rules, net), 0 <= income <= max_income
   reached = @bands_reached(income)
   band_tax = @band_tax(income, reached)
   (rebated, before_surcharge) = @rebated(income, band_tax)
@@ -217,7 +220,7 @@ inline fn Schedule.rebated(self, income: Int, band_tax: Int) -> (Int, Int) {
 
 // Returns the tax with its surcharge, and then after its relief.
 inline fn Schedule.surcharged(self, income: Int, before_surcharge: Int) -> (Int, Int) {
-  proved require 0 <= income <= 2 * max_net, before_surcharge == formula.rebated(@rules, income)
+  proved require 0 <= income <= max_income, before_surcharge == formula.rebated(@rules, income)
   claim result.0 == formula.surcharged(@rules, income)
   claim result.1 == formula.before_cess(@rules, income)
 
@@ -257,10 +260,49 @@ pub spec fn has_passed(steps: [Step], count: Int, income: Int) -> Bool {
 // Returns the highest net income on which no more than `payable` is due, or about `unlimited` if
 // more is never due. It undoes each step of the calculation, from the last to the first.
 pub simd fn Schedule.most_net(self, payable: Amount) -> Int {
-  before_cess = @round_cess.most_before_share(@cess, @round_payable.most_rupees(payable))
+  claim every net: Int {
+    if net <= max_net {
+      (formula.tax_on_net(@rules, net) <= payable) == (net <= result)
+    }
+  }
+
+  with_cess = @round_payable.most_rupees(payable)
+  before_cess = @round_cess.most_before_share(@cess, with_cess)
+  most_income = @most_before_cess(before_cess)
+  most = @round_income.most_rupees(most_income)
+  prove every net: Int {
+    if net <= max_net {
+      (formula.tax_on_net(@rules, net) <= payable) == (net <= most)
+    }
+  } by {
+    income = formula.taxable_income(@rules, net)
+    prove 0 <= income <= max_income
+    prove income == @round_income.rounded(max(net, 0) * full_rate)
+    prove (income <= most_income) == (net <= most)
+    tax_is_bounded(@rules, income)
+    due = formula.before_cess(@rules, income)
+    cess = @round_cess.rounded(due * @cess)
+    prove 0 <= cess <= due + 1000
+    prove (due + cess <= with_cess) == (due <= before_cess)
+    prove formula.tax_on_net(@rules, net) == @round_payable.rounded((due + cess) * full_rate)
+  }
+
+  most
+}
+
+inline fn Schedule.most_before_cess(self, before_cess: Amount) -> Int {
+  claim every income in 0..=max_income {
+    (formula.before_cess(@rules, income) <= before_cess) == (income <= result)
+  }
 
   var passed: Size = 0
-  while passed < @surcharges.size and @surcharges[passed].least_tax <= before_cess { passed += 1 }
+  while passed < @surcharges.size and @surcharges[passed].least_tax <= before_cess {
+    invariant passed <= @surcharges.size
+    invariant passed == 0 or @surcharges[passed - 1].least_tax <= before_cess
+
+    passed += 1
+  }
+
   var before_surcharge = before_cess, by_relief = 0
   if passed > 0 {
     step = @surcharges[passed - 1]
@@ -268,30 +310,92 @@ pub simd fn Schedule.most_net(self, payable: Amount) -> Int {
     by_relief = before_cess - step.relief_offset
   }
 
-  income = max(@most_income(before_surcharge), by_relief)
-  @round_income.most_rupees(min(income, @surcharges.get(passed)?.above else unlimited))
+  within = max(@most_before_surcharge(before_surcharge), by_relief)
+  prove every income in 0..=max_income {
+    if has_passed(@rules.surcharges, passed, income) {
+      (formula.before_cess(@rules, income) <= before_cess) == (income <= within)
+    }
+  } by {
+    surcharge_on(@rules, passed, income)
+    tax_is_bounded(@rules, income)
+  }
+
+  most = min(within, @surcharges.get(passed)?.above else unlimited)
+  prove every income in 0..=max_income {
+    (formula.before_cess(@rules, income) <= before_cess) == (income <= most)
+  } by {
+    if passed > 0 and income <= @surcharges[passed - 1].above {
+      first = @surcharges[passed - 1].above + 1
+      monotonic.before_cess_keeps_order(@rules, income, first)
+      prove has_passed(@rules.surcharges, passed, first)
+    }
+
+    if passed < @surcharges.size and income > @surcharges[passed].above {
+      monotonic.before_cess_keeps_order(@rules, @surcharges[passed].above + 1, income)
+    }
+  }
+
+  most
 }
 
-inline fn Schedule.most_income(self, before_surcharge: Amount) -> Int {
+inline fn Schedule.most_before_surcharge(self, before_surcharge: Amount) -> Int {
+  claim every income in 0..=max_income {
+    (formula.rebated(@rules, income) <= before_surcharge) == (income <= result)
+  }
+
   has_rebate = before_surcharge < @least_tax_without_rebate
-  exact = @round_band_tax.most_exact(before_surcharge + Int(has_rebate) * @rebate)
+  band_tax = before_surcharge + Int(has_rebate) * @rebate
+  on_bands = @most_on_bands(@round_band_tax.most_exact(band_tax))
+  prove every income in 0..=max_income {
+    (formula.on_bands(@rules, income) <= band_tax) == (income <= on_bands)
+  } by {
+    exact_is_bounded(@rules.bands, income, @rules.bands.size)
+  }
+
+  most = if has_rebate {
+    min(on_bands, @rebate_limit)
+  } else {
+    max(on_bands, before_surcharge - @rebate_relief_offset)
+  }
+
+  prove every income in 0..=max_income {
+    (formula.rebated(@rules, income) <= before_surcharge) == (income <= most)
+  } by {
+    first = @rebate_limit + 1
+    monotonic.rebate_keeps_order(@rules, min(income, first), max(income, first))
+    tax_is_bounded(@rules, income)
+    tax_is_bounded(@rules, first)
+  }
+
+  most
+}
+
+inline fn Schedule.most_on_bands(self, exact: Size) -> Int {
+  claim every income in 0..=max_income {
+    (formula.exact_on_bands(@rules.bands, income, @rules.bands.size) <= exact) == (income <= result)
+  }
 
   // A band with no rate is passed over unless it's the last, as the next begins at the same tax.
+  proof exacts_are_sorted(@bands, @rules.bands)
   var reached = count_below(@first_exacts, exact + 1)
   if reached == usual_bands {
     reached = @bands.partition_point(band => band.exact_below <= exact) - 1
   }
 
   band = @bands[reached]
-  income = if band.rate == 0 {
+  prove band.exact_below <= exact
+  prove reached + 1 == @bands.size or exact < @bands[reached + 1].exact_below
+  most = if band.rate == 0 {
     unlimited
   } else {
     band.above + (exact - band.exact_below) / band.rate
   }
 
-  if has_rebate {
-    min(income, @rebate_limit)
-  } else {
-    max(income, before_surcharge - @rebate_relief_offset)
+  prove every income in 0..=max_income {
+    (formula.exact_on_bands(@rules.bands, income, @rules.bands.size) <= exact) == (income <= most)
+  } by {
+    undoes_a_band(@bands, @rules.bands, reached, exact, income)
   }
+
+  most
 }

@@ -110,10 +110,14 @@ proof fn tax_is_bounded(rules: Rules, income: Int) {
   require income >= 0
 
   claim 0 <= formula.rebated(rules, income) <= formula.on_bands(rules, income) <= income + 1000
-  claim formula.surcharged(rules, income) <= 2 * income + 3000
+  claim 0
+    <= formula.before_cess(rules, income)
+    <= formula.surcharged(rules, income)
+    <= 2 * income + 3000
 
   exact_is_bounded(rules.bands, income, rules.bands.size)
   monotonic.rebate_keeps_order(rules, income, income)
+  monotonic.before_cess_keeps_order(rules, income, income)
   rate = formula.surcharge_rate(rules.surcharges, income, rules.surcharges.size)
   prove rate <= full_rate
   prove formula.rebated(rules, income) * rate <= formula.rebated(rules, income) * full_rate
@@ -149,4 +153,38 @@ proof fn surcharge_so_far(rules: Rules, passed: Int, income: Int, count: Int) {
 
   thresholds_are_sorted(rules.surcharges)
   if count > 0 { surcharge_so_far(rules, passed, income, count - 1) }
+}
+
+proof fn exacts_are_sorted(bands: [Band], steps: [Step]) {
+  require is_rising(steps), are_bands_of(bands, steps, steps.size)
+
+  claim every i in 1..bands.size { bands[i - 1].exact_below <= bands[i].exact_below } by {
+    if i > 1 {
+      monotonic.exact_keeps_order(steps, steps[i - 2].above, steps[i - 1].above, steps.size)
+    }
+  }
+}
+
+proof fn undoes_a_band(bands: [Band], steps: [Step], reached: Int, exact: Int, income: Int) {
+  require is_rising(steps), are_bands_of(bands, steps, steps.size), 0 <= reached < bands.size
+  require bands[reached].exact_below <= exact, income >= 0
+  require reached + 1 == bands.size or exact < bands[reached + 1].exact_below
+
+  spec band = bands[reached]
+  claim (formula.exact_on_bands(steps, income, steps.size) <= exact)
+    == (band.rate == 0 or income <= band.above + (exact - band.exact_below) / band.rate)
+
+  if reached < steps.size {
+    next = steps[reached].above
+    exact_in_band(steps, reached, next, steps.size)
+    prove exact < band.exact_below + (next - band.above) * band.rate
+    prove band.rate > 0 and band.above + (exact - band.exact_below) / band.rate < next
+    if income > next { monotonic.exact_keeps_order(steps, next, income, steps.size) }
+  }
+
+  if income < band.above {
+    monotonic.exact_keeps_order(steps, income, band.above, steps.size)
+  } else if reached == steps.size or income <= steps[reached].above {
+    exact_in_band(steps, reached, income, steps.size)
+  }
 }
