@@ -132,7 +132,7 @@ pub proof fn tax_rises_with_net(rules: Rules, low: Int, high: Int) {
   tax_rises_with_income(rules, taxable_income(rules, low), taxable_income(rules, high))
 }
 
-proof fn rounding_keeps_order(rounding: Rounding, low: Int, high: Int) {
+pub proof fn rounding_keeps_order(rounding: Rounding, low: Int, high: Int) {
   require 0 <= low <= high
 
   claim 0 <= rounded(rounding, low) <= rounded(rounding, high)
@@ -144,7 +144,7 @@ pub proof fn exact_keeps_order(bands: [Step], low: Int, high: Int, count: Int) {
   claim formula.exact_on_bands(bands, low, count) <= formula.exact_on_bands(bands, high, count)
 }
 
-proof fn band_tax_keeps_order(rules: Rules, low: Int, high: Int) {
+pub proof fn band_tax_keeps_order(rules: Rules, low: Int, high: Int) {
   require low <= high
 
   claim 0 <= on_bands(rules, low) <= on_bands(rules, high)
@@ -161,7 +161,7 @@ pub proof fn rebate_keeps_order(rules: Rules, low: Int, high: Int) {
   }
 }
 
-proof fn surcharge_rate_keeps_order(steps: Surcharges, low: Int, high: Int, count: Int) {
+pub proof fn surcharge_rate_keeps_order(steps: Surcharges, low: Int, high: Int, count: Int) {
   require low <= high, count <= steps.size
 
   claim surcharge_rate(steps, low, count) <= surcharge_rate(steps, high, count)
@@ -170,7 +170,7 @@ proof fn surcharge_rate_keeps_order(steps: Surcharges, low: Int, high: Int, coun
   if count > 0 { surcharge_rate_keeps_order(steps, low, high, count - 1) }
 }
 
-proof fn surcharge_keeps_order(rules: Rules, low: Int, high: Int) {
+pub proof fn surcharge_keeps_order(rules: Rules, low: Int, high: Int) {
   require low <= high
 
   claim 0 <= surcharged(rules, low) <= surcharged(rules, high)
@@ -185,7 +185,7 @@ proof fn surcharge_keeps_order(rules: Rules, low: Int, high: Int) {
   )
 }
 
-proof fn relief_keeps_order(rules: Rules, low: Int, high: Int, count: Int) {
+pub proof fn relief_keeps_order(rules: Rules, low: Int, high: Int, count: Int) {
   require low <= high, 0 <= count <= rules.surcharges.size
 
   claim 0 <= relieved(rules, low, count) <= relieved(rules, high, count)

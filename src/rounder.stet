@@ -22,6 +22,8 @@ pub type Rounder {
 pub Rounder is Equal
 
 pub spec fn Rounder.rounded(self, exact: Int) -> Int {
+  opaque
+
   (exact + @bias) / (@unit * full_rate) * @unit
 }
 

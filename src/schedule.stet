@@ -1,11 +1,11 @@
 // The steps of tax.stet from net income to tax payable, with all that doesn't depend on the client
 // worked out in advance. Net income is profit and other income less deductions, and may be
 // negative.
-part proofs/schedule
+part proofs/schedule, proofs/sure_rise
 
 import ./formula
 import ./monotonic
-import ./money { Entered, Rate, full_rate, max_entered }
+import ./money { Entered, Rate, Rounding, full_rate, max_entered }
 import ./rounder { Amount, Rounder }
 import ./rules { Rules, Step }
 import ./tax { Working }
@@ -56,7 +56,7 @@ pub type Schedule {
   // Once there's any tax, this much more net income always means more.
   pub readonly sure_rise: Int,
 }
-  claim @follows_rules()
+  claim @follows_rules(), is_sure_rise(@rules, @sure_rise)
 
 pub fn Schedule.new(rules: Rules) -> Schedule {
   claim result.rules == rules
@@ -93,14 +93,35 @@ pub fn Schedule.new(rules: Rules) -> Schedule {
   }
 }
 
+pub spec fn is_sure_rise(rules: Rules, rise: Int) -> Bool {
+  opaque
+
+  rise > 0 and every low: Int {
+    every high: Int {
+      if low + rise <= high <= max_net and formula.tax_on_net(rules, low) > 0 {
+        formula.tax_on_net(rules, high) > formula.tax_on_net(rules, low)
+      }
+    }
+  }
+}
+
 // Between the thresholds of the rebate and the surcharges, the tax rises at least as fast as it
 // does on the bands. So one such stretch has to be long enough to outrun the roundings.
 fn sure_rise(rules: Rules) -> Int {
+  claim is_sure_rise(rules, result)
+
+  proof unlimited_is_sure(rules)
   first_taxed = rules.bands.find_where(band => band.rate > 0) else return unlimited
   least_rate = rules.bands[first_taxed..].map(band => band.rate).min() else panic("it has one")
   if least_rate == 0 { return unlimited }
   enough = ((rules.round.band_tax.unit + rules.round.payable.unit) * full_rate).ceil_div(least_rate)
-  (rules.surcharges.size + 2) * (enough + 1) + rules.round.income.unit
+  rise = (rules.surcharges.size + 2) * (enough + 1) + rules.round.income.unit
+  prove every i in first_taxed..rules.bands.size { rules.bands[i].rate >= least_rate } by {
+    prove rules.bands[first_taxed..].map(band => band.rate)[i - first_taxed] >= least_rate
+  }
+
+  proof is_enough(rules, Slope { first_taxed, least_rate, enough }, rise)
+  rise
 }
 
 fn bands_of(rules: Rules) -> List<Band> {
@@ -318,6 +339,14 @@ inline fn Schedule.most_before_cess(self, before_cess: Amount) -> Int {
   } by {
     surcharge_on(@rules, passed, income)
     tax_is_bounded(@rules, income)
+    due = formula.rebated(@rules, income)
+    if passed > 0 {
+      rate = @surcharges[passed - 1].rate
+      prove formula.surcharged(@rules, income) == due + @round_surcharge.rounded(due * rate)
+      prove (due + @round_surcharge.rounded(due * rate) <= before_cess) == (due <= before_surcharge)
+    }
+
+    prove (formula.surcharged(@rules, income) <= before_cess) == (due <= before_surcharge)
   }
 
   most = min(within, @surcharges.get(passed)?.above else unlimited)
