@@ -6,16 +6,15 @@ import ./figures { Figures }
 
 pub const lanes = 16
 pub type Row = [F64; lanes]
-
-pub const lane_numbers: Row = [
-  0.0, 1.0, 2.0, 3.0, 4.0, 5.0, 6.0, 7.0, 8.0, 9.0, 10.0, 11.0, 12.0, 13.0, 14.0, 15.0,
-]
+pub type WholeRow = [Int; lanes]
 
 // A client's trade, with a turnover in each lane.
 pub data Block { turnover: Row, cash_receipts: Row, costs: Row }
 
 // Does what `entered.trade_at` does.
-pub inline fn Block.new(entered: Figures, turnovers: Row) -> Block {
+pub inline fn Block.new(entered: Figures, whole_turnovers: WholeRow) -> Block {
+  var turnovers = [0.0; lanes]
+  for k in 0..lanes { turnovers[k] = F64(whole_turnovers[k]) }
   cash = F64(entered.cash_receipts)
   goods = F64(entered.cost_of_goods)
   var block = Block { turnover: turnovers, cash_receipts: [cash; lanes], costs: [goods; lanes] }
@@ -62,7 +61,7 @@ pub inline fn greater(a: F64, b: F64) -> F64 {
 const two_to_52 = 4_503_599_627_370_496.0
 
 // Adding 2^52 leaves a lane's whole number in the low bits of the float.
-pub inline fn whole_row(amounts: Row) -> [Int; lanes] {
+pub inline fn whole_row(amounts: Row) -> WholeRow {
   var row = [0; lanes]
   for k in 0..lanes {
     row[k] = Int((amounts[k] + two_to_52).bits() & ((1 << 52) - 1))

@@ -2,9 +2,7 @@ import sim
 import ./money { Entered, max_entered }
 
 fn expect_plain_shares(entered: Figures, turnovers: [Int; lanes]) {
-  var row = [0.0; lanes]
-  for k in 0..lanes { row[k] = F64(turnovers[k]) }
-  moved = Block(entered, row)
+  moved = Block(entered, turnovers)
   for lane, turnover in turnovers {
     plain = entered.with_turnover(turnover).trade()
     expect entered.trade_at(turnover) == plain

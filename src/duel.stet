@@ -9,7 +9,7 @@
 //
 // Each division uses up some `patience`. If that falls below zero, a win may have been missed.
 import masks
-import ./block { Block, Row, greater, lane_numbers, lanes, lesser }
+import ./block { Block, Row, WholeRow, greater, lanes, lesser }
 import ./figures { Figures, Lever }
 import ./money { Figure, full_rate, max_figure }
 import ./plan { Plan }
@@ -185,10 +185,8 @@ simd fn Duel.divide(self, from: Figure, to: Figure, edit patience: Int) -> Figur
   // A stretch is never too short to fill the lanes, unless each lane can take a single value.
   distance = (to - from).abs()
   stride = if distance <= stretches { 1 } else { max(distance.ceil_div(stretches), stretches) }
-  var values = [0.0; lanes]
-  for k in 0..lanes {
-    values[k] = F64(from) + F64(@way) * lesser(lane_numbers[k] * F64(stride), F64(distance))
-  }
+  var values = [0; lanes]
+  for k in 0..lanes { values[k] = from + @way * min(k * stride, distance) }
 
   advised = @taxes(@advised, values)
   rival = @taxes(@rival, values)
@@ -215,13 +213,13 @@ simd fn Duel.divide(self, from: Figure, to: Figure, edit patience: Int) -> Figur
   none
 }
 
-inline fn Duel.taxes(self, side: Side, values: Row) -> Row {
+inline fn Duel.taxes(self, side: Side, values: WholeRow) -> Row {
   var net = [0.0; lanes]
   match @lever {
     :turnover => net = side.plan.lanes.net(Block(@entered, values), side.rest)
     :deduction(head) => {
-      cap = F64(side.plan.caps[head])
-      for k in 0..lanes { net[k] = F64(side.rest) - lesser(values[k], cap) }
+      cap = side.plan.caps[head]
+      for k in 0..lanes { net[k] = F64(side.rest) - F64(min(values[k], cap)) }
     }
   }
 

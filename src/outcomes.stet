@@ -1,6 +1,6 @@
 // Repeats a client's comparison over a grid of year-end outcomes, with a turnover in each lane.
 import masks
-import ./block { Block, Row, lane_numbers, lanes }
+import ./block { Block, Row, WholeRow, lanes }
 import ./figures { Figures }
 import ./money { Figure, full_rate }
 import ./plan { Plan }
@@ -20,17 +20,17 @@ pub const deduction_percentages: [u8; column_count] = [0, 50, 100, 150, 200]
 pub const entered_column = 2
 
 // The lowest tax at each level, and the scheme that has it. With no scheme, both are `unlimited`.
-pub data Column { taxes: Row, advice: Row }
+pub data Column { taxes: Row, advice: WholeRow }
 
-const no_advice = Column { taxes: [F64(unlimited); lanes], advice: [F64(unlimited); lanes] }
+const no_advice = Column { taxes: [F64(unlimited); lanes], advice: [unlimited; lanes] }
 
 // What the client risks by keeping to today's advice, over the outcomes.
 pub data Risk { held: Size, closed: Size, worst_loss: Size }
 
 // One Grid serves for client after client.
 pub type Grid {
-  pub readonly changes: Row,  // in hundredths of a percent
-  pub readonly turnovers: [Int; lanes],
+  pub readonly spread: Spread,
+  pub readonly turnovers: WholeRow,
 
   // For each scheme that's open at any level, this has the tax with every deduction doubled. No
   // column's is lower.
@@ -48,10 +48,8 @@ pub type Grid {
 }
 
 pub fn Grid.new(scheme_count: Size, spread: Spread) -> Grid {
-  var changes = [0.0; lanes]
-  for level in 0..level_count { changes[level] = F64(change(spread, level)) }
   Grid {
-    changes,
+    spread,
     turnovers: [0; lanes],
     least_taxes: List.filled(scheme_count, [0.0; lanes]),
     has_one_column: true,
@@ -64,7 +62,16 @@ pub fn Grid.new(scheme_count: Size, spread: Spread) -> Grid {
 
 // Returns how far a level is from the client's turnover, in hundredths of a percent.
 pub fn change(spread: Spread, level: Size) -> Int {
-  spread * 100 * (level - steps_each_way) / steps_each_way
+  spread * (100 / steps_each_way) * (level - steps_each_way)
+}
+
+inline fn levels_of(turnover: Figure, spread: Spread) -> WholeRow {
+  var levels: WholeRow = [turnover; lanes]
+  for level in 0..level_count {
+    levels[level] += turnover * change(spread, level) / full_rate
+  }
+
+  levels
 }
 
 pub inline fn Grid.turnover(self, level: Size) -> Figure { @turnovers[level] }
@@ -76,24 +83,19 @@ pub fn Grid.best(self, column: Size, level: Size) -> (Size, Size)? {
 }
 
 // Returns a column's schemes and taxes. Where there's no scheme, they're `unlimited` and nothing.
-pub inline fn Grid.whole_column(self, column: Size) -> ([Int; lanes], [Int; lanes]) {
+pub inline fn Grid.whole_column(self, column: Size) -> (WholeRow, WholeRow) {
   filled = if @are_columns_alike { 0 } else { column }
   var taxes = @columns[filled].taxes
   for k in 0..lanes {
     taxes[k] = if taxes[k] == F64(unlimited) { 0.0 } else { taxes[k] }
   }
 
-  (block.whole_row(@columns[filled].advice), block.whole_row(taxes))
+  (@columns[filled].advice, block.whole_row(taxes))
 }
 
 pub simd fn Grid.calculate(edit self, plans: [Plan], entered: Figures, standing: Standing) {
-  var turnovers = [0.0; lanes]
-  for k in 0..lanes {
-    turnovers[k] =
-      F64(entered.turnover) + (F64(entered.turnover) * @changes[k] / F64(full_rate)).trunc()
-  }
-
-  @turnovers = block.whole_row(turnovers)
+  turnovers = levels_of(entered.turnover, @spread)
+  @turnovers = turnovers
   trade = Block(entered, turnovers)
   lowest = @turnover(0)
 
@@ -105,7 +107,7 @@ pub simd fn Grid.calculate(edit self, plans: [Plan], entered: Figures, standing:
     more_if_doubled = F64(plan.allowed(entered.deductions, 200) - allowed)
     var net = plan.lanes.net(trade, entered.other_income - allowed)
     for k in 0..lanes {
-      net[k] -= if lane_numbers[k] < F64(level_count) { more_if_doubled } else { 0.0 }
+      net[k] -= if k < level_count { more_if_doubled } else { 0.0 }
     }
 
     taxes = plan.lanes.payable(net)
@@ -183,12 +185,12 @@ inline fn Grid.add_risk(
 ) {
   best = @columns[column]
   levels = u16((1 << level_count) - 1)
-  held = masks.bitmask_x16(k => best.advice[k] == F64(advised)) & levels
+  held = masks.bitmask_x16(k => best.advice[k] == advised) & levels
   closed = masks.bitmask_x16(k => @turnovers[k] > ceiling) & levels
 
   var losses = [0.0; lanes], worst = @risk.worst_loss
   for k in 0..lanes {
-    counts = (@turnovers[k] <= ceiling) & (lane_numbers[k] < F64(level_count))
+    counts = (@turnovers[k] <= ceiling) & (k < level_count)
     losses[k] = if counts { taxes[k] - best.taxes[k] } else { 0.0 }
   }
 
@@ -206,24 +208,30 @@ inline fn Column.is_beaten(
   lane: Size,
   scheme: Size,
   tax: F64,
-  turnover: F64,
+  turnover: Int,
   ceiling: Int,
 ) -> Bool {
-  wins_tie = (tax == @taxes[lane]) & (F64(scheme) < @advice[lane])
-  (turnover <= F64(ceiling)) & ((tax < @taxes[lane]) | wins_tie)
+  wins_tie = (tax == @taxes[lane]) & (scheme < @advice[lane])
+  (turnover <= ceiling) & ((tax < @taxes[lane]) | wins_tie)
 }
 
-inline fn Column.loses_to(self, scheme: Size, taxes: Row, turnovers: Row, ceiling: Int) -> Bool {
+inline fn Column.loses_to(
+  self,
+  scheme: Size,
+  taxes: Row,
+  turnovers: WholeRow,
+  ceiling: Int,
+) -> Bool {
   masks.bitmask_x16(k => @is_beaten(k, scheme, taxes[k], turnovers[k], ceiling)) != 0
 }
 
 // Takes up the scheme wherever the client can use it, and it's better.
-inline fn Column.offer(edit self, scheme: Size, taxes: Row, turnovers: Row, ceiling: Int) {
+inline fn Column.offer(edit self, scheme: Size, taxes: Row, turnovers: WholeRow, ceiling: Int) {
   var next = self
   for k in 0..lanes {
     wins = @is_beaten(k, scheme, taxes[k], turnovers[k], ceiling)
     next.taxes[k] = if wins { taxes[k] } else { @taxes[k] }
-    next.advice[k] = if wins { F64(scheme) } else { @advice[k] }
+    next.advice[k] = if wins { scheme } else { @advice[k] }
   }
 
   self = next

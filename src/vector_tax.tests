@@ -14,7 +14,7 @@ table Scale | most: Int {
 fn expect_plain_amounts(rules: Rules, all: [Figures]) {
   prepared = plan.for_schemes([Scheme { name: "Any", rules }])[0]
   for group in all.chunks(lanes) {
-    var trade = Block(group[0], [0.0; lanes])
+    var trade = Block(group[0], [0; lanes])
     for k, each in group {
       trade.turnover[k] = F64(each.turnover)
       trade.cash_receipts[k] = F64(each.cash_receipts)
