@@ -163,6 +163,12 @@ pub spec fn tax_on_net(rules: Rules, net: Int) -> Int {
   payable(rules, taxable_income(rules, net))
 }
 
+// The tax in a year-end outcome, in which each deduction is this percentage of what was entered.
+pub spec fn tax_in_outcome(rules: Rules, entered: Figures, turnover: Int, percentage: u8) -> Int {
+  deducted = allowed(rules.caps, entered.deductions, percentage, rules.caps.size)
+  tax_on_net(rules, profit_at(rules, entered, turnover) + entered.other_income - deducted)
+}
+
 pub spec fn tax_on(rules: Rules, figures: Figures) -> Int {
   tax_on_net(rules, net_income(rules, figures))
 }

@@ -5,7 +5,7 @@ import ./formula {
   before_cess, net_income, on_bands, payable, profit, rebated, relieved, rounded, surcharge_rate,
   surcharged, tax_on, tax_on_net, taxable_income,
 }
-import ./money { Figure, Rounding }
+import ./money { Figure, Rounding, max_figure }
 import ./rules { Rules, Step, Surcharges }
 import ./tax { Working }
 
@@ -207,4 +207,50 @@ pub proof fn before_cess_keeps_order(rules: Rules, low: Int, high: Int) {
 
   count = if rules.has_surcharge_relief { rules.surcharges.size } else { 0 }
   relief_keeps_order(rules, low, high, count)
+}
+
+pub proof fn profit_is_bounded(rules: Rules, entered: Figures, turnover: Int) {
+  require 0 <= turnover <= 2 * entered.turnover
+
+  claim formula.profit_at(rules, entered, turnover) <= turnover + 1000
+
+  cash = entered.share_at(entered.cash_receipts, turnover)
+  prove 0 <= cash <= turnover, entered.share_at(entered.cost_of_goods, turnover) >= 0
+  if rules.profit is :presumed(on_cash, on_digital) {
+    prove 0 <= cash * on_cash <= cash * 10_000
+    prove 0 <= (turnover - cash) * on_digital <= (turnover - cash) * 10_000
+  }
+}
+
+// A larger percentage of the same claims is never allowed less, and none of nothing is nothing.
+pub proof fn allowed_keeps_order(caps: [Figure], claimed: [Figure], low: u8, high: u8, count: Int) {
+  require low <= high, 0 <= count <= caps.size == claimed.size
+
+  spec more = formula.allowed(caps, claimed, high, count)
+  claim formula.allowed(caps, claimed, low, count) <= more <= count * max_figure
+  claim if formula.allowed(caps, claimed, 100, count) == 0 { more == 0 }
+
+  if count > 0 { allowed_keeps_order(caps, claimed, low, high, count - 1) }
+}
+
+pub proof fn tax_falls_with_percentage(
+  rules: Rules,
+  entered: Figures,
+  turnover: Int,
+  low: u8,
+  high: u8,
+) {
+  require low <= high, rules.caps.size == entered.deductions.size
+
+  spec least = formula.tax_in_outcome(rules, entered, turnover, high)
+  spec most = formula.tax_in_outcome(rules, entered, turnover, low)
+  claim least <= most, if formula.deductions(rules, entered) == 0 { least == most }
+
+  gross = formula.profit_at(rules, entered, turnover) + entered.other_income
+  allowed_keeps_order(rules.caps, entered.deductions, low, high, rules.caps.size)
+  tax_rises_with_net(
+    rules,
+    gross - formula.allowed(rules.caps, entered.deductions, high, rules.caps.size),
+    gross - formula.allowed(rules.caps, entered.deductions, low, rules.caps.size),
+  )
 }

@@ -1,10 +1,16 @@
 // Repeats a client's comparison over a grid of year-end outcomes, with a turnover in each lane.
+part proofs/outcomes
+
 import masks
 import ./block { Block, Row, WholeRow, lanes }
+import ./exact_lanes { are_exact, holds }
 import ./figures { Figures }
-import ./money { Figure, full_rate }
+import ./formula
+import ./money { Figure, full_rate, max_entered }
+import ./monotonic
 import ./plan { Plan }
 import ./schedule { unlimited }
+import ./schemes { is_eligible }
 import ./standing { Standing }
 
 // How far turnover may move either way, as a percentage.
@@ -18,6 +24,7 @@ pub const level_count = 2 * steps_each_way + 1
 pub const column_count = 5
 pub const deduction_percentages: [u8; column_count] = [0, 50, 100, 150, 200]
 pub const entered_column = 2
+pub const last_column = column_count - 1
 
 // The lowest tax at each level, and the scheme that has it. With no scheme, both are `unlimited`.
 pub data Column { taxes: Row, advice: WholeRow }
@@ -66,12 +73,20 @@ pub fn change(spread: Spread, level: Size) -> Int {
 }
 
 inline fn levels_of(turnover: Figure, spread: Spread) -> WholeRow {
+  claim are_levels_of(result, turnover, spread)
+
   var levels: WholeRow = [turnover; lanes]
   for level in 0..level_count {
     levels[level] += turnover * change(spread, level) / full_rate
   }
 
   levels
+}
+
+pub spec fn are_levels_of(levels: WholeRow, turnover: Int, spread: Spread) -> Bool {
+  every k in 0..lanes {
+    levels[k] == turnover + if k < level_count { turnover * spread * (k - 5) / 500 } else { 0 }
+  }
 }
 
 pub inline fn Grid.turnover(self, level: Size) -> Figure { @turnovers[level] }
@@ -82,8 +97,23 @@ pub fn Grid.best(self, column: Size, level: Size) -> (Size, Size)? {
   if schemes[level] == unlimited { none } else { (schemes[level], taxes[level]) }
 }
 
+pub spec fn Grid.column(self, column: Int) -> Column {
+  if @are_columns_alike or not 0 <= column < column_count { @columns[0] } else { @columns[column] }
+}
+
 // Returns a column's schemes and taxes. Where there's no scheme, they're `unlimited` and nothing.
 pub inline fn Grid.whole_column(self, column: Size) -> (WholeRow, WholeRow) {
+  claim result.0 == @column(column).advice
+  claim if exact_lanes.are_read_back() {
+    every k in 0..lanes {
+      every amount in 0..unlimited {
+        if holds(@column(column).taxes[k], amount) { result.1[k] == amount }
+      }
+    }
+  } by {
+    unfold exact_lanes.are_read_back()
+  }
+
   filled = if @are_columns_alike { 0 } else { column }
   var taxes = @columns[filled].taxes
   for k in 0..lanes {
@@ -93,85 +123,272 @@ pub inline fn Grid.whole_column(self, column: Size) -> (WholeRow, WholeRow) {
   (@columns[filled].advice, block.whole_row(taxes))
 }
 
-pub simd fn Grid.calculate(edit self, plans: [Plan], entered: Figures, standing: Standing) {
-  turnovers = levels_of(entered.turnover, @spread)
-  @turnovers = turnovers
-  trade = Block(entered, turnovers)
-  lowest = @turnover(0)
+// Says that if a cell of the table names a scheme, the client can use it in that outcome.
+pub spec fn Grid.is_open_in(self, standing: Standing, column: Int, level: Int) -> Bool {
+  require 0 <= level < level_count
 
-  // A scheme that allows none of the client's deductions costs the same in every column.
-  var shared = no_advice
-  for scheme, plan in plans {
-    if standing.ceilings[scheme] < lowest { continue }
-    allowed = standing.allowed[scheme]
-    more_if_doubled = F64(plan.allowed(entered.deductions, 200) - allowed)
-    var net = plan.lanes.net(trade, entered.other_income - allowed)
-    for k in 0..lanes {
-      net[k] -= if k < level_count { more_if_doubled } else { 0.0 }
+  best = @column(column).advice[level]
+  best == unlimited
+    or (0 <= best < standing.schemes.size
+      and is_eligible(standing.schemes[best], standing.client, @turnovers[level]))
+}
+
+// Says that a cell names the first of the cheapest schemes that are open, and has its tax.
+pub spec fn Grid.is_cheapest_in(self, standing: Standing, column: Int, level: Int) -> Bool {
+  require 0 <= column < column_count, 0 <= level < level_count
+
+  (schemes, client) = (standing.schemes, standing.client)
+  (turnover, percentage) = (@turnovers[level], deduction_percentages[column])
+  best = @column(column).advice[level]
+  every i, scheme in schemes {
+    if is_eligible(scheme, client, turnover) {
+      due = formula.tax_in_outcome(scheme.rules, client.figures, turnover, percentage)
+      0 <= best < schemes.size and {
+        lowest = formula.tax_in_outcome(schemes[best].rules, client.figures, turnover, percentage)
+        holds(@column(column).taxes[level], lowest)
+          and (lowest < due or (lowest == due and best <= i))
+      }
     }
+  }
+}
 
-    taxes = plan.lanes.payable(net)
-    @least_taxes[scheme] = taxes
-    if allowed == 0 {
-      shared.offer(scheme, taxes, turnovers, standing.ceilings[scheme])
+pub simd fn Grid.calculate(edit self, plans: [Plan], entered: Figures, standing: Standing) {
+  proved require standing.is_for(plans, entered)
+
+  claim @spread == old @spread, are_levels_of(@turnovers, entered.turnover, @spread)
+
+  // No outcome advises a scheme that the client can't use there, whatever amounts the lanes give.
+  claim every column in 0..column_count {
+    every level in 0..level_count { @is_open_in(standing, column, level) }
+  }
+
+  // No scheme that they can use there costs less, and the tax that's shown is the formula's.
+  claim if are_exact(plans, entered) {
+    every column in 0..column_count {
+      every level in 0..level_count { @is_cheapest_in(standing, column, level) }
     }
   }
 
+  claim @has_rows_for(plans, entered, standing)
+
+  @turnovers = levels_of(entered.turnover, @spread)
+  outcomes = Outcomes {
+    plans,
+    entered,
+    standing,
+    turnovers: @turnovers,
+    trade: Block(entered, @turnovers),
+  }
+
+  proof outcomes_are_valid(outcomes, @spread)
+  shared = outcomes.fill_least_taxes(edit @least_taxes)
   for column in standing.columns {
     if @least_taxes[column.scheme][level_count] != F64(column.working.payable) {
       panic("the vector and whole-number calculations differ")
     }
   }
 
-  // Any other only needs its columns if it's advised, or beats those at its very cheapest.
   @has_one_column = entered.deductions.sum() == 0
-  @are_columns_alike = true
-  @columns[0] = shared
-  for scheme, ceiling in standing.ceilings {
-    if (ceiling < lowest) | (standing.allowed[scheme] == 0) { continue }
-    if standing.today.advice == scheme
-        or shared.loses_to(scheme, @least_taxes[scheme], turnovers, ceiling) {
-      if @are_columns_alike { @columns = [shared; column_count] }
-      @are_columns_alike = false
+  @are_columns_alike = outcomes.fill_columns(shared, @least_taxes, edit @columns)
+  prove every column in 0..column_count {
+    every level in 0..level_count {
+      @is_open_in(standing, column, level)
+        and if are_exact(plans, entered) { @is_cheapest_in(standing, column, level) }
+    }
+  } by {
+    cell_is_right(self, outcomes, column, level)
+  }
+
+  advised = standing.today.advice else return
+  @weigh(outcomes, advised)
+}
+
+// What one client's grid is calculated from.
+data Outcomes {
+  plans: [Plan],
+  entered: read Figures,
+  standing: read Standing,
+  turnovers: WholeRow,
+  trade: Block,
+}
+
+// Returns the best of the schemes that allow none of the client's deductions. Each of those costs
+// the same in every column.
+inline fn Outcomes.fill_least_taxes(self, edit least_taxes: [Row]) -> Column {
+  proved require @is_valid()
+  claim @are_least(least_taxes, @plans.size), @is_shared_best(result, @plans.size)
+
+  var shared = no_advice
+  for scheme in 0..@plans.size {
+    invariant @are_least(least_taxes, scheme), @is_shared_best(shared, scheme)
+
+    ceiling = @standing.ceilings[scheme]
+    if ceiling < @turnovers[0] { continue }
+    taxes = @least_taxes(scheme)
+    least_taxes[scheme] = taxes
+    if @standing.allowed[scheme] == 0 { shared.offer(scheme, taxes, @turnovers, ceiling) }
+  }
+
+  shared
+}
+
+// The lanes past the last level get today's tax, to check against the whole-number code.
+inline fn Outcomes.least_taxes(self, scheme: Size) -> Row {
+  proved require @is_valid(), @is_ever_open(scheme)
+  claim @is_row_of(result, scheme, last_column)
+
+  plan = @plans[scheme]
+  allowed = @standing.allowed[scheme]
+  doubled = plan.allowed(@entered.deductions, deduction_percentages[last_column])
+  as_entered = plan.lanes.net(@trade, @entered.other_income - allowed)
+  nets = less_at_each_level(as_entered, doubled - allowed)
+  taxes = plan.lanes.payable(nets)
+  prove if are_exact(@plans, @entered) {
+    every k in 0..level_count { holds(taxes[k], @tax(scheme, last_column, k)) }
+  } by {
+    @allowed_is_bounded(scheme, last_column)
+    exact_lanes.nets_are_exact(
+      plan,
+      @entered,
+      @turnovers,
+      @entered.other_income - allowed,
+      as_entered,
+    )
+    prove every k in 0..level_count { holds(taxes[k], @tax(scheme, last_column, k)) } by {
+      monotonic.profit_is_bounded(plan.rules(), @entered, @turnovers[k])
+      gross = formula.profit_at(plan.rules(), @entered, @turnovers[k]) + @entered.other_income
+      prove holds(as_entered[k], gross - allowed)
+      exact_lanes.difference_is_exact(as_entered[k], gross - allowed, doubled - allowed)
+      prove holds(nets[k], gross - doubled)
+      exact_lanes.tax_is_exact(plan, @entered, nets, taxes, k, gross - doubled)
+    }
+  }
+
+  taxes
+}
+
+inline fn less_at_each_level(row: Row, amount: Int) -> Row {
+  claim every k in 0..level_count { identical(result[k], row[k] - F64(amount)) }
+
+  var less = [0.0; lanes]
+  for k in 0..lanes {
+    less[k] = row[k] - if k < level_count { F64(amount) } else { 0.0 }
+  }
+
+  less
+}
+
+// A scheme that allows some deductions only needs its columns if it's advised, or beats the shared
+// column at its very cheapest. Returns true if none does, and then fills in only the first.
+inline fn Outcomes.fill_columns(
+  self,
+  shared: Column,
+  least_taxes: [Row],
+  edit columns: [Column; column_count],
+) -> Bool {
+  proved require @is_valid(), @are_least(least_taxes, @plans.size)
+  proved require @is_shared_best(shared, @plans.size)
+  claim every column in 0..column_count {
+    @is_best(columns[if result { 0 } else { column }], column, @plans.size)
+  }
+
+  claim if result and @standing.today.advice is some(advised) { @standing.allowed[advised] == 0 }
+
+  var are_alike = true
+  columns[0] = shared
+  prove every column in 0..column_count { @is_on_the_way(shared, column, 0) } by {
+    @shared_is_a_start(shared, column)
+  }
+
+  for scheme in 0..@plans.size {
+    invariant every column in 0..column_count {
+      @is_on_the_way(if are_alike { shared } else { columns[column] }, column, scheme)
+    }
+
+    invariant if are_alike { identical(columns[0], shared) }
+    invariant if are_alike and @standing.today.advice is some(advised) and advised < scheme {
+      @standing.allowed[advised] == 0
+    }
+
+    ceiling = @standing.ceilings[scheme]
+    if (ceiling < @turnovers[0]) | (@standing.allowed[scheme] == 0) { continue }
+    if @standing.today.advice == scheme
+        or shared.loses_to(scheme, least_taxes[scheme], @turnovers, ceiling) {
+      if are_alike { columns = [shared; column_count] }
+      are_alike = false
       for column in 0..column_count {
-        taxes = @taxes_in(column, scheme, plans[scheme], entered, trade)
-        @columns[column].offer(scheme, taxes, turnovers, ceiling)
+        invariant every other in 0..column_count {
+          @is_on_the_way(columns[other], other, if other < column { scheme + 1 } else { scheme })
+        }
+
+        taxes = @taxes_in(column, scheme, least_taxes[scheme])
+        spec before = columns[column]
+        columns[column].offer(scheme, taxes, @turnovers, ceiling)
+        proof @offering_goes_on(before, columns[column], column, scheme, taxes)
+      }
+    } else {
+      prove every column in 0..column_count {
+        @is_on_the_way(if are_alike { shared } else { columns[column] }, column, scheme + 1)
+      } by {
+        found = if are_alike { shared } else { columns[column] }
+        @losing_goes_on(found, shared, column, scheme, least_taxes[scheme])
       }
     }
   }
 
-  advised = standing.today.advice else return
+  are_alike
+}
+
+inline fn Outcomes.taxes_in(self, column: Size, scheme: Size, least: Row) -> Row {
+  proved require @is_valid(), @is_ever_open(scheme), column < column_count
+  proved require @is_row_of(least, scheme, last_column)
+  claim @is_row_of(result, scheme, column)
+
+  if column == last_column { return least }
+  plan = @plans[scheme]
+  rest = @entered.other_income - plan.allowed(@entered.deductions, deduction_percentages[column])
+  taxes = plan.lanes.payable(plan.lanes.net(@trade, rest))
+  proof if are_exact(@plans, @entered) {
+    @allowed_is_bounded(scheme, column)
+    exact_lanes.taxes_are_exact(plan, @entered, @turnovers, rest, taxes)
+  }
+
+  taxes
+}
+
+// Works out what the client risks by keeping to today's advice.
+inline fn Grid.weigh(edit self, outcomes: Outcomes, advised: Size) {
+  proved require outcomes.is_valid(), outcomes.is_ever_open(advised)
+  proved require outcomes.are_least(@least_taxes, outcomes.plans.size)
+  proved require if @are_columns_alike { outcomes.standing.allowed[advised] == 0 }
+  claim identical(self, Grid { ..old self, risk: @risk, advised_taxes: @advised_taxes })
+  claim outcomes.is_row_of(@advised_taxes, advised, entered_column)
+
+  ceiling = outcomes.standing.ceilings[advised]
+  proof outcomes.doubling_is_least(advised, entered_column)
   @risk = Risk { held: 0, closed: 0, worst_loss: 0 }
   @advised_taxes = @least_taxes[advised]
   if @are_columns_alike {
     count = if @has_one_column { 1 } else { column_count }
-    @add_risk(0, count, advised, @least_taxes[advised], standing.ceilings[advised])
+    @add_risk(0, count, advised, @least_taxes[advised], ceiling)
     return
   }
 
   for column in 0..column_count {
-    taxes = if standing.allowed[advised] == 0 {
+    invariant identical(self, Grid { ..old self, risk: @risk, advised_taxes: @advised_taxes })
+    invariant if column > entered_column {
+      outcomes.is_row_of(@advised_taxes, advised, entered_column)
+    }
+
+    taxes = if outcomes.standing.allowed[advised] == 0 {
       @least_taxes[advised]
     } else {
-      @taxes_in(column, advised, plans[advised], entered, trade)
+      outcomes.taxes_in(column, advised, @least_taxes[advised])
     }
 
     if column == entered_column { @advised_taxes = taxes }
-    @add_risk(column, 1, advised, taxes, standing.ceilings[advised])
+    @add_risk(column, 1, advised, taxes, ceiling)
   }
-}
-
-inline fn Grid.taxes_in(
-  self,
-  column: Size,
-  scheme: Size,
-  plan: Plan,
-  entered: Figures,
-  trade: Block,
-) -> Row {
-  if column == column_count - 1 { return @least_taxes[scheme] }
-  allowed = plan.allowed(entered.deductions, deduction_percentages[column])
-  plan.lanes.payable(plan.lanes.net(trade, entered.other_income - allowed))
 }
 
 // Counts a column `count` times.
@@ -222,11 +439,17 @@ inline fn Column.loses_to(
   turnovers: WholeRow,
   ceiling: Int,
 ) -> Bool {
+  claim if not result {
+    every k in 0..lanes { not @is_beaten(k, scheme, taxes[k], turnovers[k], ceiling) }
+  }
+
   masks.bitmask_x16(k => @is_beaten(k, scheme, taxes[k], turnovers[k], ceiling)) != 0
 }
 
 // Takes up the scheme wherever the client can use it, and it's better.
 inline fn Column.offer(edit self, scheme: Size, taxes: Row, turnovers: WholeRow, ceiling: Int) {
+  claim @is_after_offer(old self, scheme, taxes, turnovers, ceiling)
+
   var next = self
   for k in 0..lanes {
     wins = @is_beaten(k, scheme, taxes[k], turnovers[k], ceiling)

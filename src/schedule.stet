@@ -5,7 +5,7 @@ part proofs/schedule, proofs/sure_rise
 
 import ./formula
 import ./monotonic
-import ./money { Entered, Rate, Rounding, full_rate, max_entered }
+import ./money { Entered, Rate, Rounding, full_rate, max_entered, max_figure }
 import ./rounder { Amount, Rounder }
 import ./rules { Rules, Step }
 import ./tax { Working }
@@ -13,8 +13,8 @@ import ./tax { Working }
 // This is more than any income or tax.
 pub const unlimited = 1 << 50
 
-// This is more than any net income, and low enough for `unlimited` to be above the tax on it.
-pub const max_net = 1 << 37
+// The most that a profit, once it's rounded, and other income can come to.
+pub const max_net = 2 * max_figure + 1000
 
 // Rounding adds little to that.
 const max_income = 2 * max_net
