@@ -8,10 +8,14 @@
 // other tax stands still, as it usually does, that's the answer. If not, the lanes divide the rest.
 //
 // Each division uses up some `patience`. If that falls below zero, a win may have been missed.
+part proofs/duel
+
 import masks
 import ./block { Block, Row, WholeRow, greater, lanes, lesser }
 import ./figures { Figures, Lever }
-import ./money { Figure, full_rate, max_figure }
+import ./formula
+import ./money { Figure, full_rate, max_entered, max_figure }
+import ./monotonic
 import ./plan { Plan }
 
 // The lanes hold the ends of this many stretches.
@@ -99,6 +103,18 @@ pub simd fn Duel.first_win_within(
 // A later scheme can't win while the same schedule taxes it on at least as much income. This is
 // what makes a near copy of a scheme quick to rule out.
 inline fn Duel.is_outclassed(self, from: Figure, to: Figure) -> Bool {
+  claim if result and @is_well_formed() and @can_search(from, to) {
+    every value: Int {
+      if @is_between(from, value, to) { not @is_beaten_at(value) }
+    }
+  } by {
+    prove every value: Int {
+      if @is_between(from, value, to) { not @is_beaten_at(value) }
+    } by {
+      @more_income_never_wins(value)
+    }
+  }
+
   if @margin == 0 or @advised.plan.schedule_kind != @rival.plan.schedule_kind { return false }
   match @lever {
     :turnover =>
@@ -110,6 +126,8 @@ inline fn Duel.is_outclassed(self, from: Figure, to: Figure) -> Bool {
 }
 
 inline fn Duel.net(self, side: Side, value: Figure) -> Int {
+  claim result == @net_at(side, value)
+
   match @lever {
     :turnover => side.rest + side.plan.profit(@entered.trade_at(value))
     :deduction(head) => side.rest - min(value, side.plan.caps[head])

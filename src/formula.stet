@@ -194,3 +194,30 @@ pub spec fn is_working_of(working: Working, rules: Rules, figures: Figures) -> B
     and working.deductions == min(deductions(rules, figures), gross)
     and is_working_from(working, rules, net_income(rules, figures))
 }
+
+pub proof fn same_profit(a: Rules, b: Rules, entered: Figures, turnover: Int) {
+  require a.has_profit_of(b)
+
+  claim profit_at(a, entered, turnover) == profit_at(b, entered, turnover)
+}
+
+pub proof fn same_schedule(a: Rules, b: Rules, net: Int) {
+  require a.has_schedule_of(b)
+
+  claim tax_on_net(a, net) == tax_on_net(b, net)
+
+  same_relief(
+    a,
+    b,
+    taxable_income(a, net),
+    if a.has_surcharge_relief { a.surcharges.size } else { 0 },
+  )
+}
+
+proof fn same_relief(a: Rules, b: Rules, income: Int, count: Int) {
+  require a.has_schedule_of(b)
+
+  claim relieved(a, income, count) == relieved(b, income, count)
+
+  if count > 0 { same_relief(a, b, income, count - 1) }
+}

@@ -254,3 +254,41 @@ pub proof fn tax_falls_with_percentage(
     gross - formula.allowed(rules.caps, entered.deductions, low, rules.caps.size),
   )
 }
+
+pub proof fn profit_moves_one_way(rules: Rules, entered: Figures, low: Int, high: Int) {
+  require 0 <= low <= high <= 2 * entered.turnover
+
+  spec growth = formula.profit_at(rules, entered, high) - formula.profit_at(rules, entered, low)
+  claim if rules.profit is :books and entered.cost_of_goods > entered.turnover {
+    growth <= 0
+  } else {
+    growth >= 0
+  }
+
+  if entered.turnover > 0 {
+    share_keeps_pace(entered.cost_of_goods, entered.turnover, low, high)
+    share_keeps_pace(entered.cash_receipts, entered.turnover, 0, low)
+    share_keeps_pace(entered.cash_receipts, entered.turnover, low, high)
+    if rules.profit is :presumed(on_cash, on_digital) {
+      (less, more) = (
+        entered.share_at(entered.cash_receipts, low),
+        entered.share_at(entered.cash_receipts, high),
+      )
+      prove 0 <= less * on_cash <= more * on_cash
+      prove 0 <= (low - less) * on_digital <= (high - more) * on_digital
+      rounding_keeps_order(
+        rules.round.profit,
+        less * on_cash + (low - less) * on_digital,
+        more * on_cash + (high - more) * on_digital,
+      )
+    } else {
+      at_low = max(low - entered.share_at(entered.cost_of_goods, low) - entered.expenses, 0)
+      at_high = max(high - entered.share_at(entered.cost_of_goods, high) - entered.expenses, 0)
+      rounding_keeps_order(
+        rules.round.profit,
+        min(at_low, at_high) * 10_000,
+        max(at_low, at_high) * 10_000,
+      )
+    }
+  }
+}

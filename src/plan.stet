@@ -39,20 +39,43 @@ pub spec fn Plan.rules(self) -> Rules { @schedule.rules }
 
 pub spec fn are_for(plans: [Plan], schemes: [Scheme]) -> Bool {
   plans.size == schemes.size and every i, scheme in schemes {
-    plans[i].gate.is_for(scheme) and plans[i].rules() == scheme.rules
+    plans[i].gate.is_for(scheme)
+      and plans[i].rules() == scheme.rules
+      and plans[i].has_kinds_in(schemes)
   }
+}
+
+pub spec fn Plan.has_kinds_in(self, schemes: [Scheme]) -> Bool {
+  opaque
+
+  @profit_kind < schemes.size
+    and @schedule_kind < schemes.size
+    and schemes[@profit_kind].rules.has_profit_of(@rules())
+    and schemes[@schedule_kind].rules.has_schedule_of(@rules())
+}
+
+// Says that where two plans' numbers match, so do their rules.
+pub spec fn kinds_agree(a: Plan, b: Plan) -> Bool {
+  (if a.schedule_kind == b.schedule_kind { a.rules().has_schedule_of(b.rules()) })
+    and if a.differs_only_in_deductions(b) { a.rules().has_profit_of(b.rules()) }
+}
+
+pub proof fn kinds_are_right(a: Plan, b: Plan, schemes: [Scheme]) {
+  require a.has_kinds_in(schemes), b.has_kinds_in(schemes)
+
+  claim kinds_agree(a, b)
 }
 
 pub fn for_schemes(schemes: [Scheme]) -> List<Plan> {
   claim are_for(result, schemes)
 
   var plans = List<Plan>()
-  for scheme in schemes { plans.push(Plan(scheme, plans, schemes)) }
+  for scheme in schemes { plans.push(Plan(scheme, schemes)) }
   plans
 }
 
-fn Plan.new(scheme: Scheme, earlier: [Plan], schemes: [Scheme]) -> Plan {
-  claim result.gate.is_for(scheme), result.rules() == scheme.rules
+fn Plan.new(scheme: Scheme, schemes: [Scheme]) -> Plan {
+  claim result.gate.is_for(scheme), result.rules() == scheme.rules, result.has_kinds_in(schemes)
 
   rules = scheme.rules
   weights = match rules.profit {
@@ -73,10 +96,10 @@ fn Plan.new(scheme: Scheme, earlier: [Plan], schemes: [Scheme]) -> Plan {
     caps: rules.caps,
     has_deductions: rules.caps.any(cap => cap > 0),
     lanes: Lanes(weights, round_profit, schedule),
-    profit_kind: earlier.find_where(
-      plan => plan.weights == weights and plan.round_profit == round_profit
-    ) else earlier.size,
-    schedule_kind: schemes.find_where(each => each.rules.has_schedule_of(rules)) else earlier.size,
+    profit_kind: schemes.find_where(each => each.rules.has_profit_of(rules))
+      else panic("it's among them"),
+    schedule_kind: schemes.find_where(each => each.rules.has_schedule_of(rules))
+      else panic("it's among them"),
     schedule,
   }
 }

@@ -19,8 +19,6 @@ pub type Rounder {
 
   claim @rupee_bias == @bias / full_rate, @bias < @unit * full_rate
 
-pub Rounder is Equal
-
 pub spec fn Rounder.rounded(self, exact: Int) -> Int {
   opaque
 

@@ -50,3 +50,7 @@ pub fn Rules.has_schedule_of(self, other: Rules) -> Bool {
   round = Roundings { ..other.round, profit: @round.profit }
   self == Rules { ..other, profit: @profit, caps: @caps, round }
 }
+
+pub fn Rules.has_profit_of(self, other: Rules) -> Bool {
+  @profit == other.profit and @round.profit == other.round.profit
+}
