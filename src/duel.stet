@@ -12,11 +12,13 @@ part proofs/duel
 
 import masks
 import ./block { Block, Row, WholeRow, greater, lanes, lesser }
+import ./exact_lanes { holds }
 import ./figures { Figures, Lever }
 import ./formula
 import ./money { Figure, full_rate, max_entered, max_figure }
 import ./monotonic
 import ./plan { Plan }
+import ./schedule { max_net, unlimited }
 
 // The lanes hold the ends of this many stretches.
 const stretches = lanes - 1
@@ -31,6 +33,7 @@ pub data Duel {
   advised: Side,
   rival: Side,
   margin: Margin,
+  has_exact_lanes: ProofOnly<Bool>,
 }
 
 // How much less the rival has to cost, which is nothing if it's listed first.
@@ -48,6 +51,9 @@ pub data Bounds {
 
 // `rival` only has to be exact if `is_exact`, and may otherwise be too low.
 pub inline fn Bounds.new(advised: Row, rival: Row, is_exact: Bool, stretch: Size) -> Bounds {
+  claim result.most_advised == amount_in(greater(advised[stretch], advised[stretch + 1]))
+  claim result.least_rival == amount_in(lesser(rival[stretch], rival[stretch + 1]))
+
   Bounds {
     most_advised: block.whole(greater(advised[stretch], advised[stretch + 1])),
     least_rival: block.whole(lesser(rival[stretch], rival[stretch + 1])),
@@ -58,6 +64,9 @@ pub inline fn Bounds.new(advised: Row, rival: Row, is_exact: Bool, stretch: Size
 
 // Searches from `from` to `to`, including both. That's empty if they're in the wrong order.
 pub inline fn Duel.first_win(self, from: Int, to: Int, edit patience: Int) -> Figure? {
+  proved require @is_well_formed(), @can_search(from, to)
+  claim patience <= old patience, @has_searched(from, to, result, patience)
+
   if (to - from) * @way < 0 or @is_outclassed(from, to) {
     none
   } else {
@@ -73,6 +82,9 @@ pub simd fn Duel.first_win_within(
   to: Int,
   edit patience: Int,
 ) -> Figure? {
+  proved require @is_well_formed(), @can_search(from, to), @is_within(bounds, from, to)
+  claim patience <= old patience, @has_searched(from, to, result, patience)
+
   if (to - from) * @way < 0 or @is_outclassed(from, to) { return none }
 
   // Even against the other's best, one tax has to move past some amount for the rival to win.
@@ -90,7 +102,15 @@ pub simd fn Duel.first_win_within(
 
   if gap_closes_at < 0 { return @divide(from, to, edit patience) }
 
-  leap = @leap(mover, mover.plan.schedule.most_net(gap_closes_at), is_rising, from, to)
+  limit = mover.plan.schedule.most_net(gap_closes_at)
+  leap = @leap(mover, limit, is_rising, from, to)
+  prove every value: Int {
+    if @is_between(from, value, leap.lands_at - @way) { not @is_lost_at(value) }
+  } by {
+    @net_is_bounded(mover, value)
+    prove (@tax_at(mover, value) <= gap_closes_at) == (@net_at(mover, value) <= limit)
+  }
+
   if (to - leap.lands_at) * @way < 0 { return none }
   is_other_flat = if is_rising { bounds.is_rival_flat } else { bounds.is_advised_flat }
   if leap.has_crossed & is_other_flat {
@@ -156,6 +176,16 @@ inline fn Duel.leap(
   from: Figure,
   to: Figure,
 ) -> Leap {
+  proved require @is_between(from, from, to), @can_search(from, to), is_rising == @rises(side)
+  claim @is_between(from, result.lands_at, to + @way)
+  claim every value: Int {
+    if @is_between(from, value, result.lands_at - @way) {
+      (@net_at(side, value) > limit) != is_rising
+    }
+  } by {
+    @net_moves_one_way(side, value, result.lands_at - @way)
+  }
+
   // This is only a guess, so it's checked on the rupee before it.
   guess = match @lever {
     :turnover => {
@@ -168,6 +198,8 @@ inline fn Duel.leap(
   var at = if @way > 0 { guess.clamp(from, to + 1) } else { guess.clamp(to - 1, from) }
   var has_crossed = at != to + @way and (@net(side, at) > limit) == is_rising
   for _ in 0..2 {
+    invariant @is_between(from, at, to + @way)
+
     if at == from or (@net(side, at - @way) > limit) != is_rising {
       return Leap { lands_at: at, has_crossed }
     }
@@ -197,61 +229,135 @@ inline fn Duel.turnover_for(self, plan: Plan, profit: Int) -> F64 {
 }
 
 simd fn Duel.divide(self, from: Figure, to: Figure, edit patience: Int) -> Figure? {
+  proved require @is_well_formed(), @is_between(from, from, to), @can_search(from, to)
+  claim patience <= old patience, @has_searched(from, to, result, patience)
+
   patience -= 1
   if patience < 0 { return none }
 
-  // A stretch is never too short to fill the lanes, unless each lane can take a single value.
-  distance = (to - from).abs()
-  stride = if distance <= stretches { 1 } else { max(distance.ceil_div(stretches), stretches) }
-  var values = [0; lanes]
-  for k in 0..lanes { values[k] = from + @way * min(k * stride, distance) }
-
+  values = @values_between(from, to)
   advised = @taxes(@advised, values)
   rival = @taxes(@rival, values)
-  wins = masks.bitmask_x16(k => rival[k] + F64(@margin) <= advised[k])
-  if stride == 1 or (wins & 1) == 1 {
-    return if wins == 0 { none } else { from + @way * wins.trailing_zeros() }
+  wins = @wins(advised, rival, proof_only(values))
+  if (to - from).abs() <= stretches or (wins & 1) == 1 {
+    proof @lanes_miss_none(values, wins, from, to)
+    return if wins == 0 { none } else { values[wins.trailing_zeros()] }
   }
 
-  var doubts = u64(doubtful_stretches(advised, rival, @margin))
+  all_doubts = doubtful_stretches(advised, rival, @margin)
+  var doubts = u64(all_doubts)
+  proof @lanes_bound_wins(values, advised, rival)
+  proof @wins_are_in_doubt(values, advised, rival, all_doubts, 0, stretches, from, to)
+  spec entry = patience
   while doubts != 0 {
+    invariant patience <= entry, every k in stretches..64 { not has_bit(doubts, k) }
+    invariant patience < 0 or @has_wins_only_in(values, doubts, from, to)
+
     stretch = masks.first_set_bit(doubts)
-    start = stretch * stride
-    if start >= distance { break }
-    end = min(start + stride, distance)
+    (start, end) = (values[stretch], values[stretch + 1])
     bounds = Bounds(advised, rival, true, stretch)
-    if @first_win_within(bounds, from + @way * start, from + @way * end, edit patience)
-        is some(found) {
-      return found
+    proof @bounds_hold(bounds, values, advised, rival, stretch, start, end)
+    found = @first_win_within(bounds, start, end, edit patience)
+    proof if patience >= 0 {
+      @first_doubt_is_settled(values, doubts, stretch, from, to, found)
     }
 
+    if found is not none or end == to { return found }
     doubts = masks.clear_first_set_bit(doubts)
   }
 
   none
 }
 
+// A stretch is never too short to fill the lanes, unless each lane can take a single value.
+inline fn Duel.values_between(self, from: Figure, to: Figure) -> WholeRow {
+  proved require @is_between(from, from, to)
+  claim @are_steps(result, from, to)
+
+  distance = (to - from).abs()
+  stride = if distance <= stretches { 1 } else { max(distance.ceil_div(stretches), stretches) }
+  var values = [0; lanes]
+  for k in 0..lanes { values[k] = from + @way * min(k * stride, distance) }
+  values
+}
+
 inline fn Duel.taxes(self, side: Side, values: WholeRow) -> Row {
-  var net = [0.0; lanes]
+  claim if @is_exact_for(side)
+      and @is_well_formed()
+      and every value in values { @can_take(value) } {
+    @are_taxes(result, side, values)
+  }
+
+  var nets = [0.0; lanes]
   match @lever {
-    :turnover => net = side.plan.lanes.net(Block(@entered, values), side.rest)
+    :turnover => nets = side.plan.lanes.net(Block(@entered, values), side.rest)
     :deduction(head) => {
       cap = side.plan.caps[head]
-      for k in 0..lanes { net[k] = F64(side.rest) - F64(min(values[k], cap)) }
+      for k in 0..lanes { nets[k] = F64(side.rest) - F64(min(values[k], cap)) }
     }
   }
 
-  side.plan.lanes.payable(net)
+  taxes = side.plan.lanes.payable(nets)
+  proof if @is_exact_for(side)
+      and @is_well_formed()
+      and every value in values { @can_take(value) } {
+    if @lever is :turnover {
+      exact_lanes.nets_are_exact(side.plan, @entered, values, side.rest, nets)
+    }
+
+    prove every k in 0..lanes { holds(nets[k], @net_at(side, values[k])) }
+    prove every k in 0..lanes { holds(taxes[k], @tax_at(side, values[k])) } by {
+      @net_is_bounded(side, values[k])
+      exact_lanes.tax_is_exact(side.plan, @entered, nets, taxes, k, @net_at(side, values[k]))
+    }
+  }
+
+  taxes
+}
+
+// Sets a lane's bit if the rival wins there.
+inline fn Duel.wins(self, advised: Row, rival: Row, values: ProofOnly<WholeRow>) -> u16 {
+  claim if @are_taxes(advised, @advised, values) and @are_taxes(rival, @rival, values) {
+    every k in 0..lanes { has_bit(result, k) == @is_beaten_at(values[k]) }
+  } by {
+    prove every k in 0..lanes {
+      rival[k] + F64(@margin) == F64(@tax_at(@rival, values[k]) + @margin)
+    } by {
+      exact_lanes.sum_is_exact(rival[k], @tax_at(@rival, values[k]), @margin)
+    }
+  }
+
+  masks.bitmask_x16(k => rival[k] + F64(@margin) <= advised[k])
 }
 
 // Sets a lane's bit if the rival may win somewhere from its value to the next lane's.
 pub inline fn doubtful_stretches(advised: Row, rival: Row, margin: Margin) -> u16 {
-  var offers = [0.0; lanes], next_offers = [0.0; lanes], next_advised = [0.0; lanes]
+  claim are_doubts(result, advised, rival, margin)
+
+  var offers = [0.0; lanes]
   for k in 0..lanes { offers[k] = rival[k] + F64(margin) }
-  for k in 0..lanes { next_offers[k] = offers[(k + 1) % lanes] }
-  for k in 0..lanes { next_advised[k] = advised[(k + 1) % lanes] }
+  (next_offers, next_advised) = (next_lanes(offers), next_lanes(advised))
   doubts = masks.bitmask_x16(
     k => lesser(offers[k], next_offers[k]) <= greater(advised[k], next_advised[k])
   )
+  prove every k in 0..stretches {
+    if are_whole(advised, rival, k) and least_in(rival, k) + margin <= most_in(advised, k) {
+      has_bit(doubts, k)
+    }
+  } by {
+    prove identical(offers[k], rival[k] + F64(margin))
+    prove identical(next_offers[k], rival[k + 1] + F64(margin))
+    prove identical(next_advised[k], advised[k + 1])
+    gap_may_close(advised, rival, margin, k)
+  }
+
   doubts & u16((1 << stretches) - 1)
+}
+
+inline fn next_lanes(row: Row) -> Row {
+  claim every k in 0..stretches { identical(result[k], row[k + 1]) }
+
+  var next = [0.0; lanes]
+  for k in 0..lanes { next[k] = row[(k + 1) % lanes] }
+  next
 }

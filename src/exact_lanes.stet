@@ -158,3 +158,11 @@ pub proof fn difference_is_exact(lane: F64, amount: Int, less: Int) {
 
   prove F64(amount) - F64(less) == F64(amount - less)
 }
+
+pub proof fn sum_is_exact(lane: F64, amount: Int, more: Int) {
+  require holds(lane, amount), 0 <= more <= unlimited
+
+  claim lane + F64(more) == F64(amount + more)
+
+  prove F64(amount) + F64(more) == F64(amount + more)
+}

@@ -4,6 +4,7 @@
 // rule out, and another may win long before. So when patience runs out, it takes them all abreast.
 import ./block { Row, lanes }
 import ./duel { Bounds, Duel, Side, doubtful_stretches, margin }
+import ./exact_lanes
 import ./figures { Figures, Lever }
 import ./money { Figure, max_entered }
 import ./outcomes { Grid, level_count, steps_each_way }
@@ -260,6 +261,7 @@ inline fn duel_over(
     advised: Side { plan: plans[advised], rest: rest(plans, entered, standing, lever, advised) },
     rival: Side { plan: plans[rival], rest: rest(plans, entered, standing, lever, rival) },
     margin: margin(advised, rival),
+    has_exact_lanes: proof_only(exact_lanes.are_exact(plans, entered)),
   }
 }
 
