@@ -26,10 +26,12 @@ const stretches = lanes - 1
 // `rest` is the part of the net income that the figure doesn't move.
 pub data Side { plan: read Plan, rest: Int }
 
+pub type Way = Int where it == 1 or it == -1
+
 pub data Duel {
   entered: read Figures,
   lever: Lever,
-  way: Int where it == 1 or it == -1,
+  way: Way,
   advised: Side,
   rival: Side,
   margin: Margin,

@@ -244,7 +244,7 @@ pub proof fn tax_falls_with_percentage(
 
   spec least = formula.tax_in_outcome(rules, entered, turnover, high)
   spec most = formula.tax_in_outcome(rules, entered, turnover, low)
-  claim least <= most, if formula.deductions(rules, entered) == 0 { least == most }
+  claim 0 <= least <= most, if formula.deductions(rules, entered) == 0 { least == most }
 
   gross = formula.profit_at(rules, entered, turnover) + entered.other_income
   allowed_keeps_order(rules.caps, entered.deductions, low, high, rules.caps.size)
@@ -291,4 +291,21 @@ pub proof fn profit_moves_one_way(rules: Rules, entered: Figures, low: Int, high
       )
     }
   }
+}
+
+pub proof fn profit_today_is_bounded(rules: Rules, figures: Figures) {
+  claim -2 * max_figure <= profit(rules, figures) <= figures.turnover + 1000
+
+  if rules.profit is :presumed(on_cash, on_digital) {
+    (cash, digital) = (figures.cash_receipts, figures.turnover - figures.cash_receipts)
+    prove 0 <= cash * on_cash <= cash * 10_000, 0 <= digital * on_digital <= digital * 10_000
+  }
+}
+
+pub proof fn allowed_has_each(caps: [Figure], claimed: [Figure], head: Size, count: Int) {
+  require head < count <= caps.size == claimed.size
+
+  claim formula.allowed(caps, claimed, 100, count) >= min(claimed[head], caps[head])
+
+  if count > head + 1 { allowed_has_each(caps, claimed, head, count - 1) }
 }

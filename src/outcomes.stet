@@ -84,6 +84,8 @@ inline fn levels_of(turnover: Figure, spread: Spread) -> WholeRow {
 }
 
 pub spec fn are_levels_of(levels: WholeRow, turnover: Int, spread: Spread) -> Bool {
+  opaque
+
   every k in 0..lanes {
     levels[k] == turnover + if k < level_count { turnover * spread * (k - 5) / 500 } else { 0 }
   }
@@ -169,7 +171,7 @@ pub simd fn Grid.calculate(edit self, plans: [Plan], entered: Figures, standing:
     }
   }
 
-  claim @has_rows_for(plans, entered, standing)
+  claim @is_for(plans, entered, standing)
 
   @turnovers = levels_of(entered.turnover, @spread)
   outcomes = Outcomes {

@@ -2,21 +2,42 @@
 //
 // It takes one rival at a time. But a rival that costs nearly the same over a long range is slow to
 // rule out, and another may win long before. So when patience runs out, it takes them all abreast.
-import ./block { Row, lanes }
-import ./duel { Bounds, Duel, Side, doubtful_stretches, margin }
-import ./exact_lanes
+part proofs/search
+
+import ./block { Row, WholeRow, lanes }
+import ./duel as duels {
+  Bounds, Duel, Side, Way, amount_in, are_whole, doubtful_stretches, is_in_stretch, is_read,
+  is_whole, least_in, margin, most_in,
+}
+import ./exact_lanes { are_exact }
 import ./figures { Figures, Lever }
+import ./formula
 import ./money { Figure, max_entered }
+import ./monotonic
 import ./outcomes { Grid, level_count, steps_each_way }
 import ./plan { Plan }
+import ./schedule { max_net, unlimited }
 import ./schemes { closed }
 import ./standing { Standing }
 
 pub data Changes { below: Figure? = none, above: Figure? = none }
 
+// These are the ends of the range in which the advice holds, given those of the search.
+pub inline fn Changes.lowest(self, bottom: Int) -> Int {
+  if @below is some(value) { value + 1 } else { bottom }
+}
+
+pub inline fn Changes.highest(self, top: Int) -> Int {
+  if @above is some(value) { value - 1 } else { top }
+}
+
 const no_tax: Row = [0.0; lanes]
 
-const patience_per_scheme = 16
+// The tests pass less, to reach the hand-over.
+const usual_patience = 16
+
+// A client who has advice today, which each rival may take over.
+data Search { plans: [Plan], entered: read Figures, standing: read Standing, advised: Size }
 
 // Searches the grid's range of turnover. The grid rules out most of it for most rivals.
 pub simd fn in_turnover(
@@ -24,63 +45,141 @@ pub simd fn in_turnover(
   entered: Figures,
   standing: Standing,
   grid: Grid,
+  patience_per_scheme: u8 = usual_patience,
 ) -> Changes {
-  start = entered.turnover
-  var lowest: Int = grid.turnover(0), highest: Int = grid.turnover(level_count - 1)
+  proved require standing.is_for(plans, entered), grid.is_for(plans, entered, standing)
+
+  claim if are_exact(plans, entered) {
+    every turnover in result.lowest(grid.turnovers[0])..=result.highest(
+      grid.turnovers[level_count - 1]
+    ) {
+      standing.advice_holds_at(:turnover, turnover)
+    }
+  }
+
+  (bottom, top) = (grid.turnover(0), grid.turnover(level_count - 1))
+  proof outcomes.levels_rise(grid.turnovers, entered.turnover, grid.spread)
   var changes = Changes {}
 
   // With no advice, any scheme that the client can use is a change.
   advised = standing.today.advice else {
-    if standing.ceilings.max() is some(opens) and opens >= lowest { changes.below = opens }
+    if standing.ceilings.max() is some(opens) and opens >= bottom { changes.below = opens }
+    proof stays_closed(
+      plans,
+      entered,
+      standing,
+      :turnover,
+      changes.lowest(bottom),
+      changes.highest(top),
+    )
     return changes
   }
 
-  if standing.ceilings[advised] < highest {
-    highest = standing.ceilings[advised]
-    changes.above = highest + 1
-  }
-
+  search = Search { plans, entered, standing, advised }
+  proof search.is_set_up()
+  if standing.ceilings[advised] < top { changes.above = standing.ceilings[advised] + 1 }
+  spec widest = changes
   var patience = patience_per_scheme * plans.size
-  for rival, ceiling in standing.ceilings {
-    if (rival == advised) | (ceiling < lowest) { continue }
+  for rival in 0..plans.size {
+    invariant changes.is_within(widest, bottom, top)
+    invariant patience < 0
+      or search.holds_off_first(rival, :turnover, changes.lowest(bottom), changes.highest(top))
 
-    // A near copy that allows clearly less can only match the advised scheme at no tax at all.
-    is_trailing = plans[rival].differs_only_in_deductions(plans[advised])
-      & (standing.allowed[advised] - standing.allowed[rival] >= plans[rival].schedule.sure_rise)
-    to_match = if is_trailing { no_tax } else { grid.advised_taxes }
-    doubts = doubtful_stretches(to_match, grid.least_taxes[rival], margin(advised, rival))
-    doubts_below = doubts & u16((1 << steps_each_way) - 1)
-    doubts_above = (doubts ^ doubts_below) & u16((1 << (level_count - 1)) - 1)
-    if (doubts_below | doubts_above) == 0 { continue }
-
-    var duel = duel_over(plans, entered, standing, :turnover, -1, advised, rival)
-    rows = Rows {
-      grid,
-      advised: to_match,
-      rival: grid.least_taxes[rival],
-      is_exact: standing.allowed[rival] == 0,
-    }
-
-    if rows.first_win(duel, doubts_below, min(start, ceiling), lowest, edit patience)
-        is some(found) {
-      (changes.below, lowest) = (some(found), found + 1)
-    }
-
-    duel.way = 1
-    if rows.first_win(duel, doubts_above, start, min(highest, ceiling), edit patience)
-        is some(found) {
-      (changes.above, highest) = (some(found), found - 1)
-    }
+    search.narrow_turnover(grid, rival, edit changes, edit patience)
   }
 
-  if patience < 0 {
-    settle(plans, entered, standing, :turnover, lowest, highest, edit changes)
-  }
-
+  if patience < 0 { search.settle(:turnover, bottom, top, edit changes) }
+  proof search.advice_holds(:turnover, changes.lowest(bottom), changes.highest(top))
   changes
 }
 
-data Rows { grid: read Grid, advised: read Row, rival: read Row, is_exact: Bool }
+inline fn Search.narrow_turnover(
+  self,
+  grid: Grid,
+  rival: Size,
+  edit changes: Changes,
+  edit patience: Int,
+) {
+  spec first = grid.turnovers[0]
+  spec last = grid.turnovers[level_count - 1]
+  proved require @is_valid(), grid.is_for(@plans, @entered, @standing), rival < @plans.size
+  proved require changes.is_within(Changes {}, first, last)
+  claim changes.is_within(old changes, first, last), patience <= old patience
+  claim patience < 0 or @holds_off(rival, :turnover, changes.lowest(first), changes.highest(last))
+
+  proof outcomes.levels_rise(grid.turnovers, @entered.turnover, grid.spread)
+  ceiling = @standing.ceilings[rival]
+  lowest = changes.lowest(grid.turnover(0))
+  if (rival == @advised) | (ceiling < lowest) { return }
+
+  to_match = if @is_trailing(rival) { no_tax } else { grid.advised_taxes }
+  doubts = doubtful_stretches(to_match, grid.least_taxes[rival], margin(@advised, rival))
+  doubts_below = doubts & u16((1 << steps_each_way) - 1)
+  doubts_above = (doubts ^ doubts_below) & u16((1 << (level_count - 1)) - 1)
+  prove every k in 0..64 {
+    has_bit(doubts_below, k) == (has_bit(doubts, k) and k < steps_each_way)
+      and has_bit(doubts_above, k) == (has_bit(doubts, k) and steps_each_way <= k < level_count - 1)
+  }
+
+  rows = Rows {
+    turnovers: grid.turnovers,
+    advised: to_match,
+    rival: grid.least_taxes[rival],
+    is_exact: @standing.allowed[rival] == 0,
+  }
+
+  start = @entered.turnover
+  falling = @duel(:turnover, -1, rival)
+  proof {
+    @grid_bounds_wins(grid, falling, rival, to_match)
+    falling.wins_are_in_doubt(
+      grid.turnovers,
+      to_match,
+      rows.rival,
+      doubts_below,
+      0,
+      steps_each_way,
+      min(start, ceiling),
+      lowest,
+    )
+  }
+
+  if rows.first_win(falling, doubts_below, min(start, ceiling), lowest, edit patience)
+      is some(found) {
+    changes.below = found
+  }
+
+  prove patience < 0 or @holds_off(rival, :turnover, changes.lowest(first), start)
+  highest = min(changes.highest(grid.turnover(level_count - 1)), ceiling)
+  rising = @duel(:turnover, 1, rival)
+  proof {
+    @grid_bounds_wins(grid, rising, rival, to_match)
+    rising.wins_are_in_doubt(
+      grid.turnovers,
+      to_match,
+      rows.rival,
+      doubts_above,
+      steps_each_way,
+      level_count - 1,
+      start,
+      highest,
+    )
+  }
+
+  if rows.first_win(rising, doubts_above, start, highest, edit patience) is some(found) {
+    changes.above = found
+  }
+
+  prove patience < 0 or @holds_off(rival, :turnover, start, changes.highest(last))
+}
+
+// A near copy that allows clearly less can only match the advised scheme at no tax at all.
+inline fn Search.is_trailing(self, rival: Size) -> Bool {
+  @plans[rival].differs_only_in_deductions(@plans[@advised])
+    & (@standing.allowed[@advised] - @standing.allowed[rival] >= @plans[rival].schedule.sure_rise)
+}
+
+data Rows { turnovers: read WholeRow, advised: read Row, rival: read Row, is_exact: Bool }
 
 // Searches the doubtful stretches between the grid's levels, as far as they're from `from` to `to`.
 inline fn Rows.first_win(
@@ -91,25 +190,49 @@ inline fn Rows.first_win(
   to: Int,
   edit patience: Int,
 ) -> Figure? {
+  proved require duel.is_well_formed(), duel.can_search(from, to), are_in_order(@turnovers)
+  proved require duel.is_bounded_by(@turnovers, @advised, @rival, level_count - 1)
+  proved require duel.has_wins_only_in(@turnovers, doubts, from, to), are_between_levels(doubts)
+  claim patience <= old patience, duel.has_searched(from, to, result, patience)
+
   var left = doubts
   while left != 0 {
+    invariant patience <= old patience, are_between_levels(left)
+    invariant patience < 0 or duel.has_wins_only_in(@turnovers, left, from, to)
+
     (lowest, highest) = (left.trailing_zeros(), left.bit_width() - 1)
     stretch = if duel.way > 0 { lowest } else { highest }
+    spec before = left
     left ^= u16(1) << stretch
+    proof ends_of_doubts(before, stretch)
 
     // Where both taxes are moving, it's quicker to divide all the doubtful stretches as one.
     bounds = Bounds(@advised, @rival, @is_exact, stretch)
     is_together = (left != 0) & (not bounds.is_advised_flat) & (not bounds.is_rival_flat)
-    bottom = @grid.turnover(if is_together { lowest } else { stretch })
-    top = @grid.turnover(1 + if is_together { highest } else { stretch })
+    bottom = @turnovers[if is_together { lowest } else { stretch }]
+    top = @turnovers[1 + if is_together { highest } else { stretch }]
     (start, end) = if duel.way > 0 {
       (max(bottom, from), min(top, to))
     } else {
       (min(top, from), max(bottom, to))
     }
 
-    if is_together { return duel.first_win(start, end, edit patience) }
-    if duel.first_win_within(bounds, start, end, edit patience) is some(found) { return found }
+    if is_together {
+      found = duel.first_win(start, end, edit patience)
+      proof if patience >= 0 {
+        all_are_settled(duel, @turnovers, before, lowest, highest, from, to, start, end, found)
+      }
+
+      return found
+    }
+
+    proof duel.bounds_hold(bounds, @turnovers, @advised, @rival, stretch, start, end)
+    found = duel.first_win_within(bounds, start, end, edit patience)
+    proof if patience >= 0 {
+      nearest_is_settled(duel, @turnovers, before, left, stretch, from, to, start, end, found)
+    }
+
+    if found is not none { return found }
   }
 
   none
@@ -121,160 +244,285 @@ pub simd fn in_deductions(
   entered: Figures,
   standing: Standing,
   edit changes: [Changes],
+  patience_per_scheme: u8 = usual_patience,
 ) {
   require changes.size == entered.deductions.size
+  proved require standing.is_for(plans, entered)
+
+  claim if are_exact(plans, entered) {
+    every head, found in changes {
+      every amount in found.lowest(0)..=found.highest(max_entered) {
+        standing.advice_holds_at(:deduction(head), amount)
+      }
+    }
+  }
 
   changes.fill(Changes {})
+  advised = standing.today.advice else {
+    prove every head in 0..changes.size {
+      every amount in 0..=max_entered { standing.advice_holds_at(:deduction(head), amount) }
+    } by {
+      stays_closed(plans, entered, standing, :deduction(head), 0, max_entered)
+    }
+
+    return
+  }
+
+  search = Search { plans, entered, standing, advised }
+  proof search.is_set_up()
   var patience = patience_per_scheme * plans.size
-  as_deductions_rise(plans, entered, standing, edit changes, edit patience)
-  as_deductions_fall(plans, entered, standing, edit changes, edit patience)
-  if patience >= 0 { return }
+  for rival in 0..plans.size {
+    invariant are_in_range(changes)
+    invariant patience < 0 or every other in 0..rival { search.holds_off_above(other, changes) }
+
+    search.as_deductions_rise(rival, edit changes, edit patience)
+  }
+
+  spec risen = patience
   for head in 0..changes.size {
-    lowest = (changes[head].below else -1) + 1
-    highest = (changes[head].above else max_entered + 1) - 1
-    settle(plans, entered, standing, :deduction(head), lowest, highest, edit changes[head])
+    invariant are_in_range(changes), patience <= risen
+    invariant patience < 0
+      or every rival in 0..plans.size { search.holds_off_above(rival, changes) }
+    invariant patience < 0 or every done in 0..head {
+      search.holds_off_first(
+        plans.size,
+        :deduction(done),
+        changes[done].lowest(0),
+        entered.deductions[done],
+      )
+    }
+
+    search.as_deduction_falls(head, edit changes[head], edit patience)
+  }
+
+  if patience < 0 {
+    for head in 0..changes.size {
+      invariant are_in_range(changes), search.holds_off_all(changes, head)
+
+      search.settle(:deduction(head), 0, max_entered, edit changes[head])
+    }
+  }
+
+  prove search.holds_off_all(changes, changes.size)
+  prove every head, found in changes {
+    every amount in found.lowest(0)..=found.highest(max_entered) {
+      if are_exact(plans, entered) { standing.advice_holds_at(:deduction(head), amount) }
+    }
+  } by {
+    search.advice_holds(:deduction(head), found.lowest(0), found.highest(max_entered))
   }
 }
 
-inline fn as_deductions_rise(
-  plans: [Plan],
-  entered: Figures,
-  standing: Standing,
+inline fn Search.as_deductions_rise(
+  self,
+  rival: Size,
   edit changes: [Changes],
   edit patience: Int,
 ) {
-  (advised, advised_tax) = standing.today.best() else return
-  for column in standing.columns {
-    rival = column.scheme
-    to_beat = advised_tax - margin(advised, rival)
-    if rival == advised or to_beat < 0 or not plans[rival].has_deductions { continue }
+  proved require @is_valid(),
+    rival < @plans.size,
+    changes.size == @entered.deductions.size,
+    are_in_range(changes)
+  claim patience <= old patience, are_narrower(changes, old changes)
+  claim patience < 0 or @holds_off_above(rival, changes)
 
-    // The advised scheme's tax can only fall, so the rival needs at least this much more.
-    needed = standing.nets[rival] - plans[rival].schedule.most_net(to_beat)
-    for head, claimed in entered.deductions {
-      from = claimed + needed
-      to = min(plans[rival].caps[head], (changes[head].above else max_entered + 1) - 1)
-      if from > to { continue }
-      if claimed >= plans[advised].caps[head] {
-        changes[head].above = from
-      } else if duel_over(plans, entered, standing, :deduction(head), 1, advised, rival)
-            .first_win(from, to, edit patience)
-          is some(found) {
-        changes[head].above = found
-      }
+  (_, advised_tax) = @standing.today.best() else panic("there's advice")
+  to_beat = advised_tax - margin(@advised, rival)
+  is_open = @entered.turnover <= @standing.ceilings[rival]
+  if rival == @advised or not is_open or to_beat < 0 or not @plans[rival].has_deductions {
+    prove every head, claimed in @entered.deductions {
+      every amount in claimed..=max_entered { not @is_ousted(rival, :deduction(head), amount) }
+    } by {
+      @win_needs_more(rival, head, amount)
     }
+
+    return
+  }
+
+  // The advised scheme's tax can only fall, so the rival needs at least this much more.
+  most = @plans[rival].schedule.most_net(to_beat)
+  needed = @standing.nets[rival] - most
+  proof @needs_that_much(rival, to_beat, most)
+  for head in 0..changes.size {
+    invariant patience <= old patience, are_narrower(changes, old changes)
+    invariant patience < 0 or every done in 0..head {
+      @holds_off(
+        rival,
+        :deduction(done),
+        @entered.deductions[done],
+        changes[done].highest(max_entered),
+      )
+    }
+
+    @as_deduction_rises(rival, head, needed, edit changes[head], edit patience)
   }
 }
 
-inline fn as_deductions_fall(
-  plans: [Plan],
-  entered: Figures,
-  standing: Standing,
-  edit changes: [Changes],
-  edit patience: Int,
-) {
-  advised = standing.today.advice else return
-  if standing.allowed[advised] == 0 { return }
-  for head, claimed in entered.deductions {
-    counted = min(claimed, plans[advised].caps[head])
-    if counted == 0 { continue }
-
-    // A rival's tax can only rise, so it has to be low enough already for the advised one to reach.
-    most_tax = plans[advised].schedule.payable(standing.nets[advised] + counted)
-    for column in standing.columns {
-      rival = column.scheme
-      if rival == advised or column.working.payable + margin(advised, rival) > most_tax { continue }
-      to = (changes[head].below else -1) + 1
-      if duel_over(plans, entered, standing, :deduction(head), -1, advised, rival)
-            .first_win(counted - 1, to, edit patience)
-          is some(found) {
-        changes[head].below = found
-      }
-    }
-  }
-}
-
-// Replaces `changes` with any that are nearer, from `lowest` to `highest`.
-fn settle(
-  plans: [Plan],
-  entered: Figures,
-  standing: Standing,
-  lever: Lever,
-  lowest: Int,
-  highest: Int,
+inline fn Search.as_deduction_rises(
+  self,
+  rival: Size,
+  head: Size,
+  needed: Int,
   edit changes: Changes,
+  edit patience: Int,
 ) {
-  if abreast(plans, entered, standing, lever, -1, lowest) is some(found) { changes.below = found }
-  if abreast(plans, entered, standing, lever, 1, highest) is some(found) { changes.above = found }
+  proved require @is_valid(), @is_in_play(rival, :deduction(head)), @needs(rival, needed)
+  proved require changes.is_within(Changes {}, 0, max_entered)
+  claim patience <= old patience, changes.is_within(old changes, 0, max_entered)
+  claim patience < 0
+    or @holds_off(rival, :deduction(head), @entered.deductions[head], changes.highest(max_entered))
+
+  claimed = @entered.deductions[head]
+  cap = @plans[rival].caps[head]
+  (from, to) = (claimed + needed, min(cap, changes.highest(max_entered)))
+  if from > to { return }
+  found: Figure? = if claimed >= @plans[@advised].caps[head] {
+    from
+  } else {
+    @duel(:deduction(head), 1, rival).first_win(from, to, edit patience)
+  }
+
+  if found is not none { changes.above = found }
+  prove every amount in cap + 1..=max_entered {
+    if @is_ousted(rival, :deduction(head), amount) { @is_ousted(rival, :deduction(head), cap) }
+  } by {
+    @more_than_the_cap_adds_nothing(rival, head, amount)
+  }
+}
+
+inline fn Search.as_deduction_falls(self, head: Size, edit changes: Changes, edit patience: Int) {
+  proved require @is_valid(), head < @entered.deductions.size, changes.lowest(0) >= 0
+  claim patience <= old patience, changes.above == old changes.above
+  claim patience < 0
+    or @holds_off_first(@plans.size, :deduction(head), changes.lowest(0), @entered.deductions[head])
+
+  claimed = @entered.deductions[head]
+  counted = min(claimed, @plans[@advised].caps[head])
+  prove every rival in 0..@plans.size {
+    every amount in 0..=claimed {
+      if @is_ousted(rival, :deduction(head), amount) {
+        amount < counted and @tax_today(rival) + margin(@advised, rival) <= @tax_without(head)
+      }
+    }
+  } by {
+    @win_needs_less(rival, head, amount)
+  }
+
+  if counted == 0 { return }
+
+  // A rival's tax can only rise, so it has to be low enough already for the advised one to reach.
+  most_tax = @plans[@advised].schedule.payable(@standing.nets[@advised] + counted)
+  for rival, due in @standing.today.taxes {
+    invariant patience <= old patience, changes.above == old changes.above
+    invariant patience < 0 or @holds_off_first(rival, :deduction(head), changes.lowest(0), claimed)
+
+    proof @is_set_up_for(rival)
+    rival_tax = due else continue
+    if rival == @advised or rival_tax + margin(@advised, rival) > most_tax { continue }
+    duel = @duel(:deduction(head), -1, rival)
+    if duel.first_win(counted - 1, changes.lowest(0), edit patience) is some(found) {
+      changes.below = found
+    }
+  }
+}
+
+// Replaces `changes` with any that are nearer, however little the search so far can be trusted.
+fn Search.settle(self, lever: Lever, bottom: Int, top: Int, edit changes: Changes) {
+  proved require @is_valid(), @can_move_to(lever, changes.lowest(bottom), changes.highest(top))
+  claim changes.is_within(old changes, bottom, top)
+  claim @holds_off_first(@plans.size, lever, changes.lowest(bottom), changes.highest(top))
+
+  if @abreast(lever, -1, changes.lowest(bottom)) is some(found) { changes.below = found }
+  if @abreast(lever, 1, changes.highest(top)) is some(found) { changes.above = found }
 }
 
 // Tries every rival on a stretch before going on to the next, which is twice as long.
-fn abreast(
-  plans: [Plan],
-  entered: Figures,
-  standing: Standing,
-  lever: Lever,
-  way: Int,
-  end: Int,
-) -> Figure? {
-  advised = try standing.today.advice
-  var from: Int = entered.value_of(lever), reach = 200, patience = Int.max_value()
-  var first: Figure? = none
-  while first is none and (end - from) * way >= 0 {
-    var to = from + way * min(reach, (end - from).abs())
-    for rival, ceiling in standing.ceilings {
-      limit = if lever is :turnover {
-        ceiling
-      } else if ceiling >= entered.turnover {
-        max_entered
-      } else {
-        closed
-      }
+fn Search.abreast(self, lever: Lever, way: Way, end: Int) -> Figure? {
+  spec now = @value_of(lever)
+  proved require @is_valid(),
+    if way > 0 { @can_move_to(lever, now, end) } else { @can_move_to(lever, end, now) }
+  claim @holds_off_along(@plans.size, lever, way, now, end, result)
 
-      if rival == advised or limit == closed { continue }
-      (start, stop) = if way > 0 { (from, min(to, limit)) } else { (min(from, limit), to) }
-      duel = duel_over(plans, entered, standing, lever, way, advised, rival)
-      if duel.first_win(start, stop, edit patience) is some(found) {
-        (first, to) = (some(found), found - way)
-      }
+  var from: Int = @entered.value_of(lever), reach = 200
+  while (end - from) * way >= 0 {
+    invariant reach > 0,
+      (from - now) * way >= 0,
+      @holds_off_along(@plans.size, lever, way, now, from - way, none)
+
+    to = from + way * min(reach, (end - from).abs())
+    if @first_of_any(lever, way, from, to) is some(found) { return found }
+    (from, reach) = (to + way, 2 * reach)
+  }
+
+  none
+}
+
+fn Search.first_of_any(self, lever: Lever, way: Way, from: Int, end: Int) -> Figure? {
+  proved require @is_valid(),
+    (end - from) * way >= 0,
+    @can_move_to(lever, min(from, end), max(from, end))
+  claim @holds_off_along(@plans.size, lever, way, from, end, result)
+
+  var first: Figure? = none
+  for rival, ceiling in @standing.ceilings {
+    invariant @holds_off_along(rival, lever, way, from, end, first)
+
+    limit = if lever is :turnover {
+      ceiling
+    } else if ceiling >= @entered.turnover {
+      max_entered
+    } else {
+      closed
     }
 
-    (from, reach) = (to + way, 2 * reach)
+    if rival == @advised or limit < 0 { continue }
+    to = if first is some(found) { found - way } else { end }
+    (start, stop) = if way > 0 { (from, min(to, limit)) } else { (min(from, limit), to) }
+    var patience = Int.max_value()
+    if @duel(lever, way, rival).first_win(start, stop, edit patience) is some(found) {
+      first = found
+    }
+
+    if patience < 0 { panic("no range takes that many divisions") }
   }
 
   first
 }
 
-inline fn duel_over(
-  plans: [Plan],
-  entered: Figures,
-  standing: Standing,
-  lever: Lever,
-  way: Int,
-  advised: Size,
-  rival: Size,
-) -> Duel {
-  Duel {
-    entered,
+inline fn Search.duel(self, lever: Lever, way: Way, rival: Size) -> Duel {
+  proved require @is_valid(), @is_in_play(rival, lever)
+  claim @is_duel(result, rival), result.lever == lever, result.way == way
+  claim every value: Int {
+    if @is_ousted(rival, lever, value) { result.is_lost_at(value) }
+  }
+
+  duel = Duel {
+    entered: @entered,
     lever,
     way,
-    advised: Side { plan: plans[advised], rest: rest(plans, entered, standing, lever, advised) },
-    rival: Side { plan: plans[rival], rest: rest(plans, entered, standing, lever, rival) },
-    margin: margin(advised, rival),
-    has_exact_lanes: proof_only(exact_lanes.are_exact(plans, entered)),
+    advised: @side(lever, @advised),
+    rival: @side(lever, rival),
+    margin: margin(@advised, rival),
+    has_exact_lanes: proof_only(are_exact(@plans, @entered)),
   }
+
+  proof {
+    @is_set_up_for(rival)
+    @side_is_right(duel, duel.advised, @advised)
+    @side_is_right(duel, duel.rival, rival)
+  }
+
+  duel
 }
 
-inline fn rest(
-  plans: [Plan],
-  entered: Figures,
-  standing: Standing,
-  lever: Lever,
-  scheme: Size,
-) -> Int {
-  match lever {
-    :turnover => entered.other_income - standing.allowed[scheme]
+inline fn Search.side(self, lever: Lever, scheme: Size) -> Side {
+  claim identical(result.plan, @plans[scheme]), result.rest == @rest(lever, scheme)
+
+  rest = match lever {
+    :turnover => @entered.other_income - @standing.allowed[scheme]
     :deduction(head) =>
-      standing.nets[scheme] + min(entered.deductions[head], plans[scheme].caps[head])
+      @standing.nets[scheme] + min(@entered.deductions[head], @plans[scheme].caps[head])
   }
+
+  Side { plan: @plans[scheme], rest }
 }

@@ -136,6 +136,7 @@ test "taking the rivals abreast finds what trying every rupee finds" (_seed: u32
   plans = plan.for_schemes(schemes)
   standing = standing_of(schemes, client)
   advised = standing.today.advice else return
+  search = Search { plans, entered: client.figures, standing, advised }
   for lever in [Lever.turnover, :deduction(0), :deduction(1)] {
     highest = if lever is :turnover {
       min(2 * client.figures.turnover, standing.ceilings[advised])
@@ -144,8 +145,7 @@ test "taking the rivals abreast finds what trying every rupee finds" (_seed: u32
     }
 
     for (way, end) in [(-1, 0), (1, max(highest, client.figures.value_of(lever)))] {
-      expect abreast(plans, client.figures, standing, lever, way, end)
-        == walked(schemes, client, lever, end)
+      expect search.abreast(lever, way, end) == walked(schemes, client, lever, end)
     }
   }
 }

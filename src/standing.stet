@@ -197,3 +197,42 @@ pub simd fn Standing.compare_moved(
     formula.net_moved_is_net_income(plans[i].rules(), entered, lever, value)
   }
 }
+
+pub spec fn Standing.tax_moved(self, scheme: Int, lever: Lever, value: Int) -> Int {
+  require 0 <= scheme < @schemes.size
+
+  rules = @schemes[scheme].rules
+  formula.tax_on_net(rules, formula.net_moved(rules, @client.figures, lever, value))
+}
+
+// Says that with one figure moved to `value`, today's advice is still open to the client and still
+// the first of the cheapest. If there's no advice, it says that no scheme has opened.
+pub spec fn Standing.advice_holds_at(self, lever: Lever, value: Int) -> Bool {
+  turnover = if lever is :turnover { value } else { @client.figures.turnover }
+  best = @today.advice
+    else return every scheme in @schemes { not is_eligible(scheme, @client, turnover) }
+
+  best < @schemes.size
+    and is_eligible(@schemes[best], @client, turnover)
+    and every i, scheme in @schemes {
+      (lowest, due) = (@tax_moved(best, lever, value), @tax_moved(i, lever, value))
+      if is_eligible(scheme, @client, turnover) { lowest < due or (lowest == due and best <= i) }
+    }
+}
+
+// So a comparison that's made there, such as the plain one, gives today's advice.
+pub proof fn Standing.advice_is_unchanged(self, lever: Lever, value: Figure, there: Comparison) {
+  spec entered = @client.figures
+
+  require entered.can_move(lever, value), @advice_holds_at(lever, value)
+  require every scheme in @schemes { scheme.rules.caps.size == entered.deductions.size }
+  require there.is_on(@schemes, @client, entered.moved(lever, value))
+
+  claim there.advice == @today.advice
+
+  prove every i, scheme in @schemes {
+    @tax_moved(i, lever, value) == formula.tax_on(scheme.rules, entered.moved(lever, value))
+  } by {
+    formula.net_moved_is_net_income(scheme.rules, entered, lever, value)
+  }
+}

@@ -2,7 +2,13 @@
 part of outcomes
 
 // Says what the search may take from the grid.
-pub spec fn Grid.has_rows_for(self, plans: [Plan], entered: Figures, standing: Standing) -> Bool {
+pub spec fn Grid.is_for(self, plans: [Plan], entered: Figures, standing: Standing) -> Bool {
+  are_levels_of(@turnovers, entered.turnover, @spread) and @has_rows_for(plans, entered, standing)
+}
+
+spec fn Grid.has_rows_for(self, plans: [Plan], entered: Figures, standing: Standing) -> Bool {
+  opaque
+
   standing.ceilings.size == plans.size
     and if are_exact(plans, entered) {
       (every scheme, plan in plans {
@@ -41,7 +47,10 @@ pub proof fn levels_rise(levels: WholeRow, turnover: Int, spread: Spread) {
   require turnover >= 0, are_levels_of(levels, turnover, spread)
 
   claim every k in 0..lanes { 0 <= levels[0] <= levels[k] <= 2 * turnover }
-  claim every k in 1..level_count { levels[k - 1] <= levels[k] }
+  claim every k in 0..level_count {
+    every j in 0..k { levels[j] <= levels[k] }
+  }
+
   claim levels[steps_each_way] == turnover, levels[level_count] == turnover
 
   prove 0 <= turnover * spread <= turnover * 100

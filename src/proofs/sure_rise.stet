@@ -16,8 +16,19 @@ spec fn Slope.is_of(self, rules: Rules) -> Bool {
     and @enough >= rules.round.payable.unit
 }
 
+pub proof fn Schedule.rise_is_sure(self, low: Int, high: Int) {
+  require low + @sure_rise <= high <= max_net
+
+  spec less = formula.tax_on_net(@rules, low)
+  claim less <= 0 or formula.tax_on_net(@rules, high) > less
+
+  unfold is_sure_rise(@rules, @sure_rise)
+  unlimited_is_sure(@rules)
+  if low < 0 { monotonic.tax_rises_with_net(@rules, low, 0) }
+}
+
 proof fn unlimited_is_sure(rules: Rules) {
-  claim is_sure_rise(rules, unlimited)
+  claim is_sure_rise(rules, unlimited), formula.tax_on_net(rules, 0) == 0
 
   exact_in_band(rules.bands, 0, 0, rules.bands.size)
   nothing_comes_of_nothing(rules, 0)
