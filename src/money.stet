@@ -1,4 +1,5 @@
 // Whole rupees, percentages and rounding, and how people write them.
+import ./spelling { spelled }
 
 // The largest amount that can be entered, which is 1,000 crore. It keeps every product of an amount
 // and a rate small enough to be exact in a vector lane.
@@ -66,9 +67,15 @@ pub fn parse_rate(text: Str) -> Rate? {
 
 // Groups digits in the Indian way, as in 1,23,45,678.
 pub fn grouped(amount: Int) -> Text {
+  claim result.bytes == if amount < 0 { ['-'] + spelled(-amount) } else { spelled(amount) }
+
   digits = "{amount.abs()}"
+  proof spelling.front_to_back(amount.abs())
   var text = if amount < 0 { "-" } else { "" }
+  spec sign = text.bytes
   for at, digit in digits.bytes {
+    invariant text.bytes == sign + spelling.with_commas(digits.bytes, at)
+
     left = digits.size - at
     if at > 0 and left >= 3 and left % 2 == 1 { text.push(',') }
     text.push(digit)

@@ -1,7 +1,8 @@
 // A buffer for the report's text. It's written in whole words and vectors, which may run past the
 // end of the text, and the next write covers the excess.
 import ./money
-import ./numeral { Field, blanks }
+import ./numeral { Field, Short, blanks, byte_of }
+import ./spelling { spelled }
 
 type Offset = Int where 0 <= it <= 1 << 48
 
@@ -11,21 +12,30 @@ pub fn Page.new(capacity: Size) -> Page { Page { bytes: List.filled(capacity, 0)
 
 pub fn Page.text(self) -> [u8] { @bytes[..@size] }
 
+// Says that this is the earlier page, with more text at its end.
+pub spec fn Page.is_after(self, earlier: Page, added: [u8]) -> Bool {
+  if earlier.size <= earlier.bytes.size {
+    @size <= @bytes.size and @bytes[..@size] == earlier.bytes[..earlier.size] + added
+  }
+}
+
 pub fn Page.clear(edit self) { @size = 0 }
 
 inline fn Page.make_room(edit self, count: Offset) {
-  claim @size == old @size, @size + count <= @bytes.size
+  claim @size == old @size, @size + count <= @bytes.size, @is_after(old self, [])
 
   if @size + count > @bytes.size { grow(edit @bytes, @size + count) }
 }
 
 fn grow(edit bytes: List<u8>, size: Size) {
-  claim bytes.size >= size
+  claim bytes.size >= size, (old bytes).is_prefix_of(bytes)
 
   bytes.grow_to(size + 4096, 0)
 }
 
 pub inline fn Page.add(edit self, text: [u8]) {
+  claim @is_after(old self, text)
+
   @make_room(text.size)
   @bytes[@size..@size + text.size].copy_from(text)
   @size += text.size
@@ -59,20 +69,26 @@ pub inline fn Page.add_start<width>(edit self, text: Snippet<width>, size: Offse
 }
 
 pub inline fn Page.add_amount(edit self, amount: Size) {
-  if numeral.Short.of(amount) is some(short) {
-    @add_field(numeral.field(short))
-  } else {
-    @add_long(amount)
-  }
+  claim @is_after(old self, spelled(amount))
+
+  if Short.of(amount) is some(short) { @add_field(numeral.field(short)) } else { @add_long(amount) }
 }
 
 // The field has to be that of a Short amount.
-pub inline fn Page.add_field(edit self, amount: Field) {
+pub inline fn Page.add_field(edit self, field: Field) {
+  claim every amount: Short {
+    if field.shows(amount) { @is_after(old self, spelled(amount)) }
+  }
+
   @make_room(16)
-  @size += put_left(edit @bytes[@size..@size + 16], amount)
+  @size += put_left(edit @bytes[@size..@size + 16], field)
 }
 
-pub fn Page.add_long(edit self, amount: Size) { @add(money.grouped(amount)) }
+pub fn Page.add_long(edit self, amount: Size) {
+  claim @is_after(old self, spelled(amount))
+
+  @add(money.grouped(amount))
+}
 
 pub type Few = Int where 0 <= it <= 32
 
@@ -103,20 +119,67 @@ pub inline fn Page.last(self, count: Offset) -> edit [u8] { @bytes[@size - count
 
 // Writes a Short amount at the start of a line, and returns its size. Blanks follow it, up to eight
 // bytes.
-pub inline fn put_left(edit line: [u8], amount: Field) -> u8 {
+pub inline fn put_left(edit line: [u8], field: Field) -> u8 {
   require line.size >= 16
 
-  front = amount.front >> 32
-  front_blanks = (front ^ blanks).trailing_zeros() & 0x38
-  back_blanks = (amount.back ^ blanks).trailing_zeros() & 0x38
+  claim every amount: Short {
+    if field.shows(amount) { line[..result] == spelled(amount) }
+  } by {
+    numeral.blanks_then_text(field, amount)
+  }
+
+  put_from_first_mark(edit line, field)
+}
+
+inline fn put_from_first_mark(edit line: [u8], field: Field) -> u8 {
+  require line.size >= 16
+
+  claim result <= 12
+  claim every size in 1..=numeral.short_size {
+    if field.has_text_of(size) {
+      result == size and every at in 0..size { line[at] == field.byte(16 - size + at) }
+    }
+  }
+
+  front = field.front >> 32
+  (front_blanks, back_blanks) = (leading_blanks(front), leading_blanks(field.back))
   front_size = max(32 - front_blanks, 0) / 8
-  line.store_le32(0, u32(front >> front_blanks))
-  line.store_le64(front_size, amount.back.rotate_right(back_blanks))
+  front_text = u32(front >> front_blanks)
+  back_text = field.back.rotate_right(back_blanks)
+  line.store_le32(0, front_text)
+  line.store_le64(front_size, back_text)
+  proof {
+    prove every at in 0..4 { byte_of(front, at) == field.byte(4 + at) } by { cases at }
+    prove byte_of(front, 4) == 0, front != blanks
+    prove every at in 0..8 { byte_of(field.back, at) == field.byte(8 + at) }
+    numeral.bytes_move_down(front, front_blanks / 8)
+    numeral.bytes_move_down(field.back, back_blanks / 8)
+    prove every at in 0..front_size { line[at] == byte_of(front_text, at) } by { cases at }
+    prove every at in 0..8 { line[front_size + at] == byte_of(back_text, at) } by { cases at }
+    prove front_blanks <= 32
+    prove if field.byte(15) != ' ' { field.back != blanks }
+  }
+
   u8(front_size + 8 - back_blanks / 8)
+}
+
+// Returns how many bits come before the first byte that isn't blank, if there is one.
+inline fn leading_blanks(word: u64) -> Int {
+  claim 0 <= result <= 56, result % 8 == 0
+  claim if word != blanks {
+    every at in 0..8 {
+      (8 * at >= result or byte_of(word, at) == ' ')
+        and (8 * at != result or byte_of(word, at) != ' ')
+    }
+  } by bits
+
+  (word ^ blanks).trailing_zeros() & 0x38
 }
 
 // This writes all sixteen bytes, so fill in a line from right to left.
 pub inline fn put_field(edit line: [u8], start: Size, field: Field) {
+  claim every at in 0..16 { line[start + at] == field.byte(at) } by { cases at }
+
   edit slot = line[start..start + 16]
   slot.store_le64(0, field.front)
   slot.store_le64(8, field.back)
