@@ -1,6 +1,8 @@
 // Reads a clients file in which each row is one line, so that it can be read in pieces.
 //
 // This never words a mistake. It gives up, and client_file.stet reads the file from the start.
+part proofs/client_lines
+
 import csv
 import masks
 import printf
@@ -8,7 +10,9 @@ import ./client_file { Row, fixed_columns }
 import ./clients { Client, Tag }
 import ./figures { Figures }
 import ./money { Entered, Figure }
+import ./numeral { byte_of }
 import ./schemes { Rulebook }
+import ./spelling { in_pairs, is_usual, spelled }
 
 // The file has a mistake, or a cell with a line break in it.
 pub data Irregular {}
@@ -135,6 +139,10 @@ const ends_quoted_cell = ascii_set("\"\r\n")
 // Returns a cell's trimmed text, and where the cell ends. If the cell isn't that simple, there's a
 // quote or a line break at that place, and the row is given up on.
 inline fn read_cell(bytes: [u8], at: Size) -> ([u8], Size)? {
+  claim if result is some((cell, end)) {
+    at <= end <= bytes.size and cell == contents(bytes[at..end])
+  }
+
   if bytes.get(at) != '"' {
     end = at + bytes[at..].find_in_or_end(ends_bare_cell)
     return (bytes[at..end].trim(), end)
@@ -178,29 +186,30 @@ const zeros: u64 = 0x3030_3030_3030_3030
 const high_bits: u64 = 0x8080_8080_8080_8080
 
 // Sets the high bit of the first byte that's above 9, and maybe of later ones.
-inline fn non_digits(word: u64) -> u64 { ((word +% 0x7676_7676_7676_7676) | word) & high_bits }
+inline fn non_digits(word: u64) -> u64 {
+  claim (result == 0) == every k in 0..8 { byte_of(word, k) <= 9 } by bits
+  claim every k in 0..8 { result.trailing_zeros() / 8 <= k or byte_of(word, k) <= 9 } by bits
+
+  ((word +% 0x7676_7676_7676_7676) | word) & high_bits
+}
 
 // Each byte is a digit's value, and the lowest byte is the first.
 inline fn eight_digits(word: u64) -> u32 {
+  claim if every k in 0..8 { byte_of(word, k) <= 9 } { result == number_in(word) }
+
   pairs = ((word *% (10 * 0x100 + 1)) >> 8) & 0x00ff_00ff_00ff_00ff
   fours = ((pairs *% (100 * 0x1_0000 + 1)) >> 16) & 0x0000_ffff_0000_ffff
   u32((fours *% (10_000 * 0x1_0000_0000 + 1)) >> 32)
 }
 
 inline fn read_amount(bytes: [u8], at: Size) -> Amount? {
-  if at + 9 <= bytes.size {
-    word = bytes.load_le64(at) ^ zeros
-    size = non_digits(word).trailing_zeros() / 8
-    after = bytes[at + size]
-    if (after == ',') | (after == '\n') | (after == '\r') {
-      half = 32 - 4 * size
-      return Amount {
-        value: eight_digits((word <<% half) <<% half),
-        end: at + size,
-        is_blank: size == 0,
-      }
-    }
+  // An amount is only taken from a cell that the plain reader's `parse_amount` reads as the same.
+  claim if result is some(amount) {
+    at <= amount.end <= bytes.size and amount.is_in(bytes[at..amount.end])
+  }
 
+  if at + 9 <= bytes.size {
+    if read_digits(bytes, at) is some(amount) { return amount }
     if read_grouped(bytes, at) is some(amount) { return amount }
   }
 
@@ -210,12 +219,56 @@ inline fn read_amount(bytes: [u8], at: Size) -> Amount? {
 }
 
 fn any_amount(cell: [u8]) -> Entered? {
+  claim if result is some(value) { is_read_as(cell, value) }
+
   if cell.parse_digits(10) is some(number) { return Entered.of(number) }
   money.parse_amount(try cell.utf8())
 }
 
+// Reads a cell of up to eight digits.
+inline fn read_digits(bytes: [u8], at: Size) -> Amount? {
+  require at + 9 <= bytes.size
+
+  claim if result is some(amount) {
+    at <= amount.end < bytes.size
+      and bytes[amount.end] is ',' | '\n' | '\r'
+      and amount.is_blank == (amount.end == at)
+      and amount.value == if amount.is_blank { 0 } else { bytes[at..amount.end].parse_digits(10) }
+  }
+
+  word = bytes.load_le64(at) ^ zeros
+  size = non_digits(word).trailing_zeros() / 8
+  after = bytes[at + size]
+  if (after != ',') & (after != '\n') & (after != '\r') { return none }
+  digits = moved_to_the_end(word, size)
+  proof digits_are_read(bytes, at, size, word, digits)
+  Amount { value: eight_digits(digits), end: at + size, is_blank: size == 0 }
+}
+
+// Keeps a word's first `count` bytes, with zeros before them.
+inline fn moved_to_the_end(word: u64, count: Int) -> u64 {
+  require 0 <= count <= 8
+
+  claim every k in 0..8 {
+    byte_of(result, k) == if k < 8 - count { 0 } else { byte_of(word, k - 8 + count) }
+  } by {
+    cases count, k
+  }
+
+  half = 32 - 4 * count
+  (word <<% half) <<% half
+}
+
 // Reads a quoted amount with Indian commas, by comparing its last sixteen bytes with a pattern.
 inline fn read_grouped(bytes: [u8], at: Size) -> Amount? {
+  claim if result is some(amount) {
+    at + 2 <= amount.end <= bytes.size
+      and bytes[at] == '"'
+      and bytes[amount.end - 1] == '"'
+      and bytes[at + 1..amount.end - 1] == spelled(amount.value)
+      and not amount.is_blank
+  }
+
   if at < 16 or at + 17 > bytes.size or bytes[at] != '"' or bytes[at + 1] is not '1'..='9' {
     return none
   }
@@ -224,23 +277,66 @@ inline fn read_grouped(bytes: [u8], at: Size) -> Amount? {
   if size > 15 { return none }
 
   end = at + 1 + size
-  front = last_bytes(bytes.load_le64(end - 16) ^ ",00,00,0".bytes.load_le64(0), max(size - 8, 0))
-  back = last_bytes(bytes.load_le64(end - 8) ^ "0,00,000".bytes.load_le64(0), min(size, 8))
+  prove size >= 1, bytes[end] == '"'
+  front = last_bytes(bytes.load_le64(end - 16) ^ front_pattern, max(size - 8, 0))
+  back = last_bytes(bytes.load_le64(end - 8) ^ back_pattern, min(size, 8))
+  value = try Entered.of(try grouped_digits(front, back))
+  proof {
+    differences_are_loaded(bytes, end, size, front, back)
+    pattern_spells(bytes[at + 1..end], front, back)
+  }
+
+  Amount { value, end: end + 1, is_blank: false }
+}
+
+const front_pattern = ",00,00,0".bytes.load_le64(0)
+const back_pattern = "0,00,000".bytes.load_le64(0)
+
+// The words have each byte's difference from the pattern, which is a digit's value, or 0 for a
+// comma.
+inline fn grouped_digits(front: u64, back: u64) -> Int? {
+  claim if result is some(value) {
+    fits_pattern(front, back) and value == grouped_value(front, back)
+  }
+
   wrong_commas = (front & 0x00ff_0000_ff00_00ff) | (back & 0x0000_00ff_0000_ff00)
   if (wrong_commas | non_digits(front) | non_digits(back)) != 0 { return none }
+  Int(eight_digits(front_without_commas(front))) * 1_000_000
+    + eight_digits(back_without_commas(back))
+}
 
-  // Closing up the gaps leaves five digits in front, and six at the back.
-  millions = (front & 0xff00_0000_0000_0000)
+// Closing up the gaps leaves five digits in front, and six at the back.
+inline fn front_without_commas(front: u64) -> u64 {
+  claim every k in 0..3 { byte_of(result, k) == 0 }
+  claim every k in 3..8 { byte_of(result, k) == byte_of(front, [1, 2, 4, 5, 7][k - 3]) } by {
+    cases k
+  }
+
+  (front & 0xff00_0000_0000_0000)
     | ((front & 0x0000_ffff_0000_0000) << 8)
     | ((front & 0x00ff_ff00) << 16)
-  rest = (back & 0xffff_ff00_0000_0000) | ((back & 0xffff_0000) << 8) | ((back & 0xff) << 16)
-  value = try Entered.of(Int(eight_digits(millions)) * 1_000_000 + eight_digits(rest))
-  Amount { value, end: end + 1, is_blank: false }
+}
+
+inline fn back_without_commas(back: u64) -> u64 {
+  claim every k in 0..2 { byte_of(result, k) == 0 }
+  claim every k in 2..8 {
+    byte_of(result, k) == byte_of(back, [0, 2, 3, 5, 6, 7][k - 2])
+  } by {
+    cases k
+  }
+
+  (back & 0xffff_ff00_0000_0000) | ((back & 0xffff_0000) << 8) | ((back & 0xff) << 16)
 }
 
 // Clears all but the last `count` bytes of a word.
 inline fn last_bytes(word: u64, count: Int) -> u64 {
   require 0 <= count <= 8
+
+  claim every k in 0..8 {
+    byte_of(result, k) == if k < 8 - count { 0 } else { byte_of(word, k) }
+  } by {
+    cases count, k
+  }
 
   word & ~((u64.max_value() >> (4 * count)) >> (4 * count))
 }

@@ -116,3 +116,16 @@ test "a byte that isn't UTF-8 is given up on" {
   row = concat(["A", [u8(0xff)], ",,9,0,0,0,0\n"])
   expect layout.each_client(row, row.size, _ => {}) fails Irregular {}
 }
+
+// The proofs cover a cell's amount. This is for how a row is cut into cells, and into rows.
+test "a row with any one byte changed is read as the whole file is, or else given up on" {
+  header = "{fixed_columns.join(",")},80C\n"
+  rows = "Some shop,resident; senior,\"1,32,50,000\",12345678,0, 7,\"1,000\",\r\nB,,9,0,0,0,0,5\n"
+  for at in 0..rows.size {
+    for byte in ["", ",", "\"", "\r", "\n", " ", "\t", "0", "9", "/", ":", ";", ".", "-"] {
+      changed = "{rows[..at]}{byte}{rows[at + 1..]}"
+      whole: List<Client>? = some(client_file.parse(header + changed, book)) catch _ { none }
+      expect by_lines(header, changed) == if has_open_quote(changed) { none } else { whole }
+    }
+  }
+}

@@ -52,7 +52,19 @@ pub fn Rounding.of_rupees(self, amount: Int) -> Int {
 // Reads 1250000, 12,50,000 or 1,250,000. A comma anywhere else may be a slip or a decimal mark, so
 // it's refused.
 pub fn parse_amount(text: Str) -> Entered? {
+  // An amount is what its digits say, and nothing but commas and a leading ₹ is passed over.
+  claim if result is some(amount) {
+    text.trim_prefix("₹").bytes.filter(byte => byte != ',').parse_digits(10) == amount
+  }
+
+  claim every amount: Entered {
+    if spelling.is_usual(text.bytes, amount) { result == amount }
+  } by {
+    spelling.usual_is_read(text.bytes, amount)
+  }
+
   written = text.trim_prefix("₹")
+  proof spelling.replacing_is_filtering(written.bytes)
   amount = try Entered.of(try written.replace(",", "").parse_digits(10))
   is_well_grouped =
     not written.has(',') or written == grouped(amount) or written == amount.with_commas()

@@ -125,3 +125,34 @@ proof fn pairs_size(number: Int) {
   if number >= 100 { pairs_size(number / 100) }
   unfold decimal(number) 2
 }
+
+// The two usual ways to enter an amount, which the quick reader of clients takes by itself.
+pub spec fn is_usual(text: [u8], amount: Int) -> Bool {
+  amount >= 0 and (text == spelled(amount) or text.parse_digits(10) == amount)
+}
+
+pub proof fn usual_is_read(text: [u8], amount: Size) {
+  require is_usual(text, amount)
+
+  claim text.size > 0, text[0] <= '9', text.filter(byte => byte != ',').parse_digits(10) == amount
+  claim text == spelled(amount) or not text.has(',')
+
+  commas_change_nothing(amount)
+  number_reads_back(amount, 0)
+  if text != spelled(amount) { prove text.filter(byte => byte != ',') == text }
+}
+
+pub proof fn replacing_is_filtering(text: [u8]) {
+  decreases text.size
+
+  claim text.replace(",", "") == text.filter(byte => byte != ',')
+
+  if text.find_bytes(",") is some(at) {
+    replacing_is_filtering(text[at + 1..])
+    prove text == text[..at] + [','] + text[at + 1..]
+    prove every i in 0..at { text[i] != ',' }
+    prove text[..at].filter(byte => byte != ',') == text[..at]
+  } else {
+    prove every byte in text { byte != ',' }
+  }
+}
