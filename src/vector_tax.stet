@@ -28,9 +28,18 @@ fn for_rupees(rounder: Rounder) -> LaneRounder {
   LaneRounder(rounder.unit, rounder.rupee_bias, rounder.unit)
 }
 
-inline fn LaneRounder.units(self, amount: F64) -> F64 {
-  amount.mul_add(@reciprocal, @offset).floor()
+inline fn LaneRounder.estimate(self, amount: F64) -> F64 { amount.mul_add(@reciprocal, @offset) }
+
+// This is the one step of the lanes' tax that isn't a sum or a product of whole numbers. Its error
+// never takes it past a whole number, so its floor is the true quotient.
+pub proof fn estimate_is_close(amount: Int, step: Int, bias: Int, quotient: Int) {
+  require 0 <= amount <= 1_000_000_000_000_000, 1 <= step <= 1000 * full_rate, 0 <= bias < step
+  require 0 <= quotient <= 1 << 50, quotient * step <= amount + bias < quotient * step + step
+
+  claim F64(quotient) <= LaneRounder(step, bias, 1).estimate(F64(amount)) < F64(quotient + 1)
 }
+
+inline fn LaneRounder.units(self, amount: F64) -> F64 { @estimate(amount).floor() }
 
 inline fn LaneRounder.of(self, amount: F64) -> F64 { @units(amount) * @unit }
 
