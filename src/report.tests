@@ -1,9 +1,11 @@
 import sim
 import ./figures { Figures }
-import ./money { max_entered }
+import ./money { Rounding, max_entered }
 import ./plain_report
-import ./samples { any_client, any_schemes }
+import ./rules { Roundings, Rules, Step }
+import ./samples { any_client, any_schemes, lakh, new_regime }
 import ./scheme_file
+import ./schemes { Scheme }
 
 const example_schemes: [u8] = embed "../examples/schemes.txt"
 
@@ -60,6 +62,42 @@ test "the report is the plain one, for amounts of every length" (spread: Spread,
   }
 
   expect_plain_report(book, [Client { name: "Shop", tags: any_tags(), figures }], spread)
+}
+
+// These schemes share a cess, and their taxes rise side by side all through the search. It's the
+// other income that's large, so the plain search can try each rupee of the turnover.
+test "the report is the plain one, where large taxes tie" (_seed: u32) {
+  rules = Rules { ..new_regime(), caps: [400] }
+  last_band = Step { above: 24 * lakh + 1, rate: 3000 }
+  twin = Rules { ..rules, bands: rules.bands + [last_band] }
+  var all: List<Rules> = [
+    rules,
+    twin,
+    Rules { ..twin, caps: [sim.one_of([0, 399, 401])] },
+    Rules { ..rules, round: Roundings { ..rules.round, cess: Rounding { direction: :up } } },
+  ]
+
+  all.swap(0, Sim.below(all.size))
+  all.truncate(2 + Sim.below(3))
+  near = sim.one_of([
+    12 * lakh,
+    50 * lakh,
+    200 * lakh,
+    max_entered,
+    10 * lakh + Sim.below(max_entered / 2),
+  ])
+  figures = Figures {
+    turnover: 1000 + Sim.below(500),
+    other_income: near - Sim.below(2500),
+    deductions: [Sim.below(500)],
+  }
+
+  book = Rulebook {
+    deductions: ["80C"],
+    schemes: all.map(each => Scheme { name: "Tied", rules: each }),
+  }
+
+  expect_plain_report(book, [Client { name: "Shop", figures }], 100)
 }
 
 // Everyone is resident, and some are seniors or have opted out.

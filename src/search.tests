@@ -150,6 +150,22 @@ test "taking the rivals abreast finds what trying every rupee finds" (_seed: u32
   }
 }
 
+// With little or no patience, the hand-over comes at each stage of the search in turn.
+test "running out of patience changes nothing that's found" (_seed: u32) {
+  most = sim.one_of([600, 20_000])
+  schemes = any_schemes(most)
+  client = any_client(most)
+  plans = plan.for_schemes(schemes)
+  usual = study_of(schemes, client, 100)
+  for patience in [u8(0), 1, 2, 255] {
+    expect in_turnover(plans, client.figures, usual.standing, usual.grid, patience)
+      == usual.turnover_changes
+    var changes = [Changes {}; 2]
+    in_deductions(plans, client.figures, usual.standing, edit changes, patience)
+    expect changes[..] == usual.deduction_changes
+  }
+}
+
 fn standing_of(schemes: [Scheme], client: Client) -> Standing {
   var standing = Standing(schemes.size)
   standing.assess(schemes, plan.for_schemes(schemes), client)
