@@ -13,6 +13,9 @@ pub data Block { turnover: Row, cash_receipts: Row, costs: Row }
 
 // Does what `entered.trade_at` does.
 pub inline fn Block.new(entered: Figures, whole_turnovers: WholeRow) -> Block {
+  claim never panics
+  claim terminates
+
   var turnovers = [0.0; lanes]
   for k in 0..lanes { turnovers[k] = F64(whole_turnovers[k]) }
   cash = F64(entered.cash_receipts)
@@ -62,6 +65,9 @@ const two_to_52 = 4_503_599_627_370_496.0
 
 // Adding 2^52 leaves a lane's whole number in the low bits of the float.
 pub inline fn whole_row(amounts: Row) -> WholeRow {
+  claim never panics
+  claim terminates
+
   var row = [0; lanes]
   for k in 0..lanes {
     row[k] = Int((amounts[k] + two_to_52).bits() & ((1 << 52) - 1))

@@ -97,6 +97,9 @@ pub fn Lanes.new(weights: Weights, round_profit: Rounder, schedule: Schedule) ->
 
 // Returns the profit in each lane, plus `rest`.
 pub inline fn Lanes.net(self, trade: Block, rest: Int) -> Row {
+  claim never panics
+  claim terminates
+
   var net = [0.0; lanes]
   for k in 0..lanes {
     on_receipts =
@@ -111,6 +114,9 @@ pub inline fn Lanes.net(self, trade: Block, rest: Int) -> Row {
 
 // Returns the tax payable on the net income in each lane.
 pub inline fn Lanes.payable(self, net: Row) -> Row {
+  claim never panics
+  claim terminates
+
   var income = [0.0; lanes], due = [0.0; lanes]
   for k in 0..lanes { income[k] = @round_income.of(greater(net[k], 0.0)) }
   for band in @bands {
