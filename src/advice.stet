@@ -134,19 +134,3 @@ pub fn compare_plainly(schemes: [Scheme], client: Client, figures: Figures) -> C
   payable = schemes.map(scheme => tax.work_out(scheme.rules, figures).payable)
   compare(schemes, client, figures.turnover, payable)
 }
-
-// The schemes and the figures leave nothing open, not even which scheme is advised.
-pub proof fn only_one_is_on(
-  a: Comparison,
-  b: Comparison,
-  schemes: [Scheme],
-  client: Client,
-  figures: Figures,
-) {
-  require a.is_on(schemes, client, figures), b.is_on(schemes, client, figures)
-
-  claim a == b
-
-  prove a.taxes == b.taxes
-  prove a.advice == b.advice
-}

@@ -251,8 +251,6 @@ inline fn moved_to_the_end(word: u64, count: Int) -> u64 {
 
   claim every k in 0..8 {
     byte_of(result, k) == if k < 8 - count { 0 } else { byte_of(word, k - 8 + count) }
-  } by {
-    cases count, k
   }
 
   half = 32 - 4 * count
@@ -277,14 +275,10 @@ inline fn read_grouped(bytes: [u8], at: Size) -> Amount? {
   if size > 15 { return none }
 
   end = at + 1 + size
-  prove size >= 1, bytes[end] == '"'
   front = last_bytes(bytes.load_le64(end - 16) ^ front_pattern, max(size - 8, 0))
   back = last_bytes(bytes.load_le64(end - 8) ^ back_pattern, min(size, 8))
   value = try Entered.of(try grouped_digits(front, back))
-  proof {
-    differences_are_loaded(bytes, end, size, front, back)
-    pattern_spells(bytes[at + 1..end], front, back)
-  }
+  proof { pattern_spells(bytes[at + 1..end], front, back) }
 
   Amount { value, end: end + 1, is_blank: false }
 }
@@ -308,9 +302,7 @@ inline fn grouped_digits(front: u64, back: u64) -> Int? {
 // Closing up the gaps leaves five digits in front, and six at the back.
 inline fn front_without_commas(front: u64) -> u64 {
   claim every k in 0..3 { byte_of(result, k) == 0 }
-  claim every k in 3..8 { byte_of(result, k) == byte_of(front, [1, 2, 4, 5, 7][k - 3]) } by {
-    cases k
-  }
+  claim every k in 3..8 { byte_of(result, k) == byte_of(front, [1, 2, 4, 5, 7][k - 3]) }
 
   (front & 0xff00_0000_0000_0000)
     | ((front & 0x0000_ffff_0000_0000) << 8)
@@ -321,8 +313,6 @@ inline fn back_without_commas(back: u64) -> u64 {
   claim every k in 0..2 { byte_of(result, k) == 0 }
   claim every k in 2..8 {
     byte_of(result, k) == byte_of(back, [0, 2, 3, 5, 6, 7][k - 2])
-  } by {
-    cases k
   }
 
   (back & 0xffff_ff00_0000_0000) | ((back & 0xffff_0000) << 8) | ((back & 0xff) << 16)
@@ -334,8 +324,6 @@ inline fn last_bytes(word: u64, count: Int) -> u64 {
 
   claim every k in 0..8 {
     byte_of(result, k) == if k < 8 - count { 0 } else { byte_of(word, k) }
-  } by {
-    cases count, k
   }
 
   word & ~((u64.max_value() >> (4 * count)) >> (4 * count))

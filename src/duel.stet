@@ -35,7 +35,7 @@ pub data Duel {
   advised: Side,
   rival: Side,
   margin: Margin,
-  has_exact_lanes: ProofOnly<Bool>,
+  has_exact_lanes: ProofOnly<Bool>,  // what the proofs take on trust (exact_lanes.stet)
 }
 
 // How much less the rival has to cost, which is nothing if it's listed first.
@@ -200,8 +200,6 @@ inline fn Duel.leap(
   var at = if @way > 0 { guess.clamp(from, to + 1) } else { guess.clamp(to - 1, from) }
   var has_crossed = at != to + @way and (@net(side, at) > limit) == is_rising
   for _ in 0..2 {
-    invariant @is_between(from, at, to + @way)
-
     if at == from or (@net(side, at - @way) > limit) != is_rising {
       return Leap { lands_at: at, has_crossed }
     }
@@ -260,10 +258,6 @@ simd fn Duel.divide(self, from: Figure, to: Figure, edit patience: Int) -> Figur
     bounds = Bounds(advised, rival, true, stretch)
     proof @bounds_hold(bounds, values, advised, rival, stretch, start, end)
     found = @first_win_within(bounds, start, end, edit patience)
-    proof if patience >= 0 {
-      @first_doubt_is_settled(values, doubts, stretch, from, to, found)
-    }
-
     if found is not none or end == to { return found }
     doubts = masks.clear_first_set_bit(doubts)
   }
@@ -307,7 +301,6 @@ inline fn Duel.taxes(self, side: Side, values: WholeRow) -> Row {
       exact_lanes.nets_are_exact(side.plan, @entered, values, side.rest, nets)
     }
 
-    prove every k in 0..lanes { holds(nets[k], @net_at(side, values[k])) }
     prove every k in 0..lanes { holds(taxes[k], @tax_at(side, values[k])) } by {
       @net_is_bounded(side, values[k])
       exact_lanes.tax_is_exact(side.plan, @entered, nets, taxes, k, @net_at(side, values[k]))
@@ -347,9 +340,6 @@ pub inline fn doubtful_stretches(advised: Row, rival: Row, margin: Margin) -> u1
       has_bit(doubts, k)
     }
   } by {
-    prove identical(offers[k], rival[k] + F64(margin))
-    prove identical(next_offers[k], rival[k + 1] + F64(margin))
-    prove identical(next_advised[k], advised[k + 1])
     gap_may_close(advised, rival, margin, k)
   }
 

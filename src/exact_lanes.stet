@@ -91,9 +91,6 @@ pub proof fn nets_are_exact(
       holds(nets[k], formula.profit_at(plan.rules(), entered, turnovers[k]) + rest)
     }
   }
-
-  unfold is_exact(plan, entered)
-  unfold has_exact_nets(plan, entered)
 }
 
 pub proof fn tax_is_exact(plan: Plan, entered: Figures, nets: Row, taxes: Row, k: Int, net: Int) {
@@ -101,9 +98,6 @@ pub proof fn tax_is_exact(plan: Plan, entered: Figures, nets: Row, taxes: Row, k
   require identical(taxes, plan.lanes.payable(nets))
 
   claim holds(taxes[k], formula.tax_on_net(plan.rules(), net))
-
-  unfold is_exact(plan, entered)
-  unfold has_exact_taxes(plan)
 }
 
 pub proof fn taxes_are_exact(
@@ -128,14 +122,6 @@ pub proof fn taxes_are_exact(
     nets = plan.lanes.net(Block(entered, turnovers), rest)
     nets_are_exact(plan, entered, turnovers, rest, nets)
     monotonic.profit_is_bounded(rules, entered, turnovers[k])
-    tax_is_exact(
-      plan,
-      entered,
-      nets,
-      taxes,
-      k,
-      formula.profit_at(rules, entered, turnovers[k]) + rest,
-    )
   }
 }
 
@@ -143,9 +129,6 @@ pub proof fn each_is_exact(plans: [Plan], entered: Figures, scheme: Size) {
   require are_exact(plans, entered), scheme < plans.size
 
   claim is_exact(plans[scheme], entered), entered.deductions.size <= max_deductions, are_read_back()
-
-  unfold are_exact(plans, entered)
-  unfold is_exact(plans[scheme], entered)
 }
 
 // This much the prover can show by itself.

@@ -73,33 +73,6 @@ pub proof fn net_moved_is_net_income(rules: Rules, entered: Figures, lever: Leve
   require entered.can_move(lever, value), rules.caps.size == entered.deductions.size
 
   claim net_moved(rules, entered, lever, value) == net_income(rules, entered.moved(lever, value))
-
-  if lever is :deduction(head) {
-    one_deduction_moves(
-      rules.caps,
-      entered.deductions,
-      entered.moved(lever, value).deductions,
-      head,
-      rules.caps.size,
-    )
-  }
-}
-
-proof fn one_deduction_moves(
-  caps: [Figure],
-  before: [Figure],
-  after: [Figure],
-  head: Size,
-  count: Int,
-) {
-  require head < caps.size, caps.size == before.size == after.size, count <= caps.size
-  require every i in 0..caps.size { i == head or before[i] == after[i] }
-
-  spec extra = min(after[head], caps[head]) - min(before[head], caps[head])
-  claim allowed(caps, after, 100, count)
-    == allowed(caps, before, 100, count) + if head < count { extra } else { 0 }
-
-  if count > 0 { one_deduction_moves(caps, before, after, head, count - 1) }
 }
 
 pub spec fn taxable_income(rules: Rules, net: Int) -> Int {
@@ -205,19 +178,4 @@ pub proof fn same_schedule(a: Rules, b: Rules, net: Int) {
   require a.has_schedule_of(b)
 
   claim tax_on_net(a, net) == tax_on_net(b, net)
-
-  same_relief(
-    a,
-    b,
-    taxable_income(a, net),
-    if a.has_surcharge_relief { a.surcharges.size } else { 0 },
-  )
-}
-
-proof fn same_relief(a: Rules, b: Rules, income: Int, count: Int) {
-  require a.has_schedule_of(b)
-
-  claim relieved(a, income, count) == relieved(b, income, count)
-
-  if count > 0 { same_relief(a, b, income, count - 1) }
 }

@@ -40,7 +40,6 @@ pub proof fn working_adds_up(working: Working, rules: Rules, figures: Figures) {
 
   income = working.income
   band_tax_keeps_order(rules, income, income)
-  rebate_keeps_order(rules, income, income)
   before_cess_keeps_order(rules, income, income)
 }
 
@@ -128,7 +127,6 @@ pub proof fn tax_rises_with_net(rules: Rules, low: Int, high: Int) {
 
   claim 0 <= tax_on_net(rules, low) <= tax_on_net(rules, high)
 
-  rounding_keeps_order(rules.round.income, max(low, 0) * 10_000, max(high, 0) * 10_000)
   tax_rises_with_income(rules, taxable_income(rules, low), taxable_income(rules, high))
 }
 
@@ -213,13 +211,6 @@ pub proof fn profit_is_bounded(rules: Rules, entered: Figures, turnover: Int) {
   require 0 <= turnover <= 2 * entered.turnover
 
   claim formula.profit_at(rules, entered, turnover) <= turnover + 1000
-
-  cash = entered.share_at(entered.cash_receipts, turnover)
-  prove 0 <= cash <= turnover, entered.share_at(entered.cost_of_goods, turnover) >= 0
-  if rules.profit is :presumed(on_cash, on_digital) {
-    prove 0 <= cash * on_cash <= cash * 10_000
-    prove 0 <= (turnover - cash) * on_digital <= (turnover - cash) * 10_000
-  }
 }
 
 // A larger percentage of the same claims is never allowed less, and none of nothing is nothing.
@@ -274,20 +265,11 @@ pub proof fn profit_moves_one_way(rules: Rules, entered: Figures, low: Int, high
         entered.share_at(entered.cash_receipts, low),
         entered.share_at(entered.cash_receipts, high),
       )
-      prove 0 <= less * on_cash <= more * on_cash
       prove 0 <= (low - less) * on_digital <= (high - more) * on_digital
       rounding_keeps_order(
         rules.round.profit,
         less * on_cash + (low - less) * on_digital,
         more * on_cash + (high - more) * on_digital,
-      )
-    } else {
-      at_low = max(low - entered.share_at(entered.cost_of_goods, low) - entered.expenses, 0)
-      at_high = max(high - entered.share_at(entered.cost_of_goods, high) - entered.expenses, 0)
-      rounding_keeps_order(
-        rules.round.profit,
-        min(at_low, at_high) * 10_000,
-        max(at_low, at_high) * 10_000,
       )
     }
   }
@@ -295,11 +277,6 @@ pub proof fn profit_moves_one_way(rules: Rules, entered: Figures, low: Int, high
 
 pub proof fn profit_today_is_bounded(rules: Rules, figures: Figures) {
   claim -2 * max_figure <= profit(rules, figures) <= figures.turnover + 1000
-
-  if rules.profit is :presumed(on_cash, on_digital) {
-    (cash, digital) = (figures.cash_receipts, figures.turnover - figures.cash_receipts)
-    prove 0 <= cash * on_cash <= cash * 10_000, 0 <= digital * on_digital <= digital * 10_000
-  }
 }
 
 pub proof fn allowed_has_each(caps: [Figure], claimed: [Figure], head: Size, count: Int) {

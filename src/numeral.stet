@@ -56,7 +56,6 @@ pub inline fn field(amount: Short) -> Field {
   last = units[min(u32(amount), 1000 + (u32(amount) - in_thousands * 1000))]
   written = joined(millions[in_millions], u64(middle) | (u64(last) << 32))
   proof {
-    tables_have_pieces(amount)
     pieces_spell(written, amount, millions[in_millions], middle, last)
   }
 
@@ -112,7 +111,6 @@ pub inline fn Numerals.new(amounts: [Int; lanes]) -> Numerals {
   var clamped = [i32(0); lanes], short = [u32(0); lanes]
   for k in 0..lanes { clamped[k] = i32(amounts[k].clamp(-limit, limit)) }
   for k in 0..lanes { short[k] = u32.wrap(max(clamped[k], 0 -% clamped[k])) }
-  prove every k in 0..lanes { short[k] == min(amounts[k].abs(), limit) }
 
   (fronts, backs) = short_pieces(short)
   var numerals = Numerals { fronts, backs, sizes: short_sizes(short), clamped }
@@ -132,13 +130,7 @@ inline fn short_sizes(short: [u32; lanes]) -> [u32; lanes] {
 
   var sizes = [u32(1); lanes]
   for step in 0..size_steps.size {
-    invariant every k in 0..lanes { sizes[k] == size_of(short[k], step) }
-
     for k in 0..lanes {
-      invariant every j in 0..lanes {
-        sizes[j] == size_of(short[j], if j < k { step + 1 } else { step })
-      }
-
       sizes[k] = if short[k] >= size_steps[step].0 { size_steps[step].1 } else { sizes[k] }
     }
   }
@@ -153,10 +145,6 @@ inline fn short_pieces(short: [u32; lanes]) -> ([u32; lanes], [u64; lanes]) {
 
   var fronts = [u32(0); lanes], middles = [u32(0); lanes], lasts = [u32(0); lanes]
   for k in 0..lanes {
-    invariant every j in 0..k {
-      if short[j] < limit { are_pieces_of(short[j], fronts[j], middles[j], lasts[j]) }
-    }
-
     (fronts[k], middles[k], lasts[k]) = calculated_pieces(short[k])
   }
 

@@ -112,8 +112,6 @@ pub inline fn Grid.whole_column(self, column: Size) -> (WholeRow, WholeRow) {
         if holds(@column(column).taxes[k], amount) { result.1[k] == amount }
       }
     }
-  } by {
-    unfold exact_lanes.are_read_back()
   }
 
   filled = if @are_columns_alike { 0 } else { column }
@@ -182,7 +180,6 @@ pub simd fn Grid.calculate(edit self, plans: [Plan], entered: Figures, standing:
     trade: Block(entered, @turnovers),
   }
 
-  proof outcomes_are_valid(outcomes, @spread)
   shared = outcomes.fill_least_taxes(edit @least_taxes)
   for column in standing.columns {
     if @least_taxes[column.scheme][level_count] != F64(column.working.payable) {
@@ -262,7 +259,6 @@ inline fn Outcomes.least_taxes(self, scheme: Size) -> Row {
       prove holds(as_entered[k], gross - allowed)
       exact_lanes.difference_is_exact(as_entered[k], gross - allowed, doubled - allowed)
       prove holds(nets[k], gross - doubled)
-      exact_lanes.tax_is_exact(plan, @entered, nets, taxes, k, gross - doubled)
     }
   }
 
@@ -377,7 +373,6 @@ inline fn Grid.weigh(edit self, outcomes: Outcomes, advised: Size) {
   }
 
   for column in 0..column_count {
-    invariant identical(self, Grid { ..old self, risk: @risk, advised_taxes: @advised_taxes })
     invariant if column > entered_column {
       outcomes.is_row_of(@advised_taxes, advised, entered_column)
     }

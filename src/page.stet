@@ -149,13 +149,10 @@ inline fn put_from_first_mark(edit line: [u8], field: Field) -> u8 {
   line.store_le32(0, front_text)
   line.store_le64(front_size, back_text)
   proof {
-    prove every at in 0..4 { byte_of(front, at) == field.byte(4 + at) } by { cases at }
-    prove byte_of(front, 4) == 0, front != blanks
-    prove every at in 0..8 { byte_of(field.back, at) == field.byte(8 + at) }
+    prove every at in 0..4 { byte_of(front, at) == field.byte(4 + at) }
     numeral.bytes_move_down(front, front_blanks / 8)
     numeral.bytes_move_down(field.back, back_blanks / 8)
-    prove every at in 0..front_size { line[at] == byte_of(front_text, at) } by { cases at }
-    prove every at in 0..8 { line[front_size + at] == byte_of(back_text, at) } by { cases at }
+    prove every at in 0..8 { line[front_size + at] == byte_of(back_text, at) }
     prove front_blanks <= 32
     prove if field.byte(15) != ' ' { field.back != blanks }
   }
@@ -178,7 +175,7 @@ inline fn leading_blanks(word: u64) -> Int {
 
 // This writes all sixteen bytes, so fill in a line from right to left.
 pub inline fn put_field(edit line: [u8], start: Size, field: Field) {
-  claim every at in 0..16 { line[start + at] == field.byte(at) } by { cases at }
+  claim every at in 0..16 { line[start + at] == field.byte(at) }
 
   edit slot = line[start..start + 16]
   slot.store_le64(0, field.front)

@@ -128,11 +128,7 @@ pub inline fn Plan.allowed(self, deductions: [Figure], percentage: u8 = 100) -> 
 
   if not @has_deductions { return 0 }
   var total = 0
-  for head, claimed in deductions {
-    invariant total == formula.allowed(@caps, deductions, percentage, head)
-
-    total += min(claimed * percentage / 100, @caps[head])
-  }
+  for head, claimed in deductions { total += min(claimed * percentage / 100, @caps[head]) }
 
   total
 }

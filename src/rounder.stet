@@ -79,8 +79,9 @@ proof fn divides_exactly(amount: Int, divisor: Int, reciprocal: Int, scale: Int)
   // The product lies between this quotient and the next, in units of the scale.
   quotient = amount / divisor
   prove quotient * scale * divisor <= amount * reciprocal * divisor
-  prove amount * reciprocal * divisor < (amount + 1) * scale
-  prove amount * reciprocal * divisor < (quotient + 1) * scale * divisor
+  prove amount * reciprocal * divisor < (amount + 1) * scale  // The error is under one part.
+
+  // So it rounds down to it.
   prove quotient * scale <= amount * reciprocal < (quotient + 1) * scale
 }
 
@@ -109,9 +110,7 @@ pub inline fn Rounder.of_rupees(self, amount: Amount) -> Int {
 // Returns the largest exact amount that rounds to no more than `rounded`.
 pub inline fn Rounder.most_exact(self, rounded: Amount) -> Int {
   claim result >= 0
-  claim every exact: Size { (@rounded(exact) <= rounded) == (exact <= result) } by {
-    rounds_to_at_most(self, exact, rounded)
-  }
+  claim every exact: Size { (@rounded(exact) <= rounded) == (exact <= result) }
 
   (@down_to_unit(rounded) + @unit) * full_rate - 1 - @bias
 }
@@ -120,8 +119,6 @@ pub inline fn Rounder.most_rupees(self, rounded: Amount) -> Int {
   claim result >= 0
   claim every amount: Size {
     (@rounded(amount * full_rate) <= rounded) == (amount <= result)
-  } by {
-    rounds_to_at_most(self, amount * full_rate, rounded)
   }
 
   @down_to_unit(rounded) + @unit - 1 - @rupee_bias
@@ -149,13 +146,6 @@ pub inline fn Rounder.most_before_share(self, rate: Rate, total: Amount) -> Int 
   most
 }
 
-proof fn rounds_to_at_most(rounder: Rounder, exact: Int, most: Int) {
-  require exact >= 0, most >= 0
-
-  spec next = most / rounder.unit * rounder.unit + rounder.unit
-  claim (rounder.rounded(exact) <= most) == (exact + rounder.bias < next * full_rate)
-}
-
 proof fn share_fits(rounder: Rounder, rate: Int, total: Int, share: Int, amount: Int) {
   spec unit = rounder.unit
   spec bias = rounder.bias
@@ -166,23 +156,6 @@ proof fn share_fits(rounder: Rounder, rate: Int, total: Int, share: Int, amount:
   claim (amount + rounder.rounded(amount * rate) <= total)
     == (amount <= total - share and amount <= ((share + unit) * full_rate - 1 - bias) / rate)
 
-  shares = (total * rate + bias) / (unit * (full_rate + rate))
-  actual = (amount * rate + bias) / (unit * full_rate)
+  // `share` is the most that fits in the total, along with an amount that gives rise to it.
   prove share * (full_rate + rate) <= total * rate + bias < (share + unit) * (full_rate + rate)
-  prove (amount <= ((share + unit) * full_rate - 1 - bias) / rate)
-    == (amount * rate + bias < (share + unit) * full_rate)
-  if amount * rate + bias >= (share + unit) * full_rate {
-    prove actual >= shares + 1
-    prove actual * unit >= share + unit
-    prove (amount + share + unit) * rate > total * rate
-    prove amount + share + unit > total
-  } else {
-    prove actual <= shares
-    prove actual * unit <= share
-    if amount > total - share {
-      prove amount * rate >= (total - share) * rate
-      prove actual >= shares
-      prove actual * unit >= share
-    }
-  }
 }

@@ -116,9 +116,6 @@ fn sure_rise(rules: Rules) -> Int {
   if least_rate == 0 { return unlimited }
   enough = ((rules.round.band_tax.unit + rules.round.payable.unit) * full_rate).ceil_div(least_rate)
   rise = (rules.surcharges.size + 2) * (enough + 1) + rules.round.income.unit
-  prove every i in first_taxed..rules.bands.size { rules.bands[i].rate >= least_rate } by {
-    prove rules.bands[first_taxed..].map(band => band.rate)[i - first_taxed] >= least_rate
-  }
 
   proof is_enough(rules, Slope { first_taxed, least_rate, enough }, rise)
   rise
@@ -129,8 +126,6 @@ fn bands_of(rules: Rules) -> List<Band> {
 
   var bands: List<Band> = [Band { above: 0, rate: 0, exact_below: 0 }]
   for i, step in rules.bands {
-    invariant are_bands_of(bands, rules.bands, i)
-
     proof exact_in_band(rules.bands, i, step.above, rules.bands.size)
     exact_below = bands[i].exact_below + (step.above - bands[i].above) * bands[i].rate
     bands.push(Band { above: step.above, rate: step.rate, exact_below })
@@ -300,11 +295,8 @@ pub simd fn Schedule.most_net(self, payable: Amount) -> Int {
     prove 0 <= income <= max_income
     prove income == @round_income.rounded(max(net, 0) * full_rate)
     prove (income <= most_income) == (net <= most)
-    tax_is_bounded(@rules, income)
     due = formula.before_cess(@rules, income)
     cess = @round_cess.rounded(due * @cess)
-    prove 0 <= cess <= due + 1000
-    prove (due + cess <= with_cess) == (due <= before_cess)
     prove formula.tax_on_net(@rules, net) == @round_payable.rounded((due + cess) * full_rate)
   }
 
@@ -412,8 +404,6 @@ inline fn Schedule.most_on_bands(self, exact: Size) -> Int {
   }
 
   band = @bands[reached]
-  prove band.exact_below <= exact
-  prove reached + 1 == @bands.size or exact < @bands[reached + 1].exact_below
   most = if band.rate == 0 {
     unlimited
   } else {

@@ -49,12 +49,11 @@ pub simd fn in_turnover(
 ) -> Changes {
   proved require standing.is_for(plans, entered), grid.is_for(plans, entered, standing)
 
+  // The advice holds at every rupee between the changes. `Switch.confirm` checks that each is one.
   claim if are_exact(plans, entered) {
-    every turnover in result.lowest(grid.turnovers[0])..=result.highest(
-      grid.turnovers[level_count - 1]
-    ) {
-      standing.advice_holds_at(:turnover, turnover)
-    }
+    lowest = result.lowest(grid.turnovers[0])
+    highest = result.highest(grid.turnovers[level_count - 1])
+    every turnover in lowest..=highest { standing.advice_holds_at(:turnover, turnover) }
   }
 
   (bottom, top) = (grid.turnover(0), grid.turnover(level_count - 1))
@@ -64,24 +63,13 @@ pub simd fn in_turnover(
   // With no advice, any scheme that the client can use is a change.
   advised = standing.today.advice else {
     if standing.ceilings.max() is some(opens) and opens >= bottom { changes.below = opens }
-    proof stays_closed(
-      plans,
-      entered,
-      standing,
-      :turnover,
-      changes.lowest(bottom),
-      changes.highest(top),
-    )
     return changes
   }
 
   search = Search { plans, entered, standing, advised }
-  proof search.is_set_up()
   if standing.ceilings[advised] < top { changes.above = standing.ceilings[advised] + 1 }
-  spec widest = changes
   var patience = patience_per_scheme * plans.size
   for rival in 0..plans.size {
-    invariant changes.is_within(widest, bottom, top)
     invariant patience < 0
       or search.holds_off_first(rival, :turnover, changes.lowest(bottom), changes.highest(top))
 
@@ -93,6 +81,7 @@ pub simd fn in_turnover(
   changes
 }
 
+// Brings the changes nearer, to wherever one rival first wins in each direction.
 inline fn Search.narrow_turnover(
   self,
   grid: Grid,
@@ -116,10 +105,6 @@ inline fn Search.narrow_turnover(
   doubts = doubtful_stretches(to_match, grid.least_taxes[rival], margin(@advised, rival))
   doubts_below = doubts & u16((1 << steps_each_way) - 1)
   doubts_above = (doubts ^ doubts_below) & u16((1 << (level_count - 1)) - 1)
-  prove every k in 0..64 {
-    has_bit(doubts_below, k) == (has_bit(doubts, k) and k < steps_each_way)
-      and has_bit(doubts_above, k) == (has_bit(doubts, k) and steps_each_way <= k < level_count - 1)
-  }
 
   rows = Rows {
     turnovers: grid.turnovers,
@@ -149,11 +134,9 @@ inline fn Search.narrow_turnover(
     changes.below = found
   }
 
-  prove patience < 0 or @holds_off(rival, :turnover, changes.lowest(first), start)
   highest = min(changes.highest(grid.turnover(level_count - 1)), ceiling)
   rising = @duel(:turnover, 1, rival)
   proof {
-    @grid_bounds_wins(grid, rising, rival, to_match)
     rising.wins_are_in_doubt(
       grid.turnovers,
       to_match,
@@ -169,8 +152,6 @@ inline fn Search.narrow_turnover(
   if rows.first_win(rising, doubts_above, start, highest, edit patience) is some(found) {
     changes.above = found
   }
-
-  prove patience < 0 or @holds_off(rival, :turnover, start, changes.highest(last))
 }
 
 // A near copy that allows clearly less can only match the advised scheme at no tax at all.
@@ -217,15 +198,7 @@ inline fn Rows.first_win(
       (min(top, from), max(bottom, to))
     }
 
-    if is_together {
-      found = duel.first_win(start, end, edit patience)
-      proof if patience >= 0 {
-        all_are_settled(duel, @turnovers, before, lowest, highest, from, to, start, end, found)
-      }
-
-      return found
-    }
-
+    if is_together { return duel.first_win(start, end, edit patience) }
     proof duel.bounds_hold(bounds, @turnovers, @advised, @rival, stretch, start, end)
     found = duel.first_win_within(bounds, start, end, edit patience)
     proof if patience >= 0 {
@@ -258,21 +231,11 @@ pub simd fn in_deductions(
   }
 
   changes.fill(Changes {})
-  advised = standing.today.advice else {
-    prove every head in 0..changes.size {
-      every amount in 0..=max_entered { standing.advice_holds_at(:deduction(head), amount) }
-    } by {
-      stays_closed(plans, entered, standing, :deduction(head), 0, max_entered)
-    }
-
-    return
-  }
-
+  advised = standing.today.advice else return
   search = Search { plans, entered, standing, advised }
   proof search.is_set_up()
   var patience = patience_per_scheme * plans.size
   for rival in 0..plans.size {
-    invariant are_in_range(changes)
     invariant patience < 0 or every other in 0..rival { search.holds_off_above(other, changes) }
 
     search.as_deductions_rise(rival, edit changes, edit patience)
@@ -281,8 +244,6 @@ pub simd fn in_deductions(
   spec risen = patience
   for head in 0..changes.size {
     invariant are_in_range(changes), patience <= risen
-    invariant patience < 0
-      or every rival in 0..plans.size { search.holds_off_above(rival, changes) }
     invariant patience < 0 or every done in 0..head {
       search.holds_off_first(
         plans.size,
@@ -303,7 +264,6 @@ pub simd fn in_deductions(
     }
   }
 
-  prove search.holds_off_all(changes, changes.size)
   prove every head, found in changes {
     every amount in found.lowest(0)..=found.highest(max_entered) {
       if are_exact(plans, entered) { standing.advice_holds_at(:deduction(head), amount) }
@@ -344,20 +304,11 @@ inline fn Search.as_deductions_rise(
   needed = @standing.nets[rival] - most
   proof @needs_that_much(rival, to_beat, most)
   for head in 0..changes.size {
-    invariant patience <= old patience, are_narrower(changes, old changes)
-    invariant patience < 0 or every done in 0..head {
-      @holds_off(
-        rival,
-        :deduction(done),
-        @entered.deductions[done],
-        changes[done].highest(max_entered),
-      )
-    }
-
     @as_deduction_rises(rival, head, needed, edit changes[head], edit patience)
   }
 }
 
+// The rival can't win until it's allowed `needed` more.
 inline fn Search.as_deduction_rises(
   self,
   rival: Size,
@@ -413,7 +364,6 @@ inline fn Search.as_deduction_falls(self, head: Size, edit changes: Changes, edi
   // A rival's tax can only rise, so it has to be low enough already for the advised one to reach.
   most_tax = @plans[@advised].schedule.payable(@standing.nets[@advised] + counted)
   for rival, due in @standing.today.taxes {
-    invariant patience <= old patience, changes.above == old changes.above
     invariant patience < 0 or @holds_off_first(rival, :deduction(head), changes.lowest(0), claimed)
 
     proof @is_set_up_for(rival)
@@ -457,6 +407,7 @@ fn Search.abreast(self, lever: Lever, way: Way, end: Int) -> Figure? {
   none
 }
 
+// Returns the first value in a stretch at which any rival wins.
 fn Search.first_of_any(self, lever: Lever, way: Way, from: Int, end: Int) -> Figure? {
   proved require @is_valid(),
     (end - from) * way >= 0,

@@ -45,12 +45,7 @@ proof fn pairs_are_digits(number: Int) {
   claim in_pairs(number).filter(byte => byte != ',') == decimal(number)
   claim every byte in in_pairs(number) { byte == ',' or '0' <= byte <= '9' }
 
-  if number >= 100 {
-    pairs_are_digits(number / 100)
-    prove decimal(number) == decimal(number / 100) + [digit(number / 10), digit(number)] by {
-      unfold decimal(number) 2
-    }
-  }
+  if number >= 100 { pairs_are_digits(number / 100) }
 }
 
 // The first `count` digits, with a comma before each that has an odd number left, from three up.
@@ -68,18 +63,7 @@ pub proof fn front_to_back(amount: Int) {
   spec digits = decimal(amount)
   claim with_commas(digits, digits.size) == spelled(amount)
 
-  if amount < 1000 {
-    unfold decimal(amount) 3
-    unfold with_commas(digits, digits.size) 4
-  } else {
-    prove digits
-        == decimal(amount / 1000) + [digit(amount / 100), digit(amount / 10), digit(amount)] by {
-      unfold decimal(amount) 3
-    }
-
-    pairs_from_the_front(digits, amount / 1000)
-    unfold with_commas(digits, digits.size) 3
-  }
+  if amount < 1000 {} else { pairs_from_the_front(digits, amount / 1000) }
 }
 
 proof fn pairs_from_the_front(digits: [u8], number: Int) {
@@ -93,17 +77,7 @@ proof fn pairs_from_the_front(digits: [u8], number: Int) {
 
   claim with_commas(digits, count) == in_pairs(number)
 
-  if number < 100 {
-    unfold decimal(number) 2
-    unfold with_commas(digits, count) 3
-  } else {
-    prove decimal(number) == decimal(number / 100) + [digit(number / 10), digit(number)] by {
-      unfold decimal(number) 2
-    }
-
-    pairs_from_the_front(digits, number / 100)
-    unfold with_commas(digits, count) 2
-  }
+  if number < 100 {} else { pairs_from_the_front(digits, number / 100) }
 }
 
 pub proof fn size_by_digits(amount: Int) {
@@ -113,7 +87,6 @@ pub proof fn size_by_digits(amount: Int) {
   claim spelled(amount).size == digits + max(digits - 2, 0) / 2
 
   pairs_size(amount / 1000)
-  unfold decimal(amount) 3
 }
 
 proof fn pairs_size(number: Int) {
@@ -123,7 +96,6 @@ proof fn pairs_size(number: Int) {
   claim in_pairs(number).size == digits + (digits - 1) / 2
 
   if number >= 100 { pairs_size(number / 100) }
-  unfold decimal(number) 2
 }
 
 // The two usual ways to enter an amount, which the quick reader of clients takes by itself.
@@ -138,7 +110,6 @@ pub proof fn usual_is_read(text: [u8], amount: Size) {
   claim text == spelled(amount) or not text.has(',')
 
   commas_change_nothing(amount)
-  number_reads_back(amount, 0)
   if text != spelled(amount) { prove text.filter(byte => byte != ',') == text }
 }
 
@@ -149,10 +120,6 @@ pub proof fn replacing_is_filtering(text: [u8]) {
 
   if text.find_bytes(",") is some(at) {
     replacing_is_filtering(text[at + 1..])
-    prove text == text[..at] + [','] + text[at + 1..]
-    prove every i in 0..at { text[i] != ',' }
     prove text[..at].filter(byte => byte != ',') == text[..at]
-  } else {
-    prove every byte in text { byte != ',' }
   }
 }

@@ -126,7 +126,7 @@ pub simd fn Standing.assess(edit self, all: [Scheme], plans: [Plan], client: Cli
 
   @columns.clear()
   for i, plan in plans {
-    invariant are_columns_for(@columns, plans, entered, @ceilings, i)
+    invariant are_columns_for(@columns, plans, entered, @ceilings, i)  // Those so far are right.
     invariant every j in 0..i {
       if entered.turnover <= @ceilings[j] {
         @nets[j] == formula.net_income(plans[j].rules(), entered)
@@ -190,6 +190,7 @@ pub simd fn Standing.compare_moved(
     })
   }
 
+  // Each tax is that on the moved net income, which is the net income of the moved figures.
   spec moved = entered.moved(lever, value)
   prove every i in 0..plans.size {
     if moved.turnover <= @ceilings[i] { into.taxes[i] == formula.tax_on(plans[i].rules(), moved) }

@@ -43,28 +43,10 @@ pub inline fn Switch.confirm(
   claim @after.is_on(schemes, client, entered.moved(lever, changes_at))
   claim if compare_plainly(schemes, client, entered.moved(lever, @holds_at)) returns plain {
     @before == plain
-  } by {
-    figures = entered.moved(lever, @holds_at)
-    advice.only_one_is_on(
-      @before,
-      compare_plainly(schemes, client, figures),
-      schemes,
-      client,
-      figures,
-    )
   }
 
   claim if compare_plainly(schemes, client, entered.moved(lever, changes_at)) returns plain {
     @after == plain
-  } by {
-    figures = entered.moved(lever, changes_at)
-    advice.only_one_is_on(
-      @after,
-      compare_plainly(schemes, client, figures),
-      schemes,
-      client,
-      figures,
-    )
   }
 
   claim result

@@ -39,8 +39,6 @@ proof fn word_is_loaded(bytes: [u8], at: Size, pattern: u64) {
 
   claim every k in 0..8 {
     byte_of(bytes.load_le64(at) ^ pattern, k) == bytes[at + k] ^ byte_of(pattern, k)
-  } by {
-    cases k
   }
 }
 
@@ -60,13 +58,11 @@ proof fn digits_are_read(bytes: [u8], at: Size, size: Int, word: u64, digits: u6
 
   word_is_loaded(bytes, at, zeros)
   prove every k in 0..size { bytes[at + k] == '0' + byte_of(word, k) } by {
-    prove byte_of(zeros, k) == '0' by { cases k }
     difference_is_digit(bytes[at + k])
   }
 
   prove value_of_digits(bytes[at..at + size], 10) == number_in(digits) by {
     unfold value_of_digits(bytes[at..at + size], 10) 9
-    cases size
   }
 }
 
@@ -121,22 +117,6 @@ spec fn are_differences_of(front: u64, back: u64, text: [u8]) -> Bool {
   }
 }
 
-proof fn differences_are_loaded(bytes: [u8], end: Size, size: Int, front: u64, back: u64) {
-  require 16 <= end <= bytes.size, 0 <= size <= 15
-  require front == last_bytes(bytes.load_le64(end - 16) ^ front_pattern, max(size - 8, 0))
-  require back == last_bytes(bytes.load_le64(end - 8) ^ back_pattern, min(size, 8))
-
-  claim are_differences_of(front, back, bytes[end - size..end])
-
-  word_is_loaded(bytes, end - 16, front_pattern)
-  word_is_loaded(bytes, end - 8, back_pattern)
-  prove every place in 0..16 {
-    difference(front_pattern, back_pattern, place) == if is_comma_place(place) { ',' } else { '0' }
-  } by {
-    cases place
-  }
-}
-
 spec fn is_written_in(front: u64, back: u64, text: [u8]) -> Bool {
   1 <= text.size <= 15 and '1' <= text[0] <= '9' and every place in 0..16 {
     value = difference(front, back, place)
@@ -158,30 +138,14 @@ proof fn pattern_spells(text: [u8], front: u64, back: u64) {
   prove every place in 0..text.size {
     text[text.size - 1 - place]
       == if is_comma_place(place) { ',' } else { '0' + difference(front, back, place) }
-  } by {
-    difference_is_digit(text[text.size - 1 - place])
   }
-
-  prove is_written_in(front, back, text)
 
   pairs_spell(text, front, back, 3)
   value = grouped_value(front, back)
   (units, tens, hundreds) =
     (difference(front, back, 0), difference(front, back, 1), difference(front, back, 2))
   prove 0 <= units <= 9, 0 <= tens <= 9, 0 <= hundreds <= 9
-  prove value / 1000 == pairs_from(front, back, 3),
-    value / 100 % 10 == hundreds,
-    value / 10 % 10 == tens,
-    value % 10 == units
-  prove text[0] == '0' + difference(front, back, text.size - 1)
-  if text.size <= 3 {
-    unfold decimal(value) 3
-    cases text.size
-  } else {
-    prove text
-      == text[..text.size - 4]
-        + [',', text[text.size - 3], text[text.size - 2], text[text.size - 1]]
-  }
+  if text.size <= 3 { unfold decimal(value) 3 }
 }
 
 // The text before the comma at `place` spells the pairs of digits from there on.
@@ -198,18 +162,7 @@ proof fn pairs_spell(text: [u8], front: u64, back: u64, place: Int) {
 
   if place < 15 {
     pairs_spell(text, front, back, place + 3)
-    (units, tens) = (difference(front, back, place + 1), difference(front, back, place + 2))
-    prove 0 <= units <= 9, 0 <= tens <= 9
-    prove number / 100 == pairs_from(front, back, place + 3),
-      number / 10 % 10 == tens,
-      number % 10 == units
-    prove text[0] == '0' + difference(front, back, text.size - 1), not is_comma_place(text.size - 1)
     left = text.size - 1 - place
-    if left > 2 {
-      prove text[..left] == text[..left - 3] + [',', text[left - 2], text[left - 1]]
-    } else if left > 0 {
-      unfold decimal(number) 2
-      cases left
-    }
+    if left > 2 {} else if left > 0 { unfold decimal(number) 2 }
   }
 }

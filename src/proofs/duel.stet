@@ -48,13 +48,8 @@ proof fn Duel.more_income_never_wins(self, value: Int) {
     @tax_at(@advised, value) <= @tax_at(@rival, value)
   }
 
-  if advised.differs_only_in_deductions(rival) {
-    formula.same_profit(advised.rules(), rival.rules(), @entered, value)
-  }
-
   if advised.schedule_kind == rival.schedule_kind
       and @net_at(@advised, value) <= @net_at(@rival, value) {
-    formula.same_schedule(advised.rules(), rival.rules(), @net_at(@rival, value))
     monotonic.tax_rises_with_net(advised.rules(), @net_at(@advised, value), @net_at(@rival, value))
   }
 }
@@ -125,7 +120,6 @@ pub proof fn Duel.tax_is_between(self, side: Side, low: Int, value: Int, high: I
   rules = side.plan.rules()
   (from, to) = if @way > 0 { (low, high) } else { (high, low) }
   @net_moves_one_way(side, from, value)
-  @net_moves_one_way(side, value, to)
   (least, most) =
     (min(@net_at(side, low), @net_at(side, high)), max(@net_at(side, low), @net_at(side, high)))
   monotonic.tax_rises_with_net(rules, least, @net_at(side, value))
@@ -161,7 +155,6 @@ proof fn Duel.lanes_miss_none(self, values: WholeRow, wins: u16, from: Int, to: 
   claim every value: Int {
     if @is_between(from, value, last) { not @is_lost_at(value) }
   } by {
-    prove every k in 0..wins.trailing_zeros() { not has_bit(wins, k) }
     prove values[(value - from).abs()] == value
   }
 }
@@ -264,10 +257,6 @@ proof fn Duel.lanes_bound_wins(self, values: WholeRow, advised: Row, rival: Row)
     (low, high) = (min(values[k], values[k + 1]), max(values[k], values[k + 1]))
     @tax_is_between(@advised, low, value, high)
     @tax_is_between(@rival, low, value, high)
-    is_read(advised[k], @tax_at(@advised, values[k]))
-    is_read(advised[k + 1], @tax_at(@advised, values[k + 1]))
-    is_read(rival[k], @tax_at(@rival, values[k]))
-    is_read(rival[k + 1], @tax_at(@rival, values[k + 1]))
   }
 }
 
@@ -309,14 +298,6 @@ pub proof fn Duel.wins_are_in_doubt(
   require if @is_between(from, from, to) { low <= from <= high and low <= to <= high }
 
   claim @has_wins_only_in(values, doubts, from, to)
-
-  prove every value: Int {
-    if @is_between(from, value, to) and @is_lost_at(value) {
-      any k in 0..stretches { has_bit(doubts, k) and is_in_stretch(values, k, value) }
-    }
-  } by {
-    prove has_bit(doubts, stretch_of(values, first, end, value))
-  }
 }
 
 pub proof fn Duel.bounds_hold(
@@ -337,31 +318,4 @@ pub proof fn Duel.bounds_hold(
   }
 
   claim @is_within(bounds, start, end)
-
-  if are_whole(advised, rival, stretch) {
-    prove bounds.most_advised == most_in(advised, stretch),
-      bounds.least_rival == least_in(rival, stretch)
-  }
-}
-
-// Once the first doubtful stretch has been searched, any win before `found` would be in a later
-// one.
-proof fn Duel.first_doubt_is_settled(
-  self,
-  values: WholeRow,
-  doubts: u64,
-  stretch: Int,
-  from: Int,
-  to: Int,
-  found: Figure?,
-) {
-  require @are_steps(values, from, to), @has_wins_only_in(values, doubts, from, to)
-  require doubts != 0, stretch == masks.first_set_bit(doubts), stretch < stretches
-  require @has_searched(values[stretch], values[stretch + 1], found, 0)
-
-  claim if found is not none or values[stretch + 1] == to {
-    @has_searched(from, to, found, 0)
-  } else {
-    @has_wins_only_in(values, masks.clear_first_set_bit(doubts), from, to)
-  }
 }

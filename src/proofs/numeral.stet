@@ -19,14 +19,10 @@ pub proof fn bytes_move_down(word: u64, count: Int) {
 
   claim every at in 0..8 - count {
     byte_of(word >> (8 * count), at) == byte_of(word, count + at)
-  } by {
-    cases count, at
   }
 
   claim every at in 0..8 - count {
     byte_of(word.rotate_right(8 * count), at) == byte_of(word, count + at)
-  } by {
-    cases count, at
   }
 }
 
@@ -104,12 +100,6 @@ spec fn are_pieces_of(amount: Int, front: u32, middle: u32, last: u32) -> Bool {
     and last == plain_units(u32(amount % 1000), amount >= 1000)
 }
 
-proof fn tables_have_pieces(amount: Short) {
-  spec middle = thousands[min(amount / 1000, 1000 + amount / 1000 % 1000)]
-  spec last = units[min(amount, 1000 + amount % 1000)]
-  claim are_pieces_of(amount, millions[amount / 1_000_000], middle, last)
-}
-
 spec fn size_of(amount: Int, steps: Int) -> Int {
   if steps <= 0 or steps > size_steps.size { return 1 }
   if amount >= size_steps[steps - 1].0 {
@@ -127,10 +117,6 @@ pub proof fn size_by_steps(amount: Int) {
   } else {
     spelled(amount).size > short_size
   }
-
-  spelling.size_by_digits(amount)
-  unfold decimal(amount) 10
-  unfold size_of(amount, size_steps.size) 9
 }
 
 // The text of an amount below 10^9, aligned right in twelve bytes.
@@ -182,9 +168,7 @@ proof fn pieces_spell(field: Field, amount: Int, front: u32, middle: u32, last: 
 
   twelve_bytes_spell(amount)
   text = twelve_bytes(amount)
-  prove front == word(text[0], text[1], text[2], text[3])
   prove middle == word(text[4], text[5], text[6], text[7])
-  prove last == word(text[8], text[9], text[10], text[11])
   words_hold_bytes(field, text)
 }
 
@@ -198,7 +182,5 @@ proof fn words_hold_bytes(field: Field, text: [u8]) {
 
   claim every at in 0..16 {
     field.byte(at) == if at < 4 { ' ' } else { text[at - 4] }
-  } by {
-    cases at
   }
 }

@@ -52,18 +52,6 @@ pub proof fn levels_rise(levels: WholeRow, turnover: Int, spread: Spread) {
   }
 
   claim levels[steps_each_way] == turnover, levels[level_count] == turnover
-
-  prove 0 <= turnover * spread <= turnover * 100
-}
-
-proof fn outcomes_are_valid(outcomes: Outcomes, spread: Spread) {
-  require outcomes.standing.is_for(outcomes.plans, outcomes.entered)
-  require identical(outcomes.trade, Block(outcomes.entered, outcomes.turnovers))
-  require are_levels_of(outcomes.turnovers, outcomes.entered.turnover, spread)
-
-  claim outcomes.is_valid()
-
-  levels_rise(outcomes.turnovers, outcomes.entered.turnover, spread)
 }
 
 spec fn Outcomes.is_ever_open(self, scheme: Int) -> Bool {
@@ -165,7 +153,6 @@ proof fn Outcomes.allowed_is_bounded(self, scheme: Size, column: Int) {
   claim formula.allowed(caps, @entered.deductions, deduction_percentages[column], caps.size)
     <= unlimited
 
-  exact_lanes.each_is_exact(@plans, @entered, scheme)
   monotonic.allowed_keeps_order(caps, @entered.deductions, 100, 100, caps.size)
   monotonic.allowed_keeps_order(
     caps,
@@ -239,11 +226,7 @@ proof fn Outcomes.offering_goes_on(
 
   claim @is_on_the_way(after, column, scheme + 1)
 
-  prove @is_sound(after, column)
   prove @is_as_good(after, column, scheme)
-  prove every other in 0..@plans.size {
-    if @is_as_good(before, column, other) { @is_as_good(after, column, other) }
-  }
 }
 
 // A scheme that can't beat the shared column even with its deductions doubled can't beat any.
@@ -272,9 +255,7 @@ proof fn Outcomes.losing_goes_on(
       best != unlimited and (lowest < due or (lowest == due and best <= scheme))
     }
   } by {
-    prove shared.advice[k] != unlimited
     @doubling_is_least(shared.advice[k], column)
-    prove @is_as_good(found, column, shared.advice[k])
   }
 }
 

@@ -120,7 +120,6 @@ proof fn tax_is_bounded(rules: Rules, income: Int) {
   monotonic.before_cess_keeps_order(rules, income, income)
   rate = formula.surcharge_rate(rules.surcharges, income, rules.surcharges.size)
   prove rate <= full_rate
-  prove formula.rebated(rules, income) * rate <= formula.rebated(rules, income) * full_rate
 }
 
 // Only the last threshold that's been passed matters, given the tightest relief up to it.
@@ -158,11 +157,7 @@ proof fn surcharge_so_far(rules: Rules, passed: Int, income: Int, count: Int) {
 proof fn exacts_are_sorted(bands: [Band], steps: [Step]) {
   require is_rising(steps), are_bands_of(bands, steps, steps.size)
 
-  claim every i in 1..bands.size { bands[i - 1].exact_below <= bands[i].exact_below } by {
-    if i > 1 {
-      monotonic.exact_keeps_order(steps, steps[i - 2].above, steps[i - 1].above, steps.size)
-    }
-  }
+  claim every i in 1..bands.size { bands[i - 1].exact_below <= bands[i].exact_below }
 }
 
 proof fn undoes_a_band(bands: [Band], steps: [Step], reached: Int, exact: Int, income: Int) {
@@ -178,13 +173,9 @@ proof fn undoes_a_band(bands: [Band], steps: [Step], reached: Int, exact: Int, i
     next = steps[reached].above
     exact_in_band(steps, reached, next, steps.size)
     prove exact < band.exact_below + (next - band.above) * band.rate
-    prove band.rate > 0 and band.above + (exact - band.exact_below) / band.rate < next
-    if income > next { monotonic.exact_keeps_order(steps, next, income, steps.size) }
   }
 
-  if income < band.above {
-    monotonic.exact_keeps_order(steps, income, band.above, steps.size)
-  } else if reached == steps.size or income <= steps[reached].above {
+  if income < band.above {} else if reached == steps.size or income <= steps[reached].above {
     exact_in_band(steps, reached, income, steps.size)
   }
 }

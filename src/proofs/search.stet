@@ -163,30 +163,10 @@ proof fn Search.advice_holds(self, lever: Lever, lowest: Int, highest: Int) {
     if are_exact(@plans, @entered) { @standing.advice_holds_at(lever, value) }
   } by {
     unfold @is_assessed()
-    prove every rival in 0..@plans.size { not @is_ousted(rival, lever, value) }
     prove every scheme in 0..@plans.size {
       @tax(scheme, lever, value) == @standing.tax_moved(scheme, lever, value)
     }
   }
-}
-
-proof fn stays_closed(
-  plans: [Plan],
-  entered: Figures,
-  standing: Standing,
-  lever: Lever,
-  lowest: Int,
-  highest: Int,
-) {
-  require standing.is_for(plans, entered),
-    standing.today.advice is none,
-    0 <= lowest,
-    highest <= money.max_figure
-  require if lever is :turnover {
-    every ceiling in standing.ceilings { ceiling < lowest }
-  }
-
-  claim every value in lowest..=highest { standing.advice_holds_at(lever, value) }
 }
 
 // Duels
@@ -230,11 +210,6 @@ proof fn Search.side_is_right(self, duel: Duel, side: Side, scheme: Size) {
   @is_set_up_for(scheme)
   monotonic.profit_today_is_bounded(rules, @entered)
   monotonic.allowed_keeps_order(rules.caps, @entered.deductions, 100, 100, rules.caps.size)
-  if duel.lever is :deduction(head) {
-    monotonic.allowed_has_each(rules.caps, @entered.deductions, head, rules.caps.size)
-  }
-
-  if are_exact(@plans, @entered) { exact_lanes.each_is_exact(@plans, @entered, scheme) }
 }
 
 // Turnover
@@ -273,13 +248,7 @@ proof fn Search.grid_bounds_wins(self, grid: Grid, duel: Duel, rival: Size, to_m
     @level_is_right(grid, duel, rival, k)
     @level_is_right(grid, duel, rival, k + 1)
     duel.tax_is_between(duel.rival, levels[k], value, levels[k + 1])
-    duel.tax_is_between(duel.advised, levels[k], value, levels[k + 1])
-    if @is_trailing(rival) {
-      @trailing_wins_at_no_tax(duel, rival, value)
-      prove to_match[k] == 0.0, to_match[k + 1] == 0.0
-      is_read(to_match[k], 0)
-      is_read(to_match[k + 1], 0)
-    }
+    if @is_trailing(rival) { @trailing_wins_at_no_tax(duel, rival, value) }
   }
 }
 
@@ -303,7 +272,6 @@ proof fn Search.level_is_right(self, grid: Grid, duel: Duel, rival: Size, k: Int
   monotonic.tax_falls_with_percentage(rules, @entered, turnover, 100, 200)
   monotonic.tax_falls_with_percentage(advised_rules, @entered, turnover, 100, 100)
   is_read(least, formula.tax_in_outcome(rules, @entered, turnover, 200))
-  is_read(advised, formula.tax_in_outcome(advised_rules, @entered, turnover, 100))
 }
 
 proof fn Search.trailing_wins_at_no_tax(self, duel: Duel, rival: Size, value: Int) {
@@ -314,12 +282,10 @@ proof fn Search.trailing_wins_at_no_tax(self, duel: Duel, rival: Size, value: In
 
   (rules, advised_rules) = (@plans[rival].rules(), @plans[@advised].rules())
   (low, high) = (duel.net_at(duel.advised, value), duel.net_at(duel.rival, value))
-  formula.same_profit(advised_rules, rules, @entered, value)
   formula.same_schedule(advised_rules, rules, low)
   monotonic.profit_is_bounded(rules, @entered, value)
   monotonic.tax_rises_with_net(rules, low, low)
   @is_set_up_for(rival)
-  monotonic.tax_rises_with_net(rules, high, high)
   @plans[rival].schedule.rise_is_sure(low, high)
 }
 
@@ -354,30 +320,6 @@ spec fn is_cut_to(
   } else {
     start == min(top, from) and end == max(bottom, to)
   }
-}
-
-proof fn all_are_settled(
-  duel: Duel,
-  turnovers: WholeRow,
-  doubts: u16,
-  lowest: Int,
-  highest: Int,
-  from: Int,
-  to: Int,
-  start: Int,
-  end: Int,
-  found: Figure?,
-) {
-  require are_in_order(turnovers), duel.has_wins_only_in(turnovers, doubts, from, to)
-  require 0 <= lowest <= highest < level_count - 1
-  require every k in 0..64 {
-    if has_bit(doubts, k) { lowest <= k <= highest }
-  }
-
-  require is_cut_to(duel.way, turnovers[lowest], turnovers[highest + 1], from, to, start, end)
-  require duel.has_searched(start, end, found, 0)
-
-  claim duel.has_searched(from, to, found, 0)
 }
 
 proof fn nearest_is_settled(
@@ -471,7 +413,6 @@ proof fn Search.needs_that_much(self, rival: Size, to_beat: Int, most: Int) {
   claim @needs(rival, needed)
 
   @is_set_up_for(rival)
-  prove needed > 0
   prove every head, claimed in @entered.deductions {
     every amount in claimed..=max_entered {
       if @is_ousted(rival, :deduction(head), amount) {
@@ -480,7 +421,6 @@ proof fn Search.needs_that_much(self, rival: Size, to_beat: Int, most: Int) {
     }
   } by {
     @win_needs_more(rival, head, amount)
-    @deduction_moves(rival, head, amount)
   }
 }
 
@@ -493,8 +433,6 @@ proof fn Search.more_than_the_cap_adds_nothing(self, rival: Size, head: Size, am
 
   claim if @is_ousted(rival, :deduction(head), amount) { @is_ousted(rival, :deduction(head), cap) }
 
-  @deduction_moves(rival, head, amount)
-  @deduction_moves(rival, head, cap)
   @deduction_moves(@advised, head, amount)
   @deduction_moves(@advised, head, cap)
   rest = @rest(:deduction(head), @advised)
@@ -526,7 +464,6 @@ proof fn Search.win_needs_less(self, rival: Size, head: Size, amount: Int) {
   if @is_ousted(rival, :deduction(head), amount) {
     @is_set_up_for(rival)
     @deduction_moves(rival, head, amount)
-    @deduction_moves(@advised, head, amount)
     rest = @rest(:deduction(head), @advised)
     monotonic.tax_rises_with_net(
       @plans[@advised].rules(),

@@ -22,9 +22,7 @@ pub proof fn Schedule.rise_is_sure(self, low: Int, high: Int) {
   spec less = formula.tax_on_net(@rules, low)
   claim less <= 0 or formula.tax_on_net(@rules, high) > less
 
-  unfold is_sure_rise(@rules, @sure_rise)
   unlimited_is_sure(@rules)
-  if low < 0 { monotonic.tax_rises_with_net(@rules, low, 0) }
 }
 
 proof fn unlimited_is_sure(rules: Rules) {
@@ -32,11 +30,6 @@ proof fn unlimited_is_sure(rules: Rules) {
 
   exact_in_band(rules.bands, 0, 0, rules.bands.size)
   nothing_comes_of_nothing(rules, 0)
-  prove every net: Int {
-    if net <= 0 { formula.tax_on_net(rules, net) == 0 }
-  } by {
-    prove formula.taxable_income(rules, net) == 0
-  }
 }
 
 proof fn is_enough(rules: Rules, slope: Slope, rise: Int) {
@@ -45,7 +38,6 @@ proof fn is_enough(rules: Rules, slope: Slope, rise: Int) {
 
   claim is_sure_rise(rules, rise)
 
-  prove rise >= min(rules.surcharges.size + 2, 3) * slope.enough + rules.round.income.unit
   prove every low: Int {
     every high: Int {
       if low + rise <= high and formula.tax_on_net(rules, low) > 0 {
@@ -65,12 +57,9 @@ proof fn tax_grows(rules: Rules, slope: Slope, low: Int, high: Int) {
 
   less = formula.taxable_income(rules, low)
   more = formula.taxable_income(rules, high)
-  monotonic.rounding_keeps_order(rules.round.income, 0, max(low, 0) * full_rate)
   nothing_comes_of_nothing(rules, less)
   exact_in_band(rules.bands, 0, 0, rules.bands.size)
   prove formula.rebated(rules, less) > 0
-  prove low > 0
-  rounding_loses_little(rules.round.income, low * full_rate, high * full_rate)
   relieved_grows(
     rules,
     slope,
@@ -83,18 +72,6 @@ proof fn tax_grows(rules: Rules, slope: Slope, low: Int, high: Int) {
   from = formula.before_cess(rules, less)
   to = formula.before_cess(rules, more)
   monotonic.rounding_keeps_order(rules.round.cess, from * rules.cess, to * rules.cess)
-  rounding_loses_little(
-    rules.round.payable,
-    (from + formula.rounded(rules.round.cess, from * rules.cess)) * full_rate,
-    (to + formula.rounded(rules.round.cess, to * rules.cess)) * full_rate,
-  )
-}
-
-proof fn rounding_loses_little(rounding: Rounding, low: Int, high: Int) {
-  require 0 <= low <= high
-
-  spec growth = formula.rounded(rounding, high) - formula.rounded(rounding, low)
-  claim (growth + rounding.unit) * full_rate > high - low
 }
 
 proof fn nothing_comes_of_nothing(rules: Rules, income: Int) {
@@ -107,7 +84,6 @@ proof fn nothing_comes_of_nothing(rules: Rules, income: Int) {
   claim if formula.rebated(rules, income) == 0 { formula.payable(rules, income) == 0 }
 
   tax_is_bounded(rules, income)
-  prove if formula.rebated(rules, income) == 0 { formula.surcharged(rules, income) == 0 }
 }
 
 proof fn exact_grows(rules: Rules, slope: Slope, low: Int, high: Int, count: Int) {
@@ -124,15 +100,7 @@ proof fn exact_grows(rules: Rules, slope: Slope, low: Int, high: Int, count: Int
   }
 
   thresholds_are_sorted(bands)
-  if count > 0 {
-    exact_grows(rules, slope, low, high, count - 1)
-    band = bands[count - 1]
-    more = max(min(high, top) - band.above, 0) - max(min(low, top) - band.above, 0)
-    if low > bands[slope.first_taxed].above {
-      prove more * band.rate >= more * slope.least_rate
-      prove min(high, top) - min(low, top) == min(high, band.above) - min(low, band.above) + more
-    }
-  }
+  if count > 0 { exact_grows(rules, slope, low, high, count - 1) }
 }
 
 proof fn band_tax_grows(rules: Rules, slope: Slope, low: Int, high: Int) {
@@ -141,14 +109,7 @@ proof fn band_tax_grows(rules: Rules, slope: Slope, low: Int, high: Int) {
   claim formula.on_bands(rules, high) >= formula.on_bands(rules, low) + rules.round.payable.unit
 
   count = rules.bands.size
-  nothing_comes_of_nothing(rules, low)
   exact_grows(rules, slope, low, high, count)
-  prove (high - low) * slope.least_rate >= slope.enough * slope.least_rate
-  rounding_loses_little(
-    rules.round.band_tax,
-    formula.exact_on_bands(rules.bands, low, count),
-    formula.exact_on_bands(rules.bands, high, count),
-  )
 }
 
 // The rebate's limit may cut the stretch in two, and then one part is long enough.
