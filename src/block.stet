@@ -16,8 +16,7 @@ pub inline fn Block.new(entered: Figures, whole_turnovers: WholeRow) -> Block {
   claim never panics
   claim terminates
 
-  var turnovers = [0.0; lanes]
-  for k in 0..lanes { turnovers[k] = F64(whole_turnovers[k]) }
+  turnovers = float_row(whole_turnovers)
   cash = F64(entered.cash_receipts)
   goods = F64(entered.cost_of_goods)
   var block = Block { turnover: turnovers, cash_receipts: [cash; lanes], costs: [goods; lanes] }
@@ -71,6 +70,16 @@ pub inline fn whole_row(amounts: Row) -> WholeRow {
   var row = [0; lanes]
   for k in 0..lanes {
     row[k] = Int((amounts[k] + two_to_52).bits() & ((1 << 52) - 1))
+  }
+
+  row
+}
+
+// This is the other way. AVX2 has no instruction that converts 64-bit integers.
+inline fn float_row(amounts: WholeRow) -> Row {
+  var row = [0.0; lanes]
+  for k in 0..lanes {
+    row[k] = F64.from_bits(u64.wrap(amounts[k]) | two_to_52.bits()) - two_to_52
   }
 
   row
