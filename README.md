@@ -67,31 +67,57 @@ scheme has the setting in brackets.
 Relief holds the tax at its step down to what it would be at the threshold, plus the income above it.
 
 ## How sure the answers are
-The tax is calculated in three ways. The *plain* version, in src/tax.stet, defines every amount. A
-report uses two faster ones: *whole-number* code for the worked comparison and the switching points,
-and *vector* code for the table of outcomes and the search.
+src/formula.stet states the tax as a formula, and the *plain* version in src/tax.stet calculates it
+directly. A report uses two faster ones: *whole-number* code for the worked comparison and the
+switching points, and *vector* code for the table of outcomes and the search.
 
-**Proved,** for the schemes and figures as they were read:
-- The scheme that's chosen on today's figures is one that the client is eligible for, and one is
-  chosen whenever there is any. Of the amounts that were calculated, no eligible scheme's is lower.
-  The same goes for the comparison on each side of a switching point.
-- The plain calculation's taxable income and tax payable follow the formula in src/formula.stet.
-- The whole-number code's way of rounding an amount gives what that formula's does.
-- By that formula, tax is never negative, never falls as income rises, never rises with a deduction,
-  and moves only one way with turnover. The search relies on this to skip ahead.
+The proofs are about the schemes and figures as they were read. They don't rule out a run that stops
+with an error. `stet prove --list-claims` lists them.
+
+**Proved:**
+- Every line of a working follows the formula, both in a report and in the plain version: profit,
+  deductions, taxable income, tax on the bands, rebate, surcharge, each relief, cess and tax payable.
+  The lines add up, and no rebate or relief adds to the tax.
+- Today's advice is a scheme that the client is eligible for, and there's advice whenever there's any
+  such scheme. By the formula, none of those costs less, and none that's listed earlier costs the same.
+- On each side of a switching point, the taxes and the advice are those of the plain comparison on the
+  moved figures.
+- No cell of the table of outcomes advises a scheme that the client isn't eligible for in that outcome.
+- By the formula, tax is never negative, never falls as income rises, never rises with a deduction,
+  and moves only one way with turnover.
+- The search's shortcuts are right: the most income on which a given tax is due (`most_net`), the rise
+  in income that always adds to a tax (`sure_rise`), and that a later scheme can't win while the same
+  schedule taxes it on at least as much (`is_outclassed`).
+- An amount is turned into its own digits, with Indian commas, whether alone or in a row of sixteen.
+- An amount that's accepted in either file is what its digits say. The quick reader of clients takes
+  an amount only from a cell that the plain reader's `parse_amount` reads as the same.
+
+**Proved if the vector code's arithmetic is exact,** which is only tested:
+- Each cell of the table has the first of the cheapest schemes that the client can use there, and the
+  formula's tax. It says "no scheme" only if there's none.
+- The advice holds at every rupee of each range in the note. That covers the whole search, including
+  its change of method when it runs out of patience.
+
+The vector code keeps whole numbers in floats, and the prover can't show that their products are
+exact. src/exact_lanes.stet says just what's taken on trust: that a lane's profit and tax are the
+formula's, that they're read back unchanged, and that there are at most 50,000 kinds of deduction.
 
 **Checked on every run,** which stops if a check fails:
-- Each amount payable in a worked comparison comes from both the vector and the whole-number code.
-- Each switching point is calculated in whole numbers on both sides, a rupee apart. The advice has to
-  be today's on one side, and different on the other.
+- Each amount payable in a worked comparison also comes from the vector code. The whole-number amount
+  that it has to match is the proved one.
+- Each switching point that the search finds is calculated on both sides, a rupee apart. The advice
+  has to be today's on one side, and different on the other.
 
 **Only tested:**
-- That the whole-number and vector code match the plain version. They share the tables that are
-  prepared for a scheme, so the check above can't find a slip in those. The tests compare each with
-  the plain version, and whole reports with a slow one that's built on it.
-- The choice of scheme in the table of outcomes, and that the client is eligible for it there.
-- That the search misses no nearer switching point. It's compared with trying every rupee.
-- Reading the two files, and the report's wording.
+- The vector code's arithmetic, against the plain version, up to the largest figures and rates.
+- That a point which the search finds always passes its check.
+- The line under the table, on what it risks to keep today's advice. The saving over the next best
+  scheme, the terms under the working, and the reason why a scheme can't be used.
+- The wording, and putting each amount and its sign in the right place. Whole reports are compared
+  with a slow version that's built on the plain calculation.
+- The rest of reading the two files: the settings, the tags, cutting rows into cells, refusing a
+  misplaced comma, and that both readers of clients agree on whole rows.
+- That each client is printed once and in order, and that nothing is printed if there's a mistake.
 
 ## Speed
 The vector code takes 16 outcomes or points of a search at a time. These are for full reports on four
@@ -107,5 +133,5 @@ or a line break inside a cell. Then it's held whole. The cores take turns to pri
 that's short of them, set `STET_CORES` to the number that are free.
 
 The search is slowest when the best two schemes cost the same over a long range, and differ in more
-than their deductions. It then has to try nearly every rupee. That's about 0.03 s for each crore
-searched, and a minute for the largest turnover with `--spread 100`.
+than their deductions. It then has to try nearly every rupee. That's 0.03 to 0.06 s for each crore
+searched, and a minute or two for the largest turnover with `--spread 100`.
