@@ -92,6 +92,14 @@ test "a mistaken file is refused" {
   expect refusal(text) is some(bad) and bad.line == line and bad.message.contains(reason)
 }
 
+test "a setting after a lone carriage return isn't lost in a comment or a name" {
+  hidden =
+    each("# Only for residents\rrequires: resident", "scheme: B\rrequires: resident\nlike: A")
+  expect refusal(opening + hidden) is some(bad)
+    and bad.line == 6
+    and bad.message.contains("line break")
+}
+
 fn refusal(text: Str) -> BadLine? {
   _ = parse(text) catch bad { return bad }
   none
