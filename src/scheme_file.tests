@@ -100,6 +100,33 @@ test "a setting after a lone carriage return isn't lost in a comment or a name" 
     and bad.message.contains("line break")
 }
 
+// An editor may start a new line at any of these.
+const line_endings: List<Text> = [
+  "\n",
+  "\r\n",
+  "\r",
+  "\u{b}",
+  "\u{c}",
+  "\u{85}",
+  "\u{2028}",
+  "\u{2029}",
+]
+
+test "however a line ends, the file is read as it looks or is refused at that line" {
+  lines = example.utf8_lossy().replace("  cess", "  # Health and education\n  cess").lines()
+  meant = parse(lines.join("\n"))
+  for count in 1..lines.size {
+    for ending in line_endings {
+      text = lines[..count].join("\n") + ending + lines[count..].join("\n")
+      if refusal(text) is some(bad) {
+        expect bad.line == count and not ending.has('\n')
+      } else {
+        expect parse(text) == meant
+      }
+    }
+  }
+}
+
 fn refusal(text: Str) -> BadLine? {
   _ = parse(text) catch bad { return bad }
   none
