@@ -27,9 +27,10 @@ if the report couldn't all be written, or the clients file changed while it was.
 
 ## The schemes file
 Start from [examples/schemes.txt](examples/schemes.txt), which is an illustration and not the law.
-Each line is a setting, or a comment that starts with `#`. Semicolons separate a list, and `none` is
-an empty one. The file begins by declaring its `tags:` and `deductions:`, if it has any. Then each
-`scheme: NAME` is followed by its settings. `profit` and `bands` are required, or else `like`.
+Each line is a setting, or a comment that starts with `#`, and ends with LF or CR LF. Semicolons
+separate a list, and `none` is an empty one. The file begins by declaring its `tags:` and
+`deductions:`, if it has any. Then each `scheme: NAME` is followed by its settings. `profit` and
+`bands` are required, or else `like`.
 
 | Setting | Meaning |
 |-|-|

@@ -32,8 +32,18 @@ pub fn parse(text: Str) -> Rulebook {
 
 fn Entry.error(self, take message: Text) -> BadLine { BadLine { line: @line, message } }
 
+// An editor may start a new line at these too, so what follows one mustn't join a comment or a
+// name.
+fn is_line_break(c: Char) -> Bool {
+  c is '\r' | '\u{b}' | '\u{c}' | '\u{85}' | '\u{2028}' | '\u{2029}'
+}
+
 // Returns none for a blank line or a comment.
 fn parse_entry(line: Int, text: Str) -> Entry? {
+  if text.trim().chars.any(c => is_line_break(c)) {
+    fail BadLine { line, message: "there's a line break here that isn't LF or CR LF" }
+  }
+
   tidy = printf.replace_control_chars(text.words().list().join(" "))
   if tidy.is_empty() or tidy.starts_with("#") { return none }
   if tidy.cut(':') is (key, some(value)) and not value.is_blank() {
