@@ -36,4 +36,6 @@ test "a doubtful rate is refused" {
   expect parse_rate(each("5", "%", "-1%", "100.01%", "0.125%")) is none
 }
 
+test "a stray e in a rate isn't an exponent" { expect parse_rate("1e2%") is none }
+
 test "a rate reads back as it was printed" (rate: Rate) { expect parse_rate(percent(rate)) == rate }
