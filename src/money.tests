@@ -39,3 +39,24 @@ test "a doubtful rate is refused" {
 test "a stray e in a rate isn't an exponent" { expect parse_rate("1e2%") is none }
 
 test "a rate reads back as it was printed" (rate: Rate) { expect parse_rate(percent(rate)) == rate }
+
+// Reads nothing but a sign, digits and a decimal point.
+fn rate_by_hand(number: Str) -> Rate? {
+  sign = if number.starts_with("-") { "-" } else { "+" }
+  (whole, after_point) = number.trim_prefix(sign).cut('.')
+  decimals = after_point else ""
+  scaled = 100 * Int(try "{whole}{decimals}".parse_digits(10))
+  scale = Int(10).pow(decimals.size)
+  if scaled % scale != 0 { return none }
+  Rate.of(if sign == "-" { -scaled / scale } else { scaled / scale })
+}
+
+test "a rate with any stray key in it is what its digits say, or is refused" (rate: Rate) {
+  number = percent(rate).trim_suffix("%")
+  for at in 0..=number.size {
+    for key in 0x20..0x7f {
+      typed = "{number[..at]}{Char(u8(key))}{number[at..]}"
+      expect parse_rate("{typed}%") == rate_by_hand(typed)
+    }
+  }
+}
