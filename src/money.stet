@@ -73,6 +73,7 @@ pub fn parse_amount(text: Str) -> Entered? {
 
 // Reads a percentage with up to two decimal places, such as 7.5%.
 pub fn parse_rate(text: Str) -> Rate? {
+  if text.has('e') or text.has('E') { return none }  // `read` would take it for an exponent.
   percent = try Percent.read(try text.strip_suffix("%"))
   Rate.of(percent.units)
 }
