@@ -92,6 +92,11 @@ test "a mistaken file is refused" {
   expect refusal(text) is some(bad) and bad.line == line and bad.message.contains(reason)
 }
 
+test "a deduction's name isn't read as another deduction with a cap" {
+  text = opening.replace("80C", "gifts up to 2,000") + "allows: gifts up to 2,000"
+  expect refusal(text) is some(bad) and bad.line == 2 and bad.message.contains("can't be a name")
+}
+
 test "a setting after a lone carriage return isn't lost in a comment or a name" {
   hidden =
     each("# Only for residents\rrequires: resident", "scheme: B\rrequires: resident\nlike: A")
