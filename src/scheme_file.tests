@@ -1,3 +1,4 @@
+import sim
 import ./money { Rounding, max_figure }
 import ./rules { Rebate, Roundings }
 import ./samples { new_regime }
@@ -95,6 +96,27 @@ test "a mistaken file is refused" {
 test "a deduction's name isn't read as another deduction with a cap" {
   text = opening.replace("80C", "gifts up to 2,000") + "allows: gifts up to 2,000"
   expect refusal(text) is some(bad) and bad.line == 2 and bad.message.contains("can't be a name")
+}
+
+test "a name that can be declared means itself in every setting" (_seed: u32) {
+  phrases: List<Text> = ["gifts", "up to", "up", "to", "5", "none", "with relief", "#", "like:"]
+  for _ in 0..20 {
+    name = List.filled_by(1 + Sim.below(3), _ => sim.one_of(phrases)).join(" ")
+    declared = opening.replace("resident", name).replace("80C", name)
+    if refusal(declared) is not none {
+      expect name == "none" or name == "gifts" or "{name} ".contains(" up to ")
+      continue
+    }
+
+    schemes = parse(
+      declared
+        + "requires: {name}\nallows: {name}\n"
+        + "scheme: {name}\nlike: A\nrequires: none\nexcludes: {name}\n"
+        + "scheme: B\nlike: {name}\nallows: {name} up to 7"
+    ).schemes
+    expect schemes[0].requires == [0] and schemes[0].rules.caps == [max_figure, 0]
+    expect schemes[2].excludes == [0] and schemes[2].rules.caps == [7, 0]
+  }
 }
 
 test "a setting after a lone carriage return isn't lost in a comment or a name" {
