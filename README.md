@@ -39,7 +39,7 @@ separate a list, and `none` is an empty one. The file begins by declaring its `t
 | `excludes: opted-out` | The client can have none of these. |
 | `turnover limit: 2,00,00,000; 3,00,00,000 if cash is at most 5%` | The client has to meet one of these. |
 | `profit: books` | Turnover, less the cost of goods and expenses. Or `8% of turnover`, or `8% of cash and 6% of digital`. |
-| `allows: 80C up to 1,50,000; donations` | The deductions that count, each with a cap or without. |
+| `allows: 80C up to 1,50,000; donations` | The deductions that count, each with a cap or without. A name can't have `up to` after its first word. |
 | `bands: 5% above 4,00,000; 10% above 8,00,000` | Each rate applies up to the next threshold. |
 | `rebate: 60,000 if income is at most 12,00,000; with relief` | Comes off the tax. Relief is optional. |
 | `surcharge: 10% above 50,00,000; 15% above 1,00,00,000; with relief` | A share of all the tax, once income is above the threshold. Rates can't fall. |

@@ -58,7 +58,7 @@ fn parse_declarations(entries: [Entry]) -> Rulebook {
   for entry in entries {
     match entry.key {
       "tags" => book.tags = declared_names(entry)
-      "deductions" => book.deductions = declared_names(entry)
+      "deductions" => book.deductions = declared_deductions(entry)
       else => fail entry.error("only \"tags\" and \"deductions\" can come before the first scheme")
     }
   }
@@ -71,6 +71,18 @@ fn declared_names(entry: Entry) -> List<Text> {
   for i, name in names {
     if name.is_empty() or name == "none" { fail entry.error("\"{name}\" can't be a name") }
     if names[..i].has(name) { fail entry.error("\"{name}\" is listed twice") }
+  }
+
+  names
+}
+
+// In "allows", a name ends where its cap begins.
+fn declared_deductions(entry: Entry) -> List<Text> {
+  names = declared_names(entry)
+  for name in names {
+    if "{name} ".contains(scheme_settings.cap_marker) {
+      fail entry.error("\"{name}\" can't be a name, as \"up to\" begins a cap")
+    }
   }
 
   names

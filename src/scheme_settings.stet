@@ -4,6 +4,7 @@ import ./money { Direction, Figure, Rate, Rounding, RoundingUnit }
 import ./rules { Bands, ProfitMethod, Rebate, Step, Surcharges }
 import ./schemes { Rulebook, Scheme, TurnoverLimit }
 
+pub const cap_marker = " up to "
 const relief_marker = "with relief"
 
 // A setting replaces all of what the scheme had for it.
@@ -65,7 +66,7 @@ fn profit_method(text: Str) -> ProfitMethod {
 fn caps(declared: [Text], text: Str) -> List<Figure> {
   var allowed: List<Figure> = List.filled(declared.size, 0), seen = Set<Int>()
   for item in input.items(text) {
-    (name, cap) = item.cut_text(" up to ")
+    (name, cap) = item.cut_text(cap_marker)
     head = input.position_among(declared, name, "deductions")
     if seen.has(head) { fail Mistake { message: "\"{name}\" is listed twice" } }
     seen.add(head)
