@@ -56,6 +56,14 @@ test "a mistake in either file means that no report is printed" with scenarios {
   })
 }
 
+test "a name of nothing but spaces of any kind is no name" with scenarios {
+  with_examples(() => {
+    write_file("bad", "{header}\n{each(" ", "\u{a0}", "\u{3000} \u{200b}")},,9,0,0,0,0\n")
+    expect run_command("schemes bad")
+      == CommandResult { exit_code: 1, stderr: "twoways: bad, line 2: the client has no name\n" }
+  })
+}
+
 test "lost output is reported" with scenarios {
   with_examples(() => {
     process = start_command("schemes clients")
