@@ -71,7 +71,7 @@ fn Row.get(self, column: Str) -> Str? {
 pub fn parse_row(row: Row, book: Rulebook) -> Client? {
   if row.cells.all(cell => cell.is_blank()) { return none }
   name = cell(row, "name")
-  if name.is_empty() { fail Mistake { message: "the client has no name" } }
+  if name.is_blank() { fail Mistake { message: "the client has no name" } }
   tags = cell(row, "tags")
 
   turnover = amount(row, "turnover")

@@ -162,7 +162,9 @@ inline fn read_name(bytes: [u8], at: Size, edit name: Text) -> Size? {
     name.clear()
     name.add(simple.as_str())
   } else {
-    name = printf.replace_control_chars(try cell.utf8())
+    text = try cell.utf8()
+    if text.is_blank() { return none }
+    name = printf.replace_control_chars(text)
   }
 
   end
