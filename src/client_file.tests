@@ -40,6 +40,10 @@ test "a mistaken header is refused" {
   expect refusal(text, book)?.line == 1
 }
 
+test "a mistaken header after blank lines is refused at its own line" {
+  expect refusal("\n\n{header},80c\n", book)?.line == 3
+}
+
 expect refusal(header, Rulebook { deductions: ["expenses"] })?.line == 1
 
 test "a name can't send codes to the terminal" {
