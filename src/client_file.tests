@@ -1,3 +1,5 @@
+import sim
+
 const book = Rulebook { tags: ["resident", "senior"], deductions: ["80C", "80D", "gifts"] }
 const header = "name,tags,turnover,cash receipts,cost of goods,expenses,other income"
 
@@ -42,6 +44,19 @@ test "a mistaken header is refused" {
 
 test "a mistaken header after blank lines is refused at its own line" {
   expect refusal("\n\n{header},80c\n", book)?.line == 3
+}
+
+test "a mistake in any row is refused at the line where that row starts" (_seed: u32) {
+  rows: List<Text> = [header, "\"Two\nlines\",,9,0,0,0,0", ",,,,,,", "A,,9,0,0,0,0"]
+  mistaken = Sim.below(rows.size)
+  var text = "", line = 0
+  for i, row in rows {
+    text.add(sim.one_of(["", "\n", "\r\n\n"]))
+    if i == mistaken { line = 1 + text.count("\n") }
+    text.add("{row}{if i == mistaken { sim.one_of(["x", ",x", ",name"]) } else { "" }}\n")
+  }
+
+  expect refusal(text, book)?.line == line
 }
 
 expect refusal(header, Rulebook { deductions: ["expenses"] })?.line == 1
