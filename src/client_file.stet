@@ -42,7 +42,10 @@ pub fn read_header(text: Str, book: Rulebook) -> csv.Reader {
 
   var reader = csv.named_reader(text, ',')
   reader.rename_columns(name => "{name.trim()}")
-  check_header(reader.names, book) catch e { fail BadLine { line: 1, message: e.message } }
+  check_header(reader.names, book) catch e {
+    fail BadLine { line: reader.line, message: e.message }
+  }
+
   reader
 }
 
