@@ -51,6 +51,13 @@ test "each client is printed once and in order, wherever the pieces end" (count:
   })
 }
 
+test "a file that begins with a blank line is still read in pieces" with scenarios {
+  on_three_cores(() => {
+    write_file("clients", "\n{header}A,,1,0,0,0,0\n")
+    expect run_command("8").exit_code == 0
+  })
+}
+
 test "nothing is printed if any piece has a mistake" (count: u8) with scenarios {
   text = header + any_rows(count % 5) + "Wrong,,1,2,0,0,0\n" + any_rows(Sim.below(3))
   on_three_cores(() => {
