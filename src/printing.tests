@@ -27,6 +27,12 @@ fn print_in_small_pieces() -> u8 {
   0
 }
 
+// These are all that a valid file can have before its header.
+fn any_header() -> Text {
+  blank_lines = List.filled_by(Sim.below(4), _ => "{sim.one_of(["", "\r"])}\n").join("")
+  "{sim.one_of(["", "\u{feff}"])}{blank_lines}{header}"
+}
+
 fn any_rows(count: Int) -> Text {
   List
     .filled_by(count, i => {
@@ -41,7 +47,7 @@ fn on_three_cores(scene: fn()) {
 
 test "each client is printed once and in order, wherever the pieces end" (count: u8)
     with scenarios {
-  text = header + any_rows(count % 7) + sim.one_of(["", "Last,,1,0,0,0,0"])
+  text = any_header() + any_rows(count % 7) + sim.one_of(["", "Last,,1,0,0,0,0"])
   book = scheme_file.parse(schemes)
   stdout =
     client_file.parse(text, book).map(each => plain_report.for_client(book, each, 50)).join("")
@@ -59,7 +65,7 @@ test "a file that begins with a blank line is still read in pieces" with scenari
 }
 
 test "nothing is printed if any piece has a mistake" (count: u8) with scenarios {
-  text = header + any_rows(count % 5) + "Wrong,,1,2,0,0,0\n" + any_rows(Sim.below(3))
+  text = any_header() + any_rows(count % 5) + "Wrong,,1,2,0,0,0\n" + any_rows(Sim.below(3))
   on_three_cores(() => {
     write_file("clients", text)
     expect run_command("{1 + Sim.below(60)}") == CommandResult { exit_code: 1 }
