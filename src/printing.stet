@@ -60,7 +60,23 @@ fn Source.read_whole_lines(self, from: Size, to: Size, overhang: Size, edit buff
   }
 }
 
-// Visits the client on each line but the first that starts in a range of the source.
+const line_endings = ascii_set("\r\n")
+
+// Reads the first few kilobytes, and at least the header. Returns where the line after that starts.
+fn Source.read_sample(self, overhang: Size, edit sample: List<u8>) -> Size {
+  var to = min(4096, @size())
+  loop {
+    @read_whole_lines(0, to, overhang, edit sample)
+    header_start = sample.skip(if sample.starts_with("\u{feff}") { 3 } else { 0 }, line_endings)
+    if header_start < to or to == @size() {
+      return min(header_start + sample[header_start..].find_or_end('\n') + 1, sample.size)
+    }
+
+    to = min(4 * to, @size())
+  }
+}
+
+// Visits the client on each line that starts in a range of the source, which is after the header.
 fn Source.each_client(
   self,
   layout: Layout,
@@ -70,7 +86,7 @@ fn Source.each_client(
   edit buffer: List<u8>,
   visit: fn(Client),
 ) {
-  before = max(from - 1, 0)
+  before = from - 1
   to = min(from + size, @size())
   @read(before, min(to + overhang, @size()), edit buffer)
   line_break = buffer[..to - 1 - before].find('\n') else return
@@ -85,16 +101,14 @@ fn Source.each_client(
 pub fn print_lines(report: Report, source: Source, sizes: Sizes = Sizes {}) {
   var sample = List<u8>()
   if source.size() == 0 { fail Irregular {} }
-  source.read_whole_lines(0, min(source.size(), 4096), sizes.overhang, edit sample) catch _ {
-    fail Irregular {}
-  }
-
-  layout = Layout(sample.first_items(sample.find_or_end('\n') + 1), report.book)
+  rows_start = source.read_sample(sizes.overhang, edit sample) catch _ { fail Irregular {} }
+  rows_size = source.size() - rows_start
+  layout = Layout(sample[..rows_start], report.book)
 
   line_size = sample.size / (1 + sample.count(byte => byte == '\n')) + 1
-  piece_size = line_size * clients_per_piece(report, source.size() / line_size, sizes)
-  checks = source.size().ceil_div(sizes.check)
-  pieces = source.size().ceil_div(piece_size)
+  piece_size = line_size * clients_per_piece(report, rows_size / line_size, sizes)
+  checks = rows_size.ceil_div(sizes.check)
+  pieces = rows_size.ceil_div(piece_size)
 
   // A check finishes out of turn, but they all come before the first turn to print.
   with Jobs = turns.Counts() {
@@ -103,7 +117,7 @@ pub fn print_lines(report: Report, source: Source, sizes: Sizes = Sizes {}) {
       while job < checks {
         source.each_client(
           layout,
-          job * sizes.check,
+          rows_start + job * sizes.check,
           sizes.check,
           sizes.overhang,
           edit buffer,
@@ -122,7 +136,7 @@ pub fn print_lines(report: Report, source: Source, sizes: Sizes = Sizes {}) {
         var problem: Text? = none
         source.each_client(
           layout,
-          (job - checks) * piece_size,
+          rows_start + (job - checks) * piece_size,
           piece_size,
           sizes.overhang,
           edit buffer,

@@ -59,7 +59,7 @@ test "each client is printed once and in order, wherever the pieces end" (count:
 
 test "a file that begins with a blank line is still read in pieces" with scenarios {
   on_three_cores(() => {
-    write_file("clients", "\n{header}A,,1,0,0,0,0\n")
+    write_file("clients", "\n".repeat(each(1, 4095, 4096, 4097)) + "{header}A,,1,0,0,0,0\n")
     expect run_command("8").exit_code == 0
   })
 }
