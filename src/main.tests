@@ -134,6 +134,19 @@ test "a large file's mistakes are worded as a small one's are" with scenarios {
   })
 }
 
+test "whatever fails, what's printed is right, and a report that's cut short is an error"
+    with scenarios {
+  with_examples(() => {
+    write_file("large", with_long_rows("B,resident,9,0,0,0,0\n"))
+    whole = run_command("schemes large").stdout
+    simulate(() => {
+      result = run_command("schemes large")
+      expect whole.starts_with(result.stdout)
+      expect result.exit_code != 0 or result.stdout == whole
+    })
+  })
+}
+
 test "a cell can have a line break in it" with scenarios {
   with_examples(() => {
     row = "\"B\nC,,9,0,0,0,0\nD\",resident,9,0,0,0,0"
