@@ -10,6 +10,12 @@
   The advice can therefore change at a point where two schemes cost the same.
 - **Must a client declare a real profit that's above the presumed one?** Some laws say so. Here a
   presumptive scheme always taxes the presumed profit.
+- **Should a scheme that requires and excludes the same tag be refused?** `like` makes that easy to
+  write by accident. Here it's taken as written, so every client is told that they aren't eligible.
+- **Is a slow search acceptable where two schemes tie?** Here it's exact however long it takes, which
+  README.md gives under Speed. It could instead stop after a while, and say how far it got.
+- **Should the working show its rounding?** Here it has no line for that, so taxable income and tax
+  payable can differ from the sum of the lines above them.
 
 ## Rules that must always hold
 1. Every amount matches the plain calculation to the rupee, with rounding done in the stated order.
@@ -33,6 +39,7 @@
   to them counts as a change of advice.
 - Rounding can make the advice flip back and forth near a crossing. Only the first change is given.
 - An undeclared tag, an unknown column or any other mistake stops the run before anything is printed.
-- Rows of empty cells are skipped, and two clients may have the same name.
+- Empty lines are skipped. So are rows of empty cells, if they have one for each column.
+- A name can't be blank, but two clients may have the same one.
 - A clients file of over 16 KB is read twice, to check it and then to report on it. If it's changed
   once printing has begun, the report stops there, with exit code 3.

@@ -78,7 +78,8 @@ with an error. `stet prove --list-claims` lists them.
 **Proved:**
 - Every line of a working follows the formula, both in a report and in the plain version: profit,
   deductions, taxable income, tax on the bands, rebate, surcharge, each relief, cess and tax payable.
-  The lines add up, and no rebate or relief adds to the tax.
+  The lines add up, except that taxable income and tax payable are rounded, and income stops at
+  nothing. No rebate or relief adds to the tax.
 - Today's advice is a scheme that the client is eligible for, and there's advice whenever there's any
   such scheme. By the formula, none of those costs less, and none that's listed earlier costs the same.
 - On each side of a switching point, the taxes and the advice are those of the plain comparison on the
@@ -102,16 +103,19 @@ with an error. `stet prove --list-claims` lists them.
 The vector code keeps whole numbers in floats, and the prover can't show that their products are
 exact. src/exact_lanes.stet says just what's taken on trust: that a lane's profit and tax are the
 formula's, that they're read back unchanged, and that there are at most 50,000 kinds of deduction.
+A file with more isn't refused, but these two proofs don't cover it.
 
 **Checked on every run,** which stops if a check fails:
 - Each amount payable in a worked comparison also comes from the vector code. The whole-number amount
   that it has to match is the proved one.
 - Each switching point that the search finds is calculated on both sides, a rupee apart. The advice
-  has to be today's on one side, and different on the other.
+  has to be today's on one side, and different on the other. It's proved that the sides are printed
+  only once that check has passed.
 
 **Only tested:**
 - The vector code's arithmetic, against the plain version, up to the largest figures and rates.
-- That a point which the search finds always passes its check.
+- That a point which the search finds always passes its check, and that each range in the note has
+  today's figure in it.
 - The line under the table, on what it risks to keep today's advice. The saving over the next best
   scheme, the terms under the working, and the reason why a scheme can't be used.
 - The wording, and putting each amount and its sign in the right place. Whole reports are compared
@@ -119,6 +123,7 @@ formula's, that they're read back unchanged, and that there are at most 50,000 k
 - The rest of reading the two files: the settings, the tags, cutting rows into cells, refusing a
   misplaced comma, and that both readers of clients agree on whole rows.
 - That each client is printed once and in order, and that nothing is printed if there's a mistake.
+- That a report which is cut short by a failed read or write ends with an error.
 
 ## Speed
 The vector code takes 16 outcomes or points of a search at a time. These are for full reports on four
@@ -134,5 +139,7 @@ or a line break inside a cell. Then it's held whole. The cores take turns to pri
 that's short of them, set `STET_CORES` to the number that are free.
 
 The search is slowest when the best two schemes cost the same over a long range, and differ in more
-than their deductions. It then has to try nearly every rupee. That's 0.03 to 0.06 s for each crore
-searched, and a minute or two for the largest turnover with `--spread 100`.
+than their deductions, as a scheme and its copy without the rebate do. It then has to try nearly every
+rupee, at 0.03 to 0.07 s for each crore searched. That's repeated for each scheme that ties, and for
+each deduction that has no cap. One client with a turnover of 100 crore can take 7 s, or 17 s with
+three such deductions, and the largest turnover takes ten times as long.
