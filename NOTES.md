@@ -1,21 +1,7 @@
 # Notes
 
 ## Open questions
-- **What is "the stated order" of rounding?** SPEC.md doesn't state one. The order here is profit,
-  taxable income, tax on the bands, surcharge, cess, tax payable. Each scheme says how it rounds at
-  each of those steps, but can't reorder them.
-- **What else moves when turnover does?** Cash receipts and the cost of goods keep their share of
-  turnover. Expenses, other income and deductions stay as entered.
-- **Which scheme wins a tie?** The one listed first, so the consultant's order is a preference.
-  The advice can therefore change at a point where two schemes cost the same.
-- **Must a client declare a real profit that's above the presumed one?** Some laws say so. Here a
-  presumptive scheme always taxes the presumed profit.
-- **Should a scheme that requires and excludes the same tag be refused?** `like` makes that easy to
-  write by accident. Here it's taken as written, so every client is told that they aren't eligible.
-- **Is a slow search acceptable where two schemes tie?** Here it's exact however long it takes, which
-  README.md gives under Speed. It could instead stop after a while, and say how far it got.
-- **Should the working show its rounding?** Here it has no line for that, so taxable income and tax
-  payable can differ from the sum of the lines above them.
+None.
 
 ## Rules that must always hold
 1. Every amount matches the plain calculation to the rupee, with rounding done in the stated order.
@@ -24,8 +10,20 @@
 4. Every switching point is confirmed by calculating the tax on both sides of it.
 5. If I'm told that a figure can move so far, the advice holds at every rupee on the way.
 6. A mistake in a scheme or in my figures is refused, and never read as something else.
+7. In every column of my working, the printed lines above `Taxable income` add up to it exactly, and
+   so do those from `Tax on the bands` down to `Tax payable`.
+8. I never get a report from a schemes file in which a scheme requires a tag that it also excludes.
 
 ## Other rules that a user would notice
+- The order of rounding is README.md's, and a scheme can't reorder it.
+- When turnover moves, cash receipts and the cost of goods keep their share of it. The other figures
+  stay as entered.
+- A tie goes to the scheme that's listed first, so the advice can change where two cost the same.
+- A presumptive scheme always taxes the presumed profit.
+- The search stays exact, and never gives up, however long two schemes tie. README.md has to say how
+  long that can take.
+- The working has lines for `Unused loss`, `Income rounding` and `Tax rounding`, each left out when
+  it's 0 under every scheme in it. Rounding at the other four steps stays in that step's own amount.
 - A loss in the books reduces other income. It isn't rounded, and nothing is carried forward.
 - Deductions apply under a presumptive scheme too, if it allows them.
 - Income has to be above a threshold to pass it. Turnover or a share of cash that's exactly at its
