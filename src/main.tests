@@ -56,6 +56,17 @@ test "a mistake in either file means that no report is printed" with scenarios {
   })
 }
 
+test "a scheme that requires and excludes a tag is refused, and doesn't make the advice dearer"
+    with scenarios {
+  with_examples(() => {
+    write_file("slip", example_schemes.utf8_lossy().replace("  excludes: none\n", ""))
+    expect run_command("slip clients") == CommandResult {
+      exit_code: 1,
+      stderr: "twoways: slip, line 41: this scheme both requires and excludes \"senior\"\n",
+    }
+  })
+}
+
 test "a name of nothing but spaces of any kind is no name" with scenarios {
   with_examples(() => {
     write_file("bad", "{header}\n{each(" ", "\u{a0}", "\u{3000} \u{200b}")},,9,0,0,0,0\n")
