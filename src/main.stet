@@ -12,6 +12,9 @@ import ./printing { Incomplete, Source }
 import ./report { Report }
 import ./scheme_file
 
+// No report is made from schemes of which one requires a tag that it also excludes.
+claim before Report.new(book, _) { book.has_no_clash() }
+
 // Compares each client's income tax under each scheme.
 data Options {
   schemes: cli.File,

@@ -8,6 +8,8 @@ import ./schemes { Rulebook, Scheme }
 data Entry { line: Int, key: Text, value: Text }
 
 pub fn parse(text: Str) -> Rulebook {
+  claim if succeeds { result.has_no_clash() }
+
   // The first section has the declarations, and each later one begins with a scheme's name.
   var sections: List<List<Entry>> = [[]]
   for index, line in text.trim_prefix("\u{feff}").lines() {

@@ -93,6 +93,51 @@ test "a mistaken file is refused" {
   expect refusal(text) is some(bad) and bad.line == line and bad.message.contains(reason)
 }
 
+const tag_names: List<Text> = ["resident", "senior", "audited", "opted-out"]
+
+// A scheme's tags as they stand, and the line of its name.
+data Drawn { line: Int = 0, requires: List<Text> = [], excludes: List<Text> = [] }
+
+// Each of its lists may be written, copied or left out, and they come in either order.
+fn add_any_scheme(edit lines: List<Text>, earlier: [Drawn]) -> Drawn {
+  line = lines.size + 1
+  lines.push("scheme: {earlier.size}")
+  var scheme = Drawn {}
+  if not earlier.is_empty() and Sim.below(3) > 0 {
+    model = Sim.below(earlier.size)
+    scheme = earlier[model]
+    lines.push("like: {model}")
+  } else {
+    lines.append(["profit: books", "bands: none"])
+  }
+
+  for key in sim.one_of([["requires", "excludes"], ["excludes", "requires"]]) {
+    if Sim.below(3) == 0 { continue }
+    tags = List.filled_by(Sim.below(4), _ => sim.one_of(tag_names))
+    lines.push("{key}: {if tags.is_empty() { "none" } else { tags.join("; ") }}")
+    if key == "requires" { scheme.requires = tags } else { scheme.excludes = tags }
+  }
+
+  Drawn { ..scheme, line }
+}
+
+test "a file is refused just if a scheme's tags clash, and at the first clash" (_seed: u32) {
+  for _ in 0..20 {
+    var lines: List<Text> = ["tags: {tag_names.join("; ")}"], drawn = List<Drawn>()
+    for _ in 0..1 + Sim.below(4) { drawn.push(add_any_scheme(edit lines, drawn)) }
+
+    var clashes = List<BadLine>()
+    for scheme in drawn {
+      for tag in scheme.requires.filter(tag => scheme.excludes.has(tag)) {
+        message = "this scheme both requires and excludes \"{tag}\""
+        clashes.push(BadLine { line: scheme.line, message })
+      }
+    }
+
+    expect refusal(lines.join("\n")) == clashes.first()
+  }
+}
+
 test "a deduction's name isn't read as another deduction with a cap" {
   text = opening.replace("80C", "gifts up to 2,000") + "allows: gifts up to 2,000"
   expect refusal(text) is some(bad) and bad.line == 2 and bad.message.contains("can't be a name")

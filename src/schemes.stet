@@ -33,6 +33,20 @@ pub spec fn is_eligible(scheme: Scheme, client: Client, turnover: Int) -> Bool {
   has_the_tags and not is_excluded and (scheme.turnover_limits.size == 0 or meets_a_limit)
 }
 
+pub spec fn Rulebook.has_no_clash(self) -> Bool {
+  every scheme in @schemes {
+    every tag in scheme.requires { not scheme.excludes.has(tag) }
+  }
+}
+
+// Nothing else can close a scheme to everyone: it's open to a new shop with the tags it asks for.
+pub proof fn someone_can_use(book: Rulebook, scheme: Scheme, client: Client) {
+  require book.has_no_clash(), book.schemes.has(scheme)
+  require client.tags == scheme.requires, client.figures.turnover == 0
+
+  claim is_eligible(scheme, client, client.figures.turnover)
+}
+
 // Returns why the client can't use this scheme, or none if they can.
 pub fn Scheme.refusal(self, client: Client, turnover: Figure) -> Refusal? {
   claim (result is none) == is_eligible(self, client, turnover)
