@@ -36,7 +36,7 @@ separate a list, and `none` is an empty one. The file begins by declaring its `t
 |-|-|
 | `like: NAME` | Start from a copy of an earlier scheme. Each later setting replaces the copied one whole. |
 | `requires: resident; senior` | The client needs all of these tags. |
-| `excludes: opted-out` | The client can have none of these. |
+| `excludes: opted-out` | The client can have none of these. A scheme that ends up requiring one of them too is a mistake. |
 | `turnover limit: 2,00,00,000; 3,00,00,000 if cash is at most 5%` | The client has to meet one of these. |
 | `profit: books` | Turnover, less the cost of goods and expenses. Or `8% of turnover`, or `8% of cash and 6% of digital`. |
 | `allows: 80C up to 1,50,000; donations` | The deductions that count, each with a cap or without. A name can't have `up to` after its first word. |
@@ -90,6 +90,8 @@ with an error. `stet prove --list-claims` lists them.
 - The search's shortcuts are right: the most income on which a given tax is due (`most_net`), the rise
   in income that always adds to a tax (`sure_rise`), and that a later scheme can't win while the same
   schedule taxes it on at least as much (`is_outclassed`).
+- No report is made from schemes of which one requires a tag that it also excludes. Every scheme in a
+  report is open to some possible client.
 - An amount is turned into its own digits, with Indian commas, whether alone or in a row of sixteen.
 - An amount that's accepted in either file is what its digits say. The quick reader of clients takes
   an amount only from a cell that the plain reader's `parse_amount` reads as the same.
@@ -121,7 +123,8 @@ A file with more isn't refused, but these two proofs don't cover it.
 - The wording, and putting each amount and its sign in the right place. Whole reports are compared
   with a slow version that's built on the plain calculation.
 - The rest of reading the two files: the settings, the tags, cutting rows into cells, refusing a
-  misplaced comma, and that both readers of clients agree on whole rows.
+  misplaced comma, and that both readers of clients agree on whole rows. Also that a clash of tags is
+  reported with the right line and tag, and only where there is one.
 - That each client is printed once and in order, and that nothing is printed if there's a mistake.
 - That a report which is cut short by a failed read or write ends with an error.
 

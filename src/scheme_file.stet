@@ -119,5 +119,10 @@ fn parse_scheme(title: Entry, settings: [Entry], book: Rulebook) -> Scheme {
     }
   }
 
+  // This waits for the last setting, which may replace a list that was copied.
+  if scheme.requires.first_where(tag => scheme.excludes.has(tag)) is some(both) {
+    fail title.error("this scheme both requires and excludes \"{book.tags[both]}\"")
+  }
+
   scheme
 }

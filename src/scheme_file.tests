@@ -93,6 +93,19 @@ test "a mistaken file is refused" {
   expect refusal(text) is some(bad) and bad.line == line and bad.message.contains(reason)
 }
 
+test "a scheme is judged by its tags as they stand after all of its settings" {
+  old_regime = "tags: resident; senior\n\nscheme: Old\nrequires: resident\nexcludes: senior\n"
+    + "profit: books\nbands: none\n\nscheme: Seniors\nlike: Old\nrequires: resident; senior\n"
+  expect refusal(old_regime)
+    == BadLine { line: 9, message: "this scheme both requires and excludes \"senior\"" }
+  expect refusal(old_regime + "excludes: none") is none
+
+  odd = "tags: resident; audited\nscheme: Plain\nprofit: books\nbands: none\n"
+    + "scheme: Odd\nexcludes: resident; audited\nrequires: audited\nprofit: books\nbands: none"
+  expect refusal(odd)
+    == BadLine { line: 5, message: "this scheme both requires and excludes \"audited\"" }
+}
+
 const tag_names: List<Text> = ["resident", "senior", "audited", "opted-out"]
 
 // A scheme's tags as they stand, and the line of its name.
