@@ -29,7 +29,6 @@ table Line         | label: Str         | is_always_shown: Bool {
   payable          | "Tax payable"      | true
 }
 
-const line_count = 11
 const label_width = 16
 const line_starts: [[u8; 1 + label_width]; lanes] = padded_labels()
 const always_shown: u64 = Line.all.sum(line => u64(line.is_always_shown) << Int(line))
@@ -43,21 +42,8 @@ fn padded_labels() -> [[u8; 1 + label_width]; lanes] {
   starts
 }
 
-// After the lines, a column's row has the amounts that its profit and bands are explained by.
-const first_term = line_count
-const last_band = first_term + 3
-
-const in_table: [u32; lanes] = [
-  0xff, 0xff, 0xff, 0xff, 0xff, 0xff, 0xff, 0xff, 0xff, 0xff, 0xff, 0, 0, 0, 0, 0,
-]
-
-inline fn amounts_in(
-  working: Working,
-  figures: Figures,
-  plan: Plan,
-  bands_reached: Size,
-) -> [Int; lanes] {
-  uses_books = plan.uses_books()
+// Each line has a lane, and the lanes that are left over hold nothing.
+inline fn amounts_in(working: Working, figures: Figures) -> [Int; lanes] {
   [
     working.profit,
     figures.other_income,
@@ -70,10 +56,10 @@ inline fn amounts_in(
     -working.surcharge_relief,
     working.cess,
     working.payable,
-    if uses_books { figures.turnover } else { figures.cash_receipts },
-    if uses_books { figures.cost_of_goods } else { figures.turnover - figures.cash_receipts },
-    figures.expenses,
-    working.income - plan.schedule.bands[bands_reached].above,
+    0,
+    0,
+    0,
+    0,
     0,
   ]
 }
@@ -140,7 +126,6 @@ fn wording_for(position: Size, scheme: Scheme, listing: Str) -> SchemeWording {
 // A column of the working. Its fields start at `start` in each line.
 pub type Column {
   scheme: Size = 0,
-  bands_reached: Size = 0,
   start: Size = 0,
   amounts: [Int; lanes] = [0; lanes],
   signs: [u32; lanes] = [0; lanes],
@@ -170,9 +155,7 @@ pub simd fn Wording.write(
   for i, each in standing.columns {
     edit column = columns[i]
     column.scheme = each.scheme
-    column.bands_reached = each.bands_reached
-    column.amounts =
-      amounts_in(each.working, client.figures, plans[each.scheme], column.bands_reached)
+    column.amounts = amounts_in(each.working, client.figures)
   }
 
   @write_advice(edit out, standing)
@@ -180,7 +163,9 @@ pub simd fn Wording.write(
   @write_list(edit out, schemes, plans, client, standing, columns)
   if columns.is_empty() { return }
   @write_working(edit out, columns, shown, width)
-  for column in columns { @write_terms(edit out, column, plans[column.scheme]) }
+  for each in standing.columns {
+    @write_terms(edit out, each, plans[each.scheme], client.figures)
+  }
 }
 
 // Returns a bit for each line that's shown, and the width of the working.
@@ -192,11 +177,11 @@ inline fn Wording.lay_out(self, edit columns: [Column]) -> (u64, Size) {
     for k in 0..lanes {
       is_negative = numerals.clamped[k] < 0
       signs[k] = if is_negative { '-' } else { ' ' }
-      signed_sizes[k] = (numerals.sizes[k] +% u32(is_negative)) & in_table[k]
+      signed_sizes[k] = numerals.sizes[k] +% u32(is_negative)
     }
 
     for k in 0..lanes { widest = max(widest, signed_sizes[k]) }
-    shown |= masks.bitmask_x16(k => numerals.clamped[k] != 0) & ((1 << line_count) - 1)
+    shown |= masks.bitmask_x16(k => numerals.clamped[k] != 0)
     width += 2 + max(Int(widest), @labels[column.scheme].text.size)
     column.start = width - 16
     column.signs = signs
@@ -323,19 +308,26 @@ inline fn Column.put(self, edit row: [u8], line: masks.Lane16) {
   slot[15 - size] = u8.wrap(@signs[line])
 }
 
-inline fn Wording.write_terms(self, edit out: Page, column: Column, plan: Plan) {
+inline fn Wording.write_terms(
+  self,
+  edit out: Page,
+  column: standing.Column,
+  plan: Plan,
+  figures: Figures,
+) {
   wording = @schemes[column.scheme]
   out.add_snippet(wording.profit)
-  column.add_to(edit out, first_term)
   if plan.uses_books() {
+    out.add_amount(figures.turnover)
     out.add(" turnover - ")
-    column.add_to(edit out, first_term + 1)
+    out.add_amount(figures.cost_of_goods)
     out.add(" goods - ")
-    column.add_to(edit out, first_term + 2)
+    out.add_amount(figures.expenses)
     out.add(" expenses\n")
   } else {
+    out.add_amount(figures.cash_receipts)
     out.add_snippet(wording.after_cash)
-    column.add_to(edit out, first_term + 1)
+    out.add_amount(figures.turnover - figures.cash_receipts)
     out.add(" digital\n")
   }
 
@@ -343,7 +335,7 @@ inline fn Wording.write_terms(self, edit out: Page, column: Column, plan: Plan) 
   if column.bands_reached == 0 {
     out.add("none is reached\n")
   } else {
-    column.add_to(edit out, last_band)
+    out.add_amount(column.working.income - plan.schedule.bands[column.bands_reached].above)
     out.add("\n")
   }
 }
