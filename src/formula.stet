@@ -146,24 +146,27 @@ pub spec fn tax_on(rules: Rules, figures: Figures) -> Int {
   tax_on_net(rules, net_income(rules, figures))
 }
 
-// Says what each line of the working is, from the taxable income down.
+// Says what each line of the working is, from the rounding of income down.
 pub spec fn is_working_from(working: Working, rules: Rules, net: Int) -> Bool {
   income = taxable_income(rules, net)
   band_tax = on_bands(rules, income)
   rebate = if income <= rules.rebate.income_limit { min(rules.rebate.amount, band_tax) } else { 0 }
-  working.income == income
+  working.income_rounding == income - max(net, 0)
+    and working.income == income
     and working.band_tax == band_tax
     and working.rebate == rebate
     and working.rebate_relief == band_tax - rebate - rebated(rules, income)
     and working.surcharge == surcharged(rules, income) - rebated(rules, income)
     and working.surcharge_relief == surcharged(rules, income) - before_cess(rules, income)
     and working.cess == rounded(rules.round.cess, before_cess(rules, income) * rules.cess)
+    and working.tax_rounding == tax_on_net(rules, net) - (before_cess(rules, income) + working.cess)
     and working.payable == tax_on_net(rules, net)
 }
 
 pub spec fn is_working_of(working: Working, rules: Rules, figures: Figures) -> Bool {
   gross = max(profit(rules, figures) + figures.other_income, 0)
   working.profit == profit(rules, figures)
+    and working.unused_loss == max(-(profit(rules, figures) + figures.other_income), 0)
     and working.deductions == min(deductions(rules, figures), gross)
     and is_working_from(working, rules, net_income(rules, figures))
 }

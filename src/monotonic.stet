@@ -34,6 +34,9 @@ pub proof fn working_adds_up(working: Working, rules: Rules, figures: Figures) {
   spec reductions = working.rebate + working.rebate_relief + working.surcharge_relief
   claim working.income == rounded(rules.round.income, (gross - working.deductions) * 10_000)
   claim working.payable == rounded(rules.round.payable, (additions - reductions) * 10_000)
+  claim working.profit + figures.other_income + working.unused_loss == gross
+  claim gross - working.deductions + working.income_rounding == working.income
+  claim additions - reductions + working.tax_rounding == working.payable
   claim 0 <= working.deductions <= gross, reductions <= additions
   claim working.rebate >= 0, working.rebate_relief >= 0, working.surcharge_relief >= 0
   claim working.band_tax >= 0, working.surcharge >= 0, working.cess >= 0

@@ -175,12 +175,20 @@ inline fn count_below(amounts: [Int; usual_bands], limit: Int) -> Size {
   bits.count_ones()
 }
 
-// Fills in every line of the working but the first two, which it's given. Also returns how many
+// Fills in every line of the working but the first three, which it's given. Also returns how many
 // bands the income reaches.
-pub inline fn Schedule.work_out(self, profit: Int, deductions: Int, net: Int) -> (Working, Size) {
+pub inline fn Schedule.work_out(
+  self,
+  profit: Int,
+  unused_loss: Int,
+  deductions: Int,
+  net: Int,
+) -> (Working, Size) {
   require net <= max_net
 
-  claim result.0.profit == profit, result.0.deductions == deductions
+  claim result.0.profit == profit,
+    result.0.unused_loss == unused_loss,
+    result.0.deductions == deductions
   claim formula.is_working_from(result.0, @rules, net)
   claim has_passed(@rules.bands, result.1, result.0.income)
 
@@ -191,9 +199,12 @@ pub inline fn Schedule.work_out(self, profit: Int, deductions: Int, net: Int) ->
   (rebated, before_surcharge) = @rebated(income, band_tax)
   (surcharged, before_cess) = @surcharged(income, before_surcharge)
   cess = @round_cess.of_exact(before_cess * @cess)
+  payable = @round_payable.of_rupees(before_cess + cess)
   working = Working {
     profit,
+    unused_loss,
     deductions,
+    income_rounding: income - max(net, 0),
     income,
     band_tax,
     rebate: band_tax - rebated,
@@ -201,7 +212,8 @@ pub inline fn Schedule.work_out(self, profit: Int, deductions: Int, net: Int) ->
     surcharge: surcharged - before_surcharge,
     surcharge_relief: surcharged - before_cess,
     cess,
-    payable: @round_payable.of_rupees(before_cess + cess),
+    tax_rounding: payable - (before_cess + cess),
+    payable,
   }
 
   (working, reached)
@@ -263,7 +275,7 @@ pub inline fn Schedule.payable(self, net: Int) -> Int {
 
   claim result == formula.tax_on_net(@rules, net)
 
-  @work_out(0, 0, net).0.payable
+  @work_out(0, 0, 0, net).0.payable
 }
 
 // Says that the income is above the thresholds of just that many of the steps.

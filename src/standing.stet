@@ -153,7 +153,8 @@ inline fn column_under(plan: Plan, scheme: Size, entered: Figures, allowed: Int)
   profit = plan.profit(entered.trade())
   gross = profit + entered.other_income
   net = gross - allowed
-  (working, bands_reached) = plan.schedule.work_out(profit, min(allowed, max(gross, 0)), net)
+  (unused_loss, deductions) = (max(-gross, 0), min(allowed, max(gross, 0)))
+  (working, bands_reached) = plan.schedule.work_out(profit, unused_loss, deductions, net)
   (Column { scheme, working, bands_reached }, net)
 }
 

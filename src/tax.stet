@@ -5,8 +5,10 @@ import ./rules { Bands, Rules }
 
 // Each line of the calculation, in rupees.
 pub data Working {
-  profit: Int,  // negative for a loss
+  profit: Int,       // negative for a loss
+  unused_loss: Int,  // how far profit and other income are below nothing
   deductions: Int,
+  income_rounding: Int,  // negative if it took something off
   income: Int,
   band_tax: Int,
   rebate: Int,
@@ -14,6 +16,7 @@ pub data Working {
   surcharge: Int,
   surcharge_relief: Int,
   cess: Int,
+  tax_rounding: Int,  // negative if it took something off
   payable: Int,
 }
 
@@ -23,7 +26,8 @@ pub fn work_out(rules: Rules, figures: Figures) -> Working {
   claim formula.is_working_of(result, rules, figures)
 
   profit = business_profit(rules, figures)
-  gross_income = max(profit + figures.other_income, 0)
+  unused_loss = max(-(profit + figures.other_income), 0)
+  gross_income = profit + figures.other_income + unused_loss
   deductions = min(allowed_deductions(rules, figures), gross_income)
   income = rules.round.income.of_rupees(gross_income - deductions)
 
@@ -32,17 +36,22 @@ pub fn work_out(rules: Rules, figures: Figures) -> Working {
   before_surcharge = after_rebate_relief(rules, income)
   surcharged = after_surcharge(rules, income)
   before_cess = after_surcharge_relief(rules, income)
+  cess = cess_on(rules, before_cess)
+  payable = rules.round.payable.of_rupees(before_cess + cess)
   Working {
     profit,
+    unused_loss,
     deductions,
+    income_rounding: income - (gross_income - deductions),
     income,
     band_tax,
     rebate: band_tax - rebated,
     rebate_relief: rebated - before_surcharge,
     surcharge: surcharged - before_surcharge,
     surcharge_relief: surcharged - before_cess,
-    cess: cess_on(rules, before_cess),
-    payable: rules.round.payable.of_rupees(before_cess + cess_on(rules, before_cess)),
+    cess,
+    tax_rounding: payable - (before_cess + cess),
+    payable,
   }
 }
 

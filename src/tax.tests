@@ -27,7 +27,9 @@ test new_regime_tax {
 test "every line of a working with surcharge relief" {
   expect on_income(new_regime(), 5_010_000) == Working {
     profit: 5_010_000,
+    unused_loss: 0,
     deductions: 0,
+    income_rounding: 0,
     income: 5_010_000,
     band_tax: 1_083_000,
     rebate: 0,
@@ -35,6 +37,7 @@ test "every line of a working with surcharge relief" {
     surcharge: 108_300,
     surcharge_relief: 101_300,
     cess: 43_600,
+    tax_rounding: 0,
     payable: 1_133_600,
   }
 }
@@ -68,6 +71,12 @@ test "a loss reduces other income, but not below nothing" {
   expect work_out(Rules {}, Figures { ..figures, other_income: 100 }).income == 0
 }
 
+test "the unused loss is what other income doesn't cover, whatever the deductions" {
+  (other_income, unused_loss) = each((0, 300), (100, 200), (299, 1), (300, 0), (301, 0))
+  figures = Figures { turnover: 100, expenses: 400, other_income, deductions: [50] }
+  expect work_out(Rules { caps: [50] }, figures).unused_loss == unused_loss
+}
+
 test "each deduction stops at its cap, and all of them at the income" {
   rules = Rules { caps: [150, 0, 25] }
   expect work_out(rules, Figures { turnover: 1000, deductions: [200, 70, 10] }).deductions == 160
@@ -92,4 +101,5 @@ test "each step works on the rounded result of the one before" {
 
   expect on_income(rules, 123_401)
     is Working { profit: 12_345, income: 12_350, surcharge: 140, cess: 57, payable: 1496, .. }
+  expect on_income(rules, 123_401) is Working { income_rounding: 5, tax_rounding: -1, .. }
 }
