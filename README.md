@@ -67,6 +67,24 @@ scheme has the setting in brackets.
 
 Relief holds the tax at its step down to what it would be at the threshold, plus the income above it.
 
+In each column of the working, the lines above `Taxable income` add up to it, and those from
+`Tax on the bands` down add up to `Tax payable`. An amount that's taken off has a minus sign.
+
+    Working, in ₹            #1        #2
+    Profit            -2,00,000  3,20,004
+    Other income         50,000    50,000
+    Unused loss        1,50,000         0
+    Income rounding           0        -4
+    Taxable income            0  3,70,000
+    Tax on the bands          0     6,000
+    Cess                      0       240
+    Tax payable               0     6,240
+
+`Unused loss` is how far profit plus other income is below nothing. `Income rounding` is what
+`round income` added or took off, and `Tax rounding`, just before `Tax payable`, is the same for
+`round payable`. Each is left out when it's 0 in every column. Rounding at the other four steps stays
+in that step's own amount.
+
 ## How sure the answers are
 src/formula.stet states the tax as a formula, and the *plain* version in src/tax.stet calculates it
 directly. A report uses two faster ones: *whole-number* code for the worked comparison and the

@@ -26,7 +26,9 @@ data Column { scheme: Size, rules: read Rules, working: Working }
 table Line         | label: Str         | is_always_shown: Bool {
   profit           | "Profit"           | true
   other_income     | "Other income"     | false
+  unused_loss      | "Unused loss"      | false
   deductions       | "Deductions"       | false
+  income_rounding  | "Income rounding"  | false
   income           | "Taxable income"   | true
   band_tax         | "Tax on the bands" | true
   rebate           | "Rebate"           | false
@@ -34,6 +36,7 @@ table Line         | label: Str         | is_always_shown: Bool {
   surcharge        | "Surcharge"        | false
   surcharge_relief | "Surcharge relief" | false
   cess             | "Cess"             | false
+  tax_rounding     | "Tax rounding"     | false
   payable          | "Tax payable"      | true
 }
 
@@ -41,7 +44,9 @@ fn Line.amount(self, figures: Figures, working: Working) -> Int {
   match self {
     :profit => working.profit
     :other_income => figures.other_income
+    :unused_loss => working.unused_loss
     :deductions => -working.deductions
+    :income_rounding => working.income_rounding
     :income => working.income
     :band_tax => working.band_tax
     :rebate => -working.rebate
@@ -49,6 +54,7 @@ fn Line.amount(self, figures: Figures, working: Working) -> Int {
     :surcharge => working.surcharge
     :surcharge_relief => -working.surcharge_relief
     :cess => working.cess
+    :tax_rounding => working.tax_rounding
     :payable => working.payable
   }
 }

@@ -18,7 +18,9 @@ import ./tax { Working }
 table Line         | label: Str         | is_always_shown: Bool {
   profit           | "Profit"           | true
   other_income     | "Other income"     | false
+  unused_loss      | "Unused loss"      | false
   deductions       | "Deductions"       | false
+  income_rounding  | "Income rounding"  | false
   income           | "Taxable income"   | true
   band_tax         | "Tax on the bands" | true
   rebate           | "Rebate"           | false
@@ -26,6 +28,7 @@ table Line         | label: Str         | is_always_shown: Bool {
   surcharge        | "Surcharge"        | false
   surcharge_relief | "Surcharge relief" | false
   cess             | "Cess"             | false
+  tax_rounding     | "Tax rounding"     | false
   payable          | "Tax payable"      | true
 }
 
@@ -47,7 +50,9 @@ inline fn amounts_in(working: Working, figures: Figures) -> [Int; lanes] {
   [
     working.profit,
     figures.other_income,
+    working.unused_loss,
     -working.deductions,
+    working.income_rounding,
     working.income,
     working.band_tax,
     -working.rebate,
@@ -55,10 +60,8 @@ inline fn amounts_in(working: Working, figures: Figures) -> [Int; lanes] {
     working.surcharge,
     -working.surcharge_relief,
     working.cess,
+    working.tax_rounding,
     working.payable,
-    0,
-    0,
-    0,
     0,
     0,
   ]

@@ -6,6 +6,24 @@ set -e
 schemes=$(dirname "$0")/../examples/schemes.txt
 header='name,tags,turnover,cash receipts,cost of goods,expenses,other income'
 
+# Checks that the report has this many workings, and that each of their columns adds up.
+adds_up() {
+  awk -v expected="$1" '
+  /^Working, in/ { inside = 1; workings++; next }
+  /^$/ { inside = 0 }
+  inside {
+    text = substr($0, 17)
+    gsub(",", "", text)
+    count = split(text, amounts, " ")
+    for (i = 1; i <= count; i++) {
+      if (!/^Taxable income|^Tax payable/) { sums[i] += amounts[i]; continue }
+      if (sums[i] != amounts[i] + 0) { print "line " NR " does not add up: " $0; wrong = 1; exit }
+      sums[i] = 0
+    }
+  }
+  END { exit wrong || workings != expected }' report
+}
+
 awk -v header="$header" 'BEGIN {
   srand(1)
   print header ",80C,80D,home loan,donations"
@@ -22,6 +40,7 @@ awk -v header="$header" 'BEGIN {
 # Every client is there once, in order.
 sed -n 's/^== Shop \(.*\) ==$/\1/p' report > reported
 seq 20000 | diff - reported
+adds_up 20000
 
 # A client's report doesn't depend on their lane or their batch.
 { head -n 1 many.csv; tail -n 1 many.csv; } > last.csv
@@ -34,9 +53,16 @@ printf '%s\n' "$header,donations" "Largest,resident,$most,$most,0,0,$most,0" > l
 
 # Under #1, the bands come to 3,00,000 + 30% of 19,99,76,00,000. Surcharge adds 25%, and cess 4%.
 grep -q '^Advice: #1 .* with tax of ₹7,79,94,54,000\.' report
+adds_up 1
+
+printf '%s\n' "$header" "Largest loss,resident,0,0,$most,$most,1" > largest.csv
+"$PROGRAM" "$schemes" largest.csv > report
+grep -q '^Unused loss  *19,99,99,99,999  *0  *19,99,99,99,999  *0$' report
+adds_up 1
 
 # With near copies of two schemes, the report is the one that the program gave before it was tuned,
 # when each amount that it printed today or at a switching point came from the plain calculation.
+# It didn't have three lines of the working then, so those are checked by adding up.
 {
   cat "$schemes"
   for profit in books presumptive; do
@@ -63,7 +89,10 @@ BEGIN {
     print ""
   }
 }' > fixed.csv
-test "$("$PROGRAM" copies.txt fixed.csv | cksum)" = '3119710933 76196470'
+"$PROGRAM" copies.txt fixed.csv > report
+grep -v -e '^Unused loss ' -e '^Income rounding ' -e '^Tax rounding ' report > earlier
+test "$(cksum < earlier)" = '3119710933 76196470'
+adds_up 20000
 
 # A pipe can only be read once, and gives the same report as a file.
 "$PROGRAM" "$schemes" many.csv > report
