@@ -95,9 +95,12 @@ with an error. `stet prove --list-claims` lists them.
 
 **Proved:**
 - Every line of a working follows the formula, both in a report and in the plain version: profit,
-  deductions, taxable income, tax on the bands, rebate, surcharge, each relief, cess and tax payable.
-  The lines add up, except that taxable income and tax payable are rounded, and income stops at
-  nothing. No rebate or relief adds to the tax.
+  unused loss, deductions, taxable income, tax on the bands, rebate, surcharge, each relief, cess,
+  both roundings and tax payable. No rebate or relief adds to the tax.
+- In every column, the signed amounts on the lines that are chosen to be shown add up exactly to the
+  taxable income, and to the tax payable. The unused loss and each rounding are given to their own
+  lines, and a line is left out only if it's 0 in every column. Putting those amounts on the page,
+  beside their labels, is only tested.
 - Today's advice is a scheme that the client is eligible for, and there's advice whenever there's any
   such scheme. By the formula, none of those costs less, and none that's listed earlier costs the same.
 - On each side of a switching point, the taxes and the advice are those of the plain comparison on the
@@ -139,7 +142,7 @@ A file with more isn't refused, but these two proofs don't cover it.
 - The line under the table, on what it risks to keep today's advice. The saving over the next best
   scheme, the terms under the working, and the reason why a scheme can't be used.
 - The wording, and putting each amount and its sign in the right place. Whole reports are compared
-  with a slow version that's built on the plain calculation.
+  with a slow version that's built on the plain calculation, and printed workings are added up.
 - The rest of reading the two files: the settings, the tags, cutting rows into cells, refusing a
   misplaced comma, and that both readers of clients agree on whole rows. Also that a clash of tags is
   reported with the right line and tag, and only where there is one.

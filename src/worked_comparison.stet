@@ -1,4 +1,6 @@
 // The advice on a client's figures as they stand, and the working behind it.
+part proofs/worked_comparison
+
 import masks
 import unicode
 import ./block { lanes }
@@ -6,6 +8,7 @@ import ./clients { Client }
 import ./figures { Figures }
 import ./label { Label }
 import ./money { grouped, percent }
+import ./monotonic
 import ./numeral { Numerals }
 import ./page { Page, Snippet, snippet }
 import ./plan { Plan }
@@ -47,6 +50,11 @@ fn padded_labels() -> [[u8; 1 + label_width]; lanes] {
 
 // Each line has a lane, and the lanes that are left over hold nothing.
 inline fn amounts_in(working: Working, figures: Figures) -> [Int; lanes] {
+  // These could change places with other lines, and a column would still add up.
+  claim result[Int(Line.unused_loss)] == working.unused_loss
+  claim result[Int(Line.income_rounding)] == working.income_rounding
+  claim result[Int(Line.tax_rounding)] == working.tax_rounding
+
   [
     working.profit,
     figures.other_income,
@@ -154,8 +162,14 @@ pub simd fn Wording.write(
   standing: Standing,
   edit scratch: [Column],
 ) {
+  proved require standing.is_for(plans, client.figures)
+
   edit columns = scratch[..standing.columns.size]
   for i, each in standing.columns {
+    invariant every j in 0..i {
+      columns[j].amounts == amounts_in(standing.columns[j].working, client.figures)
+    }
+
     edit column = columns[i]
     column.scheme = each.scheme
     column.amounts = amounts_in(each.working, client.figures)
@@ -163,6 +177,13 @@ pub simd fn Wording.write(
 
   @write_advice(edit out, standing)
   (shown, width) = @lay_out(edit columns)
+  prove every i, column in columns {
+    column.adds_up(shown, :profit, :income) and column.adds_up(shown, :band_tax, :payable)
+  } by {
+    source = standing.columns[i]
+    shown_lines_add_up(column, shown, source, plans[source.scheme], client.figures)
+  }
+
   @write_list(edit out, schemes, plans, client, standing, columns)
   if columns.is_empty() { return }
   @write_working(edit out, columns, shown, width)
@@ -173,6 +194,20 @@ pub simd fn Wording.write(
 
 // Returns a bit for each line that's shown, and the width of the working.
 inline fn Wording.lay_out(self, edit columns: [Column]) -> (u64, Size) {
+  claim every i, column in columns { column.amounts == (old columns)[i].amounts }
+
+  // A line is left out only when it's nothing in every column.
+  claim every line: Line {
+    is_shown(result.0, line)
+      == (line.is_always_shown or any column in columns { column.amounts[Int(line)] != 0 })
+  }
+
+  claim every column in columns {
+    every k in 0..lanes {
+      column.signs[k] == if column.amounts[k] < 0 { '-' } else { ' ' }
+    }
+  }
+
   var shown = always_shown, width: Size = label_width
   for edit column in columns {
     numerals = Numerals(column.amounts)
@@ -274,6 +309,10 @@ inline fn Wording.write_refusal(self, edit out: Page, refusal: Refusal) {
 }
 
 inline fn Wording.write_working(self, edit out: Page, columns: [Column], shown: u64, width: Size) {
+  proved require every column in columns {
+    column.adds_up(shown, :profit, :income) and column.adds_up(shown, :band_tax, :payable)
+  }
+
   // Each line comes after a line break. The sign of the rupee takes two more bytes than columns.
   size = 2 + (width + 1) * (shown.count_ones() + 1)
   out.add_blanks(size)
