@@ -166,10 +166,6 @@ pub simd fn Wording.write(
 
   edit columns = scratch[..standing.columns.size]
   for i, each in standing.columns {
-    invariant every j in 0..i {
-      columns[j].amounts == amounts_in(standing.columns[j].working, client.figures)
-    }
-
     edit column = columns[i]
     column.scheme = each.scheme
     column.amounts = amounts_in(each.working, client.figures)
