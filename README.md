@@ -155,8 +155,8 @@ cores of an AMD EPYC, with AVX-512. With AVX2, the calculation takes about a qua
 
 | Clients | Schemes | Report | Into a file | Into a pipe | Memory |
 |-|-|-|-|-|-|
-| 500,000 | The example's six | 1.6 GB | 0.26 s | 0.5 s | 4.2 MB |
-| 2,000 | Those and two near copies | 7.8 MB | 3 ms | 4 ms | 3.3 MB |
+| 500,000 | The example's six | 1.7 GB | 0.26 s | 0.5 s | 4.2 MB |
+| 2,000 | Those and two near copies | 7.9 MB | 3 ms | 4 ms | 3.3 MB |
 
 Memory doesn't grow with the number of clients, unless the file comes from a pipe, or has a mistake
 or a line break inside a cell. Then it's held whole. The cores take turns to print, so on a machine
