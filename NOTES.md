@@ -13,15 +13,19 @@ None.
 7. In every column of my working, the printed lines above `Taxable income` add up to it exactly, and
    so do those from `Tax on the bands` down to `Tax payable`.
 8. I never get a report from a schemes file in which a scheme requires a tag that it also excludes.
+9. The decision stands at every rupee of a range in my summary, and fails one rupee beyond each end
+   that's printed.
+10. The summary's taxes and cheapest scheme are always the report's.
 
 ## Other rules that a user would notice
 - The order of rounding is README.md's, and a scheme can't reorder it.
 - When turnover moves, cash receipts and the cost of goods keep their share of it. The other figures
   stay as entered.
-- A tie goes to the scheme that's listed first, so the advice can change where two cost the same.
+- A tie goes to the scheme that's listed first, so the advice can change where two cost the same. A
+  tie never ends a decision in the summary.
 - A presumptive scheme always taxes the presumed profit.
-- The search stays exact, and never gives up, however long two schemes tie. README.md has to say how
-  long that can take.
+- The search stays exact, and never gives up, however long two schemes tie, or one saves just
+  `--worth` against another. README.md has to say how long that can take.
 - The working has lines for `Unused loss`, `Income rounding` and `Tax rounding`, each left out when
   it's 0 under every scheme in it. Rounding at the other four steps stays in that step's own amount.
 - A loss in the books reduces other income. It isn't rounded, and nothing is carried forward.
@@ -41,3 +45,11 @@ None.
 - A name can't be blank, but two clients may have the same one.
 - A clients file of over 16 KB is read twice, to check it and then to report on it. If it's changed
   once printing has begun, the report stops there, with exit code 3.
+- A present scheme is named as the report prints it, with single spaces between its words. `none` is
+  a name like any other there.
+- A `present scheme` column is refused if the schemes file declares a deduction of that name.
+- A client who is on the advised scheme is told that changing saves nothing. One who can use no scheme
+  is still told that their present one can't be used.
+- `--worth` changes only the summary's action and ranges, never the advice. Even `--worth 0` is a
+  wrong option without `--summary`.
+- A name in the summary is never altered, even if a spreadsheet would take it for a formula.
