@@ -7,7 +7,7 @@ import ./input { BadLine, Mistake }
 import ./money { Figure }
 import ./schemes { Rulebook }
 
-// A file needs all of these. It may also have a column for each deduction.
+// A file needs all of these. It may also have `present_column`, and a column for each deduction.
 pub const fixed_columns: List<Text> = [
   "name",
   "tags",
@@ -17,6 +17,8 @@ pub const fixed_columns: List<Text> = [
   "expenses",
   "other income",
 ]
+
+pub const present_column = "present scheme"
 
 pub fn parse(text: Str, book: Rulebook) -> List<Client> {
   parse_rows(text, book) catch csv.ParseError(e) {
@@ -52,15 +54,21 @@ pub fn read_header(text: Str, book: Rulebook) -> csv.Reader {
 fn check_header(columns: [Text], book: Rulebook) {
   for column in fixed_columns {
     if not columns.has(column) { fail Mistake { message: "there's no \"{column}\" column" } }
-    if book.deductions.has(column) {
-      fail Mistake { message: "the \"{column}\" column can't also be a deduction" }
-    }
+    check_not_deduction(column, book)
   }
 
   for column in columns {
-    if not fixed_columns.has(column) {
+    if column == present_column {
+      check_not_deduction(column, book)
+    } else if not fixed_columns.has(column) {
       _ = input.position_among(book.deductions, column, "deductions")
     }
+  }
+}
+
+fn check_not_deduction(column: Text, book: Rulebook) {
+  if book.deductions.has(column) {
+    fail Mistake { message: "the \"{column}\" column can't also be a deduction" }
   }
 }
 
@@ -86,6 +94,7 @@ pub fn parse_row(row: Row, book: Rulebook) -> Client? {
   Client {
     name: printf.replace_control_chars(name),
     tags: if tags.is_empty() { [] } else { input.tags(book.tags, tags) },
+    present_scheme: present_scheme(row, book),
     figures: Figures {
       turnover,
       cash_receipts,
@@ -103,6 +112,14 @@ fn cell(row: Row, column: Str) -> Str {
 
 fn amount(row: Row, column: Str) -> Figure {
   input.amount(cell(row, column)) catch e { fail Mistake { message: "{column}: {e.message}" } }
+}
+
+fn present_scheme(row: Row, book: Rulebook) -> Size? {
+  name = (try row.get(present_column)).trim()
+  if name.is_blank() { return none }
+  position = book.schemes.find_where(scheme => scheme.name == name)
+    else fail Mistake { message: "{present_column}: no scheme is called \"{name}\"" }
+  position
 }
 
 // A deduction that's blank or has no column isn't claimed.

@@ -1,4 +1,5 @@
 import sim
+import ./schemes { Scheme }
 
 const book = Rulebook { tags: ["resident", "senior"], deductions: ["80C", "80D", "gifts"] }
 const header = "name,tags,turnover,cash receipts,cost of goods,expenses,other income"
@@ -60,6 +61,30 @@ test "a mistake in any row is refused at the line where that row starts" (_seed:
 }
 
 expect refusal(header, Rulebook { deductions: ["expenses"] })?.line == 1
+
+const two_schemes = Rulebook { schemes: [Scheme { name: "Old, books" }, Scheme { name: "none" }] }
+
+test "a present scheme is named exactly, but for spaces around it" {
+  rows = ["\"Old, books\"", "", "  none\t", " ", "\" Old, books \"", "\u{a0}"].map(
+    cell => "A,,9,0,0,0,0,{cell}\n"
+  )
+  clients = parse("{header}, present scheme\n{rows.join("")}", two_schemes)
+  expect clients.map(client => client.present_scheme)
+    == [some(0), none, some(1), none, some(0), none]
+  expect parse("{header}\nA,,9,0,0,0,0", two_schemes)[0].present_scheme is none
+}
+
+test "any other present scheme is refused at its line" {
+  name = each("old, books", "Old", "Old,  books", "Old, books too", "#1", "1")
+  expect refusal("{header},present scheme\nA,,9,0,0,0,0,\nB,,9,0,0,0,0,\"{name}\"", two_schemes)
+    == BadLine { line: 3, message: "present scheme: no scheme is called \"{name}\"" }
+}
+
+test "a column can't be both the present scheme and a deduction" {
+  clashing = Rulebook { deductions: ["present scheme"] }
+  expect refusal("{header},present scheme", clashing)?.line == 1
+  expect refusal(header, clashing) is none
+}
 
 test "a name can't send codes to the terminal" {
   expect parse("{header}\nA\u{1b}B,,9,0,0,0,0", book)[0].name == "A\u{fffd}B"

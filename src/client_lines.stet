@@ -6,7 +6,7 @@ part proofs/client_lines
 import csv
 import masks
 import printf
-import ./client_file { Row, fixed_columns }
+import ./client_file { Row, fixed_columns, present_column }
 import ./clients { Client, Tag }
 import ./figures { Figures }
 import ./money { Entered, Figure }
@@ -20,7 +20,7 @@ pub data Irregular {}
 const figure_count = 5
 
 // The figures are numbered in the order of `fixed_columns`.
-type Column = name | tags | figure(Size) | deduction(Size)
+type Column = name | tags | present_scheme | figure(Size) | deduction(Size)
 
 pub type Layout { book: Rulebook, names: List<Text>, columns: List<Column> }
 
@@ -35,6 +35,7 @@ fn column_for(name: Text, book: Rulebook) -> Column {
     some(0) => :name
     some(1) => :tags
     some(position) => :figure(position - 2)
+    none if name == present_column => :present_scheme
     none => :deduction(book.deductions.find(name) else panic("the header was checked"))
   }
 }
@@ -43,6 +44,7 @@ fn column_for(name: Text, book: Rulebook) -> Column {
 data Cells {
   name: Text,
   tags: List<Tag>,
+  present_scheme: Size?,
   figures: [Entered; figure_count],
   deductions: List<Figure>,
 }
@@ -53,6 +55,7 @@ pub simd fn Layout.each_client(self, bytes: [u8], end: Size, visit: fn(Client)) 
   var cells = Cells {
     name: "",
     tags: [],
+    present_scheme: none,
     figures: [0; figure_count],
     deductions: List.filled(@book.deductions.size, 0),
   }
@@ -65,11 +68,12 @@ pub simd fn Layout.each_client(self, bytes: [u8], end: Size, visit: fn(Client)) 
       continue
     }
 
-    Cells { name, tags, figures, deductions } = take cells
+    Cells { name, tags, present_scheme, figures, deductions } = take cells
     [turnover, cash_receipts, cost_of_goods, expenses, other_income] = figures
     client = Client {
       name,
       tags,
+      present_scheme,
       figures: Figures {
         turnover,
         cash_receipts,
@@ -84,6 +88,7 @@ pub simd fn Layout.each_client(self, bytes: [u8], end: Size, visit: fn(Client)) 
     cells = Cells {
       name: take client.name,
       tags: take client.tags,
+      present_scheme,
       figures,
       deductions: take client.figures.deductions,
     }
@@ -114,6 +119,7 @@ inline fn Layout.read_quickly(self, bytes: [u8], start: Size, edit cells: Cells)
     at = match column {
       :name => try read_name(bytes, at, edit cells.name)
       :tags => try @read_tags(bytes, at, edit cells.tags)
+      :present_scheme => try @read_scheme(bytes, at, edit cells.present_scheme)
       :figure(position) => {
         amount = try read_amount(bytes, at)
         if amount.is_blank { return none }
@@ -180,6 +186,12 @@ inline fn Layout.read_tags(self, bytes: [u8], at: Size, edit tags: List<Tag>) ->
   }
 
   end
+}
+
+inline fn Layout.read_scheme(self, bytes: [u8], at: Size, edit scheme: Size?) -> Size? {
+  (cell, end) = try read_cell(bytes, at)
+  scheme = @book.schemes.find_where(each => each.name.bytes == cell)
+  if scheme is none and not cell.is_empty() { none } else { end }
 }
 
 data Amount { value: Entered, end: Size, is_blank: Bool }

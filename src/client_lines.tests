@@ -1,7 +1,12 @@
 import sim
 import ./money { grouped, max_entered }
+import ./schemes { Scheme }
 
-const book = Rulebook { tags: ["resident", "senior", "a,b"], deductions: ["80C", "80D", "gifts"] }
+const book = Rulebook {
+  tags: ["resident", "senior", "a,b"],
+  deductions: ["80C", "80D", "gifts"],
+  schemes: ["a", "a,b", "a\"b", "नई व्यवस्था"].map(name => Scheme { name }),
+}
 
 const odd_cells: List<Text> = [
   "",
@@ -58,6 +63,10 @@ fn any_cell(column: Str, is_odd: Bool) -> Text {
     return sim.one_of(["", "none", "resident", "senior; resident", "\" a,b ;senior\""])
   }
 
+  if column == present_column {
+    return sim.one_of(["", " ", "a", " a ", "\" a,b\"", "\"a\"\"b\"", "नई व्यवस्था"])
+  }
+
   power = Int(10).pow(Sim.below(11))
   amount = match column {
     "turnover" => 100 + Sim.below(power - power / 1000)
@@ -85,6 +94,8 @@ fn by_lines(header: Str, rows: Str) -> List<Client>? {
 
 test "lines are read as the whole file is, or else given up on" (_seed: u32) {
   var columns = fixed_columns + ["gifts", "80C"]
+  if Sim.below(2) == 0 { columns.push(present_column) }
+  empty_row = ",".repeat(columns.size - 1)
   columns.swap(Sim.below(columns.size), Sim.below(columns.size))
   header = "{sim.one_of(["", "\u{feff}"])}{columns.join(",")}\n"
   for _ in 0..20 {
@@ -93,7 +104,17 @@ test "lines are read as the whole file is, or else given up on" (_seed: u32) {
       odd = Sim.below(3 * columns.size)
       rows.add(List.filled_by(columns.size, i => any_cell(columns[i], i == odd)).join(","))
       rows.add(sim.one_of([
-        "\n", "\n", "\n", "\n", "\r\n", "\r\n", "\n\n", "\n,,,,,,,,\r\n\r\n", "", ",\n", "\r",
+        "\n",
+        "\n",
+        "\n",
+        "\n",
+        "\r\n",
+        "\r\n",
+        "\n\n",
+        "\n{empty_row}\r\n\r\n",
+        "",
+        ",\n",
+        "\r",
         "\n \n",
       ]))
     }

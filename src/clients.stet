@@ -5,7 +5,12 @@ import ./money { max_entered }
 // position among those that the schemes file declares.
 pub type Tag = Size
 
-pub data Client { name: Text, tags: List<Tag> = [], figures: Figures } where can_double(figures)
+pub data Client {
+  name: Text,
+  tags: List<Tag> = [],
+  present_scheme: Size? = none,  // its position in the schemes file
+  figures: Figures,
+} where can_double(figures)
 
 fn can_double(figures: Figures) -> Bool {
   figures.turnover <= max_entered
