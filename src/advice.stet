@@ -59,6 +59,24 @@ pub inline fn Comparison.best(self) -> (Size, Int)? {
   (scheme, @taxes[scheme] else panic("the advised scheme is eligible"))
 }
 
+// Returns what it saves to leave a scheme for the advised one, or none if the client can't use it.
+pub inline fn Comparison.saving_from(self, scheme: Size) -> Int? {
+  require scheme < @taxes.size
+
+  claim (result is none) == (@taxes[scheme] is none)
+
+  // It's the most that any change would save.
+  claim if result is some(saving) and @taxes[scheme] is some(due) {
+    saving >= 0 and @advice is some(best) and @taxes[best] == due - saving and every tax in @taxes {
+      if tax is some(other) { due - other <= saving }
+    }
+  }
+
+  due = try @taxes[scheme]
+  (_, lowest) = @best() else panic("the client can use a scheme")
+  due - lowest
+}
+
 // `payable` has the tax under each scheme. It's ignored where the client isn't eligible.
 pub fn compare(schemes: [Scheme], client: Client, turnover: Figure, payable: [Int]) -> Comparison {
   require payable.size == schemes.size

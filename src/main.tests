@@ -179,3 +179,52 @@ test "a file with no clients has an empty report, but needs its header" with sce
     expect run_command("schemes none").exit_code == 1
   })
 }
+
+const books_or_flat = """
+  tags: resident
+  deductions: gifts
+
+  scheme: Books
+    requires: resident
+    profit: books
+    bands: 10% above 0
+
+  scheme: Flat
+    requires: resident
+    turnover limit: 12,00,000
+    profit: 8% of turnover
+    allows: gifts
+    bands: 10% above 0
+  """
+
+fn run_on(schemes: Str, clients: Str, options: Str = "") -> CommandResult {
+  write_file("schemes", schemes)
+  write_file("clients", clients)
+  run_command("schemes clients {options}".trim())
+}
+
+test "a present scheme adds a line under the advice, and changes nothing else" with scenarios {
+  clients = """
+    {header},gifts,present scheme
+    Could save,resident,1000000,0,800000,100000,0,,Books
+    Stays,resident,1000000,0,800000,120000,0,,Flat
+    Grown,resident,1300000,0,1000000,100000,0,,Flat
+    New,resident,1000000,0,800000,100000,0,,
+    Abroad,,1000000,0,800000,100000,0,,Books
+    """
+  with_examples(() => {
+    report = run_on(books_or_flat, clients).stdout
+    openings = report.split_text("== ").filter_map(part => part.cut_text("\n\n").0.cut('\n').1)
+    expect openings == [
+      "Advice: #2 Flat, with tax of ₹8,000. That's ₹2,000 less than #1.\nNow on #1: changing saves ₹2,000.",
+      "Advice: #1 Books, with tax of ₹8,000. #2 costs the same.\nNow on #2: changing saves nothing.",
+      "Advice: #1 Books, with tax of ₹20,000. No other scheme is open.\nNow on #2, which can't be used.",
+      "Advice: #2 Flat, with tax of ₹8,000. That's ₹2,000 less than #1.",
+      "Advice: none, as this client can't use any of the schemes.\nNow on #1, which can't be used.",
+    ]
+
+    without_column = clients.lines().map(line => line.cut_last(',').0).join("\n")
+    expect report.lines().filter(line => not line.starts_with("Now on"))
+      == run_on(books_or_flat, without_column).stdout.lines()
+  })
+}

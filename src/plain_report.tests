@@ -64,7 +64,9 @@ fn label(scheme: Size) -> Text { "#{scheme + 1}" }
 
 fn write_comparison(edit out: Text, book: Rulebook, client: Client, today: Comparison) {
   schemes = book.schemes
-  out.add("{advice_line(schemes, today)}\n\n")
+  out.add("{advice_line(schemes, today)}\n")
+  if client.present_scheme is some(present) { out.add("{present_line(present, today)}\n") }
+  out.add("\n")
   out.add(scheme_list(book, client, today))
 
   var columns = List<Column>()
@@ -95,6 +97,13 @@ fn advice_line(schemes: [Scheme], today: Comparison) -> Text {
   (next_tax, next) = rivals.min() else return "{opening} No other scheme is open."
   if next_tax == lowest { return "{opening} {label(next)} costs the same." }
   "{opening} That's {rupees(next_tax - lowest)} less than {label(next)}."
+}
+
+fn present_line(present: Size, today: Comparison) -> Text {
+  due = today.taxes[present] else return "Now on {label(present)}, which can't be used."
+  (_, lowest) = today.best() else panic("there's advice")
+  saving = if due == lowest { "nothing" } else { rupees(due - lowest) }
+  "Now on {label(present)}: changing saves {saving}."
 }
 
 fn scheme_list(book: Rulebook, client: Client, today: Comparison) -> Text {

@@ -3,7 +3,7 @@ import ./figures { Figures }
 import ./money { Rounding, max_entered }
 import ./plain_report
 import ./rules { Roundings, Rules, Step }
-import ./samples { any_client, any_schemes, lakh, new_regime }
+import ./samples { any_client_of, any_schemes, lakh, new_regime }
 import ./scheme_file
 import ./schemes { Scheme }
 
@@ -37,7 +37,7 @@ test "the report is the plain one, under any schemes" (spread: Spread, count: u8
   }
 
   book = Rulebook { tags: ["a"], deductions: ["80C", "दान"], schemes }
-  expect_plain_report(book, List.filled_by(count % 4, _ => any_client(1500)), spread)
+  expect_plain_report(book, List.filled_by(count % 4, _ => any_client_of(schemes, 1500)), spread)
 }
 
 // Each number of digits is about as likely as any other.

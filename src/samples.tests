@@ -98,6 +98,12 @@ pub fn any_client(most: Int) -> Client {
   Client { name: "Any", tags: if Sim.below(2) == 0 { [0] } else { [] }, figures: any_figures(most) }
 }
 
+// Most clients are on one of the schemes, which they may not be able to use.
+pub fn any_client_of(schemes: [Scheme], most: Int) -> Client {
+  present_scheme = if Sim.below(4) == 0 { none } else { some(Sim.below(schemes.size)) }
+  Client { ..any_client(most), present_scheme }
+}
+
 // Some schemes are near copies of the first, since close rivals make the advice change most often.
 pub fn any_schemes(most: Int) -> List<Scheme> {
   first = any_rules(most)

@@ -172,6 +172,8 @@ pub simd fn Wording.write(
   }
 
   @write_advice(edit out, standing)
+  if client.present_scheme is some(present) { @write_present(edit out, standing, present) }
+  out.add("\n")
   (shown, width) = @lay_out(edit columns)
   prove every i, column in columns {
     column.adds_up(shown, :profit, :income) and column.adds_up(shown, :band_tax, :payable)
@@ -227,7 +229,7 @@ inline fn Wording.lay_out(self, edit columns: [Column]) -> (u64, Size) {
 
 inline fn Wording.write_advice(self, edit out: Page, standing: Standing) {
   (best, lowest) = standing.today.best() else {
-    out.add("Advice: none, as this client can't use any of the schemes.\n\n")
+    out.add("Advice: none, as this client can't use any of the schemes.\n")
     return
   }
 
@@ -242,17 +244,31 @@ inline fn Wording.write_advice(self, edit out: Page, standing: Standing) {
   }
 
   if next == best {
-    out.add(". No other scheme is open.\n\n")
+    out.add(". No other scheme is open.\n")
   } else if next_tax == lowest {
     out.add(". ")
     out.add_snippet(@labels[next].text)
-    out.add(" costs the same.\n\n")
+    out.add(" costs the same.\n")
   } else {
     out.add(". That's ₹")
     out.add_amount(next_tax - lowest)
     out.add(" less than ")
     out.add_snippet(@labels[next].text)
-    out.add(".\n\n")
+    out.add(".\n")
+  }
+}
+
+inline fn Wording.write_present(self, edit out: Page, standing: Standing, present: Size) {
+  out.add("Now on ")
+  out.add_snippet(@labels[present].text)
+  match standing.today.saving_from(present) {
+    none => out.add(", which can't be used.\n")
+    some(0) => out.add(": changing saves nothing.\n")
+    some(saving) => {
+      out.add(": changing saves ₹")
+      out.add_amount(saving)
+      out.add(".\n")
+    }
   }
 }
 
