@@ -15,6 +15,7 @@ import ./block { Block, Row, WholeRow, greater, lanes, lesser }
 import ./exact_lanes { holds }
 import ./figures { Figures, Lever }
 import ./formula
+import ./goal { Margin }
 import ./money { Figure, full_rate, max_entered, max_figure }
 import ./monotonic
 import ./plan { Plan }
@@ -37,11 +38,6 @@ pub data Duel {
   margin: Margin,
   has_exact_lanes: ProofOnly<Bool>,  // what the proofs take on trust (exact_lanes.stet)
 }
-
-// How much less the rival has to cost, which is nothing if it's listed first.
-pub type Margin = Int where 0 <= it <= 1
-
-pub inline fn margin(advised: Size, rival: Size) -> Margin { Int(rival > advised) }
 
 // What's known of the taxes in a stretch. One that's flat is the same all through it.
 pub data Bounds {
@@ -122,8 +118,8 @@ pub simd fn Duel.first_win_within(
   }
 }
 
-// A later scheme can't win while the same schedule taxes it on at least as much income. This is
-// what makes a near copy of a scheme quick to rule out.
+// A rival that has to cost less can't win while the same schedule taxes it on at least as much
+// income. This is what makes a near copy of a scheme quick to rule out.
 inline fn Duel.is_outclassed(self, from: Figure, to: Figure) -> Bool {
   claim if result and @is_well_formed() and @can_search(from, to) {
     every value: Int {

@@ -202,6 +202,24 @@ pub simd fn Grid.calculate(edit self, plans: [Plan], entered: Figures, standing:
   @weigh(outcomes, advised)
 }
 
+// Returns a scheme's tax at each level, with the deductions as entered.
+pub inline fn Grid.taxes_under(
+  self,
+  scheme: Size,
+  plans: [Plan],
+  entered: Figures,
+  standing: Standing,
+) -> Row {
+  proved require standing.is_for(plans, entered), @is_for(plans, entered, standing)
+  proved require scheme < plans.size, standing.ceilings[scheme] >= 0
+  claim if are_exact(plans, entered) { @has_taxes(result, plans[scheme], entered, 100) }
+
+  if standing.today.advice == scheme { return @advised_taxes }
+  plan = plans[scheme]
+  rest = entered.other_income - standing.allowed[scheme]
+  plan.lanes.payable(plan.lanes.net(Block(entered, @turnovers), rest))
+}
+
 // What one client's grid is calculated from.
 data Outcomes {
   plans: [Plan],

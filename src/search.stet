@@ -1,4 +1,5 @@
-// Finds the nearest value of each figure, in each direction, at which the advice changes.
+// Finds the nearest value of each figure, in each direction, at which the advice changes, or a
+// decision stops standing. That's its goal, and "advised" below is the goal's scheme.
 //
 // It takes one rival at a time. But a rival that costs nearly the same over a long range is slow to
 // rule out, and another may win long before. So when patience runs out, it takes them all abreast.
@@ -7,11 +8,12 @@ part proofs/search
 import ./block { Row, WholeRow, lanes }
 import ./duel as duels {
   Bounds, Duel, Side, Way, amount_in, are_whole, doubtful_stretches, is_in_stretch, is_read,
-  is_whole, least_in, margin, most_in,
+  is_whole, least_in, most_in,
 }
 import ./exact_lanes { are_exact }
 import ./figures { Figures, Lever }
 import ./formula
+import ./goal { Goal, Margin }
 import ./money { Figure, max_entered }
 import ./monotonic
 import ./outcomes { Grid, level_count, steps_each_way }
@@ -22,7 +24,7 @@ import ./standing { Standing }
 
 pub data Changes { below: Figure? = none, above: Figure? = none }
 
-// These are the ends of the range in which the advice holds, given those of the search.
+// These are the ends of the range in which the goal holds, given those of the search.
 pub inline fn Changes.lowest(self, bottom: Int) -> Int {
   if @below is some(value) { value + 1 } else { bottom }
 }
@@ -37,7 +39,15 @@ const no_tax: Row = [0.0; lanes]
 const usual_patience = 16
 
 // A client who has advice today, which each rival may take over.
-data Search { plans: [Plan], entered: read Figures, standing: read Standing, advised: Size }
+data Search {
+  plans: [Plan],
+  entered: read Figures,
+  standing: read Standing,
+  goal: Goal,
+  advised: Size,
+}
+
+inline fn Search.margin(self, rival: Size) -> Margin { @goal.margin(@advised, rival) }
 
 // Searches the grid's range of turnover. The grid rules out most of it for most rivals.
 pub simd fn in_turnover(
@@ -45,15 +55,17 @@ pub simd fn in_turnover(
   entered: Figures,
   standing: Standing,
   grid: Grid,
+  goal: Goal,
   patience_per_scheme: u8 = usual_patience,
 ) -> Changes {
   proved require standing.is_for(plans, entered), grid.is_for(plans, entered, standing)
+  proved require goal.holds_today(standing.today)
 
-  // The advice holds at every rupee between the changes. `Switch.confirm` checks that each is one.
+  // The goal holds at every rupee between the changes. `Switch.confirm` checks that each is one.
   claim if are_exact(plans, entered) {
     lowest = result.lowest(grid.turnovers[0])
     highest = result.highest(grid.turnovers[level_count - 1])
-    every turnover in lowest..=highest { standing.advice_holds_at(:turnover, turnover) }
+    every turnover in lowest..=highest { goal.holds_at(standing, :turnover, turnover) }
   }
 
   (bottom, top) = (grid.turnover(0), grid.turnover(level_count - 1))
@@ -61,19 +73,20 @@ pub simd fn in_turnover(
   var changes = Changes {}
 
   // With no advice, any scheme that the client can use is a change.
-  advised = standing.today.advice else {
+  advised = goal.scheme(standing.today) else {
     if standing.ceilings.max() is some(opens) and opens >= bottom { changes.below = opens }
     return changes
   }
 
-  search = Search { plans, entered, standing, advised }
+  search = Search { plans, entered, standing, goal, advised }
+  taxes = grid.taxes_under(advised, plans, entered, standing)
   if standing.ceilings[advised] < top { changes.above = standing.ceilings[advised] + 1 }
   var patience = patience_per_scheme * plans.size
   for rival in 0..plans.size {
     invariant patience < 0
       or search.holds_off_first(rival, :turnover, changes.lowest(bottom), changes.highest(top))
 
-    search.narrow_turnover(grid, rival, edit changes, edit patience)
+    search.narrow_turnover(grid, taxes, rival, edit changes, edit patience)
   }
 
   if patience < 0 { search.settle(:turnover, bottom, top, edit changes) }
@@ -85,6 +98,7 @@ pub simd fn in_turnover(
 inline fn Search.narrow_turnover(
   self,
   grid: Grid,
+  advised_taxes: Row,
   rival: Size,
   edit changes: Changes,
   edit patience: Int,
@@ -92,7 +106,7 @@ inline fn Search.narrow_turnover(
   spec first = grid.turnovers[0]
   spec last = grid.turnovers[level_count - 1]
   proved require @is_valid(), grid.is_for(@plans, @entered, @standing), rival < @plans.size
-  proved require changes.is_within(Changes {}, first, last)
+  proved require @are_advised_taxes(advised_taxes, grid), changes.is_within(Changes {}, first, last)
   claim changes.is_within(old changes, first, last), patience <= old patience
   claim patience < 0 or @holds_off(rival, :turnover, changes.lowest(first), changes.highest(last))
 
@@ -101,8 +115,8 @@ inline fn Search.narrow_turnover(
   lowest = changes.lowest(grid.turnover(0))
   if (rival == @advised) | (ceiling < lowest) { return }
 
-  to_match = if @is_trailing(rival) { no_tax } else { grid.advised_taxes }
-  doubts = doubtful_stretches(to_match, grid.least_taxes[rival], margin(@advised, rival))
+  to_match = if @is_trailing(rival) { no_tax } else { advised_taxes }
+  doubts = doubtful_stretches(to_match, grid.least_taxes[rival], @margin(rival))
   doubts_below = doubts & u16((1 << steps_each_way) - 1)
   doubts_above = (doubts ^ doubts_below) & u16((1 << (level_count - 1)) - 1)
 
@@ -116,7 +130,7 @@ inline fn Search.narrow_turnover(
   start = @entered.turnover
   falling = @duel(:turnover, -1, rival)
   proof {
-    @grid_bounds_wins(grid, falling, rival, to_match)
+    @grid_bounds_wins(grid, advised_taxes, falling, rival, to_match)
     falling.wins_are_in_doubt(
       grid.turnovers,
       to_match,
@@ -216,23 +230,24 @@ pub simd fn in_deductions(
   plans: [Plan],
   entered: Figures,
   standing: Standing,
+  goal: Goal,
   edit changes: [Changes],
   patience_per_scheme: u8 = usual_patience,
 ) {
   require changes.size == entered.deductions.size
-  proved require standing.is_for(plans, entered)
+  proved require standing.is_for(plans, entered), goal.holds_today(standing.today)
 
   claim if are_exact(plans, entered) {
     every head, found in changes {
       every amount in found.lowest(0)..=found.highest(max_entered) {
-        standing.advice_holds_at(:deduction(head), amount)
+        goal.holds_at(standing, :deduction(head), amount)
       }
     }
   }
 
   changes.fill(Changes {})
-  advised = standing.today.advice else return
-  search = Search { plans, entered, standing, advised }
+  advised = goal.scheme(standing.today) else return
+  search = Search { plans, entered, standing, goal, advised }
   proof search.is_set_up()
   var patience = patience_per_scheme * plans.size
   for rival in 0..plans.size {
@@ -266,7 +281,7 @@ pub simd fn in_deductions(
 
   prove every head, found in changes {
     every amount in found.lowest(0)..=found.highest(max_entered) {
-      if are_exact(plans, entered) { standing.advice_holds_at(:deduction(head), amount) }
+      if are_exact(plans, entered) { goal.holds_at(standing, :deduction(head), amount) }
     }
   } by {
     search.advice_holds(:deduction(head), found.lowest(0), found.highest(max_entered))
@@ -286,8 +301,8 @@ inline fn Search.as_deductions_rise(
   claim patience <= old patience, are_narrower(changes, old changes)
   claim patience < 0 or @holds_off_above(rival, changes)
 
-  (_, advised_tax) = @standing.today.best() else panic("there's advice")
-  to_beat = advised_tax - margin(@advised, rival)
+  advised_tax = @standing.today.taxes[@advised] else panic("the advised scheme is eligible")
+  to_beat = advised_tax - @margin(rival)
   is_open = @entered.turnover <= @standing.ceilings[rival]
   if rival == @advised or not is_open or to_beat < 0 or not @plans[rival].has_deductions {
     prove every head, claimed in @entered.deductions {
@@ -352,7 +367,7 @@ inline fn Search.as_deduction_falls(self, head: Size, edit changes: Changes, edi
   prove every rival in 0..@plans.size {
     every amount in 0..=claimed {
       if @is_ousted(rival, :deduction(head), amount) {
-        amount < counted and @tax_today(rival) + margin(@advised, rival) <= @tax_without(head)
+        amount < counted and @tax_today(rival) + @margin(rival) <= @tax_without(head)
       }
     }
   } by {
@@ -368,7 +383,7 @@ inline fn Search.as_deduction_falls(self, head: Size, edit changes: Changes, edi
 
     proof @is_set_up_for(rival)
     rival_tax = due else continue
-    if rival == @advised or rival_tax + margin(@advised, rival) > most_tax { continue }
+    if rival == @advised or rival_tax + @margin(rival) > most_tax { continue }
     duel = @duel(:deduction(head), -1, rival)
     if duel.first_win(counted - 1, changes.lowest(0), edit patience) is some(found) {
       changes.below = found
@@ -453,7 +468,7 @@ inline fn Search.duel(self, lever: Lever, way: Way, rival: Size) -> Duel {
     way,
     advised: @side(lever, @advised),
     rival: @side(lever, rival),
-    margin: margin(@advised, rival),
+    margin: @margin(rival),
     has_exact_lanes: proof_only(are_exact(@plans, @entered)),
   }
 

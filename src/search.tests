@@ -1,9 +1,10 @@
 import sim
 import ./advice
 import ./clients { Client }
+import ./decision { Decision }
 import ./figures { Lever }
 import ./rules { Rebate, Roundings, Rules, Step }
-import ./samples { any_client, any_rules, any_schemes, study_of }
+import ./samples { any_amount, any_client, any_client_of, any_rules, any_schemes, study_of }
 import ./schemes { Scheme, TurnoverLimit }
 
 fn advice_at(schemes: [Scheme], client: Client, lever: Lever, value: Figure) -> Size? {
@@ -73,17 +74,20 @@ test "a rival that's better for a single rupee is found from far away" {
 }
 
 // Each copy differs only in what it allows, and may come before its original or after it.
-test "the search finds what trying every rupee finds, among near copies" (_seed: u32) {
+fn any_near_copies() -> List<Scheme> {
   rules = Rules {
     ..any_rules(300),
     bands: [Step { above: Sim.below(300), rate: 3000 }],
     round: Roundings {},
   }
 
-  schemes = List.filled_by(3, _ => {
+  List.filled_by(3, _ => {
     Scheme { name: "Copy", rules: Rules { ..rules, caps: [50 * Sim.below(3), 40 * Sim.below(4)] } }
   })
+}
 
+test "the search finds what trying every rupee finds, among near copies" (_seed: u32) {
+  schemes = any_near_copies()
   client = any_client(600)
   for lever in [Lever.turnover, :deduction(0), :deduction(1)] {
     for end in [0, if lever is :turnover { 2 * client.figures.turnover } else { 600 }] {
@@ -126,7 +130,7 @@ test "a near change is found without first ruling out a rival that ties for 1,00
   figures = Figures { turnover: max_entered - 4000, deductions: [0] }
   standing = standing_of([usual, twin, rival], Client { name: "Shop", figures })
   var changes = [Changes {}]
-  in_deductions(plan.for_schemes([usual, twin, rival]), figures, standing, edit changes)
+  in_deductions(plan.for_schemes([usual, twin, rival]), figures, standing, :advice, edit changes)
   expect changes[0].above == 1000
 }
 
@@ -136,7 +140,7 @@ test "taking the rivals abreast finds what trying every rupee finds" (_seed: u32
   plans = plan.for_schemes(schemes)
   standing = standing_of(schemes, client)
   advised = standing.today.advice else return
-  search = Search { plans, entered: client.figures, standing, advised }
+  search = Search { plans, entered: client.figures, standing, goal: :advice, advised }
   for lever in [Lever.turnover, :deduction(0), :deduction(1)] {
     highest = if lever is :turnover {
       min(2 * client.figures.turnover, standing.ceilings[advised])
@@ -158,12 +162,53 @@ test "running out of patience changes nothing that's found" (_seed: u32) {
   plans = plan.for_schemes(schemes)
   usual = study_of(schemes, client, 100)
   for patience in [u8(0), 1, 2, 255] {
-    expect in_turnover(plans, client.figures, usual.standing, usual.grid, patience)
+    expect in_turnover(plans, client.figures, usual.standing, usual.grid, :advice, patience)
       == usual.turnover_changes
     var changes = [Changes {}; 2]
-    in_deductions(plans, client.figures, usual.standing, edit changes, patience)
+    in_deductions(plans, client.figures, usual.standing, :advice, edit changes, patience)
     expect changes[..] == usual.deduction_changes
   }
+}
+
+fn stands(decision: Decision, schemes: [Scheme], client: Client, lever: Lever, at: Figure) -> Bool {
+  taxes = advice.compare_plainly(schemes, client, client.figures.moved(lever, at)).taxes
+  held = decision.scheme else return taxes.all(tax => tax is none)
+  due = taxes[held] else return false
+  not taxes.any(tax => tax is some(other) and due - other > decision.worth)
+}
+
+// No cap is above 600, so nothing changes past that.
+fn expect_walked_decision(schemes: [Scheme], client: Client, worth: Figure) {
+  (plans, entered) = (plan.for_schemes(schemes), client.figures)
+  study = study_of(schemes, client, 100)
+  decided = decision.decide(study.standing.today, client.present_scheme, worth)
+  expected = [Lever.turnover, :deduction(0), :deduction(1)].map(lever => {
+    now = entered.value_of(lever)
+    top = if lever is :turnover { 2 * now } else { 601 }
+    failures = List.filled_by(top + 1, at => not stands(decided, schemes, client, lever, at))
+    Changes {
+      below: failures[..now].find_last_where(has_failed => has_failed),
+      above: failures[now..].find(true).map(rise => now + rise),
+    }
+  })
+
+  for patience in [u8(0), 1, 2, usual_patience] {
+    var changes = [Changes {}; 3]
+    changes[0] =
+      in_turnover(plans, entered, study.standing, study.grid, :decision(decided), patience)
+    in_deductions(plans, entered, study.standing, :decision(decided), edit changes[1..], patience)
+    expect changes[..] == expected
+  }
+}
+
+test "a decision ends where trying every rupee says, however patient the search" (_seed: u32) {
+  schemes = any_schemes(600)
+  expect_walked_decision(schemes, any_client_of(schemes, 600), any_amount(sim.one_of([3, 60, 600])))
+}
+
+test "a decision ends where trying every rupee says, among near copies" (_seed: u32) {
+  schemes = any_near_copies()
+  expect_walked_decision(schemes, any_client_of(schemes, 600), 3 * Sim.below(14) + Sim.below(2))
 }
 
 fn standing_of(schemes: [Scheme], client: Client) -> Standing {

@@ -63,6 +63,6 @@ pub inline fn Study.calculate(edit self, schemes: [Scheme], plans: [Plan], clien
 
   @standing.assess(schemes, plans, client)
   @grid.calculate(plans, client.figures, @standing)
-  @turnover_changes = search.in_turnover(plans, client.figures, @standing, @grid)
-  search.in_deductions(plans, client.figures, @standing, edit @deduction_changes)
+  @turnover_changes = search.in_turnover(plans, client.figures, @standing, @grid, :advice)
+  search.in_deductions(plans, client.figures, @standing, :advice, edit @deduction_changes)
 }

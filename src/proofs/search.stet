@@ -19,7 +19,7 @@ spec fn Search.is_valid(self) -> Bool {
   @is_assessed()
     and @plans.size == @standing.ceilings.size == @standing.allowed.size == @standing.nets.size
     and @plans.size == @standing.today.taxes.size
-    and @standing.today.advice == @advised
+    and @goal.scheme(@standing.today) == @advised
     and @advised < @plans.size
     and @entered.turnover <= min(@standing.ceilings[@advised], max_entered)
     and @plans[@advised].caps.size == @entered.deductions.size
@@ -30,11 +30,12 @@ spec fn Search.is_valid(self) -> Bool {
 spec fn Search.is_assessed(self) -> Bool {
   opaque
 
-  @standing.is_for(@plans, @entered)
+  @standing.is_for(@plans, @entered) and @goal.holds_today(@standing.today)
 }
 
 proof fn Search.is_set_up(self) {
-  require @standing.is_for(@plans, @entered), @standing.today.advice == @advised
+  require @standing.is_for(@plans, @entered), @goal.holds_today(@standing.today)
+  require @goal.scheme(@standing.today) == @advised
 
   claim @is_valid()
 }
@@ -57,8 +58,7 @@ proof fn Search.is_set_up_for(self, scheme: Size) {
     @standing.nets[scheme] == formula.net_income(rules, @entered)
       and @standing.nets[scheme] <= max_net
       and @standing.today.taxes[scheme] == @tax_today(scheme)
-      and (scheme == @advised
-        or @tax_today(scheme) + margin(@advised, scheme) > @tax_today(@advised))
+      and (scheme == @advised or @tax_today(scheme) + @margin(scheme) > @tax_today(@advised))
   } else {
     @standing.today.taxes[scheme] is none
   }
@@ -102,7 +102,7 @@ spec fn Search.is_ousted(self, rival: Int, lever: Lever, value: Int) -> Bool {
     and rival != @advised
     and 0 <= rival < @standing.ceilings.size
     and (if lever is :turnover { value } else { @entered.turnover }) <= @standing.ceilings[rival]
-    and @tax(rival, lever, value) + margin(@advised, rival) <= @tax(@advised, lever, value)
+    and @tax(rival, lever, value) + @margin(rival) <= @tax(@advised, lever, value)
 }
 
 spec fn Search.holds_off(self, rival: Int, lever: Lever, lowest: Int, highest: Int) -> Bool {
@@ -160,7 +160,7 @@ proof fn Search.advice_holds(self, lever: Lever, lowest: Int, highest: Int) {
   require if lever is :turnover { highest <= @standing.ceilings[@advised] }
 
   claim every value in lowest..=highest {
-    if are_exact(@plans, @entered) { @standing.advice_holds_at(lever, value) }
+    if are_exact(@plans, @entered) { @goal.holds_at(@standing, lever, value) }
   } by {
     unfold @is_assessed()
     prove every scheme in 0..@plans.size {
@@ -194,7 +194,7 @@ spec fn Search.is_duel(self, duel: Duel, rival: Size) -> Bool {
   duel.is_well_formed()
     and identical(duel.entered, @entered)
     and duel.has_exact_lanes == are_exact(@plans, @entered)
-    and duel.margin == margin(@advised, rival)
+    and duel.margin == @margin(rival)
     and @is_side(duel.advised, duel.lever, @advised)
     and @is_side(duel.rival, duel.lever, rival)
 }
@@ -224,13 +224,26 @@ spec fn are_between_levels(doubts: u16) -> Bool {
   every k in level_count - 1..64 { not has_bit(doubts, k) }
 }
 
-proof fn Search.grid_bounds_wins(self, grid: Grid, duel: Duel, rival: Size, to_match: Row) {
+spec fn Search.are_advised_taxes(self, taxes: Row, grid: Grid) -> Bool {
+  @advised < @plans.size
+    and if are_exact(@plans, @entered) { grid.has_taxes(taxes, @plans[@advised], @entered, 100) }
+}
+
+proof fn Search.grid_bounds_wins(
+  self,
+  grid: Grid,
+  taxes: Row,
+  duel: Duel,
+  rival: Size,
+  to_match: Row,
+) {
   require @is_valid(),
     grid.is_for(@plans, @entered, @standing),
     @is_duel(duel, rival),
     duel.lever is :turnover
   require grid.turnovers[0] <= @standing.ceilings[rival], rival < grid.least_taxes.size
-  require identical(to_match, if @is_trailing(rival) { no_tax } else { grid.advised_taxes })
+  require @are_advised_taxes(taxes, grid)
+  require identical(to_match, if @is_trailing(rival) { no_tax } else { taxes })
 
   spec least = grid.least_taxes[rival]
   claim duel.is_bounded_by(grid.turnovers, to_match, least, level_count - 1)
@@ -245,14 +258,14 @@ proof fn Search.grid_bounds_wins(self, grid: Grid, duel: Duel, rival: Size, to_m
       }
     }
   } by {
-    @level_is_right(grid, duel, rival, k)
-    @level_is_right(grid, duel, rival, k + 1)
+    @level_is_right(grid, taxes, duel, rival, k)
+    @level_is_right(grid, taxes, duel, rival, k + 1)
     duel.tax_is_between(duel.rival, levels[k], value, levels[k + 1])
     if @is_trailing(rival) { @trailing_wins_at_no_tax(duel, rival, value) }
   }
 }
 
-proof fn Search.level_is_right(self, grid: Grid, duel: Duel, rival: Size, k: Int) {
+proof fn Search.level_is_right(self, grid: Grid, taxes: Row, duel: Duel, rival: Size, k: Int) {
   require @is_valid(),
     grid.is_for(@plans, @entered, @standing),
     @is_duel(duel, rival),
@@ -260,8 +273,9 @@ proof fn Search.level_is_right(self, grid: Grid, duel: Duel, rival: Size, k: Int
   require 0 <= grid.turnovers[0] <= @standing.ceilings[rival],
     0 <= k < level_count,
     are_exact(@plans, @entered)
+  require @are_advised_taxes(taxes, grid)
 
-  spec (least, advised) = (grid.least_taxes[rival][k], grid.advised_taxes[k])
+  spec (least, advised) = (grid.least_taxes[rival][k], taxes[k])
   spec turnover = grid.turnovers[k]
   claim is_whole(least), amount_in(least) <= duel.tax_at(duel.rival, turnover)
   claim is_whole(advised), amount_in(advised) == duel.tax_at(duel.advised, turnover)
@@ -375,9 +389,7 @@ proof fn Search.win_needs_more(self, rival: Size, head: Size, amount: Int) {
 
   claim if @is_ousted(rival, :deduction(head), amount) {
     @plans[rival].has_deductions
-      and 0
-        <= @tax(rival, :deduction(head), amount)
-        <= @tax_today(@advised) - margin(@advised, rival)
+      and 0 <= @tax(rival, :deduction(head), amount) <= @tax_today(@advised) - @margin(rival)
   }
 
   if @is_ousted(rival, :deduction(head), amount) {
@@ -402,7 +414,7 @@ proof fn Search.needs_that_much(self, rival: Size, to_beat: Int, most: Int) {
     rival < @plans.size,
     rival != @advised,
     @entered.turnover <= @standing.ceilings[rival]
-  require to_beat == @tax_today(@advised) - margin(@advised, rival)
+  require to_beat == @tax_today(@advised) - @margin(rival)
   require every net: Int {
     if net <= max_net {
       (formula.tax_on_net(@plans[rival].rules(), net) <= to_beat) == (net <= most)
@@ -458,7 +470,7 @@ proof fn Search.win_needs_less(self, rival: Size, head: Size, amount: Int) {
 
   claim if @is_ousted(rival, :deduction(head), amount) {
     amount < @counted(@advised, head, @entered.deductions[head])
-      and @tax_today(rival) + margin(@advised, rival) <= @tax_without(head)
+      and @tax_today(rival) + @margin(rival) <= @tax_without(head)
   }
 
   if @is_ousted(rival, :deduction(head), amount) {
