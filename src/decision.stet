@@ -22,8 +22,7 @@ pub data Decision {
 pub fn decide(today: Comparison, present: Size?, worth: Entered) -> Decision {
   require if present is some(scheme) { scheme < today.taxes.size }
 
-  claim result.worth == worth, result.action == action_for(today.taxes, present, worth)
-  claim result.scheme == if result.action is :keep { present } else { today.advice }
+  claim result.is_for(today, present, worth)
 
   // Nobody is left on a scheme that they can't use, or that costs over `worth` more than another.
   claim result.is_sound_among(today.taxes)
@@ -42,7 +41,13 @@ pub fn decide(today: Comparison, present: Size?, worth: Entered) -> Decision {
   Decision { action, scheme: if action is :keep { present } else { today.advice }, worth }
 }
 
-pub spec fn action_for(taxes: [Int?], present: Size?, worth: Int) -> Action {
+pub spec fn Decision.is_for(self, today: Comparison, present: Size?, worth: Int) -> Bool {
+  @worth == worth
+    and @action == action_for(today.taxes, present, worth)
+    and @scheme == if @action is :keep { present } else { today.advice }
+}
+
+spec fn action_for(taxes: [Int?], present: Size?, worth: Int) -> Action {
   if every tax in taxes { tax is none } { return :no_scheme }
   scheme = present else return :choose
   some(some(due)) = taxes.get(scheme) else return :must_change

@@ -26,6 +26,14 @@ pub inline fn Goal.margin(self, advised: Size, rival: Size) -> Margin {
   }
 }
 
+// Returns true if it still holds at other figures, given the comparison there.
+pub inline fn Goal.holds_in(self, today: Comparison, there: Comparison) -> Bool {
+  match self {
+    :advice => there.advice == today.advice
+    :decision(decision) => decision.stands_in(there)
+  }
+}
+
 pub spec fn Goal.holds_today(self, today: Comparison) -> Bool {
   if self is :decision(decision) { decision.is_sound_among(today.taxes) }
 }

@@ -1,6 +1,7 @@
 // Switching points. Only `confirm` can fill in a Switch, so none is reported on the search's word.
 import ./advice { Comparison, compare_plainly }
 import ./figures { Figures, Lever }
+import ./goal { Goal }
 import ./money { Figure }
 import ./plan { Plan }
 import ./standing { Standing }
@@ -22,13 +23,14 @@ pub fn Switch.new(scheme_count: Size) -> Switch {
   }
 }
 
-// Calculates both sides of a point, a rupee apart. Returns true if the advice is today's on the
-// side nearer to the client's figure, and isn't on the other.
+// Calculates both sides of a point, a rupee apart. Returns true if the goal holds on the side
+// nearer to the client's figure, and doesn't on the other.
 pub inline fn Switch.confirm(
   edit self,
   plans: [Plan],
   entered: Figures,
   standing: Standing,
+  goal: Goal,
   lever: Lever,
   changes_at: Figure,
 ) -> Bool {
@@ -49,8 +51,13 @@ pub inline fn Switch.confirm(
     @after == plain
   }
 
-  claim result
-    == (@before.advice == standing.today.advice and @after.advice != standing.today.advice)
+  claim match goal {
+    :advice =>
+      result == (@before.advice == standing.today.advice and @after.advice != standing.today.advice)
+    :decision(decision) => result
+      == (decision.stands_at(standing, lever, @holds_at)
+        and not decision.stands_at(standing, lever, changes_at))
+  }
 
   claim if changes_at != entered.value_of(lever) { (@changes_at - @holds_at).abs() == 1 }
   claim (@holds_at - entered.value_of(lever)).abs() <= (changes_at - entered.value_of(lever)).abs()
@@ -59,5 +66,5 @@ pub inline fn Switch.confirm(
   @holds_at = changes_at - (changes_at - entered.value_of(lever)).sign()
   standing.compare_moved(plans, entered, lever, @holds_at, edit @before)
   standing.compare_moved(plans, entered, lever, @changes_at, edit @after)
-  @before.advice == standing.today.advice and @after.advice != standing.today.advice
+  goal.holds_in(standing.today, @before) and not goal.holds_in(standing.today, @after)
 }

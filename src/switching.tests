@@ -1,5 +1,6 @@
 import ./advice { compare_plainly }
 import ./clients { Client }
+import ./decision { Decision }
 import ./rules { Rules, Step }
 import ./samples { any_client, any_schemes, study_of }
 import ./schemes { Scheme }
@@ -15,11 +16,17 @@ const pair: List<Scheme> = [
 
 const shop = Client { name: "Shop", figures: Figures { turnover: 900 } }
 
-fn confirmed(schemes: [Scheme], client: Client, lever: Lever, changes_at: Figure) -> Switch? {
+fn confirmed(
+  schemes: [Scheme],
+  client: Client,
+  lever: Lever,
+  changes_at: Figure,
+  goal: Goal = :advice,
+) -> Switch? {
   plans = plan.for_schemes(schemes)
   var today = Standing(schemes.size), switch = Switch(schemes.size)
   today.assess(schemes, plans, client)
-  if switch.confirm(plans, client.figures, today, lever, changes_at) { switch } else { none }
+  if switch.confirm(plans, client.figures, today, goal, lever, changes_at) { switch } else { none }
 }
 
 test "a true switching point is confirmed, with the tax on both sides" {
@@ -33,6 +40,12 @@ test "a point that's early, late, backwards or no move at all isn't confirmed" {
   expect confirmed(pair, shop, :turnover, each(1100, 1102, 899, 900)) is none
   expect confirmed(pair, Client { ..shop, figures: Figures { turnover: 1200 } }, :turnover, 1101)
     is none
+}
+
+test "the end of a decision is confirmed only where the saving passes what it's worth" {
+  kept = Goal.decision(Decision { action: :keep, scheme: 0, worth: 50 })
+  expect confirmed(pair, shop, :turnover, 1151, kept)?.holds_at == 1150
+  expect confirmed(pair, shop, :turnover, each(1101, 1150, 1152, 900), kept) is none
 }
 
 test "at a real shop's size, each point is confirmed and no outcome before it disagrees" (
