@@ -13,7 +13,7 @@ import ./report { Report }
 import ./scheme_file
 
 // No report is made from schemes of which one requires a tag that it also excludes.
-claim before Report.new(book, _) { book.has_no_clash() }
+claim before Report.new(book, _, _) { book.has_no_clash() }
 
 // Compares each client's income tax under each scheme.
 data Options {

@@ -1,49 +1,75 @@
 // Puts together what each client is told.
 import ./clients { Client }
+import ./findings { Findings }
 import ./headroom_note
+import ./money { Entered }
 import ./outcome_table
 import ./outcomes { Spread }
 import ./page { Page }
 import ./plan { Plan }
 import ./schemes { Rulebook }
 import ./study { Study }
+import ./summary
 import ./switching { Switch }
 import ./worked_comparison
+
+// `worth` is the largest saving that isn't worth changing for.
+pub type Form = full | summary(worth: Entered)
 
 // All that's the same for every client, which the cores share.
 pub type Report {
   pub readonly book: Rulebook,
   spread: Spread,
+  form: Form,
   plans: List<Plan>,
   comparison: worked_comparison.Wording,
   note: headroom_note.Wording,
   outcomes: outcome_table.Wording,
+  summary: summary.Wording,
 }
   claim plan.are_for(@plans, @book.schemes)
 
-pub fn Report.new(book: Rulebook, spread: Spread) -> Report {
+pub fn Report.new(book: Rulebook, spread: Spread, form: Form = :full) -> Report {
   Report {
     book,
     spread,
+    form,
     plans: plan.for_schemes(book.schemes),
     comparison: worked_comparison.Wording(book),
     note: headroom_note.Wording(book),
     outcomes: outcome_table.Wording(book.schemes.size, spread),
+    summary: summary.Wording(book),
   }
 }
 
 // One core's scratch space, so that a client's report allocates nothing.
-pub type Desk { study: Study, switch: Switch, columns: List<worked_comparison.Column> }
+pub type Desk {
+  study: Study,
+  switch: Switch,
+  columns: List<worked_comparison.Column>,
+  findings: Findings,
+}
 
 pub fn Report.new_desk(self) -> Desk {
   Desk {
     study: Study(@book, @spread),
     switch: Switch(@plans.size),
     columns: worked_comparison.scratch_columns(@plans.size),
+    findings: Findings(@book, @spread),
   }
 }
 
 pub fn Report.write(self, edit out: Page, client: Client, edit desk: Desk) {
+  match @form {
+    :full => @write_in_full(edit out, client, edit desk)
+    :summary(worth) => {
+      desk.findings.calculate(@book.schemes, @plans, client, worth)
+      @summary.write(edit out, client, desk.findings)
+    }
+  }
+}
+
+fn Report.write_in_full(self, edit out: Page, client: Client, edit desk: Desk) {
   desk.study.calculate(@book.schemes, @plans, client)
   out.add("== ")
   out.add(client.name)

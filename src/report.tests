@@ -2,8 +2,9 @@ import sim
 import ./figures { Figures }
 import ./money { Rounding, max_entered }
 import ./plain_report
+import ./plain_summary
 import ./rules { Roundings, Rules, Step }
-import ./samples { any_client_of, any_schemes, lakh, new_regime }
+import ./samples { any_amount, any_client_of, any_schemes, lakh, new_regime }
 import ./scheme_file
 import ./schemes { Scheme }
 
@@ -110,7 +111,7 @@ fn any_tags() -> List<Size> {
 
 // The plain search is slow where a copy costs the same as its original, so these shopkeepers claim
 // enough of a home loan to keep the two apart.
-test "the report is the plain one, for shopkeepers" (has_copies: Bool, _seed: u32) {
+fn any_shopkeeper() -> Client {
   turnover = 2_000_000 + Sim.below(30_000_000)
   figures = Figures {
     turnover,
@@ -126,7 +127,38 @@ test "the report is the plain one, for shopkeepers" (has_copies: Bool, _seed: u3
     ],
   }
 
-  book =
-    scheme_file.parse(example_schemes.utf8_lossy() + if has_copies { home_loan_copies } else { "" })
-  expect_plain_report(book, [Client { name: "Shop", tags: any_tags(), figures }], 50)
+  Client { name: "Shop", tags: any_tags(), figures }
+}
+
+fn example_book(has_copies: Bool) -> Rulebook {
+  scheme_file.parse(example_schemes.utf8_lossy() + if has_copies { home_loan_copies } else { "" })
+}
+
+test "the report is the plain one, for shopkeepers" (has_copies: Bool, _seed: u32) {
+  expect_plain_report(example_book(has_copies), [any_shopkeeper()], 50)
+}
+
+fn expect_plain_summary(book: Rulebook, clients: [Client], spread: Spread, worth: Entered) {
+  report = Report(book, spread, :summary(worth))
+  var out = Page(0), desk = report.new_desk()
+  for client in clients { report.write(edit out, client, edit desk) }
+  expect out.text().utf8_lossy()
+    == clients.map(client => plain_summary.for_client(book, client, spread, worth)).join("")
+}
+
+test "the summary is the plain one, under any schemes" (spread: Spread, _seed: u32) {
+  var schemes = any_schemes(1500)
+  for edit scheme in schemes { scheme.name = sim.one_of(["A", "a, b", "\"नई\" व्यवस्था"]) }
+  clients = List.filled_by(3, _ => {
+    Client { ..any_client_of(schemes, 1500), name: sim.one_of(["A B", "A,", "\"", "=1;'"]) }
+  })
+
+  book = Rulebook { tags: ["a"], deductions: ["80C", "दान"], schemes }
+  expect_plain_summary(book, clients, spread, any_amount(sim.one_of([3, 100, 1500, max_entered])))
+}
+
+test "the summary is the plain one, for shopkeepers" (has_copies: Bool, _seed: u32) {
+  book = example_book(has_copies)
+  client = Client { ..any_shopkeeper(), present_scheme: Sim.below(book.schemes.size) }
+  expect_plain_summary(book, [client], 50, sim.one_of([0, 10, 5000, 25_000, 200_000]))
 }
