@@ -1,4 +1,4 @@
-// twoways SCHEMES CLIENTS [--spread PERCENT]
+// twoways SCHEMES CLIENTS [--spread PERCENT] [--summary [--worth AMOUNT]]
 //
 // Reads both files, and prints nothing but an error unless all of both is valid.
 import cli
@@ -7,9 +7,10 @@ import system
 import ./client_file
 import ./client_lines { Irregular }
 import ./input { BadLine }
+import ./money { Entered }
 import ./outcomes { Spread }
 import ./printing { Incomplete, Source }
-import ./report { Report }
+import ./report { Form, Report }
 import ./scheme_file
 
 // No report is made from schemes of which one requires a tag that it also excludes.
@@ -20,10 +21,27 @@ data Options {
   schemes: cli.File,
   clients: cli.File,
   spread: Spread = 50,  // how far turnover may move either way, as a percentage
-}
+  summary: Bool,        // print CSV with a row for each client, in place of the report
+  worth: Amount?,       // the largest saving that isn't worth changing for, or else 0
+} where summary or worth is none, "--worth needs --summary"
 
 Options is cli.Cli {
-  schemes as "SCHEMES", clients as "CLIENTS", spread as "--spread PERCENT"
+  schemes as "SCHEMES",
+  clients as "CLIENTS",
+  spread as "--spread PERCENT",
+  worth as "--worth AMOUNT"
+}
+
+// An option that's written like an amount in the files.
+data Amount { rupees: Entered }
+
+Amount is Shown {
+  fn text(self) -> Text { "{@rupees}" }
+}
+
+Amount is FromText {
+  misfit = "must be a whole number of rupees, up to 1,000 crore"
+  fn read(text: Str) -> Amount? { Amount { rupees: try money.parse_amount(text) } }
 }
 
 data Failure { exit_code: u8, message: Text }
@@ -66,7 +84,8 @@ fn run(options: Options) {
     fail invalid(options.schemes, bad)
   }
 
-  print_report(Report(book, options.spread), options.clients) catch Incomplete(e) {
+  form: Form = if options.summary { :summary(options.worth?.rupees else 0) } else { :full }
+  print_report(Report(book, options.spread, form), options.clients) catch Incomplete(e) {
     fail Failure { exit_code: 3, message: "the report is incomplete: {e.reason}" }
   }
 }

@@ -4,6 +4,8 @@ import server/scenarios { CommandResult, run_command, start_command, write_file 
 const example_schemes: [u8] = embed "../examples/schemes.txt"
 const example_clients: [u8] = embed "../examples/clients.csv"
 const example_report: [u8] = embed "../examples/report.txt"
+const example_present: [u8] = embed "../examples/present.csv"
+const example_summary: [u8] = embed "../examples/summary.csv"
 
 const header = "name,tags,turnover,cash receipts,cost of goods,expenses,other income"
 
@@ -77,7 +79,7 @@ test "a name of nothing but spaces of any kind is no name" with scenarios {
 
 test "lost output is reported" with scenarios {
   with_examples(() => {
-    process = start_command("schemes clients")
+    process = start_command(each("schemes clients", "schemes clients --summary"))
     process.close_output()
     expect process.wait_for_exit(1m) == 3
   })
@@ -149,9 +151,10 @@ test "whatever fails, what's printed is right, and a report that's cut short is 
     with scenarios {
   with_examples(() => {
     write_file("large", with_long_rows("B,resident,9,0,0,0,0\n"))
-    whole = run_command("schemes large").stdout
+    command = each("schemes large", "schemes large --summary")
+    whole = run_command(command).stdout
     simulate(() => {
-      result = run_command("schemes large")
+      result = run_command(command)
       expect whole.starts_with(result.stdout)
       expect result.exit_code != 0 or result.stdout == whole
     })
@@ -226,5 +229,158 @@ test "a present scheme adds a line under the advice, and changes nothing else" w
     without_column = clients.lines().map(line => line.cut_last(',').0).join("\n")
     expect report.lines().filter(line => not line.starts_with("Now on"))
       == run_on(books_or_flat, without_column).stdout.lines()
+  })
+}
+
+const summary_header = "name,present scheme,present tax,cheapest scheme,cheapest tax,saving,action,turnover from,turnover to"
+
+fn expect_summary(schemes: Str, clients: Str, options: Str, summary: Str) {
+  with_examples(() => {
+    expect run_on(schemes, clients, "--summary {options}")
+      == CommandResult { stdout: "{summary}\n" }
+  })
+}
+
+test "the example's summary" with scenarios {
+  with_examples(() => {
+    write_file("clients", example_present)
+    expect run_command("schemes clients --summary --worth 25,000")
+      == CommandResult { stdout: example_summary.utf8_lossy() }
+  })
+}
+
+test "a saving has to be above what it's worth, and a turnover within its limit" with scenarios {
+  clients = """
+    {header},gifts,present scheme
+    At the margin,resident,1000000,0,800000,110000,0,,Books
+    Just over it,resident,1000000,0,800000,109990,0,,  Books{" "}
+    At the limit,resident,1200000,0,900000,100000,0,5000,Flat
+    Past the limit,resident,1200001,0,900000,100000,0,5000,Flat
+    No trade,resident,0,0,0,0,50000,20000,Flat
+    """
+  summary = """
+    {summary_header},gifts from,gifts to
+    At the margin,Books,9000,Flat,8000,1000,keep,,1000020,,5
+    Just over it,Books,9001,Flat,8000,1001,change,833221,1200000,,
+    At the limit,Flat,9100,Flat,9100,0,keep,,1200000,,
+    Past the limit,Flat,,Books,20000,,must change,1200001,,,
+    No trade,Flat,3000,Flat,3000,0,keep,,,,
+    """
+  expect_summary(books_or_flat, clients, "--worth 1000", summary)
+}
+
+test "a tie never ends a decision" with scenarios {
+  clients = """
+    {header},gifts,present scheme
+    Tied today,resident,1000000,0,800000,120000,0,,Flat
+    Tied throughout,resident,500000,0,460000,0,0,,Flat
+    """
+  summary = """
+    {summary_header},gifts from,gifts to
+    Tied today,Flat,8000,Books,8000,0,keep,999971,,,
+    Tied throughout,Flat,4000,Books,4000,0,keep,,,,
+    """
+  expect_summary(books_or_flat, clients, "--spread 20", summary)
+}
+
+test "a range ends at the first failure, even if the decision stands further on" with scenarios {
+  schemes = """
+    scheme: Mine
+      profit: 50% of turnover
+      bands: 10% above 0
+      rebate: 10,000 if income is at most 1,00,000
+
+    scheme: Same
+      like: Mine
+
+    scheme: Dearer today
+      like: Mine
+      rebate: 6,000 if income is at most 1,00,003
+    """
+  clients = """
+    {header},present scheme
+    Below the gap,,150000,0,0,0,0,Mine
+    Above the gap,,250000,0,0,0,0,Same
+    In the gap,,200003,0,0,0,0,Mine
+    """
+  summary = """
+    {summary_header}
+    Below the gap,Mine,0,Mine,0,0,keep,,200000
+    Above the gap,Same,12500,Mine,12500,0,keep,200007,
+    In the gap,Mine,10000,Dearer today,4000,6000,change,,
+    """
+  expect_summary(schemes, clients, "--worth 5000", summary)
+}
+
+test "a cell is quoted only if it has a comma or a quote" with scenarios {
+  schemes = """
+    deductions: rent, paid; gifts
+
+    scheme: The "small" one
+      turnover limit: 10,00,000
+      profit: 8% of turnover
+      allows: gifts
+      bands: 10% above 0
+    """
+  clients = """
+    {header}
+    "Rao, Rao and ""Sons""\",,900000,0,0,0,0
+    Too large,,1100000,0,0,0,0
+    Far too large,,2100000,0,0,0,0
+    """
+  summary = """
+    {summary_header},"rent, paid from","rent, paid to",gifts from,gifts to
+    "Rao, Rao and ""Sons""\",,,"The ""small"" one",7200,,choose,,1000000,,,,
+    Too large,,,,,,no scheme,1000001,,,,,
+    Far too large,,,,,,no scheme,,,,,,
+    """
+  expect_summary(schemes, clients, "", summary)
+}
+
+// A line break in a cell makes the file be read whole.
+test "the summary has its header once, however the file is read" with scenarios {
+  columns = each(header, header.replace("name", "\"name\n\""))
+  (name, count) = ("A".repeat(200), each(0, 1, 100))
+  expect_summary(
+    "scheme: Flat\nprofit: books\nbands: 10% above 0",
+    columns + each("", "\n") + "\n{name},,100,0,0,0,0".repeat(count),
+    "",
+    summary_header + "\n{name},,,Flat,10,,choose,,".repeat(count),
+  )
+}
+
+test "after a mistake, not even the summary's header is printed" with scenarios {
+  good = "{each("Good", "A".repeat(20_000))},resident,1000000,0,800000,100000,0,Books"
+  clients = "{header},present scheme\n{good}\nSlip,resident,1000000,0,800000,100000,0,flat\n"
+  with_examples(() => {
+    expect run_on(books_or_flat, clients, "--summary") == CommandResult {
+      exit_code: 1,
+      stderr: "twoways: clients, line 3: present scheme: no scheme is called \"flat\"\n",
+    }
+  })
+}
+
+test "--worth needs --summary, and an amount" with scenarios {
+  options = each(
+    "--worth 1000",
+    "--worth 0",
+    "--summary --worth",
+    "--summary --worth=",
+    "--summary --worth -1",
+    "--summary --worth 1.5",
+    "--summary --worth 25,00",
+    "--summary --worth 10000000001",
+  )
+  with_examples(() => {
+    result = run_command("schemes clients {options}")
+    expect result.exit_code == 2 and result.stdout == "" and result.stderr.contains("--worth")
+  })
+}
+
+test "--worth is written like an amount in the files" with scenarios {
+  with_examples(() => {
+    worth = each("₹1,00,000", "100,000")
+    expect run_command("schemes clients --summary --worth {worth}")
+      == CommandResult { stdout: run_command("schemes clients --summary --worth 100000").stdout }
   })
 }

@@ -108,7 +108,7 @@ pub fn print_lines(report: Report, source: Source, sizes: Sizes = Sizes {}) {
   line_size = sample.size / (1 + sample.count(byte => byte == '\n')) + 1
   piece_size = line_size * clients_per_piece(report, rows_size / line_size, sizes)
   checks = rows_size.ceil_div(sizes.check)
-  pieces = rows_size.ceil_div(piece_size)
+  pieces = max(rows_size.ceil_div(piece_size), 1)  // The first has the header.
 
   // A check finishes out of turn, but they all come before the first turn to print.
   with Jobs = turns.Counts() {
@@ -133,6 +133,7 @@ pub fn print_lines(report: Report, source: Source, sizes: Sizes = Sizes {}) {
       var out = Page(0), desk = report.new_desk()
       while job < checks + pieces {
         out.clear()
+        if job == checks { report.write_header(edit out) }
         var problem: Text? = none
         source.each_client(
           layout,
@@ -161,12 +162,13 @@ pub fn print_lines(report: Report, source: Source, sizes: Sizes = Sizes {}) {
 // Prints the report on clients that have all been read.
 pub fn print_clients(report: Report, clients: [Client], sizes: Sizes = Sizes {}) {
   count = clients_per_piece(report, clients.size, sizes)
-  pieces = clients.size.ceil_div(count)
+  pieces = max(clients.size.ceil_div(count), 1)
   with Jobs = turns.Counts() {
     cores.each(cores.count(), _ => {
       var out = Page(0), desk = report.new_desk(), job = turns.next_job()
       while job < pieces {
         out.clear()
+        if job == 0 { report.write_header(edit out) }
         for client in clients.chunk_up_to(job, count) { report.write(edit out, client, edit desk) }
         if not turns.wait_for_turn(job) { return }
         print(out)

@@ -59,6 +59,11 @@ pub fn Report.new_desk(self) -> Desk {
   }
 }
 
+// Writes what comes before the first client, even if there's none.
+pub fn Report.write_header(self, edit out: Page) {
+  if @form is :summary(_) { out.add(@summary.header) }
+}
+
 pub fn Report.write(self, edit out: Page, client: Client, edit desk: Desk) {
   match @form {
     :full => @write_in_full(edit out, client, edit desk)
@@ -80,5 +85,6 @@ fn Report.write_in_full(self, edit out: Page, client: Client, edit desk: Desk) {
   out.add("\n")
 }
 
-// Returns roughly how many bytes a client's report takes.
+// Returns roughly how many bytes a client's full report takes. Their row of the summary is far
+// shorter but about as much work, so this sizes its pieces too.
 pub fn Report.usual_size(self) -> Size { 1700 + 220 * @plans.size + 70 * @book.deductions.size }
