@@ -1,7 +1,8 @@
 // Whether a client should change scheme, and what it means for that decision to stand.
 import ./advice { Comparison }
 import ./figures { Lever }
-import ./money { Entered }
+import ./formula
+import ./money { Entered, Figure }
 import ./schemes { is_eligible }
 import ./standing { Standing }
 
@@ -79,5 +80,30 @@ pub spec fn Decision.stands_at(self, standing: Standing, lever: Lever, value: In
   held < all.size and is_eligible(all[held], client, turnover) and every i, scheme in all {
     saving = standing.tax_moved(held, lever, value) - standing.tax_moved(i, lever, value)
     if is_eligible(scheme, client, turnover) { saving <= @worth }
+  }
+}
+
+// So a comparison that's made there, such as the plain one, shows whether it stands.
+pub proof fn Decision.is_judged_by(
+  self,
+  standing: Standing,
+  lever: Lever,
+  value: Figure,
+  there: Comparison,
+) {
+  spec (all, entered) = (standing.schemes, standing.client.figures)
+
+  require entered.can_move(lever, value)
+  require there.is_on(all, standing.client, entered.moved(lever, value))
+  require every i, scheme in all {
+    if there.taxes[i] is not none { scheme.rules.caps.size == entered.deductions.size }
+  }
+
+  claim @is_sound_among(there.taxes) == @stands_at(standing, lever, value)
+
+  prove every i, scheme in all {
+    if there.taxes[i] is some(tax) { tax == standing.tax_moved(i, lever, value) }
+  } by {
+    formula.net_moved_is_net_income(scheme.rules, entered, lever, value)
   }
 }

@@ -121,6 +121,7 @@ data Ends { plans: [Plan], entered: read Figures, standing: read Standing, decis
 
 inline fn Ends.range(self, lever: Lever, changes: Changes, edit switch: Switch) -> Range {
   proved require @standing.is_for(@plans, @entered)
+  proved require if lever is :deduction(head) { head < @entered.deductions.size }
   claim result.has_true_ends(@decision, @standing, lever, @entered.value_of(lever))
   claim result.is_between(changes)
 

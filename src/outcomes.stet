@@ -217,7 +217,15 @@ pub inline fn Grid.taxes_under(
   if standing.today.advice == scheme { return @advised_taxes }
   plan = plans[scheme]
   rest = entered.other_income - standing.allowed[scheme]
-  plan.lanes.payable(plan.lanes.net(Block(entered, @turnovers), rest))
+  taxes = plan.lanes.payable(plan.lanes.net(Block(entered, @turnovers), rest))
+  proof if are_exact(plans, entered) {
+    exact_lanes.each_is_exact(plans, entered, scheme)
+    levels_rise(@turnovers, entered.turnover, @spread)
+    monotonic.allowed_keeps_order(plan.caps, entered.deductions, 100, 100, plan.caps.size)
+    exact_lanes.taxes_are_exact(plan, entered, @turnovers, rest, taxes)
+  }
+
+  taxes
 }
 
 // What one client's grid is calculated from.

@@ -66,5 +66,10 @@ pub inline fn Switch.confirm(
   @holds_at = changes_at - (changes_at - entered.value_of(lever)).sign()
   standing.compare_moved(plans, entered, lever, @holds_at, edit @before)
   standing.compare_moved(plans, entered, lever, @changes_at, edit @after)
+  proof if goal is :decision(decision) {
+    decision.is_judged_by(standing, lever, @holds_at, @before)
+    decision.is_judged_by(standing, lever, changes_at, @after)
+  }
+
   goal.holds_in(standing.today, @before) and not goal.holds_in(standing.today, @after)
 }
