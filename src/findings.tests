@@ -1,4 +1,6 @@
+import sim
 import ./rules { Rebate, Rules, Step }
+import ./samples { any_amount, any_client_of, any_schemes }
 
 fn half_of_turnover(name: Text, rebate: Rebate) -> Scheme {
   bands: List<Step> = [Step { above: 0, rate: 1000 }]
@@ -29,5 +31,26 @@ test "the first rupee at which a decision fails ends its range, whoever came bef
     findings.calculate(all, plan.for_schemes(all), shop(turnover), worth)
     expect findings.decision.action == :keep
     expect findings.turnover == range
+  }
+}
+
+test "at a real shop's size, each end is confirmed and no outcome before it disagrees" (
+  _seed: u32,
+) {
+  all = any_schemes(3_000_000)
+  client = any_client_of(all, 3_000_000)
+  var findings = Findings(Rulebook { deductions: ["a", "b"], schemes: all }, 10)
+  findings.calculate(all, plan.for_schemes(all), client, any_amount(sim.one_of([500, 500_000])))
+  now = client.figures.turnover
+  for (lever, lowest, highest, range) in [
+    (Lever.turnover, now - now / 10, now + now / 10, findings.turnover),
+    (Lever.deduction(0), 0, 3_000_000, findings.deductions[0]),
+    (Lever.deduction(1), 0, 3_000_000, findings.deductions[1]),
+  ] {
+    (from, to) = (range.from else lowest, range.to else highest)
+    for i in 0..=20 {
+      figures = client.figures.moved(lever, from + (to - from) * i / 20)
+      expect findings.decision.stands_in(compare_plainly(all, client, figures))
+    }
   }
 }
