@@ -6,6 +6,7 @@ cheapest, and finds the turnover or deductions at which that advice changes.
     stet build -o tmp/twoways
     tmp/twoways examples/schemes.txt examples/clients.csv
     tmp/twoways examples/schemes.txt examples/clients.csv --spread 20
+    tmp/twoways examples/schemes.txt examples/present.csv --summary --worth 25,000
 
 Each client gets a worked comparison, a table of year-end outcomes, and a note like this one.
 [examples/report.txt](examples/report.txt) is a whole report.
@@ -22,8 +23,45 @@ The note has the nearest change in each direction, moving one figure at a time. 
 turnover may move either way, from 1 to 100 percent, and is 50 by default. Each deduction is searched
 over every amount that can be entered.
 
+A client with a present scheme also gets one of these lines under the advice.
+
+    Now on #3: changing saves ₹1,21,680.
+    Now on #2: changing saves nothing.
+    Now on #2, which can't be used.
+
 The exit code is 1 for a mistake in a file, 2 for a wrong option or a file that can't be read, and 3
 if the report couldn't all be written, or the clients file changed while it was.
+
+## The summary
+`--summary` prints CSV in place of the report, with a row for each client. `--worth AMOUNT` is the
+largest saving that isn't worth changing for, and is 0 by default. It needs `--summary`. This is the
+summary of [examples/present.csv](examples/present.csv), with `--worth 25,000`.
+
+    name,present scheme,present tax,cheapest scheme,cheapest tax,saving,action,turnover from,turnover to,80C from,80C to,80D from,80D to,home loan from,home loan to,donations from,donations to
+    Asha Kirana Stores,"New regime, books",99840,"New regime, presumptive",78000,21840,keep,17409636,18253160,,,,,,,,327715
+    Bashir Mobiles,"Old regime, presumptive",257400,"New regime, presumptive",151840,105560,change,,30000000,,,,,,,,418475
+    Chitra Textiles,"Old regime, books",,"Old regime for seniors, books",1212640,,must change,31668337,34517296,,,,,6526,,6526,
+    Deepa Hardware,,,"New regime, books",0,,choose,,9558198,,,,,,,,
+    Eastern Exports,"New regime, books",,,,,no scheme,,,,,,,,,,
+
+The cheapest scheme is the report's advice, and the saving is the present tax less the cheapest. A
+scheme, tax or saving that doesn't exist is blank. The action is the first of these that applies.
+
+| Action | When | The client is then on |
+|-|-|-|
+| `no scheme` | They can use none. | Nothing |
+| `choose` | They have no present scheme. | The cheapest |
+| `must change` | They can't use their present scheme. | The cheapest |
+| `change` | The saving is more than `--worth`. | The cheapest |
+| `keep` | Otherwise. | Their present scheme |
+
+That decision *stands* wherever they can use that scheme, and none that they can use saves more than
+`--worth` against it. `no scheme` stands while they can use none. `from` and `to` are the ends of the
+unbroken run around today's figure over which it stands, moving one figure at a time as the note
+does. An end is blank if the decision stands as far as the search goes.
+
+So Asha could save ₹21,840, which isn't worth a call. That stays so while her turnover is from
+₹1,74,09,636 to ₹1,82,53,160, or while her donations are at most ₹3,27,715.
 
 ## The schemes file
 Start from [examples/schemes.txt](examples/schemes.txt), which is an illustration and not the law.
@@ -51,7 +89,8 @@ Amounts are whole rupees up to 1,000 crore, with or without commas. Rates have u
 ## The clients file
 A CSV file, like [examples/clients.csv](examples/clients.csv), with the columns `name`, `tags`,
 `turnover`, `cash receipts`, `cost of goods`, `expenses` and `other income`, and one for each
-deduction that anyone claims. Only tags and deductions may be blank.
+deduction that anyone claims. It may also have `present scheme`, with a scheme's exact name. Only
+tags, deductions and the present scheme may be blank.
 
 ## The order of calculation
 Each step is exact, and is then rounded once: to the nearest rupee, with a half going up, unless the
@@ -105,6 +144,10 @@ with an error. `stet prove --list-claims` lists them.
   such scheme. By the formula, none of those costs less, and none that's listed earlier costs the same.
 - On each side of a switching point, the taxes and the advice are those of the plain comparison on the
   moved figures.
+- The taxes and the cheapest scheme that are calculated for the summary are the plain comparison's,
+  as the report's are. The saving from a present scheme is its tax less the least of them.
+- The summary's action is the first that applies. It never leaves a client on a scheme that they can't
+  use, or against which another saves more than `--worth`.
 - No cell of the table of outcomes advises a scheme that the client isn't eligible for in that outcome.
 - By the formula, tax is never negative, never falls as income rises, never rises with a deduction,
   and moves only one way with turnover.
@@ -122,11 +165,13 @@ with an error. `stet prove --list-claims` lists them.
   formula's tax. It says "no scheme" only if there's none.
 - The advice holds at every rupee of each range in the note. That covers the whole search, including
   its change of method when it runs out of patience.
+- The decision stands at every rupee of each range in the summary, and to the end of the search where
+  an end is blank.
 
 The vector code keeps whole numbers in floats, and the prover can't show that their products are
 exact. src/exact_lanes.stet says just what's taken on trust: that a lane's profit and tax are the
 formula's, that they're read back unchanged, and that there are at most 50,000 kinds of deduction.
-A file with more isn't refused, but these two proofs don't cover it.
+A file with more isn't refused, but these three proofs don't cover it.
 
 **Checked on every run,** which stops if a check fails:
 - Each amount payable in a worked comparison also comes from the vector code. The whole-number amount
@@ -134,6 +179,8 @@ A file with more isn't refused, but these two proofs don't cover it.
 - Each switching point that the search finds is calculated on both sides, a rupee apart. The advice
   has to be today's on one side, and different on the other. It's proved that the sides are printed
   only once that check has passed.
+- So is each end of a range in the summary. It's proved that once the check has passed, the decision
+  stands at that end by the formula, fails a rupee beyond it, and has today's figure on the inside.
 
 **Only tested:**
 - The vector code's arithmetic, against the plain version, up to the largest figures and rates.
@@ -143,9 +190,11 @@ A file with more isn't refused, but these two proofs don't cover it.
   scheme, the terms under the working, and the reason why a scheme can't be used.
 - The wording, and putting each amount and its sign in the right place. Whole reports are compared
   with a slow version that's built on the plain calculation, and printed workings are added up.
-- The rest of reading the two files: the settings, the tags, cutting rows into cells, refusing a
-  misplaced comma, and that both readers of clients agree on whole rows. Also that a clash of tags is
-  reported with the right line and tag, and only where there is one.
+- Writing the line on the present scheme, and the summary's header and cells. Both are compared with
+  slow versions too, and a summary of 20,000 clients with their report.
+- The rest of reading the two files: the settings, the tags, the present scheme, cutting rows into
+  cells, refusing a misplaced comma, and that both readers of clients agree on whole rows. Also that a
+  clash of tags is reported with the right line and tag, and only where there is one.
 - That each client is printed once and in order, and that nothing is printed if there's a mistake.
 - That a report which is cut short by a failed read or write ends with an error.
 
@@ -158,6 +207,8 @@ cores of an AMD EPYC, with AVX-512. With AVX2, the calculation takes about a qua
 | 500,000 | The example's six | 1.7 GB | 0.26 s | 0.5 s | 4.2 MB |
 | 2,000 | Those and two near copies | 7.9 MB | 3 ms | 4 ms | 3.3 MB |
 
+The summary of 500,000 clients under the example's schemes is 47 MB, and takes 0.25 s and 3.5 MB.
+
 Memory doesn't grow with the number of clients, unless the file comes from a pipe, or has a mistake
 or a line break inside a cell. Then it's held whole. The cores take turns to print, so on a machine
 that's short of them, set `STET_CORES` to the number that are free.
@@ -167,3 +218,8 @@ than their deductions, as a scheme and its copy without the rebate do. It then h
 rupee, at 0.03 to 0.07 s for each crore searched. That's repeated for each scheme that ties, and for
 each deduction that has no cap. One client with a turnover of 100 crore can take 7 s, or 17 s with
 three such deductions, and the largest turnover takes ten times as long.
+
+The summary's search is as slow on such a tie. It's also that slow where a scheme saves just
+`--worth` over a long range, or within a few rupees of it. Say that a copy of a scheme allows
+₹2,00,000 more, which saves ₹62,400 all through the top band. Then 500,000 clients take 19 s with
+`--worth 62,400`, and under a second with `--worth 65,000`.
