@@ -222,4 +222,4 @@ three such deductions, and the largest turnover takes ten times as long.
 The summary's search is as slow on such a tie. It's also that slow where a scheme saves just
 `--worth` over a long range, or within a few rupees of it. Say that a copy of a scheme allows
 ₹2,00,000 more, which saves ₹62,400 all through the top band. Then 500,000 clients take 19 s with
-`--worth 62,400`, and under a second with `--worth 65,000`.
+`--worth 62,400`, and about a second with `--worth 65,000`.
