@@ -88,7 +88,9 @@ simd fn Wording.write_switch(
   proved require study.standing.is_for(plans, entered)
 
   // No side of a switching point is printed unless the point has just been confirmed.
-  claim before Wording.write_side(_, _, _, _, _) { last Switch.confirm returned true }
+  claim before Wording.write_side(_, _, _, _, _) {
+    last Switch.confirm(goal: :advice) returned true
+  }
 
   if not switch.confirm(plans, entered, study.standing, :advice, lever, changes_at) {
     panic("the whole-number calculation doesn't confirm a switching point")
