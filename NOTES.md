@@ -1,7 +1,12 @@
 # Notes
 
 ## Open questions
-None.
+- **Is it right that `--round` doesn't always give the nearest multiple?** The ticket asks for the
+  nearest, but that can break rule 5. Asha's advice holds from ₹1,64,00,027, and the nearest lakh is
+  ₹1,64,00,000, where it's wrong. Rule 5 is kept, so she's told ₹1,65,00,000. To have the nearest
+  every time, rule 5 would have to be relaxed, and the line would need a word such as "about".
+- **Should a rounded range always have today's figure in it?** The nearest multiple can pass it, as in
+  "now ₹3,20,00,000: the advice holds from ₹3,25,00,000". That's true, so it's shown as the ticket asks.
 
 ## Rules that must always hold
 1. Every amount matches the plain calculation to the rupee, with rounding done in the stated order.
@@ -16,6 +21,7 @@ None.
 9. The decision stands at every rupee of a range in my summary, and fails one rupee beyond each end
    that's printed.
 10. The summary's taxes and cheapest scheme are always the report's.
+11. `--round` changes nothing in my report but the ends of the ranges in "the advice holds from" lines.
 
 ## Other rules that a user would notice
 - The order of rounding is README.md's, and a scheme can't reorder it.
@@ -53,3 +59,10 @@ None.
 - `--worth` changes only the summary's action and ranges, never the advice. Even `--worth 0` is a
   wrong option without `--summary`.
 - A name in the summary is never altered, even if a spreadsheet would take it for a formula.
+- With `--round`, an end is the nearest multiple, with a half going up, if the advice holds all the
+  way to it. If not, it's the next multiple toward today's figure, or stays exact if that would pass
+  today's figure.
+- An end of the spread is rounded outward only once the extra stretch has been searched too. A change
+  that's found there isn't reported. Nothing is calculated past twice today's turnover, or past a
+  deduction of 1,000 crore, so no end is rounded to there.
+- Even `--round 1` is a wrong option with `--summary`.
