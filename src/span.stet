@@ -1,0 +1,41 @@
+// The range in a "the advice holds from" line, and how it's put in round figures.
+import ./money { max_entered }
+
+// The ends are shown as multiples of this.
+pub type Unit = Int where 1 <= it <= max_entered
+
+// Both ends are included.
+pub data Span { from: Int, to: Int }
+
+pub inline fn Span.has(self, amount: Int) -> Bool { @from <= amount <= @to }
+
+// Returns the nearest multiple of the unit. A half goes up.
+pub fn nearest(amount: Int, unit: Unit) -> Int {
+  claim result.floor_mod(unit) == 0, -unit < 2 * (result - amount) <= unit
+
+  (amount + unit / 2).floor_div(unit) * unit
+}
+
+// Moves each end to the nearest multiple, unless that's outside the span, where the advice may not
+// hold. Then it takes the next multiple toward `now`, or stays exact if there's none on the way.
+pub fn Span.rounded(self, now: Int, unit: Unit) -> Span {
+  require @has(now)
+
+  // A client is never told that a figure can move further than it can.
+  claim @from <= result.from <= result.to <= @to
+
+  claim if @has(nearest(@from, unit)) { result.from == nearest(@from, unit) }
+  claim if @has(nearest(@to, unit)) { result.to == nearest(@to, unit) }
+  claim result.from - @from < unit, @to - result.to < unit
+
+  var from = nearest(@from, unit), to = nearest(@to, unit)
+  if not @has(from) {
+    from = if @from <= from + unit <= now { from + unit } else { @from }
+  }
+
+  if not @has(to) {
+    to = if now <= to - unit <= @to { to - unit } else { @to }
+  }
+
+  Span { from, to }
+}
