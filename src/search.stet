@@ -94,6 +94,32 @@ pub simd fn in_turnover(
   changes
 }
 
+// Returns true if the advice holds at every turnover in a stretch, which may be beyond the grid.
+pub fn advice_holds_over(
+  plans: [Plan],
+  entered: Figures,
+  standing: Standing,
+  from: Figure,
+  to: Figure,
+) -> Bool {
+  proved require standing.is_for(plans, entered)
+  require from <= to <= 2 * entered.turnover
+
+  claim if result and are_exact(plans, entered) {
+    every turnover in from..=to { standing.advice_holds_at(:turnover, turnover) }
+  }
+
+  advised = standing.today.advice else return standing.ceilings.all(ceiling => ceiling < from)
+  search = Search { plans, entered, standing, goal: :advice, advised }
+  proof search.is_set_up()
+  if standing.ceilings[advised] < to or search.first_of_any(:turnover, 1, from, to) is not none {
+    return false
+  }
+
+  proof search.advice_holds(:turnover, from, to)
+  true
+}
+
 // Brings the changes nearer, to wherever one rival first wins in each direction.
 inline fn Search.narrow_turnover(
   self,

@@ -50,6 +50,22 @@ test "the search finds what trying every rupee finds" (_seed: u32) {
   }
 }
 
+test "the advice holds over a stretch just when it does at every rupee" (_seed: u32) {
+  schemes = any_schemes(600)
+  client = any_client(600)
+  (plans, standing) = (plan.for_schemes(schemes), standing_of(schemes, client))
+  holds = List.filled_by(2 * client.figures.turnover + 1, turnover => {
+    advice_at(schemes, client, :turnover, turnover) == standing.today.advice
+  })
+
+  for _ in 0..20 {
+    to = Sim.below(holds.size)
+    from = to - any_amount(to)
+    expect advice_holds_over(plans, client.figures, standing, from, to)
+      == not holds[from..to + 1].has(false)
+  }
+}
+
 fn flat(rate: u16) -> Rules { Rules { bands: [Step { above: 0, rate }] } }
 
 fn shop(turnover: Figure) -> Client { Client { name: "Shop", figures: Figures { turnover } } }
