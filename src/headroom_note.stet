@@ -2,7 +2,7 @@
 import ./advice { Comparison }
 import ./figures { Figures, Lever }
 import ./label { Label }
-import ./money { Figure, max_entered }
+import ./money { Figure }
 import ./outcomes { level_count }
 import ./page { Page, Snippet, snippet }
 import ./plan { Plan }
@@ -36,9 +36,9 @@ pub simd fn Wording.write(
   turnover = study.turnover_changes
   out.add_amount(entered.turnover)
   out.add(": the advice holds from ₹")
-  out.add_amount(turnover.lowest(lowest))
+  out.add_amount(study.turnover_span.from)
   out.add(" to ₹")
-  out.add_amount(turnover.highest(highest))
+  out.add_amount(study.turnover_span.to)
   out.add(".\n")
   for (found, end) in [(turnover.below, lowest), (turnover.above, highest)] {
     if found is some(value) {
@@ -59,10 +59,10 @@ pub simd fn Wording.write(
     }
 
     out.add(": the advice holds from ₹")
-    out.add_amount(changes.lowest(0))
+    out.add_amount(study.deduction_spans[head].from)
     if changes.above is not none {
       out.add(" to ₹")
-      out.add_amount(changes.highest(max_entered))
+      out.add_amount(study.deduction_spans[head].to)
       out.add(".\n")
     } else {
       out.add(" up.\n")

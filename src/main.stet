@@ -84,7 +84,7 @@ fn run(options: Options) {
     fail invalid(options.schemes, bad)
   }
 
-  form: Form = if options.summary { :summary(options.worth?.rupees else 0) } else { :full }
+  form: Form = if options.summary { :summary(options.worth?.rupees else 0) } else { :full(1) }
   print_report(Report(book, options.spread, form), options.clients) catch Incomplete(e) {
     fail Failure { exit_code: 3, message: "the report is incomplete: {e.reason}" }
   }

@@ -9,11 +9,11 @@ import ./rules { Rules }
 import ./schemes { Refusal, Rulebook, Scheme }
 import ./tax { Working }
 
-pub fn for_client(book: Rulebook, client: Client, spread: Spread) -> Text {
+pub fn for_client(book: Rulebook, client: Client, spread: Spread, unit: Int = 1) -> Text {
   today = compare_plainly(book.schemes, client, client.figures)
   var out = "== {client.name} ==\n"
   write_comparison(edit out, book, client, today)
-  write_note(edit out, book, client, spread)
+  write_note(edit out, book, client, spread, unit)
   write_outcomes(edit out, book.schemes, client, today, spread)
   out.add("\n")
   out
@@ -172,7 +172,7 @@ fn band_terms(rules: Rules, income: Int) -> Text {
   if terms.is_empty() { "none is reached" } else { terms.join(" + ") }
 }
 
-fn write_note(edit out: Text, book: Rulebook, client: Client, spread: Spread) {
+fn write_note(edit out: Text, book: Rulebook, client: Client, spread: Spread, unit: Int) {
   out.add("\nHow far each figure can move, by itself, before the advice changes\n")
 
   var levers: List<(Text, Lever)> = [("Turnover", :turnover)]
@@ -192,12 +192,10 @@ fn write_note(edit out: Text, book: Rulebook, client: Client, spread: Spread) {
       continue
     }
 
-    out.add("the advice holds from {rupees(below?.holds_at else lowest)} ")
-    out.add(match (above, lever) {
-      (some(switch), _) => "to {rupees(switch.holds_at)}.\n"
-      (none, :turnover) => "to {rupees(highest)}.\n"
-      (none, :deduction(_)) => "up.\n"
-    })
+    from = round_figure(book.schemes, client, lever, below?.holds_at else lowest, unit)
+    to = round_figure(book.schemes, client, lever, above?.holds_at else highest, unit)
+    out.add("the advice holds from {rupees(from)} ")
+    out.add(if lever is :deduction(_) and above is none { "up.\n" } else { "to {rupees(to)}.\n" })
 
     for (found, end) in [(below, lowest), (above, highest)] {
       if found is some(switch) {
@@ -207,6 +205,21 @@ fn write_note(edit out: Text, book: Rulebook, client: Client, spread: Spread) {
       }
     }
   }
+}
+
+// Returns the nearest multiple if the advice holds all the way there. Otherwise it's the one on the
+// end's other side, if that's on the way to the end.
+fn round_figure(schemes: [Scheme], client: Client, lever: Lever, end: Int, unit: Int) -> Int {
+  if end % unit == 0 { return end }
+  now = client.figures.value_of(lever)
+  (down, up) = (end - end % unit, end - end % unit + unit)
+  (nearest, other) = if up - end <= end - down { (up, down) } else { (down, up) }
+  most = if lever is :turnover { 2 * now } else { max_entered }
+  if nearest <= most and nearest_switch(schemes, client, lever, now, nearest) is none {
+    return nearest
+  }
+
+  if min(now, end) <= other <= max(now, end) { other } else { end }
 }
 
 fn write_switch(edit out: Text, start: Figure, switch: Switch) {

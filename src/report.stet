@@ -8,13 +8,15 @@ import ./outcomes { Spread }
 import ./page { Page }
 import ./plan { Plan }
 import ./schemes { Rulebook }
+import ./span { Unit }
 import ./study { Study }
 import ./summary
 import ./switching { Switch }
 import ./worked_comparison
 
-// `worth` is the largest saving that isn't worth changing for.
-pub type Form = full | summary(worth: Entered)
+// The ends of the note's ranges are shown as multiples of `unit`. `worth` is the largest saving
+// that isn't worth changing for.
+pub type Form = full(unit: Unit) | summary(worth: Entered)
 
 // All that's the same for every client, which the cores share.
 pub type Report {
@@ -29,7 +31,7 @@ pub type Report {
 }
   claim plan.are_for(@plans, @book.schemes)
 
-pub fn Report.new(book: Rulebook, spread: Spread, form: Form = :full) -> Report {
+pub fn Report.new(book: Rulebook, spread: Spread, form: Form = :full(1)) -> Report {
   Report {
     book,
     spread,
@@ -66,7 +68,7 @@ pub fn Report.write_header(self, edit out: Page) {
 
 pub fn Report.write(self, edit out: Page, client: Client, edit desk: Desk) {
   match @form {
-    :full => @write_in_full(edit out, client, edit desk)
+    :full(unit) => @write_in_full(edit out, client, unit, edit desk)
     :summary(worth) => {
       desk.findings.calculate(@book.schemes, @plans, client, worth)
       @summary.write(edit out, client, desk.findings)
@@ -74,8 +76,8 @@ pub fn Report.write(self, edit out: Page, client: Client, edit desk: Desk) {
   }
 }
 
-fn Report.write_in_full(self, edit out: Page, client: Client, edit desk: Desk) {
-  desk.study.calculate(@book.schemes, @plans, client)
+fn Report.write_in_full(self, edit out: Page, client: Client, unit: Unit, edit desk: Desk) {
+  desk.study.calculate(@book.schemes, @plans, client, unit)
   out.add("== ")
   out.add(client.name)
   out.add(" ==\n")

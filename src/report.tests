@@ -1,5 +1,6 @@
 import sim
-import ./figures { Figures }
+import ./advice { compare_plainly }
+import ./figures { Figures, Lever }
 import ./money { Rounding, max_entered }
 import ./plain_report
 import ./plain_summary
@@ -19,12 +20,16 @@ const home_loan_copies = """
   allows: home loan up to 2,00,000
   """
 
-fn expect_plain_report(book: Rulebook, clients: [Client], spread: Spread) {
-  report = Report(book, spread)
+fn expect_plain_report(book: Rulebook, clients: [Client], spread: Spread, unit: Unit = 1) {
+  expect printed_report(book, clients, spread, unit)
+    == clients.map(client => plain_report.for_client(book, client, spread, unit)).join("")
+}
+
+fn printed_report(book: Rulebook, clients: [Client], spread: Spread, unit: Unit) -> Text {
+  report = Report(book, spread, :full(unit))
   var out = Page(0), desk = report.new_desk()
   for client in clients { report.write(edit out, client, edit desk) }
-  printed = out.text().utf8_lossy()
-  expect printed == clients.map(client => plain_report.for_client(book, client, spread)).join("")
+  out.text().utf8_lossy()
 }
 
 test "the report is the plain one, under any schemes" (spread: Spread, count: u8) {
@@ -136,6 +141,61 @@ fn example_book(has_copies: Bool) -> Rulebook {
 
 test "the report is the plain one, for shopkeepers" (has_copies: Bool, _seed: u32) {
   expect_plain_report(example_book(has_copies), [any_shopkeeper()], 50)
+}
+
+fn any_unit(most: Int) -> Unit {
+  sim.one_of([2, 10, 1 + Sim.below(most / 10), 1 + Sim.below(most), max_entered])
+}
+
+test "in round figures, the report is the plain one, under any schemes" (
+  spread: Spread,
+  _seed: u32,
+) {
+  schemes = any_schemes(1500)
+  book = Rulebook { tags: ["a"], deductions: ["80C", "दान"], schemes }
+  expect_plain_report(
+    book,
+    List.filled_by(3, _ => any_client_of(schemes, 1500)),
+    spread,
+    any_unit(1500),
+  )
+}
+
+test "in round figures, the report is the plain one, for shopkeepers" (spread: Spread, _seed: u32) {
+  unit = sim.one_of([1000, 25_000, lakh, 10 * lakh, 100 * lakh])
+  expect_plain_report(example_book(false), [any_shopkeeper()], spread, unit)
+}
+
+// Returns a line of the report with no digits after "holds from", and the amounts that were there.
+fn without_ends(line: Str) -> (Text, List<Entered>) {
+  (opening, some(ends)) = line.cut_text(" the advice holds from ") else return (line, [])
+  words = ends.trim_suffix(".").words().list()
+  wording = words.filter(word => not word.starts_with("₹")).join(" ")
+  ("{opening} {wording}", words.filter_map(word => money.parse_amount(word)))
+}
+
+test "round figures change only the ends, and the advice holds all the way to each" (
+  spread: Spread,
+  _seed: u32,
+) {
+  schemes = any_schemes(600)
+  book = Rulebook { tags: ["a"], deductions: ["80C", "दान"], schemes }
+  client = any_client_of(schemes, 600)
+  exact = printed_report(book, [client], spread, 1)
+  rounded = printed_report(book, [client], spread, any_unit(600))
+  expect rounded.lines().map(line => without_ends(line).0)
+    == exact.lines().map(line => without_ends(line).0)
+
+  today = compare_plainly(schemes, client, client.figures).advice
+  ranges = rounded.lines().filter(line => line.contains(", now ₹"))
+  for i, lever in [Lever.turnover, :deduction(0), :deduction(1)] {
+    now = client.figures.value_of(lever)
+    for end in without_ends(ranges[i]).1 {
+      for value in min(now, end)..=max(now, end) {
+        expect compare_plainly(schemes, client, client.figures.moved(lever, value)).advice == today
+      }
+    }
+  }
 }
 
 fn expect_plain_summary(book: Rulebook, clients: [Client], spread: Spread, worth: Entered) {

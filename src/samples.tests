@@ -130,6 +130,6 @@ pub fn any_schemes(most: Int) -> List<Scheme> {
 pub fn study_of(schemes: [Scheme], client: Client, spread: Spread) -> Study {
   var study =
     Study(Rulebook { deductions: client.figures.deductions.map(_ => "any"), schemes }, spread)
-  study.calculate(schemes, plan.for_schemes(schemes), client)
+  study.calculate(schemes, plan.for_schemes(schemes), client, 1)
   study
 }
