@@ -1,4 +1,4 @@
-// twoways SCHEMES CLIENTS [--spread PERCENT] [--summary [--worth AMOUNT]]
+// twoways SCHEMES CLIENTS [--spread PERCENT] [--round AMOUNT | --summary [--worth AMOUNT]]
 //
 // Reads both files, and prints nothing but an error unless all of both is valid.
 import cli
@@ -21,19 +21,25 @@ data Options {
   schemes: cli.File,
   clients: cli.File,
   spread: Spread = 50,  // how far turnover may move either way, as a percentage
+  round: RoundAmount?,  // round the note's ranges to multiples of this, as far as the advice holds
   summary: Bool,        // print CSV with a row for each client, in place of the report
   worth: Amount?,       // the largest saving that isn't worth changing for, or else 0
-} where summary or worth is none, "--worth needs --summary"
+}
+  where summary or worth is none, "--worth needs --summary",
+    not summary or round is none, "--round can't be used with --summary"
 
 Options is cli.Cli {
   schemes as "SCHEMES",
   clients as "CLIENTS",
   spread as "--spread PERCENT",
+  round as "--round AMOUNT",
   worth as "--worth AMOUNT"
 }
 
 // An option that's written like an amount in the files.
 data Amount { rupees: Entered }
+
+type RoundAmount = Amount where it.rupees >= 1, "must be at least 1"
 
 Amount is Shown {
   fn text(self) -> Text { "{@rupees}" }
@@ -84,7 +90,12 @@ fn run(options: Options) {
     fail invalid(options.schemes, bad)
   }
 
-  form: Form = if options.summary { :summary(options.worth?.rupees else 0) } else { :full(1) }
+  form: Form = if options.summary {
+    :summary(options.worth?.rupees else 0)
+  } else {
+    :full(options.round?.rupees else 1)
+  }
+
   print_report(Report(book, options.spread, form), options.clients) catch Incomplete(e) {
     fail Failure { exit_code: 3, message: "the report is incomplete: {e.reason}" }
   }
