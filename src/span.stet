@@ -10,7 +10,7 @@ pub data Span { from: Int, to: Int }
 pub inline fn Span.has(self, amount: Int) -> Bool { @from <= amount <= @to }
 
 // Returns the nearest multiple of the unit. A half goes up.
-pub fn nearest(amount: Int, unit: Unit) -> Int {
+pub inline fn nearest(amount: Int, unit: Unit) -> Int {
   claim result.floor_mod(unit) == 0, -unit < 2 * (result - amount) <= unit
 
   (amount + unit / 2).floor_div(unit) * unit
@@ -18,7 +18,7 @@ pub fn nearest(amount: Int, unit: Unit) -> Int {
 
 // Moves each end to the nearest multiple, unless that's outside the span, where the advice may not
 // hold. Then it takes the next multiple toward `now`, or stays exact if there's none on the way.
-pub fn Span.rounded(self, now: Int, unit: Unit) -> Span {
+pub inline fn Span.rounded(self, now: Int, unit: Unit) -> Span {
   require @has(now)
 
   // A client is never told that a figure can move further than it can.
@@ -28,6 +28,7 @@ pub fn Span.rounded(self, now: Int, unit: Unit) -> Span {
   claim if @has(nearest(@to, unit)) { result.to == nearest(@to, unit) }
   claim result.from - @from < unit, @to - result.to < unit
 
+  if unit == 1 { return self }
   var from = nearest(@from, unit), to = nearest(@to, unit)
   if not @has(from) {
     from = if @from <= from + unit <= now { from + unit } else { @from }

@@ -111,6 +111,7 @@ inline fn Study.turnovers_searched(self, plans: [Plan], entered: Figures, unit: 
 
   var from = @turnover_changes.lowest(@grid.turnover(0))
   var to = @turnover_changes.highest(@grid.turnover(level_count - 1))
+  if unit == 1 { return Span { from, to } }
   (lower, higher) = (span.nearest(from, unit), span.nearest(to, unit))
   if @turnover_changes.below is none
       and lower < from
