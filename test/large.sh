@@ -47,6 +47,15 @@ adds_up 20000
 "$PROGRAM" "$schemes" last.csv > alone
 sed -n '/^== Shop 20000 ==$/,$p' report | diff alone -
 
+# Round figures change nothing but the ends of the ranges.
+without_ends() { sed '/the advice holds from/ { s/from ₹[0-9,]*/from/; s/to ₹[0-9,]*/to/; }' "$1"; }
+without_ends report > exact
+for unit in 7 1,00,000 1,00,00,000; do
+  "$PROGRAM" "$schemes" many.csv --round $unit > rounded
+  without_ends rounded | cmp - exact
+  if cmp -s rounded report; then exit 1; fi
+done
+
 most=10000000000
 printf '%s\n' "$header,donations" "Largest,resident,$most,$most,0,0,$most,0" > largest.csv
 "$PROGRAM" "$schemes" largest.csv --spread 100 > report
@@ -54,6 +63,9 @@ printf '%s\n' "$header,donations" "Largest,resident,$most,$most,0,0,$most,0" > l
 # Under #1, the bands come to 3,00,000 + 30% of 19,99,76,00,000. Surcharge adds 25%, and cess 4%.
 grep -q '^Advice: #1 .* with tax of ₹7,79,94,54,000\.' report
 adds_up 1
+
+"$PROGRAM" "$schemes" largest.csv --round $most > report
+grep -qx 'Turnover, now ₹10,00,00,00,000: the advice holds from ₹10,00,00,00,000 to ₹20,00,00,00,000.' report
 
 printf '%s\n' "$header" "Largest loss,resident,0,0,$most,$most,1" > largest.csv
 "$PROGRAM" "$schemes" largest.csv > report

@@ -47,3 +47,9 @@ gifts, now ₹0: the advice holds from ₹0 to ₹15,12,34,567.
     At ₹15,12,34,567: #1 costs ₹4,93,82,716, #2 costs ₹4,93,82,716
     At ₹15,12,34,568: #1 costs ₹4,93,82,716, #2 costs ₹4,93,82,715
 END
+
+# The spread ends at 9,60,00,000, and the advice holds at the nearest crore too. But it doesn't at
+# one rupee between them, so that end goes inward.
+head -n 2 clients.csv > below.csv
+"$PROGRAM" schemes.txt below.csv --spread 60 --round 1,00,00,000 > report
+grep -qx 'Turnover, now ₹6,00,00,000: the advice holds from ₹2,00,00,000 to ₹9,00,00,000.' report
