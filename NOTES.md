@@ -6,7 +6,8 @@
   ₹1,64,00,000, where it's wrong. Rule 5 is kept, so she's told ₹1,65,00,000. To have the nearest
   every time, rule 5 would have to be relaxed, and the line would need a word such as "about".
 - **Should a rounded range always have today's figure in it?** The nearest multiple can pass it, as in
-  "now ₹3,20,00,000: the advice holds from ₹3,25,00,000". That's true, so it's shown as the ticket asks.
+  "now ₹3,20,00,000: the advice holds from ₹3,25,00,000". That's true, so it's shown as the ticket
+  asks. It only happens when today's figure is within `--round` of an end.
 
 ## Rules that must always hold
 1. Every amount matches the plain calculation to the rupee, with rounding done in the stated order.
@@ -59,10 +60,7 @@
 - `--worth` changes only the summary's action and ranges, never the advice. Even `--worth 0` is a
   wrong option without `--summary`.
 - A name in the summary is never altered, even if a spreadsheet would take it for a formula.
-- With `--round`, an end is the nearest multiple, with a half going up, if the advice holds all the
-  way to it. If not, it's the next multiple toward today's figure, or stays exact if that would pass
-  today's figure.
-- An end of the spread is rounded outward only once the extra stretch has been searched too. A change
-  that's found there isn't reported. Nothing is calculated past twice today's turnover, or past a
-  deduction of 1,000 crore, so no end is rounded to there.
+- A change that `--round` finds beyond the spread keeps that end from being rounded outward, but isn't
+  reported. "The search stopped at" still gives the end of the spread.
+- No end of a deduction is rounded to more than 1,000 crore, the most that can be entered.
 - Even `--round 1` is a wrong option with `--summary`.

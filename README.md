@@ -6,6 +6,7 @@ cheapest, and finds the turnover or deductions at which that advice changes.
     stet build -o tmp/twoways
     tmp/twoways examples/schemes.txt examples/clients.csv
     tmp/twoways examples/schemes.txt examples/clients.csv --spread 20
+    tmp/twoways examples/schemes.txt examples/clients.csv --round 1,00,000
     tmp/twoways examples/schemes.txt examples/present.csv --summary --worth 25,000
 
 Each client gets a worked comparison, a table of year-end outcomes, and a note like this one.
@@ -31,6 +32,21 @@ A client with a present scheme also gets one of these lines under the advice.
 
 The exit code is 1 for a mistake in a file, 2 for a wrong option or a file that can't be read, and 3
 if the report couldn't all be written, or the clients file changed while it was.
+
+## Round figures
+`--round AMOUNT` shows each end of a "the advice holds from" line as the nearest multiple of that
+amount, with a half going up. Everything else stays exact. The amount is at least 1, and the option
+can't be used with `--summary`. With `--round 1,00,000`, the line above becomes this.
+
+    Turnover, now ₹2,85,00,000: the advice holds from ₹1,86,00,000 to ₹3,00,00,000.
+
+**An end is never rounded to where the advice doesn't hold.** Asha's holds from ₹1,64,00,027, and is
+wrong at the nearest lakh, so she's told the next one toward today's figure.
+
+    Turnover, now ₹1,80,00,000: the advice holds from ₹1,65,00,000 to ₹2,00,00,000.
+
+If that one would pass today's figure, the end stays exact. An end of the spread is rounded outward if
+a further search shows that the advice holds that far, but never to more than twice today's turnover.
 
 ## The summary
 `--summary` prints CSV in place of the report, with a row for each client. `--worth AMOUNT` is the
@@ -148,6 +164,8 @@ with an error. `stet prove --list-claims` lists them.
   as the report's are. The saving from a present scheme is its tax less the least of them.
 - The summary's action is the first that applies. It never leaves a client on a scheme that they can't
   use, or against which another saves more than `--worth`.
+- Rounding a range never takes an end outside what was searched, or the two ends past each other. An
+  end goes to the nearest multiple whenever that's inside, and otherwise moves by less than `--round`.
 - No cell of the table of outcomes advises a scheme that the client isn't eligible for in that outcome.
 - By the formula, tax is never negative, never falls as income rises, never rises with a deduction,
   and moves only one way with turnover.
@@ -164,7 +182,8 @@ with an error. `stet prove --list-claims` lists them.
 - Each cell of the table has the first of the cheapest schemes that the client can use there, and the
   formula's tax. It says "no scheme" only if there's none.
 - The advice holds at every rupee of each range in the note. That covers the whole search, including
-  its change of method when it runs out of patience.
+  its change of method when it runs out of patience. With `--round`, it holds all the way from today's
+  figure to each rounded end, even one that's beyond the spread.
 - The decision stands at every rupee of each range in the summary, and to the end of the search where
   an end is blank.
 
@@ -184,8 +203,10 @@ A file with more isn't refused, but these three proofs don't cover it.
 
 **Only tested:**
 - The vector code's arithmetic, against the plain version, up to the largest figures and rates.
-- That a point which the search finds always passes its check, and that each range in the note has
-  today's figure in it.
+- That a point which the search finds always passes its check, and that each exact range in the note
+  has today's figure in it. A run would stop if one didn't.
+- That `--round` changes nothing but the ends, that an end of the spread is rounded outward whenever
+  it can be, and which figure is shown when the nearest multiple can't be.
 - The line under the table, on what it risks to keep today's advice. The saving over the next best
   scheme, the terms under the working, and the reason why a scheme can't be used.
 - The wording, and putting each amount and its sign in the right place. Whole reports are compared
@@ -208,6 +229,7 @@ cores of an AMD EPYC, with AVX-512. With AVX2, the calculation takes about a qua
 | 2,000 | Those and two near copies | 7.9 MB | 3 ms | 4 ms | 3.3 MB |
 
 The summary of 500,000 clients under the example's schemes is 47 MB, and takes 0.25 s and 3.5 MB.
+`--round` adds about a tenth to the time of a full report.
 
 Memory doesn't grow with the number of clients, unless the file comes from a pipe, or has a mistake
 or a line break inside a cell. Then it's held whole. The cores take turns to print, so on a machine
