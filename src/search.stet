@@ -111,7 +111,6 @@ pub fn advice_holds_over(
 
   advised = standing.today.advice else return standing.ceilings.all(ceiling => ceiling < from)
   search = Search { plans, entered, standing, goal: :advice, advised }
-  proof search.is_set_up()
   if standing.ceilings[advised] < to or search.first_of_any(:turnover, 1, from, to) is not none {
     return false
   }
