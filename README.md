@@ -145,77 +145,73 @@ src/formula.stet states the tax as a formula, and the *plain* version in src/tax
 directly. A report uses two faster ones: *whole-number* code for the worked comparison and the
 switching points, and *vector* code for the table of outcomes and the search.
 
-The proofs are about the schemes and figures as they were read. They don't rule out a run that stops
-with an error. `stet prove --list-claims` lists them.
+The proofs are about what's calculated from the schemes, figures and options as they were read. Most
+of the reading and the printing is only tested, and no proof rules out a run that stops with an error.
+`stet prove --list-claims` lists them.
 
 **Proved:**
-- Every line of a working follows the formula, both in a report and in the plain version: profit,
-  unused loss, deductions, taxable income, tax on the bands, rebate, surcharge, each relief, cess,
-  both roundings and tax payable. No rebate or relief adds to the tax.
-- In every column, the signed amounts on the lines that are chosen to be shown add up exactly to the
-  taxable income, and to the tax payable. The unused loss and each rounding are given to their own
-  lines, and a line is left out only if it's 0 in every column. Putting those amounts on the page,
-  beside their labels, is only tested.
+- Every line of a working follows the formula, both in a report and in the plain version. No rebate
+  or relief adds to the tax.
+- In every column of a working, the lines add up exactly to the taxable income, and to the tax
+  payable. The unused loss and each rounding have their own lines, and a line is left out only if
+  it's 0 in every column.
 - Today's advice is a scheme that the client is eligible for, and there's advice whenever there's any
-  such scheme. By the formula, none of those costs less, and none that's listed earlier costs the same.
-- On each side of a switching point, the taxes and the advice are those of the plain comparison on the
-  moved figures.
-- The taxes and the cheapest scheme that are calculated for the summary are the plain comparison's,
-  as the report's are. The saving from a present scheme is its tax less the least of them.
+  such scheme. None of those costs less, and none that's listed earlier costs the same.
+- On each side of a switching point, the taxes and the advice are what the plain version gives there.
+- The summary's taxes and cheapest scheme are the plain version's, as the report's are. The saving is
+  the present scheme's tax less the cheapest.
 - The summary's action is the first that applies. It never leaves a client on a scheme that they can't
   use, or against which another saves more than `--worth`.
-- Rounding a range never takes an end outside what was searched, or the two ends past each other. An
-  end goes to the nearest multiple whenever that's inside, and otherwise moves by less than `--round`.
+- Given a range over which the advice holds, rounding keeps both ends inside it, and in order. An end
+  goes to the nearest multiple if that's inside, and otherwise moves by less than `--round`. That the
+  note rounds the whole of the range that was found, by the amount asked for, is only tested.
 - No cell of the table of outcomes advises a scheme that the client isn't eligible for in that outcome.
-- By the formula, tax is never negative, never falls as income rises, never rises with a deduction,
-  and moves only one way with turnover.
-- The search's shortcuts are right: the most income on which a given tax is due (`most_net`), the rise
-  in income that always adds to a tax (`sure_rise`), and that a later scheme can't win while the same
-  schedule taxes it on at least as much (`is_outclassed`).
-- No report is made from schemes of which one requires a tag that it also excludes. Every scheme in a
-  report is open to some possible client.
-- An amount is turned into its own digits, with Indian commas, whether alone or in a row of sixteen.
-- An amount that's accepted in either file is what its digits say. The quick reader of clients takes
-  an amount only from a cell that the plain reader's `parse_amount` reads as the same.
+- Tax is never negative, never falls as income rises, never rises with a deduction, and moves only one
+  way with turnover.
+- Three of the search's shortcuts are right: the most income on which a given tax is due, the rise in
+  income that always adds to a tax, and that a later scheme with the same rates, reliefs and rounding
+  can't win on at least as much income.
+- No report is made if a scheme requires a tag that it also excludes. So every scheme is open at least
+  to a client with the right tags and no turnover.
+- An amount in the report is spelled with its own digits, and Indian commas.
+- An amount in rupees that's accepted in either file is what its digits say.
 
 **Proved if the vector code's arithmetic is exact,** which is only tested:
 - Each cell of the table has the first of the cheapest schemes that the client can use there, and the
   formula's tax. It says "no scheme" only if there's none.
-- The advice holds at every rupee of each range in the note. That covers the whole search, including
-  its change of method when it runs out of patience. With `--round`, it holds all the way from today's
-  figure to each rounded end, even one that's beyond the spread.
+- The advice holds at every rupee of each range in the note. With `--round`, it holds all the way from
+  today's figure to each rounded end, even one that's beyond the spread.
 - The decision stands at every rupee of each range in the summary, and to the end of the search where
   an end is blank.
 
 The vector code keeps whole numbers in floats, and the prover can't show that their products are
-exact. src/exact_lanes.stet says just what's taken on trust: that a lane's profit and tax are the
-formula's, that they're read back unchanged, and that there are at most 50,000 kinds of deduction.
-A file with more isn't refused, but these three proofs don't cover it.
+exact. So these three take it on trust that its profit and tax are the formula's, and are read back
+unchanged, as src/exact_lanes.stet sets out. They also don't cover a schemes file with more than
+50,000 kinds of deduction, though it isn't refused.
 
 **Checked on every run,** which stops if a check fails:
-- Each amount payable in a worked comparison also comes from the vector code. The whole-number amount
-  that it has to match is the proved one.
-- Each switching point that the search finds is calculated on both sides, a rupee apart. The advice
-  has to be today's on one side, and different on the other. It's proved that the sides are printed
-  only once that check has passed.
+- The vector code agrees with each proved amount payable in a worked comparison.
+- Each switching point is calculated on both sides, a rupee apart. The advice has to be today's on one
+  side, and different on the other. It's proved that the sides are printed only once that check has
+  passed.
 - So is each end of a range in the summary. It's proved that once the check has passed, the decision
-  stands at that end by the formula, fails a rupee beyond it, and has today's figure on the inside.
+  stands at that end, fails a rupee beyond it, and has today's figure on the inside.
+- Each range in the note has today's figure in it before it's rounded. A rounded range may not.
 
 **Only tested:**
 - The vector code's arithmetic, against the plain version, up to the largest figures and rates.
-- That a point which the search finds always passes its check, and that each exact range in the note
-  has today's figure in it. A run would stop if one didn't.
+- That those checks always pass.
+- That a range in the note reaches all the way to its switching point, or to the end of the search.
 - That `--round` changes nothing but the ends, that an end of the spread is rounded outward whenever
   it can be, and which figure is shown when the nearest multiple can't be.
 - The line under the table, on what it risks to keep today's advice. The saving over the next best
   scheme, the terms under the working, and the reason why a scheme can't be used.
-- The wording, and putting each amount and its sign in the right place. Whole reports are compared
-  with a slow version that's built on the plain calculation, and printed workings are added up.
-- Writing the line on the present scheme, and the summary's header and cells. Both are compared with
-  slow versions too, and a summary of 20,000 clients with their report.
-- The rest of reading the two files: the settings, the tags, the present scheme, cutting rows into
-  cells, refusing a misplaced comma, and that both readers of clients agree on whole rows. Also that a
-  clash of tags is reported with the right line and tag, and only where there is one.
+- The wording, and putting each scheme, amount and sign in the right place, in the report and the
+  summary. Both are compared whole with slow versions that are built on the plain calculation. Printed
+  workings are added up, and a summary of 20,000 clients is compared with their report.
+- The rest of reading: the options, the settings and their rates, the tags, the present scheme, taking
+  each amount from the right cell, and refusing a misplaced comma. Also that a clash of tags is
+  reported with the right line and tag, and only where there is one.
 - That each client is printed once and in order, and that nothing is printed if there's a mistake.
 - That a report which is cut short by a failed read or write ends with an error.
 
