@@ -501,3 +501,58 @@ test "--round is in the help" with scenarios {
     expect run_command("--help").stdout.contains("--round AMOUNT")
   })
 }
+
+test "an amount without quotes isn't read as three cells" with scenarios {
+  with_examples(() => {
+    write_file(
+      "one",
+      "{deductions_header}\nA,resident,18000000,9000000,15300000,1300000,4,00,000,,\n",
+    )
+    expect run_command("schemes one") == CommandResult {
+      exit_code: 1,
+      stderr: "twoways: one, line 2: 80C: \"00\" isn't a whole number of rupees from 0 to 10,00,00,00,000\n",
+    }
+  })
+}
+
+const tiers = """
+  tags: trader; farmer; maker
+
+  scheme: Tiers
+    requires: trader
+    turnover limit: 30,00,000 if cash is at most 0.5%; 10,00,000 if cash is at most 100%; 20,00,000 if cash is at most 33.40%
+    profit: 10% of turnover
+    bands: 10% above 0
+
+  scheme: Small farm
+    like: Tiers
+    requires: farmer
+    turnover limit: 50,00,000
+
+  scheme: No limit
+    like: Tiers
+    requires: maker
+    turnover limit: none
+  """
+
+test "a leading zero is refused in the schemes file and in an option" with scenarios {
+  clients = "{header}\nA,farmer,900000,0,0,0,0\n"
+  (option, options) = each(("--worth", "--summary --worth 000"), ("--round", "--round 01000"))
+  with_examples(() => {
+    expect run_on(tiers.replace("50,00,000", "05000000"), clients, "--summary") == CommandResult {
+      exit_code: 1,
+      stderr: "twoways: schemes, line 12: \"05000000\" isn't a whole number of rupees from 0 to 10,00,00,00,000\n",
+    }
+
+    result = run_on(tiers, clients, options)
+    expect result.exit_code == 2 and result.stdout == "" and result.stderr.contains(option)
+  })
+}
+
+test "rates and the spread can still begin with a zero" with scenarios {
+  clients = "{header}\nA,trader,900000,0,0,0,0\n"
+  with_examples(() => {
+    expect run_on(tiers.replace("10%", "010%").replace("0.5%", "00.5%"), clients, "--spread 07")
+      == CommandResult { stdout: run_on(tiers, clients, "--spread 7").stdout }
+  })
+}
