@@ -125,6 +125,24 @@ test "lines are read as the whole file is, or else given up on" (_seed: u32) {
   }
 }
 
+// The quick reader has ways of its own, which depend on a cell's length and on what's around it.
+test "both readers take an amount only as it would be written" (_seed: u32) {
+  header = "{fixed_columns.join(",")},80C\n"
+  for _ in 0..50 {
+    digits = List.filled_by(1 + Sim.below(11), _ => sim.one_of(["0", "0", "1", "9"])).join("")
+    amount = digits.to_int() else panic("they're digits")
+    cell = sim.one_of([digits, "\"{digits}\"", " {digits}", "₹{digits}"])
+    rows = "Some shop or other,,9,0,0,0,{sim.one_of(["0,{cell}", "{cell},0"])}"
+      + sim.one_of(["", "\n", "\r\nB,,9,0,0,0,0,\n"])
+    is_right = digits == "{amount}" and amount <= max_entered
+    whole: List<Client>? = some(client_file.parse(header + rows, book)) catch _ { none }
+    for clients in [by_lines(header, rows), whole] {
+      taken = clients.map(all => all[0].figures.other_income + all[0].figures.deductions[0])
+      expect taken == if is_right { some(amount) } else { none }
+    }
+  }
+}
+
 fn has_open_quote(rows: Str) -> Bool { rows.split('\n').any(line => line.count("\"") % 2 == 1) }
 
 test "an amount with commas is read without the plain reader" (amount: Entered) {

@@ -52,9 +52,9 @@ pub fn Rounding.of_rupees(self, amount: Int) -> Int {
 // Reads 1250000, 12,50,000 or 1,250,000. A comma anywhere else may be a slip or a decimal mark, so
 // it's refused.
 pub fn parse_amount(text: Str) -> Entered? {
-  // An amount is what its digits say, and nothing but commas and a leading ₹ is passed over.
+  // The text has exactly the amount's own digits, and nothing else but commas and a leading ₹.
   claim if result is some(amount) {
-    text.trim_prefix("₹").bytes.filter(byte => byte != ',').parse_digits(10) == amount
+    text.trim_prefix("₹").bytes.filter(byte => byte != ',') == decimal(amount)
   }
 
   claim every amount: Entered {

@@ -100,7 +100,7 @@ proof fn pairs_size(number: Int) {
 
 // The two usual ways to enter an amount, which the quick reader of clients takes by itself.
 pub spec fn is_usual(text: [u8], amount: Int) -> Bool {
-  amount >= 0 and (text == spelled(amount) or text.parse_digits(10) == amount)
+  amount >= 0 and (text == spelled(amount) or text == decimal(amount))
 }
 
 pub proof fn usual_is_read(text: [u8], amount: Size) {
