@@ -15,7 +15,8 @@
 3. No scheme that I'm eligible for costs less than the one I'm advised to use.
 4. Every switching point is confirmed by calculating the tax on both sides of it.
 5. If I'm told that a figure can move so far, the advice holds at every rupee on the way.
-6. A mistake in a scheme or in my figures is refused, and never read as something else.
+6. A mistake in a scheme or in my figures is refused, and never read as something else. README.md has
+   the two that can't be noticed.
 7. In every column of my working, the printed lines above `Taxable income` add up to it exactly, and
    so do those from `Tax on the bands` down to `Tax payable`.
 8. I never get a report from a schemes file in which a scheme requires a tag that it also excludes.
@@ -23,6 +24,7 @@
    that's printed.
 10. The summary's taxes and cheapest scheme are always the report's.
 11. `--round` changes nothing in my report but the ends of the ranges in "the advice holds from" lines.
+12. An amount with a needless leading zero is never accepted.
 
 ## Other rules that a user would notice
 - The order of rounding is README.md's, and a scheme can't reorder it.
@@ -48,6 +50,8 @@
   to them counts as a change of advice.
 - Rounding can make the advice flip back and forth near a crossing. Only the first change is given.
 - An undeclared tag, an unknown column or any other mistake stops the run before anything is printed.
+- A rate may begin with 0, and so may `--spread`, which is a percentage. The unit in a `round` setting
+  is an amount, so it can't.
 - Empty lines are skipped. So are rows of empty cells, if they have one for each column.
 - A name can't be blank, but two clients may have the same one.
 - A clients file of over 16 KB is read twice, to check it and then to report on it. If it's changed

@@ -100,13 +100,19 @@ separate a list, and `none` is an empty one. The file begins by declaring its `t
 | `cess: 4%` | A share of the tax and surcharge. |
 | `round income: nearest 10` | `nearest`, `down` or `up`, to a multiple of 1 to 1,000. The steps are named below. |
 
-Amounts are whole rupees up to 1,000 crore, with or without commas. Rates have up to two decimals.
+Amounts are whole rupees up to 1,000 crore, with or without commas. One whose digits begin with 0,
+and that isn't just 0, is a mistake in either file or as an option. Rates have up to two decimals.
 
 ## The clients file
 A CSV file, like [examples/clients.csv](examples/clients.csv), with the columns `name`, `tags`,
 `turnover`, `cash receipts`, `cost of goods`, `expenses` and `other income`, and one for each
 deduction that anyone claims. It may also have `present scheme`, with a scheme's exact name. Only
 tags, deductions and the present scheme may be blank.
+
+An amount with commas needs quotes. Without them it's several cells, and is refused if the row then
+has too many, or if one has a leading zero, as in 4,00,000. **Two slips still can't be noticed:**
+- An unquoted 1,50,250 that happens to fill the row is read as ₹1, ₹50 and ₹250.
+- A file that's cut inside its last amount is read as it stands, so 150000 may become ₹1,500.
 
 ## The order of calculation
 Each step is exact, and is then rounded once: to the nearest rupee, with a half going up, unless the
@@ -174,7 +180,8 @@ of the reading and the printing is only tested, and no proof rules out a run tha
 - No report is made if a scheme requires a tag that it also excludes. So every scheme is open at least
   to a client with the right tags and no turnover.
 - An amount in the report is spelled with its own digits, and Indian commas.
-- An amount in rupees that's accepted in either file is what its digits say.
+- An amount in rupees that's accepted, in either file or as an option, is what its digits say, and
+  has no needless leading zero.
 
 **Proved if the vector code's arithmetic is exact,** which is only tested:
 - Each cell of the table has the first of the cheapest schemes that the client can use there, and the

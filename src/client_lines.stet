@@ -235,11 +235,11 @@ inline fn read_amount(bytes: [u8], at: Size) -> Amount? {
 fn any_amount(cell: [u8]) -> Entered? {
   claim if result is some(value) { is_read_as(cell, value) }
 
-  if cell.parse_digits(10) is some(number) { return Entered.of(number) }
+  if money.parse_plain(cell) is some(number) { return Entered.of(number) }
   money.parse_amount(try cell.utf8())
 }
 
-// Reads a cell of up to eight digits.
+// Reads a cell of up to eight digits, with no needless leading zero.
 inline fn read_digits(bytes: [u8], at: Size) -> Amount? {
   require at + 9 <= bytes.size
 
@@ -247,15 +247,21 @@ inline fn read_digits(bytes: [u8], at: Size) -> Amount? {
     at <= amount.end < bytes.size
       and bytes[amount.end] is ',' | '\n' | '\r'
       and amount.is_blank == (amount.end == at)
-      and amount.value == if amount.is_blank { 0 } else { bytes[at..amount.end].parse_digits(10) }
+      and if amount.is_blank {
+        amount.value == 0
+      } else {
+        bytes[at..amount.end] == decimal(amount.value)
+      }
   }
 
   word = bytes.load_le64(at) ^ zeros
   size = non_digits(word).trailing_zeros() / 8
   after = bytes[at + size]
   if (after != ',') & (after != '\n') & (after != '\r') { return none }
+  if (size > 1) & (bytes[at] == '0') { return none }
   digits = moved_to_the_end(word, size)
   proof digits_are_read(bytes, at, size, word, digits)
+  proof one_decimal(bytes[at..at + size])
   Amount { value: eight_digits(digits), end: at + size, is_blank: size == 0 }
 }
 

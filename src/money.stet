@@ -65,10 +65,20 @@ pub fn parse_amount(text: Str) -> Entered? {
 
   written = text.trim_prefix("₹")
   proof spelling.replacing_is_filtering(written.bytes)
-  amount = try Entered.of(try written.replace(",", "").parse_digits(10))
+  amount = try Entered.of(try parse_plain(written.replace(",", "")))
   is_well_grouped =
     not written.has(',') or written == grouped(amount) or written == amount.with_commas()
   if is_well_grouped { amount } else { none }
+}
+
+// Reads digits with no commas. A leading zero is refused, since it may be the only sign that
+// 4,00,000 without quotes has been cut into three cells.
+pub inline fn parse_plain(digits: [u8]) -> Int? {
+  claim if result is some(number) { digits == decimal(number) }
+
+  if digits.size > 1 and digits[0] == '0' { return none }
+  proof one_decimal(digits)
+  digits.parse_digits(10)
 }
 
 // Reads a percentage with up to two decimal places, such as 7.5%.

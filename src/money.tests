@@ -22,6 +22,11 @@ test "a doubtful amount is refused" {
   expect parse_amount(each("", "-5", "12.50", "12,50", "1,2500", ",100", "10000000001")) is none
 }
 
+test "a leading zero is refused, but 0 isn't" {
+  expect parse_amount(each("00", "007", "₹05", "0,100", "04,00,000", "00000000000")) is none
+  expect parse_amount(each("0", "₹0")) == 0
+}
+
 test "an amount reads back as it was printed" (amount: Entered) {
   expect parse_amount(rupees(amount)) == amount
 }
