@@ -204,7 +204,33 @@ fn write_note(edit out: Text, book: Rulebook, client: Client, spread: Spread, un
         out.add("  The search stopped at {rupees(end)}, the end of the spread.\n")
       }
     }
+
+    if lever is :turnover { write_limits(edit out, book.schemes, client) }
   }
+}
+
+fn write_limits(edit out: Text, schemes: [Scheme], client: Client) {
+  entered = client.figures
+  advised = compare_plainly(schemes, client, entered).advice else return
+  limits = schemes[advised].turnover_limits
+  if limits.is_empty() { return }
+
+  var terms = List<Text>(), has_condition = false
+  for limit in limits {
+    var term = "at most {rupees(limit.up_to)}"
+    if percent(limit.max_cash_share) != "100%" {
+      term.add(" if cash is at most {percent(limit.max_cash_share)}")
+      has_condition = true
+    }
+
+    terms.push(term)
+  }
+
+  out.add("  {label(advised)} needs turnover of {terms.join(", or ")}.\n")
+  if not has_condition or entered.turnover == 0 { return }
+  var share = entered.cash_receipts * 10_000 / entered.turnover
+  if share * entered.turnover < entered.cash_receipts * 10_000 { share += 1 }
+  out.add("  Cash is {percent(share)} of turnover, and is taken to keep that share.\n")
 }
 
 // Returns the nearest multiple if the advice holds all the way there. Otherwise it's the one on the

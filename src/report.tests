@@ -1,13 +1,13 @@
 import sim
 import ./advice { compare_plainly }
 import ./figures { Figures, Lever }
-import ./money { Rounding, max_entered }
+import ./money { Rounding, full_rate, max_entered }
 import ./plain_report
 import ./plain_summary
 import ./rules { Roundings, Rules, Step }
 import ./samples { any_amount, any_client_of, any_schemes, lakh, new_regime }
 import ./scheme_file
-import ./schemes { Scheme }
+import ./schemes { Scheme, TurnoverLimit }
 
 const example_schemes: [u8] = embed "../examples/schemes.txt"
 
@@ -195,6 +195,55 @@ test "round figures change only the ends, and the advice holds all the way to ea
         expect compare_plainly(schemes, client, client.figures.moved(lever, value)).advice == today
       }
     }
+  }
+}
+
+// Returns the rest of the report's line that starts in this way.
+fn line_after(report: Str, opening: Str) -> Text? {
+  "{(try report.cut_text("\n{opening}").1).cut('\n').0}"
+}
+
+fn limit_in(term: Str) -> TurnoverLimit? {
+  (amount, share) = (try term.strip_prefix("at most ")).cut_text(" if cash is at most ")
+  TurnoverLimit {
+    up_to: try money.parse_amount(amount),
+    max_cash_share: try money.parse_rate(share else "100%"),
+  }
+}
+
+test "the note has every limit of the advised scheme, and never understates cash" (
+  spread: Spread,
+  _seed: u32,
+) {
+  var schemes = any_schemes(600)
+  for edit scheme in schemes {
+    scheme.turnover_limits = List.filled_by(sim.one_of([0, 1, 2, 3, 12]), _ => {
+      TurnoverLimit {
+        up_to: any_amount(sim.one_of([600, max_entered])),
+        max_cash_share: any_amount(full_rate),
+      }
+    })
+  }
+
+  book = Rulebook { tags: ["a"], deductions: ["80C", "दान"], schemes }
+  client = any_client_of(schemes, 600)
+  entered = client.figures
+  report = printed_report(book, [client], spread, sim.one_of([1, any_unit(600)]))
+  advised = compare_plainly(schemes, client, entered).advice else {
+    expect not report.contains("needs turnover") and not report.contains("Cash is")
+    return
+  }
+
+  limits = schemes[advised].turnover_limits
+  terms = line_after(report, "  #{advised + 1} needs turnover of ") else ""
+  expect terms.trim_suffix(".").split_text(", or ").filter_map(term => limit_in(term)) == limits
+
+  cash_line = line_after(report, "  Cash is ")
+  expect (cash_line is not none)
+    == (entered.turnover > 0 and limits.any(limit => limit.max_cash_share < full_rate))
+  if cash_line is some(line) {
+    share = money.parse_rate(line.cut(' ').0) else panic("the line starts with a rate")
+    expect 0 <= share * entered.turnover - entered.cash_receipts * full_rate < entered.turnover
   }
 }
 
