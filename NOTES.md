@@ -25,6 +25,7 @@
 10. The summary's taxes and cheapest scheme are always the report's.
 11. `--round` changes nothing in my report but the ends of the ranges in "the advice holds from" lines.
 12. An amount with a needless leading zero is never accepted.
+13. If my advised scheme has limits, my note gives every one, and never understates my share of cash.
 
 ## Other rules that a user would notice
 - The order of rounding is README.md's, and a scheme can't reorder it.

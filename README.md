@@ -19,10 +19,16 @@ Each client gets a worked comparison, a table of year-end outcomes, and a note l
       After a rise of ₹15,00,001, use #1.
         At ₹3,00,00,000: #2 costs ₹1,70,780, #1 costs ₹4,76,210
         At ₹3,00,00,001: #2 can't be used, #1 costs ₹4,76,210
+      #2 needs turnover of at most ₹2,00,00,000, or at most ₹3,00,00,000 if cash is at most 5%.
+      Cash is 3.51% of turnover, and is taken to keep that share.
 
 The note has the nearest change in each direction, moving one figure at a time. `--spread` is how far
 turnover may move either way, from 1 to 100 percent, and is 50 by default. Each deduction is searched
 over every amount that can be entered.
+
+If the advised scheme has turnover limits, the note gives them all, in the order written, whether or
+not the search reaches one. If one has a condition on cash, and the client has some turnover, it also
+gives their share of cash, rounded up to two decimals. A condition of 100% counts as none.
 
 A client with a present scheme also gets one of these lines under the advice.
 
@@ -171,6 +177,8 @@ of the reading and the printing is only tested, and no proof rules out a run tha
 - Given a range over which the advice holds, rounding keeps both ends inside it, and in order. An end
   goes to the nearest multiple if that's inside, and otherwise moves by less than `--round`. That the
   note rounds the whole of the range that was found, by the amount asked for, is only tested.
+- The share of cash that's calculated for the note is never too low, and is less than 0.01 of a
+  percentage point too high. It's at most a scheme's limit on cash just when the true share is.
 - No cell of the table of outcomes advises a scheme that the client isn't eligible for in that outcome.
 - Tax is never negative, never falls as income rises, never rises with a deduction, and moves only one
   way with turnover.
@@ -211,6 +219,7 @@ unchanged, as src/exact_lanes.stet sets out. They also don't cover a schemes fil
 - That a range in the note reaches all the way to its switching point, or to the end of the search.
 - That `--round` changes nothing but the ends, that an end of the spread is rounded outward whenever
   it can be, and which figure is shown when the nearest multiple can't be.
+- That the note gives every limit of the advised scheme, and prints the share of cash where it should.
 - The line under the table, on what it risks to keep today's advice. The saving over the next best
   scheme, the terms under the working, and the reason why a scheme can't be used.
 - The wording, and putting each scheme, amount and sign in the right place, in the report and the

@@ -34,6 +34,8 @@ Turnover, now ₹1,80,00,000: the advice holds from ₹1,64,00,027 to ₹2,00,00
   After a rise of ₹20,00,001, use #1.
     At ₹2,00,00,000: #2 costs ₹99,840, #1 costs ₹1,53,920
     At ₹2,00,00,001: #2 can't be used, #1 costs ₹1,53,920
+  #2 needs turnover of at most ₹2,00,00,000, or at most ₹3,00,00,000 if cash is at most 5%.
+  Cash is 50% of turnover, and is taken to keep that share.
 80C, now ₹1,50,000: no amount changes the advice.
 80D, now ₹25,000: no amount changes the advice.
 home loan, now ₹0: no amount changes the advice.
@@ -92,6 +94,8 @@ Turnover, now ₹2,85,00,000: the advice holds from ₹1,85,58,167 to ₹3,00,00
   After a rise of ₹15,00,001, use #1.
     At ₹3,00,00,000: #2 costs ₹1,70,780, #1 costs ₹4,76,210
     At ₹3,00,00,001: #2 can't be used, #1 costs ₹4,76,210
+  #2 needs turnover of at most ₹2,00,00,000, or at most ₹3,00,00,000 if cash is at most 5%.
+  Cash is 3.51% of turnover, and is taken to keep that share.
 80C, now ₹1,00,000: no amount changes the advice.
 80D, now ₹0: no amount changes the advice.
 home loan, now ₹1,80,000: no amount changes the advice.

@@ -1,5 +1,5 @@
 // A client's figures for one year.
-import ./money { Figure, max_entered, max_figure }
+import ./money { Figure, Rate, full_rate, max_entered, max_figure }
 
 pub data Figures {
   turnover: Figure,
@@ -9,6 +9,23 @@ pub data Figures {
   other_income: Figure = 0,
   deductions: List<Figure> = [],  // in the order that the schemes file names them
 } where cash_receipts <= turnover
+
+// Returns the share of turnover that came in cash, rounded up, or none if there's no turnover.
+pub inline fn Figures.cash_share(self) -> Rate? {
+  claim (result is none) == (@turnover == 0)
+
+  // It's never understated, and is less than a hundredth of a percent too high.
+  claim if result is some(shown) { 0 <= shown * @turnover - @cash_receipts * 10_000 < @turnover }
+
+  // So it looks to be within a limit on cash just when it is.
+  claim if result is some(shown) {
+    every limit: Rate {
+      (shown <= limit) == (@cash_receipts * 10_000 <= @turnover * limit)
+    }
+  }
+
+  if @turnover == 0 { none } else { (@cash_receipts * full_rate).ceil_div(@turnover) }
+}
 
 pub spec fn Figures.is_scaled_from(self, entered: Figures) -> Bool {
   entered.turnover > 0

@@ -2,21 +2,44 @@
 import ./advice { Comparison }
 import ./figures { Figures, Lever }
 import ./label { Label }
-import ./money { Figure }
+import ./money { Figure, percent, rupees }
 import ./outcomes { level_count }
 import ./page { Page, Snippet, snippet }
 import ./plan { Plan }
-import ./schemes { Rulebook }
+import ./schemes { Rulebook, TurnoverLimit }
 import ./study { Study }
 import ./switching { Switch }
 
-pub type Wording { labels: List<Label>, deductions: List<Snippet<32>> }
+// What's said about a scheme's turnover limits, when it's the advice.
+data Limits { line: Snippet<128>, has_cash_condition: Bool }
+
+pub type Wording {
+  labels: List<Label>,
+  limits: List<Limits?>,  // for each scheme, if it has any
+  deductions: List<Snippet<32>>,
+}
 
 pub fn Wording.new(book: Rulebook) -> Wording {
   Wording {
     labels: label.all(book.schemes.size),
+    limits: List.filled_by(book.schemes.size, i => limits_for(i, book.schemes[i].turnover_limits)),
     deductions: book.deductions.map(name => snippet<32>("{name}, now ₹")),
   }
+}
+
+fn limits_for(scheme: Size, limits: [TurnoverLimit]) -> Limits? {
+  if limits.is_empty() { return none }
+  terms = limits.map(limit => limit_term(limit)).join(", or ")
+  Limits {
+    line: snippet<128>("  {label.of(scheme)} needs turnover of {terms}.\n"),
+    has_cash_condition: limits.any(limit => limit.has_cash_condition()),
+  }
+}
+
+fn limit_term(limit: TurnoverLimit) -> Text {
+  most = "at most {rupees(limit.up_to)}"
+  if not limit.has_cash_condition() { return most }
+  "{most} if cash is at most {percent(limit.max_cash_share)}"
 }
 
 // `switch` is only scratch space.
@@ -50,6 +73,8 @@ pub simd fn Wording.write(
     }
   }
 
+  if study.standing.today.advice is some(advised) { @write_limits(edit out, advised, entered) }
+
   for head, changes in study.deduction_changes {
     out.add_snippet(@deductions[head])
     out.add_amount(entered.deductions[head])
@@ -72,6 +97,17 @@ pub simd fn Wording.write(
       value = found else continue
       @write_switch(edit out, plans, entered, study, :deduction(head), value, edit switch)
     }
+  }
+}
+
+// The search may never reach a limit, and never moves the share of cash, so both are spelled out.
+inline fn Wording.write_limits(self, edit out: Page, advised: Size, entered: Figures) {
+  limits = @limits[advised] else return
+  out.add_snippet(limits.line)
+  if limits.has_cash_condition and entered.cash_share() is some(share) {
+    out.add("  Cash is ")
+    out.add_percent(share)
+    out.add(" of turnover, and is taken to keep that share.\n")
   }
 }
 

@@ -1,6 +1,6 @@
 // A buffer for the report's text. It's written in whole words and vectors, which may run past the
 // end of the text, and the next write covers the excess.
-import ./money
+import ./money { Rate }
 import ./numeral { Field, Short, blanks, byte_of }
 import ./spelling { spelled }
 
@@ -88,6 +88,19 @@ pub fn Page.add_long(edit self, amount: Size) {
   claim @is_after(old self, spelled(amount))
 
   @add(money.grouped(amount))
+}
+
+// Writes what money.percent does, without allocating.
+pub inline fn Page.add_percent(edit self, rate: Rate) {
+  @add_amount(rate / 100)
+  (tenths, hundredths) = (u8(rate / 10 % 10), u8(rate % 10))
+  if hundredths > 0 {
+    @add(['.', '0' + tenths, '0' + hundredths])
+  } else if tenths > 0 {
+    @add(['.', '0' + tenths])
+  }
+
+  @add("%")
 }
 
 pub type Few = Int where 0 <= it <= 32

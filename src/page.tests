@@ -47,6 +47,15 @@ test "every three digits are written in each place" {
   }
 }
 
+test "every rate is written as the plain version writes it" {
+  var out = Page(0)
+  for rate in 0..=money.full_rate {
+    out.clear()
+    out.add_percent(rate)
+    expect out.text() == money.percent(rate).bytes
+  }
+}
+
 test "a snippet can be any length" {
   text = "₹123456789".first_bytes(each(0, 3, 8, 9, 12))
   var out = Page(each(0, 9, 100))

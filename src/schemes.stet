@@ -6,6 +6,8 @@ import ./rules { Rules }
 // A limit is open to the clients who take no more than that share of their turnover in cash.
 pub data TurnoverLimit { up_to: Entered, max_cash_share: Rate = full_rate }
 
+pub fn TurnoverLimit.has_cash_condition(self) -> Bool { @max_cash_share < full_rate }
+
 pub data Scheme {
   name: Text,
   requires: List<Tag> = [],

@@ -74,7 +74,8 @@ adds_up 1
 
 # With near copies of two schemes, the report is the one that the program gave before it was tuned,
 # when each amount that it printed today or at a switching point came from the plain calculation.
-# It didn't have three lines of the working then, so those are checked by adding up.
+# It didn't have three lines of the working then, so those are checked by adding up. Nor did it
+# have the lines on limits and cash, which are checked against the clients file.
 {
   cat "$schemes"
   for profit in books presumptive; do
@@ -102,9 +103,21 @@ BEGIN {
   }
 }' > fixed.csv
 "$PROGRAM" copies.txt fixed.csv > report
-grep -v -e '^Unused loss ' -e '^Income rounding ' -e '^Tax rounding ' report > earlier
+grep -v -e '^Unused loss ' -e '^Income rounding ' -e '^Tax rounding ' \
+  -e '^  #[0-9] needs turnover ' -e '^  Cash is ' report > earlier
 test "$(cksum < earlier)" = '3119710933 76196470'
 adds_up 20000
+
+# It's the presumptive schemes that have limits.
+grep '^Advice: ' report > advice
+sed 1d fixed.csv | paste -d , - advice | awk -F , '/presumptive/ {
+  split($12, words, " ")
+  print "  " words[2] " needs turnover of at most ₹2,00,00,000, or at most ₹3,00,00,000 if cash is at most 5%."
+  share = int(($4 * 10000 + $3 - 1) / $3)
+  print "  Cash is " share / 100 "% of turnover, and is taken to keep that share."
+}' > limits
+test -s limits
+grep -e ' needs turnover ' -e '^  Cash is ' report | diff limits -
 
 # A pipe can only be read once, and gives the same report as a file.
 "$PROGRAM" "$schemes" many.csv > report
