@@ -604,3 +604,13 @@ test "limits are given as written, and the share of cash only where it matters" 
     expect run_on(tiers, "{header}\n{row},0,0,0").stdout.contains("{ending}\nYear-end outcomes")
   })
 }
+
+// The note has #1 costing ₹9,56,800 more than #2 at ₹3,00,00,000, which is between two rows.
+test "the worst outcome in the table isn't called the most that can be lost" with scenarios {
+  with_examples(() => {
+    expect report_on("C,resident,33500000,0,26800000,1000000,0").ends_with(
+      "\n#1 is the advice in 7 of these 11. In the worst of these where it can be used, it costs"
+        + " ₹7,97,060 more than the best. Between them, the gap may be wider.\n\n"
+    )
+  })
+}
