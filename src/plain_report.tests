@@ -379,7 +379,8 @@ fn summary(advised: Size, outcomes: [Comparison]) -> Text {
   var text = "{label(advised)} is the advice in {held} of these {total}."
   if closed > 0 { text.add(" It can't be used in {closed}.") }
   if worst_loss > 0 {
-    text.add(" Where it can be used, it costs at most {rupees(worst_loss)} more than the best.")
+    text.add(" In the worst of these where it can be used, it costs {rupees(worst_loss)} more")
+    text.add(" than the best. Between them, the gap may be wider.")
   }
 
   text

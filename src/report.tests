@@ -247,6 +247,28 @@ test "the note has every limit of the advised scheme, and never understates cash
   }
 }
 
+test "a loss under the table is the most in the whole spread, or is said not to be" (
+  spread: Spread,
+  _seed: u32,
+) {
+  schemes = any_schemes(600)
+  book = Rulebook { tags: ["a"], deductions: ["80C", "दान"], schemes }
+  client = any_client_of(schemes, 600)
+  advised = compare_plainly(schemes, client, client.figures).advice else return
+  line = line_after(printed_report(book, [client], spread, 1), "#{advised + 1} is the advice in ")
+    else panic("there's advice")
+  amounts = line.words().filter(word => word.starts_with("₹"))
+  stated = amounts.filter_map(word => money.parse_amount(word)).first() else return
+
+  now = client.figures.turnover
+  for turnover in now - now * spread / 100..=now + now * spread / 100 {
+    outcome = compare_plainly(schemes, client, client.figures.with_turnover(turnover))
+    if outcome.taxes[advised] is some(tax) and outcome.best() is some((_, lowest)) {
+      expect tax - lowest <= stated or line.contains("may be wider")
+    }
+  }
+}
+
 fn expect_plain_summary(book: Rulebook, clients: [Client], spread: Spread, worth: Entered) {
   report = Report(book, spread, :summary(worth))
   var out = Page(0), desk = report.new_desk()
