@@ -30,6 +30,9 @@ If the advised scheme has turnover limits, the note gives them all, in the order
 not the search reaches one. If one has a condition on cash, and the client has some turnover, it also
 gives their share of cash, rounded up to two decimals. A condition of 100% counts as none.
 
+The line under the table gives the most that today's advice loses in the table's own outcomes. It may
+lose more between them.
+
 A client with a present scheme also gets one of these lines under the advice.
 
     Now on #3: changing saves ₹1,21,680.

@@ -180,5 +180,5 @@ Turnover           0% deductions  50% deductions  100% deductions  150% deductio
 4,16,00,000  +30%   21,00,380 #1    21,00,380 #1     21,00,380 #1     21,00,380 #1     20,88,940 #5
 4,48,00,000  +40%   23,74,940 #1    23,74,940 #1     23,74,940 #1     23,74,940 #1     23,63,500 #5
 4,80,00,000  +50%   26,49,500 #1    26,49,500 #1     26,49,500 #1     26,49,500 #1     26,38,060 #5
-#5 is the advice in 13 of these 55. Where it can be used, it costs at most ₹2,63,120 more than the best.
+#5 is the advice in 13 of these 55. In the worst of these where it can be used, it costs ₹2,63,120 more than the best. Between them, the gap may be wider.
 

@@ -158,7 +158,7 @@ inline fn Wording.write_table<count, distinct>(self, edit out: Page, grid: Grid,
   }
 }
 
-// Says what the client risks by keeping to today's advice.
+// Says what the client risks by keeping to today's advice, in the table's outcomes alone.
 inline fn Wording.write_risk(self, edit out: Page, advised: Size, risk: Risk, total: Size) {
   out.add_snippet(@labels[advised].text)
   out.add(" is the advice in ")
@@ -171,9 +171,9 @@ inline fn Wording.write_risk(self, edit out: Page, advised: Size, risk: Risk, to
   }
 
   if risk.worst_loss > 0 {
-    out.add(". Where it can be used, it costs at most ₹")
+    out.add(". In the worst of these where it can be used, it costs ₹")
     out.add_amount(risk.worst_loss)
-    out.add(" more than the best")
+    out.add(" more than the best. Between them, the gap may be wider")
   }
 
   out.add(".\n")

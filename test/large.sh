@@ -75,7 +75,8 @@ adds_up 1
 # With near copies of two schemes, the report is the one that the program gave before it was tuned,
 # when each amount that it printed today or at a switching point came from the plain calculation.
 # It didn't have three lines of the working then, so those are checked by adding up. Nor did it
-# have the lines on limits and cash, which are checked against the clients file.
+# have the lines on limits and cash, which are checked against the clients file. The loss under
+# the table is put back in the words that it had.
 {
   cat "$schemes"
   for profit in books presumptive; do
@@ -104,7 +105,9 @@ BEGIN {
 }' > fixed.csv
 "$PROGRAM" copies.txt fixed.csv > report
 grep -v -e '^Unused loss ' -e '^Income rounding ' -e '^Tax rounding ' \
-  -e '^  #[0-9] needs turnover ' -e '^  Cash is ' report > earlier
+  -e '^  #[0-9] needs turnover ' -e '^  Cash is ' report |
+  sed -e 's/In the worst of these where it can be used, it costs/Where it can be used, it costs at most/' \
+    -e 's/ Between them, the gap may be wider\.$//' > earlier
 test "$(cksum < earlier)" = '3119710933 76196470'
 adds_up 20000
 
