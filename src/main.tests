@@ -614,3 +614,24 @@ test "the worst outcome in the table isn't called the most that can be lost" wit
     )
   })
 }
+
+test "an end stays exact if its nearest multiple is past today's figure" with scenarios {
+  with_examples(() => {
+    expect rounded_lines(chitra, "25,00,000")[0]
+      == "Turnover, now ₹3,20,00,000: the advice holds from ₹3,18,05,737 to ₹3,25,00,000."
+    expect rounded_lines("{asha}300000", "25,00,000").last()
+      == "donations, now ₹3,00,000: the advice holds from ₹0 to ₹3,12,525."
+  })
+}
+
+test "an end of the spread can be rounded to today's figure, but not past it" with scenarios {
+  (row, line) = each(
+    ("farmer,980000,0", "now ₹9,80,000: the advice holds from ₹9,70,200 to ₹10,00,000."),
+    ("farmer,1020000,0", "now ₹10,20,000: the advice holds from ₹10,00,000 to ₹10,30,200."),
+    ("trader,1000000,2500", "now ₹10,00,000: the advice holds from ₹10,00,000 to ₹10,00,000."),
+  )
+  with_examples(() => {
+    expect run_on(tiers, "{header}\nA,{row},0,0,0", "--spread 1 --round 1,00,000").stdout
+      .contains(line)
+  })
+}
