@@ -192,8 +192,8 @@ fn write_note(edit out: Text, book: Rulebook, client: Client, spread: Spread, un
       continue
     }
 
-    from = round_figure(book.schemes, client, lever, below?.holds_at else lowest, unit)
-    to = round_figure(book.schemes, client, lever, above?.holds_at else highest, unit)
+    from = round_figure(book.schemes, client, lever, :lower, below?.holds_at else lowest, unit)
+    to = round_figure(book.schemes, client, lever, :upper, above?.holds_at else highest, unit)
     out.add("the advice holds from {rupees(from)} ")
     out.add(if lever is :deduction(_) and above is none { "up.\n" } else { "to {rupees(to)}.\n" })
 
@@ -233,13 +233,17 @@ fn write_limits(edit out: Text, schemes: [Scheme], client: Client) {
   out.add("  Cash is {percent(share)} of turnover, and is taken to keep that share.\n")
 }
 
+type Side = lower | upper
+
 // Returns the nearest multiple if the advice holds all the way there. Otherwise it's the one on the
-// end's other side, if that's on the way to the end.
-fn round_figure(schemes: [Scheme], client: Client, lever: Lever, end: Int, unit: Int) -> Int {
+// end's other side, if that's on the way to the end. But an end stays exact if its nearest multiple
+// would leave today's figure outside the range.
+fn round_figure(schemes: [Scheme], client: Client, lever: Lever, side: Side, end: Int, unit: Int) -> Int {
   if end % unit == 0 { return end }
   now = client.figures.value_of(lever)
   (down, up) = (end - end % unit, end - end % unit + unit)
   (nearest, other) = if up - end <= end - down { (up, down) } else { (down, up) }
+  if (side is :lower and now < nearest) or (side is :upper and nearest < now) { return end }
   most = if lever is :turnover { 2 * now } else { max_entered }
   if nearest <= most and nearest_switch(schemes, client, lever, now, nearest) is none {
     return nearest

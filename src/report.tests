@@ -198,6 +198,19 @@ test "round figures change only the ends, and the advice holds all the way to ea
   }
 }
 
+test "every range in the note has today's figure in it" (spread: Spread, _seed: u32) {
+  schemes = any_schemes(600)
+  book = Rulebook { tags: ["a"], deductions: ["80C", "दान"], schemes }
+  clients = List.filled_by(3, _ => any_client_of(schemes, 600))
+  for line in printed_report(book, clients, spread, sim.one_of([1, any_unit(600)])).lines() {
+    (_, some(rest)) = line.cut_text(", now ") else continue
+    now = money.parse_amount(rest.cut(':').0) else panic("the line gives today's figure")
+    ends = without_ends(line).1
+    if ends.get(0) is some(from) { expect from <= now }
+    if ends.get(1) is some(to) { expect now <= to }
+  }
+}
+
 // Returns the rest of the report's line that starts in this way.
 fn line_after(report: Str, opening: Str) -> Text? {
   "{(try report.cut_text("\n{opening}").1).cut('\n').0}"

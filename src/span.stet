@@ -24,6 +24,9 @@ pub inline fn Span.rounded(self, now: Int, unit: Unit) -> Span {
   // A client is never told that a figure can move further than it can.
   claim @from <= result.from <= result.to <= @to
 
+  // Nor does the advice ever look wrong today.
+  claim result.from <= now <= result.to
+
   claim if @has(nearest(@from, unit)) { result.from == nearest(@from, unit) }
   claim if @has(nearest(@to, unit)) { result.to == nearest(@to, unit) }
   claim result.from - @from < unit, @to - result.to < unit

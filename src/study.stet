@@ -76,18 +76,22 @@ pub inline fn Study.calculate(
     }
   }
 
-  // It also holds all the way from today's figure to each end that's shown, in round figures.
+  // It also holds at every rupee of each range that's shown, in round figures.
   claim if is_exact {
-    now = client.figures.turnover
-    every turnover in min(@turnover_span.from, now)..=max(@turnover_span.to, now) {
+    every turnover in @turnover_span.from..=@turnover_span.to {
       @standing.advice_holds_at(:turnover, turnover)
     }
   }
 
   claim @deduction_spans.size == @deduction_changes.size and every head, shown in @deduction_spans {
     changes = @deduction_changes[head]
-    changes.lowest(0) <= shown.from <= shown.to <= changes.highest(max_entered)
-      and changes.lowest(0) <= client.figures.deductions[head] <= changes.highest(max_entered)
+    changes.lowest(0) <= shown.from and shown.to <= changes.highest(max_entered)
+  }
+
+  // Each of those has today's figure in it, whether or not the lanes are exact.
+  claim @turnover_span.from <= client.figures.turnover <= @turnover_span.to
+  claim every head, shown in @deduction_spans {
+    shown.from <= client.figures.deductions[head] <= shown.to
   }
 
   @standing.assess(schemes, plans, client)
