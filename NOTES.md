@@ -5,9 +5,6 @@
   nearest, but that can break rule 5. Asha's advice holds from ₹1,64,00,027, and the nearest lakh is
   ₹1,64,00,000, where it's wrong. Rule 5 is kept, so she's told ₹1,65,00,000. To have the nearest
   every time, rule 5 would have to be relaxed, and the line would need a word such as "about".
-- **Should a rounded range always have today's figure in it?** The nearest multiple can pass it, as in
-  "now ₹3,20,00,000: the advice holds from ₹3,25,00,000". That's true, so it's shown as the ticket
-  asks. It only happens when today's figure is within `--round` of an end.
 
 ## Rules that must always hold
 1. Every amount matches the plain calculation to the rupee, with rounding done in the stated order.
@@ -26,6 +23,7 @@
 11. `--round` changes nothing in my report but the ends of the ranges in "the advice holds from" lines.
 12. An amount with a needless leading zero is never accepted.
 13. If my advised scheme has limits, my note gives every one, and never understates my share of cash.
+14. Every range in my note has today's figure in it, rounded or not.
 
 ## Other rules that a user would notice
 - The order of rounding is README.md's, and a scheme can't reorder it.

@@ -54,8 +54,13 @@ wrong at the nearest lakh, so she's told the next one toward today's figure.
 
     Turnover, now ₹1,80,00,000: the advice holds from ₹1,65,00,000 to ₹2,00,00,000.
 
-If that one would pass today's figure, the end stays exact. An end of the spread is rounded outward if
-a further search shows that the advice holds that far, but never to more than twice today's turnover.
+An end of the spread is rounded outward if a further search shows that the advice holds that far, but
+never to more than twice today's turnover.
+
+**A range always has today's figure in it.** An end may be rounded to that figure, but stays exact if
+it would be rounded past it. This is Chitra's, with `--round 25,00,000`.
+
+    Turnover, now ₹3,20,00,000: the advice holds from ₹3,18,05,737 to ₹3,25,00,000.
 
 ## The summary
 `--summary` prints CSV in place of the report, with a row for each client. `--worth AMOUNT` is the
@@ -177,9 +182,10 @@ of the reading and the printing is only tested, and no proof rules out a run tha
   the present scheme's tax less the cheapest.
 - The summary's action is the first that applies. It never leaves a client on a scheme that they can't
   use, or against which another saves more than `--worth`.
-- Given a range over which the advice holds, rounding keeps both ends inside it, and in order. An end
-  goes to the nearest multiple if that's inside, and otherwise moves by less than `--round`. That the
-  note rounds the whole of the range that was found, by the amount asked for, is only tested.
+- Given a range over which the advice holds, rounding keeps both ends inside it, and today's figure
+  between them. An end stays exact if its nearest multiple is past today's figure. Otherwise it goes
+  to that multiple if it's inside, and in any case moves by less than `--round`. That the note rounds
+  the whole of the range that was found, by the amount asked for, is only tested.
 - The share of cash that's calculated for the note is never too low, and is less than 0.01 of a
   percentage point too high. It's at most a scheme's limit on cash just when the true share is.
 - No cell of the table of outcomes advises a scheme that the client isn't eligible for in that outcome.
@@ -197,8 +203,8 @@ of the reading and the printing is only tested, and no proof rules out a run tha
 **Proved if the vector code's arithmetic is exact,** which is only tested:
 - Each cell of the table has the first of the cheapest schemes that the client can use there, and the
   formula's tax. It says "no scheme" only if there's none.
-- The advice holds at every rupee of each range in the note. With `--round`, it holds all the way from
-  today's figure to each rounded end, even one that's beyond the spread.
+- The advice holds at every rupee of each range in the note, even where `--round` takes it beyond the
+  spread.
 - The decision stands at every rupee of each range in the summary, and to the end of the search where
   an end is blank.
 
@@ -214,14 +220,15 @@ unchanged, as src/exact_lanes.stet sets out. They also don't cover a schemes fil
   passed.
 - So is each end of a range in the summary. It's proved that once the check has passed, the decision
   stands at that end, fails a rupee beyond it, and has today's figure on the inside.
-- Each range in the note has today's figure in it before it's rounded. A rounded range may not.
+- Each range in the note has today's figure in it before it's rounded. It's proved that once the check
+  has passed, the range that's shown has it too.
 
 **Only tested:**
 - The vector code's arithmetic, against the plain version, up to the largest figures and rates.
 - That those checks always pass.
 - That a range in the note reaches all the way to its switching point, or to the end of the search.
 - That `--round` changes nothing but the ends, that an end of the spread is rounded outward whenever
-  it can be, and which figure is shown when the nearest multiple can't be.
+  it can be, and which figure is shown when the advice doesn't hold at the nearest multiple.
 - That the note gives every limit of the advised scheme, and prints the share of cash where it should.
 - The line under the table, on what it risks to keep today's advice. The saving over the next best
   scheme, the terms under the working, and the reason why a scheme can't be used.

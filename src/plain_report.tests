@@ -238,7 +238,14 @@ type Side = lower | upper
 // Returns the nearest multiple if the advice holds all the way there. Otherwise it's the one on the
 // end's other side, if that's on the way to the end. But an end stays exact if its nearest multiple
 // would leave today's figure outside the range.
-fn round_figure(schemes: [Scheme], client: Client, lever: Lever, side: Side, end: Int, unit: Int) -> Int {
+fn round_figure(
+  schemes: [Scheme],
+  client: Client,
+  lever: Lever,
+  side: Side,
+  end: Int,
+  unit: Int,
+) -> Int {
   if end % unit == 0 { return end }
   now = client.figures.value_of(lever)
   (down, up) = (end - end % unit, end - end % unit + unit)

@@ -16,8 +16,8 @@ pub inline fn nearest(amount: Int, unit: Unit) -> Int {
   (amount + unit / 2).floor_div(unit) * unit
 }
 
-// Moves each end to the nearest multiple, unless that's outside the span, where the advice may not
-// hold. Then it takes the next multiple toward `now`, or stays exact if there's none on the way.
+// Moves each end to the nearest multiple. If that's outside the span, where the advice may not
+// hold, it takes the next one toward `now`. An end that would pass `now` stays exact.
 pub inline fn Span.rounded(self, now: Int, unit: Unit) -> Span {
   require @has(now)
 
@@ -27,19 +27,15 @@ pub inline fn Span.rounded(self, now: Int, unit: Unit) -> Span {
   // Nor does the advice ever look wrong today.
   claim result.from <= now <= result.to
 
-  claim if @has(nearest(@from, unit)) { result.from == nearest(@from, unit) }
-  claim if @has(nearest(@to, unit)) { result.to == nearest(@to, unit) }
+  claim if @from <= nearest(@from, unit) <= now { result.from == nearest(@from, unit) }
+  claim if now <= nearest(@to, unit) <= @to { result.to == nearest(@to, unit) }
+  claim if nearest(@from, unit) > now { result.from == @from }
+  claim if nearest(@to, unit) < now { result.to == @to }
   claim result.from - @from < unit, @to - result.to < unit
 
   if unit == 1 { return self }
   var from = nearest(@from, unit), to = nearest(@to, unit)
-  if not @has(from) {
-    from = if @from <= from + unit <= now { from + unit } else { @from }
-  }
-
-  if not @has(to) {
-    to = if now <= to - unit <= @to { to - unit } else { @to }
-  }
-
-  Span { from, to }
+  if from < @from { from += unit }
+  if to > @to { to -= unit }
+  Span { from: if from <= now { from } else { @from }, to: if now <= to { to } else { @to } }
 }

@@ -11,7 +11,12 @@ fn in_hundreds(from: Int, now: Int, to: Int) -> (Int, Int) {
 test "each end goes to the nearest multiple, if that's in the span" {
   expect in_hundreds(150, 300, 449) == (200, 400)
   expect in_hundreds(0, 0, 400) == (0, 400)
-  expect in_hundreds(160, 170, 340) == (200, 300)
+  expect in_hundreds(160, 200, 240) == (200, 200)
+}
+
+test "an end stays exact where the nearest multiple is past today's figure" {
+  expect in_hundreds(160, 170, 340) == (160, 300)
+  expect in_hundreds(160, 310, 340) == (200, 340)
 }
 
 test "an end that would leave the span goes inward" {
@@ -29,13 +34,13 @@ test "a span with no multiple in it stays exact" {
   expect in_hundreds(from, each(from, to), to) == (from, to)
 }
 
-test "rounding never widens a span, or turns it inside out" {
+test "rounding never widens a span, or leaves out today's figure" {
   for unit in 1..=9 {
     for from in 0..20 {
       for to in from..20 {
         for now in from..=to {
           shown = Span { from, to }.rounded(now, unit)
-          expect from <= shown.from <= shown.to <= to
+          expect from <= shown.from <= now <= shown.to <= to
         }
       }
     }
