@@ -1,17 +1,18 @@
 # Notes
 
 ## Open questions
-- **Is it right that `--round` doesn't always give the nearest multiple?** The ticket asks for the
-  nearest, but that can break rule 5. Asha's advice holds from ₹1,64,00,027, and the nearest lakh is
-  ₹1,64,00,000, where it's wrong. Rule 5 is kept, so she's told ₹1,65,00,000. To have the nearest
-  every time, rule 5 would have to be relaxed, and the line would need a word such as "about".
+- **Should "the gap may be wider" also appear when the table shows no loss?** Under the example's
+  schemes, `E,resident,30000000,15000000,24900000,1800000,0,,,,` is told only that "#1 is the advice in
+  11 of these 11". That's true, but between two rows, at ₹2,00,00,000, #1 costs ₹31,200 more than #2,
+  as their note shows.
 
 ## Rules that must always hold
 1. Every amount matches the plain calculation to the rupee, with rounding done in the stated order.
 2. I'm never advised to use a scheme that I'm not eligible for, today or in any outcome.
 3. No scheme that I'm eligible for costs less than the one I'm advised to use.
 4. Every switching point is confirmed by calculating the tax on both sides of it.
-5. If I'm told that a figure can move so far, the advice holds at every rupee on the way.
+5. If I'm told that a figure can move so far, the advice holds at every rupee on the way. This
+   outranks `--round`'s nearest multiple.
 6. A mistake in a scheme or in my figures is refused, and never read as something else. README.md has
    the two that can't be noticed.
 7. In every column of my working, the printed lines above `Taxable income` add up to it exactly, and
@@ -44,6 +45,7 @@
   share of cash is always judged by the figures as entered.
 - The table of outcomes has 11 turnovers, each with all deductions at 0%, 50%, 100%, 150% and 200% of
   what was entered. A client who claims none gets one column.
+- The line under the table gives a loss only if there's one in the table's outcomes.
 - A client with no turnover has none in any outcome.
 - A client who can use no scheme is told so, and that isn't an error. A scheme opening or closing
   to them counts as a change of advice.
@@ -54,7 +56,8 @@
 - Empty lines are skipped. So are rows of empty cells, if they have one for each column.
 - A name can't be blank, but two clients may have the same one.
 - A clients file of over 16 KB is read twice, to check it and then to report on it. If it's changed
-  once printing has begun, the report stops there, with exit code 3.
+  once printing has begun, the report stops there, with exit code 3. An edit that keeps the file's
+  size and time isn't noticed.
 - A present scheme is named as the report prints it, with single spaces between its words. `none` is
   a name like any other there.
 - A `present scheme` column is refused if the schemes file declares a deduction of that name.

@@ -40,7 +40,7 @@ A client with a present scheme also gets one of these lines under the advice.
     Now on #2, which can't be used.
 
 The exit code is 1 for a mistake in a file, 2 for a wrong option or a file that can't be read, and 3
-if the report couldn't all be written, or the clients file changed while it was.
+if the report couldn't all be written, or the clients file's size or time changed while it was.
 
 ## Round figures
 `--round AMOUNT` shows each end of a "the advice holds from" line as the nearest multiple of that
