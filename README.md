@@ -197,8 +197,8 @@ of the reading and the printing is only tested, and no proof rules out a run tha
 - No report is made if a scheme requires a tag that it also excludes. So every scheme is open at least
   to a client with the right tags and no turnover.
 - An amount in the report is spelled with its own digits, and Indian commas.
-- An amount in rupees that's accepted, in either file or as an option, is what its digits say, and
-  has no needless leading zero.
+- An amount that the readers of amounts accept is what its digits say, and has no needless leading
+  zero. That every amount in the files and options goes through them is only tested.
 
 **Proved if the vector code's arithmetic is exact,** which is only tested:
 - Each cell of the table has the first of the cheapest schemes that the client can use there, and the
