@@ -1,7 +1,8 @@
 # Two Ways to Be Taxed
 
 `twoways` calculates each client's income tax under every scheme that they can use, advises the
-cheapest, and finds the turnover or deductions at which that advice changes.
+cheapest, and finds the turnover or deductions at which that advice changes. A tie goes to the scheme
+that's listed first, so the advice can change where two cost the same.
 
     stet build -o tmp/twoways
     tmp/twoways examples/schemes.txt examples/clients.csv
@@ -30,8 +31,11 @@ If the advised scheme has turnover limits, the note gives them all, in the order
 not the search reaches one. If one has a condition on cash, and the client has some turnover, it also
 gives their share of cash, rounded up to two decimals. A condition of 100% counts as none.
 
-The line under the table gives the most that today's advice loses in the table's own outcomes. It may
-lose more between them.
+The line under the table gives the most that today's advice loses in the table's own outcomes, and
+gives no loss if it's the cheapest in all of those where it can be used. **The advice can lose between
+two rows even where the table shows no loss,** so read the note for the nearest change. For example,
+`E,resident,30000000,15000000,24900000,1800000,0,,,,` is told that "#1 is the advice in 11 of these
+11", but their note shows #1 costing ₹31,200 more than #2 at ₹2,00,00,000, which is between two rows.
 
 A client with a present scheme also gets one of these lines under the advice.
 
@@ -86,9 +90,9 @@ scheme, tax or saving that doesn't exist is blank. The action is the first of th
 | `keep` | Otherwise. | Their present scheme |
 
 That decision *stands* wherever they can use that scheme, and none that they can use saves more than
-`--worth` against it. `no scheme` stands while they can use none. `from` and `to` are the ends of the
-unbroken run around today's figure over which it stands, moving one figure at a time as the note
-does. An end is blank if the decision stands as far as the search goes.
+`--worth` against it, so a tie never ends it. `no scheme` stands while they can use none. `from` and
+`to` are the ends of the unbroken run around today's figure over which it stands, moving one figure at
+a time as the note does. An end is blank if the decision stands as far as the search goes.
 
 So Asha could save ₹21,840, which isn't worth a call. That stays so while her turnover is from
 ₹1,74,09,636 to ₹1,82,53,160, or while her donations are at most ₹3,27,715.
@@ -115,7 +119,8 @@ separate a list, and `none` is an empty one. The file begins by declaring its `t
 | `round income: nearest 10` | `nearest`, `down` or `up`, to a multiple of 1 to 1,000. The steps are named below. |
 
 Amounts are whole rupees up to 1,000 crore, with or without commas. One whose digits begin with 0,
-and that isn't just 0, is a mistake in either file or as an option. Rates have up to two decimals.
+and that isn't just 0, is a mistake in either file or as an option, and so is such a unit in a `round`
+setting. Rates have up to two decimals. A rate may begin with 0, and so may `--spread`.
 
 ## The clients file
 A CSV file, like [examples/clients.csv](examples/clients.csv), with the columns `name`, `tags`,
@@ -130,7 +135,7 @@ has too many, or if one has a leading zero, as in 4,00,000. **Two slips still ca
 
 ## The order of calculation
 Each step is exact, and is then rounded once: to the nearest rupee, with a half going up, unless the
-scheme has the setting in brackets.
+scheme has the setting in brackets. A scheme can't change the order.
 
 1. Count the profit (`round profit`).
 2. Add other income, and take off the allowed deductions, down to nothing (`round income`).
@@ -261,7 +266,12 @@ The search is slowest when the best two schemes cost the same over a long range,
 than their deductions, as a scheme and its copy without the rebate do. It then has to try nearly every
 rupee, at 0.03 to 0.07 s for each crore searched. That's repeated for each scheme that ties, and for
 each deduction that has no cap. One client with a turnover of 100 crore can take 7 s, or 17 s with
-three such deductions, and the largest turnover takes ten times as long.
+three such deductions, and the largest turnover takes ten times as long. The search stays exact, and
+never gives up, however long it takes.
+
+A slow tie needs no copied scheme. The example's own #1 and #3 tie over crores of turnover when the
+allowed deductions come to ₹7,75,000, as three full caps and donations of ₹4,00,000 do. 2,000 such
+clients with a turnover of 8 crore take 18 s, or 0.2 s with donations of ₹3,99,000.
 
 The summary's search is as slow on such a tie. It's also that slow where a scheme saves just
 `--worth` over a long range, or within a few rupees of it. Say that a copy of a scheme allows
