@@ -635,3 +635,84 @@ test "an end of the spread can be rounded to today's figure, but not past it" wi
       .contains(line)
   })
 }
+
+const loss_between_rows: [u8] = embed "expected/loss_between_rows.txt"
+const round_figures: [u8] = embed "expected/round_figures.txt"
+const only_scheme_closes: [u8] = embed "expected/only_scheme_closes.txt"
+const eleven_schemes: [u8] = embed "expected/eleven_schemes.txt"
+const largest_figures: [u8] = embed "expected/largest_figures.txt"
+
+fn expect_report(schemes: Str, clients: Str, options: Str, report: [u8]) {
+  with_examples(() => {
+    expect run_on(schemes, clients, options) == CommandResult { stdout: report.utf8_lossy() }
+  })
+}
+
+test "a loss between two rows is in the note, though the table shows none" with scenarios {
+  clients = "{deductions_header}\nE,resident,30000000,15000000,24900000,1800000,0,,,,\n"
+  expect_report(example_schemes.utf8_lossy(), clients, "", loss_between_rows)
+}
+
+test "a whole report in round figures" with scenarios {
+  clients = "{deductions_header}\n{asha}\n"
+  expect_report(example_schemes.utf8_lossy(), clients, "--round 1,00,000", round_figures)
+}
+
+test "a rupee too much in cash leaves one scheme, which closes within the spread" with scenarios {
+  schemes = """
+    scheme: Books
+      turnover limit: 1,00,00,000
+      profit: books
+      bands: 5% above 4,00,000; 10% above 8,00,000; 15% above 12,00,000
+      rebate: 60,000 if income is at most 12,00,000; with relief
+      cess: 4%
+
+    scheme: Digital
+      like: Books
+      turnover limit: 3,00,00,000 if cash is at most 5%
+      profit: 6% of turnover
+    """
+  clients = "{header}\nGita,,9000000,450001,7200000,590000,0\n"
+  expect_report(schemes, clients, "--spread 25", only_scheme_closes)
+}
+
+test "labels of two digits line up with the others" with scenarios {
+  var schemes = "scheme: At 20%\nprofit: books\nbands: 20% above 0\n"
+  for rate in reverse 10..20 {
+    schemes.add("scheme: At {rate}%\nlike: At 20%\nbands: {rate}% above 0\n")
+  }
+
+  schemes.add("turnover limit: 1,100\n")
+  expect_report(schemes, "{header}\nHari,,1000,0,0,0,0\n", "--spread 20", eleven_schemes)
+}
+
+test "the largest figures line up too" with scenarios {
+  clients = "{deductions_header}\nLargest,resident,10000000000,10000000000,0,0,10000000000,,,,\n"
+  expect_report(example_schemes.utf8_lossy(), clients, "--spread 100", largest_figures)
+}
+
+test "a file is read as a spreadsheet saves it, with its columns in any order" with scenarios {
+  lines = [
+    "\u{feff}present scheme,80D,other income,expenses,cost of goods,cash receipts,turnover,tags,name",
+    `"Old regime, books","₹25,000","40,000","1,300,000","₹1,53,00,000", 9000000 ,"18,000,000",resident,=Asha`,
+    ",,,,,,,,",
+    "",
+    ",,0,900000,7000000,6000000,9001000,senior; resident,दीपा",
+  ]
+  summary = """
+    {summary_header},80C from,80C to,80D from,80D to,home loan from,home loan to,donations from,donations to
+    =Asha,"Old regime, books",246480,"New regime, presumptive",78000,168480,change,,20000000,,,,,,,,462525
+    दीपा,,,"New regime, books",0,,choose,,9446344,,,,,,,,
+    """
+  expect_summary(example_schemes.utf8_lossy(), lines.join("\r\n"), "", summary)
+}
+
+test "a deduction's column has to be spelled as it was declared" with scenarios {
+  clients = "{header},80c\nAsha,resident,18000000,9000000,15300000,1300000,40000,150000\n"
+  with_examples(() => {
+    expect run_on(example_schemes.utf8_lossy(), clients) == CommandResult {
+      exit_code: 1,
+      stderr: "twoways: clients, line 1: \"80c\" isn't one of the deductions that the schemes file declares\n",
+    }
+  })
+}
