@@ -20,14 +20,13 @@ import ./money { Figure, full_rate, max_entered, max_figure }
 import ./monotonic
 import ./plan { Plan }
 import ./schedule { max_net, unlimited }
+import ./span { Way }
 
 // The lanes hold the ends of this many stretches.
 const stretches = lanes - 1
 
 // `rest` is the part of the net income that the figure doesn't move.
 pub data Side { plan: read Plan, rest: Int }
-
-pub type Way = Int where it == 1 or it == -1
 
 pub data Duel {
   entered: read Figures,

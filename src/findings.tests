@@ -1,4 +1,5 @@
 import sim
+import ./money { Figure, max_entered }
 import ./rules { Rebate, Rules, Step }
 import ./samples { any_amount, any_client_of, any_schemes }
 
@@ -23,10 +24,10 @@ test "the first rupee at which a decision fails ends its range, whoever came bef
   all = narrow_gap()
   var findings = Findings(Rulebook { schemes: all }, 50)
   for (turnover, worth, range) in [
-    (150_000, 5999, Range { to: 200_000 }),
-    (250_000, 5999, Range { from: 200_007 }),
-    (250_000, 6000, Range {}),
-    (200_000, 0, Range { to: 200_000 }),
+    (150_000, 5999, Span { from: 75_000, to: 200_000 }),
+    (250_000, 5999, Span { from: 200_007, to: 375_000 }),
+    (250_000, 6000, Span { from: 125_000, to: 375_000 }),
+    (200_000, 0, Span { from: 100_000, to: 200_000 }),
   ] {
     findings.calculate(all, plan.for_schemes(all), shop(turnover), worth)
     expect findings.decision.action == :keep
@@ -42,12 +43,14 @@ test "at a real shop's size, each end is confirmed and no outcome before it disa
   var findings = Findings(Rulebook { deductions: ["a", "b"], schemes: all }, 10)
   findings.calculate(all, plan.for_schemes(all), client, any_amount(sim.one_of([500, 500_000])))
   now = client.figures.turnover
-  for (lever, lowest, highest, range) in [
-    (Lever.turnover, now - now / 10, now + now / 10, findings.turnover),
-    (Lever.deduction(0), 0, 3_000_000, findings.deductions[0]),
-    (Lever.deduction(1), 0, 3_000_000, findings.deductions[1]),
+  expect findings.turnovers_searched == Span { from: now - now / 10, to: now + now / 10 }
+  for (lever, range) in [
+    (Lever.turnover, findings.turnover),
+    (Lever.deduction(0), findings.deductions[0]),
+    (Lever.deduction(1), findings.deductions[1]),
   ] {
-    (from, to) = (range.from else lowest, range.to else highest)
+    // No cap is above 30 lakh, so nothing changes past that.
+    (from, to) = (range.from, if range.to == max_entered { 3_000_000 } else { range.to })
     for i in 0..=20 {
       figures = client.figures.moved(lever, from + (to - from) * i / 20)
       expect findings.decision.stands_in(compare_plainly(all, client, figures))

@@ -3,11 +3,11 @@ import ./advice { Comparison }
 import ./figures { Figures, Lever }
 import ./label { Label }
 import ./money { Figure, percent, rupees }
-import ./outcomes { level_count }
 import ./page { Page, Snippet, snippet }
 import ./plan { Plan }
 import ./schemes { Rulebook, TurnoverLimit }
-import ./study { Study }
+import ./span { Way }
+import ./study { Headroom, Study }
 import ./switching { Switch }
 
 // What's said about a scheme's turnover limits, when it's the advice.
@@ -54,48 +54,55 @@ pub simd fn Wording.write(
   proved require study.standing.is_for(plans, entered)
 
   out.add("\nHow far each figure can move, by itself, before the advice changes\nTurnover, now ₹")
-  lowest = study.grid.turnover(0)
-  highest = study.grid.turnover(level_count - 1)
-  turnover = study.turnover_changes
-  out.add_amount(entered.turnover)
+  @write_headroom(edit out, plans, entered, study, :turnover, study.turnover, edit switch)
+  if study.standing.today.advice is some(advised) { @write_limits(edit out, advised, entered) }
+
+  for head, headroom in study.deductions {
+    out.add_snippet(@deductions[head])
+    @write_headroom(edit out, plans, entered, study, :deduction(head), headroom, edit switch)
+  }
+}
+
+// Writes today's figure, its range, and what's at each end of that.
+inline fn Wording.write_headroom(
+  self,
+  edit out: Page,
+  plans: [Plan],
+  entered: Figures,
+  study: Study,
+  lever: Lever,
+  headroom: Headroom,
+  edit switch: Switch,
+) {
+  proved require study.standing.is_for(plans, entered)
+
+  // A deduction is searched over every amount, so only turnover's search stops short.
+  is_turnover = lever is :turnover
+  Headroom { searched, exact, shown } = headroom
+  out.add_amount(entered.value_of(lever))
+  if not is_turnover and exact == searched {
+    out.add(": no amount changes the advice.\n")
+    return
+  }
+
   out.add(": the advice holds from ₹")
-  out.add_amount(study.turnover_span.from)
-  out.add(" to ₹")
-  out.add_amount(study.turnover_span.to)
-  out.add(".\n")
-  for (found, end) in [(turnover.below, lowest), (turnover.above, highest)] {
-    if found is some(value) {
-      @write_switch(edit out, plans, entered, study, :turnover, value, edit switch)
-    } else if end > 0 {
+  out.add_amount(shown.from)
+  if is_turnover or exact.ends_at_change(1, searched) {
+    out.add(" to ₹")
+    out.add_amount(shown.to)
+    out.add(".\n")
+  } else {
+    out.add(" up.\n")
+  }
+
+  for way in [Way(-1), 1] {
+    end = exact.end(way)
+    if exact.ends_at_change(way, searched) {
+      @write_switch(edit out, plans, entered, study, lever, end + way, edit switch)
+    } else if is_turnover and end > 0 {
       out.add("  The search stopped at ₹")
       out.add_amount(end)
       out.add(", the end of the spread.\n")
-    }
-  }
-
-  if study.standing.today.advice is some(advised) { @write_limits(edit out, advised, entered) }
-
-  for head, changes in study.deduction_changes {
-    out.add_snippet(@deductions[head])
-    out.add_amount(entered.deductions[head])
-    if changes.below is none and changes.above is none {
-      out.add(": no amount changes the advice.\n")
-      continue
-    }
-
-    out.add(": the advice holds from ₹")
-    out.add_amount(study.deduction_spans[head].from)
-    if changes.above is not none {
-      out.add(" to ₹")
-      out.add_amount(study.deduction_spans[head].to)
-      out.add(".\n")
-    } else {
-      out.add(" up.\n")
-    }
-
-    for found in [changes.below, changes.above] {
-      value = found else continue
-      @write_switch(edit out, plans, entered, study, :deduction(head), value, edit switch)
     }
   }
 }

@@ -11,6 +11,7 @@ import ./monotonic
 import ./plan { Plan }
 import ./schedule { unlimited }
 import ./schemes { is_eligible }
+import ./span { Span }
 import ./standing { Standing }
 
 // How far turnover may move either way, as a percentage.
@@ -92,6 +93,11 @@ pub spec fn are_levels_of(levels: WholeRow, turnover: Int, spread: Spread) -> Bo
 }
 
 pub inline fn Grid.turnover(self, level: Size) -> Figure { @turnovers[level] }
+
+// Returns the ends of the spread.
+pub inline fn Grid.span(self) -> Span {
+  Span { from: @turnovers[0], to: @turnovers[level_count - 1] }
+}
 
 // Returns the advised scheme and its tax in one outcome.
 pub fn Grid.best(self, column: Size, level: Size) -> (Size, Size)? {

@@ -12,13 +12,12 @@ fn grid_for(schemes: [Scheme], client: Client, spread: Spread) -> Grid {
   grid
 }
 
-fn turnover_range(turnover: Figure, spread: Spread) -> (Figure, Figure) {
-  grid = grid_for([], Client { name: "Shop", figures: Figures { turnover } }, spread)
-  (grid.turnover(0), grid.turnover(level_count - 1))
+fn turnover_span(turnover: Figure, spread: Spread) -> Span {
+  grid_for([], Client { name: "Shop", figures: Figures { turnover } }, spread).span()
 }
 
-expect turnover_range(1999, 10) == (1800, 2198)
-expect turnover_range(max_entered, 100) == (0, 2 * max_entered)
+expect turnover_span(1999, 10) == Span { from: 1800, to: 2198 }
+expect turnover_span(max_entered, 100) == Span { from: 0, to: 2 * max_entered }
 
 test "every outcome matches the plain calculation" (spread: Spread, is_large: Bool) {
   most = if is_large { max_entered } else { 5000 }

@@ -1,5 +1,5 @@
-// Finds the nearest value of each figure, in each direction, at which the advice changes, or a
-// decision stops standing. That's its goal, and "advised" below is the goal's scheme.
+// Finds how far each figure can move, in each direction, before the advice changes or a decision
+// stops standing. That's its goal, and "advised" below is the goal's scheme.
 //
 // It takes one rival at a time. But a rival that costs nearly the same over a long range is slow to
 // rule out, and another may win long before. So when patience runs out, it takes them all abreast.
@@ -7,8 +7,8 @@ part proofs/search
 
 import ./block { Row, WholeRow, lanes }
 import ./duel as duels {
-  Bounds, Duel, Side, Way, amount_in, are_whole, doubtful_stretches, is_in_stretch, is_read,
-  is_whole, least_in, most_in,
+  Bounds, Duel, Side, amount_in, are_whole, doubtful_stretches, is_in_stretch, is_read, is_whole,
+  least_in, most_in,
 }
 import ./exact_lanes { are_exact }
 import ./figures { Figures, Lever }
@@ -20,18 +20,8 @@ import ./outcomes { Grid, level_count, steps_each_way }
 import ./plan { Plan }
 import ./schedule { max_net, unlimited }
 import ./schemes { closed }
+import ./span { Span, Way, every_amount }
 import ./standing { Standing }
-
-pub data Changes { below: Figure? = none, above: Figure? = none }
-
-// These are the ends of the range in which the goal holds, given those of the search.
-pub inline fn Changes.lowest(self, bottom: Int) -> Int {
-  if @below is some(value) { value + 1 } else { bottom }
-}
-
-pub inline fn Changes.highest(self, top: Int) -> Int {
-  if @above is some(value) { value - 1 } else { top }
-}
 
 const no_tax: Row = [0.0; lanes]
 
@@ -49,7 +39,8 @@ data Search {
 
 inline fn Search.margin(self, rival: Size) -> Margin { @goal.margin(@advised, rival) }
 
-// Searches the grid's range of turnover. The grid rules out most of it for most rivals.
+// Returns the part of the grid's span in which the goal holds. The grid rules out most of it for
+// most rivals.
 pub simd fn in_turnover(
   plans: [Plan],
   entered: Figures,
@@ -57,41 +48,37 @@ pub simd fn in_turnover(
   grid: Grid,
   goal: Goal,
   patience_per_scheme: u8 = usual_patience,
-) -> Changes {
+) -> Span {
   proved require standing.is_for(plans, entered), grid.is_for(plans, entered, standing)
   proved require goal.holds_today(standing.today)
 
-  // The goal holds at every rupee between the changes. `Switch.confirm` checks that each is one.
+  // The goal holds at every rupee of it. `Switch.confirm` checks each end that's at a change.
   claim if are_exact(plans, entered) {
-    lowest = result.lowest(grid.turnovers[0])
-    highest = result.highest(grid.turnovers[level_count - 1])
-    every turnover in lowest..=highest { goal.holds_at(standing, :turnover, turnover) }
+    every turnover in result.from..=result.to { goal.holds_at(standing, :turnover, turnover) }
   }
 
-  (bottom, top) = (grid.turnover(0), grid.turnover(level_count - 1))
   proof outcomes.levels_rise(grid.turnovers, entered.turnover, grid.spread)
-  var changes = Changes {}
+  var span = grid.span()
 
   // With no advice, any scheme that the client can use is a change.
   advised = goal.scheme(standing.today) else {
-    if standing.ceilings.max() is some(opens) and opens >= bottom { changes.below = opens }
-    return changes
+    if standing.ceilings.max() is some(opens) and opens >= span.from { span.from = opens + 1 }
+    return span
   }
 
   search = Search { plans, entered, standing, goal, advised }
   taxes = grid.taxes_under(advised, plans, entered, standing)
-  if standing.ceilings[advised] < top { changes.above = standing.ceilings[advised] + 1 }
+  span.to = min(span.to, standing.ceilings[advised])
   var patience = patience_per_scheme * plans.size
   for rival in 0..plans.size {
-    invariant patience < 0
-      or search.holds_off_first(rival, :turnover, changes.lowest(bottom), changes.highest(top))
+    invariant patience < 0 or search.holds_off_first(rival, :turnover, span.from, span.to)
 
-    search.narrow_turnover(grid, taxes, rival, edit changes, edit patience)
+    search.narrow_turnover(grid, taxes, rival, edit span, edit patience)
   }
 
-  if patience < 0 { search.settle(:turnover, bottom, top, edit changes) }
-  proof search.advice_holds(:turnover, changes.lowest(bottom), changes.highest(top))
-  changes
+  if patience < 0 { search.settle(:turnover, edit span) }
+  proof search.advice_holds(:turnover, span.from, span.to)
+  span
 }
 
 // Returns true if the advice holds at every turnover in a stretch, which may be beyond the grid.
@@ -119,26 +106,23 @@ pub fn advice_holds_over(
   true
 }
 
-// Brings the changes nearer, to wherever one rival first wins in each direction.
+// Narrows the span to just before wherever one rival first wins in each direction.
 inline fn Search.narrow_turnover(
   self,
   grid: Grid,
   advised_taxes: Row,
   rival: Size,
-  edit changes: Changes,
+  edit span: Span,
   edit patience: Int,
 ) {
-  spec first = grid.turnovers[0]
-  spec last = grid.turnovers[level_count - 1]
   proved require @is_valid(), grid.is_for(@plans, @entered, @standing), rival < @plans.size
-  proved require @are_advised_taxes(advised_taxes, grid), changes.is_within(Changes {}, first, last)
-  claim changes.is_within(old changes, first, last), patience <= old patience
-  claim patience < 0 or @holds_off(rival, :turnover, changes.lowest(first), changes.highest(last))
+  proved require @are_advised_taxes(advised_taxes, grid), span.is_within(grid.span())
+  claim span.is_within(old span), patience <= old patience
+  claim patience < 0 or @holds_off(rival, :turnover, span.from, span.to)
 
   proof outcomes.levels_rise(grid.turnovers, @entered.turnover, grid.spread)
   ceiling = @standing.ceilings[rival]
-  lowest = changes.lowest(grid.turnover(0))
-  if (rival == @advised) | (ceiling < lowest) { return }
+  if (rival == @advised) | (ceiling < span.from) { return }
 
   to_match = if @is_trailing(rival) { no_tax } else { advised_taxes }
   doubts = doubtful_stretches(to_match, grid.least_taxes[rival], @margin(rival))
@@ -164,16 +148,16 @@ inline fn Search.narrow_turnover(
       0,
       steps_each_way,
       min(start, ceiling),
-      lowest,
+      span.from,
     )
   }
 
-  if rows.first_win(falling, doubts_below, min(start, ceiling), lowest, edit patience)
+  if rows.first_win(falling, doubts_below, min(start, ceiling), span.from, edit patience)
       is some(found) {
-    changes.below = found
+    span.from = found + 1
   }
 
-  highest = min(changes.highest(grid.turnover(level_count - 1)), ceiling)
+  highest = min(span.to, ceiling)
   rising = @duel(:turnover, 1, rival)
   proof {
     rising.wins_are_in_doubt(
@@ -189,7 +173,7 @@ inline fn Search.narrow_turnover(
   }
 
   if rows.first_win(rising, doubts_above, start, highest, edit patience) is some(found) {
-    changes.above = found
+    span.to = found - 1
   }
 }
 
@@ -250,81 +234,74 @@ inline fn Rows.first_win(
   none
 }
 
-// Searches every amount of each deduction that can be entered.
+// Fills in, for each deduction, the part of `every_amount` in which the goal holds.
 pub simd fn in_deductions(
   plans: [Plan],
   entered: Figures,
   standing: Standing,
   goal: Goal,
-  edit changes: [Changes],
+  edit spans: [Span],
   patience_per_scheme: u8 = usual_patience,
 ) {
-  require changes.size == entered.deductions.size
+  require spans.size == entered.deductions.size
   proved require standing.is_for(plans, entered), goal.holds_today(standing.today)
 
   claim if are_exact(plans, entered) {
-    every head, found in changes {
-      every amount in found.lowest(0)..=found.highest(max_entered) {
-        goal.holds_at(standing, :deduction(head), amount)
-      }
+    every head, span in spans {
+      every amount in span.from..=span.to { goal.holds_at(standing, :deduction(head), amount) }
     }
   }
 
-  changes.fill(Changes {})
+  spans.fill(every_amount)
   advised = goal.scheme(standing.today) else return
   search = Search { plans, entered, standing, goal, advised }
   proof search.is_set_up()
   var patience = patience_per_scheme * plans.size
   for rival in 0..plans.size {
-    invariant patience < 0 or every other in 0..rival { search.holds_off_above(other, changes) }
+    invariant patience < 0 or every other in 0..rival { search.holds_off_above(other, spans) }
 
-    search.as_deductions_rise(rival, edit changes, edit patience)
+    search.as_deductions_rise(rival, edit spans, edit patience)
   }
 
   spec risen = patience
-  for head in 0..changes.size {
-    invariant are_in_range(changes), patience <= risen
+  for head in 0..spans.size {
+    invariant are_in_range(spans), patience <= risen
     invariant patience < 0 or every done in 0..head {
       search.holds_off_first(
         plans.size,
         :deduction(done),
-        changes[done].lowest(0),
+        spans[done].from,
         entered.deductions[done],
       )
     }
 
-    search.as_deduction_falls(head, edit changes[head], edit patience)
+    search.as_deduction_falls(head, edit spans[head], edit patience)
   }
 
   if patience < 0 {
-    for head in 0..changes.size {
-      invariant are_in_range(changes), search.holds_off_all(changes, head)
+    for head in 0..spans.size {
+      invariant are_in_range(spans), search.holds_off_all(spans, head)
 
-      search.settle(:deduction(head), 0, max_entered, edit changes[head])
+      search.settle(:deduction(head), edit spans[head])
     }
   }
 
-  prove every head, found in changes {
-    every amount in found.lowest(0)..=found.highest(max_entered) {
+  prove every head, span in spans {
+    every amount in span.from..=span.to {
       if are_exact(plans, entered) { goal.holds_at(standing, :deduction(head), amount) }
     }
   } by {
-    search.advice_holds(:deduction(head), found.lowest(0), found.highest(max_entered))
+    search.advice_holds(:deduction(head), span.from, span.to)
   }
 }
 
-inline fn Search.as_deductions_rise(
-  self,
-  rival: Size,
-  edit changes: [Changes],
-  edit patience: Int,
-) {
+inline fn Search.as_deductions_rise(self, rival: Size, edit spans: [Span], edit patience: Int) {
   proved require @is_valid(),
     rival < @plans.size,
-    changes.size == @entered.deductions.size,
-    are_in_range(changes)
-  claim patience <= old patience, are_narrower(changes, old changes)
-  claim patience < 0 or @holds_off_above(rival, changes)
+    spans.size == @entered.deductions.size,
+    are_in_range(spans)
+  claim patience <= old patience, are_narrower(spans, old spans)
+  claim patience < 0 or @holds_off_above(rival, spans)
 
   advised_tax = @standing.today.taxes[@advised] else panic("the advised scheme is eligible")
   to_beat = advised_tax - @margin(rival)
@@ -343,8 +320,8 @@ inline fn Search.as_deductions_rise(
   most = @plans[rival].schedule.most_net(to_beat)
   needed = @standing.nets[rival] - most
   proof @needs_that_much(rival, to_beat, most)
-  for head in 0..changes.size {
-    @as_deduction_rises(rival, head, needed, edit changes[head], edit patience)
+  for head in 0..spans.size {
+    @as_deduction_rises(rival, head, needed, edit spans[head], edit patience)
   }
 }
 
@@ -354,18 +331,17 @@ inline fn Search.as_deduction_rises(
   rival: Size,
   head: Size,
   needed: Int,
-  edit changes: Changes,
+  edit span: Span,
   edit patience: Int,
 ) {
   proved require @is_valid(), @is_in_play(rival, :deduction(head)), @needs(rival, needed)
-  proved require changes.is_within(Changes {}, 0, max_entered)
-  claim patience <= old patience, changes.is_within(old changes, 0, max_entered)
-  claim patience < 0
-    or @holds_off(rival, :deduction(head), @entered.deductions[head], changes.highest(max_entered))
+  proved require span.is_within(every_amount)
+  claim patience <= old patience, span.is_within(old span)
+  claim patience < 0 or @holds_off(rival, :deduction(head), @entered.deductions[head], span.to)
 
   claimed = @entered.deductions[head]
   cap = @plans[rival].caps[head]
-  (from, to) = (claimed + needed, min(cap, changes.highest(max_entered)))
+  (from, to) = (claimed + needed, min(cap, span.to))
   if from > to { return }
   found: Figure? = if claimed >= @plans[@advised].caps[head] {
     from
@@ -373,7 +349,7 @@ inline fn Search.as_deduction_rises(
     @duel(:deduction(head), 1, rival).first_win(from, to, edit patience)
   }
 
-  if found is not none { changes.above = found }
+  if found is some(amount) { span.to = amount - 1 }
   prove every amount in cap + 1..=max_entered {
     if @is_ousted(rival, :deduction(head), amount) { @is_ousted(rival, :deduction(head), cap) }
   } by {
@@ -381,11 +357,11 @@ inline fn Search.as_deduction_rises(
   }
 }
 
-inline fn Search.as_deduction_falls(self, head: Size, edit changes: Changes, edit patience: Int) {
-  proved require @is_valid(), head < @entered.deductions.size, changes.lowest(0) >= 0
-  claim patience <= old patience, changes.above == old changes.above
+inline fn Search.as_deduction_falls(self, head: Size, edit span: Span, edit patience: Int) {
+  proved require @is_valid(), head < @entered.deductions.size, span.from >= 0
+  claim patience <= old patience, span.to == old span.to, span.from >= 0
   claim patience < 0
-    or @holds_off_first(@plans.size, :deduction(head), changes.lowest(0), @entered.deductions[head])
+    or @holds_off_first(@plans.size, :deduction(head), span.from, @entered.deductions[head])
 
   claimed = @entered.deductions[head]
   counted = min(claimed, @plans[@advised].caps[head])
@@ -404,26 +380,27 @@ inline fn Search.as_deduction_falls(self, head: Size, edit changes: Changes, edi
   // A rival's tax can only rise, so it has to be low enough already for the advised one to reach.
   most_tax = @plans[@advised].schedule.payable(@standing.nets[@advised] + counted)
   for rival, due in @standing.today.taxes {
-    invariant patience < 0 or @holds_off_first(rival, :deduction(head), changes.lowest(0), claimed)
+    invariant span.from >= 0
+    invariant patience < 0 or @holds_off_first(rival, :deduction(head), span.from, claimed)
 
     proof @is_set_up_for(rival)
     rival_tax = due else continue
     if rival == @advised or rival_tax + @margin(rival) > most_tax { continue }
     duel = @duel(:deduction(head), -1, rival)
-    if duel.first_win(counted - 1, changes.lowest(0), edit patience) is some(found) {
-      changes.below = found
+    if duel.first_win(counted - 1, span.from, edit patience) is some(found) {
+      span.from = found + 1
     }
   }
 }
 
-// Replaces `changes` with any that are nearer, however little the search so far can be trusted.
-fn Search.settle(self, lever: Lever, bottom: Int, top: Int, edit changes: Changes) {
-  proved require @is_valid(), @can_move_to(lever, changes.lowest(bottom), changes.highest(top))
-  claim changes.is_within(old changes, bottom, top)
-  claim @holds_off_first(@plans.size, lever, changes.lowest(bottom), changes.highest(top))
+// Narrows the span to any changes that are nearer, however little the search so far can be trusted.
+fn Search.settle(self, lever: Lever, edit span: Span) {
+  proved require @is_valid(), @can_move_to(lever, span.from, span.to)
+  claim span.is_within(old span)
+  claim @holds_off_first(@plans.size, lever, span.from, span.to)
 
-  if @abreast(lever, -1, changes.lowest(bottom)) is some(found) { changes.below = found }
-  if @abreast(lever, 1, changes.highest(top)) is some(found) { changes.above = found }
+  if @abreast(lever, -1, span.from) is some(found) { span.from = found + 1 }
+  if @abreast(lever, 1, span.to) is some(found) { span.to = found - 1 }
 }
 
 // Tries every rival on a stretch before going on to the next, which is twice as long.

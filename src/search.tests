@@ -14,18 +14,12 @@ fn advice_at(schemes: [Scheme], client: Client, lever: Lever, value: Figure) -> 
 // Returns the nearest change from the entered value as far as `end`.
 fn found(schemes: [Scheme], client: Client, lever: Lever, end: Figure) -> Figure? {
   study = study_of(schemes, client, 100)
-  changes = match lever {
-    :turnover => study.turnover_changes
-    :deduction(head) => study.deduction_changes[head]
+  holds = match lever {
+    :turnover => study.turnover.exact
+    :deduction(head) => study.deductions[head].exact
   }
 
-  if end < client.figures.value_of(lever) {
-    if changes.below is some(value) and value >= end { return value }
-  } else if changes.above is some(value) and value <= end {
-    return value
-  }
-
-  none
+  if end < holds.from { holds.from - 1 } else if end > holds.to { holds.to + 1 } else { none }
 }
 
 // The model tries every rupee in turn.
@@ -145,9 +139,9 @@ test "a near change is found without first ruling out a rival that ties for 1,00
   rival = Scheme { name: "Rival", rules: Rules { ..usual.rules, rebate } }
   figures = Figures { turnover: max_entered - 4000, deductions: [0] }
   standing = standing_of([usual, twin, rival], Client { name: "Shop", figures })
-  var changes = [Changes {}]
-  in_deductions(plan.for_schemes([usual, twin, rival]), figures, standing, :advice, edit changes)
-  expect changes[0].above == 1000
+  var spans = [every_amount]
+  in_deductions(plan.for_schemes([usual, twin, rival]), figures, standing, :advice, edit spans)
+  expect spans[0].to == 999
 }
 
 test "taking the rivals abreast finds what trying every rupee finds" (_seed: u32) {
@@ -179,10 +173,10 @@ test "running out of patience changes nothing that's found" (_seed: u32) {
   usual = study_of(schemes, client, 100)
   for patience in [u8(0), 1, 2, 255] {
     expect in_turnover(plans, client.figures, usual.standing, usual.grid, :advice, patience)
-      == usual.turnover_changes
-    var changes = [Changes {}; 2]
-    in_deductions(plans, client.figures, usual.standing, :advice, edit changes, patience)
-    expect changes[..] == usual.deduction_changes
+      == usual.turnover.exact
+    var spans = [every_amount; 2]
+    in_deductions(plans, client.figures, usual.standing, :advice, edit spans, patience)
+    expect spans[..] == usual.deductions.map(headroom => headroom.exact)
   }
 }
 
@@ -202,18 +196,18 @@ fn expect_walked_decision(schemes: [Scheme], client: Client, worth: Figure) {
     now = entered.value_of(lever)
     top = if lever is :turnover { 2 * now } else { 601 }
     failures = List.filled_by(top + 1, at => not stands(decided, schemes, client, lever, at))
-    Changes {
-      below: failures[..now].find_last_where(has_failed => has_failed),
-      above: failures[now..].find(true).map(rise => now + rise),
+    last_searched = if lever is :turnover { top } else { max_entered }
+    Span {
+      from: failures[..now].find_last_where(has_failed => has_failed).map(at => at + 1) else 0,
+      to: failures[now..].find(true).map(rise => now + rise - 1) else last_searched,
     }
   })
 
   for patience in [u8(0), 1, 2, usual_patience] {
-    var changes = [Changes {}; 3]
-    changes[0] =
-      in_turnover(plans, entered, study.standing, study.grid, :decision(decided), patience)
-    in_deductions(plans, entered, study.standing, :decision(decided), edit changes[1..], patience)
-    expect changes[..] == expected
+    var spans = [every_amount; 3]
+    spans[0] = in_turnover(plans, entered, study.standing, study.grid, :decision(decided), patience)
+    in_deductions(plans, entered, study.standing, :decision(decided), edit spans[1..], patience)
+    expect spans[..] == expected
   }
 }
 

@@ -1,4 +1,4 @@
-// The range in a "the advice holds from" line, and how it's put in round figures.
+// A range of one figure, such as how far it can move, and how that's put in round figures.
 import ./money { max_entered }
 
 // The ends are shown as multiples of this.
@@ -7,7 +7,25 @@ pub type Unit = Int where 1 <= it <= max_entered
 // Both ends are included.
 pub data Span { from: Int, to: Int }
 
+// A deduction is searched over all of these.
+pub const every_amount = Span { from: 0, to: max_entered }
+
+// A figure rises or falls.
+pub type Way = Int where it == 1 or it == -1
+
 pub inline fn Span.has(self, amount: Int) -> Bool { @from <= amount <= @to }
+
+pub spec fn Span.is_within(self, wider: Span) -> Bool { wider.from <= @from and @to <= wider.to }
+
+pub inline fn Span.end(self, way: Way) -> Int {
+  if way > 0 { @to } else { @from }
+}
+
+// A search narrows the span that it's given to the last rupee before a change. So an end that has
+// moved has a change one rupee beyond it, and any other is only where the search stopped.
+pub inline fn Span.ends_at_change(self, way: Way, searched: Span) -> Bool {
+  @end(way) != searched.end(way)
+}
 
 // Returns the nearest multiple of the unit. A half goes up.
 pub inline fn nearest(amount: Int, unit: Unit) -> Int {

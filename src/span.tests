@@ -1,3 +1,9 @@
+test "an end is at a change only if the search moved it" {
+  (searched, found) = (Span { from: 50, to: 150 }, Span { from: 50, to: 149 })
+  expect (found.end(-1), found.end(1)) == (50, 149)
+  expect found.ends_at_change(1, searched) and not found.ends_at_change(-1, searched)
+}
+
 test "a half goes up" {
   expect [0, 49, 50, 149, 150].map(amount => nearest(amount, 100)) == [0, 0, 100, 100, 200]
   expect [1, 2, 4, 5].map(amount => nearest(amount, 3)) == [0, 3, 3, 6]

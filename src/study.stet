@@ -2,33 +2,36 @@
 import ./clients { Client }
 import ./exact_lanes
 import ./figures { Figures }
-import ./money { max_entered }
 import ./outcomes { Grid, Spread, are_levels_of, column_count, level_count }
 import ./plan { Plan }
 import ./schemes { Rulebook, Scheme }
-import ./search { Changes }
-import ./span { Span, Unit }
+import ./search
+import ./span { Span, Unit, every_amount }
 import ./standing { Standing }
+
+// How far one figure can move before the advice changes.
+pub data Headroom {
+  searched: Span,
+  exact: Span,  // the part of that in which the advice holds
+  shown: Span,  // the same, in round figures
+}
 
 pub type Study {
   pub readonly standing: Standing,
   pub readonly grid: Grid,
-  pub readonly turnover_changes: Changes,
-  pub readonly deduction_changes: List<Changes>,
-
-  // These are the ranges as the note shows them.
-  pub readonly turnover_span: Span,
-  pub readonly deduction_spans: List<Span>,
+  pub readonly turnover: Headroom,
+  pub readonly deductions: List<Headroom>,
+  found: List<Span>,  // only scratch space for the search
 }
 
 pub fn Study.new(book: Rulebook, spread: Spread) -> Study {
+  unsearched = Headroom { searched: every_amount, exact: every_amount, shown: every_amount }
   Study {
     standing: Standing(book.schemes.size),
     grid: Grid(book.schemes.size, spread),
-    turnover_changes: Changes {},
-    deduction_changes: List.filled(book.deductions.size, Changes {}),
-    turnover_span: Span { from: 0, to: 0 },
-    deduction_spans: List.filled(book.deductions.size, Span { from: 0, to: 0 }),
+    turnover: unsearched,
+    deductions: List.filled(book.deductions.size, unsearched),
+    found: List.filled(book.deductions.size, every_amount),
   }
 }
 
@@ -40,11 +43,15 @@ pub inline fn Study.calculate(
   unit: Unit,
 ) {
   proved require plan.are_for(plans, schemes)
-  require @deduction_spans.size == @deduction_changes.size
+  require @deductions.size == @found.size
 
   claim @standing.schemes == schemes, @standing.client == client
   claim @standing.is_for(plans, client.figures)
   claim are_levels_of(@grid.turnovers, client.figures.turnover, old @grid.spread)
+
+  // The search covers the whole spread, and every amount of each deduction.
+  claim @turnover.searched == @grid.span(), @deductions.size == client.figures.deductions.size
+  claim every headroom in @deductions { headroom.searched == every_amount }
 
   // No outcome advises a scheme that the client can't use there.
   claim every column in 0..column_count {
@@ -63,14 +70,14 @@ pub inline fn Study.calculate(
 
   // The advice holds at every rupee of each exact range.
   claim if is_exact {
-    lowest = @turnover_changes.lowest(@grid.turnovers[0])
-    highest = @turnover_changes.highest(@grid.turnovers[level_count - 1])
-    every turnover in lowest..=highest { @standing.advice_holds_at(:turnover, turnover) }
+    every turnover in @turnover.exact.from..=@turnover.exact.to {
+      @standing.advice_holds_at(:turnover, turnover)
+    }
   }
 
   claim if is_exact {
-    every head, changes in @deduction_changes {
-      every amount in changes.lowest(0)..=changes.highest(max_entered) {
+    every head, headroom in @deductions {
+      every amount in headroom.exact.from..=headroom.exact.to {
         @standing.advice_holds_at(:deduction(head), amount)
       }
     }
@@ -78,57 +85,56 @@ pub inline fn Study.calculate(
 
   // It also holds at every rupee of each range that's shown, in round figures.
   claim if is_exact {
-    every turnover in @turnover_span.from..=@turnover_span.to {
+    every turnover in @turnover.shown.from..=@turnover.shown.to {
       @standing.advice_holds_at(:turnover, turnover)
     }
   }
 
-  claim @deduction_spans.size == @deduction_changes.size and every head, shown in @deduction_spans {
-    changes = @deduction_changes[head]
-    changes.lowest(0) <= shown.from and shown.to <= changes.highest(max_entered)
-  }
+  claim every headroom in @deductions { headroom.shown.is_within(headroom.exact) }
 
   // Each of those has today's figure in it, whether or not the lanes are exact.
-  claim @turnover_span.from <= client.figures.turnover <= @turnover_span.to
-  claim every head, shown in @deduction_spans {
-    shown.from <= client.figures.deductions[head] <= shown.to
+  claim @turnover.shown.from <= client.figures.turnover <= @turnover.shown.to
+  claim every head, headroom in @deductions {
+    headroom.shown.from <= client.figures.deductions[head] <= headroom.shown.to
   }
 
+  entered = client.figures
   @standing.assess(schemes, plans, client)
-  @grid.calculate(plans, client.figures, @standing)
-  @turnover_changes = search.in_turnover(plans, client.figures, @standing, @grid, :advice)
-  search.in_deductions(plans, client.figures, @standing, :advice, edit @deduction_changes)
-
-  for head, changes in @deduction_changes {
-    exact = Span { from: changes.lowest(0), to: changes.highest(max_entered) }
-    @deduction_spans[head] = exact.rounded(client.figures.deductions[head], unit)
+  @grid.calculate(plans, entered, @standing)
+  turnovers = search.in_turnover(plans, entered, @standing, @grid, :advice)
+  @turnover = Headroom {
+    searched: @grid.span(),
+    exact: turnovers,
+    shown: @widened(turnovers, plans, entered, unit).rounded(entered.turnover, unit),
   }
 
-  @turnover_span =
-    @turnovers_searched(plans, client.figures, unit).rounded(client.figures.turnover, unit)
+  search.in_deductions(plans, entered, @standing, :advice, edit @found)
+  for head, exact in @found {
+    shown = exact.rounded(entered.deductions[head], unit)
+    @deductions[head] = Headroom { searched: every_amount, exact, shown }
+  }
 }
 
-// Returns the exact range of turnover. But where an end is only that of the spread, and its nearest
-// multiple is further out, the range reaches that too if the advice holds so far.
-inline fn Study.turnovers_searched(self, plans: [Plan], entered: Figures, unit: Unit) -> Span {
+// Where an end of the range of turnover is only that of the spread, and its nearest multiple is
+// further out, this takes the range there too if the advice holds so far.
+inline fn Study.widened(self, exact: Span, plans: [Plan], entered: Figures, unit: Unit) -> Span {
   proved require @standing.is_for(plans, entered)
 
-  var from = @turnover_changes.lowest(@grid.turnover(0))
-  var to = @turnover_changes.highest(@grid.turnover(level_count - 1))
-  if unit == 1 { return Span { from, to } }
-  (lower, higher) = (span.nearest(from, unit), span.nearest(to, unit))
-  if @turnover_changes.below is none
-      and lower < from
-      and search.advice_holds_over(plans, entered, @standing, lower, from) {
-    from = lower
+  if unit == 1 { return exact }
+  var wide = exact
+  (lower, higher) = (span.nearest(exact.from, unit), span.nearest(exact.to, unit))
+  if not exact.ends_at_change(-1, @grid.span())
+      and lower < exact.from
+      and search.advice_holds_over(plans, entered, @standing, lower, exact.from) {
+    wide.from = lower
   }
 
   // No tax is calculated on more than twice today's turnover.
-  if @turnover_changes.above is none
-      and to < higher <= 2 * entered.turnover
-      and search.advice_holds_over(plans, entered, @standing, to, higher) {
-    to = higher
+  if not exact.ends_at_change(1, @grid.span())
+      and exact.to < higher <= 2 * entered.turnover
+      and search.advice_holds_over(plans, entered, @standing, exact.to, higher) {
+    wide.to = higher
   }
 
-  Span { from, to }
+  wide
 }

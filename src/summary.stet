@@ -1,8 +1,9 @@
 // The summary, which is CSV with a row for each client.
 import ./clients { Client }
-import ./findings { Findings, Range }
+import ./findings { Findings }
 import ./page { Page }
 import ./schemes { Rulebook }
+import ./span { Span, Way, every_amount }
 
 pub type Wording { pub readonly header: Text, schemes: List<Text> }
 
@@ -30,14 +31,16 @@ pub fn Wording.write(self, edit out: Page, client: Client, findings: Findings) {
   write_amount(edit out, if present is some(scheme) { today.saving_from(scheme) } else { none })
   out.add(",")
   out.add(findings.decision.action.label)
-  write_range(edit out, findings.turnover)
-  for range in findings.deductions { write_range(edit out, range) }
+  write_range(edit out, findings.turnover, findings.turnovers_searched)
+  for range in findings.deductions { write_range(edit out, range, every_amount) }
   out.add("\n")
 }
 
-inline fn write_range(edit out: Page, range: Range) {
-  write_amount(edit out, range.from)
-  write_amount(edit out, range.to)
+// An end is blank if the decision stands as far as the search goes.
+inline fn write_range(edit out: Page, range: Span, searched: Span) {
+  for way in [Way(-1), 1] {
+    write_amount(edit out, if range.ends_at_change(way, searched) { range.end(way) } else { none })
+  }
 }
 
 // Starts a new cell, which stays blank if there's no amount.

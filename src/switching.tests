@@ -55,15 +55,16 @@ test "at a real shop's size, each point is confirmed and no outcome before it di
   client = any_client(3_000_000)
   today = compare_plainly(schemes, client, client.figures)
   study = study_of(schemes, client, 10)
-  for (lever, found, end) in [
-    (Lever.turnover, study.turnover_changes.below, study.grid.turnover(0)),
-    (Lever.turnover, study.turnover_changes.above, study.grid.turnover(10)),
-    (Lever.deduction(0), study.deduction_changes[0].below, 0),
-    (Lever.deduction(1), study.deduction_changes[1].above, 3_000_000),
+  for (lever, headroom, way, furthest) in [
+    (Lever.turnover, study.turnover, -1, study.grid.turnover(0)),
+    (Lever.turnover, study.turnover, 1, study.grid.turnover(10)),
+    (Lever.deduction(0), study.deductions[0], -1, 0),
+    (Lever.deduction(1), study.deductions[1], 1, 3_000_000),
   ] {
     start = client.figures.value_of(lever)
-    var holds_to = end
-    if found is some(changes_at) {
+    var holds_to = furthest
+    if headroom.exact.ends_at_change(way, headroom.searched) {
+      changes_at = headroom.exact.end(way) + way
       holds_to =
         (confirmed(schemes, client, lever, changes_at) else panic("it's confirmed")).holds_at
     }

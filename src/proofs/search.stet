@@ -2,17 +2,12 @@
 // value.
 part of search
 
-spec fn Changes.is_within(self, wider: Changes, bottom: Int, top: Int) -> Bool {
-  wider.lowest(bottom) <= @lowest(bottom) and @highest(top) <= wider.highest(top)
+spec fn are_in_range(spans: [Span]) -> Bool {
+  every span in spans { span.is_within(every_amount) }
 }
 
-spec fn are_in_range(changes: [Changes]) -> Bool {
-  every found in changes { found.is_within(Changes {}, 0, max_entered) }
-}
-
-spec fn are_narrower(changes: [Changes], wider: [Changes]) -> Bool {
-  changes.size == wider.size
-    and every head, found in changes { found.is_within(wider[head], 0, max_entered) }
+spec fn are_narrower(spans: [Span], wider: [Span]) -> Bool {
+  spans.size == wider.size and every head, span in spans { span.is_within(wider[head]) }
 }
 
 spec fn Search.is_valid(self) -> Bool {
@@ -131,25 +126,15 @@ spec fn Search.holds_off_along(
   }
 }
 
-spec fn Search.holds_off_above(self, rival: Int, changes: [Changes]) -> Bool {
-  every head in 0..min(changes.size, @entered.deductions.size) {
-    @holds_off(
-      rival,
-      :deduction(head),
-      @entered.deductions[head],
-      changes[head].highest(max_entered),
-    )
+spec fn Search.holds_off_above(self, rival: Int, spans: [Span]) -> Bool {
+  every head in 0..min(spans.size, @entered.deductions.size) {
+    @holds_off(rival, :deduction(head), @entered.deductions[head], spans[head].to)
   }
 }
 
-spec fn Search.holds_off_all(self, changes: [Changes], count: Int) -> Bool {
-  every head in 0..min(count, changes.size) {
-    @holds_off_first(
-      @plans.size,
-      :deduction(head),
-      changes[head].lowest(0),
-      changes[head].highest(max_entered),
-    )
+spec fn Search.holds_off_all(self, spans: [Span], count: Int) -> Bool {
+  every head in 0..min(count, spans.size) {
+    @holds_off_first(@plans.size, :deduction(head), spans[head].from, spans[head].to)
   }
 }
 
