@@ -1,4 +1,5 @@
-// Finds the first value of a figure at which one rival beats the advised scheme.
+// Finds the first value of a figure at which one rival beats the incumbent, which is the scheme of
+// the search's goal.
 //
 // Bisection or a fixed grid could miss it, since a rebate or a rounding can make the rival better
 // for just a few rupees. But as one figure moves, each scheme's tax only moves one way, so the
@@ -32,7 +33,7 @@ pub data Duel {
   entered: read Figures,
   lever: Lever,
   way: Way,
-  advised: Side,
+  incumbent: Side,
   rival: Side,
   margin: Margin,
   has_exact_lanes: ProofOnly<Bool>,  // what the proofs take on trust (exact_lanes.stet)
@@ -40,21 +41,21 @@ pub data Duel {
 
 // What's known of the taxes in a stretch. One that's flat is the same all through it.
 pub data Bounds {
-  most_advised: Size,
+  most_incumbent: Size,
   least_rival: Size,
-  is_advised_flat: Bool,
+  is_incumbent_flat: Bool,
   is_rival_flat: Bool,
 }
 
 // `rival` only has to be exact if `is_exact`, and may otherwise be too low.
-pub inline fn Bounds.new(advised: Row, rival: Row, is_exact: Bool, stretch: Size) -> Bounds {
-  claim result.most_advised == amount_in(greater(advised[stretch], advised[stretch + 1]))
+pub inline fn Bounds.new(incumbent: Row, rival: Row, is_exact: Bool, stretch: Size) -> Bounds {
+  claim result.most_incumbent == amount_in(greater(incumbent[stretch], incumbent[stretch + 1]))
   claim result.least_rival == amount_in(lesser(rival[stretch], rival[stretch + 1]))
 
   Bounds {
-    most_advised: block.whole(greater(advised[stretch], advised[stretch + 1])),
+    most_incumbent: block.whole(greater(incumbent[stretch], incumbent[stretch + 1])),
     least_rival: block.whole(lesser(rival[stretch], rival[stretch + 1])),
-    is_advised_flat: advised[stretch] == advised[stretch + 1],
+    is_incumbent_flat: incumbent[stretch] == incumbent[stretch + 1],
     is_rival_flat: is_exact & (rival[stretch] == rival[stretch + 1]),
   }
 }
@@ -85,16 +86,16 @@ pub simd fn Duel.first_win_within(
   if (to - from) * @way < 0 or @is_outclassed(from, to) { return none }
 
   // Even against the other's best, one tax has to move past some amount for the rival to win.
-  is_rising = @rises(@advised)
+  is_rising = @rises(@incumbent)
   if is_rising != @rises(@rival) or (to - from).abs() <= stretches {
     return @divide(from, to, edit patience)
   }
 
-  mover = if is_rising { @advised } else { @rival }
+  mover = if is_rising { @incumbent } else { @rival }
   gap_closes_at = if is_rising {
     bounds.least_rival + @margin - 1
   } else {
-    bounds.most_advised - @margin
+    bounds.most_incumbent - @margin
   }
 
   if gap_closes_at < 0 { return @divide(from, to, edit patience) }
@@ -109,7 +110,7 @@ pub simd fn Duel.first_win_within(
   }
 
   if (to - leap.lands_at) * @way < 0 { return none }
-  is_other_flat = if is_rising { bounds.is_rival_flat } else { bounds.is_advised_flat }
+  is_other_flat = if is_rising { bounds.is_rival_flat } else { bounds.is_incumbent_flat }
   if leap.has_crossed & is_other_flat {
     leap.lands_at
   } else {
@@ -132,13 +133,13 @@ inline fn Duel.is_outclassed(self, from: Figure, to: Figure) -> Bool {
     }
   }
 
-  if @margin == 0 or @advised.plan.schedule_kind != @rival.plan.schedule_kind { return false }
+  if @margin == 0 or @incumbent.plan.schedule_kind != @rival.plan.schedule_kind { return false }
   match @lever {
     :turnover =>
-      @advised.plan.differs_only_in_deductions(@rival.plan) and @advised.rest <= @rival.rest
+      @incumbent.plan.differs_only_in_deductions(@rival.plan) and @incumbent.rest <= @rival.rest
     // The gap between two capped amounts only moves one way, so the ends settle it.
     :deduction(_) =>
-      @net(@advised, from) <= @net(@rival, from) and @net(@advised, to) <= @net(@rival, to)
+      @net(@incumbent, from) <= @net(@rival, from) and @net(@incumbent, to) <= @net(@rival, to)
   }
 }
 
@@ -231,18 +232,18 @@ simd fn Duel.divide(self, from: Figure, to: Figure, edit patience: Int) -> Figur
   if patience < 0 { return none }
 
   values = @values_between(from, to)
-  advised = @taxes(@advised, values)
+  incumbent = @taxes(@incumbent, values)
   rival = @taxes(@rival, values)
-  wins = @wins(advised, rival, proof_only(values))
+  wins = @wins(incumbent, rival, proof_only(values))
   if (to - from).abs() <= stretches or (wins & 1) == 1 {
     proof @lanes_miss_none(values, wins, from, to)
     return if wins == 0 { none } else { values[wins.trailing_zeros()] }
   }
 
-  all_doubts = doubtful_stretches(advised, rival, @margin)
+  all_doubts = doubtful_stretches(incumbent, rival, @margin)
   var doubts = u64(all_doubts)
-  proof @lanes_bound_wins(values, advised, rival)
-  proof @wins_are_in_doubt(values, advised, rival, all_doubts, 0, stretches, from, to)
+  proof @lanes_bound_wins(values, incumbent, rival)
+  proof @wins_are_in_doubt(values, incumbent, rival, all_doubts, 0, stretches, from, to)
   spec entry = patience
   while doubts != 0 {
     invariant patience <= entry, every k in stretches..64 { not has_bit(doubts, k) }
@@ -250,8 +251,8 @@ simd fn Duel.divide(self, from: Figure, to: Figure, edit patience: Int) -> Figur
 
     stretch = masks.first_set_bit(doubts)
     (start, end) = (values[stretch], values[stretch + 1])
-    bounds = Bounds(advised, rival, true, stretch)
-    proof @bounds_hold(bounds, values, advised, rival, stretch, start, end)
+    bounds = Bounds(incumbent, rival, true, stretch)
+    proof @bounds_hold(bounds, values, incumbent, rival, stretch, start, end)
     found = @first_win_within(bounds, start, end, edit patience)
     if found is not none or end == to { return found }
     doubts = masks.clear_first_set_bit(doubts)
@@ -306,8 +307,8 @@ inline fn Duel.taxes(self, side: Side, values: WholeRow) -> Row {
 }
 
 // Sets a lane's bit if the rival wins there.
-inline fn Duel.wins(self, advised: Row, rival: Row, values: ProofOnly<WholeRow>) -> u16 {
-  claim if @are_taxes(advised, @advised, values) and @are_taxes(rival, @rival, values) {
+inline fn Duel.wins(self, incumbent: Row, rival: Row, values: ProofOnly<WholeRow>) -> u16 {
+  claim if @are_taxes(incumbent, @incumbent, values) and @are_taxes(rival, @rival, values) {
     every k in 0..lanes { has_bit(result, k) == @is_beaten_at(values[k]) }
   } by {
     prove every k in 0..lanes {
@@ -317,25 +318,25 @@ inline fn Duel.wins(self, advised: Row, rival: Row, values: ProofOnly<WholeRow>)
     }
   }
 
-  masks.bitmask_x16(k => rival[k] + F64(@margin) <= advised[k])
+  masks.bitmask_x16(k => rival[k] + F64(@margin) <= incumbent[k])
 }
 
 // Sets a lane's bit if the rival may win somewhere from its value to the next lane's.
-pub inline fn doubtful_stretches(advised: Row, rival: Row, margin: Margin) -> u16 {
-  claim are_doubts(result, advised, rival, margin)
+pub inline fn doubtful_stretches(incumbent: Row, rival: Row, margin: Margin) -> u16 {
+  claim are_doubts(result, incumbent, rival, margin)
 
   var offers = [0.0; lanes]
   for k in 0..lanes { offers[k] = rival[k] + F64(margin) }
-  (next_offers, next_advised) = (next_lanes(offers), next_lanes(advised))
+  (next_offers, next_incumbent) = (next_lanes(offers), next_lanes(incumbent))
   doubts = masks.bitmask_x16(
-    k => lesser(offers[k], next_offers[k]) <= greater(advised[k], next_advised[k])
+    k => lesser(offers[k], next_offers[k]) <= greater(incumbent[k], next_incumbent[k])
   )
   prove every k in 0..stretches {
-    if are_whole(advised, rival, k) and least_in(rival, k) + margin <= most_in(advised, k) {
+    if are_whole(incumbent, rival, k) and least_in(rival, k) + margin <= most_in(incumbent, k) {
       has_bit(doubts, k)
     }
   } by {
-    gap_may_close(advised, rival, margin, k)
+    gap_may_close(incumbent, rival, margin, k)
   }
 
   doubts & u16((1 << stretches) - 1)

@@ -92,7 +92,7 @@ inline fn share(amount: Figure, part: Figure, total: Figure) -> Int {
   amount.mul_div(part, total, :floor) else panic("it at most doubles")
 }
 
-// A figure that can be moved, to see where the advice changes.
+// A figure that can be moved, to see where the advice changes or a decision stops standing.
 pub type Lever = turnover | deduction(Size)
 
 pub fn Figures.value_of(self, lever: Lever) -> Figure {

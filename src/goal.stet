@@ -10,7 +10,7 @@ pub type Goal = advice | decision(Decision)
 // How much less a rival has to cost, to win.
 pub type Margin = Int where 0 <= it <= max_entered + 1
 
-// Returns the scheme that the client is advised to be on.
+// Returns the incumbent: the advised scheme, or the one that the decision leaves the client on.
 pub inline fn Goal.scheme(self, today: Comparison) -> Size? {
   match self {
     :advice => today.advice
@@ -19,9 +19,9 @@ pub inline fn Goal.scheme(self, today: Comparison) -> Size? {
 }
 
 // A tie takes the advice to a rival that's listed first, but it never ends a decision.
-pub inline fn Goal.margin(self, advised: Size, rival: Size) -> Margin {
+pub inline fn Goal.margin(self, incumbent: Size, rival: Size) -> Margin {
   match self {
-    :advice => Int(rival > advised)
+    :advice => Int(rival > incumbent)
     :decision(decision) => decision.worth + 1
   }
 }

@@ -1,5 +1,6 @@
 // Finds how far each figure can move, in each direction, before the advice changes or a decision
-// stops standing. That's its goal, and "advised" below is the goal's scheme.
+// stops standing. That's its goal. The goal's scheme is the incumbent, and the others are rivals.
+// Under a decision the incumbent needn't be the advice, since a client may keep a dearer scheme.
 //
 // It takes one rival at a time. But a rival that costs nearly the same over a long range is slow to
 // rule out, and another may win long before. So when patience runs out, it takes them all abreast.
@@ -28,16 +29,16 @@ const no_tax: Row = [0.0; lanes]
 // The tests pass less, to reach the hand-over.
 const usual_patience = 16
 
-// A client who has advice today, which each rival may take over.
+// One client's search, for a goal that has a scheme. The goal fails wherever a rival ousts that.
 data Search {
   plans: [Plan],
   entered: read Figures,
   standing: read Standing,
   goal: Goal,
-  advised: Size,
+  incumbent: Size,
 }
 
-inline fn Search.margin(self, rival: Size) -> Margin { @goal.margin(@advised, rival) }
+inline fn Search.margin(self, rival: Size) -> Margin { @goal.margin(@incumbent, rival) }
 
 // Returns the part of the grid's span in which the goal holds. The grid rules out most of it for
 // most rivals.
@@ -60,15 +61,15 @@ pub simd fn in_turnover(
   proof outcomes.levels_rise(grid.turnovers, entered.turnover, grid.spread)
   var span = grid.span()
 
-  // With no advice, any scheme that the client can use is a change.
-  advised = goal.scheme(standing.today) else {
+  // With no incumbent, any scheme that the client can use is a change.
+  incumbent = goal.scheme(standing.today) else {
     if standing.ceilings.max() is some(opens) and opens >= span.from { span.from = opens + 1 }
     return span
   }
 
-  search = Search { plans, entered, standing, goal, advised }
-  taxes = grid.taxes_under(advised, plans, entered, standing)
-  span.to = min(span.to, standing.ceilings[advised])
+  search = Search { plans, entered, standing, goal, incumbent }
+  taxes = grid.taxes_under(incumbent, plans, entered, standing)
+  span.to = min(span.to, standing.ceilings[incumbent])
   var patience = patience_per_scheme * plans.size
   for rival in 0..plans.size {
     invariant patience < 0 or search.holds_off_first(rival, :turnover, span.from, span.to)
@@ -77,7 +78,7 @@ pub simd fn in_turnover(
   }
 
   if patience < 0 { search.settle(:turnover, edit span) }
-  proof search.advice_holds(:turnover, span.from, span.to)
+  proof search.goal_holds(:turnover, span.from, span.to)
   span
 }
 
@@ -96,13 +97,13 @@ pub fn advice_holds_over(
     every turnover in from..=to { standing.advice_holds_at(:turnover, turnover) }
   }
 
-  advised = standing.today.advice else return standing.ceilings.all(ceiling => ceiling < from)
-  search = Search { plans, entered, standing, goal: :advice, advised }
-  if standing.ceilings[advised] < to or search.first_of_any(:turnover, 1, from, to) is not none {
+  incumbent = standing.today.advice else return standing.ceilings.all(ceiling => ceiling < from)
+  search = Search { plans, entered, standing, goal: :advice, incumbent }
+  if standing.ceilings[incumbent] < to or search.first_of_any(:turnover, 1, from, to) is not none {
     return false
   }
 
-  proof search.advice_holds(:turnover, from, to)
+  proof search.goal_holds(:turnover, from, to)
   true
 }
 
@@ -110,28 +111,28 @@ pub fn advice_holds_over(
 inline fn Search.narrow_turnover(
   self,
   grid: Grid,
-  advised_taxes: Row,
+  incumbent_taxes: Row,
   rival: Size,
   edit span: Span,
   edit patience: Int,
 ) {
   proved require @is_valid(), grid.is_for(@plans, @entered, @standing), rival < @plans.size
-  proved require @are_advised_taxes(advised_taxes, grid), span.is_within(grid.span())
+  proved require @are_incumbent_taxes(incumbent_taxes, grid), span.is_within(grid.span())
   claim span.is_within(old span), patience <= old patience
   claim patience < 0 or @holds_off(rival, :turnover, span.from, span.to)
 
   proof outcomes.levels_rise(grid.turnovers, @entered.turnover, grid.spread)
   ceiling = @standing.ceilings[rival]
-  if (rival == @advised) | (ceiling < span.from) { return }
+  if (rival == @incumbent) | (ceiling < span.from) { return }
 
-  to_match = if @is_trailing(rival) { no_tax } else { advised_taxes }
+  to_match = if @is_trailing(rival) { no_tax } else { incumbent_taxes }
   doubts = doubtful_stretches(to_match, grid.least_taxes[rival], @margin(rival))
   doubts_below = doubts & u16((1 << steps_each_way) - 1)
   doubts_above = (doubts ^ doubts_below) & u16((1 << (level_count - 1)) - 1)
 
   rows = Rows {
     turnovers: grid.turnovers,
-    advised: to_match,
+    incumbent: to_match,
     rival: grid.least_taxes[rival],
     is_exact: @standing.allowed[rival] == 0,
   }
@@ -139,7 +140,7 @@ inline fn Search.narrow_turnover(
   start = @entered.turnover
   falling = @duel(:turnover, -1, rival)
   proof {
-    @grid_bounds_wins(grid, advised_taxes, falling, rival, to_match)
+    @grid_bounds_wins(grid, incumbent_taxes, falling, rival, to_match)
     falling.wins_are_in_doubt(
       grid.turnovers,
       to_match,
@@ -177,13 +178,13 @@ inline fn Search.narrow_turnover(
   }
 }
 
-// A near copy that allows clearly less can only match the advised scheme at no tax at all.
+// A near copy that allows clearly less can only match the incumbent at no tax at all.
 inline fn Search.is_trailing(self, rival: Size) -> Bool {
-  @plans[rival].differs_only_in_deductions(@plans[@advised])
-    & (@standing.allowed[@advised] - @standing.allowed[rival] >= @plans[rival].schedule.sure_rise)
+  @plans[rival].differs_only_in_deductions(@plans[@incumbent])
+    & (@standing.allowed[@incumbent] - @standing.allowed[rival] >= @plans[rival].schedule.sure_rise)
 }
 
-data Rows { turnovers: read WholeRow, advised: read Row, rival: read Row, is_exact: Bool }
+data Rows { turnovers: read WholeRow, incumbent: read Row, rival: read Row, is_exact: Bool }
 
 // Searches the doubtful stretches between the grid's levels, as far as they're from `from` to `to`.
 inline fn Rows.first_win(
@@ -195,7 +196,7 @@ inline fn Rows.first_win(
   edit patience: Int,
 ) -> Figure? {
   proved require duel.is_well_formed(), duel.can_search(from, to), are_in_order(@turnovers)
-  proved require duel.is_bounded_by(@turnovers, @advised, @rival, level_count - 1)
+  proved require duel.is_bounded_by(@turnovers, @incumbent, @rival, level_count - 1)
   proved require duel.has_wins_only_in(@turnovers, doubts, from, to), are_between_levels(doubts)
   claim patience <= old patience, duel.has_searched(from, to, result, patience)
 
@@ -211,8 +212,8 @@ inline fn Rows.first_win(
     proof ends_of_doubts(before, stretch)
 
     // Where both taxes are moving, it's quicker to divide all the doubtful stretches as one.
-    bounds = Bounds(@advised, @rival, @is_exact, stretch)
-    is_together = (left != 0) & (not bounds.is_advised_flat) & (not bounds.is_rival_flat)
+    bounds = Bounds(@incumbent, @rival, @is_exact, stretch)
+    is_together = (left != 0) & (not bounds.is_incumbent_flat) & (not bounds.is_rival_flat)
     bottom = @turnovers[if is_together { lowest } else { stretch }]
     top = @turnovers[1 + if is_together { highest } else { stretch }]
     (start, end) = if duel.way > 0 {
@@ -222,7 +223,7 @@ inline fn Rows.first_win(
     }
 
     if is_together { return duel.first_win(start, end, edit patience) }
-    proof duel.bounds_hold(bounds, @turnovers, @advised, @rival, stretch, start, end)
+    proof duel.bounds_hold(bounds, @turnovers, @incumbent, @rival, stretch, start, end)
     found = duel.first_win_within(bounds, start, end, edit patience)
     proof if patience >= 0 {
       nearest_is_settled(duel, @turnovers, before, left, stretch, from, to, start, end, found)
@@ -253,8 +254,8 @@ pub simd fn in_deductions(
   }
 
   spans.fill(every_amount)
-  advised = goal.scheme(standing.today) else return
-  search = Search { plans, entered, standing, goal, advised }
+  incumbent = goal.scheme(standing.today) else return
+  search = Search { plans, entered, standing, goal, incumbent }
   proof search.is_set_up()
   var patience = patience_per_scheme * plans.size
   for rival in 0..plans.size {
@@ -291,7 +292,7 @@ pub simd fn in_deductions(
       if are_exact(plans, entered) { goal.holds_at(standing, :deduction(head), amount) }
     }
   } by {
-    search.advice_holds(:deduction(head), span.from, span.to)
+    search.goal_holds(:deduction(head), span.from, span.to)
   }
 }
 
@@ -303,10 +304,10 @@ inline fn Search.as_deductions_rise(self, rival: Size, edit spans: [Span], edit 
   claim patience <= old patience, are_narrower(spans, old spans)
   claim patience < 0 or @holds_off_above(rival, spans)
 
-  advised_tax = @standing.today.taxes[@advised] else panic("the advised scheme is eligible")
-  to_beat = advised_tax - @margin(rival)
+  incumbent_tax = @standing.today.taxes[@incumbent] else panic("the incumbent is eligible")
+  to_beat = incumbent_tax - @margin(rival)
   is_open = @entered.turnover <= @standing.ceilings[rival]
-  if rival == @advised or not is_open or to_beat < 0 or not @plans[rival].has_deductions {
+  if rival == @incumbent or not is_open or to_beat < 0 or not @plans[rival].has_deductions {
     prove every head, claimed in @entered.deductions {
       every amount in claimed..=max_entered { not @is_ousted(rival, :deduction(head), amount) }
     } by {
@@ -316,7 +317,7 @@ inline fn Search.as_deductions_rise(self, rival: Size, edit spans: [Span], edit 
     return
   }
 
-  // The advised scheme's tax can only fall, so the rival needs at least this much more.
+  // The incumbent's tax can only fall, so the rival needs at least this much more.
   most = @plans[rival].schedule.most_net(to_beat)
   needed = @standing.nets[rival] - most
   proof @needs_that_much(rival, to_beat, most)
@@ -343,7 +344,7 @@ inline fn Search.as_deduction_rises(
   cap = @plans[rival].caps[head]
   (from, to) = (claimed + needed, min(cap, span.to))
   if from > to { return }
-  found: Figure? = if claimed >= @plans[@advised].caps[head] {
+  found: Figure? = if claimed >= @plans[@incumbent].caps[head] {
     from
   } else {
     @duel(:deduction(head), 1, rival).first_win(from, to, edit patience)
@@ -364,7 +365,7 @@ inline fn Search.as_deduction_falls(self, head: Size, edit span: Span, edit pati
     or @holds_off_first(@plans.size, :deduction(head), span.from, @entered.deductions[head])
 
   claimed = @entered.deductions[head]
-  counted = min(claimed, @plans[@advised].caps[head])
+  counted = min(claimed, @plans[@incumbent].caps[head])
   prove every rival in 0..@plans.size {
     every amount in 0..=claimed {
       if @is_ousted(rival, :deduction(head), amount) {
@@ -377,15 +378,15 @@ inline fn Search.as_deduction_falls(self, head: Size, edit span: Span, edit pati
 
   if counted == 0 { return }
 
-  // A rival's tax can only rise, so it has to be low enough already for the advised one to reach.
-  most_tax = @plans[@advised].schedule.payable(@standing.nets[@advised] + counted)
+  // A rival's tax can only rise, so it has to be low enough already for the incumbent to reach.
+  most_tax = @plans[@incumbent].schedule.payable(@standing.nets[@incumbent] + counted)
   for rival, due in @standing.today.taxes {
     invariant span.from >= 0
     invariant patience < 0 or @holds_off_first(rival, :deduction(head), span.from, claimed)
 
     proof @is_set_up_for(rival)
     rival_tax = due else continue
-    if rival == @advised or rival_tax + @margin(rival) > most_tax { continue }
+    if rival == @incumbent or rival_tax + @margin(rival) > most_tax { continue }
     duel = @duel(:deduction(head), -1, rival)
     if duel.first_win(counted - 1, span.from, edit patience) is some(found) {
       span.from = found + 1
@@ -443,7 +444,7 @@ fn Search.first_of_any(self, lever: Lever, way: Way, from: Int, end: Int) -> Fig
       closed
     }
 
-    if rival == @advised or limit < 0 { continue }
+    if rival == @incumbent or limit < 0 { continue }
     to = if first is some(found) { found - way } else { end }
     (start, stop) = if way > 0 { (from, min(to, limit)) } else { (min(from, limit), to) }
     var patience = Int.max_value()
@@ -468,7 +469,7 @@ inline fn Search.duel(self, lever: Lever, way: Way, rival: Size) -> Duel {
     entered: @entered,
     lever,
     way,
-    advised: @side(lever, @advised),
+    incumbent: @side(lever, @incumbent),
     rival: @side(lever, rival),
     margin: @margin(rival),
     has_exact_lanes: proof_only(are_exact(@plans, @entered)),
@@ -476,7 +477,7 @@ inline fn Search.duel(self, lever: Lever, way: Way, rival: Size) -> Duel {
 
   proof {
     @is_set_up_for(rival)
-    @side_is_right(duel, duel.advised, @advised)
+    @side_is_right(duel, duel.incumbent, @incumbent)
     @side_is_right(duel, duel.rival, rival)
   }
 

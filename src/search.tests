@@ -149,11 +149,11 @@ test "taking the rivals abreast finds what trying every rupee finds" (_seed: u32
   client = any_client(600)
   plans = plan.for_schemes(schemes)
   standing = standing_of(schemes, client)
-  advised = standing.today.advice else return
-  search = Search { plans, entered: client.figures, standing, goal: :advice, advised }
+  incumbent = standing.today.advice else return
+  search = Search { plans, entered: client.figures, standing, goal: :advice, incumbent }
   for lever in [Lever.turnover, :deduction(0), :deduction(1)] {
     highest = if lever is :turnover {
-      min(2 * client.figures.turnover, standing.ceilings[advised])
+      min(2 * client.figures.turnover, standing.ceilings[incumbent])
     } else {
       600
     }

@@ -13,13 +13,13 @@ pub spec fn Duel.tax_at(self, side: Side, value: Int) -> Int {
 }
 
 pub spec fn Duel.is_beaten_at(self, value: Int) -> Bool {
-  @tax_at(@rival, value) + @margin <= @tax_at(@advised, value)
+  @tax_at(@rival, value) + @margin <= @tax_at(@incumbent, value)
 }
 
 pub spec fn Duel.is_well_formed(self) -> Bool {
   @entered.turnover <= max_entered
-    and plan.kinds_agree(@advised.plan, @rival.plan)
-    and if @has_exact_lanes { @is_exact_for(@advised) and @is_exact_for(@rival) }
+    and plan.kinds_agree(@incumbent.plan, @rival.plan)
+    and if @has_exact_lanes { @is_exact_for(@incumbent) and @is_exact_for(@rival) }
 }
 
 // Includes both ends, and is false if they're in the wrong order.
@@ -38,19 +38,23 @@ pub spec fn Duel.can_search(self, from: Int, to: Int) -> Bool {
 proof fn Duel.more_income_never_wins(self, value: Int) {
   require @is_well_formed()
 
-  spec (advised, rival) = (@advised.plan, @rival.plan)
-  claim if advised.differs_only_in_deductions(rival) and @lever is :turnover {
-    @net_at(@rival, value) - @net_at(@advised, value) == @rival.rest - @advised.rest
+  spec (incumbent, rival) = (@incumbent.plan, @rival.plan)
+  claim if incumbent.differs_only_in_deductions(rival) and @lever is :turnover {
+    @net_at(@rival, value) - @net_at(@incumbent, value) == @rival.rest - @incumbent.rest
   }
 
-  claim if advised.schedule_kind == rival.schedule_kind
-      and @net_at(@advised, value) <= @net_at(@rival, value) {
-    @tax_at(@advised, value) <= @tax_at(@rival, value)
+  claim if incumbent.schedule_kind == rival.schedule_kind
+      and @net_at(@incumbent, value) <= @net_at(@rival, value) {
+    @tax_at(@incumbent, value) <= @tax_at(@rival, value)
   }
 
-  if advised.schedule_kind == rival.schedule_kind
-      and @net_at(@advised, value) <= @net_at(@rival, value) {
-    monotonic.tax_rises_with_net(advised.rules(), @net_at(@advised, value), @net_at(@rival, value))
+  if incumbent.schedule_kind == rival.schedule_kind
+      and @net_at(@incumbent, value) <= @net_at(@rival, value) {
+    monotonic.tax_rises_with_net(
+      incumbent.rules(),
+      @net_at(@incumbent, value),
+      @net_at(@rival, value),
+    )
   }
 }
 
@@ -71,16 +75,16 @@ pub spec fn Duel.has_searched(self, from: Int, to: Int, found: Figure?, patience
     })
 }
 
-pub spec fn Duel.wins_between(self, value: Int, least_rival: Int, most_advised: Int) -> Bool {
+pub spec fn Duel.wins_between(self, value: Int, least_rival: Int, most_incumbent: Int) -> Bool {
   if @is_lost_at(value) {
-    least_rival <= @tax_at(@rival, value) <= most_advised - @margin
+    least_rival <= @tax_at(@rival, value) <= most_incumbent - @margin
   }
 }
 
 pub spec fn Duel.is_within(self, bounds: Bounds, from: Int, to: Int) -> Bool {
   every value: Int {
     if @is_between(from, value, to) {
-      @wins_between(value, bounds.least_rival, bounds.most_advised)
+      @wins_between(value, bounds.least_rival, bounds.most_incumbent)
     }
   }
 }
@@ -182,27 +186,27 @@ pub proof fn is_read(lane: F64, amount: Int) {
   claim is_whole(lane), amount_in(lane) == amount
 }
 
-pub spec fn are_whole(advised: Row, rival: Row, k: Int) -> Bool {
+pub spec fn are_whole(incumbent: Row, rival: Row, k: Int) -> Bool {
   0 <= k < stretches
-    and is_whole(advised[k])
-    and is_whole(advised[k + 1])
+    and is_whole(incumbent[k])
+    and is_whole(incumbent[k + 1])
     and is_whole(rival[k])
     and is_whole(rival[k + 1])
 }
 
-pub spec fn are_doubts(doubts: u16, advised: Row, rival: Row, margin: Margin) -> Bool {
+pub spec fn are_doubts(doubts: u16, incumbent: Row, rival: Row, margin: Margin) -> Bool {
   (every k in stretches..64 { not has_bit(doubts, k) }) and every k in 0..stretches {
-    if are_whole(advised, rival, k) and least_in(rival, k) + margin <= most_in(advised, k) {
+    if are_whole(incumbent, rival, k) and least_in(rival, k) + margin <= most_in(incumbent, k) {
       has_bit(doubts, k)
     }
   }
 }
 
-proof fn gap_may_close(advised: Row, rival: Row, margin: Margin, k: Int) {
-  require are_whole(advised, rival, k), least_in(rival, k) + margin <= most_in(advised, k)
+proof fn gap_may_close(incumbent: Row, rival: Row, margin: Margin, k: Int) {
+  require are_whole(incumbent, rival, k), least_in(rival, k) + margin <= most_in(incumbent, k)
 
   claim lesser(rival[k] + F64(margin), rival[k + 1] + F64(margin))
-    <= greater(advised[k], advised[k + 1])
+    <= greater(incumbent[k], incumbent[k + 1])
 
   exact_lanes.sum_is_exact(rival[k], amount_in(rival[k]), margin)
   exact_lanes.sum_is_exact(rival[k + 1], amount_in(rival[k + 1]), margin)
@@ -216,15 +220,15 @@ pub spec fn is_in_stretch(values: WholeRow, k: Int, value: Int) -> Bool {
 pub spec fn Duel.is_bounded_by(
   self,
   values: WholeRow,
-  advised: Row,
+  incumbent: Row,
   rival: Row,
   count: Int,
 ) -> Bool {
   every k in 0..min(count, stretches) {
     every value: Int {
       if is_in_stretch(values, k, value) and @is_lost_at(value) {
-        are_whole(advised, rival, k)
-          and @wins_between(value, least_in(rival, k), most_in(advised, k))
+        are_whole(incumbent, rival, k)
+          and @wins_between(value, least_in(rival, k), most_in(incumbent, k))
       }
     }
   }
@@ -238,24 +242,24 @@ pub spec fn Duel.has_wins_only_in(self, values: WholeRow, doubts: u64, from: Int
   }
 }
 
-proof fn Duel.lanes_bound_wins(self, values: WholeRow, advised: Row, rival: Row) {
+proof fn Duel.lanes_bound_wins(self, values: WholeRow, incumbent: Row, rival: Row) {
   require every value in values { @can_take(value) }
   require if @has_exact_lanes {
-    @are_taxes(advised, @advised, values) and @are_taxes(rival, @rival, values)
+    @are_taxes(incumbent, @incumbent, values) and @are_taxes(rival, @rival, values)
   }
 
-  claim @is_bounded_by(values, advised, rival, stretches)
+  claim @is_bounded_by(values, incumbent, rival, stretches)
 
   prove every k in 0..stretches {
     every value: Int {
       if is_in_stretch(values, k, value) and @is_lost_at(value) {
-        are_whole(advised, rival, k)
-          and @wins_between(value, least_in(rival, k), most_in(advised, k))
+        are_whole(incumbent, rival, k)
+          and @wins_between(value, least_in(rival, k), most_in(incumbent, k))
       }
     }
   } by {
     (low, high) = (min(values[k], values[k + 1]), max(values[k], values[k + 1]))
-    @tax_is_between(@advised, low, value, high)
+    @tax_is_between(@incumbent, low, value, high)
     @tax_is_between(@rival, low, value, high)
   }
 }
@@ -278,7 +282,7 @@ pub spec fn stretch_of(values: WholeRow, first: Int, end: Int, value: Int) -> In
 pub proof fn Duel.wins_are_in_doubt(
   self,
   values: WholeRow,
-  advised: Row,
+  incumbent: Row,
   rival: Row,
   doubts: u64,
   first: Int,
@@ -286,9 +290,9 @@ pub proof fn Duel.wins_are_in_doubt(
   from: Int,
   to: Int,
 ) {
-  require 0 <= first < end <= stretches, @is_bounded_by(values, advised, rival, end)
+  require 0 <= first < end <= stretches, @is_bounded_by(values, incumbent, rival, end)
   require every k in first..end {
-    if are_whole(advised, rival, k) and least_in(rival, k) + @margin <= most_in(advised, k) {
+    if are_whole(incumbent, rival, k) and least_in(rival, k) + @margin <= most_in(incumbent, k) {
       has_bit(doubts, k)
     }
   }
@@ -304,14 +308,14 @@ pub proof fn Duel.bounds_hold(
   self,
   bounds: Bounds,
   values: WholeRow,
-  advised: Row,
+  incumbent: Row,
   rival: Row,
   stretch: Int,
   start: Int,
   end: Int,
 ) {
-  require 0 <= stretch < stretches, @is_bounded_by(values, advised, rival, stretch + 1)
-  require bounds.most_advised == amount_in(greater(advised[stretch], advised[stretch + 1]))
+  require 0 <= stretch < stretches, @is_bounded_by(values, incumbent, rival, stretch + 1)
+  require bounds.most_incumbent == amount_in(greater(incumbent[stretch], incumbent[stretch + 1]))
   require bounds.least_rival == amount_in(lesser(rival[stretch], rival[stretch + 1]))
   require if @is_between(start, start, end) {
     is_in_stretch(values, stretch, start) and is_in_stretch(values, stretch, end)

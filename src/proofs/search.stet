@@ -1,5 +1,5 @@
-// What it means for a rival to take over the advice, and why each shortcut passes over no such
-// value.
+// What it means for a rival to oust the incumbent, and why no shortcut passes over a value at which
+// one does. Where none does, the goal holds, whether that's the advice or a decision.
 part of search
 
 spec fn are_in_range(spans: [Span]) -> Bool {
@@ -14,11 +14,11 @@ spec fn Search.is_valid(self) -> Bool {
   @is_assessed()
     and @plans.size == @standing.ceilings.size == @standing.allowed.size == @standing.nets.size
     and @plans.size == @standing.today.taxes.size
-    and @goal.scheme(@standing.today) == @advised
-    and @advised < @plans.size
-    and @entered.turnover <= min(@standing.ceilings[@advised], max_entered)
-    and @plans[@advised].caps.size == @entered.deductions.size
-    and @standing.today.taxes[@advised] == @tax_today(@advised)
+    and @goal.scheme(@standing.today) == @incumbent
+    and @incumbent < @plans.size
+    and @entered.turnover <= min(@standing.ceilings[@incumbent], max_entered)
+    and @plans[@incumbent].caps.size == @entered.deductions.size
+    and @standing.today.taxes[@incumbent] == @tax_today(@incumbent)
     and every claimed in @entered.deductions { claimed <= max_entered }
 }
 
@@ -30,7 +30,7 @@ spec fn Search.is_assessed(self) -> Bool {
 
 proof fn Search.is_set_up(self) {
   require @standing.is_for(@plans, @entered), @goal.holds_today(@standing.today)
-  require @goal.scheme(@standing.today) == @advised
+  require @goal.scheme(@standing.today) == @incumbent
 
   claim @is_valid()
 }
@@ -43,7 +43,7 @@ proof fn Search.is_set_up_for(self, scheme: Size) {
   require @is_valid(), scheme < @plans.size
 
   spec rules = @plans[scheme].rules()
-  claim plan.kinds_agree(@plans[@advised], @plans[scheme])
+  claim plan.kinds_agree(@plans[@incumbent], @plans[scheme])
   claim if @standing.ceilings[scheme] >= 0 {
     rules.caps.size == @entered.deductions.size
       and @standing.allowed[scheme] == formula.deductions(rules, @entered)
@@ -53,13 +53,13 @@ proof fn Search.is_set_up_for(self, scheme: Size) {
     @standing.nets[scheme] == formula.net_income(rules, @entered)
       and @standing.nets[scheme] <= max_net
       and @standing.today.taxes[scheme] == @tax_today(scheme)
-      and (scheme == @advised or @tax_today(scheme) + @margin(scheme) > @tax_today(@advised))
+      and (scheme == @incumbent or @tax_today(scheme) + @margin(scheme) > @tax_today(@incumbent))
   } else {
     @standing.today.taxes[scheme] is none
   }
 
   unfold @is_assessed()
-  plan.kinds_are_right(@plans[@advised], @plans[scheme], @standing.schemes)
+  plan.kinds_are_right(@plans[@incumbent], @plans[scheme], @standing.schemes)
   monotonic.profit_today_is_bounded(rules, @entered)
 }
 
@@ -94,10 +94,10 @@ spec fn Search.tax(self, scheme: Int, lever: Lever, value: Int) -> Int {
 // The search owes nothing unless the lanes are exact.
 spec fn Search.is_ousted(self, rival: Int, lever: Lever, value: Int) -> Bool {
   are_exact(@plans, @entered)
-    and rival != @advised
+    and rival != @incumbent
     and 0 <= rival < @standing.ceilings.size
     and (if lever is :turnover { value } else { @entered.turnover }) <= @standing.ceilings[rival]
-    and @tax(rival, lever, value) + @margin(rival) <= @tax(@advised, lever, value)
+    and @tax(rival, lever, value) + @margin(rival) <= @tax(@incumbent, lever, value)
 }
 
 spec fn Search.holds_off(self, rival: Int, lever: Lever, lowest: Int, highest: Int) -> Bool {
@@ -138,11 +138,11 @@ spec fn Search.holds_off_all(self, spans: [Span], count: Int) -> Bool {
   }
 }
 
-proof fn Search.advice_holds(self, lever: Lever, lowest: Int, highest: Int) {
+proof fn Search.goal_holds(self, lever: Lever, lowest: Int, highest: Int) {
   require @is_valid(),
     @can_move_to(lever, lowest, highest),
     @holds_off_first(@plans.size, lever, lowest, highest)
-  require if lever is :turnover { highest <= @standing.ceilings[@advised] }
+  require if lever is :turnover { highest <= @standing.ceilings[@incumbent] }
 
   claim every value in lowest..=highest {
     if are_exact(@plans, @entered) { @goal.holds_at(@standing, lever, value) }
@@ -180,7 +180,7 @@ spec fn Search.is_duel(self, duel: Duel, rival: Size) -> Bool {
     and identical(duel.entered, @entered)
     and duel.has_exact_lanes == are_exact(@plans, @entered)
     and duel.margin == @margin(rival)
-    and @is_side(duel.advised, duel.lever, @advised)
+    and @is_side(duel.incumbent, duel.lever, @incumbent)
     and @is_side(duel.rival, duel.lever, rival)
 }
 
@@ -209,9 +209,9 @@ spec fn are_between_levels(doubts: u16) -> Bool {
   every k in level_count - 1..64 { not has_bit(doubts, k) }
 }
 
-spec fn Search.are_advised_taxes(self, taxes: Row, grid: Grid) -> Bool {
-  @advised < @plans.size
-    and if are_exact(@plans, @entered) { grid.has_taxes(taxes, @plans[@advised], @entered, 100) }
+spec fn Search.are_incumbent_taxes(self, taxes: Row, grid: Grid) -> Bool {
+  @incumbent < @plans.size
+    and if are_exact(@plans, @entered) { grid.has_taxes(taxes, @plans[@incumbent], @entered, 100) }
 }
 
 proof fn Search.grid_bounds_wins(
@@ -227,7 +227,7 @@ proof fn Search.grid_bounds_wins(
     @is_duel(duel, rival),
     duel.lever is :turnover
   require grid.turnovers[0] <= @standing.ceilings[rival], rival < grid.least_taxes.size
-  require @are_advised_taxes(taxes, grid)
+  require @are_incumbent_taxes(taxes, grid)
   require identical(to_match, if @is_trailing(rival) { no_tax } else { taxes })
 
   spec least = grid.least_taxes[rival]
@@ -258,18 +258,18 @@ proof fn Search.level_is_right(self, grid: Grid, taxes: Row, duel: Duel, rival: 
   require 0 <= grid.turnovers[0] <= @standing.ceilings[rival],
     0 <= k < level_count,
     are_exact(@plans, @entered)
-  require @are_advised_taxes(taxes, grid)
+  require @are_incumbent_taxes(taxes, grid)
 
-  spec (least, advised) = (grid.least_taxes[rival][k], taxes[k])
+  spec (least, incumbent) = (grid.least_taxes[rival][k], taxes[k])
   spec turnover = grid.turnovers[k]
   claim is_whole(least), amount_in(least) <= duel.tax_at(duel.rival, turnover)
-  claim is_whole(advised), amount_in(advised) == duel.tax_at(duel.advised, turnover)
+  claim is_whole(incumbent), amount_in(incumbent) == duel.tax_at(duel.incumbent, turnover)
 
   @is_set_up_for(rival)
-  @is_set_up_for(@advised)
-  (rules, advised_rules) = (@plans[rival].rules(), @plans[@advised].rules())
+  @is_set_up_for(@incumbent)
+  (rules, incumbent_rules) = (@plans[rival].rules(), @plans[@incumbent].rules())
   monotonic.tax_falls_with_percentage(rules, @entered, turnover, 100, 200)
-  monotonic.tax_falls_with_percentage(advised_rules, @entered, turnover, 100, 100)
+  monotonic.tax_falls_with_percentage(incumbent_rules, @entered, turnover, 100, 100)
   is_read(least, formula.tax_in_outcome(rules, @entered, turnover, 200))
 }
 
@@ -277,11 +277,11 @@ proof fn Search.trailing_wins_at_no_tax(self, duel: Duel, rival: Size, value: In
   require @is_valid(), @is_duel(duel, rival), duel.lever is :turnover, @is_trailing(rival)
   require @is_in_play(rival, :turnover), duel.can_take(value), duel.is_beaten_at(value)
 
-  claim duel.tax_at(duel.advised, value) == 0
+  claim duel.tax_at(duel.incumbent, value) == 0
 
-  (rules, advised_rules) = (@plans[rival].rules(), @plans[@advised].rules())
-  (low, high) = (duel.net_at(duel.advised, value), duel.net_at(duel.rival, value))
-  formula.same_schedule(advised_rules, rules, low)
+  (rules, incumbent_rules) = (@plans[rival].rules(), @plans[@incumbent].rules())
+  (low, high) = (duel.net_at(duel.incumbent, value), duel.net_at(duel.rival, value))
+  formula.same_schedule(incumbent_rules, rules, low)
   monotonic.profit_is_bounded(rules, @entered, value)
   monotonic.tax_rises_with_net(rules, low, low)
   @is_set_up_for(rival)
@@ -374,13 +374,13 @@ proof fn Search.win_needs_more(self, rival: Size, head: Size, amount: Int) {
 
   claim if @is_ousted(rival, :deduction(head), amount) {
     @plans[rival].has_deductions
-      and 0 <= @tax(rival, :deduction(head), amount) <= @tax_today(@advised) - @margin(rival)
+      and 0 <= @tax(rival, :deduction(head), amount) <= @tax_today(@incumbent) - @margin(rival)
   }
 
   if @is_ousted(rival, :deduction(head), amount) {
     @is_set_up_for(rival)
     @deduction_moves(rival, head, amount)
-    @deduction_moves(@advised, head, amount)
+    @deduction_moves(@incumbent, head, amount)
   }
 }
 
@@ -397,9 +397,9 @@ spec fn Search.needs(self, rival: Int, needed: Int) -> Bool {
 proof fn Search.needs_that_much(self, rival: Size, to_beat: Int, most: Int) {
   require @is_valid(),
     rival < @plans.size,
-    rival != @advised,
+    rival != @incumbent,
     @entered.turnover <= @standing.ceilings[rival]
-  require to_beat == @tax_today(@advised) - @margin(rival)
+  require to_beat == @tax_today(@incumbent) - @margin(rival)
   require every net: Int {
     if net <= max_net {
       (formula.tax_on_net(@plans[rival].rules(), net) <= to_beat) == (net <= most)
@@ -430,41 +430,41 @@ proof fn Search.more_than_the_cap_adds_nothing(self, rival: Size, head: Size, am
 
   claim if @is_ousted(rival, :deduction(head), amount) { @is_ousted(rival, :deduction(head), cap) }
 
-  @deduction_moves(@advised, head, amount)
-  @deduction_moves(@advised, head, cap)
-  rest = @rest(:deduction(head), @advised)
+  @deduction_moves(@incumbent, head, amount)
+  @deduction_moves(@incumbent, head, cap)
+  rest = @rest(:deduction(head), @incumbent)
   monotonic.tax_rises_with_net(
-    @plans[@advised].rules(),
-    rest - @counted(@advised, head, amount),
-    rest - @counted(@advised, head, cap),
+    @plans[@incumbent].rules(),
+    rest - @counted(@incumbent, head, amount),
+    rest - @counted(@incumbent, head, cap),
   )
 }
 
-// The advised scheme's tax with none of one deduction.
+// The incumbent's tax with none of one deduction.
 spec fn Search.tax_without(self, head: Size) -> Int {
-  if @advised < @plans.size {
-    formula.tax_on_net(@plans[@advised].rules(), @rest(:deduction(head), @advised))
+  if @incumbent < @plans.size {
+    formula.tax_on_net(@plans[@incumbent].rules(), @rest(:deduction(head), @incumbent))
   } else {
     0
   }
 }
 
-// To win on less of a deduction, a rival needs the advised scheme's tax to rise to its own.
+// To win on less of a deduction, a rival needs the incumbent's tax to rise to its own.
 proof fn Search.win_needs_less(self, rival: Size, head: Size, amount: Int) {
   require @is_valid(), head < @entered.deductions.size, 0 <= amount <= @entered.deductions[head]
 
   claim if @is_ousted(rival, :deduction(head), amount) {
-    amount < @counted(@advised, head, @entered.deductions[head])
+    amount < @counted(@incumbent, head, @entered.deductions[head])
       and @tax_today(rival) + @margin(rival) <= @tax_without(head)
   }
 
   if @is_ousted(rival, :deduction(head), amount) {
     @is_set_up_for(rival)
     @deduction_moves(rival, head, amount)
-    rest = @rest(:deduction(head), @advised)
+    rest = @rest(:deduction(head), @incumbent)
     monotonic.tax_rises_with_net(
-      @plans[@advised].rules(),
-      rest - @counted(@advised, head, amount),
+      @plans[@incumbent].rules(),
+      rest - @counted(@incumbent, head, amount),
       rest,
     )
   }
