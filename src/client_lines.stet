@@ -20,17 +20,17 @@ pub data Irregular {}
 const figure_count = 5
 
 // The figures are numbered in the order of `fixed_columns`.
-type Column = name | tags | present_scheme | figure(Size) | deduction(Size)
+type CellKind = name | tags | present_scheme | figure(Size) | deduction(Size)
 
-pub type Layout { book: Rulebook, names: List<Text>, columns: List<Column> }
+pub type Layout { book: Rulebook, names: List<Text>, kinds: List<CellKind> }
 
 pub fn Layout.new(header: [u8], book: Rulebook) -> Layout {
   text = header.utf8() else fail Irregular {}
   reader = client_file.read_header(text, book) catch _ { fail Irregular {} }
-  Layout { book, names: reader.names, columns: reader.names.map(name => column_for(name, book)) }
+  Layout { book, names: reader.names, kinds: reader.names.map(name => kind_of(name, book)) }
 }
 
-fn column_for(name: Text, book: Rulebook) -> Column {
+fn kind_of(name: Text, book: Rulebook) -> CellKind {
   match fixed_columns.find(name) {
     some(0) => :name
     some(1) => :tags
@@ -110,13 +110,13 @@ fn Layout.read_plainly(self, line: [u8]) -> Client? {
 // Returns where the next line starts, or none if this one needs a closer look.
 inline fn Layout.read_quickly(self, bytes: [u8], start: Size, edit cells: Cells) -> Size? {
   var at = start
-  for i, column in @columns {
+  for i, kind in @kinds {
     if i > 0 {
       if bytes.get(at) != ',' { return none }
       at += 1
     }
 
-    at = match column {
+    at = match kind {
       :name => try read_name(bytes, at, edit cells.name)
       :tags => try @read_tags(bytes, at, edit cells.tags)
       :present_scheme => try @read_scheme(bytes, at, edit cells.present_scheme)
@@ -194,7 +194,7 @@ inline fn Layout.read_scheme(self, bytes: [u8], at: Size, edit scheme: Size?) ->
   if scheme is none and not cell.is_empty() { none } else { end }
 }
 
-data Amount { value: Entered, end: Size, is_blank: Bool }
+data AmountCell { value: Entered, end: Size, is_blank: Bool }
 
 const zeros: u64 = 0x3030_3030_3030_3030
 const high_bits: u64 = 0x8080_8080_8080_8080
@@ -216,7 +216,7 @@ inline fn eight_digits(word: u64) -> u32 {
   u32((fours *% (10_000 * 0x1_0000_0000 + 1)) >> 32)
 }
 
-inline fn read_amount(bytes: [u8], at: Size) -> Amount? {
+inline fn read_amount(bytes: [u8], at: Size) -> AmountCell? {
   // An amount is only taken from a cell that the plain reader's `parse_amount` reads as the same.
   claim if result is some(amount) {
     at <= amount.end <= bytes.size and amount.is_in(bytes[at..amount.end])
@@ -229,7 +229,7 @@ inline fn read_amount(bytes: [u8], at: Size) -> Amount? {
 
   (cell, end) = try read_cell(bytes, at)
   value = if cell.is_empty() { 0 } else { try any_amount(cell) }
-  Amount { value, end, is_blank: cell.is_empty() }
+  AmountCell { value, end, is_blank: cell.is_empty() }
 }
 
 fn any_amount(cell: [u8]) -> Entered? {
@@ -240,7 +240,7 @@ fn any_amount(cell: [u8]) -> Entered? {
 }
 
 // Reads a cell of up to eight digits, with no needless leading zero.
-inline fn read_digits(bytes: [u8], at: Size) -> Amount? {
+inline fn read_digits(bytes: [u8], at: Size) -> AmountCell? {
   require at + 9 <= bytes.size
 
   claim if result is some(amount) {
@@ -262,7 +262,7 @@ inline fn read_digits(bytes: [u8], at: Size) -> Amount? {
   digits = moved_to_the_end(word, size)
   proof digits_are_read(bytes, at, size, word, digits)
   proof one_decimal(bytes[at..at + size])
-  Amount { value: eight_digits(digits), end: at + size, is_blank: size == 0 }
+  AmountCell { value: eight_digits(digits), end: at + size, is_blank: size == 0 }
 }
 
 // Keeps a word's first `count` bytes, with zeros before them.
@@ -278,7 +278,7 @@ inline fn moved_to_the_end(word: u64, count: Int) -> u64 {
 }
 
 // Reads a quoted amount with Indian commas, by comparing its last sixteen bytes with a pattern.
-inline fn read_grouped(bytes: [u8], at: Size) -> Amount? {
+inline fn read_grouped(bytes: [u8], at: Size) -> AmountCell? {
   claim if result is some(amount) {
     at + 2 <= amount.end <= bytes.size
       and bytes[at] == '"'
@@ -300,7 +300,7 @@ inline fn read_grouped(bytes: [u8], at: Size) -> Amount? {
   value = try Entered.of(try grouped_digits(front, back))
   proof { pattern_spells(bytes[at + 1..end], front, back) }
 
-  Amount { value, end: end + 1, is_blank: false }
+  AmountCell { value, end: end + 1, is_blank: false }
 }
 
 const front_pattern = ",00,00,0".bytes.load_le64(0)

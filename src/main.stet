@@ -20,10 +20,10 @@ claim before Report.new(book, _, _) { book.has_no_clash() }
 data Options {
   schemes: cli.File,
   clients: cli.File,
-  spread: Spread = 50,  // how far turnover may move either way, as a percentage
-  round: RoundAmount?,  // round the note's ranges to multiples of this, as far as the advice holds
-  summary: Bool,        // print CSV with a row for each client, in place of the report
-  worth: Amount?,       // the largest saving that isn't worth changing for, or else 0
+  spread: Spread = 50,   // how far turnover may move either way, as a percentage
+  round: UnitOption?,    // round the note's ranges to multiples of this, as far as the advice holds
+  summary: Bool,         // print CSV with a row for each client, in place of the report
+  worth: AmountOption?,  // the largest saving that isn't worth changing for, or else 0
 }
   where summary or worth is none, "--worth needs --summary",
     not summary or round is none, "--round can't be used with --summary"
@@ -37,17 +37,17 @@ Options is cli.Cli {
 }
 
 // An option that's written like an amount in the files.
-data Amount { rupees: Entered }
+data AmountOption { rupees: Entered }
 
-type RoundAmount = Amount where it.rupees >= 1, "must be at least 1"
+type UnitOption = AmountOption where it.rupees >= 1, "must be at least 1"
 
-Amount is Shown {
+AmountOption is Shown {
   fn text(self) -> Text { "{@rupees}" }
 }
 
-Amount is FromText {
+AmountOption is FromText {
   misfit = "must be a whole number of rupees, up to 1,000 crore"
-  fn read(text: Str) -> Amount? { Amount { rupees: try money.parse_amount(text) } }
+  fn read(text: Str) -> AmountOption? { AmountOption { rupees: try money.parse_amount(text) } }
 }
 
 data Failure { exit_code: u8, message: Text }

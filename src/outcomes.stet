@@ -28,9 +28,9 @@ pub const entered_column = 2
 pub const last_column = column_count - 1
 
 // The lowest tax at each level, and the scheme that has it. With no scheme, both are `unlimited`.
-pub data Column { taxes: Row, advice: WholeRow }
+pub data OutcomeColumn { taxes: Row, advice: WholeRow }
 
-const no_advice = Column { taxes: [F64(unlimited); lanes], advice: [unlimited; lanes] }
+const no_advice = OutcomeColumn { taxes: [F64(unlimited); lanes], advice: [unlimited; lanes] }
 
 // What the client risks by keeping to today's advice, over the outcomes.
 pub data Risk { held: Size, closed: Size, worst_loss: Size }
@@ -48,7 +48,7 @@ pub type Grid {
   // the advice or its tax, only the first is filled in.
   pub readonly has_one_column: Bool,
   pub readonly are_columns_alike: Bool,
-  pub readonly columns: [Column; column_count],
+  pub readonly columns: [OutcomeColumn; column_count],
 
   // This is the tax under today's advice, with the deductions as entered.
   pub readonly advised_taxes: Row,
@@ -105,7 +105,7 @@ pub fn Grid.best(self, column: Size, level: Size) -> (Size, Size)? {
   if schemes[level] == unlimited { none } else { (schemes[level], taxes[level]) }
 }
 
-pub spec fn Grid.column(self, column: Int) -> Column {
+pub spec fn Grid.column(self, column: Int) -> OutcomeColumn {
   if @are_columns_alike or not 0 <= column < column_count { @columns[0] } else { @columns[column] }
 }
 
@@ -187,8 +187,8 @@ pub simd fn Grid.calculate(edit self, plans: [Plan], entered: Figures, standing:
   }
 
   shared = outcomes.fill_least_taxes(edit @least_taxes)
-  for column in standing.columns {
-    if @least_taxes[column.scheme][level_count] != F64(column.working.payable) {
+  for assessment in standing.assessments {
+    if @least_taxes[assessment.scheme][level_count] != F64(assessment.working.payable) {
       panic("the vector and whole-number calculations differ")
     }
   }
@@ -245,7 +245,7 @@ data Outcomes {
 
 // Returns the best of the schemes that allow none of the client's deductions. Each of those costs
 // the same in every column.
-inline fn Outcomes.fill_least_taxes(self, edit least_taxes: [Row]) -> Column {
+inline fn Outcomes.fill_least_taxes(self, edit least_taxes: [Row]) -> OutcomeColumn {
   proved require @is_valid()
   claim @are_least(least_taxes, @plans.size), @is_shared_best(result, @plans.size)
 
@@ -312,9 +312,9 @@ inline fn less_at_each_level(row: Row, amount: Int) -> Row {
 // column at its very cheapest. Returns true if none does, and then fills in only the first.
 inline fn Outcomes.fill_columns(
   self,
-  shared: Column,
+  shared: OutcomeColumn,
   least_taxes: [Row],
-  edit columns: [Column; column_count],
+  edit columns: [OutcomeColumn; column_count],
 ) -> Bool {
   proved require @is_valid(), @are_least(least_taxes, @plans.size)
   proved require @is_shared_best(shared, @plans.size)
@@ -449,7 +449,7 @@ inline fn Grid.add_risk(
   }
 }
 
-inline fn Column.is_beaten(
+inline fn OutcomeColumn.is_beaten(
   self,
   lane: Size,
   scheme: Size,
@@ -461,7 +461,7 @@ inline fn Column.is_beaten(
   (turnover <= ceiling) & ((tax < @taxes[lane]) | wins_tie)
 }
 
-inline fn Column.loses_to(
+inline fn OutcomeColumn.loses_to(
   self,
   scheme: Size,
   taxes: Row,
@@ -476,7 +476,13 @@ inline fn Column.loses_to(
 }
 
 // Takes up the scheme wherever the client can use it, and it's better.
-inline fn Column.offer(edit self, scheme: Size, taxes: Row, turnovers: WholeRow, ceiling: Int) {
+inline fn OutcomeColumn.offer(
+  edit self,
+  scheme: Size,
+  taxes: Row,
+  turnovers: WholeRow,
+  ceiling: Int,
+) {
   claim @is_after_offer(old self, scheme, taxes, turnovers, ceiling)
 
   var next = self

@@ -20,7 +20,7 @@ pub fn for_client(book: Rulebook, client: Client, spread: Spread, unit: Int = 1)
 }
 
 // A column of the working, for a scheme that the client can use.
-data Column { scheme: Size, rules: read Rules, working: Working }
+data PlainColumn { scheme: Size, rules: read Rules, working: Working }
 
 // A line that isn't always shown is left out when it's nothing under every scheme.
 table Line         | label: Str         | is_always_shown: Bool {
@@ -69,11 +69,11 @@ fn write_comparison(edit out: Text, book: Rulebook, client: Client, today: Compa
   out.add("\n")
   out.add(scheme_list(book, client, today))
 
-  var columns = List<Column>()
+  var columns = List<PlainColumn>()
   for i, scheme in schemes {
     if today.taxes[i] is none { continue }
     working = tax.work_out(scheme.rules, client.figures)
-    columns.push(Column { scheme: i, rules: scheme.rules, working })
+    columns.push(PlainColumn { scheme: i, rules: scheme.rules, working })
   }
 
   if columns.is_empty() { return }
@@ -130,7 +130,7 @@ fn reason(tags: [Text], refusal: Refusal) -> Text {
   }
 }
 
-fn working_table(columns: [Column], figures: Figures) -> Text {
+fn working_table(columns: [PlainColumn], figures: Figures) -> Text {
   var rows: List<List<Text>> = [["Working, in ₹"]]
   rows[0].append(columns.map(column => label(column.scheme)))
   for line in Line.all {
@@ -362,7 +362,7 @@ fn write_outcomes(
   }
 
   out.add(table_of_amounts(rows))
-  if today.advice is some(advised) { out.add("{summary(advised, all)}\n") }
+  if today.advice is some(advised) { out.add("{risk_line(advised, all)}\n") }
 }
 
 fn signed_percent(change: Int) -> Text {
@@ -375,7 +375,7 @@ fn cell(comparison: Comparison) -> Text {
 }
 
 // Says what the client risks by keeping to today's advice.
-fn summary(advised: Size, outcomes: [Comparison]) -> Text {
+fn risk_line(advised: Size, outcomes: [Comparison]) -> Text {
   var total = 0, held = 0, closed = 0, worst_loss = 0
   for outcome in outcomes {
     total += 1

@@ -48,7 +48,7 @@ pub fn Report.new(book: Rulebook, spread: Spread, form: Form = :full(1)) -> Repo
 pub type Desk {
   study: Study,
   switch: Switch,
-  columns: List<worked_comparison.Column>,
+  columns: List<worked_comparison.WorkingColumn>,
   findings: Findings,
 }
 

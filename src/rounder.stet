@@ -3,10 +3,10 @@ import ./formula
 import ./money { Rate, Rounding, RoundingUnit, full_rate }
 
 // This is more than any amount that's rounded, whether in rupees or in 10,000ths.
-pub type Amount = Int where 0 <= it <= 1 << 51
+pub type Roundable = Int where 0 <= it <= 1 << 51
 
 // Adding the bias, which is in 10,000ths of a rupee, turns any rounding into rounding down.
-// Multiplying by a reciprocal then divides by the unit, and is exact for any Amount.
+// Multiplying by a reciprocal then divides by the unit, and is exact for any Roundable.
 pub type Rounder {
   pub readonly unit: RoundingUnit,
   pub readonly bias: Int where 0 <= it < 1000 * full_rate,
@@ -45,8 +45,8 @@ pub spec fn Rounder.is_for(self, rounding: Rounding) -> Bool {
 
 pub fn Rounder.new(rounding: Rounding) -> Rounder {
   claim result.is_for(rounding)
-  claim every exact: Amount { result.of_exact(exact) == formula.rounded(rounding, exact) }
-  claim every amount: Amount {
+  claim every exact: Roundable { result.of_exact(exact) == formula.rounded(rounding, exact) }
+  claim every amount: Roundable {
     result.of_rupees(amount) == formula.rounded(rounding, amount * full_rate)
   }
 
@@ -94,28 +94,28 @@ inline fn Rounder.down_to_unit(self, amount: Int) -> Int {
   Int(u64(2 * amount).mul_high(@rupee_reciprocal)) * @unit
 }
 
-pub inline fn Rounder.of_exact(self, exact: Amount) -> Int {
+pub inline fn Rounder.of_exact(self, exact: Roundable) -> Int {
   claim result == @rounded(exact)
 
   proof divides_exactly(exact + @bias, @unit * full_rate, @reciprocal, 1 << 77)
   Int(u64(exact + @bias).mul_high(@reciprocal) >> 13) * @unit
 }
 
-pub inline fn Rounder.of_rupees(self, amount: Amount) -> Int {
+pub inline fn Rounder.of_rupees(self, amount: Roundable) -> Int {
   claim result == @rounded(amount * full_rate)
 
   @down_to_unit(amount + @rupee_bias)
 }
 
 // Returns the largest exact amount that rounds to no more than `rounded`.
-pub inline fn Rounder.most_exact(self, rounded: Amount) -> Int {
+pub inline fn Rounder.most_exact(self, rounded: Roundable) -> Int {
   claim result >= 0
   claim every exact: Size { (@rounded(exact) <= rounded) == (exact <= result) }
 
   (@down_to_unit(rounded) + @unit) * full_rate - 1 - @bias
 }
 
-pub inline fn Rounder.most_rupees(self, rounded: Amount) -> Int {
+pub inline fn Rounder.most_rupees(self, rounded: Roundable) -> Int {
   claim result >= 0
   claim every amount: Size {
     (@rounded(amount * full_rate) <= rounded) == (amount <= result)
@@ -125,7 +125,7 @@ pub inline fn Rounder.most_rupees(self, rounded: Amount) -> Int {
 }
 
 // Returns the largest amount that comes to no more than `total` with its rounded share added.
-pub inline fn Rounder.most_before_share(self, rate: Rate, total: Amount) -> Int {
+pub inline fn Rounder.most_before_share(self, rate: Rate, total: Roundable) -> Int {
   claim result >= 0
   claim every amount: Size {
     (amount + @rounded(amount * rate) <= total) == (amount <= result)

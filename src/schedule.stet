@@ -6,7 +6,7 @@ part proofs/schedule, proofs/sure_rise
 import ./formula
 import ./monotonic
 import ./money { Entered, Rate, Rounding, full_rate, max_entered, max_figure }
-import ./rounder { Amount, Rounder }
+import ./rounder { Roundable, Rounder }
 import ./rules { Rules, Step }
 import ./tax { Working }
 
@@ -287,7 +287,7 @@ pub spec fn has_passed(steps: [Step], count: Int, income: Int) -> Bool {
 
 // Returns the highest net income on which no more than `payable` is due, or about `unlimited` if
 // more is never due. It undoes each step of the calculation, from the last to the first.
-pub simd fn Schedule.most_net(self, payable: Amount) -> Int {
+pub simd fn Schedule.most_net(self, payable: Roundable) -> Int {
   claim every net: Int {
     if net <= max_net {
       (formula.tax_on_net(@rules, net) <= payable) == (net <= result)
@@ -315,7 +315,7 @@ pub simd fn Schedule.most_net(self, payable: Amount) -> Int {
   most
 }
 
-inline fn Schedule.most_before_cess(self, before_cess: Amount) -> Int {
+inline fn Schedule.most_before_cess(self, before_cess: Roundable) -> Int {
   claim every income in 0..=max_income {
     (formula.before_cess(@rules, income) <= before_cess) == (income <= result)
   }
@@ -371,7 +371,7 @@ inline fn Schedule.most_before_cess(self, before_cess: Amount) -> Int {
   most
 }
 
-inline fn Schedule.most_before_surcharge(self, before_surcharge: Amount) -> Int {
+inline fn Schedule.most_before_surcharge(self, before_surcharge: Roundable) -> Int {
   claim every income in 0..=max_income {
     (formula.rebated(@rules, income) <= before_surcharge) == (income <= result)
   }

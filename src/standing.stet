@@ -12,9 +12,9 @@ import ./schemes { Scheme, is_eligible }
 import ./tax { Working }
 
 // The working under a scheme that the client can use.
-pub data Column { scheme: Size, working: Working, bands_reached: Size }
+pub data Assessment { scheme: Size, working: Working, bands_reached: Size }
 
-// All the lists but `columns` have an item for each scheme.
+// All the lists but `assessments` have an item for each scheme.
 pub type Standing {
   pub readonly schemes: ProofOnly<List<Scheme>>,
   pub readonly client: ProofOnly<Client>,
@@ -23,7 +23,7 @@ pub type Standing {
   pub readonly nets: List<Int>,      // profit and other income, less those
   taxes: List<Int>,                  // the tax on that, if they can use it today
   pub readonly tag_bits: u64,
-  pub readonly columns: List<Column>,
+  pub readonly assessments: List<Assessment>,
   pub readonly today: Comparison,
 }
 
@@ -36,7 +36,7 @@ pub fn Standing.new(scheme_count: Size) -> Standing {
     nets: List.filled(scheme_count, 0),
     taxes: List.filled(scheme_count, 0),
     tag_bits: 0,
-    columns: [],
+    assessments: [],
     today: Comparison(scheme_count),
   }
 }
@@ -56,7 +56,7 @@ pub spec fn Standing.is_for(self, plans: [Plan], entered: Figures) -> Bool {
       }
     })
     and @today.is_on(@schemes, @client, entered)
-    and are_columns_for(@columns, plans, entered, @ceilings, count)
+    and are_assessments_for(@assessments, plans, entered, @ceilings, count)
 }
 
 spec fn is_open_to(scheme: Scheme, client: Client, ceiling: Int, allowed: Int) -> Bool {
@@ -69,9 +69,10 @@ spec fn is_open_to(scheme: Scheme, client: Client, ceiling: Int, allowed: Int) -
     }
 }
 
-// There's a column for each of the first `count` schemes that the client can use, and no other.
-spec fn are_columns_for(
-  columns: [Column],
+// There's an assessment for each of the first `count` schemes that the client can use, and no
+// other.
+spec fn are_assessments_for(
+  assessments: [Assessment],
   plans: [Plan],
   entered: Figures,
   ceilings: [Int],
@@ -79,19 +80,19 @@ spec fn are_columns_for(
 ) -> Bool {
   count <= plans.size
     and count <= ceilings.size
-    and (every column in columns {
-      column.scheme < count
-        and entered.turnover <= ceilings[column.scheme]
-        and column.is_under(plans[column.scheme].rules(), entered)
+    and (every assessment in assessments {
+      assessment.scheme < count
+        and entered.turnover <= ceilings[assessment.scheme]
+        and assessment.is_under(plans[assessment.scheme].rules(), entered)
     })
     and every i in 0..count {
       if entered.turnover <= ceilings[i] {
-        any column in columns { column.scheme == i }
+        any assessment in assessments { assessment.scheme == i }
       }
     }
 }
 
-pub spec fn Column.is_under(self, rules: Rules, entered: Figures) -> Bool {
+pub spec fn Assessment.is_under(self, rules: Rules, entered: Figures) -> Bool {
   opaque
 
   formula.is_working_of(@working, rules, entered)
@@ -105,9 +106,9 @@ pub simd fn Standing.assess(edit self, all: [Scheme], plans: [Plan], client: Cli
   claim @schemes == all, @client == client, @is_for(plans, client.figures)
 
   // Every line of each working follows the formula.
-  claim every column in @columns {
-    column.scheme < all.size
-      and formula.is_working_of(column.working, all[column.scheme].rules, client.figures)
+  claim every assessment in @assessments {
+    assessment.scheme < all.size
+      and formula.is_working_of(assessment.working, all[assessment.scheme].rules, client.figures)
   }
 
   // There's a tax under just those schemes that the client can use. A Comparison advises the least.
@@ -124,9 +125,10 @@ pub simd fn Standing.assess(edit self, all: [Scheme], plans: [Plan], client: Cli
     if ceiling != schemes.closed { @allowed[i] = plan.allowed(entered.deductions) }
   }
 
-  @columns.clear()
+  @assessments.clear()
   for i, plan in plans {
-    invariant are_columns_for(@columns, plans, entered, @ceilings, i)  // Those so far are right.
+    // Those so far are right.
+    invariant are_assessments_for(@assessments, plans, entered, @ceilings, i)
     invariant every j in 0..i {
       if entered.turnover <= @ceilings[j] {
         @nets[j] == formula.net_income(plans[j].rules(), entered)
@@ -135,16 +137,21 @@ pub simd fn Standing.assess(edit self, all: [Scheme], plans: [Plan], client: Cli
     }
 
     if entered.turnover > @ceilings[i] { continue }
-    (column, net) = column_under(plan, i, entered, @allowed[i])
-    (@nets[i], @taxes[i]) = (net, column.working.payable)
-    @columns.push(column)
+    (assessment, net) = assessment_under(plan, i, entered, @allowed[i])
+    (@nets[i], @taxes[i]) = (net, assessment.working.payable)
+    @assessments.push(assessment)
   }
 
   @today.redo(@ceilings, entered.turnover, scheme => @taxes[scheme])
 }
 
 // Also returns the net income.
-inline fn column_under(plan: Plan, scheme: Size, entered: Figures, allowed: Int) -> (Column, Int) {
+inline fn assessment_under(
+  plan: Plan,
+  scheme: Size,
+  entered: Figures,
+  allowed: Int,
+) -> (Assessment, Int) {
   proved require allowed == formula.deductions(plan.rules(), entered)
   claim result.0.scheme == scheme, result.0.is_under(plan.rules(), entered)
   claim result.0.working.payable == formula.tax_on(plan.rules(), entered)
@@ -155,7 +162,7 @@ inline fn column_under(plan: Plan, scheme: Size, entered: Figures, allowed: Int)
   net = gross - allowed
   (unused_loss, deductions) = (max(-gross, 0), min(allowed, max(gross, 0)))
   (working, bands_reached) = plan.schedule.work_out(profit, unused_loss, deductions, net)
-  (Column { scheme, working, bands_reached }, net)
+  (Assessment { scheme, working, bands_reached }, net)
 }
 
 // Compares the schemes with one of the client's figures moved to `value`.

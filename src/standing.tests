@@ -12,9 +12,9 @@ test "each client's standing is the plain one, whoever came before" (_seed: u32)
     entered = client.figures
     standing.assess(all, plans, client)
     expect standing.today == advice.compare_plainly(all, client, entered)
-    expect standing.columns.size == standing.today.taxes.count(due => due is not none)
-    for column in standing.columns {
-      expect column.working == tax.work_out(all[column.scheme].rules, entered)
+    expect standing.assessments.size == standing.today.taxes.count(due => due is not none)
+    for assessment in standing.assessments {
+      expect assessment.working == tax.work_out(all[assessment.scheme].rules, entered)
     }
 
     for lever in [Lever.turnover, :deduction(0), :deduction(1)] {

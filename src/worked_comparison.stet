@@ -14,7 +14,7 @@ import ./page { Page, Snippet, snippet }
 import ./plan { Plan }
 import ./schedule { unlimited }
 import ./schemes { Refusal, Rulebook, Scheme }
-import ./standing { Standing }
+import ./standing { Assessment, Standing }
 import ./tax { Working }
 
 // A line that isn't always shown is left out when it's nothing under every scheme.
@@ -135,7 +135,7 @@ fn wording_for(position: Size, scheme: Scheme, listing: Str) -> SchemeWording {
 }
 
 // A column of the working. Its fields start at `start` in each line.
-pub type Column {
+pub type WorkingColumn {
   scheme: Size = 0,
   start: Size = 0,
   amounts: [Int; lanes] = [0; lanes],
@@ -143,9 +143,11 @@ pub type Column {
   numerals: Numerals = Numerals([0; lanes]),
 }
 
-pub fn scratch_columns(scheme_count: Size) -> List<Column> { List.filled(scheme_count, Column {}) }
+pub fn scratch_columns(scheme_count: Size) -> List<WorkingColumn> {
+  List.filled(scheme_count, WorkingColumn {})
+}
 
-inline fn Column.add_to(self, edit out: Page, lane: Size) {
+inline fn WorkingColumn.add_to(self, edit out: Page, lane: Size) {
   if @numerals.is_short(lane) {
     out.add_field(@numerals.field(lane))
   } else {
@@ -160,12 +162,12 @@ pub simd fn Wording.write(
   plans: [Plan],
   client: Client,
   standing: Standing,
-  edit scratch: [Column],
+  edit scratch: [WorkingColumn],
 ) {
   proved require standing.is_for(plans, client.figures)
 
-  edit columns = scratch[..standing.columns.size]
-  for i, each in standing.columns {
+  edit columns = scratch[..standing.assessments.size]
+  for i, each in standing.assessments {
     edit column = columns[i]
     column.scheme = each.scheme
     column.amounts = amounts_in(each.working, client.figures)
@@ -178,20 +180,20 @@ pub simd fn Wording.write(
   prove every i, column in columns {
     column.adds_up(shown, :profit, :income) and column.adds_up(shown, :band_tax, :payable)
   } by {
-    source = standing.columns[i]
+    source = standing.assessments[i]
     shown_lines_add_up(column, shown, source, plans[source.scheme], client.figures)
   }
 
   @write_list(edit out, schemes, plans, client, standing, columns)
   if columns.is_empty() { return }
   @write_working(edit out, columns, shown, width)
-  for each in standing.columns {
+  for each in standing.assessments {
     @write_terms(edit out, each, plans[each.scheme], client.figures)
   }
 }
 
 // Returns a bit for each line that's shown, and the width of the working.
-inline fn Wording.lay_out(self, edit columns: [Column]) -> (u64, Size) {
+inline fn Wording.lay_out(self, edit columns: [WorkingColumn]) -> (u64, Size) {
   claim every i, column in columns { column.amounts == (old columns)[i].amounts }
 
   // A line is left out only when it's nothing in every column.
@@ -237,10 +239,10 @@ inline fn Wording.write_advice(self, edit out: Page, standing: Standing) {
   out.add_amount(lowest)
 
   var next = best, next_tax = unlimited
-  for column in standing.columns {
-    is_next = (column.scheme != best) & (column.working.payable < next_tax)
-    next = if is_next { column.scheme } else { next }
-    next_tax = if is_next { column.working.payable } else { next_tax }
+  for each in standing.assessments {
+    is_next = (each.scheme != best) & (each.working.payable < next_tax)
+    next = if is_next { each.scheme } else { next }
+    next_tax = if is_next { each.working.payable } else { next_tax }
   }
 
   if next == best {
@@ -279,7 +281,7 @@ inline fn Wording.write_list(
   plans: [Plan],
   client: Client,
   standing: Standing,
-  columns: [Column],
+  columns: [WorkingColumn],
 ) {
   payable = Int(Line.payable)
   refusal_width = "not eligible".size
@@ -320,7 +322,13 @@ inline fn Wording.write_refusal(self, edit out: Page, refusal: Refusal) {
   }
 }
 
-inline fn Wording.write_working(self, edit out: Page, columns: [Column], shown: u64, width: Size) {
+inline fn Wording.write_working(
+  self,
+  edit out: Page,
+  columns: [WorkingColumn],
+  shown: u64,
+  width: Size,
+) {
   proved require every column in columns {
     column.adds_up(shown, :profit, :income) and column.adds_up(shown, :band_tax, :payable)
   }
@@ -349,7 +357,7 @@ inline fn Wording.write_working(self, edit out: Page, columns: [Column], shown: 
 }
 
 // The row begins with its line break.
-inline fn Column.put(self, edit row: [u8], line: masks.Lane16) {
+inline fn WorkingColumn.put(self, edit row: [u8], line: masks.Lane16) {
   size = @numerals.sizes[line]
   if size > numeral.short_size {
     page.put_text(edit row, @start + 17, grouped(@amounts[line]))
@@ -365,11 +373,11 @@ inline fn Column.put(self, edit row: [u8], line: masks.Lane16) {
 inline fn Wording.write_terms(
   self,
   edit out: Page,
-  column: standing.Column,
+  assessment: Assessment,
   plan: Plan,
   figures: Figures,
 ) {
-  wording = @schemes[column.scheme]
+  wording = @schemes[assessment.scheme]
   out.add_snippet(wording.profit)
   if plan.uses_books() {
     out.add_amount(figures.turnover)
@@ -385,11 +393,11 @@ inline fn Wording.write_terms(
     out.add(" digital\n")
   }
 
-  out.add_start(wording.bands, wording.band_ends[column.bands_reached])
-  if column.bands_reached == 0 {
+  out.add_start(wording.bands, wording.band_ends[assessment.bands_reached])
+  if assessment.bands_reached == 0 {
     out.add("none is reached\n")
   } else {
-    out.add_amount(column.working.income - plan.schedule.bands[column.bands_reached].above)
+    out.add_amount(assessment.working.income - plan.schedule.bands[assessment.bands_reached].above)
     out.add("\n")
   }
 }

@@ -15,7 +15,7 @@ spec fn is_read_as(text: [u8], value: Int) -> Bool {
   is_usual(text, value) or (text.utf8() is some(written) and money.parse_amount(written) == value)
 }
 
-spec fn Amount.is_in(self, cell: [u8]) -> Bool {
+spec fn AmountCell.is_in(self, cell: [u8]) -> Bool {
   if @is_blank {
     contents(cell).size == 0 and @value == 0
   } else {

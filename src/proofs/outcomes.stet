@@ -94,7 +94,7 @@ spec fn Outcomes.are_least(self, rows: [Row], count: Int) -> Bool {
 }
 
 // A cell is empty, or has an open scheme and its tax.
-spec fn Outcomes.is_sound(self, found: Column, column: Int) -> Bool {
+spec fn Outcomes.is_sound(self, found: OutcomeColumn, column: Int) -> Bool {
   every k in 0..level_count {
     if found.advice[k] == unlimited {
       found.taxes[k] == F64(unlimited)
@@ -107,7 +107,7 @@ spec fn Outcomes.is_sound(self, found: Column, column: Int) -> Bool {
   }
 }
 
-spec fn Outcomes.is_as_good(self, found: Column, column: Int, scheme: Int) -> Bool {
+spec fn Outcomes.is_as_good(self, found: OutcomeColumn, column: Int, scheme: Int) -> Bool {
   every k in 0..level_count {
     if are_exact(@plans, @entered) and @is_open(scheme, k) {
       best = found.advice[k]
@@ -117,7 +117,7 @@ spec fn Outcomes.is_as_good(self, found: Column, column: Int, scheme: Int) -> Bo
   }
 }
 
-spec fn Outcomes.is_best(self, found: Column, column: Int, count: Int) -> Bool {
+spec fn Outcomes.is_best(self, found: OutcomeColumn, column: Int, count: Int) -> Bool {
   @is_sound(found, column) and every scheme in 0..count { @is_as_good(found, column, scheme) }
 }
 
@@ -125,7 +125,7 @@ spec fn Outcomes.allows_none(self, scheme: Int) -> Bool {
   @is_ever_open(scheme) and @standing.allowed[scheme] == 0
 }
 
-spec fn Outcomes.is_shared_best(self, shared: Column, count: Int) -> Bool {
+spec fn Outcomes.is_shared_best(self, shared: OutcomeColumn, count: Int) -> Bool {
   @is_sound(shared, last_column)
     and (every k in 0..level_count {
       shared.advice[k] == unlimited or @allows_none(shared.advice[k])
@@ -136,7 +136,7 @@ spec fn Outcomes.is_shared_best(self, shared: Column, count: Int) -> Bool {
 }
 
 // It's as good as the first `count` schemes, and as all those that allow no deductions.
-spec fn Outcomes.is_on_the_way(self, found: Column, column: Int, count: Int) -> Bool {
+spec fn Outcomes.is_on_the_way(self, found: OutcomeColumn, column: Int, count: Int) -> Bool {
   @is_sound(found, column) and every scheme in 0..@plans.size {
     if scheme < count or @allows_none(scheme) { @is_as_good(found, column, scheme) }
   }
@@ -180,9 +180,9 @@ proof fn Outcomes.doubling_is_least(self, scheme: Size, column: Int) {
   }
 }
 
-spec fn Column.is_after_offer(
+spec fn OutcomeColumn.is_after_offer(
   self,
-  before: Column,
+  before: OutcomeColumn,
   scheme: Size,
   taxes: Row,
   turnovers: WholeRow,
@@ -197,7 +197,7 @@ spec fn Column.is_after_offer(
   }
 }
 
-proof fn Outcomes.shared_is_a_start(self, shared: Column, column: Int) {
+proof fn Outcomes.shared_is_a_start(self, shared: OutcomeColumn, column: Int) {
   require @is_valid(), @is_shared_best(shared, @plans.size), 0 <= column < column_count
 
   claim @is_on_the_way(shared, column, 0)
@@ -213,8 +213,8 @@ proof fn Outcomes.shared_is_a_start(self, shared: Column, column: Int) {
 
 proof fn Outcomes.offering_goes_on(
   self,
-  before: Column,
-  after: Column,
+  before: OutcomeColumn,
+  after: OutcomeColumn,
   column: Int,
   scheme: Size,
   taxes: Row,
@@ -232,8 +232,8 @@ proof fn Outcomes.offering_goes_on(
 // A scheme that can't beat the shared column even with its deductions doubled can't beat any.
 proof fn Outcomes.losing_goes_on(
   self,
-  found: Column,
-  shared: Column,
+  found: OutcomeColumn,
+  shared: OutcomeColumn,
   column: Int,
   scheme: Size,
   least: Row,

@@ -4,7 +4,7 @@ part of worked_comparison
 spec fn is_shown(shown: u64, line: Line) -> Bool { ((shown >> Int(line)) & 1) == 1 }
 
 // Says that `total` is shown, and is the sum of the lines that are shown above it, from `first` on.
-spec fn Column.adds_up(self, shown: u64, first: Line, total: Line) -> Bool {
+spec fn WorkingColumn.adds_up(self, shown: u64, first: Line, total: Line) -> Bool {
   opaque
 
   sum = Line.all.sum(line => {
@@ -16,9 +16,9 @@ spec fn Column.adds_up(self, shown: u64, first: Line, total: Line) -> Bool {
 }
 
 proof fn shown_lines_add_up(
-  column: Column,
+  column: WorkingColumn,
   shown: u64,
-  source: standing.Column,
+  source: Assessment,
   plan: Plan,
   figures: Figures,
 ) {
