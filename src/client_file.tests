@@ -1,8 +1,8 @@
 import sim
+import ./samples { header }
 import ./schemes { Scheme }
 
 const book = Rulebook { tags: ["resident", "senior"], deductions: ["80C", "80D", "gifts"] }
-const header = "name,tags,turnover,cash receipts,cost of goods,expenses,other income"
 
 test "columns are found by name" {
   text =

@@ -1,13 +1,11 @@
 // These tests run the real main on a simulated machine.
 import server/scenarios { CommandResult, run_command, start_command, write_file }
+import ./samples { example_schemes, header }
 
-const example_schemes: [u8] = embed "../examples/schemes.txt"
 const example_clients: [u8] = embed "../examples/clients.csv"
 const example_report: [u8] = embed "../examples/report.txt"
 const example_present: [u8] = embed "../examples/present.csv"
 const example_summary: [u8] = embed "../examples/summary.csv"
-
-const header = "name,tags,turnover,cash receipts,cost of goods,expenses,other income"
 
 fn with_examples(scene: fn()) {
   scenarios.run(main, autostart: false, () => {
@@ -61,7 +59,7 @@ test "a mistake in either file means that no report is printed" with scenarios {
 test "a scheme that requires and excludes a tag is refused, and doesn't make the advice dearer"
     with scenarios {
   with_examples(() => {
-    write_file("slip", example_schemes.utf8_lossy().replace("  excludes: none\n", ""))
+    write_file("slip", example_schemes.replace("  excludes: none\n", ""))
     expect run_command("slip clients") == CommandResult {
       exit_code: 1,
       stderr: "twoways: slip, line 41: this scheme both requires and excludes \"senior\"\n",
@@ -650,12 +648,12 @@ fn expect_report(schemes: Str, clients: Str, options: Str, report: [u8]) {
 
 test "a loss between two rows is in the note, though the table shows none" with scenarios {
   clients = "{deductions_header}\nE,resident,30000000,15000000,24900000,1800000,0,,,,\n"
-  expect_report(example_schemes.utf8_lossy(), clients, "", loss_between_rows)
+  expect_report(example_schemes, clients, "", loss_between_rows)
 }
 
 test "a whole report in round figures" with scenarios {
   clients = "{deductions_header}\n{asha}\n"
-  expect_report(example_schemes.utf8_lossy(), clients, "--round 1,00,000", round_figures)
+  expect_report(example_schemes, clients, "--round 1,00,000", round_figures)
 }
 
 test "a rupee too much in cash leaves one scheme, which closes within the spread" with scenarios {
@@ -688,7 +686,7 @@ test "labels of two digits line up with the others" with scenarios {
 
 test "the largest figures line up too" with scenarios {
   clients = "{deductions_header}\nLargest,resident,10000000000,10000000000,0,0,10000000000,,,,\n"
-  expect_report(example_schemes.utf8_lossy(), clients, "--spread 100", largest_figures)
+  expect_report(example_schemes, clients, "--spread 100", largest_figures)
 }
 
 test "a file is read as a spreadsheet saves it, with its columns in any order" with scenarios {
@@ -704,13 +702,13 @@ test "a file is read as a spreadsheet saves it, with its columns in any order" w
     =Asha,"Old regime, books",246480,"New regime, presumptive",78000,168480,change,,20000000,,,,,,,,462525
     दीपा,,,"New regime, books",0,,choose,,9446344,,,,,,,,
     """
-  expect_summary(example_schemes.utf8_lossy(), lines.join("\r\n"), "", summary)
+  expect_summary(example_schemes, lines.join("\r\n"), "", summary)
 }
 
 test "a deduction's column has to be spelled as it was declared" with scenarios {
   clients = "{header},80c\nAsha,resident,18000000,9000000,15300000,1300000,40000,150000\n"
   with_examples(() => {
-    expect run_on(example_schemes.utf8_lossy(), clients) == CommandResult {
+    expect run_on(example_schemes, clients) == CommandResult {
       exit_code: 1,
       stderr: "twoways: clients, line 1: \"80c\" isn't one of the deductions that the schemes file declares\n",
     }

@@ -1,14 +1,12 @@
 import ./advice
 import ./clients { Client }
 import ./money { max_entered }
-import ./samples { any_client, any_schemes }
+import ./samples { any_client, any_schemes, standing_of }
 import ./schemes { Scheme }
 
 fn grid_for(schemes: [Scheme], client: Client, spread: Spread) -> Grid {
-  plans = plan.for_schemes(schemes)
-  var today = Standing(schemes.size), grid = Grid(schemes.size, spread)
-  today.assess(schemes, plans, client)
-  grid.calculate(plans, client.figures, today)
+  var grid = Grid(schemes.size, spread)
+  grid.calculate(plan.for_schemes(schemes), client.figures, standing_of(schemes, client))
   grid
 }
 

@@ -3,9 +3,9 @@ import sim
 import server/scenarios { CommandResult, run_command, start_command, write_file }
 import ./client_file
 import ./plain_report
+import ./samples { header }
 import ./scheme_file
 
-const header = "name,tags,turnover,cash receipts,cost of goods,expenses,other income\n"
 const schemes = "scheme: Flat\nprofit: books\nbands: 10% above 0"
 
 // The argument is how many bytes to check at a time.
@@ -30,7 +30,7 @@ fn print_in_small_pieces() -> u8 {
 // These are all that a valid file can have before its header.
 fn any_header() -> Text {
   blank_lines = List.filled_by(Sim.below(4), _ => "{sim.one_of(["", "\r"])}\n").join("")
-  "{sim.one_of(["", "\u{feff}"])}{blank_lines}{header}"
+  "{sim.one_of(["", "\u{feff}"])}{blank_lines}{header}\n"
 }
 
 fn any_rows(count: Int) -> Text {
@@ -59,7 +59,7 @@ test "each client is printed once and in order, wherever the pieces end" (count:
 
 test "a file that begins with a blank line is still read in pieces" with scenarios {
   on_three_cores(() => {
-    write_file("clients", "\n".repeat(each(1, 4095, 4096, 4097)) + "{header}A,,1,0,0,0,0\n")
+    write_file("clients", "\n".repeat(each(1, 4095, 4096, 4097)) + "{header}\nA,,1,0,0,0,0\n")
     expect run_command("8").exit_code == 0
   })
 }

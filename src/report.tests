@@ -5,11 +5,11 @@ import ./money { Rounding, full_rate, max_entered }
 import ./plain_report
 import ./plain_summary
 import ./rules { Roundings, Rules, Step }
-import ./samples { any_amount, any_client_of, any_schemes, lakh, new_regime }
+import ./samples {
+  any_amount, any_client_of, any_schemes, book_of, example_schemes, lakh, new_regime, printed,
+}
 import ./scheme_file
 import ./schemes { Scheme, TurnoverLimit }
-
-const example_schemes: [u8] = embed "../examples/schemes.txt"
 
 const home_loan_copies = """
   scheme: New regime with a home loan, books
@@ -21,15 +21,8 @@ const home_loan_copies = """
   """
 
 fn expect_plain_report(book: Rulebook, clients: [Client], spread: Spread, unit: Unit = 1) {
-  expect printed_report(book, clients, spread, unit)
+  expect printed(book, clients, spread, :full(unit))
     == clients.map(client => plain_report.for_client(book, client, spread, unit)).join("")
-}
-
-fn printed_report(book: Rulebook, clients: [Client], spread: Spread, unit: Unit) -> Text {
-  report = Report(book, spread, :full(unit))
-  var out = Page(0), desk = report.new_desk()
-  for client in clients { report.write(edit out, client, edit desk) }
-  out.text().utf8_lossy()
 }
 
 test "the report is the plain one, under any schemes" (spread: Spread, count: u8) {
@@ -42,7 +35,7 @@ test "the report is the plain one, under any schemes" (spread: Spread, count: u8
     scheme.name = sim.one_of(["A", "नई व्यवस्था", "新制度", "Long ".repeat(20) + "name"])
   }
 
-  book = Rulebook { tags: ["a"], deductions: ["80C", "दान"], schemes }
+  book = book_of(schemes)
   expect_plain_report(book, List.filled_by(count % 4, _ => any_client_of(schemes, 1500)), spread)
 }
 
@@ -62,7 +55,7 @@ test "the report is the plain one, for amounts of every length" (spread: Spread,
 
   // The plain search can't get through crores of rupees where two schemes' taxes rise side by side.
   // So for large amounts, each scheme has a cess of its own.
-  var book = scheme_file.parse(example_schemes.utf8_lossy())
+  var book = scheme_file.parse(example_schemes)
   if turnover + figures.other_income > 1_000_000 {
     for i in 0..book.schemes.size { book.schemes[i].rules.cess += 500 * i }
   }
@@ -136,7 +129,7 @@ fn any_shopkeeper() -> Client {
 }
 
 fn example_book(has_copies: Bool) -> Rulebook {
-  scheme_file.parse(example_schemes.utf8_lossy() + if has_copies { home_loan_copies } else { "" })
+  scheme_file.parse(example_schemes + if has_copies { home_loan_copies } else { "" })
 }
 
 test "the report is the plain one, for shopkeepers" (has_copies: Bool, _seed: u32) {
@@ -152,7 +145,7 @@ test "in round figures, the report is the plain one, under any schemes" (
   _seed: u32,
 ) {
   schemes = any_schemes(1500)
-  book = Rulebook { tags: ["a"], deductions: ["80C", "दान"], schemes }
+  book = book_of(schemes)
   expect_plain_report(
     book,
     List.filled_by(3, _ => any_client_of(schemes, 1500)),
@@ -179,10 +172,10 @@ test "round figures change only the ends, and the advice holds all the way to ea
   _seed: u32,
 ) {
   schemes = any_schemes(600)
-  book = Rulebook { tags: ["a"], deductions: ["80C", "दान"], schemes }
+  book = book_of(schemes)
   client = any_client_of(schemes, 600)
-  exact = printed_report(book, [client], spread, 1)
-  rounded = printed_report(book, [client], spread, any_unit(600))
+  exact = printed(book, [client], spread)
+  rounded = printed(book, [client], spread, :full(any_unit(600)))
   expect rounded.lines().map(line => without_ends(line).0)
     == exact.lines().map(line => without_ends(line).0)
 
@@ -200,9 +193,9 @@ test "round figures change only the ends, and the advice holds all the way to ea
 
 test "every range in the note has today's figure in it" (spread: Spread, _seed: u32) {
   schemes = any_schemes(600)
-  book = Rulebook { tags: ["a"], deductions: ["80C", "दान"], schemes }
+  book = book_of(schemes)
   clients = List.filled_by(3, _ => any_client_of(schemes, 600))
-  for line in printed_report(book, clients, spread, sim.one_of([1, any_unit(600)])).lines() {
+  for line in printed(book, clients, spread, :full(sim.one_of([1, any_unit(600)]))).lines() {
     (_, some(rest)) = line.cut_text(", now ") else continue
     now = money.parse_amount(rest.cut(':').0) else panic("the line gives today's figure")
     ends = without_ends(line).1
@@ -238,10 +231,10 @@ test "the note has every limit of the advised scheme, and never understates cash
     })
   }
 
-  book = Rulebook { tags: ["a"], deductions: ["80C", "दान"], schemes }
+  book = book_of(schemes)
   client = any_client_of(schemes, 600)
   entered = client.figures
-  report = printed_report(book, [client], spread, sim.one_of([1, any_unit(600)]))
+  report = printed(book, [client], spread, :full(sim.one_of([1, any_unit(600)])))
   advised = compare_plainly(schemes, client, entered).advice else {
     expect not report.contains("needs turnover") and not report.contains("Cash is")
     return
@@ -265,10 +258,10 @@ test "a loss under the table is the most in the whole spread, or is said not to 
   _seed: u32,
 ) {
   schemes = any_schemes(600)
-  book = Rulebook { tags: ["a"], deductions: ["80C", "दान"], schemes }
+  book = book_of(schemes)
   client = any_client_of(schemes, 600)
   advised = compare_plainly(schemes, client, client.figures).advice else return
-  line = line_after(printed_report(book, [client], spread, 1), "#{advised + 1} is the advice in ")
+  line = line_after(printed(book, [client], spread), "#{advised + 1} is the advice in ")
     else panic("there's advice")
   amounts = line.words().filter(word => word.starts_with("₹"))
   stated = amounts.filter_map(word => money.parse_amount(word)).first() else return
@@ -283,10 +276,7 @@ test "a loss under the table is the most in the whole spread, or is said not to 
 }
 
 fn expect_plain_summary(book: Rulebook, clients: [Client], spread: Spread, worth: Entered) {
-  report = Report(book, spread, :summary(worth))
-  var out = Page(0), desk = report.new_desk()
-  for client in clients { report.write(edit out, client, edit desk) }
-  expect out.text().utf8_lossy()
+  expect printed(book, clients, spread, :summary(worth))
     == clients.map(client => plain_summary.for_client(book, client, spread, worth)).join("")
 }
 
@@ -297,7 +287,7 @@ test "the summary is the plain one, under any schemes" (spread: Spread, _seed: u
     Client { ..any_client_of(schemes, 1500), name: sim.one_of(["A B", "A,", "\"", "=1;'"]) }
   })
 
-  book = Rulebook { tags: ["a"], deductions: ["80C", "दान"], schemes }
+  book = book_of(schemes)
   expect_plain_summary(book, clients, spread, any_amount(sim.one_of([3, 100, 1500, max_entered])))
 }
 

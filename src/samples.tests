@@ -1,15 +1,23 @@
-// Rules and figures that several modules' tests share.
+// The rules, figures and setup that several modules' tests share.
 import sim
 import ./clients { Client }
 import ./figures { Figures }
 import ./money { Direction, Rate, Rounding }
 import ./outcomes { Spread }
+import ./page { Page }
 import ./plan
+import ./report { Form, Report }
 import ./rules { Rebate, Roundings, Rules, Step }
 import ./schemes { Rulebook, Scheme, TurnoverLimit }
+import ./standing { Standing }
 import ./study { Study }
 
 pub const lakh = 100_000
+
+pub const example_schemes: Str = embed "../examples/schemes.txt"
+
+// These are the columns that every clients file needs.
+pub const header = "name,tags,turnover,cash receipts,cost of goods,expenses,other income"
 
 // India's new regime for 2025-26, whose worked examples are widely published.
 pub fn new_regime() -> Rules {
@@ -126,10 +134,30 @@ pub fn any_schemes(most: Int) -> List<Scheme> {
   })
 }
 
+// Declares the one tag and the two deductions that the generators use.
+pub fn book_of(schemes: List<Scheme>) -> Rulebook {
+  Rulebook { tags: ["a"], deductions: ["80C", "दान"], schemes }
+}
+
+pub fn standing_of(schemes: [Scheme], client: Client) -> Standing {
+  var standing = Standing(schemes.size)
+  standing.assess(schemes, plan.for_schemes(schemes), client)
+  standing
+}
+
 // The schemes allow as many deductions as the client has.
 pub fn study_of(schemes: [Scheme], client: Client, spread: Spread) -> Study {
   var study =
     Study(Rulebook { deductions: client.figures.deductions.map(_ => "any"), schemes }, spread)
   study.calculate(schemes, plan.for_schemes(schemes), client, 1)
   study
+}
+
+// Returns what's printed for these clients, who share one desk as they do on a core.
+pub fn printed(book: Rulebook, clients: [Client], spread: Spread, form: Form = :full(1)) -> Text {
+  var out = Page(0)
+  prepared = Report(book, spread, form)
+  var desk = prepared.new_desk()
+  for client in clients { prepared.write(edit out, client, edit desk) }
+  out.text().utf8_lossy()
 }

@@ -1,14 +1,13 @@
 import sim
 import ./money { Rounding, max_figure }
 import ./rules { Rebate, Roundings }
-import ./samples { new_regime }
+import ./samples { example_schemes, new_regime }
 import ./schemes { TurnoverLimit }
 
-const example: [u8] = embed "../examples/schemes.txt"
 const opening = "tags: resident\ndeductions: 80C; gifts\nscheme: A\nprofit: books\nbands: none\n"
 
 test "the example's schemes, one of which is like another" {
-  book = parse(example.utf8_lossy())
+  book = parse(example_schemes)
   rules = Rules { ..new_regime(), caps: [0, 0, 0, 0] }
   expect book.schemes[0] == Scheme { name: "New regime, books", requires: [0], rules }
   expect book.schemes[1] == Scheme {
@@ -198,7 +197,7 @@ const line_endings: List<Text> = [
 ]
 
 test "however a line ends, the file is read as it looks or is refused at that line" {
-  lines = example.utf8_lossy().replace("  cess", "  # Health and education\n  cess").lines()
+  lines = example_schemes.replace("  cess", "  # Health and education\n  cess").lines()
   meant = parse(lines.join("\n"))
   for count in 1..lines.size {
     for ending in line_endings {

@@ -4,7 +4,9 @@ import ./clients { Client }
 import ./decision { Decision }
 import ./figures { Lever }
 import ./rules { Rebate, Roundings, Rules, Step }
-import ./samples { any_amount, any_client, any_client_of, any_rules, any_schemes, study_of }
+import ./samples {
+  any_amount, any_client, any_client_of, any_rules, any_schemes, standing_of, study_of,
+}
 import ./schemes { Scheme, TurnoverLimit }
 
 fn advice_at(schemes: [Scheme], client: Client, lever: Lever, value: Figure) -> Size? {
@@ -219,10 +221,4 @@ test "a decision ends where trying every rupee says, however patient the search"
 test "a decision ends where trying every rupee says, among near copies" (_seed: u32) {
   schemes = any_near_copies()
   expect_walked_decision(schemes, any_client_of(schemes, 600), 3 * Sim.below(14) + Sim.below(2))
-}
-
-fn standing_of(schemes: [Scheme], client: Client) -> Standing {
-  var standing = Standing(schemes.size)
-  standing.assess(schemes, plan.for_schemes(schemes), client)
-  standing
 }

@@ -2,7 +2,7 @@ import ./advice { compare_plainly }
 import ./clients { Client }
 import ./decision { Decision }
 import ./rules { Rules, Step }
-import ./samples { any_client, any_schemes, study_of }
+import ./samples { any_client, any_schemes, standing_of, study_of }
 import ./schemes { Scheme }
 
 // The first scheme's tax passes the second's, which is 100, when the turnover passes 1,100.
@@ -23,9 +23,8 @@ fn confirmed(
   changes_at: Figure,
   goal: Goal = :advice,
 ) -> Switch? {
-  plans = plan.for_schemes(schemes)
-  var today = Standing(schemes.size), switch = Switch(schemes.size)
-  today.assess(schemes, plans, client)
+  (plans, today) = (plan.for_schemes(schemes), standing_of(schemes, client))
+  var switch = Switch(schemes.size)
   if switch.confirm(plans, client.figures, today, goal, lever, changes_at) { switch } else { none }
 }
 

@@ -1,19 +1,12 @@
 // These tests read the working as it's printed.
 import sim
 import ./client_file
-import ./report { Report }
-import ./samples { any_client, any_schemes }
+import ./samples { any_client, any_schemes, book_of, header, printed }
 import ./scheme_file
-
-const header = "name,tags,turnover,cash receipts,cost of goods,expenses,other income"
 
 // Returns none if the client can use no scheme.
 fn printed_working(book: Rulebook, client: Client) -> Text? {
-  report = Report(book, 1)
-  var out = Page(0), desk = report.new_desk()
-  report.write(edit out, client, edit desk)
-  printed = out.text().utf8_lossy()
-  try printed.split_text("\n\n").first_where(part => part.starts_with("Working"))
+  try printed(book, [client], 1).split_text("\n\n").first_where(part => part.starts_with("Working"))
 }
 
 fn working_for(schemes: Str, row: Str) -> Text? {
@@ -173,8 +166,7 @@ test "a working that needs none of those lines has none, and a closed scheme add
 
 test "a client with a calculator finds that every column adds up" (_seed: u32) {
   most = sim.one_of([60, 5000, 1_000_000])
-  book = Rulebook { tags: ["a"], deductions: ["80C", "gifts"], schemes: any_schemes(most) }
-  working = printed_working(book, any_client(most)) else return
+  working = printed_working(book_of(any_schemes(most)), any_client(most)) else return
   lines = working.lines()
   var sums = List.filled(lines[0].count("#"), 0)
   for line in lines[1..] {
