@@ -2,129 +2,124 @@
 import server/scenarios { CommandResult, run_command, start_command, write_file }
 import ./samples { example_schemes, header }
 
-const example_clients: [u8] = embed "../examples/clients.csv"
-const example_report: [u8] = embed "../examples/report.txt"
-const example_present: [u8] = embed "../examples/present.csv"
-const example_summary: [u8] = embed "../examples/summary.csv"
+const example_clients: Str = embed "../examples/clients.csv"
+const example_report: Str = embed "../examples/report.txt"
+const example_present: Str = embed "../examples/present.csv"
+const example_summary: Str = embed "../examples/summary.csv"
 
-fn with_examples(scene: fn()) {
+// Runs a scene on a new machine, which has schemes.txt and clients.csv.
+fn with_files(schemes: Str, clients: [u8], scene: fn()) {
   scenarios.run(main, autostart: false, () => {
-    write_file("schemes", example_schemes)
-    write_file("clients", example_clients)
+    write_file("schemes.txt", schemes)
+    write_file("clients.csv", clients)
     scene()
   })
 }
 
-// Returns the report on one client, under the example's schemes.
-fn report_on(row: Str, options: Str = "") -> Text {
-  write_file("one", "{header}\n{row}\n")
-  run_command("schemes one {options}".trim()).stdout
+fn run_on(schemes: Str, clients: [u8], options: Str = "") -> CommandResult {
+  var result = CommandResult {}
+  with_files(schemes, clients, () => {
+    result = run_command("schemes.txt clients.csv {options}".trim())
+  })
+
+  result
+}
+
+// Returns the report on one client, who claims no deductions.
+fn report_on(row: Str, options: Str = "", schemes: Str = example_schemes) -> Text {
+  run_on(schemes, "{header}\n{row}\n", options).stdout
 }
 
 test "the example's report" with scenarios {
-  with_examples(() => {
-    expect run_command("schemes clients") == CommandResult { stdout: example_report.utf8_lossy() }
-  })
+  expect run_on(example_schemes, example_clients) == CommandResult { stdout: example_report }
 }
 
 test "a tie, a single scheme and no scheme" with scenarios {
-  with_examples(() => {
-    expect report_on("A,resident,100,0,0,0,0")
-      .contains("Advice: #1 New regime, books, with tax of ₹0. #2 costs the same.")
-    expect report_on("A,,100,0,0,0,0").contains("Advice: none")
+  expect report_on("A,resident,100,0,0,0,0")
+    .contains("Advice: #1 New regime, books, with tax of ₹0. #2 costs the same.")
+  expect report_on("A,,100,0,0,0,0").contains("Advice: none")
 
-    write_file("schemes", "scheme: Flat\nprofit: books\nbands: 10% above 0")
-    expect report_on("A,,100,0,0,0,0").contains("tax of ₹10. No other scheme is open.")
-  })
+  flat = "scheme: Flat\nprofit: books\nbands: 10% above 0"
+  expect report_on("A,,100,0,0,0,0", schemes: flat).contains("tax of ₹10. No other scheme is open.")
 }
 
 test "a mistake in either file means that no report is printed" with scenarios {
-  with_examples(() => {
-    write_file("bad", "{header}\nA,,9,0,0,0,0\nB,,9,10,0,0,0\n")
-    expect run_command("schemes bad") == CommandResult {
-      exit_code: 1,
-      stderr: "twoways: bad, line 3: cash receipts are more than turnover\n",
-    }
+  bad = "{header}\nA,,9,0,0,0,0\nB,,9,10,0,0,0\n"
+  expect run_on(example_schemes, bad) == CommandResult {
+    exit_code: 1,
+    stderr: "twoways: clients.csv, line 3: cash receipts are more than turnover\n",
+  }
 
-    expect run_command("bad clients") == CommandResult {
-      exit_code: 1,
-      stderr: "twoways: bad, line 1: expected a setting, a colon and a value\n",
-    }
+  expect run_on(bad, example_clients) == CommandResult {
+    exit_code: 1,
+    stderr: "twoways: schemes.txt, line 1: expected a setting, a colon and a value\n",
+  }
 
-    expect run_command("schemes x")
+  with_files(example_schemes, example_clients, () => {
+    expect run_command("schemes.txt x")
       == CommandResult { exit_code: 2, stderr: "twoways: \"x\": no such file or folder\n" }
   })
 }
 
 test "a scheme that requires and excludes a tag is refused, and doesn't make the advice dearer"
     with scenarios {
-  with_examples(() => {
-    write_file("slip", example_schemes.replace("  excludes: none\n", ""))
-    expect run_command("slip clients") == CommandResult {
-      exit_code: 1,
-      stderr: "twoways: slip, line 41: this scheme both requires and excludes \"senior\"\n",
-    }
-  })
+  slip = example_schemes.replace("  excludes: none\n", "")
+  expect run_on(slip, example_clients) == CommandResult {
+    exit_code: 1,
+    stderr: "twoways: schemes.txt, line 41: this scheme both requires and excludes \"senior\"\n",
+  }
 }
 
 test "a name of nothing but spaces of any kind is no name" with scenarios {
-  with_examples(() => {
-    write_file("bad", "{header}\n{each(" ", "\u{a0}", "\u{3000} \u{200b}")},,9,0,0,0,0\n")
-    expect run_command("schemes bad")
-      == CommandResult { exit_code: 1, stderr: "twoways: bad, line 2: the client has no name\n" }
-  })
+  clients = "{header}\n{each(" ", "\u{a0}", "\u{3000} \u{200b}")},,9,0,0,0,0\n"
+  expect run_on(example_schemes, clients) == CommandResult {
+    exit_code: 1,
+    stderr: "twoways: clients.csv, line 2: the client has no name\n",
+  }
 }
 
 test "lost output is reported" with scenarios {
-  with_examples(() => {
-    process = start_command(each("schemes clients", "schemes clients --summary"))
+  options = each("", " --summary")
+  with_files(example_schemes, example_clients, () => {
+    process = start_command("schemes.txt clients.csv{options}")
     process.close_output()
     expect process.wait_for_exit(1m) == 3
   })
 }
 
 test "the spread sets the range of outcomes" with scenarios {
-  with_examples(() => {
-    report = report_on("A,resident,1000,0,0,0,0", "--spread 7")
-    expect report.contains("\n930         -7%") and report.contains("\n1,014     +1.4%")
-    expect run_command("schemes clients --spread {each(0, 101)}").exit_code == 2
-  })
+  report = report_on("A,resident,1000,0,0,0,0", "--spread 7")
+  expect report.contains("\n930         -7%") and report.contains("\n1,014     +1.4%")
+  expect run_on(example_schemes, example_clients, "--spread {each(0, 101)}").exit_code == 2
 }
 
 test "the note says when the only scheme closes or opens" with scenarios {
-  with_examples(() => {
-    write_file("schemes", "scheme: Small\nturnover limit: 120\nprofit: books\nbands: 10% above 0")
-    expect report_on("A,,100,0,0,0,0").contains("""
-      Turnover, now ₹100: the advice holds from ₹50 to ₹120.
-        The search stopped at ₹50, the end of the spread.
-        After a rise of ₹21, no scheme can be used.
-          At ₹120: #1 costs ₹12
-          At ₹121: #1 can't be used
-      """)
-    expect report_on("A,,200,0,0,0,0").contains("""
-        After a fall of ₹80, use #1.
-          At ₹121: #1 can't be used
-          At ₹120: #1 costs ₹12
-      """)
-  })
+  schemes = "scheme: Small\nturnover limit: 120\nprofit: books\nbands: 10% above 0"
+  expect report_on("A,,100,0,0,0,0", schemes: schemes).contains("""
+    Turnover, now ₹100: the advice holds from ₹50 to ₹120.
+      The search stopped at ₹50, the end of the spread.
+      After a rise of ₹21, no scheme can be used.
+        At ₹120: #1 costs ₹12
+        At ₹121: #1 can't be used
+    """)
+  expect report_on("A,,200,0,0,0,0", schemes: schemes).contains("""
+      After a fall of ₹80, use #1.
+        At ₹121: #1 can't be used
+        At ₹120: #1 costs ₹12
+    """)
 }
 
 test "a client with no turnover has none to move" with scenarios {
-  with_examples(() => {
-    expect report_on("A,resident,0,0,500,0,900")
-      .contains("Turnover, now ₹0: the advice holds from ₹0 to ₹0.\n")
-  })
+  expect report_on("A,resident,0,0,500,0,900")
+    .contains("Turnover, now ₹0: the advice holds from ₹0 to ₹0.\n")
 }
 
 test "a client is told which turnover limit keeps them out" with scenarios {
-  with_examples(() => {
-    write_file(
-      "schemes",
-      "scheme: A\nturnover limit: 99 if cash is at most 5%\nprofit: books\nbands: none",
-    )
-    expect report_on("A,,100,6,0,0,0").contains("#1  A  not eligible  takes too much in cash\n")
-    expect report_on("A,,100,5,0,0,0").contains("#1  A  not eligible  turnover is above ₹99\n")
-  })
+  schemes = "scheme: A\nturnover limit: 99 if cash is at most 5%\nprofit: books\nbands: none"
+  expect report_on("A,,100,6,0,0,0", schemes: schemes)
+    .contains("#1  A  not eligible  takes too much in cash\n")
+  expect report_on("A,,100,5,0,0,0", schemes: schemes)
+    .contains("#1  A  not eligible  turnover is above ₹99\n")
 }
 
 // These rows make a file large enough to be read in pieces.
@@ -133,23 +128,18 @@ fn with_long_rows(last: [u8]) -> List<u8> {
 }
 
 test "a large file's mistakes are worded as a small one's are" with scenarios {
-  with_examples(() => {
-    write_file("large", with_long_rows("B,,9,10,0,0,0\n"))
-    expect run_command("schemes large") == CommandResult {
-      exit_code: 1,
-      stderr: "twoways: large, line 4: cash receipts are more than turnover\n",
-    }
+  expect run_on(example_schemes, with_long_rows("B,,9,10,0,0,0\n")) == CommandResult {
+    exit_code: 1,
+    stderr: "twoways: clients.csv, line 4: cash receipts are more than turnover\n",
+  }
 
-    write_file("large", with_long_rows([0xff]))
-    expect run_command("schemes large").exit_code == 2
-  })
+  expect run_on(example_schemes, with_long_rows([0xff])).exit_code == 2
 }
 
 test "whatever fails, what's printed is right, and a report that's cut short is an error"
     with scenarios {
-  with_examples(() => {
-    write_file("large", with_long_rows("B,resident,9,0,0,0,0\n"))
-    command = each("schemes large", "schemes large --summary")
+  command = "schemes.txt clients.csv{each("", " --summary")}"
+  with_files(example_schemes, with_long_rows("B,resident,9,0,0,0,0\n"), () => {
     whole = run_command(command).stdout
     simulate(() => {
       result = run_command(command)
@@ -160,25 +150,17 @@ test "whatever fails, what's printed is right, and a report that's cut short is 
 }
 
 test "a cell can have a line break in it" with scenarios {
-  with_examples(() => {
-    row = "\"B\nC,,9,0,0,0,0\nD\",resident,9,0,0,0,0"
-    last = report_on(row)
-    expect last.starts_with("== B\u{fffd}C,,9,0,0,0,0\u{fffd}D ==\n")
+  row = "\"B\nC,,9,0,0,0,0\nD\",resident,9,0,0,0,0"
+  last = report_on(row)
+  expect last.starts_with("== B\u{fffd}C,,9,0,0,0,0\u{fffd}D ==\n")
 
-    write_file("large", with_long_rows(""))
-    first = run_command("schemes large").stdout
-    write_file("large", with_long_rows(row))
-    expect run_command("schemes large") == CommandResult { stdout: first + last }
-  })
+  first = run_on(example_schemes, with_long_rows("")).stdout
+  expect run_on(example_schemes, with_long_rows(row)) == CommandResult { stdout: first + last }
 }
 
 test "a file with no clients has an empty report, but needs its header" with scenarios {
-  with_examples(() => {
-    write_file("none", each(header, "\n{header}\n"))
-    expect run_command("schemes none") == CommandResult {}
-    write_file("none", "")
-    expect run_command("schemes none").exit_code == 1
-  })
+  expect run_on(example_schemes, each(header, "\n{header}\n")) == CommandResult {}
+  expect run_on(example_schemes, "").exit_code == 1
 }
 
 const books_or_flat = """
@@ -198,12 +180,6 @@ const books_or_flat = """
     bands: 10% above 0
   """
 
-fn run_on(schemes: Str, clients: Str, options: Str = "") -> CommandResult {
-  write_file("schemes", schemes)
-  write_file("clients", clients)
-  run_command("schemes clients {options}".trim())
-}
-
 test "a present scheme adds a line under the advice, and changes nothing else" with scenarios {
   clients = """
     {header},gifts,present scheme
@@ -213,38 +189,30 @@ test "a present scheme adds a line under the advice, and changes nothing else" w
     New,resident,1000000,0,800000,100000,0,,
     Abroad,,1000000,0,800000,100000,0,,Books
     """
-  with_examples(() => {
-    report = run_on(books_or_flat, clients).stdout
-    openings = report.split_text("== ").filter_map(part => part.cut_text("\n\n").0.cut('\n').1)
-    expect openings == [
-      "Advice: #2 Flat, with tax of ₹8,000. That's ₹2,000 less than #1.\nNow on #1: changing saves ₹2,000.",
-      "Advice: #1 Books, with tax of ₹8,000. #2 costs the same.\nNow on #2: changing saves nothing.",
-      "Advice: #1 Books, with tax of ₹20,000. No other scheme is open.\nNow on #2, which can't be used.",
-      "Advice: #2 Flat, with tax of ₹8,000. That's ₹2,000 less than #1.",
-      "Advice: none, as this client can't use any of the schemes.\nNow on #1, which can't be used.",
-    ]
+  report = run_on(books_or_flat, clients).stdout
+  openings = report.split_text("== ").filter_map(part => part.cut_text("\n\n").0.cut('\n').1)
+  expect openings == [
+    "Advice: #2 Flat, with tax of ₹8,000. That's ₹2,000 less than #1.\nNow on #1: changing saves ₹2,000.",
+    "Advice: #1 Books, with tax of ₹8,000. #2 costs the same.\nNow on #2: changing saves nothing.",
+    "Advice: #1 Books, with tax of ₹20,000. No other scheme is open.\nNow on #2, which can't be used.",
+    "Advice: #2 Flat, with tax of ₹8,000. That's ₹2,000 less than #1.",
+    "Advice: none, as this client can't use any of the schemes.\nNow on #1, which can't be used.",
+  ]
 
-    without_column = clients.lines().map(line => line.cut_last(',').0).join("\n")
-    expect report.lines().filter(line => not line.starts_with("Now on"))
-      == run_on(books_or_flat, without_column).stdout.lines()
-  })
+  without_column = clients.lines().map(line => line.cut_last(',').0).join("\n")
+  expect report.lines().filter(line => not line.starts_with("Now on"))
+    == run_on(books_or_flat, without_column).stdout.lines()
 }
 
 const summary_header = "name,present scheme,present tax,cheapest scheme,cheapest tax,saving,action,turnover from,turnover to"
 
 fn expect_summary(schemes: Str, clients: Str, options: Str, summary: Str) {
-  with_examples(() => {
-    expect run_on(schemes, clients, "--summary {options}")
-      == CommandResult { stdout: "{summary}\n" }
-  })
+  expect run_on(schemes, clients, "--summary {options}") == CommandResult { stdout: "{summary}\n" }
 }
 
 test "the example's summary" with scenarios {
-  with_examples(() => {
-    write_file("clients", example_present)
-    expect run_command("schemes clients --summary --worth 25,000")
-      == CommandResult { stdout: example_summary.utf8_lossy() }
-  })
+  expect run_on(example_schemes, example_present, "--summary --worth 25,000")
+    == CommandResult { stdout: example_summary }
 }
 
 test "a saving has to be above what it's worth, and a turnover within its limit" with scenarios {
@@ -350,12 +318,10 @@ test "the summary has its header once, however the file is read" with scenarios 
 test "after a mistake, not even the summary's header is printed" with scenarios {
   good = "{each("Good", "A".repeat(20_000))},resident,1000000,0,800000,100000,0,Books"
   clients = "{header},present scheme\n{good}\nSlip,resident,1000000,0,800000,100000,0,flat\n"
-  with_examples(() => {
-    expect run_on(books_or_flat, clients, "--summary") == CommandResult {
-      exit_code: 1,
-      stderr: "twoways: clients, line 3: present scheme: no scheme is called \"flat\"\n",
-    }
-  })
+  expect run_on(books_or_flat, clients, "--summary") == CommandResult {
+    exit_code: 1,
+    stderr: "twoways: clients.csv, line 3: present scheme: no scheme is called \"flat\"\n",
+  }
 }
 
 test "--worth needs --summary, and an amount" with scenarios {
@@ -369,18 +335,15 @@ test "--worth needs --summary, and an amount" with scenarios {
     "--summary --worth 25,00",
     "--summary --worth 10000000001",
   )
-  with_examples(() => {
-    result = run_command("schemes clients {options}")
-    expect result.exit_code == 2 and result.stdout == "" and result.stderr.contains("--worth")
-  })
+  result = run_on(example_schemes, example_clients, "{options}")
+  expect result.exit_code == 2 and result.stdout == "" and result.stderr.contains("--worth")
 }
 
 test "--worth is written like an amount in the files" with scenarios {
-  with_examples(() => {
-    worth = each("₹1,00,000", "100,000")
-    expect run_command("schemes clients --summary --worth {worth}")
-      == CommandResult { stdout: run_command("schemes clients --summary --worth 100000").stdout }
-  })
+  worth = each("₹1,00,000", "100,000")
+  expect run_on(example_schemes, example_clients, "--summary --worth {worth}") == CommandResult {
+    stdout: run_on(example_schemes, example_clients, "--summary --worth 100000").stdout,
+  }
 }
 
 const deductions_header = "{header},80C,80D,home loan,donations"
@@ -393,9 +356,9 @@ const farida = "Farida,resident,4175000,1000000,3300000,250000,0,,,,"
 
 // Returns the lines that give a range, and checks that `--round` changes no other.
 fn rounded_lines(row: Str, unit: Str, spread: Int = 50) -> List<Text> {
-  write_file("one", "{deductions_header}\n{row}\n")
-  exact = run_command("schemes one --spread {spread}").stdout
-  rounded = run_command("schemes one --spread {spread} --round {unit}")
+  clients = "{deductions_header}\n{row}\n"
+  exact = run_on(example_schemes, clients, "--spread {spread}").stdout
+  rounded = run_on(example_schemes, clients, "--spread {spread} --round {unit}")
   expect rounded.exit_code == 0
   expect rounded.stdout.lines().map(line => line.cut_text("holds from").0)
     == exact.lines().map(line => line.cut_text("holds from").0)
@@ -404,76 +367,64 @@ fn rounded_lines(row: Str, unit: Str, spread: Int = 50) -> List<Text> {
 
 test "--round gives the ends of the turnover and of each deduction in round figures"
     with scenarios {
-  with_examples(() => {
-    expect rounded_lines(bashir, each("1,00,000", "₹100,000")) == [
-      "Turnover, now ₹2,85,00,000: the advice holds from ₹1,86,00,000 to ₹3,00,00,000.",
-      "donations, now ₹0: the advice holds from ₹0 to ₹3,00,000.",
-    ]
+  expect rounded_lines(bashir, each("1,00,000", "₹100,000")) == [
+    "Turnover, now ₹2,85,00,000: the advice holds from ₹1,86,00,000 to ₹3,00,00,000.",
+    "donations, now ₹0: the advice holds from ₹0 to ₹3,00,000.",
+  ]
 
-    expect rounded_lines(chitra, "10000") == [
-      "Turnover, now ₹3,20,00,000: the advice holds from ₹3,18,10,000 to ₹3,43,70,000.",
-      "80C, now ₹1,50,000: the advice holds from ₹40,000 up.",
-      "home loan, now ₹2,00,000: the advice holds from ₹90,000 up.",
-      "donations, now ₹2,00,000: the advice holds from ₹90,000 up.",
-    ]
-  })
+  expect rounded_lines(chitra, "10000") == [
+    "Turnover, now ₹3,20,00,000: the advice holds from ₹3,18,10,000 to ₹3,43,70,000.",
+    "80C, now ₹1,50,000: the advice holds from ₹40,000 up.",
+    "home loan, now ₹2,00,000: the advice holds from ₹90,000 up.",
+    "donations, now ₹2,00,000: the advice holds from ₹90,000 up.",
+  ]
 }
 
 test "--round rounds the ends of the spread too" with scenarios {
-  with_examples(() => {
-    expect rounded_lines(deepa, "1,000")
-      == ["Turnover, now ₹90,01,000: the advice holds from ₹45,01,000 to ₹94,46,000."]
-    expect rounded_lines(eastern, "25,000", 20)
-      == ["Turnover, now ₹91,74,321: the advice holds from ₹73,50,000 to ₹1,10,00,000."]
-    expect rounded_lines(farida, "25,000", 20)
-      == ["Turnover, now ₹41,75,000: the advice holds from ₹33,50,000 to ₹50,00,000."]
-  })
+  expect rounded_lines(deepa, "1,000")
+    == ["Turnover, now ₹90,01,000: the advice holds from ₹45,01,000 to ₹94,46,000."]
+  expect rounded_lines(eastern, "25,000", 20)
+    == ["Turnover, now ₹91,74,321: the advice holds from ₹73,50,000 to ₹1,10,00,000."]
+  expect rounded_lines(farida, "25,000", 20)
+    == ["Turnover, now ₹41,75,000: the advice holds from ₹33,50,000 to ₹50,00,000."]
 }
 
 // Asha's advice holds from 1,64,00,027, and Chitra's from 3,18,05,737 to 3,43,73,696.
 test "--round never takes an end past a switching point" with scenarios {
-  with_examples(() => {
-    expect rounded_lines(asha, "1,00,000")[0]
-      == "Turnover, now ₹1,80,00,000: the advice holds from ₹1,65,00,000 to ₹2,00,00,000."
-    expect rounded_lines(chitra, "1,00,000")[..2] == [
-      "Turnover, now ₹3,20,00,000: the advice holds from ₹3,19,00,000 to ₹3,43,00,000.",
-      "80C, now ₹1,50,000: the advice holds from ₹1,00,000 up.",
-    ]
+  expect rounded_lines(asha, "1,00,000")[0]
+    == "Turnover, now ₹1,80,00,000: the advice holds from ₹1,65,00,000 to ₹2,00,00,000."
+  expect rounded_lines(chitra, "1,00,000")[..2] == [
+    "Turnover, now ₹3,20,00,000: the advice holds from ₹3,19,00,000 to ₹3,43,00,000.",
+    "80C, now ₹1,50,000: the advice holds from ₹1,00,000 up.",
+  ]
 
-    expect rounded_lines(chitra, "1,00,00,000")[..2] == [
-      "Turnover, now ₹3,20,00,000: the advice holds from ₹3,18,05,737 to ₹3,43,73,696.",
-      "80C, now ₹1,50,000: the advice holds from ₹36,686 up.",
-    ]
-  })
+  expect rounded_lines(chitra, "1,00,00,000")[..2] == [
+    "Turnover, now ₹3,20,00,000: the advice holds from ₹3,18,05,737 to ₹3,43,73,696.",
+    "80C, now ₹1,50,000: the advice holds from ₹36,686 up.",
+  ]
 }
 
 test "an end of the spread is rounded outward just when the advice holds that far" with scenarios {
-  with_examples(() => {
-    expect rounded_lines(farida, "1,00,000", 21)
-      == ["Turnover, now ₹41,75,000: the advice holds from ₹33,00,000 to ₹51,00,000."]
-    expect rounded_lines(farida, "1,00,000", 20)
-      == ["Turnover, now ₹41,75,000: the advice holds from ₹33,00,000 to ₹50,00,000."]
+  expect rounded_lines(farida, "1,00,000", 21)
+    == ["Turnover, now ₹41,75,000: the advice holds from ₹33,00,000 to ₹51,00,000."]
+  expect rounded_lines(farida, "1,00,000", 20)
+    == ["Turnover, now ₹41,75,000: the advice holds from ₹33,00,000 to ₹50,00,000."]
 
-    // Asha's spread ends at 1,65,60,000 and Deepa's at 93,61,040, both just short of a change.
-    expect rounded_lines(asha, "4,00,000", 8)[0]
-      == "Turnover, now ₹1,80,00,000: the advice holds from ₹1,68,00,000 to ₹1,96,00,000."
-    expect rounded_lines(deepa, "5,00,000", 4)
-      == ["Turnover, now ₹90,01,000: the advice holds from ₹85,00,000 to ₹93,61,040."]
-  })
+  // Asha's spread ends at 1,65,60,000 and Deepa's at 93,61,040, both just short of a change.
+  expect rounded_lines(asha, "4,00,000", 8)[0]
+    == "Turnover, now ₹1,80,00,000: the advice holds from ₹1,68,00,000 to ₹1,96,00,000."
+  expect rounded_lines(deepa, "5,00,000", 4)
+    == ["Turnover, now ₹90,01,000: the advice holds from ₹85,00,000 to ₹93,61,040."]
 }
 
 test "no end is rounded to more than twice today's turnover" with scenarios {
-  with_examples(() => {
-    expect rounded_lines("A,,80,0,0,0,0,,,,", "100", 100)
-      == ["Turnover, now ₹80: the advice holds from ₹0 to ₹100."]
-  })
+  expect rounded_lines("A,,80,0,0,0,0,,,,", "100", 100)
+    == ["Turnover, now ₹80: the advice holds from ₹0 to ₹100."]
 }
 
 test "--round 1 changes nothing" with scenarios {
-  with_examples(() => {
-    expect run_command("schemes clients --round 1")
-      == CommandResult { stdout: example_report.utf8_lossy() }
-  })
+  expect run_on(example_schemes, example_clients, "--round 1")
+    == CommandResult { stdout: example_report }
 }
 
 test "--round needs an amount of at least 1, and the full report" with scenarios {
@@ -488,29 +439,22 @@ test "--round needs an amount of at least 1, and the full report" with scenarios
     "--summary --round 1",
     "--round 1000 --summary --worth 5",
   )
-  with_examples(() => {
-    result = run_command("schemes clients {options}")
-    expect result.exit_code == 2 and result.stdout == "" and result.stderr.contains("--round")
-  })
+  result = run_on(example_schemes, example_clients, "{options}")
+  expect result.exit_code == 2 and result.stdout == "" and result.stderr.contains("--round")
 }
 
 test "--round is in the help" with scenarios {
-  with_examples(() => {
+  with_files("", "", () => {
     expect run_command("--help").stdout.contains("--round AMOUNT")
   })
 }
 
 test "an amount without quotes isn't read as three cells" with scenarios {
-  with_examples(() => {
-    write_file(
-      "one",
-      "{deductions_header}\nA,resident,18000000,9000000,15300000,1300000,4,00,000,,\n",
-    )
-    expect run_command("schemes one") == CommandResult {
-      exit_code: 1,
-      stderr: "twoways: one, line 2: 80C: \"00\" isn't a whole number of rupees from 0 to 10,00,00,00,000\n",
-    }
-  })
+  clients = "{deductions_header}\nA,resident,18000000,9000000,15300000,1300000,4,00,000,,\n"
+  expect run_on(example_schemes, clients) == CommandResult {
+    exit_code: 1,
+    stderr: "twoways: clients.csv, line 2: 80C: \"00\" isn't a whole number of rupees from 0 to 10,00,00,00,000\n",
+  }
 }
 
 const tiers = """
@@ -536,51 +480,40 @@ const tiers = """
 test "a leading zero is refused in the schemes file and in an option" with scenarios {
   clients = "{header}\nA,farmer,900000,0,0,0,0\n"
   (option, options) = each(("--worth", "--summary --worth 000"), ("--round", "--round 01000"))
-  with_examples(() => {
-    expect run_on(tiers.replace("50,00,000", "05000000"), clients, "--summary") == CommandResult {
-      exit_code: 1,
-      stderr: "twoways: schemes, line 12: \"05000000\" isn't a whole number of rupees from 0 to 10,00,00,00,000\n",
-    }
+  expect run_on(tiers.replace("50,00,000", "05000000"), clients, "--summary") == CommandResult {
+    exit_code: 1,
+    stderr: "twoways: schemes.txt, line 12: \"05000000\" isn't a whole number of rupees from 0 to 10,00,00,00,000\n",
+  }
 
-    result = run_on(tiers, clients, options)
-    expect result.exit_code == 2 and result.stdout == "" and result.stderr.contains(option)
-  })
+  result = run_on(tiers, clients, options)
+  expect result.exit_code == 2 and result.stdout == "" and result.stderr.contains(option)
 }
 
 test "rates and the spread can still begin with a zero" with scenarios {
   clients = "{header}\nA,trader,900000,0,0,0,0\n"
-  with_examples(() => {
-    expect run_on(tiers.replace("10%", "010%").replace("0.5%", "00.5%"), clients, "--spread 07")
-      == CommandResult { stdout: run_on(tiers, clients, "--spread 7").stdout }
-  })
+  expect run_on(tiers.replace("10%", "010%").replace("0.5%", "00.5%"), clients, "--spread 07")
+    == CommandResult { stdout: run_on(tiers, clients, "--spread 7").stdout }
 }
 
 test "the note says that the advice rests on the share of cash" with scenarios {
-  with_examples(() => {
-    report =
-      report_on("B,resident,28500000,1425000,24200000,1600000,0", each("", "--round 70,00,000"))
-    expect report.contains("""
-          At ₹3,00,00,001: #2 can't be used, #1 costs ₹4,76,210
-        #2 needs turnover of at most ₹2,00,00,000, or at most ₹3,00,00,000 if cash is at most 5%.
-        Cash is 5% of turnover, and is taken to keep that share.
-      80C, now ₹0:
-      """)
-  })
+  report =
+    report_on("B,resident,28500000,1425000,24200000,1600000,0", each("", "--round 70,00,000"))
+  expect report.contains("""
+        At ₹3,00,00,001: #2 can't be used, #1 costs ₹4,76,210
+      #2 needs turnover of at most ₹2,00,00,000, or at most ₹3,00,00,000 if cash is at most 5%.
+      Cash is 5% of turnover, and is taken to keep that share.
+    80C, now ₹0:
+    """)
 }
 
 test "the note gives a limit that's just past the first change" with scenarios {
-  with_examples(() => {
-    write_file(
-      "one",
-      "{deductions_header}\nD,resident,19800000,19800000,16830000,0,0,150000,25000,,400000",
-    )
-    expect run_command("schemes one").stdout.contains("""
-          At ₹1,99,99,432: #4 costs ₹1,24,790, #2 costs ₹1,24,790
-        #4 needs turnover of at most ₹2,00,00,000, or at most ₹3,00,00,000 if cash is at most 5%.
-        Cash is 100% of turnover, and is taken to keep that share.
-      80C, now ₹1,50,000:
-      """)
-  })
+  clients = "{deductions_header}\nD,resident,19800000,19800000,16830000,0,0,150000,25000,,400000"
+  expect run_on(example_schemes, clients).stdout.contains("""
+        At ₹1,99,99,432: #4 costs ₹1,24,790, #2 costs ₹1,24,790
+      #4 needs turnover of at most ₹2,00,00,000, or at most ₹3,00,00,000 if cash is at most 5%.
+      Cash is 100% of turnover, and is taken to keep that share.
+    80C, now ₹1,50,000:
+    """)
 }
 
 test "limits are given as written, and the share of cash only where it matters" with scenarios {
@@ -598,28 +531,22 @@ test "limits are given as written, and the share of cash only where it matters" 
     ("Workshop,maker,900000,300000", "the end of the spread.\n"),
     ("Too much cash,trader,2400000,12001", "the end of the spread.\n"),
   )
-  with_examples(() => {
-    expect run_on(tiers, "{header}\n{row},0,0,0").stdout.contains("{ending}\nYear-end outcomes")
-  })
+  expect run_on(tiers, "{header}\n{row},0,0,0").stdout.contains("{ending}\nYear-end outcomes")
 }
 
 // The note has #1 costing ₹9,56,800 more than #2 at ₹3,00,00,000, which is between two rows.
 test "the worst outcome in the table isn't called the most that can be lost" with scenarios {
-  with_examples(() => {
-    expect report_on("C,resident,33500000,0,26800000,1000000,0").ends_with(
-      "\n#1 is the advice in 7 of these 11. In the worst of these where it can be used, it costs"
-        + " ₹7,97,060 more than the best. Between them, the gap may be wider.\n\n"
-    )
-  })
+  expect report_on("C,resident,33500000,0,26800000,1000000,0").ends_with(
+    "\n#1 is the advice in 7 of these 11. In the worst of these where it can be used, it costs"
+      + " ₹7,97,060 more than the best. Between them, the gap may be wider.\n\n"
+  )
 }
 
 test "an end stays exact if its nearest multiple is past today's figure" with scenarios {
-  with_examples(() => {
-    expect rounded_lines(chitra, "25,00,000")[0]
-      == "Turnover, now ₹3,20,00,000: the advice holds from ₹3,18,05,737 to ₹3,25,00,000."
-    expect rounded_lines("{asha}300000", "25,00,000").last()
-      == "donations, now ₹3,00,000: the advice holds from ₹0 to ₹3,12,525."
-  })
+  expect rounded_lines(chitra, "25,00,000")[0]
+    == "Turnover, now ₹3,20,00,000: the advice holds from ₹3,18,05,737 to ₹3,25,00,000."
+  expect rounded_lines("{asha}300000", "25,00,000").last()
+    == "donations, now ₹3,00,000: the advice holds from ₹0 to ₹3,12,525."
 }
 
 test "an end of the spread can be rounded to today's figure, but not past it" with scenarios {
@@ -628,22 +555,18 @@ test "an end of the spread can be rounded to today's figure, but not past it" wi
     ("farmer,1020000,0", "now ₹10,20,000: the advice holds from ₹10,00,000 to ₹10,30,200."),
     ("trader,1000000,2500", "now ₹10,00,000: the advice holds from ₹10,00,000 to ₹10,00,000."),
   )
-  with_examples(() => {
-    expect run_on(tiers, "{header}\nA,{row},0,0,0", "--spread 1 --round 1,00,000").stdout
-      .contains(line)
-  })
+  expect run_on(tiers, "{header}\nA,{row},0,0,0", "--spread 1 --round 1,00,000").stdout
+    .contains(line)
 }
 
-const loss_between_rows: [u8] = embed "expected/loss_between_rows.txt"
-const round_figures: [u8] = embed "expected/round_figures.txt"
-const only_scheme_closes: [u8] = embed "expected/only_scheme_closes.txt"
-const eleven_schemes: [u8] = embed "expected/eleven_schemes.txt"
-const largest_figures: [u8] = embed "expected/largest_figures.txt"
+const loss_between_rows: Str = embed "expected/loss_between_rows.txt"
+const round_figures: Str = embed "expected/round_figures.txt"
+const only_scheme_closes: Str = embed "expected/only_scheme_closes.txt"
+const eleven_schemes: Str = embed "expected/eleven_schemes.txt"
+const largest_figures: Str = embed "expected/largest_figures.txt"
 
-fn expect_report(schemes: Str, clients: Str, options: Str, report: [u8]) {
-  with_examples(() => {
-    expect run_on(schemes, clients, options) == CommandResult { stdout: report.utf8_lossy() }
-  })
+fn expect_report(schemes: Str, clients: Str, options: Str, report: Str) {
+  expect run_on(schemes, clients, options) == CommandResult { stdout: report }
 }
 
 test "a loss between two rows is in the note, though the table shows none" with scenarios {
@@ -707,10 +630,8 @@ test "a file is read as a spreadsheet saves it, with its columns in any order" w
 
 test "a deduction's column has to be spelled as it was declared" with scenarios {
   clients = "{header},80c\nAsha,resident,18000000,9000000,15300000,1300000,40000,150000\n"
-  with_examples(() => {
-    expect run_on(example_schemes, clients) == CommandResult {
-      exit_code: 1,
-      stderr: "twoways: clients, line 1: \"80c\" isn't one of the deductions that the schemes file declares\n",
-    }
-  })
+  expect run_on(example_schemes, clients) == CommandResult {
+    exit_code: 1,
+    stderr: "twoways: clients.csv, line 1: \"80c\" isn't one of the deductions that the schemes file declares\n",
+  }
 }
