@@ -1,12 +1,12 @@
 #!/bin/sh
 # Runs the built program, $PROGRAM, on the example. It starts in an empty folder.
 set -e
-examples=$(dirname "$0")/../examples
+. "$(dirname "$0")/helpers.sh"
 
-"$PROGRAM" "$examples/schemes.txt" "$examples/clients.csv" > report
+"$PROGRAM" "$schemes" "$examples/clients.csv" > report
 diff "$examples/report.txt" report
 
-"$PROGRAM" "$examples/schemes.txt" "$examples/present.csv" --summary --worth 25,000 > summary
+"$PROGRAM" "$schemes" "$examples/present.csv" --summary --worth 25,000 > summary
 diff "$examples/summary.csv" summary
 
 "$PROGRAM" --help | grep -q usage

@@ -2,29 +2,12 @@
 # Runs the built program, $PROGRAM, for summaries of many clients, of the largest figures and of a
 # long tie. The program itself checks each end of a range against the whole-number calculation.
 set -e
+. "$(dirname "$0")/helpers.sh"
 
 # With no commas in the names, awk can split the summary's rows.
-sed '/^ *scheme:/s/,//; /^ *like:/s/,//' "$(dirname "$0")/../examples/schemes.txt" > schemes.txt
-header='name,tags,turnover,cash receipts,cost of goods,expenses,other income'
+sed '/^ *scheme:/s/,//; /^ *like:/s/,//' "$schemes" > schemes.txt
 
-sed -n 's/^scheme: //p' schemes.txt | awk -v header="$header" '
-function below(n) { seed = seed * 16807 % 2147483647; return seed % n }
-function claim(most) { return below(2) ? below(most) : 0 }
-{ schemes[NR] = $0 }
-END {
-  seed = 1
-  print header ",80C,80D,home loan,donations,present scheme"
-  split("resident,resident;senior,resident;opted-out,", tags, ",")
-  for (i = 1; i <= 20000; i++) {
-    hundreds = 20000 + below(380000)
-    printf "Shop %d,%s,%d", i, tags[i % 4 + 1], 100 * hundreds + below(100)
-    printf ",%d", hundreds * claim(100)
-    printf ",%d", hundreds * (65 + below(24))
-    printf ",%d", hundreds * (3 + below(8))
-    for (k = 0; k < 5; k++) printf ",%d", claim(300000)
-    print "," schemes[below(NR + 1)]
-  }
-}' > many.csv
+shops 'resident,resident;senior,resident;opted-out,' schemes.txt > many.csv
 "$PROGRAM" schemes.txt many.csv --summary --worth 25,000 > summary
 
 # Every client is there once, in order, with the report's schemes, taxes and saving.
@@ -50,7 +33,6 @@ repeated many.csv > most.csv
 repeated summary | cmp - most
 
 # The saving is the whole tax, and passes the largest worth with the first rupee of extra turnover.
-most=10000000000
 printf '%s\n' 'scheme: All' 'profit: books' 'bands: 100% above 0' \
   'scheme: Nothing' 'profit: books' 'bands: none' > extremes.txt
 printf '%s\n' "$header,present scheme" "Largest,,$most,0,0,0,0,All" "Above,,$most,0,0,0,1,All" \
