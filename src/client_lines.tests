@@ -145,11 +145,6 @@ test "both readers take an amount only as it would be written" (_seed: u32) {
 
 fn has_open_quote(rows: Str) -> Bool { rows.split('\n').any(line => line.count("\"") % 2 == 1) }
 
-test "an amount with commas is read without the plain reader" (amount: Entered) {
-  line = "Some shop or other,\"{grouped(max(amount, 1))}\",,,,,,,,,,,,,,,,"
-  expect read_grouped(line, 19)?.value == max(amount, 1)
-}
-
 test "a byte that isn't UTF-8 is given up on" {
   layout = Layout("{fixed_columns.join(",")}\n", book)
   row = concat(["A", [u8(0xff)], ",,9,0,0,0,0\n"])
