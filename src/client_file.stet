@@ -7,16 +7,17 @@ import ./input { BadLine, Mistake }
 import ./money { Figure }
 import ./schemes { Rulebook }
 
+pub table FigureColumn | heading: Str {
+  turnover             | "turnover"
+  cash_receipts        | "cash receipts"
+  cost_of_goods        | "cost of goods"
+  expenses             | "expenses"
+  other_income         | "other income"
+}
+
 // A file needs all of these. It may also have `present_column`, and a column for each deduction.
-pub const fixed_columns: List<Text> = [
-  "name",
-  "tags",
-  "turnover",
-  "cash receipts",
-  "cost of goods",
-  "expenses",
-  "other income",
-]
+pub const fixed_columns: List<Text> =
+  ["name", "tags"] + FigureColumn.all.map(each => "{each.heading}")
 
 pub const present_column = "present scheme"
 

@@ -5,7 +5,7 @@ part proofs/client_lines
 
 import csv
 import printf
-import ./client_file { Row, fixed_columns, present_column }
+import ./client_file { FigureColumn, Row, present_column }
 import ./clients { Client, Tag }
 import ./figures { Figures }
 import ./money { Entered, Figure }
@@ -16,10 +16,8 @@ import ./spelling { is_usual }
 // The file has a mistake, or a cell with a line break in it.
 pub data Irregular {}
 
-const figure_count = 5
-
-// The figures are numbered in the order of `fixed_columns`.
-type CellKind = name | tags | present_scheme | figure(Size) | deduction(Size)
+// What the cells of one column hold.
+type CellKind = name | tags | present_scheme | figure(FigureColumn) | deduction(Size)
 
 pub type Layout { book: Rulebook, names: List<Text>, kinds: List<CellKind> }
 
@@ -30,13 +28,14 @@ pub fn Layout.new(header: [u8], book: Rulebook) -> Layout {
 }
 
 fn kind_of(name: Text, book: Rulebook) -> CellKind {
-  match fixed_columns.find(name) {
-    some(0) => :name
-    some(1) => :tags
-    some(position) => :figure(position - 2)
-    none if name == present_column => :present_scheme
-    none => :deduction(book.deductions.find(name) else panic("the header was checked"))
+  if name == "name" { return :name }
+  if name == "tags" { return :tags }
+  if name == present_column { return :present_scheme }
+  for figure in FigureColumn.all {
+    if name == figure.heading { return :figure(figure) }
   }
+
+  :deduction(book.deductions.find(name) else panic("the header was checked"))
 }
 
 // A row as it's read. Its lists are lent to each client in turn.
@@ -44,9 +43,11 @@ data Cells {
   name: Text,
   tags: List<Tag>,
   present_scheme: Size?,
-  figures: [Entered; figure_count],
+  figures: [Entered; FigureColumn.all.size],
   deductions: List<Figure>,
 }
+
+inline fn Cells.figure(self, column: FigureColumn) -> edit Entered { @figures[Int(column)] }
 
 // Visits the client on each line that starts before `end`. Each of those lines has to be whole.
 pub simd fn Layout.each_client(self, bytes: [u8], end: Size, visit: fn(Client)) {
@@ -55,7 +56,7 @@ pub simd fn Layout.each_client(self, bytes: [u8], end: Size, visit: fn(Client)) 
     name: "",
     tags: [],
     present_scheme: none,
-    figures: [0; figure_count],
+    figures: [0; FigureColumn.all.size],
     deductions: List.filled(@book.deductions.size, 0),
   }
 
@@ -67,31 +68,24 @@ pub simd fn Layout.each_client(self, bytes: [u8], end: Size, visit: fn(Client)) 
       continue
     }
 
-    Cells { name, tags, present_scheme, figures, deductions } = take cells
-    [turnover, cash_receipts, cost_of_goods, expenses, other_income] = figures
     client = Client {
-      name,
-      tags,
-      present_scheme,
+      name: take cells.name,
+      tags: take cells.tags,
+      present_scheme: cells.present_scheme,
       figures: Figures {
-        turnover,
-        cash_receipts,
-        cost_of_goods,
-        expenses,
-        other_income,
-        deductions,
+        turnover: cells.figure(:turnover),
+        cash_receipts: cells.figure(:cash_receipts),
+        cost_of_goods: cells.figure(:cost_of_goods),
+        expenses: cells.figure(:expenses),
+        other_income: cells.figure(:other_income),
+        deductions: take cells.deductions,
       },
     }
 
     visit(client)
-    cells = Cells {
-      name: take client.name,
-      tags: take client.tags,
-      present_scheme,
-      figures,
-      deductions: take client.figures.deductions,
-    }
-
+    cells.name = take client.name
+    cells.tags = take client.tags
+    cells.deductions = take client.figures.deductions
     at = next
   }
 }
@@ -119,10 +113,10 @@ inline fn Layout.read_quickly(self, bytes: [u8], start: Size, edit cells: Cells)
       :name => try read_name(bytes, at, edit cells.name)
       :tags => try @read_tags(bytes, at, edit cells.tags)
       :present_scheme => try @read_scheme(bytes, at, edit cells.present_scheme)
-      :figure(position) => {
+      :figure(column) => {
         amount = try read_amount(bytes, at)
         if amount.is_blank { return none }
-        cells.figures[position] = amount.value
+        cells.figure(column) = amount.value
         amount.end
       }
       :deduction(head) => {
@@ -134,7 +128,7 @@ inline fn Layout.read_quickly(self, bytes: [u8], start: Size, edit cells: Cells)
   }
 
   if bytes.get(at) == '\r' { at += 1 }
-  has_too_much_cash = cells.figures[1] > cells.figures[0]
+  has_too_much_cash = cells.figure(:cash_receipts) > cells.figure(:turnover)
   if bytes.get(at) != '\n' or has_too_much_cash { none } else { at + 1 }
 }
 

@@ -1,4 +1,5 @@
 import sim
+import ./client_file { fixed_columns }
 import ./money { grouped, max_entered }
 import ./schemes { Scheme }
 
