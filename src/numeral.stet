@@ -16,6 +16,8 @@ pub const blanks: u64 = 0x2020_2020_2020_2020
 // Sixteen bytes of text, aligned right among blanks. The first byte of each word is its lowest.
 pub data Field { front: u64, back: u64 }
 
+pub const field_size = 16
+
 pub fn Field.of(text: Str) -> Field {
   require text.size <= 16
 

@@ -111,21 +111,26 @@ pub inline fn Page.add_few_blanks(edit self, count: Few) {
   @size += count
 }
 
+// What's written to a table's last line may run this far past it. The table of outcomes takes this
+// much for every line, so that a field which starts at any u8 is known to fit.
+pub const slack = 512
+
+// Blanks are written this many at a time, so the last run can go this far into the slack.
+const blank_run = 256
+
+// This also makes room for the slack, which `last` needs.
 pub inline fn Page.add_blanks(edit self, count: Offset) {
   @make_room(count + slack)
-  edit area = @bytes[@size..@size + count + 256]
+  edit area = @bytes[@size..@size + count + blank_run]
   var at: Size = 0
   while at <= count {
-    edit part = area[at..at + 256]
-    for i in 0..4 { part[64 * i..64 * i + 64].copy_from([u8(' '); 64]) }
-    at += 256
+    edit part = area[at..at + blank_run]
+    for i in 0..blank_run / 64 { part[64 * i..64 * i + 64].copy_from([u8(' '); 64]) }
+    at += blank_run
   }
 
   @size += count
 }
-
-// What's written to a table's last line may run this far past it.
-pub const slack = 512
 
 // Returns the blanks that were just added, and the slack after them, to be filled in as a table.
 pub inline fn Page.last(self, count: Offset) -> edit [u8] { @bytes[@size - count..@size + slack] }

@@ -64,6 +64,7 @@ inline fn moved_to_the_end(word: u64, count: Int) -> u64 {
     byte_of(result, k) == if k < 8 - count { 0 } else { byte_of(word, k - 8 + count) }
   }
 
+  // A count of 0 needs a shift of all 64 bits, which one shift can't do, so this takes two halves.
   half = 32 - 4 * count
   (word <<% half) <<% half
 }
@@ -137,5 +138,7 @@ inline fn last_bytes(word: u64, count: Int) -> u64 {
     byte_of(result, k) == if k < 8 - count { 0 } else { byte_of(word, k) }
   }
 
-  word & ~((u64.max_value() >> (4 * count)) >> (4 * count))
+  // As in `moved_to_the_end`, the shift is in two halves, since it's all 64 bits for a count of 8.
+  half = 4 * count
+  word & ~((u64.max_value() >> half) >> half)
 }

@@ -9,7 +9,7 @@ import ./figures { Figures }
 import ./label { Label }
 import ./money { grouped, percent }
 import ./monotonic
-import ./numeral { Numerals }
+import ./numeral { Numerals, field_size }
 import ./page { Page, Snippet, snippet }
 import ./plan { Plan }
 import ./schedule { unlimited }
@@ -221,7 +221,7 @@ inline fn Wording.lay_out(self, edit columns: [WorkingColumn]) -> (u64, Size) {
     for k in 0..lanes { widest = max(widest, signed_sizes[k]) }
     shown |= masks.bitmask_x16(k => numerals.clamped[k] != 0)
     width += 2 + max(Int(widest), @labels[column.scheme].text.size)
-    column.start = width - 16
+    column.start = width - field_size
     column.signs = signs
     column.numerals = numerals
   }
@@ -356,18 +356,23 @@ inline fn Wording.write_working(
   out.add("\n\n")
 }
 
-// The row begins with its line break.
+// Writes one line's amount, aligned right in the column's field. That's wider than the column, and
+// overlaps those to its left, so a row is filled in from right to left.
 inline fn WorkingColumn.put(self, edit row: [u8], line: masks.Lane16) {
+  start = 1 + @start  // The row begins with its line break.
   size = @numerals.sizes[line]
   if size > numeral.short_size {
-    page.put_text(edit row, @start + 17, grouped(@amounts[line]))
+    page.put_text(edit row, start + field_size, grouped(@amounts[line]))
     return
   }
 
-  edit slot = row[@start + 1..@start + 17]
-  slot.store_le32(4, @numerals.fronts[line])
-  slot.store_le64(8, @numerals.backs[line])
-  slot[15 - size] = u8.wrap(@signs[line])
+  // A Short amount and its blanks take the field's last twelve bytes.
+  edit field = row[start..start + field_size]
+  field.store_le32(4, @numerals.fronts[line])
+  field.store_le64(8, @numerals.backs[line])
+
+  // The sign, which may be a blank, goes just before the first digit.
+  field[field_size - 1 - size] = u8.wrap(@signs[line])
 }
 
 inline fn Wording.write_terms(
