@@ -175,48 +175,78 @@ inline fn count_below(amounts: [Int; usual_bands], limit: Int) -> Size {
   bits.count_ones()
 }
 
-// Fills in every line of the working but the first three, which it's given. Also returns how many
-// bands the income reaches.
-pub inline fn Schedule.work_out(
-  self,
-  profit: Int,
-  unused_loss: Int,
-  deductions: Int,
-  net: Int,
-) -> (Working, Size) {
-  require net <= max_net
+// The amounts on the way from a net income to the tax payable.
+data Stages {
+  income: Int,
+  bands_reached: Size,
+  band_tax: Int,
+  rebated: Int,
+  before_surcharge: Int,
+  surcharged: Int,
+  before_cess: Int,
+  cess: Int,
+  payable: Int,
+}
 
-  claim result.0.profit == profit,
-    result.0.unused_loss == unused_loss,
-    result.0.deductions == deductions
-  claim formula.is_working_from(result.0, @rules, net)
-  claim has_passed(@rules.bands, result.1, result.0.income)
+inline fn Schedule.stages(self, net: Int) -> Stages {
+  require net <= max_net
 
   income = @round_income.of_rupees(max(net, 0))
   prove income == formula.taxable_income(@rules, net), 0 <= income <= max_income
-  reached = @bands_reached(income)
-  band_tax = @band_tax(income, reached)
+  bands_reached = @bands_reached(income)
+  band_tax = @band_tax(income, bands_reached)
   (rebated, before_surcharge) = @rebated(income, band_tax)
   (surcharged, before_cess) = @surcharged(income, before_surcharge)
   cess = @round_cess.of_exact(before_cess * @cess)
   payable = @round_payable.of_rupees(before_cess + cess)
-  working = Working {
-    profit,
-    unused_loss,
-    deductions,
-    income_rounding: income - max(net, 0),
+  Stages {
     income,
+    bands_reached,
     band_tax,
-    rebate: band_tax - rebated,
-    rebate_relief: rebated - before_surcharge,
-    surcharge: surcharged - before_surcharge,
-    surcharge_relief: surcharged - before_cess,
+    rebated,
+    before_surcharge,
+    surcharged,
+    before_cess,
     cess,
-    tax_rounding: payable - (before_cess + cess),
     payable,
   }
+}
 
-  (working, reached)
+// `allowed` is the deductions that the scheme allows, which may be more than the income. Also
+// returns how many bands the income reaches.
+pub inline fn Schedule.work_out(
+  self,
+  profit: Int,
+  other_income: Int,
+  allowed: Int,
+) -> (Working, Size) {
+  require profit + other_income - allowed <= max_net
+
+  claim result.0.profit == profit, result.0.unused_loss == max(-(profit + other_income), 0)
+  claim result.0.deductions == min(allowed, max(profit + other_income, 0))
+  claim formula.is_working_from(result.0, @rules, profit + other_income - allowed)
+  claim has_passed(@rules.bands, result.1, result.0.income)
+
+  gross = profit + other_income
+  net = gross - allowed
+  stages = @stages(net)
+  working = Working {
+    profit,
+    unused_loss: max(-gross, 0),
+    deductions: min(allowed, max(gross, 0)),
+    income_rounding: stages.income - max(net, 0),
+    income: stages.income,
+    band_tax: stages.band_tax,
+    rebate: stages.band_tax - stages.rebated,
+    rebate_relief: stages.rebated - stages.before_surcharge,
+    surcharge: stages.surcharged - stages.before_surcharge,
+    surcharge_relief: stages.surcharged - stages.before_cess,
+    cess: stages.cess,
+    tax_rounding: stages.payable - (stages.before_cess + stages.cess),
+    payable: stages.payable,
+  }
+
+  (working, stages.bands_reached)
 }
 
 inline fn Schedule.band_tax(self, income: Int, reached: Size) -> Int {
@@ -275,7 +305,7 @@ pub inline fn Schedule.payable(self, net: Int) -> Int {
 
   claim result == formula.tax_on_net(@rules, net)
 
-  @work_out(0, 0, 0, net).0.payable
+  @stages(net).payable
 }
 
 // Says that the income is above the thresholds of just that many of the steps.

@@ -37,7 +37,7 @@ test "every line matches the plain calculation" (_seed: u32) {
   schedule = Schedule(rules)
   for net in any_incomes(rules, most) {
     plain = plain_working(rules, net)
-    expect schedule.work_out(plain.profit, 0, 0, net)
+    expect schedule.work_out(plain.profit, net - plain.profit, 0)
       == (plain, rules.bands.count(band => band.above < plain.income))
   }
 

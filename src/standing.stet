@@ -158,11 +158,8 @@ inline fn assessment_under(
   claim result.1 == formula.net_income(plan.rules(), entered)
 
   profit = plan.profit(entered.trade())
-  gross = profit + entered.other_income
-  net = gross - allowed
-  (unused_loss, deductions) = (max(-gross, 0), min(allowed, max(gross, 0)))
-  (working, bands_reached) = plan.schedule.work_out(profit, unused_loss, deductions, net)
-  (Assessment { scheme, working, bands_reached }, net)
+  (working, bands_reached) = plan.schedule.work_out(profit, entered.other_income, allowed)
+  (Assessment { scheme, working, bands_reached }, profit + entered.other_income - allowed)
 }
 
 // Compares the schemes with one of the client's figures moved to `value`.
