@@ -171,12 +171,6 @@ pub spec fn is_working_of(working: Working, rules: Rules, figures: Figures) -> B
     and is_working_from(working, rules, net_income(rules, figures))
 }
 
-pub proof fn same_profit(a: Rules, b: Rules, entered: Figures, turnover: Int) {
-  require a.has_profit_of(b)
-
-  claim profit_at(a, entered, turnover) == profit_at(b, entered, turnover)
-}
-
 pub proof fn same_schedule(a: Rules, b: Rules, net: Int) {
   require a.has_schedule_of(b)
 

@@ -139,12 +139,6 @@ pub proof fn rounding_keeps_order(rounding: Rounding, low: Int, high: Int) {
   claim 0 <= rounded(rounding, low) <= rounded(rounding, high)
 }
 
-pub proof fn exact_keeps_order(bands: [Step], low: Int, high: Int, count: Int) {
-  require low <= high
-
-  claim formula.exact_on_bands(bands, low, count) <= formula.exact_on_bands(bands, high, count)
-}
-
 pub proof fn band_tax_keeps_order(rules: Rules, low: Int, high: Int) {
   require low <= high
 
