@@ -1,17 +1,113 @@
 # Two Ways to Be Taxed
 
-`twoways` calculates each client's income tax under every scheme that they can use, advises the
-cheapest, and finds the turnover or deductions at which that advice changes. A tie goes to the scheme
-that's listed first, so the advice can change where two cost the same.
+`twoways` is a command for a tax consultant whose clients may choose between tax schemes. You describe
+the schemes in one file, and give each client's figures in another. It calculates each client's income
+tax under every scheme that they can use, and advises the cheapest. It then finds how far their
+turnover or deductions can move before that advice changes.
 
-    stet build -o tmp/twoways
+Today's tax under each scheme, and the choice among them, are proved to be right for the files as they
+were read. The ranges and the table of outcomes are proved on one assumption. Most of the reading and
+printing is only tested. [How sure the answers are](#how-sure-the-answers-are) has the details.
+
+## A first example
+[examples/first_schemes.txt](examples/first_schemes.txt) has two schemes. One taxes the profit in the
+books, and the other presumes a profit of 8% of turnover.
+
+```
+scheme: Books
+  profit: books
+  bands: 10% above 4,00,000
+
+scheme: Presumptive
+  turnover limit: 1,00,00,000
+  profit: 8% of turnover
+  bands: 10% above 4,00,000
+```
+
+[examples/first_client.csv](examples/first_client.csv) has one shopkeeper's figures, in rupees.
+
+```
+name,tags,turnover,cash receipts,cost of goods,expenses,other income
+Meera Stores,,8000000,2000000,6400000,800000,0
+```
+
+From the top of this project, build the program and give it both files.
+
+```sh
+stet build -o tmp/twoways
+tmp/twoways examples/first_schemes.txt examples/first_client.csv
+```
+
+It prints this report.
+
+```
+== Meera Stores ==
+Advice: #2 Presumptive, with tax of ₹24,000. That's ₹16,000 less than #1.
+
+#1  Books        ₹40,000
+#2  Presumptive  ₹24,000
+
+Working, in ₹           #1        #2
+Profit            8,00,000  6,40,000
+Taxable income    8,00,000  6,40,000
+Tax on the bands    40,000    24,000
+Tax payable         40,000    24,000
+
+#1 profit: 80,00,000 turnover - 64,00,000 goods - 8,00,000 expenses
+#1 bands:  10% of 4,00,000
+#2 profit: 8% of 20,00,000 cash + 8% of 60,00,000 digital
+#2 bands:  10% of 2,40,000
+
+How far each figure can move, by itself, before the advice changes
+Turnover, now ₹80,00,000: the advice holds from ₹66,66,721 to ₹1,00,00,000.
+  After a fall of ₹13,33,280, use #1, which costs the same and is listed first.
+    At ₹66,66,721: #2 costs ₹13,334, #1 costs ₹13,335
+    At ₹66,66,720: #2 costs ₹13,334, #1 costs ₹13,334
+  After a rise of ₹20,00,001, use #1.
+    At ₹1,00,00,000: #2 costs ₹40,000, #1 costs ₹80,000
+    At ₹1,00,00,001: #2 can't be used, #1 costs ₹80,000
+  #2 needs turnover of at most ₹1,00,00,000.
+
+Year-end outcomes: the tax in ₹, and the scheme to use
+Turnover           100% deductions
+40,00,000    -50%             0 #1
+48,00,000    -40%             0 #1
+56,00,000    -30%             0 #1
+64,00,000    -20%         8,000 #1
+72,00,000    -10%        17,600 #2
+80,00,000     +0%        24,000 #2
+88,00,000    +10%        30,400 #2
+96,00,000    +20%        36,800 #2
+1,04,00,000  +30%        88,000 #1
+1,12,00,000  +40%      1,04,000 #1
+1,20,00,000  +50%      1,20,000 #1
+#2 is the advice in 4 of these 11. It can't be used in 3. In the worst of these where it can be used, it costs ₹4,800 more than the best. Between them, the gap may be wider.
+```
+
+So Meera should use the presumptive scheme, which saves her ₹16,000. That stays the advice while her
+turnover is from ₹66,66,721 to ₹1,00,00,000. A rupee below that the books cost the same, and above it
+she can't use the scheme.
+
+## Running it
+The command takes a [schemes file](#the-schemes-file), a [clients file](#the-clients-file) and any
+options. The rest of this page uses a fuller example, with six schemes.
+
     tmp/twoways examples/schemes.txt examples/clients.csv
     tmp/twoways examples/schemes.txt examples/clients.csv --spread 20
     tmp/twoways examples/schemes.txt examples/clients.csv --round 1,00,000
     tmp/twoways examples/schemes.txt examples/present.csv --summary --worth 25,000
 
-Each client gets a worked comparison, a table of year-end outcomes, and a note like this one.
-[examples/report.txt](examples/report.txt) is a whole report.
+`--spread` is how far turnover may move either way, from 1 to 100 percent, and is 50 by default.
+`--round` gives the ranges in [round figures](#round-figures), and `--summary` prints
+[a row for each client](#the-summary) in place of the report.
+
+The exit code is 1 for a mistake in a file, 2 for a wrong option or a file that can't be read, and 3
+if the report couldn't all be written, or the clients file's size or time changed while it was.
+
+## The report
+Each client gets the advice, a worked comparison, a note on how far each figure can move, and a table
+of year-end outcomes. [examples/report.txt](examples/report.txt) is a whole report. A tie goes to the
+scheme that's listed first, so the advice can change where two cost the same, as it does in this note.
 
     Turnover, now ₹2,85,00,000: the advice holds from ₹1,85,58,167 to ₹3,00,00,000.
       After a fall of ₹99,41,834, use #1, which costs the same and is listed first.
@@ -23,19 +119,19 @@ Each client gets a worked comparison, a table of year-end outcomes, and a note l
       #2 needs turnover of at most ₹2,00,00,000, or at most ₹3,00,00,000 if cash is at most 5%.
       Cash is 3.51% of turnover, and is taken to keep that share.
 
-The note has the nearest change in each direction, moving one figure at a time. `--spread` is how far
-turnover may move either way, from 1 to 100 percent, and is 50 by default. Each deduction is searched
-over every amount that can be entered.
+The note has the nearest change in each direction, moving one figure at a time. Turnover is searched
+over the spread, and each deduction over every amount that can be entered.
 
 If the advised scheme has turnover limits, the note gives them all, in the order written, whether or
 not the search reaches one. If one has a condition on cash, and the client has some turnover, it also
 gives their share of cash, rounded up to two decimals. A condition of 100% counts as none.
 
-The line under the table gives the most that today's advice loses in the table's own outcomes, and
-gives no loss if it's the cheapest in all of those where it can be used. **The advice can lose between
-two rows even where the table shows no loss,** so read the note for the nearest change. For example,
-`E,resident,30000000,15000000,24900000,1800000,0,,,,` is told that "#1 is the advice in 11 of these
-11", but their note shows #1 costing ₹31,200 more than #2 at ₹2,00,00,000, which is between two rows.
+The line under the table gives the most that today's advice loses in the table's own outcomes, if it
+loses in any. It may lose more between them. **The advice can lose between two rows even where the
+table shows no loss,** so read the note for the nearest change. This client is told that "#1 is the
+advice in 11 of these 11", but their note shows #1 costing ₹31,200 more than #2 at ₹2,00,00,000.
+
+    E,resident,30000000,15000000,24900000,1800000,0,,,,
 
 A client with a present scheme also gets one of these lines under the advice.
 
@@ -43,13 +139,11 @@ A client with a present scheme also gets one of these lines under the advice.
     Now on #2: changing saves nothing.
     Now on #2, which can't be used.
 
-The exit code is 1 for a mistake in a file, 2 for a wrong option or a file that can't be read, and 3
-if the report couldn't all be written, or the clients file's size or time changed while it was.
-
 ## Round figures
 `--round AMOUNT` shows each end of a "the advice holds from" line as the nearest multiple of that
 amount, with a half going up. Everything else stays exact. The amount is at least 1, and the option
-can't be used with `--summary`. With `--round 1,00,000`, the line above becomes this.
+can't be used with `--summary`. With `--round 1,00,000`, the first line of the note above becomes
+this.
 
     Turnover, now ₹2,85,00,000: the advice holds from ₹1,86,00,000 to ₹3,00,00,000.
 
@@ -123,8 +217,8 @@ and that isn't just 0, is a mistake in either file or as an option, and so is su
 setting. Rates have up to two decimals. A rate may begin with 0, and so may `--spread`.
 
 ## The clients file
-A CSV file, like [examples/clients.csv](examples/clients.csv), with the columns `name`, `tags`,
-`turnover`, `cash receipts`, `cost of goods`, `expenses` and `other income`, and one for each
+This is a CSV file, like [examples/clients.csv](examples/clients.csv). It has the columns `name`,
+`tags`, `turnover`, `cash receipts`, `cost of goods`, `expenses` and `other income`, and one for each
 deduction that anyone claims. It may also have `present scheme`, with a scheme's exact name. Only
 tags, deductions and the present scheme may be blank.
 
@@ -166,85 +260,77 @@ In each column of the working, the lines above `Taxable income` add up to it, an
 in that step's own amount.
 
 ## How sure the answers are
-src/formula.stet states the tax as a formula, and the *plain* version in src/tax.stet calculates it
-directly. A report uses two faster ones: *whole-number* code for the worked comparison and the
-switching points, and *vector* code for the table of outcomes and the search.
+A rule that's *proved* holds for every input. One that's *checked* is tested on every run, which stops
+if it fails. One that's *only tested* has held on the cases that the tests try.
 
-The proofs are about what's calculated from the schemes, figures and options as they were read. Most
-of the reading and the printing is only tested, and no proof rules out a run that stops with an error.
-`stet prove --list-claims` lists them.
+### What a consultant can rely on
+**The working is right to the rupee.** It's proved that every line follows the order of calculation,
+and that no rebate or relief adds to the tax. It's also proved that each column adds up exactly, that
+the unused loss and each rounding have their own lines, and that a line is left out only if it's 0 in
+every column.
 
-**Proved:**
-- Every line of a working follows the formula, both in a report and in the plain version. No rebate
-  or relief adds to the tax.
-- In every column of a working, the lines add up exactly to the taxable income, and to the tax
-  payable. The unused loss and each rounding have their own lines, and a line is left out only if
-  it's 0 in every column.
-- Today's advice is a scheme that the client is eligible for, and there's advice whenever there's any
-  such scheme. None of those costs less, and none that's listed earlier costs the same.
-- On each side of a switching point, the taxes and the advice are what the plain version gives there.
-- The summary's taxes and cheapest scheme are the plain version's, as the report's are. The saving is
-  the present scheme's tax less the cheapest.
-- The summary's action is the first that applies. It never leaves a client on a scheme that they can't
-  use, or against which another saves more than `--worth`.
-- Given a range over which the advice holds, rounding keeps both ends inside it, and today's figure
-  between them. An end stays exact if its nearest multiple is past today's figure. Otherwise it goes
-  to that multiple if it's inside, and in any case moves by less than `--round`. That the note rounds
-  the whole of the range that was found, by the amount asked for, is only tested.
-- The share of cash that's calculated for the note is never too low, and is less than 0.01 of a
-  percentage point too high. It's at most a scheme's limit on cash just when the true share is.
-- No cell of the table of outcomes advises a scheme that the client isn't eligible for in that outcome.
-- Tax is never negative, never falls as income rises, never rises with a deduction, and moves only one
-  way with turnover.
-- Three of the search's shortcuts are right: the most income on which a given tax is due, the rise in
-  income that always adds to a tax, and that a later scheme with the same rates, reliefs and rounding
-  can't win on at least as much income.
-- No report is made if a scheme requires a tag that it also excludes. So every scheme is open at least
-  to a client with the right tags and no turnover.
-- An amount in the report is spelled with its own digits, and Indian commas.
-- An amount that the readers of amounts accept is what its digits say, and has no needless leading
-  zero. That every amount in the files and options goes through them is only tested.
+**The advice is the cheapest scheme that the client can use.** It's proved that there's advice whenever
+they can use any scheme, that they're eligible for it, that no scheme they can use costs less, and that
+none listed earlier costs the same. It's also proved that no cell of the table advises a scheme that
+they can't use in that outcome.
 
-**Proved if the vector code's arithmetic is exact,** which is only tested:
-- Each cell of the table has the first of the cheapest schemes that the client can use there, and the
-  formula's tax. It says "no scheme" only if there's none.
+**Every switching point is confirmed.** Each is checked by calculating both sides, a rupee apart: the
+advice has to be today's on one side, and different on the other. It's proved that the taxes and advice
+on each side are right, and that they're printed only once the check has passed.
+
+**A range in the note has today's figure in it.** That's checked before the range is rounded, and is
+proved to stay so afterward. It's proved that rounding keeps both ends inside the range that it's
+given, and moves each by less than `--round`. An end goes to its nearest multiple if that's inside the
+range, but stays exact if that's past today's figure.
+
+**The summary agrees with the report.** It's proved that both have the same taxes and cheapest scheme,
+that the saving is the present tax less the cheapest, and that the action is the first that applies.
+The action never leaves a client on a scheme that they can't use, or against which another saves more
+than `--worth`. Each printed end of a range is checked. It's proved that once the check has passed, the
+decision stands at that end, fails a rupee beyond it, and has today's figure on the inside.
+
+**The share of cash is never understated.** It's proved that the calculated share is less than 0.01 of
+a percentage point too high, and is within a scheme's limit just when the true share is.
+
+**Two kinds of slip are refused.** It's proved that no report is made if a scheme requires a tag that
+it also excludes, so every scheme is open at least to a client with the right tags and no turnover.
+It's proved that the readers of amounts accept only what the digits say, with no needless leading zero.
+
+### What's proved on one assumption
+The table and the search use fast *vector* code, which keeps whole numbers in floats. The prover can't
+show that their products are exact. So these three proofs assume that its profit and tax are the
+formula's, and are read back unchanged, as src/exact_lanes.stet sets out.
 - The advice holds at every rupee of each range in the note, even where `--round` takes it beyond the
   spread.
 - The decision stands at every rupee of each range in the summary, and to the end of the search where
   an end is blank.
+- Each cell of the table has the first of the cheapest schemes that the client can use there, and the
+  formula's tax. It says "no scheme" only if there's none.
 
-The vector code keeps whole numbers in floats, and the prover can't show that their products are
-exact. So these three take it on trust that its profit and tax are the formula's, and are read back
-unchanged, as src/exact_lanes.stet sets out. They also don't cover a schemes file with more than
-50,000 kinds of deduction, though it isn't refused.
+The assumption is only tested, up to the largest figures and rates, though every run checks the vector
+code against each amount payable in a worked comparison. These three proofs also don't cover a schemes
+file with more than 50,000 kinds of deduction, though it isn't refused.
 
-**Checked on every run,** which stops if a check fails:
-- The vector code agrees with each proved amount payable in a worked comparison.
-- Each switching point is calculated on both sides, a rupee apart. The advice has to be today's on one
-  side, and different on the other. It's proved that the sides are printed only once that check has
-  passed.
-- So is each end of a range in the summary. It's proved that once the check has passed, the decision
-  stands at that end, fails a rupee beyond it, and has today's figure on the inside.
-- Each range in the note has today's figure in it before it's rounded. It's proved that once the check
-  has passed, the range that's shown has it too.
-
-**Only tested:**
-- The vector code's arithmetic, against the plain version, up to the largest figures and rates.
-- That those checks always pass.
-- That a range in the note reaches all the way to its switching point, or to the end of the search.
-- That `--round` changes nothing but the ends, that an end of the spread is rounded outward whenever
-  it can be, and which figure is shown when the advice doesn't hold at the nearest multiple.
-- That the note gives every limit of the advised scheme, and prints the share of cash where it should.
-- The line under the table, on what it risks to keep today's advice. The saving over the next best
-  scheme, the terms under the working, and the reason why a scheme can't be used.
-- The wording, and putting each scheme, amount and sign in the right place, in the report and the
-  summary. Both are compared whole with slow versions that are built on the plain calculation. Printed
-  workings are added up, and a summary of 20,000 clients is compared with their report.
-- The rest of reading: the options, the settings and their rates, the tags, the present scheme, taking
-  each amount from the right cell, and refusing a misplaced comma. Also that a clash of tags is
-  reported with the right line and tag, and only where there is one.
-- That each client is printed once and in order, and that nothing is printed if there's a mistake.
-- That a report which is cut short by a failed read or write ends with an error.
+### What's only tested
+The proofs are about what's calculated from the schemes, figures and options as they were read. No
+proof rules out a run that stops with an error, so it's only tested that the checks always pass. The
+same goes for all of these.
+- The files and options are read correctly. That covers the settings and their rates, the tags, the
+  present scheme, taking each amount from the right cell, sending it through the proved readers, and
+  refusing a misplaced comma. A clash of tags is reported with the right line and tag, and only where
+  there is one.
+- The wording is right, and each scheme, amount and sign is in the right place. The tests compare the
+  whole report and summary with slow, plain versions, add up printed workings, and compare a summary of
+  20,000 clients with their report.
+- A range in the note reaches all the way to its switching point, or to the end of the search.
+- `--round` changes nothing but the ends, and rounds the whole range that was found by the amount asked
+  for. It rounds an end of the spread outward whenever it can, and shows the right figure when the
+  advice doesn't hold at the nearest multiple.
+- The note gives every limit of the advised scheme, and prints the share of cash where it should.
+- The line under the table, the saving over the next best scheme, the terms under the working, and the
+  reason why a scheme can't be used are right.
+- Each client is printed once and in order, and nothing is printed if there's a mistake. A report
+  that's cut short by a failed read or write ends with an error.
 
 ## Speed
 The vector code takes 16 outcomes or points of a search at a time. These are for full reports on four
@@ -271,9 +357,24 @@ never gives up, however long it takes.
 
 A slow tie needs no copied scheme. The example's own #1 and #3 tie over crores of turnover when the
 allowed deductions come to ₹7,75,000, as three full caps and donations of ₹4,00,000 do. 2,000 such
-clients with a turnover of 8 crore take 18 s, or 0.2 s with donations of ₹3,99,000.
+clients with a turnover of 8 crore take 11 to 18 s, but 0.2 s with donations of ₹3,99,000.
 
 The summary's search is as slow on such a tie. It's also that slow where a scheme saves just
 `--worth` over a long range, or within a few rupees of it. Say that a copy of a scheme allows
 ₹2,00,000 more, which saves ₹62,400 all through the top band. Then 500,000 clients take 19 s with
 `--worth 62,400`, and about a second with `--worth 65,000`.
+
+## For a programmer
+src/formula.stet states the tax as a formula, and the *plain* version in src/tax.stet calculates it
+directly. A report uses faster *whole-number* code for the worked comparison and the switching points.
+Both are proved to follow the formula, and "right" in the proved rules means what the plain version
+gives. Keep those two files and the tests' slow models apart from the code that they check.
+
+It's also proved that tax is never negative, never falls as income rises, never rises with a deduction,
+and moves only one way with turnover, and that an amount in the report is spelled with its own digits
+and Indian commas. Three of the search's shortcuts are proved too. They give the most income on which a
+given tax is due and the rise in income that always adds to a tax, and rule out a later scheme with the
+same rates, reliefs and rounding on at least as much income.
+
+`stet prove --list-claims` lists every claim. `stet prove --thorough` proves them, and
+`stet test --thorough --scripts` runs all the tests.

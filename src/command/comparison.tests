@@ -6,9 +6,19 @@ import ../main {
 import ../samples { example_schemes, header }
 import ./inputs { books_or_flat }
 
+const readme: Str = embed "../../README.md"
+const first_schemes: Str = embed "../../examples/first_schemes.txt"
+const first_client: Str = embed "../../examples/first_client.csv"
 const only_scheme_closes: Str = embed "expected/only_scheme_closes.txt"
 const eleven_schemes: Str = embed "expected/eleven_schemes.txt"
 const largest_figures: Str = embed "expected/largest_figures.txt"
+
+test "README.md's first example runs as shown" with scenarios {
+  report = run_on(first_schemes, first_client).stdout
+  for shown in [first_schemes, first_client, report[..]] {
+    expect readme.contains("```\n{shown.trim_end()}\n```")
+  }
+}
 
 test "the example's report" with scenarios {
   expect run_on(example_schemes, example_clients) == CommandResult { stdout: example_report }
